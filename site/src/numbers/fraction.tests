@@ -1,10 +1,10 @@
-fn fraction(top: Int, bottom: Int) -> Fraction { Fraction(top).over(Fraction(bottom)) }
+import ./samples { ratio_of }
 
-expect fraction(1, 10).plus(fraction(2, 10)) == fraction(3, 10)
-expect fraction(1, 3).minus(fraction(1, 2)) == fraction(1, -6)
-expect fraction(-2, 3).raised_to(-3) == fraction(-27, 8)
-expect fraction(-7, 2).to_whole(:floor) == Fraction(-4)
-expect fraction(0, 7) == Fraction(0)
+expect ratio_of(1, 10).plus(ratio_of(2, 10)) == ratio_of(3, 10)
+expect ratio_of(1, 3).minus(ratio_of(1, 2)) == ratio_of(1, -6)
+expect ratio_of(-2, 3).raised_to(-3) == ratio_of(-27, 8)
+expect ratio_of(-7, 2).to_whole(:floor) == Fraction(-4)
+expect ratio_of(0, 7) == Fraction(0)
 expect ten_to(40).times(ten_to(-40)).is_one()
 
 test "equal values are equal fractions, however they were reached" (
@@ -14,5 +14,5 @@ test "equal values are equal fractions, however they were reached" (
 ) {
   if scale == 0 { return }
   divisor = Int(bottom) + 1
-  expect fraction(Int(top) * scale, divisor * scale) == fraction(top, divisor)
+  expect ratio_of(Int(top) * scale, divisor * scale) == ratio_of(top, divisor)
 }

@@ -1,0 +1,67 @@
+// Writes fractions as text. This is the only place where an answer loses digits.
+import ./fraction { Fraction, ten_to }
+
+pub type Digits = Int where 1 <= it <= 40
+
+const superscript_digits: List<Char> = "⁰¹²³⁴⁵⁶⁷⁸⁹".char_list()
+
+// Returns the power of ten of a number's first digit, which is 2 for 345 and -1 for 0.5.
+pub fn magnitude(number: Fraction) -> Int {
+  if number.is_zero() { return 0 }
+  estimate = number.numerator.magnitude.decimal().size - number.denominator.decimal().size
+  if number.abs().is_below(ten_to(estimate)) { estimate - 1 } else { estimate }
+}
+
+// Rounds to that many significant digits. A tie goes away from zero, as it's taught in school.
+pub fn rounded(number: Fraction, digits: Digits) -> Fraction {
+  last_place = ten_to(magnitude(number) - digits + 1)
+  number.over(last_place).to_whole(:half_up).times(last_place)
+}
+
+pub fn fits(number: Fraction, digits: Digits) -> Bool { rounded(number, digits) == number }
+
+// Writes a number for reading, as in "1,609.34" or "1.602 × 10⁻¹⁹". One that had to be rounded
+// keeps its trailing zeros, since they're significant.
+pub fn display(number: Fraction, digits: Digits) -> Text {
+  shown = rounded(number, digits)
+  exponent = magnitude(shown)
+  shift = if -6 <= exponent < 12 { 0 } else { exponent }
+  padded = fixed(shown.abs().over(ten_to(shift)), max(digits - 1 - exponent + shift, 0))
+  figures = if shown == number { padded.without_trailing_zeros() } else { padded }
+  sign = if number.is_negative() { "−" } else { "" }
+  power = if shift == 0 { "" } else { " × 10{superscript(shift)}" }
+  "{sign}{figures.with_commas()}{power}"
+}
+
+// Writes a number with nothing lost, as it could be typed: "2.54" if its decimals end, and
+// otherwise "50/127".
+pub fn exact(number: Fraction) -> Text {
+  // A denominator that's made of twos and fives divides ten to the power of its length in bits.
+  places = number.denominator.magnitude.bit_length()
+  if number.times(ten_to(places)).is_whole() {
+    return fixed(number, places).without_trailing_zeros()
+  }
+
+  "{number.numerator}/{number.denominator}"
+}
+
+fn fixed(number: Fraction, places: Int) -> Text {
+  digits =
+    number.times(ten_to(places)).numerator.magnitude.decimal().pad_start(places + 1, fill: '0')
+  point = digits.size - places
+  sign = if number.is_negative() { "-" } else { "" }
+  if places == 0 { "{sign}{digits}" } else { "{sign}{digits[..point]}.{digits[point..]}" }
+}
+
+pub fn superscript(number: Int) -> Text {
+  var text = if number < 0 { "⁻" } else { "" }
+  for digit in "{number.abs()}".bytes { text.push_char(superscript_digits[digit - '0']) }
+  text
+}
+
+pub fn superscript_value(character: Char) -> Int? { superscript_digits.find(character) }
+
+// Writes "m²" for a power of 2, and plain "m" for a power of 1.
+pub fn with_power(base: Str, power: Int) -> Text {
+  if power == 1 { base } else { "{base}{superscript(power)}" }
+}
