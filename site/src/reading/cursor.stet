@@ -1,0 +1,186 @@
+// A place in some text, and how to read the numbers and powers that are found there.
+import big { Integer }
+import unicode
+import ../numbers/fraction { Fraction, ten_to }
+import ../numbers/numerals
+import ./problem { Problem }
+
+// Exact arithmetic slows down as numbers get longer, and it runs at each keystroke.
+const max_exponent = 99
+
+pub type Cursor { size: Size, pub readonly rest: Str }
+
+pub fn Cursor.new(text: Str) -> Cursor { Cursor { size: text.size, rest: text } }
+
+pub fn Cursor.offset(self) -> Size { @size - @rest.size }
+
+pub fn Cursor.problem_since(self, from: Size, message: Str) -> Problem {
+  Problem { message, from, to: @offset() }
+}
+
+pub fn Cursor.next(edit self) -> Char? { @rest.next_char() }
+
+pub fn Cursor.is_at(self, is_wanted: fn(Char) -> Bool) -> Bool {
+  var ahead = @rest
+  ahead.next_char() is some(character) and is_wanted(character)
+}
+
+pub fn Cursor.eat_while(edit self, is_wanted: fn(Char) -> Bool) -> Text {
+  (eaten, rest) = unicode.split_prefix_where(@rest, is_wanted)
+  @rest = rest
+  eaten
+}
+
+// Moves past the next character if it's one of `choices`.
+pub fn Cursor.eat(edit self, choices: Str) -> Bool {
+  @is_at(character => choices.char_list().has(character)) and @next() is not none
+}
+
+pub fn Cursor.skip_spaces(edit self) {
+  _ = @eat_while(character => unicode.trim("{character}").is_empty())
+}
+
+// Reads a number such as 1,500, .5, 2e-3, 6.02 × 10^23, 3/8, 1 1/2 or 2¾.
+pub fn Cursor.number(edit self) -> Fraction? {
+  if @common_fraction() is some(part) { return part }
+  whole = try @scientific()
+  var ahead = copy self
+  if not ahead.eat("-") { ahead.skip_spaces() }
+  part = ahead.common_fraction() else return whole
+  if not whole.is_whole() or not part.is_below(Fraction(1)) { return whole }
+  self = ahead
+  whole.plus(part)
+}
+
+table fraction_sign(character: Char) -> (Int, Int)? {
+  '½'  => (1, 2)
+  '⅓'  => (1, 3)
+  '⅔'  => (2, 3)
+  '¼'  => (1, 4)
+  '¾'  => (3, 4)
+  '⅛'  => (1, 8)
+  '⅜'  => (3, 8)
+  '⅝'  => (5, 8)
+  '⅞'  => (7, 8)
+  else => none
+}
+
+fn Cursor.common_fraction(edit self) -> Fraction? {
+  var ahead = copy self
+  if fraction_sign(try ahead.next()) is some((above, below)) {
+    self = ahead
+    return Fraction(above).over(Fraction(below))
+  }
+
+  ahead = copy self
+  top = try ahead.scientific()
+  if not ahead.eat("/") { return none }
+  bottom = try ahead.scientific()
+  if bottom.is_zero() {
+    fail ahead.problem_since(@offset(), "Nothing can be divided by zero.")
+  }
+
+  self = ahead
+  top.over(bottom)
+}
+
+fn Cursor.scientific(edit self) -> Fraction? {
+  if @power_of_ten() is some(power) { return power }
+  figures = try @decimal()
+  var ahead = copy self
+  if ahead.eat("eE") {
+    // With no digits after it, the e begins a unit, as in 5eV.
+    exponent = ahead.signed_digits() else return figures
+    self = ahead
+    return figures.times(ten_to(exponent))
+  }
+
+  ahead.skip_spaces()
+  if not ahead.eat("×x*·") { return figures }
+  ahead.skip_spaces()
+  scale = ahead.power_of_ten() else return figures
+  self = ahead
+  figures.times(scale)
+}
+
+fn Cursor.power_of_ten(edit self) -> Fraction? {
+  var ahead = copy self
+  if ahead.digits() != "10" { return none }
+  exponent = try ahead.power()
+  self = ahead
+  ten_to(exponent)
+}
+
+fn Cursor.decimal(edit self) -> Fraction? {
+  var ahead = copy self
+  whole = ahead.grouped_digits()
+  decimals = if ahead.eat(".") { ahead.digits() } else { "" }
+  figures = try Integer.parse_decimal(whole + decimals)
+  self = ahead
+  Fraction.from_integer(figures).over(ten_to(decimals.size))
+}
+
+// A comma that can't be separating thousands is refused, since 1,5 probably means 1.5 and not 15.
+fn Cursor.grouped_digits(edit self) -> Text {
+  from = @offset()
+  var figures = @digits()
+  may_have_commas = figures.size <= 3 and not figures.starts_with("0")
+  while not figures.is_empty() and @eat(",") {
+    group = @digits()
+    if group.size != 3 or not may_have_commas {
+      fail @problem_since(from, "Commas only separate thousands. Use a point for decimals.")
+    }
+
+    figures += group
+  }
+
+  figures
+}
+
+pub fn Cursor.digits(edit self) -> Text { @eat_while(character => character.is_digit()) }
+
+// Reads a power such as ^2, ^(-1), **3 or ⁻².
+pub fn Cursor.power(edit self) -> Int? {
+  from = @offset()
+  if not (@eat("^") or (@rest.starts_with("**") and @eat("*") and @eat("*"))) {
+    return @superscript()
+  }
+
+  @skip_spaces()
+  has_bracket = @eat("(")
+  exponent = @signed_digits()
+  if exponent is none or (has_bracket and not @eat(")")) {
+    fail @problem_since(from, "A power needs a whole number, as in m^2.")
+  }
+
+  exponent
+}
+
+pub fn Cursor.signed_digits(edit self) -> Int? {
+  var ahead = copy self
+  is_negative = not ahead.eat("+") and ahead.eat("-−")
+  figures = try ahead.decimal()
+  exponent = ahead.to_exponent(@offset(), figures)
+  self = ahead
+  if is_negative { -exponent } else { exponent }
+}
+
+fn Cursor.superscript(edit self) -> Int? {
+  var ahead = copy self
+  is_negative = ahead.eat("⁻")
+  raised = ahead.eat_while(character => numerals.superscript_value(character) is not none)
+  lowered =
+    raised.char_list().filter_map(numerals.superscript_value).map(digit => "{digit}").join("")
+  exponent = ahead.to_exponent(@offset(), Fraction.from_integer(try Integer.parse_decimal(lowered)))
+  self = ahead
+  if is_negative { -exponent } else { exponent }
+}
+
+fn Cursor.to_exponent(self, from: Size, number: Fraction) -> Int {
+  if not number.is_whole() {
+    fail @problem_since(from, "A power needs a whole number, as in m^2.")
+  }
+
+  if number.numerator.to_int() is some(exponent) and exponent <= max_exponent { return exponent }
+  fail @problem_since(from, "That power is too large to work with.")
+}

@@ -1,0 +1,2 @@
+// Why some text can't be read. `from` and `to` are the byte offsets of the part that's at fault.
+pub data Problem { message: Text, from: Size, to: Size }

@@ -1,0 +1,150 @@
+// The units that are known, each defined by the ones before it.
+import unicode
+import ../numbers/fraction { Fraction }
+import ./dimension { Dimension }
+import ./prefix { Prefix, PrefixSet }
+import ./ratio { Ratio, Term, UnitId }
+
+pub type Meaning = base(kind: Text) | defined(Ratio)
+
+pub data Name { singular: Text, plural: Text }
+
+// The first symbol and the first name are the ones that are shown.
+pub data Unit {
+  symbols: List<Text>,
+  names: List<Name>,
+  meaning: Meaning,
+  prefixes: PrefixSet = :plain,
+  // This is false if the number in the definition was measured, or has π in it.
+  is_exact: Bool = true,
+  // A thermometer's scale has the reading at which water freezes.
+  freezing_point: Int? = none,
+} where symbols.size > 0 and names.size > 0
+
+// A unit, with what it comes to in base units.
+data Entry { unit: Unit, dimension: Dimension, size: Fraction, is_exact: Bool }
+
+pub type Catalog { entries: List<Entry>, by_symbol: Map<Text, Size>, by_name: Map<Text, Size> }
+  claim every index, entry in @entries {
+    if entry.unit.meaning is :defined(ratio) {
+      every term in ratio.terms { term.unit.index < index }
+    }
+  }
+
+pub fn Catalog.new() -> Catalog { Catalog { entries: [], by_symbol: Map(), by_name: Map() } }
+
+pub fn Catalog.size(self) -> Size { @entries.size }
+pub fn Catalog.unit(self, id: UnitId) -> read Unit { @entries[id.index].unit }
+
+// Whether every definition between this unit and the base units is exact.
+pub fn Catalog.is_exact(self, id: UnitId) -> Bool { @entries[id.index].is_exact }
+
+pub fn Catalog.add(edit self, unit: Unit) {
+  require if unit.meaning is :defined(ratio) {
+    every term in ratio.terms { term.unit.index < @entries.size }
+  }
+
+  // The new unit measures what its definition does, and the others stay as they were.
+  claim @entries.size == old @entries.size + 1
+    and identical(@entries[..old @entries.size], old @entries[..])
+  claim every kind: Text {
+    @entries[old @entries.size].dimension.power(kind) == match unit.meaning {
+      :base(own_kind) => if kind == own_kind { 1 } else { 0 }
+      :defined(ratio) => ratio.terms.sum(term => (old self).power_in(term, kind))
+    }
+  }
+
+  (dimension, size, is_exact) = match unit.meaning {
+    :base(kind) => (Dimension.base(kind), Fraction(1), true)
+    :defined(ratio) => (
+      @dimension_of(ratio.terms),
+      @size_of(ratio),
+      unit.is_exact and ratio.terms.all(term => @is_exact(term.unit)),
+    )
+  }
+
+  for symbol in unit.symbols { @by_symbol[symbol] = @entries.size }
+  for name in unit.names {
+    @by_name[unicode.lower(name.singular)] = @entries.size
+    @by_name[unicode.lower(name.plural)] = @entries.size
+  }
+
+  @entries.push(Entry { unit, dimension, size, is_exact })
+}
+
+pub fn Catalog.dimension_of(self, terms: [Term]) -> Dimension {
+  claim every kind: Text {
+    result.power(kind) == terms.sum(term => @power_in(term, kind))
+  }
+
+  var dimension = Dimension.pure_number()
+  for term in terms {
+    dimension = dimension.times(@entries[term.unit.index].dimension, term.power)
+  }
+
+  dimension
+}
+
+spec fn Catalog.power_in(self, term: Term, kind: Str) -> Int {
+  entry = @entries.get(term.unit.index) else return 0
+  term.power * entry.dimension.power(kind)
+}
+
+pub fn Catalog.unit_size(self, id: UnitId) -> Fraction {
+  @entries[id.index].size.times(id.prefix_factor())
+}
+
+pub fn Catalog.size_of(self, ratio: Ratio) -> Fraction {
+  var size = ratio.value()
+  for term in ratio.terms {
+    size = size.times(@unit_size(term.unit).raised_to(term.power))
+  }
+
+  size
+}
+
+// Case matters in a symbol, since mW isn't MW, but not in a name. A whole spelling comes before one
+// with a prefix, so "min" is a minute.
+pub fn Catalog.find(self, spelling: Str) -> UnitId? {
+  name = unicode.lower(spelling)
+  if @by_symbol.get(spelling) is some(index) { return UnitId { index } }
+  if @by_name.get(name) is some(index) { return UnitId { index } }
+  for prefix in Prefix.all {
+    if @find_after(prefix, name.strip_prefix(prefix.name), @by_name) is some(id) { return id }
+    for symbol in prefix.typed_symbols() {
+      if @find_after(prefix, spelling.strip_prefix(symbol), @by_symbol) is some(id) { return id }
+    }
+  }
+
+  none
+}
+
+fn Catalog.find_after(self, prefix: Prefix, rest: Str?, spellings: Map<Text, Size>) -> UnitId? {
+  index = try spellings.get(try rest)
+  if @entries[index].unit.prefixes.has(prefix) { UnitId { index, prefix } } else { none }
+}
+
+pub fn Catalog.symbol(self, id: UnitId) -> Text {
+  "{id.prefix?.symbol else ""}{@unit(id).symbols[0]}"
+}
+
+pub fn Catalog.name(self, id: UnitId, is_plural: Bool = false) -> Text {
+  name = @unit(id).names[0]
+  "{id.prefix?.name else ""}{if is_plural { name.plural } else { name.singular }}"
+}
+
+spec fn Catalog.is_defined_by(self, index: Int, other: Int) -> Bool {
+  entry = @entries.get(index) else return false
+  entry.unit.meaning is :defined(ratio) and any term in ratio.terms { term.unit.index == other }
+}
+
+// However far you follow definitions from a unit, you never come back to it.
+pub proof fn no_unit_is_defined_through_itself(catalog: Catalog, path: [Int]) {
+  require path.size >= 2
+  require every step in 1..path.size { catalog.is_defined_by(path[step - 1], path[step]) }
+  claim path[path.size - 1] < path[0]
+
+  if path.size > 2 {
+    no_unit_is_defined_through_itself(catalog, path[..path.size - 1])
+  }
+}

@@ -1,0 +1,71 @@
+// A fraction with units in it, such as 231 in³ / 1 gal.
+import ../numbers/fraction { Fraction }
+import ./prefix { Prefix }
+
+// `index` is the unit's place in the catalog.
+pub data UnitId { index: Size, prefix: Prefix? = none }
+
+pub fn UnitId.prefix_factor(self) -> Fraction { @prefix?.factor() else Fraction(1) }
+
+// A term with a negative power is under the bar.
+pub data Term { unit: UnitId, power: Int = 1 }
+
+// Both numbers and all the terms are kept as they were written, so that they can be drawn that way.
+pub data Ratio {
+  top: Fraction = Fraction(1),
+  bottom: Fraction = Fraction(1),
+  terms: List<Term> = [],
+}
+
+pub fn Ratio.value(self) -> Fraction { @top.over(@bottom) }
+
+pub fn Ratio.times(take self, other: Ratio) -> Ratio {
+  Ratio {
+    top: @top.times(other.top),
+    bottom: @bottom.times(other.bottom),
+    terms: @terms + other.terms,
+  }
+}
+
+pub fn Ratio.raised_to(self, exponent: Int) -> Ratio {
+  (top, bottom) = (@top.raised_to(exponent.abs()), @bottom.raised_to(exponent.abs()))
+  terms = if exponent == 0 {
+    []
+  } else {
+    @terms.map(term => Term { ..term, power: term.power * exponent })
+  }
+
+  if exponent < 0 {
+    Ratio { top: bottom, bottom: top, terms }
+  } else {
+    Ratio { top, bottom, terms }
+  }
+}
+
+// Returns the ratio's unit if it has just one, to the first power.
+pub fn Ratio.lone_unit(self) -> UnitId? {
+  [term] = @terms else return none
+  if term.power == 1 { term.unit } else { none }
+}
+
+pub fn product(ratios: [Ratio]) -> Ratio {
+  var total = Ratio {}
+  for ratio in ratios { total = total.times(ratio) }
+  total
+}
+
+pub fn net_power(terms: [Term], unit: UnitId) -> Int {
+  terms.sum(term => if term.unit == unit { term.power } else { 0 })
+}
+
+// Gathers each unit's powers into one term, and leaves out those that cancel.
+pub fn gathered(terms: [Term]) -> List<Term> {
+  var powers = Map<UnitId, Int>()
+  for term in terms { powers.get_or_insert(term.unit, 0) += term.power }
+  var left = List<Term>()
+  for unit, power in powers {
+    if power != 0 { left.push(Term { unit, power }) }
+  }
+
+  left
+}
