@@ -1,0 +1,149 @@
+// Splits what someone typed into numbers, words and signs.
+import unicode
+import ../numbers/fraction { Fraction, ten_to }
+import ./cursor { Cursor }
+import ./problem { Problem }
+
+const max_characters = 240
+
+// Phones turn a typed mark into a curly one.
+const single_marks = "'′’"
+const double_marks = "\"\u{2033}”"
+
+pub type Kind =
+  | number(Fraction)
+  | word(Text)
+  // This follows what it raises, as "^2" and "squared" do.
+  | power(Int)
+  // This comes first, as "square" does.
+  | leading_power(Int)
+  | per
+  | times
+  | divided_by
+  | plus
+  | minus
+  | open
+  | close
+
+pub data Token { kind: Kind, from: Size, to: Size }
+
+table keyword(word: Str) -> Kind? {
+  "/" or "per"                 => :per
+  "*" or "×" or "x" or "times" => :times
+  "÷"                          => :divided_by
+  "+" or "and"                 => :plus
+  "-" or "−"                   => :minus
+  "("                          => :open
+  ")"                          => :close
+  "square" or "sq"             => :leading_power(2)
+  "cubic" or "cu"              => :leading_power(3)
+  "squared"                    => :power(2)
+  "cubed"                      => :power(3)
+  else                         => none
+}
+
+table zeros_in(word: Str) -> Int? {
+  "hundred"  => 2
+  "thousand" => 3
+  "million"  => 6
+  "billion"  => 9
+  "trillion" => 12
+  else       => none
+}
+
+pub fn tokenize(text: Str) -> List<Token> {
+  limit = text.first_chars(max_characters).size
+  if limit < text.size {
+    fail Problem { message: "That's too long to work with.", from: limit, to: text.size }
+  }
+
+  var cursor = Cursor(text), tokens = List<Token>()
+  loop {
+    cursor.skip_spaces()
+    from = cursor.offset()
+    if cursor.rest.is_empty() { return tokens }
+    if cursor.eat("·⋅") { continue }
+    if cursor.is_at(is_word_character) {
+      add_word(edit tokens, edit cursor)
+      skip_joiner(edit cursor)
+    } else {
+      kind = number_or_sign(edit cursor, tokens)
+      tokens.push(Token { kind, from, to: cursor.offset() })
+    }
+  }
+}
+
+fn is_word_character(character: Char) -> Bool {
+  unicode.is_letter(character)
+    or character is '_' | '°' | '∆' | '℃' | '℉' | '%' | '$' | '€' | '£' | '¥'
+}
+
+fn number_or_sign(edit cursor: Cursor, earlier: [Token]) -> Kind {
+  from = cursor.offset()
+  if cursor.number() is some(number) { return :number(number) }
+  if cursor.power() is some(exponent) { return :power(exponent) }
+
+  // The same marks mean feet and inches in 5' 11", and minutes and seconds in 12° 5' 11".
+  is_angle = earlier.any(token => token.kind == :word("°"))
+  if cursor.eat(single_marks) {
+    return :word(if is_angle { "arcmin" } else { "ft" })
+  }
+
+  if cursor.eat(double_marks) {
+    return :word(if is_angle { "arcsec" } else { "in" })
+  }
+
+  sign = "{cursor.next() else panic("the caller has seen a character")}"
+  if sign == ":" {
+    fail cursor.problem_since(from, "Write a time with its units, as in 7 min 30 s.")
+  }
+
+  keyword(sign) else fail cursor.problem_since(from, "“{sign}” has no meaning here.")
+}
+
+fn add_word(edit tokens: List<Token>, edit cursor: Cursor) {
+  from = cursor.offset()
+  touches_number = tokens.last() is some(last) and last.kind is :number(_) and last.to == from
+  word = cursor.eat_while(is_word_character)
+  to = cursor.offset()
+  if zeros_in(word.lower_ascii()) is some(zeros) {
+    return add_multiple(edit tokens, zeros, from, to)
+  }
+
+  if keyword(word.lower_ascii()) is some(kind) { return tokens.push(Token { kind, from, to }) }
+
+  tokens.push(Token { kind: :word(word), from, to })
+  if bare_power(edit cursor, touches_number) is some(exponent) {
+    tokens.push(Token { kind: :power(exponent), from: to, to: cursor.offset() })
+  }
+}
+
+// A hyphen or a period after a word is as good as a space, as in "foot-pounds" or "fl. oz.".
+fn skip_joiner(edit cursor: Cursor) {
+  var ahead = copy cursor
+  is_joiner = if ahead.eat("-") {
+    ahead.is_at(is_word_character)
+  } else {
+    ahead.eat(".") and not ahead.is_at(character => character.is_digit())
+  }
+
+  if is_joiner { cursor = ahead }
+}
+
+// "Million" is a number by itself, and multiplies any number before it.
+fn add_multiple(edit tokens: List<Token>, zeros: Int, from: Size, to: Size) {
+  if edit tokens.last() is some(last) and last.kind is :number(count) {
+    last = Token { kind: :number(count.times(ten_to(zeros))), from: last.from, to }
+  } else {
+    tokens.push(Token { kind: :number(ten_to(zeros)), from, to })
+  }
+}
+
+// Digits that touch a unit are its power, as in "m2" and "s-1", except in a run such as "5ft11in".
+fn bare_power(edit cursor: Cursor, touches_number: Bool) -> Int? {
+  var ahead = copy cursor
+  _ = ahead.eat_while(character => character.is_digit() or character == '.')
+  has_unit = ahead.is_at(is_word_character) or ahead.eat(single_marks) or ahead.eat(double_marks)
+  if cursor.rest.starts_with("+") or (touches_number and has_unit) { return none }
+  cursor.signed_digits()
+}
