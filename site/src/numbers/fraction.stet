@@ -132,3 +132,8 @@ pub fn Fraction.to_whole(self, rounding: Round) -> Fraction {
 
 // This is for placing things on the screen. It's none if the value is too large for a float.
 pub fn Fraction.to_float(self) -> F64? { @numerator.divide_to_float(@denominator) }
+
+// The length of the longer of its two numbers, which is what makes arithmetic slow.
+pub fn Fraction.bit_length(self) -> Int {
+  max(@numerator.magnitude.bit_length(), @denominator.magnitude.bit_length())
+}

@@ -7,6 +7,10 @@ import ./ratio { Ratio, Term, UnitId }
 
 pub type Meaning = base(kind: Text) | defined(Ratio)
 
+// Where a unit counts from. A thermometer's scale has the reading at which water freezes, and a
+// step is a difference between two readings.
+pub type Origin = true_zero | freezes_at(Int) | step
+
 pub data Name { singular: Text, plural: Text }
 
 // The first symbol and the first name are the ones that are shown.
@@ -17,8 +21,7 @@ pub data Unit {
   prefixes: PrefixSet = :plain,
   // This is false if the number in the definition was measured, or has π in it.
   is_exact: Bool = true,
-  // A thermometer's scale has the reading at which water freezes.
-  freezing_point: Int? = none,
+  origin: Origin = :true_zero,
 } where symbols.size > 0 and names.size > 0
 
 // A unit, with what it comes to in base units.

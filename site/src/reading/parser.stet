@@ -1,0 +1,192 @@
+// Reads a quantity or a target. From the loosest binding to the tightest, the grammar is:
+//
+//     factors   ratios joined by × or ÷             2 cup × 0.53 g/mL
+//     ratio     products joined by / or "per"       gal/min/ft²
+//     product   a number, then units side by side   100 kg m
+//     raised    a unit or a bracket, with a power   (m/s)²
+//
+// So J/kg·K has the kelvin under the bar, as a textbook means it, and L/100 km has the 100 there.
+import ../numbers/fraction { Fraction }
+import ../units/catalog { Catalog }
+import ../units/quantity { Measure, Quantity }
+import ../units/ratio { Ratio, Term, UnitId, product }
+import ./problem { Problem }
+import ./tokens { Kind, Token, tokenize }
+
+// These keep the exact arithmetic quick enough to redo at each keystroke.
+const max_total_power = 24
+const max_bits = 800
+
+const max_words_in_name = 3
+
+type Parser { catalog: read Catalog, tokens: List<Token>, at: Size = 0 }
+
+pub fn read_quantity(catalog: Catalog, text: Str) -> Quantity fails Problem {
+  var parser = Parser { catalog, tokens: tokenize(text) }
+  is_negative = parser.eat(:minus)
+  var ratios = parser.whole_text()
+  amount = replace(edit ratios[0].top, Fraction(1))
+  if ratios.any(ratio => ratio.top.is_zero()) {
+    fail parser.problem_since(0, "Multiplying by zero leaves nothing to convert.")
+  }
+
+  Quantity {
+    amount: if is_negative { amount.negated() } else { amount },
+    measure: Measure { ratios },
+  }
+}
+
+// A target may have a number of its own. With "250 mL", the answer is how many of those there are.
+pub fn read_target(catalog: Catalog, text: Str) -> Measure fails Problem {
+  var parser = Parser { catalog, tokens: tokenize(text) }
+  var ratios = parser.whole_text()
+  if ratios.any(ratio => ratio.top.is_zero()) {
+    fail parser.problem_since(0, "Nothing can be counted in units of zero.")
+  }
+
+  if not ratios[0].top.is_one() { ratios.insert(0, Ratio {}) }
+  Measure { ratios }
+}
+
+// Finds the unit that the first tokens name, and how many words that takes. The longest name wins,
+// so a "foot pound" is one unit.
+pub fn find_unit(catalog: Catalog, tokens: [Token]) -> (UnitId, Size)? {
+  var words = List<Text>(), found: (UnitId, Size)? = none
+  for token in tokens.first_items(max_words_in_name) {
+    :word(word) = token.kind else break
+    words.push(word)
+    if catalog.find(words.join(" ")) is some(unit) { found = (unit, words.size) }
+  }
+
+  found
+}
+
+fn Parser.next_kind(self) -> Kind? { @tokens.get(@at)?.kind }
+
+fn Parser.eat(edit self, kind: Kind) -> Bool {
+  if @next_kind() != kind { return false }
+  @at += 1
+  true
+}
+
+// Blames the tokens from `first` to the last one that was read.
+fn Parser.problem_since(self, first: Size, message: Str) -> Problem {
+  Problem { message, from: @tokens[first].from, to: @tokens[@at - 1].to }
+}
+
+// Blames the next token, or the last if there are no more.
+fn Parser.problem_here(self, message: Str) -> Problem {
+  token = @tokens.get(min(@at, @tokens.size - 1)) else return Problem { message, from: 0, to: 0 }
+  Problem { message, from: token.from, to: token.to }
+}
+
+fn Parser.whole_text(edit self) -> List<Ratio> {
+  ratios = @factors()
+  unread = @next_kind() else return ratios
+  fail @problem_here(match unread {
+    :close => "This bracket was never opened."
+    :number(_) => "This number needs a unit or a × before it."
+    :minus => "A minus sign can only start a quantity."
+    else => "This doesn't belong here."
+  })
+}
+
+fn Parser.factors(edit self) -> List<Ratio> {
+  first = @at
+  var ratios: List<Ratio> = [@ratio()]
+  while @next_kind() is some(:times | :divided_by) {
+    exponent = if @next_kind() == :times { 1 } else { -1 }
+    @at += 1
+
+    // In kg*m the two make one unit, but a factor that has a number gets a fraction to itself.
+    if @next_kind() is some(:number(_) | :open) { ratios.push(Ratio {}) }
+    start = @at
+    factor = @ratio()
+    edit last = ratios[ratios.size - 1]
+    last = last.times(@raise(start, factor, exponent))
+  }
+
+  @check_size(first, product(ratios))
+  ratios
+}
+
+fn Parser.ratio(edit self) -> Ratio {
+  var ratio = if @next_kind() == :per { Ratio {} } else { @product() }
+  while @eat(:per) {
+    start = @at
+    divisor = @product()
+    ratio = ratio.times(@raise(start, divisor, -1))
+  }
+
+  ratio
+}
+
+fn Parser.product(edit self) -> Ratio {
+  first = @at
+  var ratio = Ratio {}
+  if @next_kind() is some(:number(number)) {
+    ratio.top = number
+    @at += 1
+  }
+
+  while @next_kind() is some(:word(_) | :leading_power(_) | :open) {
+    ratio = ratio.times(@raised())
+  }
+
+  if @at == first { fail @problem_here("A unit or a number is missing here.") }
+  ratio
+}
+
+fn Parser.raised(edit self) -> Ratio {
+  first = @at
+  var exponent = 1
+  if @next_kind() is some(:leading_power(power)) {
+    exponent = power
+    @at += 1
+  }
+
+  base = if @next_kind() == :open { @bracketed() } else { @unit() }
+  if @next_kind() is some(:power(power)) {
+    exponent *= power
+    @at += 1
+  }
+
+  @raise(first, base, exponent)
+}
+
+fn Parser.bracketed(edit self) -> Ratio {
+  first = @at
+  @at += 1
+  inside = product(@factors())
+  if not @eat(:close) { fail @problem_since(first, "This bracket isn't closed.") }
+  inside
+}
+
+fn Parser.unit(edit self) -> Ratio {
+  some(:word(word)) = @next_kind() else fail @problem_here("A unit is missing here.")
+  found = find_unit(@catalog, @tokens[@at..])
+  (unit, word_count) = found else fail @problem_here("“{word}” isn't a known unit.")
+  @at += word_count
+  Ratio { terms: [Term { unit }] }
+}
+
+// Raises what has been read since the token `first`, if that's possible.
+fn Parser.raise(self, first: Size, base: Ratio, exponent: Int) -> Ratio {
+  if exponent < 0 and base.top.is_zero() {
+    fail @problem_since(first, "Nothing can be divided by zero.")
+  }
+
+  raised = base.raised_to(exponent)
+  @check_size(first, raised)
+  raised
+}
+
+fn Parser.check_size(self, first: Size, ratio: Ratio) {
+  if ratio.terms.sum(term => term.power.abs()) > max_total_power {
+    fail @problem_since(first, "These powers are too large to work with.")
+  }
+
+  if max(ratio.top.bit_length(), ratio.bottom.bit_length()) > max_bits {
+    fail @problem_since(first, "These numbers are too long to work with.")
+  }
+}

@@ -1,0 +1,47 @@
+import ../numbers/numerals
+import ../units/standard { standard_catalog }
+
+// Spells out what was read, as the number and then each unit with its power.
+fn spelled(text: Str) -> Text {
+  ratio = read_quantity(standard_catalog, text).ratio()
+  terms = ratio.terms.map(
+    term => " {numerals.with_power(standard_catalog.symbol(term.unit), term.power)}"
+  )
+  numerals.exact(ratio.value()) + terms.join("")
+}
+
+fn blamed(text: Str) -> Text {
+  _ = read_quantity(standard_catalog, text) catch problem { return text[problem.from..problem.to] }
+  "nothing"
+}
+
+expect spelled(each("3 gal/min/ft^2", "3 gallons per minute per square foot", "3 gal/(min·ft²)"))
+  == "3 gal min⁻¹ ft⁻²"
+
+expect spelled(each("J/kg·K", "J/kg K", "J/kg-K", "J kg-1 K-1")) == "1 J kg⁻¹ K⁻¹"
+expect spelled("J/kg*K") == "1 J kg⁻¹ K"
+expect spelled(each("8 L/100 km", "8 liters per hundred kilometers")) == "0.08 L km⁻¹"
+expect spelled("(3 m/s)^2 × 2 kg ÷ 4 m/s") == "4.5 m² s⁻² kg m⁻¹ s"
+expect spelled("-40 degrees Fahrenheit") == "-40 °F"
+expect spelled("2 kilowatt-hours") == "2 kWh"
+expect spelled("12 fl. oz.") == "12 fl oz"
+expect spelled(each("per second", "1/s", "/s")) == "1 s⁻¹"
+expect spelled("0 m") == "0 m"
+
+expect blamed("3 gal/mnt") == "mnt"
+expect blamed("3 gal/") == "/"
+expect blamed("3 gal/(min") == "(min"
+expect blamed("3 gal)") == ")"
+expect blamed("1 000 m") == "000"
+expect blamed(each("3 m/0 s", "3 m ÷ 0 s")) == "0 s"
+expect blamed("3 m × (0 s)^-1") == "(0 s)^-1"
+expect blamed("3 m × 0") == "3 m × 0"
+expect blamed("2 s m^25") == "m^25"
+expect blamed("((9e99)^99)^99") == "(9e99)^99"
+expect read_target(standard_catalog, each("", "·", "0 m", "-m")) fails Problem { .. }
+
+const pieces: List<Str> = "0|2|1/3|m|ft|in|°C|s| |/|×|÷|+|-|(|)|^|²|⁻|sq |'|.|,|e".split_text("|")
+
+test "any jumble is either read or refused, with a part of it to blame" (choices: List<u8>) {
+  _ = blamed(choices.map(choice => "{pieces[choice % pieces.size]}").join(""))
+}
