@@ -45,6 +45,10 @@ pub fn exact(number: Fraction) -> Text {
   "{number.numerator}/{number.denominator}"
 }
 
+pub fn write(number: Fraction, digits: Digits?) -> Text {
+  if digits is some(count) { display(number, count) } else { exact(number) }
+}
+
 fn fixed(number: Fraction, places: Int) -> Text {
   digits =
     number.times(ten_to(places)).numerator.magnitude.decimal().pad_start(places + 1, fill: '0')

@@ -1,13 +1,15 @@
 // Reads a quantity or a target. From the loosest binding to the tightest, the grammar is:
 //
 //     factors   ratios joined by × or ÷             2 cup × 0.53 g/mL
-//     ratio     products joined by / or "per"       gal/min/ft²
+//     ratio     sums joined by / or "per"           gal/min/ft²
+//     sum       one product, or a mixed form        5 ft 11 in
 //     product   a number, then units side by side   100 kg m
 //     raised    a unit or a bracket, with a power   (m/s)²
 //
 // So J/kg·K has the kelvin under the bar, as a textbook means it, and L/100 km has the 100 there.
 import ../numbers/fraction { Fraction }
 import ../units/catalog { Catalog }
+import ../units/mixed { Part, Sum }
 import ../units/quantity { Measure, Quantity }
 import ../units/ratio { Ratio, Term, UnitId, product }
 import ./problem { Problem }
@@ -19,7 +21,15 @@ const max_bits = 800
 
 const max_words_in_name = 3
 
-type Parser { catalog: read Catalog, tokens: List<Token>, at: Size = 0 }
+type Parser {
+  catalog: read Catalog,
+  tokens: List<Token>,
+  is_target: Bool = false,
+  at: Size = 0,
+  sums: List<Sum> = [],
+  // The units of the mixed form that the text starts with, if it starts with one.
+  mixed: List<UnitId> = [],
+}
 
 pub fn read_quantity(catalog: Catalog, text: Str) -> Quantity fails Problem {
   var parser = Parser { catalog, tokens: tokenize(text) }
@@ -32,20 +42,21 @@ pub fn read_quantity(catalog: Catalog, text: Str) -> Quantity fails Problem {
 
   Quantity {
     amount: if is_negative { amount.negated() } else { amount },
-    measure: Measure { ratios },
+    measure: Measure { ratios, mixed: parser.mixed },
+    sums: parser.sums,
   }
 }
 
 // A target may have a number of its own. With "250 mL", the answer is how many of those there are.
 pub fn read_target(catalog: Catalog, text: Str) -> Measure fails Problem {
-  var parser = Parser { catalog, tokens: tokenize(text) }
+  var parser = Parser { catalog, tokens: tokenize(text), is_target: true }
   var ratios = parser.whole_text()
   if ratios.any(ratio => ratio.top.is_zero()) {
     fail parser.problem_since(0, "Nothing can be counted in units of zero.")
   }
 
   if not ratios[0].top.is_one() { ratios.insert(0, Ratio {}) }
-  Measure { ratios }
+  Measure { ratios, mixed: parser.mixed }
 }
 
 // Finds the unit that the first tokens name, and how many words that takes. The longest name wins,
@@ -111,14 +122,58 @@ fn Parser.factors(edit self) -> List<Ratio> {
 }
 
 fn Parser.ratio(edit self) -> Ratio {
-  var ratio = if @next_kind() == :per { Ratio {} } else { @product() }
+  var ratio = if @next_kind() == :per { Ratio {} } else { @sum() }
   while @eat(:per) {
     start = @at
-    divisor = @product()
+    divisor = @sum()
     ratio = ratio.times(@raise(start, divisor, -1))
   }
 
   ratio
+}
+
+fn Parser.sum(edit self) -> Ratio {
+  first = @at
+  leading = @product()
+  if leading.terms.is_empty() or not @is_at_part() { return leading }
+  var parts: List<Part> = [@to_part(first, leading)]
+  while @is_at_part() {
+    _ = @eat(:plus)
+    start = @at
+    next = @product()
+    parts.push(@to_part(start, next))
+  }
+
+  @add_up(first, parts)
+}
+
+fn Parser.is_at_part(self) -> Bool { @next_kind() is some(:plus | :number(_)) }
+
+fn Parser.to_part(self, first: Size, ratio: Ratio) -> Part {
+  unit = ratio.lone_unit()
+    else fail @problem_since(first, "Each part of a mixed form needs one unit, as in 5 ft 11 in.")
+  Part { amount: ratio.value(), unit }
+}
+
+fn Parser.add_up(edit self, first: Size, parts: [Part]) -> Ratio {
+  if mixed.objection(@catalog, parts.map(part => part.unit)) is some(message) {
+    fail @problem_since(first, message)
+  }
+
+  sum = mixed.add_up(@catalog, parts)
+  is_leading = @tokens[..first].all(token => token.kind == :minus)
+
+  // A target such as ft + in only lists units, and isn't a foot plus an inch.
+  is_list =
+    @is_target and is_leading and not @tokens[first..@at].any(token => token.kind is :number(_))
+  if is_list or (is_leading and not @is_target) { @mixed = sum.parts.map(part => part.unit) }
+  total = Ratio {
+    top: if is_list { Fraction(1) } else { sum.total.amount },
+    terms: [Term { unit: sum.total.unit }],
+  }
+
+  @sums.push(sum)
+  total
 }
 
 fn Parser.product(edit self) -> Ratio {

@@ -27,8 +27,15 @@ expect spelled("2 kilowatt-hours") == "2 kWh"
 expect spelled("12 fl. oz.") == "12 fl oz"
 expect spelled(each("per second", "1/s", "/s")) == "1 s⁻¹"
 expect spelled("0 m") == "0 m"
+expect spelled(each("5 ft 11 in", "5'11\"", "11 inches and 5 feet")) == "71 in"
+expect spelled("-1 lb 2 1/2 oz") == "-18.5 oz"
+expect spelled("21 mi / 3 h 30 min") == "0.1 mi min⁻¹"
 
 expect blamed("3 gal/mnt") == "mnt"
+expect blamed("5 ft 11") == "11"
+expect blamed("1 s × 5 ft 3 kg") == "5 ft 3 kg"
+expect blamed("2 m 3 m") == "2 m 3 m"
+expect blamed("20 °C + 5 °F") == "20 °C + 5 °F"
 expect blamed("3 gal/") == "/"
 expect blamed("3 gal/(min") == "(min"
 expect blamed("3 gal)") == ")"

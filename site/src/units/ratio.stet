@@ -19,6 +19,9 @@ pub data Ratio {
 
 pub fn Ratio.value(self) -> Fraction { @top.over(@bottom) }
 
+pub fn Ratio.above(self) -> List<Term> { @terms.filter(term => term.power > 0) }
+pub fn Ratio.below(self) -> List<Term> { @terms.filter(term => term.power < 0) }
+
 pub fn Ratio.times(take self, other: Ratio) -> Ratio {
   Ratio {
     top: @top.times(other.top),

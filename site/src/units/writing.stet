@@ -1,0 +1,131 @@
+// Writes quantities and measures as text that the parser can read back.
+import ../numbers/numerals { Digits }
+import ./catalog { Catalog }
+import ./mixed { Part }
+import ./quantity { Measure, Quantity }
+import ./ratio { Ratio, Term }
+
+// A number and its unit. A mixed form has several.
+pub data Piece { number: Text, unit: Text }
+
+pub data Written { pieces: List<Piece>, is_rounded: Bool = false }
+
+pub fn Written.text(self) -> Text {
+  @pieces.map(piece => spaced(piece.number, piece.unit)).join(" ")
+}
+
+// Writes a quantity to that many digits, or with none, exactly.
+pub fn write(catalog: Catalog, quantity: Quantity, digits: Digits? = none) -> Written {
+  if not quantity.measure.mixed.is_empty() { return write_mixed(catalog, quantity, digits) }
+  piece = Piece {
+    number: numerals.write(quantity.amount, digits),
+    unit: unit_text(catalog, quantity.measure),
+  }
+
+  Written {
+    pieces: [piece],
+    is_rounded: digits is some(count) and not numerals.fits(quantity.amount, count),
+  }
+}
+
+fn write_mixed(catalog: Catalog, quantity: Quantity, digits: Digits?) -> Written {
+  total = quantity.amount.abs()
+  units = quantity.measure.mixed
+  exact_parts = mixed.split(catalog, total, units)
+  parts =
+    digits.map(count => mixed.split_rounded(catalog, total, units, count)) else copy exact_parts
+  var pieces = write_parts(catalog, parts, digits).pieces
+  if quantity.amount.is_negative() { pieces[0].number = "−{pieces[0].number}" }
+
+  // The last piece carries the rest of the measure, as in 7 min 30 s/mi.
+  pieces[pieces.size - 1].unit = unit_text(catalog, quantity.measure)
+  Written { pieces, is_rounded: parts != exact_parts }
+}
+
+pub fn write_parts(catalog: Catalog, parts: [Part], digits: Digits?) -> Written {
+  Written {
+    pieces: parts.map(part => Piece {
+      number: numerals.write(part.amount, digits),
+      unit: catalog.symbol(part.unit),
+    }),
+  }
+}
+
+// Writes a measure as it follows a number, such as "L/100 km", "per s" or "× 250 mL".
+pub fn unit_text(catalog: Catalog, measure: Measure) -> Text {
+  var text = ratio_units(catalog, measure.ratios[0])
+  for ratio in measure.ratios[1..] { text = spaced(text, "× {ratio_text(catalog, ratio)}") }
+  text
+}
+
+// Writes a measure as it's typed for a target.
+pub fn target_text(catalog: Catalog, measure: Measure) -> Text {
+  larger = measure.mixed.first_items(max(measure.mixed.size - 1, 0))
+  rest = unit_text(catalog, measure)
+  if rest.is_empty() { return "1" }
+  larger.map(unit => "{catalog.symbol(unit)} + ").join("") + rest.trim_prefix("× ")
+}
+
+pub fn ratio_text(catalog: Catalog, ratio: Ratio) -> Text {
+  spaced(numerals.exact(ratio.top), ratio_units(catalog, ratio))
+}
+
+// Writes all of a ratio but its top number.
+fn ratio_units(catalog: Catalog, ratio: Ratio) -> Text {
+  above = symbols(catalog, ratio.above())
+  number = if ratio.bottom.is_one() { "" } else { numerals.exact(ratio.bottom) }
+  var below = spaced(number, symbols(catalog, ratio.below()))
+  if ratio.below().size > 1 { below = "({below})" }
+  if below.is_empty() {
+    above
+  } else if above.is_empty() {
+    "per {below}"
+  } else {
+    "{above}/{below}"
+  }
+}
+
+fn symbols(catalog: Catalog, terms: [Term]) -> Text {
+  terms.map(term => numerals.with_power(catalog.symbol(term.unit), term.power.abs())).join("·")
+}
+
+// Spells a measure out, as in "gallons per minute per square foot", to show how it was understood.
+pub fn in_words(catalog: Catalog, measure: Measure) -> Text {
+  larger = measure.mixed.first_items(max(measure.mixed.size - 1, 0))
+  factors =
+    measure.ratios.map(ratio => ratio_words(catalog, ratio)).filter(words => not words.is_empty())
+  larger.map(unit => "{catalog.name(unit, is_plural: true)} and ").join("")
+    + factors.join(" times ")
+}
+
+fn ratio_words(catalog: Catalog, ratio: Ratio) -> Text {
+  above = ratio.above()
+  var words = List<Text>()
+  for position, term in above {
+    words.push(term_words(catalog, term, position == above.size - 1))
+  }
+
+  for position, term in ratio.below() {
+    is_counted = position == 0 and not ratio.bottom.is_one()
+    words.push(if is_counted { "per {numerals.exact(ratio.bottom)}" } else { "per" })
+    words.push(term_words(catalog, term, is_counted))
+  }
+
+  words.join(" ")
+}
+
+fn term_words(catalog: Catalog, term: Term, is_plural: Bool) -> Text {
+  name = catalog.name(term.unit, is_plural: is_plural)
+  is_length = catalog.dimension_of([Term { unit: term.unit }]).parts() == [("length", 1)]
+  match term.power.abs() {
+    1 => name
+    2 => if is_length { "square {name}" } else { "{name} squared" }
+    3 => if is_length { "cubic {name}" } else { "{name} cubed" }
+    else => numerals.with_power(name, term.power.abs())
+  }
+}
+
+// Joins two pieces of text, either of which may be empty. An angle's degree sign takes no space.
+fn spaced(left: Str, right: Str) -> Text {
+  if left.is_empty() or right.is_empty() or right == "°" { left + right } else { "{left} {right}" }
+}

@@ -1,0 +1,52 @@
+import ../numbers/samples { ratio_of }
+import ../reading/parser { read_quantity, read_target }
+import ./standard { standard_catalog }
+
+fn quantity_of(top: Int, bottom: Int, target: Str) -> Quantity {
+  Quantity { amount: ratio_of(top, bottom), measure: read_target(standard_catalog, target) }
+}
+
+fn shown(top: Int, bottom: Int, target: Str) -> (Text, Bool) {
+  written = write(standard_catalog, quantity_of(top, bottom, target), digits: 4)
+  (written.text(), written.is_rounded)
+}
+
+expect shown(5, 2, "gallons per minute per square foot") == ("2.5 gal/(min·ft²)", false)
+expect shown(2, 3, "L/100km") == ("0.6667 L/100 km", true)
+expect shown(4, 1, "250 mL") == ("4 × 250 mL", false)
+expect shown(4, 1, "1/s") == ("4 per s", false)
+expect shown(143, 2, "inches and feet") == ("5 ft 11.5 in", false)
+expect shown(-3, 1, "ft + in") == ("−0 ft 3 in", false)
+expect shown(719_999, 10_000, "ft + in") == ("6 ft 0 in", true)
+expect shown(71_999_999, 10_000, "h + min + s") == ("2 h 0 min 0 s", true)
+expect shown(450, 1, "min + s per mi") == ("7 min 30 s/mi", false)
+expect shown(50, 1, "m + in") == ("1 m 10.63 in", true)
+
+fn words(target: Str) -> Text {
+  in_words(standard_catalog, read_target(standard_catalog, target))
+}
+
+expect words("gal/min/ft^2") == "gallons per minute per square foot"
+expect words("L/100 km") == "liters per 100 kilometers"
+expect words("kg m/s^2") == "kilogram meters per second squared"
+expect words("ft + in") == "feet and inches"
+
+test "what's written exactly reads back as the same quantity" (top: i32, bottom: u8) {
+  targets = [
+    "ft + in",
+    "° + arcmin + arcsec",
+    "min + s/mi",
+    "1/(100 km)",
+    "cup × 0.53 g/mL",
+    "1/3 L",
+    "1",
+    "J/kg K",
+  ]
+  for target in targets {
+    quantity = quantity_of(top, Int(bottom) + 1, target)
+    read_back = read_quantity(standard_catalog, write(standard_catalog, quantity).text())
+    expect (read_back.amount, read_back.measure) == (quantity.amount, quantity.measure)
+    expect read_target(standard_catalog, target_text(standard_catalog, quantity.measure))
+      == quantity.measure
+  }
+}
