@@ -42,7 +42,7 @@ pub fn read_quantity(catalog: Catalog, text: Str) -> Quantity fails Problem {
 
   Quantity {
     amount: if is_negative { amount.negated() } else { amount },
-    measure: Measure { ratios, mixed: parser.mixed },
+    measure: parser.measure(ratios),
     sums: parser.sums,
   }
 }
@@ -56,7 +56,7 @@ pub fn read_target(catalog: Catalog, text: Str) -> Measure fails Problem {
   }
 
   if not ratios[0].top.is_one() { ratios.insert(0, Ratio {}) }
-  Measure { ratios, mixed: parser.mixed }
+  parser.measure(ratios)
 }
 
 // Finds the unit that the first tokens name, and how many words that takes. The longest name wins,
@@ -70,6 +70,11 @@ pub fn find_unit(catalog: Catalog, tokens: [Token]) -> (UnitId, Size)? {
   }
 
   found
+}
+
+// Once a mixed form is multiplied by another unit, it can't be written as a mixed form again.
+fn Parser.measure(self, take ratios: List<Ratio>) -> Measure {
+  Measure { mixed: if ratios[0].above().size == 1 { @mixed } else { [] }, ratios }
 }
 
 fn Parser.next_kind(self) -> Kind? { @tokens.get(@at)?.kind }

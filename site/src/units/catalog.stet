@@ -39,6 +39,8 @@ pub fn Catalog.new() -> Catalog { Catalog { entries: [], by_symbol: Map(), by_na
 pub fn Catalog.size(self) -> Size { @entries.size }
 pub fn Catalog.unit(self, id: UnitId) -> read Unit { @entries[id.index].unit }
 
+pub fn Catalog.has_shifted_zero(self, id: UnitId) -> Bool { @unit(id).origin is :freezes_at(_) }
+
 // Whether every definition between this unit and the base units is exact.
 pub fn Catalog.is_exact(self, id: UnitId) -> Bool { @entries[id.index].is_exact }
 

@@ -1,0 +1,41 @@
+import ../units/standard { standard_catalog }
+import ./samples { Pair, conversion_of, sample_conversion }
+
+fn exactly(quantity: Str, target: Str) -> Text {
+  answer = conversion_of(quantity, target).answer() else return "no answer"
+  writing.write(standard_catalog, answer).text()
+}
+
+expect exactly("1 gal/min/ft^2", "mm/h") == "2444.75 mm/h"
+expect exactly("1 m", "ft + in") == "3 ft 428/127 in"
+expect exactly("30 mpg", "L/100 km") == "112903/14400 L/100 km"
+expect exactly("8 mph", "min + s per mile") == "7 min 30 s/mi"
+expect exactly("1 L", "250 mL") == "4 × 250 mL"
+expect exactly("1 ft lbf", "ft + in * lbf") == "12 in·lbf"
+expect exactly("1 KiB", "bit") == "8192 bit"
+expect exactly("5 mg/kg", "ppm") == "5 ppm"
+expect exactly("1 cup", "g") == "no answer"
+expect exactly("0 mpg", "L/100 km") == "no answer"
+expect exactly("60 rpm", "Hz") == "no answer"
+
+expect exactly("98.6 °F", "°C") == "37 °C"
+expect exactly("-40 °C", "°F") == "-40 °F"
+expect exactly("0 K", "°F") == "-459.67 °F"
+expect exactly("0 °C", "mK") == "273150 mK"
+expect exactly("10 K", "°R") == "18 °R"
+expect exactly("10 Δ°C", "°F") == "18 °F"
+expect exactly("5 °C/min", "°F/h") == "540 °F/h"
+expect exactly("5 °C/min × 2 min", "°F") == "18 °F"
+
+test "there and back through the fields' text gives the original" (
+  amount: i16,
+  pairs: List<Pair>,
+  is_flipped: Bool,
+) {
+  there = sample_conversion(amount, pairs, is_flipped and amount != 0)
+  question = there.way_back(standard_catalog) else panic("there's no way back")
+  original = writing.write(standard_catalog, there.quantity).text()
+  expect exactly(question.quantity, question.target) == original
+}
+
+expect conversion_of("1 pc^20", "in^20").way_back(standard_catalog) is none
