@@ -1,0 +1,9 @@
+header { display: flex; flex-wrap: wrap; align-items: center; gap: 0.5rem 1.5rem; padding: 1.1rem var(--margin); }
+header > div { flex: 1 1 14rem; min-width: 0; }
+p { margin: 0; overflow-wrap: anywhere; }
+#answer { font: clamp(1.9rem, 5vw, 3rem) / 1.15 var(--font-math); }
+strong { font-weight: 600; }
+.sign { color: var(--muted-foreground); }
+.unit { color: var(--primary-text); }
+label { display: flex; align-items: center; gap: 0.5rem; color: var(--muted-foreground); }
+select { width: auto; }

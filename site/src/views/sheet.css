@@ -1,0 +1,12 @@
+.paper {
+  overflow: hidden;
+  background: var(--sheet);
+  border: 1px solid var(--border);
+  border-radius: 0.9rem;
+  box-shadow: 0 1px 2px #0000000d, 0 14px 30px -20px #0000004d;
+}
+
+.waiting { display: grid; place-content: center; gap: 0.75rem; min-height: 24rem; padding: var(--margin); text-align: center; background: var(--graph-paper); }
+.waiting p { margin: 0; color: var(--muted-foreground); }
+.waiting .quoted { color: var(--foreground); font: 2rem var(--font-math); overflow-wrap: anywhere; }
+mark { color: var(--destructive); background: none; text-decoration: underline wavy 1.5px; text-underline-offset: 0.25em; }
