@@ -36,14 +36,17 @@ pub fn display(number: Fraction, digits: Digits) -> Text {
 // Writes a number with nothing lost, as it could be typed: "2.54" if its decimals end, and
 // otherwise "50/127".
 pub fn exact(number: Fraction) -> Text {
-  // A denominator that's made of twos and fives divides ten to the power of its length in bits.
-  places = number.denominator.magnitude.bit_length()
-  if number.times(ten_to(places)).is_whole() {
-    return fixed(number, places).without_trailing_zeros()
-  }
-
-  "{number.numerator}/{number.denominator}"
+  if not is_decimal(number) { return "{number.numerator}/{number.denominator}" }
+  fixed(number, enough_places(number)).without_trailing_zeros()
 }
+
+// Whether the number's decimals come to an end.
+pub fn is_decimal(number: Fraction) -> Bool {
+  number.times(ten_to(enough_places(number))).is_whole()
+}
+
+// A denominator that's made of twos and fives divides ten to the power of its length in bits.
+fn enough_places(number: Fraction) -> Int { number.denominator.magnitude.bit_length() }
 
 pub fn write(number: Fraction, digits: Digits?) -> Text {
   if digits is some(count) { display(number, count) } else { exact(number) }

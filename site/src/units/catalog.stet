@@ -95,6 +95,8 @@ spec fn Catalog.power_in(self, term: Term, kind: Str) -> Int {
   term.power * entry.dimension.power(kind)
 }
 
+pub fn Catalog.unit_dimension(self, id: UnitId) -> read Dimension { @entries[id.index].dimension }
+
 pub fn Catalog.unit_size(self, id: UnitId) -> Fraction {
   @entries[id.index].size.times(id.prefix_factor())
 }

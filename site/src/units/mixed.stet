@@ -2,7 +2,7 @@
 import ../numbers/fraction { Fraction }
 import ../numbers/numerals { Digits }
 import ./catalog { Catalog }
-import ./ratio { Term, UnitId }
+import ./ratio { UnitId }
 
 pub data Part { amount: Fraction, unit: UnitId }
 
@@ -11,10 +11,10 @@ pub data Sum { parts: List<Part>, total: Part }
 
 // Says why these units can't make one mixed form, if they can't.
 pub fn objection(catalog: Catalog, units: [UnitId]) -> Text? {
-  first = catalog.dimension_of([Term { unit: units[0] }])
+  first = catalog.unit_dimension(units[0])
   for position, unit in units {
     name = catalog.name(unit, is_plural: true)
-    if not catalog.dimension_of([Term { unit }]).matches(first) {
+    if not catalog.unit_dimension(unit).matches(first) {
       others = catalog.name(units[0], is_plural: true)
       return "You can't add {name} to {others}. To multiply them, put × between."
     }

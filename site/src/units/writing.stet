@@ -116,7 +116,7 @@ fn ratio_words(catalog: Catalog, ratio: Ratio) -> Text {
 
 fn term_words(catalog: Catalog, term: Term, is_plural: Bool) -> Text {
   name = catalog.name(term.unit, is_plural: is_plural)
-  is_length = catalog.dimension_of([Term { unit: term.unit }]).parts() == [("length", 1)]
+  is_length = catalog.unit_dimension(term.unit).parts() == [("length", 1)]
   match term.power.abs() {
     1 => name
     2 => if is_length { "square {name}" } else { "{name} squared" }

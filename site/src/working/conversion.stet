@@ -74,7 +74,7 @@ fn find_freezing_points(catalog: Catalog, from: Measure, to: Measure) -> Freezin
 fn thermometer(catalog: Catalog, measure: Measure) -> UnitId? {
   ratio = measure.ratio()
   unit = try ratio.lone_unit()
-  is_temperature = catalog.dimension_of(ratio.terms).matches(Dimension.base("temperature"))
+  is_temperature = catalog.unit_dimension(unit).matches(Dimension.base("temperature"))
   if is_temperature and ratio.value().is_one() and catalog.unit(unit).origin != :step {
     unit
   } else {

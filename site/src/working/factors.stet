@@ -1,0 +1,97 @@
+// Finds the fractions, each equal to one, that turn one set of units into another.
+//
+// It divides the units that there are by the ones that are wanted, and then keeps replacing the
+// most derived unit that's left with its definition. Definitions only point to earlier units, so
+// the two sides meet as soon as they can, and at worst in the base units.
+import ../numbers/fraction { Fraction }
+import ../numbers/numerals
+import ../units/catalog { Catalog }
+import ../units/ratio { Ratio, Term, UnitId, gathered, net_power }
+
+pub data Factor { ratio: Ratio, power: Int, is_exact: Bool }
+
+// A shortcut goes straight between two units of one kind, such as years and seconds.
+pub type Route = every_step | shortcuts
+
+// One of some unit is `size` of these terms.
+data Equivalent { size: Fraction, terms: List<Term>, is_exact: Bool }
+
+pub fn find_factors(catalog: Catalog, from: Ratio, to: Ratio, route: Route) -> List<Factor> {
+  var unwanted = gathered(from.terms + to.raised_to(-1).terms), factors = List<Factor>()
+  loop {
+    term = most_derived(catalog, unwanted) else return in_reading_order(from.terms, factors)
+    equivalent = equivalent_of(catalog, term, unwanted, route)
+    ratio = as_ratio(term.unit, equivalent)
+    unwanted = gathered(unwanted + ratio.raised_to(term.power).terms)
+    factors.push(Factor {
+      ratio: ratio.raised_to(if term.power < 0 { -1 } else { 1 }),
+      power: term.power.abs(),
+      is_exact: equivalent.is_exact,
+    })
+  }
+}
+
+fn most_derived(catalog: Catalog, terms: [Term]) -> Term? {
+  derived = terms.filter(
+    term => term.unit.prefix is not none or catalog.unit(term.unit).meaning is :defined(_)
+  )
+  derived.max_by(term => (term.unit.index, term.unit.prefix is not none))
+}
+
+fn equivalent_of(catalog: Catalog, term: Term, unwanted: [Term], route: Route) -> Equivalent {
+  defined = definition(catalog, term.unit)
+  opposites = unwanted.filter(other => other.power * term.power < 0).map(other => other.unit)
+  partner = opposites.first_where(other => match route {
+    // Changing a prefix isn't worth a step of its own, so an inch is 25.4 mm without a stop at cm.
+    :every_step => defined.terms is [only] and only.power == 1 and only.unit.index == other.index
+    :shortcuts => catalog.unit_dimension(other).matches(catalog.unit_dimension(term.unit))
+  }) else return defined
+
+  Equivalent {
+    size: catalog.unit_size(term.unit).over(catalog.unit_size(partner)),
+    terms: [Term { unit: partner }],
+    is_exact: partner.index == term.unit.index
+      or (catalog.is_exact(term.unit) and catalog.is_exact(partner)),
+  }
+}
+
+fn definition(catalog: Catalog, id: UnitId) -> Equivalent {
+  unit = catalog.unit(id)
+  if id.prefix is none and unit.meaning is :defined(ratio) {
+    return Equivalent { size: ratio.value(), terms: ratio.terms, is_exact: unit.is_exact }
+  }
+
+  Equivalent {
+    size: id.prefix_factor(),
+    terms: [Term { unit: UnitId { index: id.index } }],
+    is_exact: true,
+  }
+}
+
+// Chooses the numbers that a person would write: 231/1, 1/16 or 5/9.
+fn as_ratio(unit: UnitId, equivalent: Equivalent) -> Ratio {
+  size = equivalent.size
+  terms = equivalent.terms + [Term { unit, power: -1 }]
+  (top, bottom) = (Fraction.from_integer(size.numerator), Fraction.from_integer(size.denominator))
+  if numerals.is_decimal(size) and not top.is_one() { return Ratio { top: size, terms } }
+  if numerals.is_decimal(size.inverse()) and Fraction(100).is_below(bottom) {
+    return Ratio { bottom: size.inverse(), terms }
+  }
+
+  Ratio { top, bottom, terms }
+}
+
+// Puts each factor after the unit that it cancels, so that the chain reads from left to right.
+fn in_reading_order(start: [Term], take factors: List<Factor>) -> List<Factor> {
+  var written = start.list(), ordered = List<Factor>()
+  while not factors.is_empty() {
+    position = factors.find_where(
+      factor => factor.ratio.terms.any(term => net_power(written, term.unit) * term.power < 0)
+    )
+    next = factors.remove(position else 0)
+    written += next.ratio.raised_to(next.power).terms
+    ordered.push(next)
+  }
+
+  ordered
+}
