@@ -48,6 +48,12 @@ pub fn is_decimal(number: Fraction) -> Bool {
 // A denominator that's made of twos and fives divides ten to the power of its length in bits.
 fn enough_places(number: Fraction) -> Int { number.denominator.magnitude.bit_length() }
 
+// Writes one of a chain's numbers. It's only cut short, with dots, if it would fill a line.
+pub fn faithful(number: Fraction) -> Text {
+  if fits(number, 24) { return display(number, 24) }
+  if number.bit_length() <= 40 { exact(number) } else { "{display(number, 12)}…" }
+}
+
 pub fn write(number: Fraction, digits: Digits?) -> Text {
   if digits is some(count) { display(number, count) } else { exact(number) }
 }

@@ -1,5 +1,7 @@
+import ../numbers/numerals { with_power }
 import ../reading/parser { read_quantity, read_target }
 import ../units/standard { standard_catalog }
+import ./chain { Link, Side }
 import ./conversion { Conversion }
 
 pub fn conversion_of(quantity: Str, target: Str) -> Conversion {
@@ -26,4 +28,29 @@ pub fn sample_conversion(amount: Int, pairs: [Pair], is_flipped: Bool) -> Conver
   from = pairs.first_items(3).map(pair => term_text(pair, pair.from, false)).join("")
   to = pairs.first_items(3).map(pair => term_text(pair, pair.to, is_flipped)).join("")
   conversion_of("{amount}/7{from}", "1{to}")
+}
+
+// Writes a chain on one line, with what's struck in square brackets.
+pub fn chain_text(links: [Link]) -> Text {
+  texts = links.map(link => {
+    below = if link.bottom.is_empty() { "" } else { " / {side_text(link.bottom)}" }
+    "{link.sign} {side_text(link.top)}{below}"
+  })
+
+  texts.join(" ").trim()
+}
+
+fn side_text(side: Side) -> Text {
+  marks = side.marks.map(mark => {
+    (whole, left) = (with_power(mark.symbol, mark.power), with_power(mark.symbol, mark.left))
+    if mark.left == mark.power {
+      whole
+    } else if mark.left == 0 {
+      "[{whole}]"
+    } else {
+      "[{whole}]→{left}"
+    }
+  })
+
+  "{side.number} {marks.join(" ")}".trim()
 }
