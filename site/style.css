@@ -17,4 +17,4 @@
     linear-gradient(90deg, var(--grid-line) 1px, transparent 1px) -1px 0 / 20px 20px;
 }
 
-body { background: light-dark(#f4f0e6, #15171a); }
+html, body { background: light-dark(#f4f0e6, #15171a); }

@@ -2,24 +2,22 @@ import ../numbers/numerals { Digits }
 import ../units/catalog { Catalog }
 import ../units/quantity { Quantity }
 import ../units/writing { Written }
+import ../working/conversion { Conversion }
+import ../working/notes
 
 const digit_choices: List<Digits> = [2, 3, 4, 5, 6, 8, 10, 15]
 
-pub view Answer(catalog: Catalog, answer: Quantity, is_flipped: Bool, edit digits: Digits) {
+pub view Answer(catalog: Catalog, conversion: Conversion, answer: Quantity, edit digits: Digits) {
   live written = writing.write(catalog, answer, digits: @digits)
 
   <header>
     <div>
       <p id="answer" role="status">
-        // A flipped answer isn't equal to the quantity, so it gets an arrow.
-        if is_flipped { <span class="sign">"⇅ "</span> }
-        if @written.is_rounded {
-          <span class="sign">"≈ "</span>
-        } else if not is_flipped {
-          <span class="sign">"= "</span>
-        }
+        is_exact = conversion.is_exact and not @written.is_rounded
+        <span class="sign">"{sign(conversion.is_flipped(), is_exact)} "</span>
         <Pieces written={@written}/>
       </p>
+      <p id="exactness" class="muted">{notes.exactness(catalog, conversion, @digits)}</p>
     </div>
     <label>
       "Digits"
@@ -28,6 +26,14 @@ pub view Answer(catalog: Catalog, answer: Quantity, is_flipped: Bool, edit digit
       </select>
     </label>
   </header>
+}
+
+// A flipped answer isn't equal to the quantity, so it gets arrows in place of an equals sign.
+table sign(is_flipped: Bool, is_exact: Bool) -> Str {
+  false | true  => "="
+  false | false => "≈"
+  true  | true  => "⇅"
+  true  | false => "⇅ ≈"
 }
 
 view Pieces(written: Written) {

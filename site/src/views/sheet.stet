@@ -4,14 +4,19 @@ import ../reading/problem { Problem }
 import ../units/catalog { Catalog }
 import ../working/attempt { Attempt }
 import ../working/conversion { Conversion, Question }
+import ../working/chain { lay_out }
+import ../working/factors { Route }
+import ../working/notes
 import ./answer { Answer }
+import ./chain_view { Chain }
+
+var digits: Digits = 6
+var route = Route.every_step
 
 pub view Sheet(catalog: Catalog, question: Question, attempt: Attempt) {
-  var digits: Digits = 6
-
   <section class="paper" aria-label="Working">
     if attempt.conversion is some(conversion) {
-      <Worked catalog={catalog} conversion={conversion} digits={edit @digits}/>
+      <Worked catalog={catalog} conversion={conversion}/>
     } else if attempt.quantity is :unreadable(problem) {
       <Unreadable text={question.quantity} problem={problem}/>
     } else if attempt.target is :unreadable(problem) {
@@ -22,14 +27,10 @@ pub view Sheet(catalog: Catalog, question: Question, attempt: Attempt) {
   </section>
 }
 
-view Worked(catalog: Catalog, conversion: Conversion, edit digits: Digits) {
+view Worked(catalog: Catalog, conversion: Conversion) {
   if conversion.answer() is some(answer) {
-    <Answer
-      catalog={catalog}
-      answer={answer}
-      is_flipped={conversion.is_flipped()}
-      digits={edit @digits}
-    />
+    <Answer catalog={catalog} conversion={conversion} answer={answer} digits={edit @digits}/>
+    <Working catalog={catalog} conversion={conversion}/>
   } else if conversion.outcome is :mismatched(_) {
     <div class="waiting" role="status"><p>"These measure different things."</p></div>
   } else {
@@ -38,6 +39,25 @@ view Worked(catalog: Catalog, conversion: Conversion, edit digits: Digits) {
       <p>"These units are each other upside down, and zero can't be turned over."</p>
     </div>
   }
+}
+
+view Working(catalog: Catalog, conversion: Conversion) {
+  <div class="working">
+    <div class="routes">
+      <div class="segmented" role="group" aria-label="Length of the chain">
+        <RouteButton choice={:every_step} label="Every step"/>
+        <RouteButton choice={:shortcuts} label="Shortcuts"/>
+      </div>
+    </div>
+    <Chain links={lay_out(catalog, conversion, @route, @digits)}/>
+    for position, note in notes.explain(catalog, conversion) key position {
+      <p class="note"><strong>"{note.title}."</strong>" {note.text}"</p>
+    }
+  </div>
+}
+
+view RouteButton(choice: Route, label: Str) {
+  <button class="small" aria-pressed={@route == choice} on.click={@route = choice}>{label}</button>
 }
 
 view Unreadable(text: Str, problem: Problem) {

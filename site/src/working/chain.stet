@@ -2,7 +2,6 @@
 import ../numbers/fraction { Fraction }
 import ../numbers/numerals { Digits }
 import ../units/catalog { Catalog }
-import ../units/quantity { Quantity }
 import ../units/ratio { Ratio }
 import ../units/writing
 import ./conversion { Conversion }
@@ -36,13 +35,12 @@ pub fn lay_out(
   route: Route,
   digits: Digits,
 ) -> List<Link> {
-  answer = conversion.answer() else return []
   exponent = if conversion.is_flipped() { -1 } else { 1 }
   from = conversion.quantity.measure.ratio().raised_to(exponent)
   factors = find_factors(catalog, from, conversion.target.ratio(), route)
   drafts =
     givens(catalog, conversion, exponent) + factors.map(factor => draft_factor(catalog, factor))
-  ending = shift(catalog, conversion) + results(catalog, answer, digits)
+  ending = shift(catalog, conversion) + results(catalog, conversion, digits)
   struck(drafts) + ending.map(draft => unstruck(draft))
 }
 
@@ -130,18 +128,25 @@ fn shift(catalog: Catalog, conversion: Conversion) -> List<Draft> {
 }
 
 // What the chain comes to. If the target is like L/100 km or ft + in, that's then restated.
-fn results(catalog: Catalog, answer: Quantity, digits: Digits) -> List<Draft> {
+fn results(catalog: Catalog, conversion: Conversion, digits: Digits) -> List<Draft> {
+  answer = conversion.answer() else return []
   target = answer.measure.ratio()
   value = answer.amount.times(target.value())
   product = Draft {
-    sign: if numerals.fits(value, digits) { "=" } else { "≈" },
+    sign: if conversion.is_exact and numerals.fits(value, digits) { "=" } else { "≈" },
     top: numerals.display(value, digits),
     units: standings(catalog, target),
   }
 
   if target.value().is_one() and answer.measure.mixed.is_empty() { return [product] }
   written = writing.write(catalog, answer, digits: digits)
-  [product, Draft { sign: if written.is_rounded { "≈" } else { "=" }, top: written.text() }]
+  [
+    product,
+    Draft {
+      sign: if conversion.is_exact and not written.is_rounded { "=" } else { "≈" },
+      top: written.text(),
+    },
+  ]
 }
 
 fn standings(catalog: Catalog, ratio: Ratio) -> List<Standing> {

@@ -7,6 +7,7 @@ import ../units/dimension { Dimension }
 import ../units/quantity { Measure, Quantity }
 import ../units/ratio { UnitId }
 import ../units/writing
+import ./factors { find_factors }
 
 const freezing_kelvins = Fraction(27_315).over(Fraction(100))
 
@@ -21,6 +22,8 @@ pub type Conversion {
   // This is none unless the quantity is a thermometer's reading.
   pub readonly freezing_points: FreezingPoints?,
   pub readonly outcome: Outcome,
+  // Whether every factor between the two measures is exactly defined.
+  pub readonly is_exact: Bool,
 }
 
 pub fn Conversion.new(catalog: Catalog, quantity: Quantity, target: Measure) -> Conversion {
@@ -28,7 +31,10 @@ pub fn Conversion.new(catalog: Catalog, quantity: Quantity, target: Measure) -> 
   from = scale_of(catalog, quantity.measure, freezing_points?.from)
   to = scale_of(catalog, target, freezing_points?.to)
   outcome = convert(quantity.amount, from, to)
-  Conversion { quantity, target, from, to, freezing_points, outcome }
+  start = quantity.measure.ratio().raised_to(if outcome is :flipped(_) { -1 } else { 1 })
+  factors = find_factors(catalog, start, target.ratio(), :every_step)
+  is_exact = factors.all(factor => factor.is_exact)
+  Conversion { quantity, target, from, to, freezing_points, outcome, is_exact }
 }
 
 pub fn Conversion.answer(self) -> Quantity? {

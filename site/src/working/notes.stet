@@ -1,0 +1,76 @@
+// The sentences that explain a conversion.
+import ../numbers/numerals { Digits }
+import ../units/catalog { Catalog }
+import ../units/mixed { Sum }
+import ../units/writing
+import ./conversion { Conversion }
+
+const max_exact_characters = 70
+
+pub data Note { title: Text, text: Text }
+
+// Says how the answer that's shown differs from the true one.
+pub fn exactness(catalog: Catalog, conversion: Conversion, digits: Digits) -> Text {
+  answer = conversion.answer() else return ""
+  if not conversion.is_exact {
+    return "Not exact, since a factor was measured or has π in it."
+  }
+
+  if not writing.write(catalog, answer, digits: digits).is_rounded {
+    return "Exact, with nothing rounded."
+  }
+
+  exact = writing.write(catalog, answer).text()
+  if exact.char_count() <= max_exact_characters {
+    "Exactly {exact}"
+  } else {
+    "Rounded from an exact fraction that's too long to show."
+  }
+}
+
+pub fn explain(catalog: Catalog, conversion: Conversion) -> List<Note> {
+  var notes = conversion.quantity.sums.map(sum => about_sum(catalog, sum))
+  if conversion.is_flipped() { notes.push(about_flip(catalog, conversion)) }
+  if about_temperature(catalog, conversion) is some(note) { notes.push(note) }
+  notes
+}
+
+fn about_sum(catalog: Catalog, sum: Sum) -> Note {
+  parts = writing.write_parts(catalog, sum.parts, none).text()
+  total = writing.write_parts(catalog, [sum.total], none).text()
+  Note { title: "Added up first", text: "{parts} is {total}." }
+}
+
+fn about_flip(catalog: Catalog, conversion: Conversion) -> Note {
+  from = writing.in_words(catalog, conversion.quantity.measure)
+  to = writing.in_words(catalog, conversion.target)
+  Note {
+    title: "Upside down",
+    text: "“{from}” and “{to}” are reciprocals, so doubling one halves the other. They can't be "
+      + "equal, and what's converted is 1 ÷ your quantity.",
+  }
+}
+
+fn about_temperature(catalog: Catalog, conversion: Conversion) -> Note? {
+  if conversion.freezing_points is none {
+    terms = conversion.quantity.ratio().terms + conversion.target.ratio().terms
+    if not terms.any(term => catalog.has_shifted_zero(term.unit)) { return none }
+    return Note {
+      title: "A change in temperature",
+      text: "A degree here is a step, and not a thermometer's reading, so no 32 or 273.15 is added.",
+    }
+  }
+
+  if conversion.from.to_base(conversion.quantity.amount).is_negative() {
+    return Note {
+      title: "Below absolute zero",
+      text: "The arithmetic works, but nothing can be this cold.",
+    }
+  }
+
+  Note {
+    title: "A thermometer's reading",
+    text: "These scales start at different zeros, so the degrees are counted from where water "
+      + "freezes. For a change in temperature, write deltaC or deltaF.",
+  }
+}
