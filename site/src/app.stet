@@ -39,7 +39,7 @@ view Page(edit have: Text = "0.15 gal/min/ft^2", edit want: Text = "mm/h") at "/
       </button>
       <Field id="want" label="I want" example="m/s" text={edit @want} status={@attempt.target}/>
     </div>
-    <Sheet catalog={standard_catalog} question={@question} attempt={@attempt}/>
+    <Sheet catalog={standard_catalog} question={@question} attempt={@attempt} on.ask={ask(value)}/>
   </main>
   <tooltips.Tooltips/>
 }

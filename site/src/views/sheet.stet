@@ -9,14 +9,15 @@ import ../working/factors { Route }
 import ../working/notes
 import ./answer { Answer }
 import ./chain_view { Chain }
+import ./mismatch { Mismatch }
 
 var digits: Digits = 6
 var route = Route.every_step
 
-pub view Sheet(catalog: Catalog, question: Question, attempt: Attempt) {
+pub view Sheet(catalog: Catalog, question: Question, attempt: Attempt, on.ask: Question) {
   <section class="paper" aria-label="Working">
     if attempt.conversion is some(conversion) {
-      <Worked catalog={catalog} conversion={conversion}/>
+      <Worked catalog={catalog} question={question} conversion={conversion} on.ask={on.ask(value)}/>
     } else if attempt.quantity is :unreadable(problem) {
       <Unreadable text={question.quantity} problem={problem}/>
     } else if attempt.target is :unreadable(problem) {
@@ -27,12 +28,18 @@ pub view Sheet(catalog: Catalog, question: Question, attempt: Attempt) {
   </section>
 }
 
-view Worked(catalog: Catalog, conversion: Conversion) {
+view Worked(catalog: Catalog, question: Question, conversion: Conversion, on.ask: Question) {
   if conversion.answer() is some(answer) {
     <Answer catalog={catalog} conversion={conversion} answer={answer} digits={edit @digits}/>
     <Working catalog={catalog} conversion={conversion}/>
-  } else if conversion.outcome is :mismatched(_) {
-    <div class="waiting" role="status"><p>"These measure different things."</p></div>
+  } else if conversion.outcome is :mismatched(leftover) {
+    <Mismatch
+      catalog={catalog}
+      question={question}
+      conversion={conversion}
+      leftover={leftover}
+      on.ask={on.ask(value)}
+    />
   } else {
     <div class="waiting" role="status">
       <p class="quoted">"1 ÷ 0"</p>

@@ -1,0 +1,54 @@
+import test_tabs { css }
+import ../visitor { ask, shown, typed }
+
+with test_tabs
+
+test "different things aren't converted, and the leftover is named" {
+  tab = ask("3 gal/min", "mm/h")
+  expect (shown(tab, "#leftover"), shown(tab, "#answer")) == ("Left over: area", "")
+  expect shown(tab, "#reason").starts_with("You have flow rate and want speed.")
+  expect shown(tab, ".chain .result") == "= length²"
+  expect shown(tab, ".chain del") == "3 | time | time | length"
+  expect tab.is_visible("What's missing is area. Divide by it, and the rest will cancel.")
+  expect tab.is_disabled("Convert back")
+}
+
+test "what's missing can be supplied, but nothing else can" {
+  tab = ask("3 gal/min", "mm/h")
+  for (supplied, refusal) in [
+    ("20 ft", "That's length, and what's missing is area."),
+    ("0 acre", "It has to be more than zero."),
+    ("2 lawns", "“lawns” isn't a known unit."),
+  ] {
+    tab.type(css("#supplied"), supplied)
+    expect shown(tab, "form .danger") == ""
+    tab.press("enter")
+    expect (shown(tab, "form .danger"), typed(tab)) == (refusal, "3 gal/min → mm/h")
+  }
+
+  tab.type(css("#supplied"), "4 ft * 5 ft")
+  tab.click("Put it in the chain")
+  expect (typed(tab), shown(tab, "#answer")) == ("3 gal/min ÷ 20 ft·ft → mm/h", "≈ 366.713 mm/h")
+}
+
+test "a familiar density is multiplied or divided, as the gap needs" {
+  tab = ask("2 L", "g")
+  expect shown(tab, "#leftover") == "Left over: volume per mass"
+  expect tab.is_visible("What's missing is density. Multiply by it, and the rest will cancel.")
+  expect tab.count(css(".paper form button[type=button]")) == 4
+  tab.click("Flour, 0.53 g/mL")
+  expect shown(tab, "#answer") == "= 1,060 g"
+  tab.type("I have", "170 g")
+  tab.type("I want", "mL")
+  tab.click("Sugar, 0.85 g/mL")
+  expect (typed(tab), shown(tab, "#answer")) == ("170 g ÷ 0.85 g/mL → mL", "= 200 mL")
+}
+
+test "a refusal goes when the gap changes" {
+  tab = ask("3 m", "s")
+  tab.type(css("#supplied"), "2 kg")
+  tab.press("enter")
+  expect shown(tab, "form .danger") == "That's mass, and what's missing is speed."
+  tab.type("I want", "m/s")
+  expect shown(tab, "form .danger") == ""
+}
