@@ -1,0 +1,53 @@
+import ../units/standard { standard_catalog }
+import ./samples { Pair, conversion_of, sample_conversion }
+
+fn both(conversion: Conversion) -> List<Ruler> {
+  span = span_around(standard_catalog, conversion)
+  lower = lower_ruler(standard_catalog, conversion, span) else panic("there's no lower ruler")
+  [upper_ruler(standard_catalog, conversion, span), lower]
+}
+
+// Each ruler's title, and its first three labels with how far along they are.
+fn starts(quantity: Str, target: Str) -> List<Text> {
+  both(conversion_of(quantity, target)).map(ruler => {
+    labels = ruler.legible_ticks(0.0)
+      .first_items(3)
+      .map(tick => "{tick.label} at {tick.percent.to_fixed(1)}")
+    "{ruler.title}: {labels.join(", ")}"
+  })
+}
+
+expect starts("5 in", "cm")
+  == ["in: 0 at 0.0, 1 at 12.5, 2 at 25.0", "cm: 0 at 0.0, 2 at 9.8, 4 at 19.7"]
+
+expect starts("-5 in", "cm")[0] == "in: −8 at 0.0, −7 at 12.5, −6 at 25.0"
+
+expect starts("20 °C", "°F")
+  == ["°C: −10 at 0.0, 0 at 12.5, 10 at 25.0", "°F: 20 at 4.2, 40 at 18.1, 60 at 31.9"]
+
+expect starts("10 km/L", "L/100 km")
+  == ["km/L: 7 at 0.0, 8 at 12.5, 9 at 25.0", "L/100 km: 14 at 1.8, 13 at 8.7, 12 at 16.7"]
+
+expect starts("1 m", "ft + in")[1] == "ft + in: 0 at 0.0, 6 in at 9.5, 1 ft at 19.1"
+expect starts("5 km", "nm")[1] == "× 10¹² nm: 0 at 0.0, 1 at 12.5, 2 at 25.0"
+
+test "labels that would overlap are left out" {
+  ruler = both(conversion_of("500 m", "m"))[0]
+  expect ruler.legible_ticks(5.0).map(tick => tick.label) == ["0", "200", "400", "600", "800"]
+}
+
+test "the amount is on the rulers, and their marks run in order from end to end" (
+  amount: i16,
+  pair: Pair,
+  is_flipped: Bool,
+) {
+  conversion = sample_conversion(amount, [pair], is_flipped and amount != 0)
+  expect 0.0
+    <= span_around(standard_catalog, conversion).percent_at(conversion.quantity.amount)
+    <= 100.0
+  for ruler in both(conversion) {
+    places = ruler.ticks.map(tick => tick.percent)
+    expect 40 <= places.size <= 121 and places[0] >= 0.0 and places[places.size - 1] <= 100.0
+    for at in 1..places.size { expect places[at - 1] < places[at] }
+  }
+}
