@@ -10,6 +10,7 @@ import ../working/notes
 import ./answer { Answer }
 import ./chain_view { Chain }
 import ./mismatch { Mismatch }
+import ./rulers_view { Rulers }
 
 var digits: Digits = 6
 var route = Route.every_step
@@ -32,6 +33,14 @@ view Worked(catalog: Catalog, question: Question, conversion: Conversion, on.ask
   if conversion.answer() is some(answer) {
     <Answer catalog={catalog} conversion={conversion} answer={answer} digits={edit @digits}/>
     <Working catalog={catalog} conversion={conversion}/>
+    <Rulers
+      catalog={catalog}
+      question={question}
+      conversion={conversion}
+      answer={answer}
+      digits={@digits}
+      on.ask={on.ask(value)}
+    />
   } else if conversion.outcome is :mismatched(leftover) {
     <Mismatch
       catalog={catalog}

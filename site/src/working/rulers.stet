@@ -27,6 +27,10 @@ pub fn Span.percent_at(self, amount: Fraction) -> F64 {
   marks * 100.0 / F64(@mark_count())
 }
 
+pub fn Span.nearest_mark(self, amount: Fraction) -> Int {
+  (@percent_at(amount) * F64(@mark_count()) / 100.0).round().to_int_clamped(0, @mark_count())
+}
+
 pub type Weight = small | middle | large
 
 // Only a large mark has a label.
