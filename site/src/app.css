@@ -8,7 +8,7 @@ h1 s { text-decoration: none; background: linear-gradient(to top left, transpare
 .swap { width: 2.75rem; height: 2.75rem; margin-top: 1.95rem; border-radius: 50%; background: var(--sheet); }
 
 @media (max-width: 40rem) {
-  .question { grid-template-columns: 1fr auto; }
+  .question { grid-template-columns: 1fr auto; row-gap: 0.6rem; }
   .question > :global(:last-child) { grid-column: 1 / -1; }
   .swap { rotate: 90deg; }
 }

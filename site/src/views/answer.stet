@@ -28,12 +28,12 @@ pub view Answer(catalog: Catalog, conversion: Conversion, answer: Quantity, edit
   </header>
 }
 
-// A flipped answer isn't equal to the quantity, so it gets arrows in place of an equals sign.
+// A flipped answer isn't equal to the quantity, but to its reciprocal.
 table sign(is_flipped: Bool, is_exact: Bool) -> Str {
   false | true  => "="
   false | false => "≈"
-  true  | true  => "⇅"
-  true  | false => "⇅ ≈"
+  true  | true  => "Flipped ="
+  true  | false => "Flipped ≈"
 }
 
 view Pieces(written: Written) {

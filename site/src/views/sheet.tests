@@ -40,12 +40,12 @@ test "the answer says whether it's exact" {
 
 test "an upside-down pair is flipped and explained" {
   tab = ask("30 mpg", "liters per hundred kilometers")
-  expect shown(tab, "#answer") == "⇅ ≈ 7.84049 L/100 km"
+  expect shown(tab, "#answer") == "Flipped ≈ 7.84049 L/100 km"
   expect shown(tab, ".chain li:first-child") == "1 over 30 mpg"
   expect shown(tab, ".note")
-    .starts_with("Upside down. “miles per gallon” and “liters per 100 kilometers”")
+    .starts_with("Upside down. More miles per gallon means fewer liters per 100 kilometers")
   tab.click("Convert back")
-  expect shown(tab, "#answer") == "⇅ 30 mpg"
+  expect shown(tab, "#answer") == "Flipped = 30 mpg"
 }
 
 test "sums and temperatures are explained" {

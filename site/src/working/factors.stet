@@ -39,13 +39,11 @@ fn most_derived(catalog: Catalog, terms: [Term]) -> Term? {
 }
 
 fn equivalent_of(catalog: Catalog, term: Term, unwanted: [Term], route: Route) -> Equivalent {
-  defined = definition(catalog, term.unit)
   opposites = unwanted.filter(other => other.power * term.power < 0).map(other => other.unit)
   partner = opposites.first_where(other => match route {
-    // Changing a prefix isn't worth a step of its own, so an inch is 25.4 mm without a stop at cm.
-    :every_step => defined.terms is [only] and only.power == 1 and only.unit.index == other.index
+    :every_step => is_one_step(catalog, term.unit, other)
     :shortcuts => catalog.unit_dimension(other).matches(catalog.unit_dimension(term.unit))
-  }) else return defined
+  }) else return definition(catalog, term.unit)
 
   Equivalent {
     size: catalog.unit_size(term.unit).over(catalog.unit_size(partner)),
@@ -53,6 +51,16 @@ fn equivalent_of(catalog: Catalog, term: Term, unwanted: [Term], route: Route) -
     is_exact: partner.index == term.unit.index
       or (catalog.is_exact(term.unit) and catalog.is_exact(partner)),
   }
+}
+
+// A small change of prefix isn't worth a step of its own, so an inch is 25.4 mm. It does stop at
+// 2.54 cm on the way to kilometers, since nobody would recognize 0.0000254.
+fn is_one_step(catalog: Catalog, unit: UnitId, other: UnitId) -> Bool {
+  [only] = definition(catalog, unit).terms else return false
+  magnitude = numerals.magnitude(catalog.unit_size(unit).over(catalog.unit_size(other)))
+  only.power == 1
+    and only.unit.index == other.index
+    and (unit.index == other.index or magnitude.abs() <= 2)
 }
 
 fn definition(catalog: Catalog, id: UnitId) -> Equivalent {

@@ -16,7 +16,7 @@ fn listed(quantity: Str, target: Str, route: Route = :every_step) -> Text {
 }
 
 expect listed("gal/min/ft^2", "mm/h") == "(231 in³/gal) (1 ft/12 in)² (25.4 mm/in) (60 min/h)"
-expect listed("km", "mi") == "(1 in/0.0000254 km) (1 ft/12 in) (1 mi/5280 ft)"
+expect listed("km", "mi") == "(100000 cm/km) (1 in/2.54 cm) (1 ft/12 in) (1 mi/5280 ft)"
 expect listed("km", "mi", route: :shortcuts) == "(1 mi/1.609344 km)"
 expect listed("g/cm^3", "kg/m^3") == "(1 kg/1000 g) (100 cm/m)³"
 expect listed("tsp", "cup") == "(1 tbsp/3 tsp) (1 cup/16 tbsp)"

@@ -46,8 +46,8 @@ fn about_flip(catalog: Catalog, conversion: Conversion) -> Note {
   to = writing.in_words(catalog, conversion.target)
   Note {
     title: "Upside down",
-    text: "“{from}” and “{to}” are reciprocals, so doubling one halves the other. They can't be "
-      + "equal, and what's converted is 1 ÷ your quantity.",
+    text: "More {from} means fewer {to}: double one, and the other halves. No factor can do that, "
+      + "so the chain starts by turning your quantity over.",
   }
 }
 
