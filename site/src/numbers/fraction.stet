@@ -57,6 +57,7 @@ pub fn Fraction.is_negative(self) -> Bool {
   @numerator.compare(Integer.from_int(0)) < 0
 }
 
+pub fn Fraction.is_positive(self) -> Bool { @numerator.sign() > 0 }
 pub fn Fraction.is_one(self) -> Bool { @numerator == @denominator }
 pub fn Fraction.is_whole(self) -> Bool { @denominator.to_int() == 1 }
 

@@ -25,7 +25,7 @@ pub data Unit {
 } where symbols.size > 0 and names.size > 0
 
 // A unit, with what it comes to in base units.
-data Entry { unit: Unit, dimension: Dimension, size: Fraction, is_exact: Bool }
+data Entry { unit: Unit, dimension: Dimension, size: Fraction, is_exact: Bool, unfolded: Int }
 
 pub type Catalog { entries: List<Entry>, by_symbol: Map<Text, Size>, by_name: Map<Text, Size> }
   claim every index, entry in @entries {
@@ -74,7 +74,8 @@ pub fn Catalog.add(edit self, unit: Unit) {
     @by_name[unicode.lower(name.plural)] = @entries.size
   }
 
-  @entries.push(Entry { unit, dimension, size, is_exact })
+  unfolded = if unit.meaning is :defined(ratio) { max(@unfolded_count(ratio.terms), 1) } else { 1 }
+  @entries.push(Entry { unit, dimension, size, is_exact, unfolded })
 }
 
 pub fn Catalog.dimension_of(self, terms: [Term]) -> Dimension {
@@ -95,6 +96,12 @@ spec fn Catalog.power_in(self, term: Term, kind: Str) -> Int {
   term.power * entry.dimension.power(kind)
 }
 
+// How many units these would be if every definition were written out, and nothing canceled. That
+// bounds the powers in a chain.
+pub fn Catalog.unfolded_count(self, terms: [Term]) -> Int {
+  terms.sum(term => term.power.abs() * @entries[term.unit.index].unfolded)
+}
+
 pub fn Catalog.unit_dimension(self, id: UnitId) -> read Dimension { @entries[id.index].dimension }
 
 pub fn Catalog.unit_size(self, id: UnitId) -> Fraction {
@@ -113,14 +120,20 @@ pub fn Catalog.size_of(self, ratio: Ratio) -> Fraction {
 // Case matters in a symbol, since mW isn't MW, but not in a name. A whole spelling comes before one
 // with a prefix, so "min" is a minute.
 pub fn Catalog.find(self, spelling: Str) -> UnitId? {
-  name = unicode.lower(spelling)
   if @by_symbol.get(spelling) is some(index) { return UnitId { index } }
-  if @by_name.get(name) is some(index) { return UnitId { index } }
   for prefix in Prefix.all {
-    if @find_after(prefix, name.strip_prefix(prefix.name), @by_name) is some(id) { return id }
     for symbol in prefix.typed_symbols() {
       if @find_after(prefix, spelling.strip_prefix(symbol), @by_symbol) is some(id) { return id }
     }
+  }
+
+  @find_name(unicode.lower(spelling))
+}
+
+fn Catalog.find_name(self, name: Str) -> UnitId? {
+  if @by_name.get(name) is some(index) { return UnitId { index } }
+  for prefix in Prefix.all {
+    if @find_after(prefix, name.strip_prefix(prefix.name), @by_name) is some(id) { return id }
   }
 
   none

@@ -59,6 +59,8 @@ fn kind_of(name: Str, usual_unit: Str) -> Kind {
   Kind { name, usual_unit, dimension: standard_catalog.dimension_of(measure.ratio().terms) }
 }
 
+pub fn is_kind(name: Str) -> Bool { kinds.any(kind => kind.name == name) }
+
 // Finds the most familiar kind that's either this dimension or its inverse.
 pub fn either_way_up(dimension: Dimension) -> Kind? {
   inverse = dimension.inverse()

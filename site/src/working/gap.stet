@@ -1,6 +1,7 @@
 // What lies between two units that measure different things, and how it can be filled. Filling it
 // changes the quantity into one that does match, so the mismatch itself is never converted.
 import ../reading/parser
+import ../reading/problem { Refusal }
 import ../units/catalog { Catalog }
 import ../units/dimension { Dimension }
 import ../units/kinds
@@ -11,8 +12,6 @@ import ./strike { Standing }
 
 // The quantity has to be divided or multiplied by something of this kind.
 pub data Missing { name: Text, usual_unit: Text?, is_divisor: Bool }
-
-pub data Refusal { message: Text }
 
 pub table Filler  | label: Str                | quantity: Str {
   water           | "Water"                   | "1 g/mL"
@@ -61,9 +60,7 @@ pub fn fill(catalog: Catalog, question: Question, leftover: Dimension, supplied:
     fail Refusal { message: problem.message }
   }
 
-  if quantity.amount.is_zero() or quantity.amount.is_negative() {
-    fail Refusal { message: "It has to be more than zero." }
-  }
+  if not quantity.amount.is_positive() { fail Refusal { message: "It has to be more than zero." } }
 
   dimension = catalog.dimension_of(quantity.ratio().terms)
   is_divisor = dimension.matches(leftover)

@@ -1,0 +1,154 @@
+// The units that someone defines. They're kept as the text that was typed, in any order, and the
+// catalog is built again from that text after each change.
+import json { Json }
+import ../reading/parser
+import ../reading/problem { Refusal }
+import ../reading/tokens { tokenize }
+import ../units/catalog { Catalog, Unit }
+import ../units/standard { standard_catalog }
+import ./naming
+
+// Definitions multiply each other, so without limits a few of them could stall the page.
+const max_unfolded_units = 60
+const max_size_bits = 400
+
+// If the text is blank, the unit is a new kind of thing.
+pub data Definition { key name: Text, text: Text }
+pub Definition is Json
+
+// A definition that's at fault is left out of the catalog, and has its reason under its name.
+pub data Built { catalog: Catalog, faults: Map<Text, Text> }
+
+// A definition that's waiting for the other definitions that it uses.
+data Waiting { unit: Unit, text: Text, needs: List<Text> = [] }
+
+pub fn build(definitions: [Definition]) -> Built {
+  var built = Built { catalog: standard_catalog, faults: Map() }
+  var waiting = outline(definitions, edit built.faults)
+  while first_ready(waiting) is some(name) {
+    ready = waiting.swap_remove(name) else panic("it was just found")
+    add(edit built.catalog, ready) catch refusal { built.faults[name] = refusal.message }
+  }
+
+  for name, _ in waiting {
+    built.faults[name] = match circle_through(name, waiting) {
+      some(circle) => "A unit can't be defined through itself: {circle.join(" → ")}."
+      none => "It uses a unit that's defined through itself."
+    }
+  }
+
+  built
+}
+
+// Adds a definition, or puts it in place of the one that's named `replacing`.
+pub fn define(edit definitions: List<Definition>, definition: Definition, replacing: Str? = none) {
+  claim if fails { identical(definitions, old definitions) } else { definitions.has(definition) }
+
+  var changed = copy definitions
+  match changed.find_where(other => replacing == other.name) {
+    some(position) => changed[position] = definition
+    none => changed.push(definition)
+  }
+
+  faults = build(changed).faults
+  if faults.get(definition.name) is some(message) { fail Refusal { message } }
+  check_nothing_breaks(definitions, faults)
+  definitions = changed
+}
+
+pub fn remove(edit definitions: List<Definition>, name: Str) {
+  changed = definitions.filter(definition => definition.name != name)
+  check_nothing_breaks(definitions, build(changed).faults)
+  definitions = changed
+}
+
+// A fault that was there before doesn't stand in the way, or it could never be cleared up.
+fn check_nothing_breaks(before: [Definition], faults: Map<Text, Text>) {
+  known = build(before).faults
+  for name, _ in faults {
+    if not known.has(name) {
+      fail Refusal { message: "That would break “{name}”, so change that first." }
+    }
+  }
+}
+
+// Gives every unit its name first, so that it's clear which ones each definition uses, even in the
+// plural or with a prefix.
+fn outline(definitions: [Definition], edit faults: Map<Text, Text>) -> Map<Text, Waiting> {
+  var names = copy standard_catalog, waiting = Map<Text, Waiting>()
+  for definition in definitions {
+    unit = naming.new_unit(names, definition.name) catch refusal {
+      faults[definition.name] = refusal.message
+      continue
+    }
+
+    names.add(unit)
+    waiting[definition.name] = Waiting { unit, text: definition.text }
+  }
+
+  for _, edit entry in waiting { entry.needs = own_units_in(names, entry.text) }
+  waiting
+}
+
+fn own_units_in(names: Catalog, text: Str) -> List<Text> {
+  // Text that can't be split up uses nothing, and its problem is reported when it's added.
+  tokens = tokenize(text) catch _ { return [] }
+  var found = List<Text>(), at = 0
+  while at < tokens.size {
+    named = parser.find_unit(names, tokens[at..])
+    if named is some((unit, _)) and unit.index >= standard_catalog.size() {
+      found.push(names.unit(unit).symbols[0])
+    }
+
+    at += named?.1 else 1
+  }
+
+  found
+}
+
+fn first_ready(waiting: Map<Text, Waiting>) -> Text? {
+  for name, entry in waiting {
+    if not entry.needs.any(need => waiting.has(need)) { return name }
+  }
+
+  none
+}
+
+fn add(edit catalog: Catalog, ready: Waiting) {
+  if ready.text.is_blank() { return catalog.add(ready.unit) }
+  quantity = parser.read_quantity(catalog, ready.text) catch problem {
+    fail Refusal { message: problem.message }
+  }
+
+  ratio = quantity.ratio()
+  if not quantity.amount.is_positive() {
+    fail Refusal { message: "A unit has to be more than zero." }
+  }
+
+  if ratio.lone_unit() is some(unit) and catalog.has_shifted_zero(unit) {
+    fail Refusal { message: "A thermometer's reading isn't a size. Use K, deltaC or deltaF." }
+  }
+
+  is_too_high = catalog.unfolded_count(ratio.terms) > max_unfolded_units
+  if is_too_high or catalog.size_of(ratio).bit_length() > max_size_bits {
+    fail Refusal { message: "That's too large or too small to work with." }
+  }
+
+  catalog.add(Unit { ..ready.unit, meaning: :defined(ratio) })
+}
+
+// Finds the shortest way from a definition back to itself.
+fn circle_through(start: Str, waiting: Map<Text, Waiting>) -> List<Text>? {
+  var paths = Deque<List<Text>>(), seen = Set<Text>()
+  paths.push_back([start])
+  while paths.pop_front() is some(path) {
+    entry = waiting.get(path[path.size - 1]) else continue
+    for need in entry.needs {
+      if need == start { return path + [need] }
+      if not seen.has(need) { paths.push_back(path + [need]) }
+      seen.add(need)
+    }
+  }
+
+  none
+}

@@ -1,0 +1,84 @@
+import ../units/writing
+import ../working/attempt { Attempt }
+import ../working/conversion { Question }
+
+// Makes each definition in turn. One whose name is already there replaces it.
+fn defined(lines: Str) -> List<Definition> {
+  var definitions = List<Definition>()
+  for line in lines.split_text("; ") {
+    (name, text) = line.cut_text(" = ")
+    define(edit definitions, Definition { name, text: text else "" }, replacing: name)
+  }
+
+  definitions
+}
+
+fn refusal(lines: Str) -> Text {
+  _ = defined(lines) catch refused { return refused.message }
+  "accepted"
+}
+
+fn answer(lines: Str, quantity: Str, target: Str) -> Text {
+  catalog = build(defined(lines)).catalog
+  found =
+    Attempt(catalog, Question { quantity, target }).conversion?.answer() else return "no answer"
+  writing.write(catalog, found).text()
+}
+
+expect answer("smoot = 5 ft 7 in", each("2 kilosmoots", "2 ksmoot", "2000 Smoots"), "m")
+  == "3403.6 m"
+
+expect answer("slice; pizza = 8 slices; party = 3 pizzas", "2 parties", "slice") == "48 slice"
+expect answer("slice; guest", "2 slices", each("guests", "1", "kg")) == "no answer"
+expect answer("lap = 1 m; pool = 25 m; lap = 2 pools", "3 laps", "m") == "150 m"
+
+// None of these may take over "km", "mol" or "inches".
+expect answer("KM = 1e6", "1 km", "m") == "1000 m"
+expect answer("ol = 2 m", "1 milliol", "m") == "no answer"
+expect answer("inche = 2 m", "12 inches", "ft") == "1 ft"
+
+expect refusal(
+  each("lap = 2 lap", "lap = 2 laps", "lap = 1 kilolap", "lap = m lap/lap", "lap = m lap^0")
+) == "A unit can't be defined through itself: lap → lap."
+
+expect refusal("lap = 1 m; heat = 4 laps; meet = 9 heats; lap = meet/36")
+  == "A unit can't be defined through itself: lap → meet → heat → lap."
+
+expect refusal("foot = 2 feet") == "“foot” already stands for the foot."
+expect refusal("km = 1 mi") == "“km” already stands for the kilometer."
+expect refusal("time") == "“time” is something that units measure."
+expect refusal(each("", "per", "a b", "a2", "million", "lap.")).starts_with("A name is one word")
+expect refusal(each("lap = 0 m", "lap = -1 m")) == "A unit has to be more than zero."
+expect refusal("warm = 20 °C").starts_with("A thermometer's reading isn't a size.")
+
+expect refusal("lap = 1 m; heat = 4 laps 2 ft; lap = 1 s")
+  == "That would break “heat”, so change that first."
+
+expect refusal(
+  each(
+    "big = 1e99 m; huge = big^9",
+    "big = m^20; huge = big^20",
+    "big = km^12/km^12; huge = big^20",
+  )
+) == "That's too large or too small to work with."
+
+data Edit { unit: u8, first: u8, second: u8 }
+
+test "an edit is refused just when it would close a circle" (edits: List<Edit>) {
+  names = ["ant", "bee", "cow", "elk", "doz"]
+  var definitions = defined("ant = 1; bee = 1; cow = 1; elk = 1")
+  var needs = List.filled(5, List<Int>())
+  for change in edits.first_items(6) {
+    (unit, first, second) = (Int(change.unit % 4), Int(change.first % 5), Int(change.second % 5))
+    var reached: List<Int> = [first, second]
+    for _ in 0..4 { reached += reached.flat_map(other => needs[other]) }
+
+    definition = Definition { name: names[unit], text: "{names[first]}/{names[second]}" }
+    if reached.has(unit) {
+      expect define(edit definitions, definition, replacing: names[unit]) fails Refusal { .. }
+    } else {
+      define(edit definitions, definition, replacing: names[unit])
+      needs[unit] = [first, second]
+    }
+  }
+}
