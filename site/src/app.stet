@@ -1,7 +1,9 @@
 import icons { Icon }
+import widgets/toasts
 import widgets/tooltips
-import ./units/standard { standard_catalog }
+import ./own/saved
 import ./views/field { Field }
+import ./views/own_units { OwnUnits }
 import ./views/sheet { Sheet }
 import ./working/attempt { Attempt }
 import ./working/conversion { Question }
@@ -9,8 +11,8 @@ import ./working/conversion { Question }
 // Both fields are kept in the address, so a conversion can be bookmarked or sent to someone.
 view Page(edit have: Text = "0.15 gal/min/ft^2", edit want: Text = "mm/h") at "/" {
   live question = Question { quantity: @have, target: @want }
-  live attempt = Attempt(standard_catalog, @question)
-  live way_back = @attempt.conversion?.way_back(standard_catalog)
+  live attempt = Attempt(saved.catalog, @question)
+  live way_back = @attempt.conversion?.way_back(saved.catalog)
 
   fn ask(next: Question) { (@have, @want) = (next.quantity, next.target) }
 
@@ -39,7 +41,9 @@ view Page(edit have: Text = "0.15 gal/min/ft^2", edit want: Text = "mm/h") at "/
       </button>
       <Field id="want" label="I want" example="m/s" text={edit @want} status={@attempt.target}/>
     </div>
-    <Sheet catalog={standard_catalog} question={@question} attempt={@attempt} on.ask={ask(value)}/>
+    <Sheet catalog={saved.catalog} question={@question} attempt={@attempt} on.ask={ask(value)}/>
+    <OwnUnits/>
   </main>
+  <toasts.ToastList/>
   <tooltips.Tooltips/>
 }

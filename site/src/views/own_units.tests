@@ -1,0 +1,86 @@
+import test_tabs { BrowserTab, wait }
+import ../visitor { ask, shown }
+
+with test_tabs
+
+fn add(tab: BrowserTab, name: Str, text: Str) {
+  tab.type("Name", name)
+  tab.type("Definition", text)
+  tab.click("Add unit")
+}
+
+test "a new unit works at once, in the chain too, and after a reload" {
+  tab = ask("5 km", "laps")
+  add(tab, " lap ", "400 m")
+  expect shown(tab, "#answer") == "= 12.5 lap"
+  expect shown(tab, ".chain li") == "5 km | × 1 lap over 0.4 km | = 12.5 lap"
+  expect tab.value("Name") == "" and tab.is_disabled("Add unit")
+  wait(1s)
+  tab.reload()
+  expect shown(tab, "#answer") == "= 12.5 lap"
+}
+
+test "an edit that closes a circle is refused, and changes nothing" {
+  tab = ask("3 pizzas", "slices")
+  tab.click("Edit slice")
+  tab.type("Definition", "pizza/8")
+  tab.click("Save changes to slice")
+  expect shown(tab, "#refusal") == "A unit can't be defined through itself: slice → pizza → slice."
+  expect shown(tab, "#answer") == "= 24 slice"
+  tab.type("Definition", "100 g")
+  expect shown(tab, "#refusal") == ""
+  tab.click("Save changes to slice")
+  tab.type("I want", "kg")
+  expect shown(tab, "#answer") == "= 2.4 kg"
+  expect shown(tab, ".definition") == "smoot = 5 ft 7 in | slice = 100 g | pizza = 8 slices"
+}
+
+test "a name can't be taken twice, even after an edit is canceled" {
+  tab = ask("1 smoot", "in")
+  tab.click("Edit smoot")
+  tab.click("Cancel")
+  add(tab, "smoot", "2 m")
+  expect (shown(tab, "#refusal"), shown(tab, "#answer"))
+    == ("“smoot” already stands for the smoot.", "= 67 in")
+}
+
+test "a unit that another needs can't be removed or renamed, and a removal can be undone" {
+  tab = ask("1 pizza", "slices")
+  tab.click("Remove slice")
+  expect tab.is_visible("That would break “pizza”, so change that first.")
+  tab.click("Edit slice")
+  tab.type("Name", "wedge")
+  tab.click("Save changes to slice")
+  expect shown(tab, "#refusal") == "That would break “pizza”, so change that first."
+  tab.click("Edit pizza")
+  tab.click("Remove pizza")
+  expect (shown(tab, "#answer"), tab.value("Name")) == ("", "")
+  tab.click("Undo")
+  expect shown(tab, "#answer") == "= 8 slice"
+}
+
+test "two tabs can't make a circle between them" {
+  (first, second) = (ask("1 smoot", "slices"), ask("1 smoot", "slices"))
+  first.click("Edit smoot")
+  first.type("Definition", "2 pizzas")
+  second.click("Edit slice")
+  second.type("Definition", "1 smoot")
+  first.click("Save changes to smoot")
+  second.click("Save changes to slice")
+  expect shown(second, "#refusal").ends_with("slice → smoot → pizza → slice.")
+  expect shown(second, "#answer") == "= 16 slice"
+}
+
+test "a circle that's found in storage is shown, isn't used, and can be cleared up" {
+  tab = ask("1 hen", "eggs")
+  tab.store(
+    :local,
+    "own-units",
+    `{"definitions":[{"name":"hen","text":"2 eggs"},{"name":"egg","text":"hen"}]}`,
+  )
+  expect shown(tab, "#own-units .danger").ends_with("egg → hen → egg.")
+  expect shown(tab, "#answer") == ""
+  tab.click("Remove hen")
+  tab.click("Remove egg")
+  expect tab.is_visible("Units that you define will be listed here.")
+}
