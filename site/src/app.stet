@@ -2,25 +2,35 @@ import icons { Icon }
 import widgets/toasts
 import widgets/tooltips
 import ./own/saved
+import ./views/examples { Example }
 import ./views/field { Field }
-import ./views/own_units { OwnUnits }
 import ./views/sheet { Sheet }
+import ./views/shelf { Shelf }
 import ./working/attempt { Attempt }
 import ./working/conversion { Question }
 
 // Both fields are kept in the address, so a conversion can be bookmarked or sent to someone.
 view Page(edit have: Text = "0.15 gal/min/ft^2", edit want: Text = "mm/h") at "/" {
+  var example = Example.sprinkler
   live question = Question { quantity: @have, target: @want }
   live attempt = Attempt(saved.catalog, @question)
   live way_back = @attempt.conversion?.way_back(saved.catalog)
 
   fn ask(next: Question) { (@have, @want) = (next.quantity, next.target) }
 
+  fn show_next_example() {
+    @example = Example.all[(Int(@example) + 1) % Example.all.size]
+    ask(@example.question())
+  }
+
   <title>"Units That Cancel"</title>
-  <main>
+  <main id="top">
     <header>
       <h1>"Units That " <s>"Cancel"</s></h1>
       <p class="muted">"A converter that shows its working."</p>
+      <button class="ghost" on.click={show_next_example()}>
+        <Icon name={icons.shuffle}/>"Another example"
+      </button>
     </header>
     <div class="question">
       <Field
@@ -42,7 +52,13 @@ view Page(edit have: Text = "0.15 gal/min/ft^2", edit want: Text = "mm/h") at "/
       <Field id="want" label="I want" example="m/s" text={edit @want} status={@attempt.target}/>
     </div>
     <Sheet catalog={saved.catalog} question={@question} attempt={@attempt} on.ask={ask(value)}/>
-    <OwnUnits/>
+    <Shelf
+      catalog={saved.catalog}
+      on.ask={
+        ask(value)
+        Window.scroll_to("top")
+      }
+    />
   </main>
   <toasts.ToastList/>
   <tooltips.Tooltips/>

@@ -54,18 +54,19 @@ pub fn split(catalog: Catalog, total: Fraction, units: [UnitId]) -> List<Part> {
   parts
 }
 
-// Rounds the last part. If that fills the unit above it, it's carried, so that nobody is told
-// they're 5 ft 12 in tall.
-pub fn split_rounded(
+// Splits an amount that will be shown to that many digits. If rounding would fill the unit above
+// the last, it's carried, so that nobody is told they're 5 ft 12 in tall.
+pub fn split_for_display(
   catalog: Catalog,
   total: Fraction,
   units: [UnitId],
   digits: Digits,
 ) -> List<Part> {
   last = units.size - 1
-  unrounded = split(catalog, total, units)[last].amount
-  rounded = numerals.rounded(unrounded, digits)
-  var parts = split(catalog, total.minus(unrounded).plus(rounded), units)
-  if parts[last].amount != rounded { parts[last].amount = Fraction(0) }
-  parts
+  parts = split(catalog, total, units)
+  rounded = numerals.rounded(parts[last].amount, digits)
+  var carried = split(catalog, total.minus(parts[last].amount).plus(rounded), units)
+  if carried[last].amount == rounded { return parts }
+  carried[last].amount = Fraction(0)
+  carried
 }

@@ -124,11 +124,11 @@ T | tesla | Wb/m^2 | metric
 gauss | gauss/gauss | 1e-4 T |
 H | henry/henries | Wb/A | metric
 
-°C, ℃, degC, deg C, ° C | degree Celsius/degrees Celsius, Celsius/Celsius, degree C/degrees C | 1 K | freezes 0
-°F, ℉, degF, deg F, ° F | degree Fahrenheit/degrees Fahrenheit, Fahrenheit/Fahrenheit, degree F/degrees F | 5/9 °C | freezes 32
+°C, degC, ℃, deg C, ° C | degree Celsius/degrees Celsius, Celsius/Celsius, degree C/degrees C | 1 K | freezes 0
+°F, degF, ℉, deg F, ° F | degree Fahrenheit/degrees Fahrenheit, Fahrenheit/Fahrenheit, degree F/degrees F | 5/9 °C | freezes 32
 °R, degR | degree Rankine/degrees Rankine, Rankine/Rankine | 5/9 K |
-Δ°C, ∆°C, deltaC | Celsius degree | 1 K | step
-Δ°F, ∆°F, deltaF | Fahrenheit degree | 5/9 Δ°C | step
+Δ°C, deltaC, ∆°C | Celsius degree | 1 K | step
+Δ°F, deltaF, ∆°F | Fahrenheit degree | 5/9 Δ°C | step
 
 °, deg | degree | 1/360 rev |
 arcmin | arcminute | 1/60 ° |

@@ -33,13 +33,14 @@ fn write_mixed(catalog: Catalog, quantity: Quantity, digits: Digits?) -> Written
   units = quantity.measure.mixed
   exact_parts = mixed.split(catalog, total, units)
   parts =
-    digits.map(count => mixed.split_rounded(catalog, total, units, count)) else copy exact_parts
+    digits.map(count => mixed.split_for_display(catalog, total, units, count)) else copy exact_parts
   var pieces = write_parts(catalog, parts, digits).pieces
   if quantity.amount.is_negative() { pieces[0].number = "−{pieces[0].number}" }
 
   // The last piece carries the rest of the measure, as in 7 min 30 s/mi.
   pieces[pieces.size - 1].unit = unit_text(catalog, quantity.measure)
-  Written { pieces, is_rounded: parts != exact_parts }
+  rest = exact_parts[units.size - 1].amount
+  Written { pieces, is_rounded: digits is some(count) and not numerals.fits(rest, count) }
 }
 
 pub fn write_parts(catalog: Catalog, parts: [Part], digits: Digits?) -> Written {

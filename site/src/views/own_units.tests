@@ -3,6 +3,12 @@ import ../visitor { ask, shown }
 
 with test_tabs
 
+fn at_own_units(quantity: Str, target: Str) -> BrowserTab {
+  tab = ask(quantity, target)
+  tab.click("Your units")
+  tab
+}
+
 fn add(tab: BrowserTab, name: Str, text: Str) {
   tab.type("Name", name)
   tab.type("Definition", text)
@@ -10,7 +16,7 @@ fn add(tab: BrowserTab, name: Str, text: Str) {
 }
 
 test "a new unit works at once, in the chain too, and after a reload" {
-  tab = ask("5 km", "laps")
+  tab = at_own_units("5 km", "laps")
   add(tab, " lap ", "400 m")
   expect shown(tab, "#answer") == "= 12.5 lap"
   expect shown(tab, ".chain li") == "5 km | × 1 lap over 0.4 km | = 12.5 lap"
@@ -21,7 +27,7 @@ test "a new unit works at once, in the chain too, and after a reload" {
 }
 
 test "an edit that closes a circle is refused, and changes nothing" {
-  tab = ask("3 pizzas", "slices")
+  tab = at_own_units("3 pizzas", "slices")
   tab.click("Edit slice")
   tab.type("Definition", "pizza/8")
   tab.click("Save changes to slice")
@@ -36,7 +42,7 @@ test "an edit that closes a circle is refused, and changes nothing" {
 }
 
 test "a name can't be taken twice, even after an edit is canceled" {
-  tab = ask("1 smoot", "in")
+  tab = at_own_units("1 smoot", "in")
   tab.click("Edit smoot")
   tab.click("Cancel")
   add(tab, "smoot", "2 m")
@@ -45,7 +51,7 @@ test "a name can't be taken twice, even after an edit is canceled" {
 }
 
 test "a unit that another needs can't be removed or renamed, and a removal can be undone" {
-  tab = ask("1 pizza", "slices")
+  tab = at_own_units("1 pizza", "slices")
   tab.click("Remove slice")
   expect tab.is_visible("That would break “pizza”, so change that first.")
   tab.click("Edit slice")
@@ -60,7 +66,7 @@ test "a unit that another needs can't be removed or renamed, and a removal can b
 }
 
 test "two tabs can't make a circle between them" {
-  (first, second) = (ask("1 smoot", "slices"), ask("1 smoot", "slices"))
+  (first, second) = (at_own_units("1 smoot", "slices"), at_own_units("1 smoot", "slices"))
   first.click("Edit smoot")
   first.type("Definition", "2 pizzas")
   second.click("Edit slice")
@@ -72,7 +78,7 @@ test "two tabs can't make a circle between them" {
 }
 
 test "a circle that's found in storage is shown, isn't used, and can be cleared up" {
-  tab = ask("1 hen", "eggs")
+  tab = at_own_units("1 hen", "eggs")
   tab.store(
     :local,
     "own-units",

@@ -1,0 +1,30 @@
+// How to write quantities. Each sample can be pressed, to see it worked out.
+import ../working/conversion { Question }
+
+table Topic | title: Str            | text: Str | quantity: Str | target: Str {
+  words     | "Words or symbols"    | "Names can be plural, and take prefixes. In a symbol case matters, since mW isn't MW." | "3 kilowatt-hours" | "MJ"
+  powers    | "Powers"              | "Write m^2, m2, m² or square meters. A power can be negative, or follow a bracket." | "9.8 m s^-2" | "ft/s²"
+  dividing  | "Under the bar"       | "A / or “per” takes all that follows, up to the next /, ×, * or ÷. So J/kg K is J/(kg·K)." | "1 cal/g degC" | "J/kg K"
+  numbers   | "Numbers"             | "1,500 and 2.5e-3 work, and so do 6 × 10^23, 3/8, 1½ and 2 million." | "1 3/8 in" | "mm"
+  mixed     | "Mixed forms"         | "Write the parts one after another. To get one back, join its units with + or “and”." | "7 lb 6 oz" | "kg + g"
+  factors   | "Factors of your own" | "Multiply or divide by another quantity with ×, * or ÷, and it joins the chain." | "20 min * 2.5 gal/min" | "L"
+}
+
+pub view Guide(on.ask: Question) {
+  <dl>
+    for topic in Topic.all {
+      <div>
+        <dt>{topic.title}</dt>
+        <dd>{topic.text}</dd>
+        <dd>
+          <button
+            class="link"
+            on.click={on.ask(Question { quantity: topic.quantity, target: topic.target })}
+          >
+            "{topic.quantity} → {topic.target}"
+          </button>
+        </dd>
+      </div>
+    }
+  </dl>
+}

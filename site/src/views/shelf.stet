@@ -1,0 +1,39 @@
+// The tabs under the working.
+import widgets/tabs
+import ../units/catalog { Catalog }
+import ../working/conversion { Question }
+import ./examples { Examples }
+import ./guide { Guide }
+import ./own_units { OwnUnits }
+import ./unit_table { UnitTable }
+
+table Section | label: Str {
+  examples    | "Examples"
+  own_units   | "Your units"
+  all_units   | "All units"
+  guide       | "Help"
+}
+
+pub view Shelf(catalog: Catalog, on.ask: Question) {
+  var section = Section.examples
+
+  <tabs.Tabs
+    id="shelf"
+    aria-label="More"
+    items={Section.all}
+    selected={@section}
+    on.select={@section = value}
+  >
+    view label(item) { {item.label} }
+  </tabs.Tabs>
+
+  // With a least height, the page doesn't jump when a shorter tab is chosen.
+  <tabs.Panel id="shelf" style.min-height="18rem">
+    match @section {
+      :examples => <Examples on.ask={on.ask(value)}/>
+      :own_units => <OwnUnits/>
+      :all_units => <UnitTable catalog={catalog}/>
+      :guide => <Guide on.ask={on.ask(value)}/>
+    }
+  </tabs.Panel>
+}
