@@ -55,15 +55,27 @@ pub fn write_parts(catalog: Catalog, parts: [Part], digits: Digits?) -> Written 
 // Writes a measure as it follows a number, such as "L/100 km", "per s" or "× 250 mL".
 pub fn unit_text(catalog: Catalog, measure: Measure) -> Text {
   var text = ratio_units(catalog, measure.ratios[0])
-  for ratio in measure.ratios[1..] { text = spaced(text, "× {ratio_text(catalog, ratio)}") }
+  for ratio in measure.ratios[1..] {
+    factor = if is_divisor(ratio) {
+      "÷ {ratio_text(catalog, ratio.raised_to(-1))}"
+    } else {
+      "× {ratio_text(catalog, ratio)}"
+    }
+
+    text = spaced(text, factor)
+  }
+
   text
 }
+
+// A factor whose number is under the bar reads better as a division.
+fn is_divisor(ratio: Ratio) -> Bool { ratio.top.is_one() and not ratio.bottom.is_one() }
 
 // Writes a measure as it's typed for a target.
 pub fn target_text(catalog: Catalog, measure: Measure) -> Text {
   larger = measure.mixed.first_items(max(measure.mixed.size - 1, 0))
   rest = unit_text(catalog, measure)
-  if rest.is_empty() { return "1" }
+  if rest.is_empty() or rest.starts_with("÷") { return spaced("1", rest) }
   larger.map(unit => "{catalog.symbol(unit)} + ").join("") + rest.trim_prefix("× ")
 }
 
@@ -93,17 +105,23 @@ fn symbols(catalog: Catalog, terms: [Term]) -> Text {
 // Spells a measure out, as in "gallons per minute per square foot", to show how it was understood.
 pub fn in_words(catalog: Catalog, measure: Measure) -> Text {
   larger = measure.mixed.first_items(max(measure.mixed.size - 1, 0))
-  factors =
-    measure.ratios.map(ratio => ratio_words(catalog, ratio)).filter(words => not words.is_empty())
-  larger.map(unit => "{catalog.name(unit, is_plural: true)} and ").join("")
-    + factors.join(" times ")
+  var words = larger.map(unit => "{catalog.name(unit, is_plural: true)} and ").join("")
+  words += ratio_words(catalog, measure.ratios[0])
+  for ratio in measure.ratios[1..] {
+    (verb, exponent) = if is_divisor(ratio) { ("divided by", -1) } else { ("times", 1) }
+    factor = ratio.raised_to(exponent)
+    units = ratio_words(catalog, factor, is_plural: not factor.top.is_one())
+    words += spaced(" {verb} {numerals.exact(factor.top)}", units)
+  }
+
+  words.trim().trim_prefix("times ")
 }
 
-fn ratio_words(catalog: Catalog, ratio: Ratio) -> Text {
+fn ratio_words(catalog: Catalog, ratio: Ratio, is_plural: Bool = true) -> Text {
   above = ratio.above()
   var words = List<Text>()
   for position, term in above {
-    words.push(term_words(catalog, term, position == above.size - 1))
+    words.push(term_words(catalog, term, is_plural and position == above.size - 1))
   }
 
   for position, term in ratio.below() {

@@ -29,6 +29,9 @@ fn words(target: Str) -> Text {
 expect words("gal/min/ft^2") == "gallons per minute per square foot"
 expect words("L/100 km") == "liters per 100 kilometers"
 expect words("kg m/s^2") == "kilogram meters per second squared"
+expect words("GB ÷ 40 Mbps") == "gigabytes divided by 40 megabits per second"
+expect words("cup × 1 g/mL") == "cups times 1 gram per milliliter"
+expect words("250 mL") == "250 milliliters"
 expect words("ft + in") == "feet and inches"
 
 test "what's written exactly reads back as the same quantity" (top: i32, bottom: u8) {
@@ -39,6 +42,8 @@ test "what's written exactly reads back as the same quantity" (top: i32, bottom:
     "1/(100 km)",
     "cup × 0.53 g/mL",
     "1/3 L",
+    "g ÷ 0.53 g/mL",
+    "1 ÷ 4 s",
     "1",
     "J/kg K",
   ]

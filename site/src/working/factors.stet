@@ -93,13 +93,22 @@ fn as_ratio(unit: UnitId, equivalent: Equivalent) -> Ratio {
 fn in_reading_order(start: [Term], take factors: List<Factor>) -> List<Factor> {
   var written = start.list(), ordered = List<Factor>()
   while not factors.is_empty() {
-    position = factors.find_where(
-      factor => factor.ratio.terms.any(term => net_power(written, term.unit) * term.power < 0)
-    )
+    position = factors.find_where(factor => cancels(written, main_terms(factor)))
+      else factors.find_where(factor => cancels(written, factor.ratio.terms))
     next = factors.remove(position else 0)
     written += next.ratio.raised_to(next.power).terms
     ordered.push(next)
   }
 
   ordered
+}
+
+// A compound definition is about the unit that it defines, which is its last term. So newtons are
+// put together only once the pounds have become kilograms.
+fn main_terms(factor: Factor) -> [Term] {
+  factor.ratio.terms.last_items(if factor.ratio.terms.size == 2 { 2 } else { 1 })
+}
+
+fn cancels(written: [Term], terms: [Term]) -> Bool {
+  terms.any(term => net_power(written, term.unit) * term.power < 0)
 }

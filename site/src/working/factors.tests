@@ -23,6 +23,7 @@ expect listed("tsp", "cup") == "(1 tbsp/3 tsp) (1 cup/16 tbsp)"
 expect listed("°F", "°C") == "(5 °C/9 °F)"
 expect listed("°", "rad") == "(1 rev/360°) ~(6.2831853071795864769 rad/rev)"
 expect listed("mrad", "rad", route: each(Route.all)) == "(1 rad/1000 mrad)"
+expect listed("lb m/s^2", "N") == "(0.45359237 kg/lb) (1 s²·N/(kg·m))"
 expect listed("m", "m") == ""
 
 test "each factor equals one, and together they give the answer in the target's units" (
