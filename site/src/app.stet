@@ -34,6 +34,7 @@ view Page(edit have: Text = "0.15 gal/min/ft^2", edit want: Text = "mm/h") at "/
     </header>
     <div class="question">
       <Field
+        catalog={saved.catalog}
         id="have"
         label="I have"
         example="55 miles per hour"
@@ -49,7 +50,14 @@ view Page(edit have: Text = "0.15 gal/min/ft^2", edit want: Text = "mm/h") at "/
       >
         <Icon name={icons.arrow_left_right}/>
       </button>
-      <Field id="want" label="I want" example="m/s" text={edit @want} status={@attempt.target}/>
+      <Field
+        catalog={saved.catalog}
+        id="want"
+        label="I want"
+        example="m/s"
+        text={edit @want}
+        status={@attempt.target}
+      />
     </div>
     <Sheet catalog={saved.catalog} question={@question} attempt={@attempt} on.ask={ask(value)}/>
     <Shelf

@@ -17,7 +17,14 @@ expect scanned("3 × 10 m") == "3| × 10 m"
 expect scanned("1 000") == "1| 000"
 expect scanned(each("", ".", "m")) == "no number"
 expect scanned(each("1,5", "0,500", "1234,567", "1,0000")) fails Problem { from: 0, .. }
-expect scanned("3/0 m") fails Problem { message: "Nothing can be divided by zero.", from: 0, to: 3 }
+
+expect scanned("3/0 m") fails Problem {
+  message: "Nothing can be divided by zero.",
+  from: 0,
+  to: 3,
+  ..,
+}
+
 expect scanned(each("1e100", "10^99999999999999999999", "10¹⁰⁰", "10^2.5")) fails Problem { .. }
 
 test "a number that's written exactly reads back the same" (top: u32, bottom: u16) {

@@ -225,7 +225,8 @@ fn Parser.bracketed(edit self) -> Ratio {
 fn Parser.unit(edit self) -> Ratio {
   some(:word(word)) = @next_kind() else fail @problem_here("A unit is missing here.")
   found = find_unit(@catalog, @tokens[@at..])
-  (unit, word_count) = found else fail @problem_here("“{word}” isn't a known unit.")
+  (unit, word_count) = found
+    else fail Problem { ..@problem_here("“{word}” isn't a known unit."), unknown_word: word }
   @at += word_count
   Ratio { terms: [Term { unit }] }
 }

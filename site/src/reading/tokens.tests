@@ -13,5 +13,5 @@ expect kinds("L per hundred km") == kinds("L/100km")
 expect kinds("5\u{a0}m") == kinds("5 m")
 expect kinds("5 ft- 3 in").has(:minus)
 expect kinds("sq. ft.") == kinds("square ft")
-expect kinds("5 µm ? s") fails Problem { message: "“?” has no meaning here.", from: 6, to: 7 }
+expect kinds("5 µm ? s") fails Problem { message: "“?” has no meaning here.", from: 6, to: 7, .. }
 expect kinds("m ".repeat(200)) fails Problem { from: 240, to: 400, .. }

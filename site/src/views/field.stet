@@ -1,7 +1,29 @@
+import widgets/combobox
+import ../reading/suggest { Suggestion, suggest }
+import ../units/catalog { Catalog }
 import ../working/attempt { Status }
 
-// One of the two fields, with a line under it that says how it was read.
-pub view Field(id: HtmlName, label: Str, example: Str, edit text: Text, status: Status) {
+// One of the two fields, with a line under it that says how it was read. Units are only
+// suggested for a word that isn't known, so the list never covers an answer.
+pub view Field(
+  catalog: Catalog,
+  id: HtmlName,
+  label: Str,
+  example: Str,
+  edit text: Text,
+  status: Status,
+) {
+  live fault = if status is :unreadable(problem) { some(problem) } else { none }
+  live offered = if @fault?.unknown_word is some(word) { suggest(catalog, word) } else { [] }
+  live list = combobox.choices(@offered, mode: :in_text, on.pick: insert(value))
+
+  fn insert(suggestion: Suggestion) {
+    word = copy (@fault else return)
+    start = "{@text[..word.from]}{suggestion.symbol}"
+    @text = "{start}{@text[word.to..]}"
+    Window.place_caret(id, start)
+  }
+
   <div class="field">
     <label for={id}>{label}</label>
     <input
@@ -13,7 +35,16 @@ pub view Field(id: HtmlName, label: Str, example: Str, edit text: Text, status: 
       spellcheck="false"
       aria-describedby="{id}-status"
       aria-invalid={status is :unreadable(_)}
+      aria-autocomplete="list"
+      aria-controls={@list.id}
+      aria-activedescendant={@list.active_id}
+      on.input={@list.start_over()}
+      on.keydown={_ = @list.press(event)}
+      on.blur={@list.close()}
     />
+    <combobox.Listbox list={@list}>
+      view row(suggestion) { <b>{suggestion.symbol}</b> " {suggestion.name}" }
+    </combobox.Listbox>
     <p id="{id}-status" class.danger={status is :unreadable(_)}>
       match status {
         :blank => ""

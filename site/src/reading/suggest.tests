@@ -1,0 +1,14 @@
+import ../units/standard { standard_catalog }
+
+fn symbols(word: Str) -> Text {
+  suggest(standard_catalog, word).map(suggestion => suggestion.symbol).join(" ")
+}
+
+expect symbols("MPH") == "mph"
+expect symbols("kwh") == "kWh"
+expect symbols("gb").starts_with("GB Gbit ")
+expect symbols("kilome") == "km kt kph"
+expect symbols(each("galon", "galolns")) == "gal"
+expect symbols("farenheight") == "" and symbols("farenheit") == "°F"
+expect symbols("kgs") == "kg"
+expect symbols("qqq") == ""

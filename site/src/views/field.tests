@@ -1,0 +1,22 @@
+import test_tabs { css }
+import ../visitor { ask, shown, typed }
+
+with test_tabs
+
+test "a suggestion replaces just the word that isn't known" {
+  tab = ask("", "km/h")
+  tab.type("I have", "3 µm × 2 furl/µm/min")
+  expect shown(tab, "[role=option]") == "furlong furlong"
+  tab.press("enter")
+  expect typed(tab) == "3 µm × 2 furlong/µm/min → km/h"
+  expect (shown(tab, "[role=option]"), shown(tab, "#answer")) == ("", "≈ 72.4205 km/h")
+}
+
+test "the visitor's own units are suggested, and Escape leaves the text alone" {
+  tab = ask("67 in", "smo")
+  tab.press("escape")
+  expect (shown(tab, "[role=option]"), typed(tab)) == ("", "67 in → smo")
+  tab.type("I want", "smoo")
+  tab.click(css("[role=option]"))
+  expect shown(tab, "#answer") == "= 1 smoot"
+}
