@@ -11,6 +11,7 @@
   --sheet: light-dark(#fffefb, #1f2227);
   --pen: light-dark(#cf3527, #ff8071);
   --highlighter: light-dark(#ffec8f, #5b4d12);
+  --sticky-note: light-dark(#fff6cf, #37321c);
   --grid-line: light-dark(#1f5fa817, #8fb8ea14);
   --graph-paper:
     linear-gradient(var(--grid-line) 1px, transparent 1px) 0 0 / 20px 20px,

@@ -3,6 +3,7 @@ import ../units/dimension { Dimension }
 import ../units/kinds { describe }
 import ../working/conversion { Conversion, Question }
 import ../working/gap
+import ../working/look_alikes
 import ./chain_view { Chain }
 
 pub view Mismatch(
@@ -18,6 +19,15 @@ pub view Mismatch(
       "You have {describe(conversion.from.dimension)} and want {describe(conversion.to.dimension)}. "
       "Those are different things, so there's no conversion."
     </p>
+    if look_alikes.guess(catalog, question, conversion) is some(guess) {
+      <p id="guess">
+        "{guess.reason} Did you mean "
+        <button class="link" on.click={on.ask(guess.question)}>
+          "{guess.question.quantity} → {guess.question.target}"
+        </button>
+        "?"
+      </p>
+    }
   </header>
   <div class="working"><Chain links={gap.dimension_chain(conversion, leftover)}/></div>
   <Supply

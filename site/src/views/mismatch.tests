@@ -52,3 +52,18 @@ test "a refusal goes when the gap changes" {
   tab.type("I want", "m/s")
   expect shown(tab, "form .danger") == ""
 }
+
+test "a symbol that was probably mistaken gets a guess, which is only used if it's pressed" {
+  tab = ask("68 F", "C")
+  expect shown(tab, "#answer") == ""
+  tab.click("68 °F → °C")
+  expect shown(tab, "#answer") == "= 20 °C"
+  for (quantity, target, guess) in [
+    ("8 oz", "mL", "8 fl oz → mL"),
+    ("2 bar", "lb/in^2", "2 bar → lbf/in²"),
+    ("1.8 m", "feet inches", "1.8 m → ft + in"),
+    ("2 kg", "m", ""),
+  ] {
+    expect shown(ask(quantity, target), "#guess button") == guess
+  }
+}

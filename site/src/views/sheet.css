@@ -13,4 +13,4 @@ mark { color: var(--destructive); background: none; text-decoration: underline w
 
 .working { padding: 0.75rem var(--margin) 0.75rem; background: var(--graph-paper); border-top: 1px solid var(--border); }
 .routes { display: flex; justify-content: end; }
-.note { max-width: 44rem; width: fit-content; margin: 0 auto 0.75rem; padding: 0.55rem 0.9rem; background: light-dark(#fff6cf, #37321c); border-radius: 0.4rem; overflow-wrap: anywhere; }
+.note { max-width: 44rem; width: fit-content; margin: 0 auto 0.75rem; padding: 0.55rem 0.9rem; background: var(--sticky-note); border-radius: 0.4rem; overflow-wrap: anywhere; }
