@@ -29,6 +29,7 @@ expect answer("smoot = 5 ft 7 in", each("2 kilosmoots", "2 ksmoot", "2000 Smoots
   == "3403.6 m"
 
 expect answer("slice; pizza = 8 slices; party = 3 pizzas", "2 parties", "slice") == "48 slice"
+expect answer("$; € = $1.25", "€3/2 L", "$/L") == "1.875 $/L"
 expect answer("slice; guest", "2 slices", each("guests", "1", "kg")) == "no answer"
 expect answer("lap = 1 m; pool = 25 m; lap = 2 pools", "3 laps", "m") == "150 m"
 

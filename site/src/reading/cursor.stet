@@ -84,7 +84,8 @@ fn Cursor.common_fraction(edit self) -> Fraction? {
   top.over(bottom)
 }
 
-fn Cursor.scientific(edit self) -> Fraction? {
+// Reads any number but a fraction.
+pub fn Cursor.scientific(edit self) -> Fraction? {
   if @power_of_ten() is some(power) { return power }
   figures = try @decimal()
   var ahead = copy self

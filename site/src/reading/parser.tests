@@ -26,8 +26,10 @@ expect spelled("-40 degrees Fahrenheit") == "-40 °F"
 expect spelled("2 kilowatt-hours") == "2 kWh"
 expect spelled("12 fl. oz.") == "12 fl oz"
 expect spelled(each("per second", "1/s", "/s")) == "1 s⁻¹"
+expect spelled("3 m/2/3") == "0.5 m"
+expect spelled("3 g per 2/3 cup") == "4.5 g cup⁻¹"
 expect spelled("0 m") == "0 m"
-expect spelled(each("5 ft 11 in", "5'11\"", "11 inches and 5 feet")) == "71 in"
+expect spelled(each("5 ft 11 in", "5 ft, 11 in", "5'11\"", "11 inches and 5 feet")) == "71 in"
 expect spelled("-1 lb 2 1/2 oz") == "-18.5 oz"
 expect spelled("21 mi / 3 h 30 min") == "0.1 mi min⁻¹"
 

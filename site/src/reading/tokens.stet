@@ -31,7 +31,7 @@ table keyword(word: Str) -> Kind? {
   "/" or "per"                 => :per
   "*" or "×" or "x" or "times" => :times
   "÷"                          => :divided_by
-  "+" or "and"                 => :plus
+  "+" or "and" or ","          => :plus
   "-" or "−"                   => :minus
   "("                          => :open
   ")"                          => :close
@@ -63,6 +63,7 @@ pub fn tokenize(text: Str) -> List<Token> {
     from = cursor.offset()
     if cursor.rest.is_empty() { return tokens }
     if cursor.eat("·⋅") { continue }
+    if add_price(edit tokens, edit cursor) { continue }
     if cursor.is_at(is_word_character) {
       add_word(edit tokens, edit cursor)
       skip_joiner(edit cursor)
@@ -75,12 +76,19 @@ pub fn tokenize(text: Str) -> List<Token> {
 
 fn is_word_character(character: Char) -> Bool {
   unicode.is_letter(character)
-    or character is '_' | '°' | '∆' | '℃' | '℉' | '%' | '$' | '€' | '£' | '¥'
+    or character is '_' | '°' | '∆' | '℃' | '℉' | '%'
+    or is_currency_sign(character)
 }
+
+fn is_currency_sign(character: Char) -> Bool { character is '$' | '€' | '£' | '¥' }
 
 fn number_or_sign(edit cursor: Cursor, earlier: [Token]) -> Kind {
   from = cursor.offset()
-  if cursor.number() is some(number) { return :number(number) }
+
+  // In km/60/60 the slashes divide in turn, so 60/60 isn't one number.
+  touches_slash = earlier.last() is some(last) and last.kind == :per and last.to == from
+  found = if touches_slash { cursor.scientific() } else { cursor.number() }
+  if found is some(number) { return :number(number) }
   if cursor.power() is some(exponent) { return :power(exponent) }
 
   // The same marks mean feet and inches in 5' 11", and minutes and seconds in 12° 5' 11".
@@ -99,6 +107,18 @@ fn number_or_sign(edit cursor: Cursor, earlier: [Token]) -> Kind {
   }
 
   keyword(sign) else fail cursor.problem_since(from, "“{sign}” has no meaning here.")
+}
+
+// A currency's sign comes before its number, so $3.50 is read as 3.50 $.
+fn add_price(edit tokens: List<Token>, edit cursor: Cursor) -> Bool {
+  var ahead = copy cursor
+  sign = ahead.eat_while(is_currency_sign)
+  if sign.is_empty() { return false }
+  price = ahead.scientific() else return false
+  (from, to) = (cursor.offset(), ahead.offset())
+  tokens += [Token { kind: :number(price), from, to }, Token { kind: :word(sign), from, to }]
+  cursor = ahead
+  true
 }
 
 fn add_word(edit tokens: List<Token>, edit cursor: Cursor) {

@@ -34,11 +34,18 @@ fn write_mixed(catalog: Catalog, quantity: Quantity, digits: Digits?) -> Written
   exact_parts = mixed.split(catalog, total, units)
   parts =
     digits.map(count => mixed.split_for_display(catalog, total, units, count)) else copy exact_parts
-  var pieces = write_parts(catalog, parts, digits).pieces
-  if quantity.amount.is_negative() { pieces[0].number = "−{pieces[0].number}" }
+  var pieces = parts[..parts.size - 1].map(part => Piece {
+    number: numerals.faithful(part.amount),
+    unit: catalog.symbol(part.unit),
+  })
 
-  // The last piece carries the rest of the measure, as in 7 min 30 s/mi.
-  pieces[pieces.size - 1].unit = unit_text(catalog, quantity.measure)
+  // Only the last piece is rounded, and it carries the rest of the measure, as in 7 min 30 s/mi.
+  pieces.push(Piece {
+    number: numerals.write(parts[parts.size - 1].amount, digits),
+    unit: unit_text(catalog, quantity.measure),
+  })
+
+  if quantity.amount.is_negative() { pieces[0].number = "−{pieces[0].number}" }
   rest = exact_parts[units.size - 1].amount
   Written { pieces, is_rounded: digits is some(count) and not numerals.fits(rest, count) }
 }
@@ -88,7 +95,7 @@ fn ratio_units(catalog: Catalog, ratio: Ratio) -> Text {
   above = symbols(catalog, ratio.above())
   number = if ratio.bottom.is_one() { "" } else { numerals.exact(ratio.bottom) }
   var below = spaced(number, symbols(catalog, ratio.below()))
-  if ratio.below().size > 1 { below = "({below})" }
+  if ratio.below().size > 1 or number.has('/') { below = "({below})" }
   if below.is_empty() {
     above
   } else if above.is_empty() {

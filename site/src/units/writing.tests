@@ -19,6 +19,7 @@ expect shown(143, 2, "inches and feet") == ("5 ft 11.5 in", false)
 expect shown(-3, 1, "ft + in") == ("−0 ft 3 in", false)
 expect shown(719_999, 10_000, "ft + in") == ("6 ft 0 in", true)
 expect shown(71_999_999, 10_000, "h + min + s") == ("2 h 0 min 0 s", true)
+expect shown(740_705, 1, "h + min") == ("12,345 h 5 min", false)
 expect shown(450, 1, "min + s per mi") == ("7 min 30 s/mi", false)
 expect shown(50, 1, "m + in") == ("1 m 10.63 in", true)
 
@@ -42,6 +43,7 @@ test "what's written exactly reads back as the same quantity" (top: i32, bottom:
     "1/(100 km)",
     "cup × 0.53 g/mL",
     "1/3 L",
+    "g per 1/3 cup",
     "g ÷ 0.53 g/mL",
     "1 ÷ 4 s",
     "1",

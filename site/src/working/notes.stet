@@ -70,7 +70,7 @@ fn about_temperature(catalog: Catalog, conversion: Conversion) -> Note? {
 
   Note {
     title: "A thermometer's reading",
-    text: "These scales start at different zeros, so the degrees are counted from where water "
-      + "freezes. For a change in temperature, write deltaC or deltaF.",
+    text: "Celsius and Fahrenheit don't start at absolute zero, so the degrees are counted from "
+      + "where water freezes. For a change in temperature, write deltaC or deltaF.",
   }
 }
