@@ -5,12 +5,17 @@ import ./own/saved
 import ./views/examples { Example }
 import ./views/field { Field }
 import ./views/sheet { Sheet }
-import ./views/shelf { Shelf }
+import ./views/shelf { Section, Shelf }
 import ./working/attempt { Attempt }
 import ./working/conversion { Question }
 
-// Both fields are kept in the address, so a conversion can be bookmarked or sent to someone.
-view Page(edit have: Text = "0.15 gal/min/ft^2", edit want: Text = "mm/h") at "/" {
+// The fields and the open tab are kept in the address, so a conversion can be bookmarked or sent to
+// someone.
+view Page(
+  edit have: Text = "0.15 gal/min/ft^2",
+  edit want: Text = "mm/h",
+  edit tab: Section = :examples,
+) at "/" {
   var example = Example.sprinkler
   live question = Question { quantity: @have, target: @want }
   live attempt = Attempt(saved.catalog, @question)
@@ -61,6 +66,7 @@ view Page(edit have: Text = "0.15 gal/min/ft^2", edit want: Text = "mm/h") at "/
     </div>
     <Sheet catalog={saved.catalog} question={@question} attempt={@attempt} on.ask={ask(value)}/>
     <Shelf
+      section={edit @tab}
       catalog={saved.catalog}
       on.ask={
         ask(value)

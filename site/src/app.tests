@@ -1,4 +1,4 @@
-import test_tabs { open_tab, wait }
+import test_tabs { css, open_tab, wait }
 import ./visitor { ask, shown, typed }
 
 with test_tabs
@@ -39,9 +39,31 @@ test "zero miles per gallon has no answer" {
   expect tab.is_visible("1 ÷ 0") and shown(tab, "#answer") == ""
 }
 
-test "the address keeps the question" {
+test "the address keeps the question and the open tab" {
   tab = ask("5 % × 2 m", "ft + in")
+  tab.click("Help")
   wait(1s)
   tab.reload()
+  expect tab.is_visible("Mixed forms")
   expect typed(tab) == "5 % × 2 m → ft + in"
+}
+
+test "the page fits a phone, even with the longest answers" {
+  set_time_limit(120s)
+  for (quantity, target) in [
+    ("32 psi", "kPa"), ("1e-99 pc^12/Da^12", "in^12/gr^12"), ("1e99 m", "mi + ft + in"),
+    ("1 H", "lx"),
+  ] {
+    tab = ask(quantity, target)
+    tab.resize(360, 800)
+    expect shown(tab, "#answer, #leftover") != ""
+    expect not tab.overflows_horizontally(css("html"))
+      and not tab.overflows_horizontally(css(".chain"))
+  }
+}
+
+test "nothing that's pressed or typed makes the page panic" {
+  set_time_limit(240s)
+  tab = open_tab("/")
+  tab.run_random_steps(80)
 }

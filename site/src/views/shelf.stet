@@ -7,16 +7,14 @@ import ./guide { Guide }
 import ./own_units { OwnUnits }
 import ./unit_table { UnitTable }
 
-table Section | label: Str {
-  examples    | "Examples"
-  own_units   | "Your units"
-  all_units   | "All units"
-  guide       | "Help"
+pub table Section | label: Str {
+  examples        | "Examples"
+  own_units       | "Your units"
+  all_units       | "All units"
+  guide           | "Help"
 }
 
-pub view Shelf(catalog: Catalog, on.ask: Question) {
-  var section = Section.examples
-
+pub view Shelf(catalog: Catalog, edit section: Section, on.ask: Question) {
   <tabs.Tabs
     id="shelf"
     aria-label="More"

@@ -1,4 +1,4 @@
-import extra/data_table { DataTable, column }
+import extra/data_table { column }
 import ../units/catalog { Catalog }
 import ../units/listing { list_units }
 
@@ -10,9 +10,14 @@ pub view UnitTable(catalog: Catalog) {
     column("definition", "Defined as", sortable: false, searchable: false),
     column("prefixes", "Prefixes", sortable: false, searchable: false),
   ]
-  live table = data_table.table(list_units(catalog), listing => listing.name, @columns)
+  live table =
+    data_table.table(list_units(catalog), listing => listing.name, @columns, is_paged: false)
 
-  <div class="card" style.background="var(--background)">
-    <DataTable table={@table} label="Units"/>
+  <div class="card stack" style.background="var(--background)">
+    <div class="row">
+      <data_table.Search table={@table}/>
+      <data_table.Filter table={@table} field="kind"/>
+    </div>
+    <data_table.Table table={@table} label="Units" style.max-height="26rem"/>
   </div>
 }
