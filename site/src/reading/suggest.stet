@@ -19,7 +19,7 @@ pub fn suggest(catalog: Catalog, typed: Str) -> List<Suggestion> {
     found.retain(((reason, _)) => reason != :misspelled)
   }
 
-  found.sort_by(((reason, unit)) => (Int(reason), catalog.name(unit).size))
+  found.sort_by(((reason, unit)) => (Int(reason), unit.index))
   found.first_items(max_suggestions)
     .map(((_, unit)) => Suggestion { symbol: catalog.symbol(unit), name: catalog.name(unit) })
 }

@@ -10,5 +10,6 @@ expect symbols("gb").starts_with("GB Gbit ")
 expect symbols("kilome") == "km kt kph"
 expect symbols(each("galon", "galolns")) == "gal"
 expect symbols("farenheight") == "" and symbols("farenheit") == "°F"
+expect symbols("kilo").starts_with("km kg ")
 expect symbols("kgs") == "kg"
 expect symbols("qqq") == ""

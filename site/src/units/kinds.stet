@@ -82,6 +82,7 @@ pub fn describe(dimension: Dimension) -> Text {
     }
   }
 
+  if own_name(dimension.inverse()) is some(name) { return "inverse {name}" }
   above = parts.filter(((_, power)) => power > 0).map(((kind, power)) => name_power(kind, power))
   below = parts
     .filter(((_, power)) => power < 0)

@@ -7,6 +7,7 @@ expect named("cup/g") == "volume per mass"
 expect named("W/m^2") == "power per area"
 expect named("kcal/lb") == "energy per mass"
 expect named("kg/s") == "mass per time"
+expect named("F/C") == "inverse voltage"
 expect named("1/acre") == "inverse area"
 expect named("1/(m kg)") == "inverse (length × mass)"
 expect named("kg m") == "length × mass"

@@ -1,4 +1,11 @@
-header { display: flex; flex-wrap: wrap; align-items: center; gap: 0.5rem 1.5rem; padding: 1.1rem var(--margin); }
+header {
+  display: flex;
+  flex-wrap: wrap;
+  align-items: center;
+  gap: 0.5rem 1.5rem;
+  padding: 1.1rem var(--margin);
+}
+
 header > div { flex: 1 1 11rem; min-width: 0; }
 p { margin: 0; overflow-wrap: anywhere; }
 #answer { font: clamp(1.9rem, 5vw, 3rem) / 1.15 var(--font-math); }

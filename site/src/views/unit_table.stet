@@ -13,7 +13,7 @@ pub view UnitTable(catalog: Catalog) {
   live table =
     data_table.table(list_units(catalog), listing => listing.name, @columns, is_paged: false)
 
-  <div class="card stack" style.background="var(--background)">
+  <div class="card stack">
     <div class="row">
       <data_table.Search table={@table}/>
       <data_table.Filter table={@table} field="kind"/>
