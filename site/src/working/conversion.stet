@@ -27,6 +27,17 @@ pub type Conversion {
 }
 
 pub fn Conversion.new(catalog: Catalog, quantity: Quantity, target: Measure) -> Conversion {
+  spec have = catalog.dimension_of(quantity.measure.ratio().terms)
+  spec want = catalog.dimension_of(target.ratio().terms)
+
+  // Nobody is given a number for units that measure different things, unless it's marked as
+  // flipped.
+  claim if result.outcome.amount() is not none {
+    every kind: Text {
+      have.power(kind) == if result.is_flipped() { -want.power(kind) } else { want.power(kind) }
+    }
+  }
+
   freezing_points = find_freezing_points(catalog, quantity.measure, target)
   from = scale_of(catalog, quantity.measure, freezing_points?.from)
   to = scale_of(catalog, target, freezing_points?.to)

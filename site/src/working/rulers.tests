@@ -31,6 +31,8 @@ expect starts("10 km/L", "L/100 km")
 expect starts("1 m", "ft + in")[1] == "ft + in: 0 at 0.0, 6 in at 9.5, 1 ft at 19.1"
 expect starts("5 km", "nm")[1] == "× 10¹² nm: 0 at 0.0, 1 at 12.5, 2 at 25.0"
 
+expect both(conversion_of("30 min 0 s/mi", "m + in per s"))[1].ticks.size >= 40
+
 test "labels that would overlap are left out" {
   ruler = both(conversion_of("500 m", "m"))[0]
   expect ruler.legible_ticks(5.0).map(tick => tick.label) == ["0", "200", "400", "600", "800"]
@@ -49,5 +51,13 @@ test "the amount is on the rulers, and their marks run in order from end to end"
     places = ruler.ticks.map(tick => tick.percent)
     expect 40 <= places.size <= 121 and places[0] >= 0.0 and places[places.size - 1] <= 100.0
     for at in 1..places.size { expect places[at - 1] < places[at] }
+  }
+}
+
+test "mixed forms of any size get rulers, whichever way up" (amount: i16, exponent: i8) {
+  if amount == 0 { return }
+  quantity = "{amount}e{exponent % 20} min 0 s/mi"
+  for target in ["h + min + s per km", "mi + ft per h", "m + in per s"] {
+    for ruler in both(conversion_of(quantity, target)) { expect 8 <= ruler.ticks.size <= 145 }
   }
 }

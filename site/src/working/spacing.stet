@@ -32,6 +32,8 @@ fn mixed_major(catalog: Catalog, least: Fraction, mixed: [UnitId]) -> Fraction {
     }
   }
 
+  // Nothing divides evenly, and a whole one of the largest unit would leave the ruler bare.
+  if least.times(Fraction(2)).is_below(sizes[0]) { return round_up(least) }
   round_up(least.over(sizes[0]).to_whole(:ceiling)).times(sizes[0])
 }
 
