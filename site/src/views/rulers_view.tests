@@ -49,3 +49,18 @@ test "sliding keeps a mixed form and any other factors" {
   tab.type(slider, "42")
   expect (typed(tab), shown(tab, "#answer")) == ("3 ft 6 in × 2 lb/ft → lb", "= 7 lb")
 }
+
+test "whole, half and tenth marks are drawn in their places, at three lengths" {
+  tab = ask("5 yd", "ft")
+  expect (tab.count(css(".upper line")), tab.count(css(".lower line"))) == (81, 121)
+  for (place, tip) in [("12.5%", "44"), ("6.25%", "50"), ("2.5%", "55")] {
+    expect tab.attribute(css(".upper line[x1='{place}'][x2='{place}']"), "y2") == tip
+  }
+}
+
+test "letting go at zero keeps the rulers' scale" {
+  tab = ask("500 yd", "ft")
+  tab.press_in(slider, "home")
+  tab.press("right")
+  expect typed(tab) == "10 yd → ft"
+}

@@ -10,6 +10,7 @@ test "the chain is drawn with what cancels struck through" {
     "× 60 min over 1 h", "≈ 366.713 mm over h",
   ]
   expect shown(tab, ".chain del") == "gal | min | ft² | in³ | gal | ft² | in² | in | min"
+  expect (shown(tab, ".pen-0"), shown(tab, ".pen-1")) == ("gal | gal", "min | min")
   tab.hover(css("del", text: "in²"))
   expect shown(tab, ".lit") == "in³ | in² | in"
 }

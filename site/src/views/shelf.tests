@@ -44,6 +44,8 @@ test "the table has standard units and the visitor's own" {
   tab.click("All units")
   tab.type(css("input[type=search]"), "furlong")
   expect shown(tab, "tbody tr > *") == "furlong | furlong | length | 660 ft | none"
+  tab.type(css("input[type=search]"), "parsec")
+  expect tab.is_visible("about 206264.80624709635516 au")
   tab.type(css("input[type=search]"), "pizza")
   expect shown(tab, "tbody tr > *") == "pizza | pizza | slice | 8 slice | all metric"
 }

@@ -24,6 +24,7 @@ expect listed("°F", "°C") == "(5 °C/9 °F)"
 expect listed("°", "rad") == "(1 rev/360°) ~(6.2831853071795864769 rad/rev)"
 expect listed("mrad", "rad", route: each(Route.all)) == "(1 rad/1000 mrad)"
 expect listed("lb m/s^2", "N") == "(0.45359237 kg/lb) (1 s²·N/(kg·m))"
+expect listed("fc", "lx") == "(1 lm/(ft²·fc)) (1 ft/12 in)² (1 in/0.0254 m)² (1 m²·lx/lm)"
 expect listed("m", "m") == ""
 
 test "each factor equals one, and together they give the answer in the target's units" (
