@@ -9,6 +9,4 @@ pub proof fn cancel_factor(a: Int, b: Int, factor: Int) {
 pub proof fn equal_ratios(a: Int, b: Int, c: Int, d: Int, e: Int, f: Int) {
   require b != 0 and a * d == c * b and a * f == e * b
   claim c * f == e * d
-
-  cancel_factor(c * f, e * d, b)
 }

@@ -37,6 +37,8 @@ pub fn strike(units: [Standing]) -> List<Standing> {
 
     for earlier in 0..later {
       invariant is_settled(left, later)
+
+      // The later unit has already canceled all that it can with the ones that it has passed.
       invariant every at in 0..earlier { not could_cancel(left[at], left[later]) }
 
       if left[earlier].symbol != left[later].symbol { continue }
