@@ -71,7 +71,8 @@ what's typed, or about what's drawn.
   answer that depends on one of those three says that it isn't exact.
 - °C and °F are readings when both sides are bare temperatures, and steps anywhere else.
 - In a mixed form, the digits that you choose apply to the last part.
-- A field holds 240 characters, its powers add up to 24 at most, and an exponent goes up to 99.
+- A field holds 1,000 characters and 50 brackets, its powers add up to 24 at most, and an exponent
+  goes up to 99.
 - You can't reuse a name, or remove or rename a unit that another one needs.
 - The address has the question but not your units, so a link that uses one works only for you.
 

@@ -17,7 +17,10 @@ import ./tokens { Kind, Token, tokenize }
 
 // These keep the exact arithmetic quick enough to redo at each keystroke.
 const max_total_power = 24
-const max_bits = 800
+const max_bits = 3400
+
+// Each bracket is read by recursion, and the stack has only so much room.
+const max_brackets = 50
 
 const max_words_in_name = 3
 
@@ -216,6 +219,10 @@ fn Parser.raised(edit self) -> Ratio {
 
 fn Parser.bracketed(edit self) -> Ratio {
   first = @at
+  if @tokens[..first].count(token => token.kind == :open) >= max_brackets {
+    fail @problem_here("There are too many brackets.")
+  }
+
   @at += 1
   inside = product(@factors())
   if not @eat(:close) { fail @problem_since(first, "This bracket isn't closed.") }

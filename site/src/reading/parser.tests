@@ -40,6 +40,7 @@ expect blamed("2 m 3 m") == "2 m 3 m"
 expect blamed("20 °C + 5 °F") == "20 °C + 5 °F"
 expect blamed("3 gal/") == "/"
 expect blamed("3 gal/(min") == "(min"
+expect blamed("(".repeat(1000)) == "("
 expect blamed("3 gal)") == ")"
 expect blamed("1 000 m") == "000"
 expect blamed(each("3 m/0 s", "3 m ÷ 0 s")) == "0 s"

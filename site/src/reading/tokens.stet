@@ -4,7 +4,8 @@ import ../numbers/fraction { Fraction, ten_to }
 import ./cursor { Cursor }
 import ./problem { Problem }
 
-const max_characters = 240
+// This leaves room for a long exact fraction to be converted back.
+const max_characters = 1000
 
 // Phones turn a typed mark into a curly one.
 const single_marks = "'′’"

@@ -14,4 +14,4 @@ expect kinds("5\u{a0}m") == kinds("5 m")
 expect kinds("5 ft- 3 in").has(:minus)
 expect kinds("sq. ft.") == kinds("square ft")
 expect kinds("5 µm ? s") fails Problem { message: "“?” has no meaning here.", from: 6, to: 7, .. }
-expect kinds("m ".repeat(200)) fails Problem { from: 240, to: 400, .. }
+expect kinds("m ".repeat(600)) fails Problem { from: 1000, to: 1200, .. }

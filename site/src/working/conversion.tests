@@ -38,4 +38,5 @@ test "there and back through the fields' text gives the original" (
   expect exactly(question.quantity, question.target) == original
 }
 
-expect conversion_of("1 pc^20", "in^20").way_back(standard_catalog) is none
+expect conversion_of("-1/7 pc^-6", "m^-6").way_back(standard_catalog) is not none
+expect conversion_of("1 Ypc^24", "ym^24").way_back(standard_catalog) is none
