@@ -1,0 +1,47 @@
+// What the page makes of a slash.
+import test_tabs
+import ../visitor { ask, shown }
+
+with test_tabs
+
+test "a spaced slash divides by the whole quantity after it" {
+  tab = ask("25 g / 58.44 g/mol", "mol")
+  expect shown(tab, "#answer, #exactness") == "≈ 0.427789 mol | Exactly 625/1461 mol"
+  tab.click("Convert back")
+  expect shown(tab, "#answer") == "= 25 g ÷ 58.44 g/mol"
+  for (quantity, target, answer) in [
+    ("25 g / 58.44 g/mol / 500 mL", "M", "≈ 0.855578 M"),
+    ("120 miles / 60 miles per hour", "hours", "= 2 h"),
+    ("20 m/s / 4 m/s^2", "s", "= 5 s"),
+    ("2 h", "mi / 60 mi/h", "= 120 mi ÷ 60 mi/h"),
+  ] {
+    expect shown(ask(quantity, target), "#answer") == answer
+  }
+}
+
+test "a spaced slash divides by the whole quantity in a definition too" {
+  tab = ask("3 bags", "h")
+  tab.click("Your units")
+  tab.type("Name", "bag")
+  tab.type("Definition", "500 mL / 125 mL/h")
+  tab.click("Add unit")
+  expect shown(tab, "#answer") == "= 12 h"
+}
+
+test "other slashes divide in turn, and real upside-down pairs are flipped" {
+  for (quantity, target, answer) in [
+    ("50 mL/100 g/min", "L/kg/h", "= 30 L/(kg·h)"),
+    ("50 mL / 100 g / min", "L/kg/h", "= 30 L/(kg·h)"),
+    ("1 / 0.02 s", "Hz", "= 50 Hz"),
+    ("1/4 s", "Hz", "Flipped = 4 Hz"),
+    ("1/(4 s)", "Hz", "= 0.25 Hz"),
+    ("4 m/s", "min + s / 500 m", "Flipped = 2 min 5 s/500 m"),
+  ] {
+    expect shown(ask(quantity, target), "#answer") == answer
+  }
+
+  tab = ask("30 mpg", "L / 100 km")
+  expect shown(tab, "#answer") == "Flipped ≈ 7.84049 L/100 km"
+  tab.click("Convert back")
+  expect shown(tab, "#answer") == "Flipped = 30 mpg"
+}
