@@ -1,5 +1,6 @@
 import ../numbers/numerals
 import ../units/standard { standard_catalog }
+import ./samples { Given, pick }
 
 // Spells out what was read, as the number and then each unit with its power.
 fn spelled(text: Str) -> Text {
@@ -49,6 +50,25 @@ expect blamed("3 m × 0") == "3 m × 0"
 expect blamed("2 s m^25") == "m^25"
 expect blamed("((9e99)^99)^99") == "(9e99)^99"
 expect read_target(standard_catalog, each("", "·", "0 m", "-m")) fails Problem { .. }
+
+test "a spaced slash divides as ÷ and brackets do" (
+  first: Given,
+  divisors: List<Given>,
+  ending: u8,
+) {
+  rest = pick(["", " / s", " / kg/s", " × 3 m/s", " * kg", " ÷ 3 m/s"], ending)
+  var slashed = first.text(), bracketed = first.text(), signed = first.text()
+  for divisor in divisors.first_items(2) {
+    slashed += " / {divisor.text()}"
+    bracketed += " / ({divisor.text()})"
+    signed += " ÷ {divisor.text()}"
+  }
+
+  expect spelled(slashed + rest) == spelled(bracketed + rest)
+  expect spelled("({slashed}){rest}") == spelled("({signed}){rest}")
+  expect read_target(standard_catalog, slashed + rest).ratio()
+    == read_target(standard_catalog, bracketed + rest).ratio()
+}
 
 const pieces: List<Str> = "0|2|1/3|m|ft|in|°C|s| |/|×|÷|+|-|(|)|^|²|⁻|sq |'|.|,|e".split_text("|")
 
