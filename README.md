@@ -63,8 +63,13 @@ what's typed, or about what's drawn.
 
 ## Choices that you might notice
 
-- A `/` takes everything up to the next `/`, `×`, `*` or `÷`, so `J/kg K` is J/(kg·K). A `+` only
-  makes a mixed form, and that's added up before anything is multiplied.
+- A `/` with a space on both sides and a number after it divides by the whole quantity that follows,
+  as `÷` does, so `25 g / 58.44 g/mol` is in moles. That quantity ends at the next `/` with a space on
+  both sides, or the next `×`, `*` or `÷`. This holds in both fields and in definitions.
+- Any other `/` takes everything up to the next `/`, `×`, `*` or `÷`, so `J/kg K` is J/(kg·K).
+- A fraction with no spaces is one number, so `1/4 s` is a quarter of a second, and is flipped to
+  4 Hz. Write `1/(4 s)` for the other meaning.
+- A `+` only makes a mixed form, and that's added up before anything is multiplied.
 - Gallons, cups and tons are the US ones, unless you write `imperial gallon` or `long ton`. A year
   is 365.25 days, a month is a twelfth of that, a calorie is 4.184 J, and a kB is 1,000 bytes.
 - The radian and the parsec have π in them, and are kept to 20 digits. The dalton is measured. An

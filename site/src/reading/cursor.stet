@@ -36,9 +36,9 @@ pub fn Cursor.eat(edit self, choices: Str) -> Bool {
   @is_at(character => choices.char_list().has(character)) and @next() is not none
 }
 
-pub fn Cursor.skip_spaces(edit self) {
-  _ = @eat_while(character => unicode.trim("{character}").is_empty())
-}
+pub fn is_space(character: Char) -> Bool { unicode.trim("{character}").is_empty() }
+
+pub fn Cursor.skip_spaces(edit self) { _ = @eat_while(is_space) }
 
 // Reads a number such as 1,500, .5, 2e-3, 6.02 × 10^23, 3/8, 1 1/2 or 2¾.
 pub fn Cursor.number(edit self) -> Fraction? {

@@ -7,6 +7,9 @@
 //     raised    a unit or a bracket, with a power   (m/s)²
 //
 // So J/kg·K has the kelvin under the bar, as a textbook means it, and L/100 km has the 100 there.
+//
+// A dividing slash has a space on both sides and a number after it, as in 25 g / 58.44 g/mol. It
+// binds as loosely as ÷, and its divisor ends at the next spaced slash, × or ÷.
 import ../numbers/fraction { Fraction }
 import ../units/catalog { Catalog }
 import ../units/mixed { Part, Sum }
@@ -113,6 +116,7 @@ fn Parser.whole_text(edit self) -> List<Ratio> {
 fn Parser.factors(edit self) -> List<Ratio> {
   first = @at
   var ratios: List<Ratio> = [@ratio()]
+  @slashes(edit ratios, may_share_bar: true)
   while @next_kind() is some(:times | :divided_by) {
     exponent = if @next_kind() == :times { 1 } else { -1 }
     @at += 1
@@ -123,21 +127,51 @@ fn Parser.factors(edit self) -> List<Ratio> {
     factor = @ratio()
     edit last = ratios[ratios.size - 1]
     last = last.times(@raise(start, factor, exponent))
+    @slashes(edit ratios, may_share_bar: exponent > 0)
   }
 
   @check_size(first, product(ratios))
   ratios
 }
 
-fn Parser.ratio(edit self) -> Ratio {
-  var ratio = if @next_kind() == :per { Ratio {} } else { @sum() }
-  while @eat(:per) {
-    start = @at
-    divisor = @sum()
-    ratio = ratio.times(@raise(start, divisor, -1))
+// Reads on from a dividing slash, as far as the next × or ÷. L / 100 km stays one fraction, but a
+// divisor with a bar of its own gets a fraction to itself, and so does each one after it.
+fn Parser.slashes(edit self, edit ratios: List<Ratio>, may_share_bar: Bool) {
+  var shares_bar = may_share_bar
+  while @next_kind() == :per {
+    factor = if @is_at_dividing_slash() { @inverted_divisor() } else { @ratio() }
+    shares_bar = shares_bar and factor.top.is_one() and factor.above().is_empty()
+    if not shares_bar { ratios.push(Ratio {}) }
+    edit last = ratios[ratios.size - 1]
+    last = last.times(factor)
   }
+}
 
+fn Parser.is_at_spaced_slash(self) -> Bool { @tokens.get(@at)?.is_spaced_slash == true }
+
+fn Parser.is_at_dividing_slash(self) -> Bool {
+  @is_at_spaced_slash() and @tokens.get(@at + 1)?.kind is some(:number(_))
+}
+
+fn Parser.inverted_divisor(edit self) -> Ratio {
+  @at += 1
+  start = @at
+  var divisor = @sum()
+  while not @is_at_spaced_slash() and @eat(:per) { divisor = divisor.times(@inverted_sum()) }
+  @raise(start, divisor, -1)
+}
+
+// A slash that has nothing before it is just "per", however it's spaced.
+fn Parser.ratio(edit self) -> Ratio {
+  var ratio = if @eat(:per) { @inverted_sum() } else { @sum() }
+  while not @is_at_dividing_slash() and @eat(:per) { ratio = ratio.times(@inverted_sum()) }
   ratio
+}
+
+fn Parser.inverted_sum(edit self) -> Ratio {
+  start = @at
+  sum = @sum()
+  @raise(start, sum, -1)
 }
 
 fn Parser.sum(edit self) -> Ratio {

@@ -29,6 +29,22 @@ expect spelled("12 fl. oz.") == "12 fl oz"
 expect spelled(each("per second", "1/s", "/s")) == "1 s⁻¹"
 expect spelled("3 m/2/3") == "0.5 m"
 expect spelled("3 g per 2/3 cup") == "4.5 g cup⁻¹"
+expect spelled(each("6 g / 2 g/mol", "6 g\u{a0}/\t2 g per mol", "6 g / 2 g /mol")) == "3 g g⁻¹ mol"
+
+expect spelled(
+  each(
+    "6 g/ 2 g/mol",
+    "6 g /2 g/mol",
+    "6 g per 2 g/mol",
+    "6 g./ 2 g/mol",
+    "6 g / 2 g / mol",
+    "3 g / g/mol",
+  )
+) == "3 g g⁻¹ mol⁻¹"
+
+expect spelled(" / 2 m/s") == "0.5 m⁻¹ s⁻¹"
+expect spelled("12 m ÷ 2 m / s") == "6 m m⁻¹ s"
+expect spelled("12 m ÷ 2 s / 3 s") == "2 m s⁻¹ s⁻¹"
 expect spelled("0 m") == "0 m"
 expect spelled(each("5 ft 11 in", "5 ft, 11 in", "5'11\"", "11 inches and 5 feet")) == "71 in"
 expect spelled("-1 lb 2 1/2 oz") == "-18.5 oz"
@@ -44,7 +60,7 @@ expect blamed("3 gal/(min") == "(min"
 expect blamed("(".repeat(1000)) == "("
 expect blamed("3 gal)") == ")"
 expect blamed("1 000 m") == "000"
-expect blamed(each("3 m/0 s", "3 m ÷ 0 s")) == "0 s"
+expect blamed(each("3 m/0 s", "3 m / 0 s", "3 m ÷ 0 s")) == "0 s"
 expect blamed("3 m × (0 s)^-1") == "(0 s)^-1"
 expect blamed("3 m × 0") == "3 m × 0"
 expect blamed("2 s m^25") == "m^25"
@@ -70,7 +86,8 @@ test "a spaced slash divides as ÷ and brackets do" (
     == read_target(standard_catalog, bracketed + rest).ratio()
 }
 
-const pieces: List<Str> = "0|2|1/3|m|ft|in|°C|s| |/|×|÷|+|-|(|)|^|²|⁻|sq |'|.|,|e".split_text("|")
+const pieces: List<Str> =
+  "0|2|1/3|m|ft|in|°C|s| |/| / |×|÷|+|-|(|)|^|²|⁻|sq |'|.|,|e".split_text("|")
 
 test "any jumble is either read or refused, with a part of it to blame" (choices: List<u8>) {
   _ = blamed(choices.map(choice => "{pieces[choice % pieces.size]}").join(""))

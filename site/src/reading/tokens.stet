@@ -1,7 +1,7 @@
 // Splits what someone typed into numbers, words and signs.
 import unicode
 import ../numbers/fraction { Fraction, ten_to }
-import ./cursor { Cursor }
+import ./cursor { Cursor, is_space }
 import ./problem { Problem }
 
 // This leaves room for a long exact fraction to be converted back.
@@ -26,7 +26,8 @@ pub type Kind =
   | open
   | close
 
-pub data Token { kind: Kind, from: Size, to: Size }
+// A spaced slash is a / with a space on both sides.
+pub data Token { kind: Kind, from: Size, to: Size, is_spaced_slash: Bool = false }
 
 table keyword(word: Str) -> Kind? {
   "/" or "per"                 => :per
@@ -60,6 +61,7 @@ pub fn tokenize(text: Str) -> List<Token> {
 
   var cursor = Cursor(text), tokens = List<Token>()
   loop {
+    follows_space = cursor.is_at(is_space)
     cursor.skip_spaces()
     from = cursor.offset()
     if cursor.rest.is_empty() { return tokens }
@@ -70,7 +72,8 @@ pub fn tokenize(text: Str) -> List<Token> {
       skip_joiner(edit cursor)
     } else {
       kind = number_or_sign(edit cursor, tokens)
-      tokens.push(Token { kind, from, to: cursor.offset() })
+      is_spaced_slash = kind == :per and follows_space and cursor.is_at(is_space)
+      tokens.push(Token { kind, from, to: cursor.offset(), is_spaced_slash })
     }
   }
 }
