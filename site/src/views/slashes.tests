@@ -45,3 +45,18 @@ test "other slashes divide in turn, and real upside-down pairs are flipped" {
   tab.click("Convert back")
   expect shown(tab, "#answer") == "Flipped = 30 mpg"
 }
+
+test "a slash that reads two ways gets no flipped number, but a button for its second reading" {
+  for (quantity, target, reading, answer) in [
+    ("25g/58.44g/mol", "mol", "25g ÷ 58.44g/mol", "≈ 0.427789 mol"),
+    ("25 g / 58.44 g / mol", "mol", "25 g ÷ 58.44 g/mol", "≈ 0.427789 mol"),
+    ("1 / 2 cup", "mL", "1/2 cup", "≈ 118.294 mL"),
+    ("3/ 4 in", "mm", "3/4 in", "= 19.05 mm"),
+  ] {
+    tab = ask(quantity, target)
+    expect shown(tab, "#answer, .chain, .rulers") == ""
+    expect tab.is_visible("The slash can be read two ways.") and tab.is_disabled("Convert back")
+    tab.click("{reading} → {target}")
+    expect (tab.value("I have"), shown(tab, "#answer")) == (reading, answer)
+  }
+}
