@@ -67,6 +67,11 @@ what's typed, or about what's drawn.
   as `÷` does, so `25 g / 58.44 g/mol` is in moles. That quantity ends at the next `/` with a space on
   both sides, or the next `×`, `*` or `÷`. This holds in both fields and in definitions.
 - Any other `/` takes everything up to the next `/`, `×`, `*` or `÷`, so `J/kg K` is J/(kg·K).
+- Two forms have a second reading: `25 g/58.44 g/mol` may mean `25 g ÷ 58.44 g/mol`, and two bare
+  numbers with any space beside their slash, as in `1 / 2 cup`, may be a fraction. When "I have" would
+  be flipped, or is a zero that can't be, and its second reading converts without a flip, the page
+  shows no number and offers that reading on a button. It tries each such slash by itself, and then
+  all of them at once. "I want" and definitions get no second reading.
 - A fraction with no spaces is one number, so `1/4 s` is a quarter of a second, and is flipped to
   4 Hz. Write `1/(4 s)` for the other meaning.
 - A `+` only makes a mixed form, and that's added up before anything is multiplied.

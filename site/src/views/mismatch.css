@@ -12,11 +12,3 @@ strong { color: var(--pen); font-weight: 600; }
 form { display: grid; gap: 0.7rem; max-width: none; }
 input { flex: 0 1 16rem; font: 1.15rem var(--font-math); }
 .row:not(:has(*)) { display: none; }
-
-#guess {
-  width: fit-content;
-  margin-top: 0.7rem;
-  padding: 0.55rem 0.9rem;
-  background: var(--sticky-note);
-  border-radius: 0.4rem;
-}

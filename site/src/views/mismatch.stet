@@ -5,6 +5,7 @@ import ../working/conversion { Conversion, Question }
 import ../working/gap
 import ../working/look_alikes
 import ./chain_view { Chain }
+import ./offer { Offer }
 
 pub view Mismatch(
   catalog: Catalog,
@@ -20,13 +21,7 @@ pub view Mismatch(
       "Those are different things, so there's no conversion."
     </p>
     if look_alikes.guess(catalog, question, conversion) is some(guess) {
-      <p id="guess">
-        "{guess.reason} Did you mean "
-        <button class="link" on.click={on.ask(guess.question)}>
-          "{guess.question.quantity} → {guess.question.target}"
-        </button>
-        "?"
-      </p>
+      <Offer reason={guess.reason} question={guess.question} on.ask={on.ask(value)}/>
     }
   </header>
   <div class="working"><Chain links={gap.dimension_chain(conversion, leftover)}/></div>

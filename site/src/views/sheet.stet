@@ -10,6 +10,7 @@ import ../working/notes
 import ./answer { Answer }
 import ./chain_view { Chain }
 import ./mismatch { Mismatch }
+import ./offer { Offer }
 import ./rulers_view { Rulers }
 
 var digits: Digits = 6
@@ -19,6 +20,8 @@ pub view Sheet(catalog: Catalog, question: Question, attempt: Attempt, on.ask: Q
   <section class="paper" aria-label="Working">
     if attempt.conversion is some(conversion) {
       <Worked catalog={catalog} question={question} conversion={conversion} on.ask={on.ask(value)}/>
+    } else if attempt.second_reading is some(reading) {
+      <TwoWays reading={reading} on.ask={on.ask(value)}/>
     } else if attempt.quantity is :unreadable(problem) {
       <Unreadable text={question.quantity} problem={problem}/>
     } else if attempt.target is :unreadable(problem) {
@@ -74,6 +77,17 @@ view Working(catalog: Catalog, conversion: Conversion) {
 
 view RouteButton(choice: Route, label: Str) {
   <button class="small" aria-pressed={@route == choice} on.click={@route = choice}>{label}</button>
+}
+
+view TwoWays(reading: Question, on.ask: Question) {
+  <div class="waiting" role="status">
+    <p class="quoted">"The slash can be read two ways."</p>
+    <Offer
+      reason="As it's written, the answer would be upside down."
+      question={reading}
+      on.ask={on.ask(value)}
+    />
+  </div>
 }
 
 view Unreadable(text: Str, problem: Problem) {

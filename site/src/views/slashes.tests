@@ -1,5 +1,5 @@
 // What the page makes of a slash.
-import test_tabs
+import test_tabs { css }
 import ../visitor { ask, shown }
 
 with test_tabs
@@ -59,4 +59,11 @@ test "a slash that reads two ways gets no flipped number, but a button for its s
     tab.click("{reading} → {target}")
     expect (tab.value("I have"), shown(tab, "#answer")) == (reading, answer)
   }
+}
+
+test "a long second reading fits a phone" {
+  tab = ask("120 nautical miles/60 nautical miles per hour", "hours and minutes")
+  tab.resize(360, 800)
+  expect not tab.overflows_horizontally(css("#guess"))
+    and not tab.overflows_horizontally(css(".paper"))
 }

@@ -1,6 +1,7 @@
 // What the page makes of its two fields, which it works out again at each keystroke.
 import ../reading/parser
 import ../reading/problem { Problem }
+import ../reading/two_ways
 import ../units/catalog { Catalog }
 import ../units/quantity { Measure, Quantity }
 import ../units/writing
@@ -8,19 +9,40 @@ import ./conversion { Conversion, Question }
 
 pub type Status = blank | unreadable(Problem) | understood(words: Text)
 
-// There's a conversion once both fields are understood.
-pub data Attempt { quantity: Status, target: Status, conversion: Conversion? }
+// There's a conversion once both fields are understood, unless it would only be flipped because of
+// how a slash was read. Then there's the second reading, to offer in its place.
+pub data Attempt {
+  quantity: Status,
+  target: Status,
+  conversion: Conversion? = none,
+  second_reading: Question? = none,
+}
 
 pub fn Attempt.new(catalog: Catalog, question: Question) -> Attempt {
+  claim result.conversion is none or result.second_reading is none
+
   (quantity, quantity_status) = try_quantity(catalog, question.quantity)
   (target, target_status) = try_target(catalog, question.target)
-  conversion = if quantity is some(from) and target is some(to) {
-    Conversion(catalog, from, to)
-  } else {
-    none
+  var attempt = Attempt { quantity: quantity_status, target: target_status }
+  (some(from), some(to)) = (quantity, target) else return attempt
+  conversion = Conversion(catalog, from, to)
+  if conversion.outcome is :flipped(_) | :zero_has_no_flip {
+    attempt.second_reading = unflipped_reading(catalog, question, conversion.target)
   }
 
-  Attempt { quantity: quantity_status, target: target_status, conversion }
+  if attempt.second_reading is none { attempt.conversion = conversion }
+  attempt
+}
+
+fn unflipped_reading(catalog: Catalog, question: Question, target: Measure) -> Question? {
+  for text in two_ways.second_readings(question.quantity) {
+    quantity = parser.read_quantity(catalog, text) catch _ { continue }
+    if Conversion(catalog, quantity, target).outcome is :converted(_) {
+      return Question { ..question, quantity: text }
+    }
+  }
+
+  none
 }
 
 fn try_quantity(catalog: Catalog, text: Str) -> (Quantity?, Status) {

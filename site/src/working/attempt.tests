@@ -5,7 +5,40 @@ fn attempt_at(quantity: Str, target: Str) -> Attempt {
   Attempt(standard_catalog, Question { quantity, target })
 }
 
-const numbers: List<Str> = ["1", "3", "58.44", "2e3", "½", "2 million"]
+fn offered(quantity: Str, target: Str) -> Text {
+  attempt = attempt_at(quantity, target)
+  if attempt.second_reading is some(reading) { return reading.quantity }
+  if attempt.conversion?.is_flipped() == true { "flipped" } else { "nothing" }
+}
+
+test offered {
+  "120 miles/60 miles per hour", "h"  => "120 miles ÷ 60 miles per hour"
+  "2 × (25 µg /58.44 µg/ mol)", "mol" => "2 × (25 µg ÷ 58.44 µg/mol)"
+  "9 J/4 (N m/s) s/kg", "kg"          => "9 J ÷ 4 (N m/s) s/kg"
+  "1 h/7 min 30 s/mi", "mi"           => "1 h ÷ 7 min 30 s/mi"
+  "25 g/2/58.44 g/mol", "mol"         => "25 g/2 ÷ 58.44 g/mol"
+  "25 g / 58.44 g / mol / 2", "mol"   => "25 g ÷ 58.44 g/mol / 2"
+  "40 L / 8 L / 100 km", "km"         => "40 L ÷ 8 L/100 km"
+  "40 L ÷ 8 L / 100 km", "km"         => "40 L ÷ 8 L/100 km"
+  "0 g/58.44 g/mol", "mol"            => "0 g ÷ 58.44 g/mol"
+  "-3 /4 in", "mm"                    => "-3/4 in"
+  "1 / 2 cup/min", "mL/s"             => "1/2 cup/min"
+  "1 / 2 per 5 s", "Hz"               => "1/2 per 5 s"
+  "1 / 2 million gal", "L"            => "1/2 million gal"
+  "2 million / 4 gal", "L"            => "(2 million / 4) gal"
+  "1/2 / 2 cup", "mL"                 => "(1/2 / 2) cup"
+  "1 / 2 in × 3 / 4 in", "mm^2"       => "1/2 in × 3/4 in"
+  "1 / 2 cup × 6 s × 1 / 3 s", "mL"   => "1/2 cup × 6 s × 1 / 3 s"
+  "30 mi / 2 gal", "L/100 km"         => "flipped"
+  "40 L / 8 L/100 km", "1/km"         => "flipped"
+  "25 g/(58.44 g)/mol", "mol"         => "flipped"
+  "1 per 2 s", "s"                    => "flipped"
+  "1 ÷ 2 s", "s"                      => "flipped"
+  "1 cup", "1 / 2 cup"                => "flipped"
+  "1 / 2 cup", "g"                    => "nothing"
+}
+
+const numbers: List<Str> = ["1", "3", "58.44", "2e3", "½", "million"]
 const units: List<Str> = ["g", "mi", "cup", "kg m", "(m/s)"]
 const rates: List<Str> = ["mol", "100 h", "(mol K)", "s^2", "mol/K"]
 const loose_slashes: List<Str> = [" / ", "/ ", " /"]
@@ -30,13 +63,36 @@ fn Homework.texts(self) -> (Text, Text) {
   }
 }
 
-test "homework gets no number but the one that was meant" (homework: Homework, is_twice: Bool) {
+test "homework gets the number that was meant, at once or by the button" (
+  homework: Homework,
+  is_twice: Bool,
+) {
   var (typed, plain) = homework.texts()
   if is_twice { (typed, plain) = ("{typed} * {typed}", "({plain})^2") }
   meant = parser.read_quantity(standard_catalog, plain)
   attempt = attempt_at(typed, writing.target_text(standard_catalog, meant.measure))
-  conversion = attempt.conversion else return
-  expect conversion.outcome == :converted(meant.amount)
+
+  // A ½ that touches the slash before it can't be read at all.
+  if typed.contains("/½") {
+    expect attempt.quantity is :unreadable(problem)
+      and problem.message == "“½” has no meaning here."
+    return
+  }
+
+  answered = attempt.second_reading.map(reading => Attempt(standard_catalog, reading)) else attempt
+  expect answered.conversion?.outcome == :converted(meant.amount)
+}
+
+test "any reading that's offered converts without a flip" (first: Given, rest: List<(u8, Given)>) {
+  signs = ["/", " / ", "/ ", " /", " ÷ ", " × "]
+  typed = first.text()
+    + rest.first_items(2).map(((sign, given)) => pick(signs, sign) + given.text()).join("")
+  attempt = attempt_at(typed, "({typed})^-1")
+  if attempt.second_reading is some(reading) {
+    expect Attempt(standard_catalog, reading).conversion?.outcome is some(:converted(_))
+  } else if attempt.quantity is :understood(_) {
+    expect attempt.conversion?.answer() is not none
+  }
 }
 
 test "whatever is divided by a slash converts back to the original, flipped or not" (

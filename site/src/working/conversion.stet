@@ -1,12 +1,12 @@
 // Puts a quantity and a target together, and gets the answer.
 import ../numbers/fraction { Fraction }
-import ../reading/parser
 import ../units/catalog { Catalog }
 import ../units/convert { Outcome, Scale, convert }
 import ../units/dimension { Dimension }
 import ../units/quantity { Measure, Quantity }
 import ../units/ratio { UnitId }
 import ../units/writing
+import ./attempt { Attempt }
 import ./factors { find_factors }
 
 const freezing_kelvins = Fraction(27_315).over(Fraction(100))
@@ -60,17 +60,13 @@ pub data Question { quantity: Text, target: Text }
 // The question that converts the answer back. It has the exact answer, and not the rounded one.
 // It's none if there's no answer, or if that's too long to be read.
 pub fn Conversion.way_back(self, catalog: Catalog) -> Question? {
-  quantity = writing.write(catalog, try @answer()).text()
-  target = writing.target_text(catalog, @quantity.measure)
-  back = (Conversion(
-    catalog,
-    parser.read_quantity(catalog, quantity),
-    parser.read_target(catalog, target),
-  )) catch _ {
-    return none
+  question = Question {
+    quantity: writing.write(catalog, try @answer()).text(),
+    target: writing.target_text(catalog, @quantity.measure),
   }
 
-  if back.outcome.amount() == @quantity.amount { Question { quantity, target } } else { none }
+  back = try Attempt(catalog, question).conversion
+  if back.outcome.amount() == @quantity.amount { question } else { none }
 }
 
 fn scale_of(catalog: Catalog, measure: Measure, freezing_point: Fraction?) -> Scale {

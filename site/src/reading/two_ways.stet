@@ -1,0 +1,92 @@
+// Two forms of slash have a second reading: 1 / 2 cup may be a fraction, and 25 g/58.44 g/mol may
+// divide by the whole quantity. This rewrites the text so that it has only that meaning.
+import ./tokens { Token, tokenize }
+
+// What to put in place of some bytes of the text.
+data Rewrite { from: Size, to: Size, text: Text }
+
+// Rereads each such slash by itself, and then all of them at once, as 1 / 2 in × 3 / 4 in needs.
+pub fn second_readings(text: Str) -> List<Text> {
+  tokens = tokenize(text) catch _ { return [] }
+  var readings = List<Text>(), together = List<Rewrite>()
+  for at in 1..tokens.size {
+    if not is_near_unit(tokens[at..]) { continue }
+    for found in [as_fraction(text, tokens[at - 1..]), as_division(text, tokens[at - 1..])] {
+      rewrite = found else continue
+      readings.push(rewritten(text, [rewrite]))
+      if together.all(earlier => earlier.to <= rewrite.from) { together.push(rewrite) }
+    }
+  }
+
+  if together.size > 1 { readings.push(rewritten(text, together)) }
+  readings.filter(reading => reading != text)
+}
+
+// A reading only matters if it moves a unit across the bar, so a long row of numbers needn't be
+// read again for each slash. The unit is furthest off in 1 / 2 per 5 s.
+fn is_near_unit(tokens: [Token]) -> Bool {
+  tokens.first_items(5).any(token => token.kind is :word(_) | :leading_power(_) | :open)
+}
+
+fn as_fraction(text: Str, tokens: [Token]) -> Rewrite? {
+  [top, slash, bottom, ..] = tokens else return none
+  is_between_numbers = top.kind is :number(_) and bottom.kind is :number(_)
+  has_space = top.to < slash.from or slash.to < bottom.from
+  if not (is_slash(text, slash) and is_between_numbers and has_space) { return none }
+
+  // Closing up 1 million / 4 wouldn't make one number of it, so that gets brackets.
+  closed = "{typed(text, top)}/{typed(text, bottom)}"
+  is_one_number = (tokenize(closed).size == 1) catch _ { false }
+  Rewrite {
+    from: top.from,
+    to: bottom.to,
+    text: if is_one_number { closed } else { "({text[top.from..bottom.to]})" },
+  }
+}
+
+// The slash inside the quantity is closed up, or it would end the divisor in 40 L ÷ 8 L / 100 km.
+fn as_division(text: Str, tokens: [Token]) -> Rewrite? {
+  [before, sign, number, next, after_next, ..] = tokens else return none
+  is_dividing = is_slash(text, sign) or sign.kind == :divided_by
+  if not is_dividing or number.kind is not :number(_) { return none }
+
+  // In 25 g/2/58.44 g/mol, nobody means the fraction 2/58.44.
+  if is_slash(text, next) and after_next.kind is :number(_) { return none }
+  inner = try find_per(tokens, 2)
+  above = text[number.from..tokens[inner - 1].to]
+  Rewrite {
+    from: before.to,
+    to: (try tokens.get(inner + 1)).from,
+    text: " ÷ {above}{if is_slash(text, tokens[inner]) { "/" } else { " per " }}",
+  }
+}
+
+// Finds the first / or "per" in the factor that begins at `start`, outside any brackets.
+fn find_per(tokens: [Token], start: Size) -> Size? {
+  var depth = 0
+  for at in start..tokens.size {
+    match tokens[at].kind {
+      :per if depth == 0 => return at
+      :times | :divided_by | :close if depth == 0 => return none
+      :open => depth += 1
+      :close => depth -= 1
+      else => continue
+    }
+  }
+
+  none
+}
+
+fn typed(text: Str, token: Token) -> Str { text[token.from..token.to] }
+
+fn is_slash(text: Str, token: Token) -> Bool { typed(text, token) == "/" }
+
+fn rewritten(text: Str, rewrites: [Rewrite]) -> Text {
+  var start = "", done = 0
+  for rewrite in rewrites {
+    start += text[done..rewrite.from] + rewrite.text
+    done = rewrite.to
+  }
+
+  start + text[done..]
+}
