@@ -67,3 +67,22 @@ test "a long second reading fits a phone" {
   expect not tab.overflows_horizontally(css("#guess"))
     and not tab.overflows_horizontally(css(".paper"))
 }
+
+test "the line under a field tells a division by a whole quantity from per … per" {
+  lines = [
+    ("25 g / 58.44 g/mol", "grams divided by 58.44 grams per mole"),
+    ("50 mL / 100 g / min", "milliliters per 100 grams per minute"),
+    ("120 mi/60 mi/h", "miles per 60 miles per hour"),
+    ("120 mi / 60 mph", "miles per (60 miles per hour)"),
+    ("5 g / 1 g/mL", "grams divided by 1 gram per milliliter"),
+    ("40 L / 8 L/100 km", "liters divided by 8 liters per 100 kilometers"),
+    ("10 m / 2", "meters per 2"),
+  ]
+  for (quantity, line) in lines { expect shown(ask(quantity, ""), "#have-status") == line }
+}
+
+test "the line under a field writes very large and small numbers with a power of ten" {
+  tab = ask("2 m * 5.97e24 kg", "J / 1.6e-19 C")
+  expect shown(tab, "#have-status") == "meters times 5.97 × 10²⁴ kilograms"
+  expect shown(tab, "#want-status") == "joules per 1.6 × 10⁻¹⁹ coulombs"
+}
