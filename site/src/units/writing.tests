@@ -1,5 +1,6 @@
 import ../numbers/samples { ratio_of }
 import ../reading/parser { read_quantity, read_target }
+import ../reading/samples as typing { Given, pick }
 import ./standard { standard_catalog }
 
 fn quantity_of(top: Int, bottom: Int, target: Str) -> Quantity {
@@ -34,6 +35,33 @@ expect words("GB ÷ 40 Mbps") == "gigabytes divided by 40 megabits per second"
 expect words("cup × 1 g/mL") == "cups times 1 gram per milliliter"
 expect words("250 mL") == "250 milliliters"
 expect words("ft + in") == "feet and inches"
+
+test "the words mean what was typed, so two different readings never share them" (
+  rest: List<(u8, Given)>,
+) {
+  signs = [" / ", "/ ", " ÷ ", " * ", " / s / "]
+  typed =
+    "g" + rest.first_items(2).map(((sign, given)) => pick(signs, sign) + given.text()).join("")
+  said = words(typed)
+  meant = read_target(standard_catalog, typed).ratio()
+  heard =
+    read_target(standard_catalog, said.replace("divided by", "÷").replace("about ", "")).ratio()
+  expect standard_catalog.dimension_of(heard.terms)
+    .matches(standard_catalog.dimension_of(meant.terms))
+  share = standard_catalog.size_of(heard).over(standard_catalog.size_of(meant))
+  expect if said.contains("about") { numerals.rounded(share, 9).is_one() } else { share.is_one() }
+}
+
+test "the words have a power of ten just where an answer does" {
+  for exponent in -99..=99 {
+    number = read_quantity(standard_catalog, "5.97e{exponent}").amount
+    answer = numerals.display(number, 6)
+    written = if answer.contains("×") { answer } else { numerals.exact(number) }
+    for (sign, word) in [("*", "times"), ("÷", "divided by"), ("/", "per")] {
+      expect words("m {sign} 5.97e{exponent} kg") == "meters {word} {written} kilograms"
+    }
+  }
+}
 
 test "what's written exactly reads back as the same quantity" (top: i32, bottom: u8) {
   targets = [
