@@ -74,6 +74,9 @@ what's typed, or about what's drawn.
   all of them at once. "I want" and definitions get no second reading.
 - A fraction with no spaces is one number, so `1/4 s` is a quarter of a second, and is flipped to
   4 Hz. Write `1/(4 s)` for the other meaning.
+- The line under a field says "grams divided by 58.44 grams per mole" for a division by a whole
+  quantity, and "per … per" where each slash divides in turn. A name with its own "per" gets brackets,
+  as in "miles per (60 miles per hour)". A number there has a power of ten if an answer would.
 - A `+` only makes a mixed form, and that's added up before anything is multiplied.
 - Gallons, cups and tons are the US ones, unless you write `imperial gallon` or `long ton`. A year
   is 365.25 days, a month is a twelfth of that, a calorie is 4.184 J, and a kB is 1,000 bytes.

@@ -20,12 +20,15 @@ pub fn rounded(number: Fraction, digits: Digits) -> Fraction {
 
 pub fn fits(number: Fraction, digits: Digits) -> Bool { rounded(number, digits) == number }
 
+// A number of any other magnitude is written with a power of ten.
+fn is_everyday(exponent: Int) -> Bool { -6 <= exponent < 12 }
+
 // Writes a number for reading, as in "1,609.34" or "1.602 × 10⁻¹⁹". One that had to be rounded
 // keeps its trailing zeros, since they're significant.
 pub fn display(number: Fraction, digits: Digits) -> Text {
   shown = rounded(number, digits)
   exponent = magnitude(shown)
-  shift = if -6 <= exponent < 12 { 0 } else { exponent }
+  shift = if is_everyday(exponent) { 0 } else { exponent }
   padded = fixed(shown.abs().over(ten_to(shift)), max(digits - 1 - exponent + shift, 0))
   figures = if shown == number { padded.without_trailing_zeros() } else { padded }
   sign = if number.is_negative() { "−" } else { "" }
@@ -52,6 +55,12 @@ fn enough_places(number: Fraction) -> Int { number.denominator.magnitude.bit_len
 pub fn faithful(number: Fraction) -> Text {
   if fits(number, 24) { return display(number, 24) }
   if number.bit_length() <= 40 { exact(number) } else { "{display(number, 12)}…" }
+}
+
+// Writes a number among words. It's exact, unless it's very large or small and has many digits too.
+pub fn in_prose(number: Fraction) -> Text {
+  if is_everyday(magnitude(number)) { return exact(number) }
+  if fits(number, 15) { display(number, 15) } else { "about {display(number, 15)}" }
 }
 
 pub fn write(number: Fraction, digits: Digits?) -> Text {

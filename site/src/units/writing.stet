@@ -115,29 +115,43 @@ pub fn in_words(catalog: Catalog, measure: Measure) -> Text {
   var words = larger.map(unit => "{catalog.name(unit, is_plural: true)} and ").join("")
   words += ratio_words(catalog, measure.ratios[0])
   for ratio in measure.ratios[1..] {
-    (verb, exponent) = if is_divisor(ratio) { ("divided by", -1) } else { ("times", 1) }
+    (verb, exponent) = if is_said_as_division(ratio) { ("divided by", -1) } else { ("times", 1) }
     factor = ratio.raised_to(exponent)
     units = ratio_words(catalog, factor, is_plural: not factor.top.is_one())
-    words += spaced(" {verb} {numerals.exact(factor.top)}", units)
+    words += spaced(" {verb} {numerals.in_prose(factor.top)}", units)
   }
 
   words.trim().trim_prefix("times ")
+}
+
+// Terms stay in the order that they were typed, so ÷ 1 g/mL and ÷ 8 L/100 km begin under the bar.
+fn is_said_as_division(ratio: Ratio) -> Bool {
+  begins_below = ratio.terms.first() is some(term) and term.power < 0
+  is_divisor(ratio) or (begins_below and (ratio.top.is_one() or not ratio.bottom.is_one()))
 }
 
 fn ratio_words(catalog: Catalog, ratio: Ratio, is_plural: Bool = true) -> Text {
   above = ratio.above()
   var words = List<Text>()
   for position, term in above {
-    words.push(term_words(catalog, term, is_plural and position == above.size - 1))
+    name = term_words(catalog, term, is_plural and position == above.size - 1)
+    words.push(if above.size > 1 { kept_together(name) } else { name })
   }
 
+  count = if ratio.bottom.is_one() { "" } else { numerals.in_prose(ratio.bottom) }
+  if ratio.below().is_empty() and not count.is_empty() { words.push("per {count}") }
   for position, term in ratio.below() {
-    is_counted = position == 0 and not ratio.bottom.is_one()
-    words.push(if is_counted { "per {numerals.exact(ratio.bottom)}" } else { "per" })
-    words.push(term_words(catalog, term, is_counted))
+    is_counted = position == 0 and not count.is_empty()
+    name = term_words(catalog, term, is_counted)
+    words.push("per {kept_together(if is_counted { "{count} {name}" } else { name })}")
   }
 
   words.join(" ")
+}
+
+// A name such as "miles per hour" would pass for one more "per" without brackets.
+fn kept_together(words: Str) -> Text {
+  if words.contains(" per ") { "({words})" } else { words }
 }
 
 fn term_words(catalog: Catalog, term: Term, is_plural: Bool) -> Text {

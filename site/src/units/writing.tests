@@ -33,6 +33,10 @@ expect words("L/100 km") == "liters per 100 kilometers"
 expect words("kg m/s^2") == "kilogram meters per second squared"
 expect words("GB ÷ 40 Mbps") == "gigabytes divided by 40 megabits per second"
 expect words("cup × 1 g/mL") == "cups times 1 gram per milliliter"
+expect words("m × 2 s^-1") == "meters times 2 per second"
+expect words("kg mph") == "kilogram (miles per hour)"
+expect words("g per 1/3 cup") == "grams per 1/3 cups"
+expect words("m × 1/3e20 kg") == "meters times about 3.33333333333333 × 10⁻²¹ kilograms"
 expect words("250 mL") == "250 milliliters"
 expect words("ft + in") == "feet and inches"
 
