@@ -1,8 +1,14 @@
 // What the page makes of a slash.
-import test_tabs { css }
+import test_tabs { BrowserTab, css, open_tab }
 import ../visitor { ask, shown }
 
 with test_tabs
+
+fn answer_to(tab: BrowserTab, quantity: Str, target: Str) -> Text {
+  tab.type("I have", quantity)
+  tab.type("I want", target)
+  shown(tab, "#answer")
+}
 
 test "a spaced slash divides by the whole quantity after it" {
   tab = ask("25 g / 58.44 g/mol", "mol")
@@ -15,7 +21,7 @@ test "a spaced slash divides by the whole quantity after it" {
     ("20 m/s / 4 m/s^2", "s", "= 5 s"),
     ("2 h", "mi / 60 mi/h", "= 120 mi ÷ 60 mi/h"),
   ] {
-    expect shown(ask(quantity, target), "#answer") == answer
+    expect answer_to(tab, quantity, target) == answer
   }
 }
 
@@ -29,6 +35,7 @@ test "a spaced slash divides by the whole quantity in a definition too" {
 }
 
 test "other slashes divide in turn, and real upside-down pairs are flipped" {
+  tab = open_tab("/")
   for (quantity, target, answer) in [
     ("50 mL/100 g/min", "L/kg/h", "= 30 L/(kg·h)"),
     ("50 mL / 100 g / min", "L/kg/h", "= 30 L/(kg·h)"),
@@ -37,24 +44,23 @@ test "other slashes divide in turn, and real upside-down pairs are flipped" {
     ("1/(4 s)", "Hz", "= 0.25 Hz"),
     ("4 m/s", "min + s / 500 m", "Flipped = 2 min 5 s/500 m"),
   ] {
-    expect shown(ask(quantity, target), "#answer") == answer
+    expect answer_to(tab, quantity, target) == answer
   }
 
-  tab = ask("30 mpg", "L / 100 km")
-  expect shown(tab, "#answer") == "Flipped ≈ 7.84049 L/100 km"
+  expect answer_to(tab, "30 mpg", "L / 100 km") == "Flipped ≈ 7.84049 L/100 km"
   tab.click("Convert back")
   expect shown(tab, "#answer") == "Flipped = 30 mpg"
 }
 
 test "a slash that reads two ways gets no flipped number, but a button for its second reading" {
+  tab = open_tab("/")
   for (quantity, target, reading, answer) in [
     ("25g/58.44g/mol", "mol", "25g ÷ 58.44g/mol", "≈ 0.427789 mol"),
     ("25 g / 58.44 g / mol", "mol", "25 g ÷ 58.44 g/mol", "≈ 0.427789 mol"),
     ("1 / 2 cup", "mL", "1/2 cup", "≈ 118.294 mL"),
     ("3/ 4 in", "mm", "3/4 in", "= 19.05 mm"),
   ] {
-    tab = ask(quantity, target)
-    expect shown(tab, "#answer, .chain, .rulers") == ""
+    expect answer_to(tab, quantity, target) == "" and tab.count(css(".chain, .rulers")) == 0
     expect tab.is_visible("The slash can be read two ways.") and tab.is_disabled("Convert back")
     tab.click("{reading} → {target}")
     expect (tab.value("I have"), shown(tab, "#answer")) == (reading, answer)
@@ -78,7 +84,11 @@ test "the line under a field tells a division by a whole quantity from per … p
     ("40 L / 8 L/100 km", "liters divided by 8 liters per 100 kilometers"),
     ("10 m / 2", "meters per 2"),
   ]
-  for (quantity, line) in lines { expect shown(ask(quantity, ""), "#have-status") == line }
+  tab = open_tab("/")
+  for (quantity, line) in lines {
+    tab.type("I have", quantity)
+    expect shown(tab, "#have-status") == line
+  }
 }
 
 test "the line under a field writes very large and small numbers with a power of ten" {
