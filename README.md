@@ -18,15 +18,6 @@ server. These commands need Node 22.15 or later, and some of the tests need Chro
     stet prove          # proves the claims
     stet release        # writes the site to site/dist
 
-## Open questions
-
-- **Which pairs are upside down?** The brief says that different things are never converted, and
-  also that miles per gallon is recognized as liters per hundred kilometers. Here any two units with
-  opposite dimensions are such a pair, and the answer says "Flipped". That takes in seconds and
-  hertz, and also mpg and acres.
-- **What counts as the same thing?** Only the dimension does, so a torque in N·m converts to joules.
-  Angle and information are dimensions, so rpm to Hz has an angle left over until you supply a turn.
-
 ## The rules that it keeps
 
 The proofs are about calls that return, and don't rule out a panic. Nothing is proved about reading
@@ -61,11 +52,23 @@ what's typed, or about what's drawn.
 - *Only tested,* on generated conversions: each factor equals one, and together they give the answer
   in the target's units. The rulers are only tested too.
 
+**A slash is read by the rules below, and a doubtful flip is refused.**
+- *Only tested,* on generated text: dividing by a quantity with a spaced slash gives the same answer
+  as dividing by it in brackets, and that converts back exactly, flipped or not. So is finding a
+  second reading, and that the line under a field means what was typed.
+- *Checked on every call:* a reading that's offered on a button converts without a flip.
+
 ## Choices that you might notice
 
+- Only the dimension decides what's the same thing, so a torque in N·m converts to joules. Angle and
+  information are dimensions, so rpm to Hz has an angle left over until you supply a turn.
+- Only the dimension decides what's an upside-down pair, too. Any two units with opposite dimensions
+  are one, and the answer says "Flipped". That takes in seconds and hertz, and also mpg and acres.
 - A `/` with a space on both sides and a number after it divides by the whole quantity that follows,
   as `÷` does, so `25 g / 58.44 g/mol` is in moles. That quantity ends at the next `/` with a space on
-  both sides, or the next `×`, `*` or `÷`. This holds in both fields and in definitions.
+  both sides, or the next `×`, `*` or `÷`. This holds in both fields and in definitions. Such a
+  slash and `÷` go from left to right, so `12 ÷ 6 / 2` is 1. Any other slash after a `÷` is part of
+  its divisor, so `12 ÷ 6 / (2)` is 4.
 - Any other `/` takes everything up to the next `/`, `×`, `*` or `÷`, so `J/kg K` is J/(kg·K).
 - Two forms have a second reading: `25 g/58.44 g/mol` may mean `25 g ÷ 58.44 g/mol`, and two bare
   numbers with any space beside their slash, as in `1 / 2 cup`, may be a fraction. When "I have" would
