@@ -44,7 +44,7 @@ expect spelled(
 
 expect spelled(" / 2 m/s") == "0.5 m⁻¹ s⁻¹"
 expect spelled("12 m ÷ 2 m / s") == "6 m m⁻¹ s"
-expect spelled("12 m ÷ 2 s / 3 s") == "2 m s⁻¹ s⁻¹"
+expect spelled(each("12 m ÷ 2 s / 3 s", "12 m ÷ 2 s / (3 s)")) == "2 m s⁻¹ s⁻¹"
 expect spelled("0 m") == "0 m"
 expect spelled(each("5 ft 11 in", "5 ft, 11 in", "5'11\"", "11 inches and 5 feet")) == "71 in"
 expect spelled("-1 lb 2 1/2 oz") == "-18.5 oz"
@@ -68,12 +68,14 @@ expect blamed("((9e99)^99)^99") == "(9e99)^99"
 expect read_target(standard_catalog, each("", "·", "0 m", "-m")) fails Problem { .. }
 
 test "a spaced slash divides as ÷ and brackets do" (
+  opening: u8,
   first: Given,
   divisors: List<Given>,
   ending: u8,
 ) {
   rest = pick(["", " / s", " / kg/s", " × 3 m/s", " * kg", " ÷ 3 m/s"], ending)
-  var slashed = first.text(), bracketed = first.text(), signed = first.text()
+  start = pick(["", "3 m × ", "3 m ÷ "], opening) + first.text()
+  var slashed = copy start, bracketed = copy start, signed = copy start
   for divisor in divisors.first_items(2) {
     slashed += " / {divisor.text()}"
     bracketed += " / ({divisor.text()})"
