@@ -67,8 +67,8 @@ what's typed, or about what's drawn.
 - A `/` with a space on both sides and a number after it divides by the whole quantity that follows,
   as `÷` does, so `25 g / 58.44 g/mol` is in moles. That quantity ends at the next `/` with a space on
   both sides, or the next `×`, `*` or `÷`. This holds in both fields and in definitions. Such a
-  slash and `÷` go from left to right, so `12 ÷ 6 / 2` is 1. Any other slash after a `÷` is part of
-  its divisor, so `12 ÷ 6 / (2)` is 4.
+  slash and `÷` go from left to right, so `12 ÷ 6 / 2` and `12 ÷ 6 / (2)` are both 1. Any other
+  slash after a `÷` is part of its divisor, as in `12 m ÷ 6 m / s`.
 - Any other `/` takes everything up to the next `/`, `×`, `*` or `÷`, so `J/kg K` is J/(kg·K).
 - Two forms have a second reading: `25 g/58.44 g/mol` may mean `25 g ÷ 58.44 g/mol`, and two bare
   numbers with any space beside their slash, as in `1 / 2 cup`, may be a fraction. When "I have" would

@@ -9,7 +9,8 @@
 // So J/kg·K has the kelvin under the bar, as a textbook means it, and L/100 km has the 100 there.
 //
 // A dividing slash has a space on both sides and a number after it, as in 25 g / 58.44 g/mol. It
-// binds as loosely as ÷, and its divisor ends at the next spaced slash, × or ÷.
+// binds as loosely as ÷, and its divisor ends at the next spaced slash, × or ÷. It binds just as
+// loosely with its quantity in brackets, so that those never change the answer.
 import ../numbers/fraction { Fraction }
 import ../units/catalog { Catalog }
 import ../units/mixed { Part, Sum }
@@ -134,7 +135,7 @@ fn Parser.factors(edit self) -> List<Ratio> {
   ratios
 }
 
-// Reads on from a dividing slash, as far as the next × or ÷. L / 100 km stays one fraction, but a
+// Reads on from a loose slash, as far as the next × or ÷. L / 100 km stays one fraction, but a
 // divisor with a bar of its own gets a fraction to itself, and so does each one after it.
 fn Parser.slashes(edit self, edit ratios: List<Ratio>, may_share_bar: Bool) {
   var shares_bar = may_share_bar
@@ -153,6 +154,12 @@ fn Parser.is_at_dividing_slash(self) -> Bool {
   @is_at_spaced_slash() and @tokens.get(@at + 1)?.kind is some(:number(_))
 }
 
+// This is a dividing slash, or would be without the brackets around its quantity.
+fn Parser.is_at_loose_slash(self) -> Bool {
+  @is_at_spaced_slash()
+    and @tokens[@at + 1..].first_where(token => token.kind != :open)?.kind is some(:number(_))
+}
+
 fn Parser.inverted_divisor(edit self) -> Ratio {
   @at += 1
   start = @at
@@ -164,7 +171,7 @@ fn Parser.inverted_divisor(edit self) -> Ratio {
 // A slash that has nothing before it is just "per", however it's spaced.
 fn Parser.ratio(edit self) -> Ratio {
   var ratio = if @eat(:per) { @inverted_sum() } else { @sum() }
-  while not @is_at_dividing_slash() and @eat(:per) { ratio = ratio.times(@inverted_sum()) }
+  while not @is_at_loose_slash() and @eat(:per) { ratio = ratio.times(@inverted_sum()) }
   ratio
 }
 

@@ -20,6 +20,7 @@ test offered {
   "25 g / 58.44 g / mol / 2", "mol"   => "25 g ÷ 58.44 g/mol / 2"
   "40 L / 8 L / 100 km", "km"         => "40 L ÷ 8 L/100 km"
   "40 L ÷ 8 L / 100 km", "km"         => "40 L ÷ 8 L/100 km"
+  "40 L ÷ 8 L / (100 km)", "km"       => "40 L ÷ 8 L/(100 km)"
   "0 g/58.44 g/mol", "mol"            => "0 g ÷ 58.44 g/mol"
   "-3 /4 in", "mm"                    => "-3/4 in"
   "1 / 2 cup/min", "mL/s"             => "1/2 cup/min"
