@@ -1,28 +1,34 @@
 // Exact fractions of any size. Every amount and factor is one of these until it's displayed.
 import big { Integer }
+import ./rational { Rational, quotient, whole }
 
 // A fraction is kept in its lowest terms, so `==` compares values. No proof relies on that.
 pub type Fraction { pub readonly numerator: Integer, pub readonly denominator: Integer }
   claim @denominator.value() > 0
 
-pub spec fn Fraction.top(self) -> Int { @numerator.value() }
-pub spec fn Fraction.bottom(self) -> Int { @denominator.value() }
+spec fn Fraction.top(self) -> Int { @numerator.value() }
+spec fn Fraction.bottom(self) -> Int { @denominator.value() }
 
-// Says that the fraction is worth exactly `top / bottom`.
-pub spec fn Fraction.is_worth(self, top: Int, bottom: Int) -> Bool {
-  @top() * bottom == top * @bottom()
+// The number that the fraction stands for.
+pub spec fn Fraction.worth(self) -> Rational {
+  opaque
+
+  claim (result.top > 0) == (@top() > 0) and (result.top < 0) == (@top() < 0)
+
+  quotient(@top(), @bottom())
 }
 
-pub fn Fraction.new(whole: Int) -> Fraction {
-  claim result.top() == whole and result.bottom() == 1
+pub fn Fraction.new(number: Int) -> Fraction {
+  claim result.worth() == whole(number)
 
-  Fraction.from_integer(Integer.from_int(whole))
+  Fraction.from_integer(Integer.from_int(number))
 }
 
-pub fn Fraction.from_integer(whole: Integer) -> Fraction {
-  claim result.top() == whole.value() and result.bottom() == 1
+pub fn Fraction.from_integer(number: Integer) -> Fraction {
+  claim result.worth() == whole(number.value())
 
-  Fraction { numerator: whole, denominator: Integer.from_int(1) }
+  proof rational.is_quotient(whole(number.value()), number.value(), 1)
+  Fraction { numerator: number, denominator: Integer.from_int(1) }
 }
 
 pub fn ten_to(exponent: Int) -> Fraction { Fraction(10).raised_to(exponent) }
@@ -30,34 +36,45 @@ pub fn ten_to(exponent: Int) -> Fraction { Fraction(10).raised_to(exponent) }
 // The library's gcd isn't proved, so it's used only once both divisions have come out even.
 fn reduced(numerator: Integer, denominator: Integer) -> Fraction {
   proved require denominator.value() > 0
-  claim result.is_worth(numerator.value(), denominator.value())
+  claim result.worth() == quotient(numerator.value(), denominator.value())
 
   common = numerator.magnitude.gcd(denominator.magnitude).to_integer()
   top = divide_evenly(numerator, common) else return Fraction { numerator, denominator }
   bottom = divide_evenly(denominator, common) else return Fraction { numerator, denominator }
+  proof rational.equal_quotients(
+    top.value(),
+    bottom.value(),
+    numerator.value(),
+    denominator.value(),
+  )
   Fraction { numerator: top, denominator: bottom }
 }
 
 fn divide_evenly(number: Integer, divisor: Integer) -> Integer? {
-  claim if result is some(quotient) { quotient.value() * divisor.value() == number.value() }
+  claim if result is some(share) { share.value() * divisor.value() == number.value() }
 
   division = try number.div_rem_floor(divisor)
   if division.remainder.is_zero() { division.quotient } else { none }
 }
 
 pub fn Fraction.is_zero(self) -> Bool {
-  claim result == (@top() == 0)
+  claim result == (@worth().top == 0)
 
   @numerator.is_zero()
 }
 
 pub fn Fraction.is_negative(self) -> Bool {
-  claim result == (@top() < 0)
+  claim result == (@worth().top < 0)
 
   @numerator.compare(Integer.from_int(0)) < 0
 }
 
-pub fn Fraction.is_positive(self) -> Bool { @numerator.sign() > 0 }
+pub fn Fraction.is_positive(self) -> Bool {
+  claim result == (@worth().top > 0)
+
+  @numerator.sign() > 0
+}
+
 pub fn Fraction.is_one(self) -> Bool { @numerator == @denominator }
 pub fn Fraction.is_whole(self) -> Bool { @denominator.to_int() == 1 }
 
@@ -68,8 +85,10 @@ pub fn Fraction.is_below(self, other: Fraction) -> Bool {
 }
 
 pub fn Fraction.negated(self) -> Fraction {
-  claim result.top() == -@top() and result.bottom() == @bottom()
+  claim result.worth() == whole(-1).times(@worth())
 
+  proof rational.is_quotient(whole(-1), -1, 1)
+  proof rational.product_of_quotients(-1, 1, @top(), @bottom())
   Fraction { numerator: @numerator.neg(), denominator: @denominator }
 }
 
@@ -78,34 +97,31 @@ pub fn Fraction.abs(self) -> Fraction {
 }
 
 pub fn Fraction.plus(self, other: Fraction) -> Fraction {
-  claim result.is_worth(
-    @top() * other.bottom() + other.top() * @bottom(),
-    @bottom() * other.bottom(),
-  )
+  claim result.worth() == @worth().plus(other.worth())
 
+  proof rational.sum_of_quotients(@top(), @bottom(), other.top(), other.bottom())
   sum = @numerator.mul(other.denominator).add(other.numerator.mul(@denominator))
   reduced(sum, @denominator.mul(other.denominator))
 }
 
 pub fn Fraction.minus(self, other: Fraction) -> Fraction {
-  claim result.is_worth(
-    @top() * other.bottom() - other.top() * @bottom(),
-    @bottom() * other.bottom(),
-  )
+  claim result.worth() == @worth().minus(other.worth())
 
   @plus(other.negated())
 }
 
 pub fn Fraction.times(self, other: Fraction) -> Fraction {
-  claim result.is_worth(@top() * other.top(), @bottom() * other.bottom())
+  claim result.worth() == @worth().times(other.worth())
 
+  proof rational.product_of_quotients(@top(), @bottom(), other.top(), other.bottom())
   reduced(@numerator.mul(other.numerator), @denominator.mul(other.denominator))
 }
 
 pub fn Fraction.inverse(self) -> Fraction {
   require not @is_zero()
-  claim result.is_worth(@bottom(), @top())
+  claim result.worth() == @worth().inverse()
 
+  proof rational.inverse_of_quotient(@top(), @bottom())
   if @is_negative() {
     return Fraction { numerator: @denominator.neg(), denominator: @numerator.neg() }
   }
@@ -115,7 +131,7 @@ pub fn Fraction.inverse(self) -> Fraction {
 
 pub fn Fraction.over(self, other: Fraction) -> Fraction {
   require not other.is_zero()
-  claim result.is_worth(@top() * other.bottom(), @bottom() * other.top())
+  claim result.worth() == @worth().over(other.worth())
 
   @times(other.inverse())
 }
@@ -127,8 +143,8 @@ pub fn Fraction.raised_to(self, exponent: Int) -> Fraction {
 }
 
 pub fn Fraction.to_whole(self, rounding: Round) -> Fraction {
-  whole = @numerator.div_rounded(@denominator, rounding) else panic("a denominator is never zero")
-  Fraction.from_integer(whole)
+  count = @numerator.div_rounded(@denominator, rounding) else panic("a denominator is never zero")
+  Fraction.from_integer(count)
 }
 
 // This is for placing things on the screen. It's none if the value is too large for a float.
