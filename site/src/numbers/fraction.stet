@@ -31,7 +31,11 @@ pub fn Fraction.from_integer(number: Integer) -> Fraction {
   Fraction { numerator: number, denominator: Integer.from_int(1) }
 }
 
-pub fn ten_to(exponent: Int) -> Fraction { Fraction(10).raised_to(exponent) }
+pub fn ten_to(exponent: Int) -> Fraction {
+  claim result.worth() == whole(10).raised_to(exponent)
+
+  Fraction(10).raised_to(exponent)
+}
 
 // The library's gcd isn't proved, so it's used only once both divisions have come out even.
 fn reduced(numerator: Integer, denominator: Integer) -> Fraction {
@@ -137,8 +141,12 @@ pub fn Fraction.over(self, other: Fraction) -> Fraction {
 }
 
 pub fn Fraction.raised_to(self, exponent: Int) -> Fraction {
+  claim result.worth() == @worth().raised_to(exponent)
+
   base = if exponent < 0 { @inverse() } else { self }
   count = Size(exponent.abs())
+  proof rational.power_of_inverse(@worth(), count)
+  proof rational.power_of_quotient(base.top(), base.bottom(), count)
   Fraction { numerator: base.numerator.pow(count), denominator: base.denominator.pow(count) }
 }
 

@@ -1,6 +1,9 @@
 // The numbers that claims are written in. Each value has just one form, so `==` compares values,
 // and a proof can put equals for equals. None of this is in the page.
+import big
+
 part proofs/rational
+part proofs/powers
 
 // The fields are private, so that every Rational comes from `quotient`.
 pub spec type Rational { pub readonly top: Int, pub readonly bottom: Int }
@@ -64,6 +67,14 @@ pub spec fn Rational.inverse(self) -> Rational {
 }
 
 pub spec fn Rational.over(self, other: Rational) -> Rational { @times(other.inverse()) }
+
+pub spec fn Rational.raised_to(self, exponent: Int) -> Rational {
+  opaque
+  decreases exponent.abs()
+
+  if exponent == 0 { return whole(1) }
+  if exponent > 0 { @raised_to(exponent - 1).times(self) } else { @raised_to(exponent + 1).over(self) }
+}
 
 pub spec fn Rational.is_below(self, other: Rational) -> Bool {
   @top * other.bottom < other.top * @bottom

@@ -1,4 +1,5 @@
 import ../numbers/fraction { Fraction }
+import ../numbers/rational { Rational, whole }
 
 pub table Prefix | symbol: Str | radix: Int | exponent: Int {
   kilo           | "k"         | 10         | 3
@@ -27,7 +28,32 @@ pub table Prefix | symbol: Str | radix: Int | exponent: Int {
   tebi           | "Ti"        | 2          | 40
 }
 
-pub fn Prefix.factor(self) -> Fraction { Fraction(@radix).raised_to(@exponent) }
+// What the SI and the IEC say that each prefix means. This doesn't read the table above.
+pub spec fn Prefix.worth(self) -> Rational {
+  opaque
+
+  claim result.top > 0
+
+  (base, exponent) = @as_power()
+  proof rational.power_is_positive(whole(base), exponent)
+  whole(base).raised_to(exponent)
+}
+
+spec fn Prefix.as_power(self) -> (Int, Int) {
+  large = [Prefix.kilo, :mega, :giga, :tera, :peta, :exa, :zetta, :yotta]
+  small = [Prefix.milli, :micro, :nano, :pico, :femto, :atto, :zepto, :yocto]
+  if large.find(self) is some(rung) { return (10, 3 * (rung + 1)) }
+  if small.find(self) is some(rung) { return (10, -3 * (rung + 1)) }
+  if [Prefix.kibi, :mebi, :gibi, :tebi].find(self) is some(rung) { return (2, 10 * (rung + 1)) }
+  (10, (if self is :deca | :deci { 1 } else { 2 }) * (if self is :deca | :hecto { 1 } else { -1 }))
+}
+
+pub fn Prefix.factor(self) -> Fraction {
+  claim result.worth() == @worth()
+
+  prove @as_power() == (@radix, @exponent) by { cases self }
+  Fraction(@radix).raised_to(@exponent)
+}
 
 // Most keyboards have no µ, and a Greek one has a different character that looks the same.
 pub fn Prefix.typed_symbols(self) -> List<Text> {

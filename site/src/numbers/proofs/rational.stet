@@ -112,9 +112,11 @@ pub proof fn regroup_sum(a: Rational, b: Rational, c: Rational) {
 
 pub proof fn signs(a: Rational, b: Rational) {
   claim (a.times(b).top == 0) == (a.top == 0 or b.top == 0)
-  claim if a.top > 0 and b.top > 0 { a.times(b).top > 0 }
+  claim if a.top > 0 and b.top > 0 { a.times(b).top > 0 and a.over(b).top > 0 }
 
   unfold a.times(b)
+  unfold b.inverse()
+  unfold a.times(b.inverse())
 }
 
 pub proof fn inverse_cancels(a: Rational) {
