@@ -70,10 +70,15 @@ pub spec fn Rational.over(self, other: Rational) -> Rational { @times(other.inve
 
 pub spec fn Rational.raised_to(self, exponent: Int) -> Rational {
   opaque
+
   decreases exponent.abs()
 
   if exponent == 0 { return whole(1) }
-  if exponent > 0 { @raised_to(exponent - 1).times(self) } else { @raised_to(exponent + 1).over(self) }
+  if exponent > 0 {
+    @raised_to(exponent - 1).times(self)
+  } else {
+    @raised_to(exponent + 1).over(self)
+  }
 }
 
 pub spec fn Rational.is_below(self, other: Rational) -> Bool {

@@ -1,9 +1,12 @@
 // The units that are known, each defined by the ones before it.
 import unicode
 import ../numbers/fraction { Fraction }
+import ../numbers/rational { Rational, whole }
 import ./dimension { Dimension }
 import ./prefix { Prefix, PrefixSet }
 import ./ratio { Ratio, Term, UnitId }
+
+part proofs/catalog
 
 pub type Meaning = base(kind: Text) | defined(Ratio)
 
@@ -26,6 +29,7 @@ pub data Unit {
 
 // A unit, with what it comes to in base units.
 data Entry { unit: Unit, dimension: Dimension, size: Fraction, is_exact: Bool, unfolded: Int }
+  where size.is_positive()
 
 pub type Catalog { entries: List<Entry>, by_symbol: Map<Text, Size>, by_name: Map<Text, Size> }
   claim every index, entry in @entries {
@@ -33,6 +37,54 @@ pub type Catalog { entries: List<Entry>, by_symbol: Map<Text, Size>, by_name: Ma
       every term in ratio.terms { term.unit.index < index }
     }
   }
+  // What's kept beside a unit always agrees with its definition.
+  claim every entry in @entries { agrees_with_definition(@entries, entry) }
+
+spec fn agrees_with_definition(entries: [Entry], entry: Entry) -> Bool {
+  match entry.unit.meaning {
+    :base(own_kind) => entry.size.worth() == whole(1) and every kind: Text {
+      entry.dimension.power(kind) == if kind == own_kind { 1 } else { 0 }
+    }
+    :defined(ratio) => entry.size.worth() == ratio.number().times(worth_among(entries, ratio.terms))
+      and every kind: Text {
+        entry.dimension.power(kind) == power_among(entries, ratio.terms, kind)
+      }
+  }
+}
+
+// What one of a unit comes to in base units, with its prefix.
+spec fn unit_worth_among(entries: [Entry], id: UnitId) -> Rational {
+  opaque
+
+  claim result.top > 0
+
+  size = entries.get(id.index)?.size.worth() else whole(1)
+  proof rational.signs(size, id.prefix_worth())
+  size.times(id.prefix_worth())
+}
+
+// A compound is the product of its units, each raised to its power.
+spec fn worth_among(entries: [Entry], terms: [Term]) -> Rational {
+  last = terms.last() else return whole(1)
+  worth_among(entries, terms[..terms.size - 1])
+    .times(unit_worth_among(entries, last.unit).raised_to(last.power))
+}
+
+spec fn power_among(entries: [Entry], terms: [Term], kind: Str) -> Int {
+  terms.sum(term => term.power * (entries.get(term.unit.index)?.dimension.power(kind) else 0))
+}
+
+pub spec fn Catalog.unit_worth(self, id: UnitId) -> Rational { unit_worth_among(@entries, id) }
+pub spec fn Catalog.terms_worth(self, terms: [Term]) -> Rational { worth_among(@entries, terms) }
+
+pub spec fn Catalog.worth(self, ratio: Ratio) -> Rational {
+  ratio.number().times(@terms_worth(ratio.terms))
+}
+
+// The power of a base kind, such as length, in what these terms measure.
+pub spec fn Catalog.power_of(self, terms: [Term], kind: Str) -> Int {
+  power_among(@entries, terms, kind)
+}
 
 pub fn Catalog.new() -> Catalog { Catalog { entries: [], by_symbol: Map(), by_name: Map() } }
 
@@ -49,15 +101,10 @@ pub fn Catalog.add(edit self, unit: Unit) {
     every term in ratio.terms { term.unit.index < @entries.size }
   }
 
-  // The new unit measures what its definition does, and the others stay as they were.
+  // The new unit goes at the end, and the others stay as they were.
   claim @entries.size == old @entries.size + 1
     and identical(@entries[..old @entries.size], old @entries[..])
-  claim every kind: Text {
-    @entries[old @entries.size].dimension.power(kind) == match unit.meaning {
-      :base(own_kind) => if kind == own_kind { 1 } else { 0 }
-      :defined(ratio) => ratio.terms.sum(term => (old self).power_in(term, kind))
-    }
-  }
+  claim identical(@entries[old @entries.size].unit, unit)
 
   (dimension, size, is_exact) = match unit.meaning {
     :base(kind) => (Dimension.base(kind), Fraction(1), true)
@@ -75,13 +122,20 @@ pub fn Catalog.add(edit self, unit: Unit) {
   }
 
   unfolded = if unit.meaning is :defined(ratio) { max(@unfolded_count(ratio.terms), 1) } else { 1 }
-  @entries.push(Entry { unit, dimension, size, is_exact, unfolded })
+  entry = Entry { unit, dimension, size, is_exact, unfolded }
+  spec before = @entries
+  prove agrees_with_definition(before, entry)
+  @entries.push(entry)
+  prove every kept in @entries { agrees_with_definition(@entries, kept) } by {
+    prove agrees_with_definition(before, kept)
+    if kept.unit.meaning is :defined(ratio) {
+      later_units_change_nothing(before, @entries, ratio.terms)
+    }
+  }
 }
 
 pub fn Catalog.dimension_of(self, terms: [Term]) -> Dimension {
-  claim every kind: Text {
-    result.power(kind) == terms.sum(term => @power_in(term, kind))
-  }
+  claim every kind: Text { result.power(kind) == @power_of(terms, kind) }
 
   var dimension = Dimension.pure_number()
   for term in terms {
@@ -89,11 +143,6 @@ pub fn Catalog.dimension_of(self, terms: [Term]) -> Dimension {
   }
 
   dimension
-}
-
-spec fn Catalog.power_in(self, term: Term, kind: Str) -> Int {
-  entry = @entries.get(term.unit.index) else return 0
-  term.power * entry.dimension.power(kind)
 }
 
 // How many units these would be if every definition were written out, and nothing canceled. That
@@ -105,12 +154,24 @@ pub fn Catalog.unfolded_count(self, terms: [Term]) -> Int {
 pub fn Catalog.unit_dimension(self, id: UnitId) -> read Dimension { @entries[id.index].dimension }
 
 pub fn Catalog.unit_size(self, id: UnitId) -> Fraction {
+  claim result.worth() == @unit_worth(id)
+
   @entries[id.index].size.times(id.prefix_factor())
 }
 
 pub fn Catalog.size_of(self, ratio: Ratio) -> Fraction {
+  claim result.worth() == @worth(ratio)
+
   var size = ratio.value()
-  for term in ratio.terms {
+  proof rational.zero_and_one(size.worth())
+  for at, term in ratio.terms {
+    invariant size.worth() == ratio.number().times(@terms_worth(ratio.terms[..at]))
+
+    proof rational.regroup_product(
+      ratio.number(),
+      @terms_worth(ratio.terms[..at]),
+      @unit_worth(term.unit).raised_to(term.power),
+    )
     size = size.times(@unit_size(term.unit).raised_to(term.power))
   }
 

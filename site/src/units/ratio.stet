@@ -1,11 +1,18 @@
 // A fraction with units in it, such as 231 in³ / 1 gal.
 import ../numbers/fraction { Fraction }
+import ../numbers/rational { Rational, whole }
 import ./prefix { Prefix }
 
 // `index` is the unit's place in the catalog.
 pub data UnitId { index: Size, prefix: Prefix? = none }
 
-pub fn UnitId.prefix_factor(self) -> Fraction { @prefix?.factor() else Fraction(1) }
+pub spec fn UnitId.prefix_worth(self) -> Rational { @prefix?.worth() else whole(1) }
+
+pub fn UnitId.prefix_factor(self) -> Fraction {
+  claim result.worth() == @prefix_worth()
+
+  @prefix?.factor() else Fraction(1)
+}
 
 // A term with a negative power is under the bar.
 pub data Term { unit: UnitId, power: Int = 1 }
@@ -17,7 +24,14 @@ pub data Ratio {
   terms: List<Term> = [],
 }
 
-pub fn Ratio.value(self) -> Fraction { @top.over(@bottom) }
+// The ratio's number, without its units.
+pub spec fn Ratio.number(self) -> Rational { @top.worth().over(@bottom.worth()) }
+
+pub fn Ratio.value(self) -> Fraction {
+  claim result.worth() == @number()
+
+  @top.over(@bottom)
+}
 
 pub fn Ratio.above(self) -> List<Term> { @terms.filter(term => term.power > 0) }
 pub fn Ratio.below(self) -> List<Term> { @terms.filter(term => term.power < 0) }

@@ -3,7 +3,8 @@ part of rational
 
 pub proof fn power_of_quotient(top: Int, bottom: Int, count: Int) {
   require bottom > 0, count >= 0
-  claim quotient(top, bottom).raised_to(count) == quotient(big.power(top, count), big.power(bottom, count))
+  claim quotient(top, bottom).raised_to(count)
+    == quotient(big.power(top, count), big.power(bottom, count))
 
   unfold quotient(top, bottom).raised_to(count)
   is_quotient(whole(1), 1, 1)
