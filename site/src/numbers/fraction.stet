@@ -79,7 +79,13 @@ pub fn Fraction.is_positive(self) -> Bool {
   @numerator.sign() > 0
 }
 
-pub fn Fraction.is_one(self) -> Bool { @numerator == @denominator }
+pub fn Fraction.is_one(self) -> Bool {
+  claim result == (@worth() == whole(1))
+
+  proof if @top() == @bottom() { rational.is_quotient(whole(1), @top(), @bottom()) }
+  @numerator.compare(@denominator) == 0
+}
+
 pub fn Fraction.is_whole(self) -> Bool { @denominator.to_int() == 1 }
 
 pub fn Fraction.is_below(self, other: Fraction) -> Bool {

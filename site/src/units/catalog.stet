@@ -86,6 +86,10 @@ pub spec fn Catalog.power_of(self, terms: [Term], kind: Str) -> Int {
   power_among(@entries, terms, kind)
 }
 
+pub spec fn Catalog.origin(self, id: UnitId) -> Origin {
+  @entries.get(id.index)?.unit.origin else :true_zero
+}
+
 pub fn Catalog.new() -> Catalog { Catalog { entries: [], by_symbol: Map(), by_name: Map() } }
 
 pub fn Catalog.size(self) -> Size { @entries.size }

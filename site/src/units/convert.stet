@@ -84,16 +84,5 @@ pub proof fn there_and_back(amount: Fraction, from: Scale, to: Scale) {
   there = convert(amount, from, to).amount() else return
   if from.in_base_units(amount).top != 0 { rational.inverse_cancels(from.in_base_units(amount)) }
   back = convert(there, to, from).amount() else return
-  one_amount_for_each_value(amount, back, from)
-}
-
-pub proof fn one_amount_for_each_value(a: Fraction, b: Fraction, scale: Scale) {
-  require scale.in_base_units(a) == scale.in_base_units(b)
-  claim a.worth() == b.worth()
-
-  (size, zero) = (scale.size.worth(), scale.zero.worth())
-  rational.subtracting_undoes(a.worth().times(size), zero)
-  rational.subtracting_undoes(b.worth().times(size), zero)
-  rational.dividing_undoes(a.worth(), size)
-  rational.dividing_undoes(b.worth(), size)
+  rational.steps_can_be_undone(amount.worth(), back.worth(), from.size.worth(), from.zero.worth())
 }

@@ -1,6 +1,7 @@
 import ../numbers/fraction { Fraction }
+import ../numbers/rational { Rational }
 import ./mixed { Sum }
-import ./ratio { Ratio, UnitId, product }
+import ./ratio { Ratio, Term, UnitId, number_of_product, product }
 
 // What an amount is counted in. That's usually one ratio, such as L/100 km, but there's another
 // for each factor that's tacked on, as in cup × 0.53 g/mL. The first ratio's top number is 1.
@@ -8,7 +9,14 @@ import ./ratio { Ratio, UnitId, product }
 // A mixed form lists its units from the largest down, and its amount counts the last of them.
 pub data Measure { ratios: List<Ratio>, mixed: List<UnitId> = [] } where ratios.size > 0
 
-pub fn Measure.ratio(self) -> Ratio { product(@ratios) }
+pub spec fn Measure.number(self) -> Rational { number_of_product(@ratios) }
+pub spec fn Measure.terms(self) -> [Term] { @ratios.flat_map(ratio => ratio.terms) }
+
+pub fn Measure.ratio(self) -> Ratio {
+  claim result.number() == @number() and result.terms == @terms()
+
+  product(@ratios)
+}
 
 // `sums` has the mixed forms that were added up while it was read, so that they can be shown.
 pub data Quantity { amount: Fraction, measure: Measure, sums: List<Sum> = [] }

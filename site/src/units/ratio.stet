@@ -37,6 +37,19 @@ pub fn Ratio.above(self) -> List<Term> { @terms.filter(term => term.power > 0) }
 pub fn Ratio.below(self) -> List<Term> { @terms.filter(term => term.power < 0) }
 
 pub fn Ratio.times(take self, other: Ratio) -> Ratio {
+  claim result.number() == (old self).number().times(other.number())
+  claim result.terms == old @terms + other.terms
+
+  proof {
+    rational.inverse_of_product(@bottom.worth(), other.bottom.worth())
+    rational.swap_middle(
+      @top.worth(),
+      other.top.worth(),
+      @bottom.worth().inverse(),
+      other.bottom.worth().inverse(),
+    )
+  }
+
   Ratio {
     top: @top.times(other.top),
     bottom: @bottom.times(other.bottom),
@@ -65,7 +78,16 @@ pub fn Ratio.lone_unit(self) -> UnitId? {
   if term.power == 1 { term.unit } else { none }
 }
 
+pub spec fn number_of_product(ratios: [Ratio]) -> Rational {
+  last = ratios.last() else return whole(1)
+  number_of_product(ratios[..ratios.size - 1]).times(last.number())
+}
+
 pub fn product(ratios: [Ratio]) -> Ratio {
+  claim result.number() == number_of_product(ratios)
+  claim result.terms == ratios.flat_map(ratio => ratio.terms)
+
+  proof rational.inverse_cancels(whole(1))
   var total = Ratio {}
   for ratio in ratios { total = total.times(ratio) }
   total

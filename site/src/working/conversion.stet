@@ -1,5 +1,6 @@
 // Puts a quantity and a target together, and gets the answer.
 import ../numbers/fraction { Fraction }
+import ../numbers/rational { Rational, quotient, whole }
 import ../units/catalog { Catalog }
 import ../units/convert { Outcome, Scale, convert }
 import ../units/dimension { Dimension }
@@ -8,8 +9,9 @@ import ../units/ratio { UnitId }
 import ../units/writing
 import ./attempt { Attempt }
 import ./factors { find_factors }
+import ./meaning { are_alike, are_upside_down, in_base_units, is_thermometer }
 
-const freezing_kelvins = Fraction(27_315).over(Fraction(100))
+part proofs/conversion
 
 // What two thermometers read when water freezes.
 pub data FreezingPoints { from: Fraction, to: Fraction }
@@ -27,14 +29,31 @@ pub type Conversion {
 }
 
 pub fn Conversion.new(catalog: Catalog, quantity: Quantity, target: Measure) -> Conversion {
-  spec have = catalog.dimension_of(quantity.measure.ratio().terms)
-  spec want = catalog.dimension_of(target.ratio().terms)
+  spec have = quantity.measure
+  spec given = in_base_units(catalog, quantity.amount.worth(), have, target)
+  spec is_alike = are_alike(catalog, have, target)
+  spec is_upside_down = not is_alike and are_upside_down(catalog, have, target)
+
+  claim identical(result.quantity, quantity) and identical(result.target, target)
+  claim meaning.size(catalog, have).top != 0 and meaning.size(catalog, target).top != 0
+  claim match result.outcome {
+    :converted(answer) => is_alike and in_base_units(catalog, answer.worth(), target, have) == given
+    :flipped(answer) => is_upside_down
+      and given.top != 0
+      and in_base_units(catalog, answer.worth(), target, have) == given.inverse()
+    :zero_has_no_flip => is_upside_down and given.top == 0
+    :mismatched(leftover) => not is_alike and not is_upside_down and every kind: Text {
+      leftover.power(kind)
+        == catalog.power_of(have.terms(), kind) - catalog.power_of(target.terms(), kind)
+    }
+  }
 
   // Nobody is given a number for units that measure different things, unless it's marked as
   // flipped.
   claim if result.outcome.amount() is not none {
     every kind: Text {
-      have.power(kind) == if result.is_flipped() { -want.power(kind) } else { want.power(kind) }
+      catalog.power_of(have.terms(), kind)
+        == catalog.power_of(target.terms(), kind) * if result.is_flipped() { -1 } else { 1 }
     }
   }
 
@@ -42,10 +61,36 @@ pub fn Conversion.new(catalog: Catalog, quantity: Quantity, target: Measure) -> 
   from = scale_of(catalog, quantity.measure, freezing_points?.from)
   to = scale_of(catalog, target, freezing_points?.to)
   outcome = convert(quantity.amount, from, to)
+  proof scale_is_right(catalog, quantity.amount, have, target, freezing_points?.from, from)
+  proof if outcome.amount() is some(answer) {
+    scale_is_right(catalog, answer, target, have, freezing_points?.to, to)
+  }
+
   start = quantity.measure.ratio().raised_to(if outcome is :flipped(_) { -1 } else { 1 })
   factors = find_factors(catalog, start, target.ratio(), :every_step)
   is_exact = factors.all(factor => factor.is_exact)
   Conversion { quantity, target, from, to, freezing_points, outcome, is_exact }
+}
+
+// Whatever the page converts can be converted back, and comes back exactly as it was.
+pub proof fn there_and_back(catalog: Catalog, quantity: Quantity, target: Measure) {
+  claim if Conversion(catalog, quantity, target) returns forward
+      and forward.answer() is some(there)
+      and Conversion(catalog, there, quantity.measure) returns backward {
+    backward.answer() is some(back) and back.amount.worth() == quantity.amount.worth()
+  }
+
+  there = Conversion(catalog, quantity, target).answer() else return
+  given = in_base_units(catalog, quantity.amount.worth(), quantity.measure, target)
+  if given.top != 0 { rational.inverse_cancels(given) }
+  back = Conversion(catalog, there, quantity.measure).answer() else return
+  one_amount_for_each_value(
+    catalog,
+    quantity.amount.worth(),
+    back.amount.worth(),
+    quantity.measure,
+    target,
+  )
 }
 
 pub fn Conversion.answer(self) -> Quantity? {
@@ -70,21 +115,33 @@ pub fn Conversion.way_back(self, catalog: Catalog) -> Question? {
 }
 
 fn scale_of(catalog: Catalog, measure: Measure, freezing_point: Fraction?) -> Scale {
+  claim every kind: Text {
+    result.dimension.power(kind) == catalog.power_of(measure.terms(), kind)
+  }
+
+  claim has_size_and_zero(result, meaning.size(catalog, measure), freezing_point)
+
   ratio = measure.ratio()
   size = catalog.size_of(ratio)
-  zero = freezing_point.map(reading => freezing_kelvins.minus(reading.times(size))) else Fraction(0)
+  zero =
+    freezing_point.map(reading => freezing_kelvins().minus(reading.times(size))) else Fraction(0)
   Scale { dimension: catalog.dimension_of(ratio.terms), size, zero }
 }
 
 // A temperature is a reading only when both sides are bare thermometer scales. In J/(g·°C), or on
 // the way to Δ°F, a degree is a step, and where the scale starts doesn't matter.
 fn find_freezing_points(catalog: Catalog, from: Measure, to: Measure) -> FreezingPoints? {
+  claim counts_from(catalog, from, to, result?.from) and counts_from(catalog, to, from, result?.to)
+
   units = [try thermometer(catalog, from), try thermometer(catalog, to)]
   if not units.any(unit => catalog.has_shifted_zero(unit)) { return none }
   FreezingPoints { from: freezing_point(catalog, units[0]), to: freezing_point(catalog, units[1]) }
 }
 
 fn thermometer(catalog: Catalog, measure: Measure) -> UnitId? {
+  claim (result is not none) == is_thermometer(catalog, measure)
+  claim if result is some(found) { found == measure.terms()[0].unit }
+
   ratio = measure.ratio()
   unit = try ratio.lone_unit()
   is_temperature = catalog.unit_dimension(unit).matches(Dimension.base("temperature"))
@@ -96,6 +153,15 @@ fn thermometer(catalog: Catalog, measure: Measure) -> UnitId? {
 }
 
 fn freezing_point(catalog: Catalog, unit: UnitId) -> Fraction {
+  claim result.worth() == reading_at_freezing(catalog, unit)
+
   if catalog.unit(unit).origin is :freezes_at(reading) { return Fraction(reading) }
-  freezing_kelvins.over(catalog.unit_size(unit))
+  freezing_kelvins().over(catalog.unit_size(unit))
+}
+
+fn freezing_kelvins() -> Fraction {
+  claim result.worth() == quotient(27_315, 100)
+
+  proof rational.quotient_of_wholes(27_315, 100)
+  Fraction(27_315).over(Fraction(100))
 }

@@ -34,3 +34,14 @@ pub proof fn power_is_positive(base: Rational, exponent: Int) {
   power_is_positive(base, nearer)
   signs(base.raised_to(nearer), base)
 }
+
+pub proof fn small_powers(base: Rational) {
+  claim base.raised_to(0) == whole(1)
+    and base.raised_to(1) == base
+    and base.raised_to(-1) == base.inverse()
+
+  unfold base.raised_to(1) 2
+  unfold base.raised_to(-1) 2
+  zero_and_one(base)
+  zero_and_one(base.inverse())
+}

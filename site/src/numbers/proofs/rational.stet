@@ -164,3 +164,65 @@ pub proof fn subtracting_undoes(a: Rational, b: Rational) {
   regroup_sum(a, b, opposite)
   zero_and_one(a)
 }
+
+pub proof fn multiply_out(a: Rational, b: Rational, c: Rational) {
+  claim a.plus(b).times(c) == a.times(c).plus(b.times(c))
+
+  is_quotient(c, c.top, c.bottom)
+  unfold a.plus(b)
+  unfold a.times(c)
+  unfold b.times(c)
+  (top, bottom) = (a.top * b.bottom + b.top * a.bottom, a.bottom * b.bottom)
+  product_of_quotients(top, bottom, c.top, c.bottom)
+  (p, q, r, s) = (a.top * c.top, a.bottom * c.bottom, b.top * c.top, b.bottom * c.bottom)
+  sum_of_quotients(p, q, r, s)
+  equal_quotients(top * c.top, bottom * c.bottom, p * s + r * q, q * s)
+}
+
+pub proof fn swap_middle(a: Rational, b: Rational, c: Rational, d: Rational) {
+  claim a.times(b).times(c.times(d)) == a.times(c).times(b.times(d))
+
+  regroup_product(a, b, c.times(d))
+  regroup_product(b, c, d)
+  either_order(b, c)
+  regroup_product(c, b, d)
+  regroup_product(a, c, b.times(d))
+}
+
+pub proof fn inverse_of_product(a: Rational, b: Rational) {
+  claim a.times(b).inverse() == a.inverse().times(b.inverse())
+
+  (product, turned) = (a.times(b), a.inverse().times(b.inverse()))
+  signs(a, b)
+  zero_and_one(turned)
+  zero_and_one(product.inverse())
+  if product.top == 0 {
+    signs(a.inverse(), b.inverse())
+    return
+  }
+
+  swap_middle(a.inverse(), b.inverse(), a, b)
+  inverse_cancels(a)
+  inverse_cancels(b)
+  zero_and_one(whole(1))
+  dividing_undoes(turned, product)
+}
+
+pub proof fn steps_can_be_undone(a: Rational, b: Rational, factor: Rational, shift: Rational) {
+  require factor.top != 0
+  claim if a.times(factor).plus(shift) == b.times(factor).plus(shift) { a == b }
+
+  subtracting_undoes(a.times(factor), shift)
+  subtracting_undoes(b.times(factor), shift)
+  dividing_undoes(a, factor)
+  dividing_undoes(b, factor)
+}
+
+pub proof fn quotient_of_wholes(top: Int, bottom: Int) {
+  require bottom > 0
+  claim whole(top).over(whole(bottom)) == quotient(top, bottom)
+
+  is_quotient(whole(top), top, 1)
+  unfold whole(bottom).inverse()
+  product_of_quotients(top, 1, 1, bottom)
+}

@@ -13,3 +13,12 @@ proof fn later_units_change_nothing(before: [Entry], after: [Entry], terms: [Ter
   prove unit_worth_among(after, last.unit) == unit_worth_among(before, last.unit)
   later_units_change_nothing(before, after, terms[..terms.size - 1])
 }
+
+pub proof fn Catalog.worth_of_lone_unit(self, terms: [Term]) {
+  require terms.size == 1 and terms[0].power == 1
+  claim @terms_worth(terms) == @unit_worth(terms[0].unit)
+
+  unfold worth_among(@entries, terms) 2
+  rational.small_powers(@unit_worth(terms[0].unit))
+  rational.zero_and_one(@unit_worth(terms[0].unit))
+}

@@ -1,0 +1,49 @@
+// What a conversion has to mean, in words that only claims use. None of this is in the page.
+import ../numbers/rational { Rational, quotient, whole }
+import ../units/catalog { Catalog, Origin }
+import ../units/quantity { Measure }
+
+pub spec fn are_alike(catalog: Catalog, a: Measure, b: Measure) -> Bool {
+  every kind: Text {
+    catalog.power_of(a.terms(), kind) == catalog.power_of(b.terms(), kind)
+  }
+}
+
+pub spec fn are_upside_down(catalog: Catalog, a: Measure, b: Measure) -> Bool {
+  every kind: Text {
+    catalog.power_of(a.terms(), kind) == -catalog.power_of(b.terms(), kind)
+  }
+}
+
+// One unit of temperature that isn't a step, with no power or number of its own.
+pub spec fn is_thermometer(catalog: Catalog, measure: Measure) -> Bool {
+  terms = measure.terms()
+  terms.size == 1
+    and terms[0].power == 1
+    and measure.number() == whole(1)
+    and catalog.origin(terms[0].unit) != :step
+    and every kind: Text {
+      catalog.power_of(terms, kind) == if kind == "temperature" { 1 } else { 0 }
+    }
+}
+
+pub spec fn size(catalog: Catalog, measure: Measure) -> Rational {
+  measure.number().times(catalog.terms_worth(measure.terms()))
+}
+
+// How much an amount of `measure` is, when it's converted to or from `other`. Between two
+// thermometers, °C and °F are counted from where water freezes, which is at 273.15 K.
+pub spec fn in_base_units(
+  catalog: Catalog,
+  amount: Rational,
+  measure: Measure,
+  other: Measure,
+) -> Rational {
+  if is_thermometer(catalog, measure)
+      and is_thermometer(catalog, other)
+      and catalog.origin(measure.terms()[0].unit) is :freezes_at(reading) {
+    return amount.minus(whole(reading)).times(size(catalog, measure)).plus(quotient(27_315, 100))
+  }
+
+  amount.times(size(catalog, measure))
+}

@@ -1,0 +1,92 @@
+// Why the sizes and zeros that a conversion works out are the ones that meaning.stet asks for.
+part of conversion
+
+spec fn reading_at_freezing(catalog: Catalog, unit: UnitId) -> Rational {
+  if catalog.origin(unit) is :freezes_at(reading) { return whole(reading) }
+  quotient(27_315, 100).over(catalog.unit_worth(unit))
+}
+
+// Whether `point` is the right freezing point for `measure`, or is rightly none.
+spec fn counts_from(catalog: Catalog, measure: Measure, other: Measure, point: Fraction?) -> Bool {
+  if not (is_thermometer(catalog, measure) and is_thermometer(catalog, other)) {
+    return point is none
+  }
+
+  unit = measure.terms()[0].unit
+  reading = point else return catalog.origin(unit) is not :freezes_at(_)
+  reading.worth() == reading_at_freezing(catalog, unit)
+}
+
+spec fn has_size_and_zero(scale: Scale, size: Rational, point: Fraction?) -> Bool {
+  zero = if point is some(reading) {
+    quotient(27_315, 100).minus(reading.worth().times(size))
+  } else {
+    whole(0)
+  }
+
+  scale.size.worth() == size and scale.zero.worth() == zero
+}
+
+proof fn scale_is_right(
+  catalog: Catalog,
+  amount: Fraction,
+  measure: Measure,
+  other: Measure,
+  point: Fraction?,
+  scale: Scale,
+) {
+  require counts_from(catalog, measure, other, point)
+  require has_size_and_zero(scale, meaning.size(catalog, measure), point)
+  claim scale.in_base_units(amount) == in_base_units(catalog, amount.worth(), measure, other)
+
+  (size, freezing) = (scale.size.worth(), quotient(27_315, 100))
+  rational.zero_and_one(amount.worth().times(size))
+  reading = point else return
+  unit = measure.terms()[0].unit
+  if catalog.origin(unit) is :freezes_at(_) {
+    shift_either_way(amount.worth(), reading.worth(), size, freezing)
+  } else {
+    // On a scale such as the kelvin's, the zero that's worked out from freezing comes to 0.
+    catalog.worth_of_lone_unit(measure.terms())
+    rational.zero_and_one(catalog.unit_worth(unit))
+    rational.dividing_undoes(freezing, size)
+    rational.zero_and_one(freezing)
+    rational.subtracting_undoes(whole(0), freezing)
+  }
+}
+
+proof fn shift_either_way(amount: Rational, reading: Rational, size: Rational, freezing: Rational) {
+  claim amount.times(size).plus(freezing.minus(reading.times(size)))
+    == amount.minus(reading).times(size).plus(freezing)
+
+  below = whole(-1).times(reading.times(size))
+  rational.multiply_out(amount, whole(-1).times(reading), size)
+  rational.regroup_product(whole(-1), reading, size)
+  rational.regroup_sum(amount.times(size), below, freezing)
+  rational.either_order(below, freezing)
+}
+
+proof fn one_amount_for_each_value(
+  catalog: Catalog,
+  a: Rational,
+  b: Rational,
+  measure: Measure,
+  other: Measure,
+) {
+  require meaning.size(catalog, measure).top != 0
+  require in_base_units(catalog, a, measure, other) == in_base_units(catalog, b, measure, other)
+  claim a == b
+
+  size = meaning.size(catalog, measure)
+  rational.steps_can_be_undone(a, b, size, whole(0))
+  if measure.terms().first() is some(term) and catalog.origin(term.unit) is :freezes_at(reading) {
+    rational.steps_can_be_undone(
+      a.minus(whole(reading)),
+      b.minus(whole(reading)),
+      size,
+      quotient(27_315, 100),
+    )
+    rational.subtracting_undoes(a, whole(reading))
+    rational.subtracting_undoes(b, whole(reading))
+  }
+}
