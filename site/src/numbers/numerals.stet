@@ -54,8 +54,10 @@ fn enough_places(number: Fraction) -> Int { number.denominator.magnitude.bit_len
 // Writes one of a chain's numbers. It's only cut short, with dots, if it would fill a line.
 pub fn faithful(number: Fraction) -> Text {
   if fits(number, 24) { return display(number, 24) }
-  if number.bit_length() <= 40 { exact(number) } else { "{display(number, 12)}…" }
+  if is_cut_short(number) { "{display(number, 12)}…" } else { exact(number) }
 }
+
+pub fn is_cut_short(number: Fraction) -> Bool { number.bit_length() > 40 and not fits(number, 24) }
 
 // Writes a number among words. It's exact, unless it's very large or small and has many digits too.
 pub fn in_prose(number: Fraction) -> Text {

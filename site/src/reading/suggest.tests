@@ -13,3 +13,4 @@ expect symbols("farenheight") == "" and symbols("farenheit") == "°F"
 expect symbols("kilo").starts_with("km kg ")
 expect symbols("kgs") == "kg"
 expect symbols("qqq") == ""
+expect symbols("parts") == "ppm ppb"

@@ -1,4 +1,7 @@
+import big { Integer }
+import ../numbers/fraction { Fraction, ten_to }
 import ../numbers/numerals
+import ../reading/problem { Problem }
 import ./prefix { Prefix }
 import ./ratio { UnitId }
 
@@ -6,6 +9,23 @@ test "every symbol reads as the unit that it's listed under" {
   for index in 0..standard_catalog.size() {
     for symbol in standard_catalog.unit(UnitId { index }).symbols {
       expect parser.read_target(standard_catalog, symbol).ratio().lone_unit() == UnitId { index }
+    }
+  }
+}
+
+test "every name reads as the unit that it's listed under, or as just as much" {
+  catalog = standard_catalog
+  for unit in every_unit() {
+    for name in catalog.unit(unit).names.flat_map(name => [name.singular, name.plural]) {
+      // A "per" always divides, and a part isn't a unit, so ppm and ppb are typed as symbols.
+      if name.starts_with("part ") or name.starts_with("parts ") {
+        expect parser.read_target(catalog, name) fails Problem { unknown_word: some(_), .. }
+        continue
+      }
+
+      ratio = parser.read_target(catalog, name).ratio()
+      expect (name, catalog.size_of(ratio)) == (name, catalog.unit_size(unit))
+      expect catalog.dimension_of(ratio.terms).matches(catalog.unit_dimension(unit))
     }
   }
 }
@@ -55,4 +75,123 @@ test "each unit is as large as the handbooks say" {
       == (symbol, numerals.exact(expected.amount))
     expect catalog.dimension_of(unit.terms).matches(catalog.dimension_of(expected.ratio().terms))
   }
+}
+
+// Each unit's exact size, in the base units that start its line. These were worked out apart from
+// standard.txt, and where possible by another road: from the yard and the grain of 1959, the speed
+// of light, the density of mercury, the steam tables' calorie, and 2π and 648,000/π to 20 digits.
+const exact_sizes = """
+  [] % = 0.01; ppm = 1e-6; ppb = 1e-9; doz = 12
+  [s] s = 1; min = 60; h = 3600; day = 86400; wk = 604800; fortnight = 1209600; yr = 31557600
+  [s] mo = 2629800; decade = 315576000; century = 3155760000
+  [s-1] Hz = 1
+  [m] m = 1; in = 0.0254; ft = 0.3048; yd = 0.9144; mi = 1609.344; thou = 0.0000254; hand = 0.1016
+  [m] fathom = 1.8288; furlong = 201.168; nmi = 1852; Å = 1e-10; micron = 1e-6; au = 149597870700
+  [m] ly = 9460730472580800; pc = 30856775814913672.789666957812
+  [m2] ha = 10000; acre = 4046.8564224; barn = 1e-28
+  [m3] L = 0.001; cc = 1e-6; gal = 0.003785411784; qt = 0.000946352946; pt = 0.000473176473
+  [m3] cup = 0.0002365882365; fl oz = 0.0000295735295625; tbsp = 0.00001478676478125
+  [m3] tsp = 4.92892159375e-6; bbl = 0.158987294928; bu = 0.03523907016688; imp gal = 0.00454609
+  [m3] imp pt = 0.00056826125; imp fl oz = 0.0000284130625
+  [kg] g = 0.001; t = 1000; lb = 0.45359237; oz = 0.028349523125; gr = 0.00006479891
+  [kg] st = 6.35029318; ton = 907.18474; long ton = 1016.0469088; ozt = 0.0311034768; ct = 0.0002
+  [kg] Da = 1.66053906892e-27; slug = 8896443230521/609600000000
+  [m s-1] mph = 0.44704; kph = 5/18; kn = 463/900; lightspeed = 299792458
+  [m s-2] gee = 9.80665
+  [m-2] mpg = 48000000000/112903
+  [m3 s-1] gpm = 0.0000630901964; cfm = 0.0004719474432; cfs = 0.028316846592
+  [kg m s-2] N = 1; dyn = 0.00001; lbf = 4.4482216152605; kgf = 9.80665; kip = 4448.2216152605
+  [kg m-1 s-2] Pa = 1; bar = 100000; atm = 101325; psi = 8896443230521/1290320000
+  [kg m-1 s-2] Torr = 20265/152; mmHg = 133.322387415; inHg = 3386.388640341
+  [kg m2 s-2] J = 1; Wh = 3600; cal = 4.184; Cal = 4184; Btu = 1055.05585262
+  [kg m2 s-2] therm = 105505585.262; eV = 1.602176634e-19; erg = 1e-7; ftlbf = 1.3558179483314004
+  [kg m2 s-3] W = 1; hp = 745.69987158227022
+  [A] A = 1
+  [A s] C = 1; Ah = 3600
+  [kg m2 s-3 A-1] V = 1
+  [kg m2 s-3 A-2] Ω = 1
+  [kg-1 m-2 s3 A2] S = 1
+  [kg-1 m-2 s4 A2] F = 1
+  [kg m2 s-2 A-1] Wb = 1
+  [kg s-2 A-1] T = 1; gauss = 0.0001
+  [kg m2 s-2 A-2] H = 1
+  [K] K = 1; °C = 1; °F = 5/9; °R = 5/9; Δ°C = 1; Δ°F = 5/9
+  [rev] rev = 1; ° = 1/360; arcmin = 1/21600; arcsec = 1/1296000; grad = 0.0025
+  [rev] rad = 1/6.2831853071795864769
+  [rev2] sr = 1/39.47841760435743447502020111928535423361
+  [rev s-1] rpm = 1/60
+  [mol] mol = 1
+  [mol m-3] M = 1000
+  [cd] cd = 1
+  [cd rev2] lm = 1/39.47841760435743447502020111928535423361
+  [cd rev2 m-2] lx = 1/39.47841760435743447502020111928535423361
+  [cd rev2 m-2] fc = 1/3.6676650098343229093301807453930120357792391744
+  [bit] bit = 1; B = 8
+  [bit s-1] bps = 1
+  """
+
+// The list isn't read by the page's parser, since a slip there would change both sides alike.
+test "every unit has exactly its size and its dimension" {
+  var checked = List<UnitId>()
+  for line in exact_sizes.lines() {
+    (base_units, some(entries)) = line[1..].cut_text("] ") else panic("a line needs base units")
+    dimension = plain_dimension(base_units)
+
+    // The catalog counts mass in grams.
+    grams = ten_to(3 * dimension.sum(((kind, power)) => if kind == "mass" { power } else { 0 }))
+    for entry in entries.split_text("; ") {
+      (symbol, some(size)) = entry.cut_text(" = ") else panic("an entry needs a size")
+      unit = standard_catalog.find(symbol) else panic("{symbol} is missing")
+      expect (symbol, standard_catalog.unit_size(unit)) == (symbol, plain_number(size).times(grams))
+      expect (symbol, standard_catalog.unit_dimension(unit).parts()) == (symbol, dimension)
+      checked.push(unit)
+    }
+  }
+
+  expect symbols_where(unit => not checked.has(unit)) == ""
+}
+
+expect symbols_where(unit => not standard_catalog.is_exact(unit)) == "pc Da rad sr lm lx fc"
+expect symbols_where(unit => standard_catalog.unit(unit).origin != :true_zero) == "°C °F Δ°C Δ°F"
+expect symbols_where(unit => standard_catalog.unit(unit).origin == :freezes_at(0)) == "°C"
+expect symbols_where(unit => standard_catalog.unit(unit).origin == :freezes_at(32)) == "°F"
+expect symbols_where(unit => standard_catalog.unit(unit).origin == :step) == "Δ°C Δ°F"
+
+fn every_unit() -> List<UnitId> {
+  List.filled_by(standard_catalog.size(), index => UnitId { index })
+}
+
+fn symbols_where(is_wanted: fn(UnitId) -> Bool) -> Text {
+  every_unit().filter(is_wanted).map(unit => standard_catalog.symbol(unit)).join(" ")
+}
+
+fn plain_number(text: Str) -> Fraction {
+  if text.cut('/') is (top, some(bottom)) { return plain_number(top).over(plain_number(bottom)) }
+  (figures, exponent) = text.cut('e')
+  digits = Integer.parse_decimal(figures.replace(".", "")) else panic("{text} isn't a number")
+  places = figures.cut('.').1?.size else 0
+  Fraction.from_integer(digits).times(ten_to((exponent?.to_int() else 0) - places))
+}
+
+fn plain_dimension(base_units: Str) -> List<(Text, Int)> {
+  words = base_units.split_text(" ").filter(word => not word.is_empty())
+  words
+    .map(word => {
+      symbol = word.trim_chars(ascii_set("-1234"))
+      ("{kind_measured_by(symbol)}", word[symbol.size..].to_int() else 1)
+    })
+    .sorted()
+}
+
+table kind_measured_by(base_unit: Str) -> Str {
+  "m"   => "length"
+  "kg"  => "mass"
+  "s"   => "time"
+  "A"   => "current"
+  "K"   => "temperature"
+  "mol" => "substance"
+  "cd"  => "luminous intensity"
+  "rev" => "angle"
+  "bit" => "information"
+  else  => "unknown"
 }

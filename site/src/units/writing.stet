@@ -34,8 +34,14 @@ fn write_mixed(catalog: Catalog, quantity: Quantity, digits: Digits?) -> Written
   exact_parts = mixed.split(catalog, total, units)
   parts =
     digits.map(count => mixed.split_for_display(catalog, total, units, count)) else copy exact_parts
-  var pieces = parts[..parts.size - 1].map(part => Piece {
-    number: numerals.faithful(part.amount),
+  larger = parts[..parts.size - 1]
+  is_long = larger.any(part => numerals.is_cut_short(part.amount))
+  var pieces = larger.map(part => Piece {
+    number: if is_long and digits is none {
+      numerals.exact(part.amount)
+    } else {
+      numerals.faithful(part.amount)
+    },
     unit: catalog.symbol(part.unit),
   })
 
@@ -47,7 +53,10 @@ fn write_mixed(catalog: Catalog, quantity: Quantity, digits: Digits?) -> Written
 
   if quantity.amount.is_negative() { pieces[0].number = "−{pieces[0].number}" }
   rest = exact_parts[units.size - 1].amount
-  Written { pieces, is_rounded: digits is some(count) and not numerals.fits(rest, count) }
+  Written {
+    pieces,
+    is_rounded: digits is some(count) and (is_long or not numerals.fits(rest, count)),
+  }
 }
 
 pub fn write_parts(catalog: Catalog, parts: [Part], digits: Digits?) -> Written {

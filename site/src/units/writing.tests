@@ -1,3 +1,4 @@
+import ../numbers/fraction { ten_to }
 import ../numbers/samples { ratio_of }
 import ../reading/parser { read_quantity, read_target }
 import ../reading/samples as typing { Given, pick }
@@ -23,6 +24,34 @@ expect shown(71_999_999, 10_000, "h + min + s") == ("2 h 0 min 0 s", true)
 expect shown(740_705, 1, "h + min") == ("12,345 h 5 min", false)
 expect shown(450, 1, "min + s per mi") == ("7 min 30 s/mi", false)
 expect shown(50, 1, "m + in") == ("1 m 10.63 in", true)
+
+test "a part that's too long to show is only cut short in an answer that's marked as rounded" {
+  quantity = Quantity { amount: ten_to(30), measure: read_target(standard_catalog, "ft + in") }
+  rounded = write(standard_catalog, quantity, digits: 4)
+  expect (rounded.text(), rounded.is_rounded) == ("8.33333333333 × 10²⁸… ft 4 in", true)
+  expect write(standard_catalog, quantity).text() == "83333333333333333333333333333 ft 4 in"
+}
+
+const mixed_targets: List<Str> = ["ft + in", "h + min + s", "m + ft + in", "mi + ft", "mL + cc"]
+
+test "a mixed answer's written parts add up to it, or nearly if it's marked as rounded" (
+  top: i32,
+  bottom: u8,
+  exponent: i8,
+  target: u8,
+  digits: Digits?,
+) {
+  amount = ratio_of(top, Int(bottom) + 1).times(ten_to(exponent % 40))
+  measure = read_target(standard_catalog, pick(mixed_targets, target))
+  written = write(standard_catalog, Quantity { amount, measure }, digits: digits)
+  total = read_quantity(standard_catalog, written.text().replace("…", "")).amount
+  expect written.is_rounded == (total != amount)
+
+  // A part that's cut short keeps 12 digits, and the last part keeps the chosen number.
+  share =
+    digits.map(count => ratio_of(5, 1).times(ten_to(-count).plus(ten_to(-12)))) else ratio_of(0, 1)
+  expect not amount.abs().times(share).is_below(total.minus(amount).abs())
+}
 
 fn words(target: Str) -> Text {
   in_words(standard_catalog, read_target(standard_catalog, target))
