@@ -157,7 +157,11 @@ pub fn Fraction.raised_to(self, exponent: Int) -> Fraction {
 }
 
 pub fn Fraction.to_whole(self, rounding: Round) -> Fraction {
+  claim result.worth().bottom == 1
+  claim if rounding == :floor { result.worth().is_floor_of(@worth()) }
+
   count = @numerator.div_rounded(@denominator, rounding) else panic("a denominator is never zero")
+  proof if rounding == :floor { rational.floor_of_quotient(count.value(), @top(), @bottom()) }
   Fraction.from_integer(count)
 }
 

@@ -4,6 +4,7 @@ import big
 
 part proofs/rational
 part proofs/powers
+part proofs/order
 
 // The fields are private, so that every Rational comes from `quotient`.
 pub spec type Rational { pub readonly top: Int, pub readonly bottom: Int }
@@ -83,4 +84,8 @@ pub spec fn Rational.raised_to(self, exponent: Int) -> Rational {
 
 pub spec fn Rational.is_below(self, other: Rational) -> Bool {
   @top * other.bottom < other.top * @bottom
+}
+
+pub spec fn Rational.is_floor_of(self, other: Rational) -> Bool {
+  @bottom == 1 and 0 <= other.top - @top * other.bottom < other.bottom
 }
