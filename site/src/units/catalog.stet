@@ -4,7 +4,7 @@ import ../numbers/fraction { Fraction }
 import ../numbers/rational { Rational, whole }
 import ./dimension { Dimension }
 import ./prefix { Prefix, PrefixSet }
-import ./ratio { Ratio, Term, UnitId }
+import ./ratio { Ratio, Term, UnitId, net }
 
 part proofs/catalog
 
@@ -84,6 +84,10 @@ pub spec fn Catalog.worth(self, ratio: Ratio) -> Rational {
 // The power of a base kind, such as length, in what these terms measure.
 pub spec fn Catalog.power_of(self, terms: [Term], kind: Str) -> Int {
   power_among(@entries, terms, kind)
+}
+
+pub spec fn Catalog.unit_power(self, id: UnitId, kind: Str) -> Int {
+  @entries.get(id.index)?.dimension.power(kind) else 0
 }
 
 pub spec fn Catalog.origin(self, id: UnitId) -> Origin {

@@ -17,6 +17,11 @@ pub fn UnitId.prefix_factor(self) -> Fraction {
 // A term with a negative power is under the bar.
 pub data Term { unit: UnitId, power: Int = 1 }
 
+// A unit's power among these terms, once all that can cancel has.
+pub spec fn net(terms: [Term], unit: UnitId) -> Int {
+  terms.sum(term => if term.unit == unit { term.power } else { 0 })
+}
+
 // Both numbers and all the terms are kept as they were written, so that they can be drawn that way.
 pub data Ratio {
   top: Fraction = Fraction(1),
@@ -58,6 +63,10 @@ pub fn Ratio.times(take self, other: Ratio) -> Ratio {
 }
 
 pub fn Ratio.raised_to(self, exponent: Int) -> Ratio {
+  claim result.number() == @number().raised_to(exponent)
+  claim every unit: UnitId { net(result.terms, unit) == exponent * net(@terms, unit) }
+
+  proof rational.raise_quotient(@top.worth(), @bottom.worth(), exponent.abs())
   (top, bottom) = (@top.raised_to(exponent.abs()), @bottom.raised_to(exponent.abs()))
   terms = if exponent == 0 {
     []
@@ -65,10 +74,24 @@ pub fn Ratio.raised_to(self, exponent: Int) -> Ratio {
     @terms.map(term => Term { ..term, power: term.power * exponent })
   }
 
+  proof if exponent != 0 { net_is_scaled(@terms, terms, exponent) }
   if exponent < 0 {
     Ratio { top: bottom, bottom: top, terms }
   } else {
     Ratio { top, bottom, terms }
+  }
+}
+
+proof fn net_is_scaled(terms: [Term], raised: [Term], exponent: Int) {
+  require raised.size == terms.size
+  require every at, term in terms {
+    raised[at].unit == term.unit and raised[at].power == term.power * exponent
+  }
+
+  claim every unit: UnitId { net(raised, unit) == exponent * net(terms, unit) }
+
+  if terms.size > 0 {
+    net_is_scaled(terms[..terms.size - 1], raised[..terms.size - 1], exponent)
   }
 }
 
@@ -99,10 +122,21 @@ pub fn net_power(terms: [Term], unit: UnitId) -> Int {
 
 // Gathers each unit's powers into one term, and leaves out those that cancel.
 pub fn gathered(terms: [Term]) -> List<Term> {
+  claim every unit: UnitId { net(result, unit) == net(terms, unit) }
+
   var powers = Map<UnitId, Int>()
-  for term in terms { powers.get_or_insert(term.unit, 0) += term.power }
+  for at, term in terms {
+    invariant every unit: UnitId { (powers.get(unit) else 0) == net(terms[..at], unit) }
+
+    powers.get_or_insert(term.unit, 0) += term.power
+  }
+
   var left = List<Term>()
   for unit, power in powers {
+    invariant every other: UnitId {
+      net(left, other) == if _rest.has(other) { 0 } else { net(terms, other) }
+    }
+
     if power != 0 { left.push(Term { unit, power }) }
   }
 

@@ -45,3 +45,102 @@ pub proof fn small_powers(base: Rational) {
   zero_and_one(base)
   zero_and_one(base.inverse())
 }
+
+proof fn next_power(base: Rational, exponent: Int) {
+  require base.top != 0
+  claim base.raised_to(exponent + 1) == base.raised_to(exponent).times(base)
+  claim base.raised_to(exponent) == base.raised_to(exponent + 1).over(base)
+
+  unfold base.raised_to(exponent)
+  unfold base.raised_to(exponent + 1)
+  dividing_undoes(base.raised_to(exponent), base)
+  dividing_undoes(base.raised_to(exponent + 1), base)
+}
+
+pub proof fn add_exponents(base: Rational, m: Int, n: Int) {
+  require base.top != 0
+  decreases n.abs()
+  claim base.raised_to(m + n) == base.raised_to(m).times(base.raised_to(n))
+
+  unfold base.raised_to(n)
+  zero_and_one(base.raised_to(m))
+  if n == 0 { return }
+  (nearer, factor) = if n > 0 { (n - 1, base) } else { (n + 1, base.inverse()) }
+  add_exponents(base, m, nearer)
+  next_power(base, m + min(n, nearer))
+  regroup_product(base.raised_to(m), base.raised_to(nearer), factor)
+}
+
+pub proof fn raise_product(a: Rational, b: Rational, n: Int) {
+  decreases n.abs()
+  claim a.times(b).raised_to(n) == a.raised_to(n).times(b.raised_to(n))
+
+  unfold a.times(b).raised_to(n)
+  unfold a.raised_to(n)
+  unfold b.raised_to(n)
+  zero_and_one(whole(1))
+  if n > 0 {
+    raise_product(a, b, n - 1)
+    swap_middle(a.raised_to(n - 1), b.raised_to(n - 1), a, b)
+  }
+
+  if n < 0 {
+    raise_product(a, b, n + 1)
+    inverse_of_product(a, b)
+    swap_middle(a.raised_to(n + 1), b.raised_to(n + 1), a.inverse(), b.inverse())
+  }
+}
+
+pub proof fn raise_inverse(base: Rational, n: Int) {
+  decreases n.abs()
+  claim base.raised_to(n).inverse() == base.raised_to(-n)
+
+  unfold base.raised_to(n)
+  unfold base.raised_to(-n)
+  inverse_twice(base)
+  if n == 0 { return }
+  (nearer, factor) = if n > 0 { (n - 1, base) } else { (n + 1, base.inverse()) }
+  raise_inverse(base, nearer)
+  inverse_of_product(base.raised_to(nearer), factor)
+}
+
+pub proof fn multiply_exponents(base: Rational, m: Int, n: Int) {
+  require base.top != 0
+  decreases n.abs()
+  claim base.raised_to(m).raised_to(n) == base.raised_to(n * m)
+
+  unfold base.raised_to(m).raised_to(n)
+  small_powers(base)
+  if n > 0 {
+    multiply_exponents(base, m, n - 1)
+    add_exponents(base, (n - 1) * m, m)
+  }
+
+  if n < 0 {
+    multiply_exponents(base, m, n + 1)
+    raise_inverse(base, m)
+    add_exponents(base, (n + 1) * m, -m)
+  }
+}
+
+pub proof fn raise_one(n: Int) {
+  claim whole(1).raised_to(n) == whole(1)
+
+  small_powers(whole(1))
+  multiply_exponents(whole(1), 0, n)
+}
+
+// A negative power of a quotient is a positive power of it upside down.
+pub proof fn raise_quotient(top: Rational, bottom: Rational, count: Int) {
+  require count >= 0
+  claim top.over(bottom).raised_to(count) == top.raised_to(count).over(bottom.raised_to(count))
+  claim top.over(bottom).raised_to(-count) == bottom.raised_to(count).over(top.raised_to(count))
+
+  raise_product(top, bottom.inverse(), count)
+  power_of_inverse(bottom, count)
+  raise_inverse(bottom, count)
+  raise_inverse(top.over(bottom), count)
+  inverse_of_product(top.raised_to(count), bottom.raised_to(count).inverse())
+  inverse_twice(bottom.raised_to(count))
+  either_order(bottom.raised_to(count), top.raised_to(count).inverse())
+}

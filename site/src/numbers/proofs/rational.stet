@@ -138,6 +138,15 @@ pub proof fn inverse_cancels(a: Rational) {
   }
 }
 
+pub proof fn inverse_twice(a: Rational) {
+  claim a.inverse().inverse() == a and whole(1).inverse() == whole(1)
+
+  if a.top != 0 { inverse_cancels(a) }
+  unfold a.inverse()
+  inverse_cancels(whole(1))
+  zero_and_one(whole(1).inverse())
+}
+
 pub proof fn dividing_undoes(a: Rational, b: Rational) {
   require b.top != 0
   claim a.over(b).times(b) == a and a.times(b).over(b) == a

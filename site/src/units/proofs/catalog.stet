@@ -22,3 +22,86 @@ pub proof fn Catalog.worth_of_lone_unit(self, terms: [Term]) {
   rational.small_powers(@unit_worth(terms[0].unit))
   rational.zero_and_one(@unit_worth(terms[0].unit))
 }
+
+// Only each unit's net power matters. So if `all` cancels down to `a` times `b` to some power, it
+// has the size and the dimension of that product. The proof takes out one unit at a time.
+pub proof fn Catalog.canceling_changes_nothing(
+  self,
+  all: [Term],
+  a: [Term],
+  b: [Term],
+  exponent: Int,
+) {
+  require every unit: UnitId { net(all, unit) == net(a, unit) + exponent * net(b, unit) }
+  decreases all.size + a.size + b.size
+  claim @terms_worth(all) == @terms_worth(a).times(@terms_worth(b).raised_to(exponent))
+  claim every kind: Text {
+    @power_of(all, kind) == @power_of(a, kind) + exponent * @power_of(b, kind)
+  }
+
+  if all.size + a.size + b.size == 0 {
+    rational.raise_one(exponent)
+    rational.zero_and_one(whole(1))
+    return
+  }
+
+  unit = (all + a + b)[0].unit
+  (all_rest, a_rest, b_rest) = (without(all, unit), without(a, unit), without(b, unit))
+  @take_out(all, unit)
+  @take_out(a, unit)
+  @take_out(b, unit)
+  @canceling_changes_nothing(all_rest, a_rest, b_rest, exponent)
+
+  (size, in_a, in_b) = (@unit_worth(unit), net(a, unit), net(b, unit))
+  rational.add_exponents(size, in_a, exponent * in_b)
+  rational.multiply_exponents(size, in_b, exponent)
+  rational.raise_product(@terms_worth(b_rest), size.raised_to(in_b), exponent)
+  rational.swap_middle(
+    @terms_worth(a_rest),
+    @terms_worth(b_rest).raised_to(exponent),
+    size.raised_to(in_a),
+    size.raised_to(exponent * in_b),
+  )
+}
+
+spec fn without(terms: [Term], unit: UnitId) -> [Term] {
+  opaque
+
+  claim result.size <= terms.size
+  claim if terms.size > 0 and terms[0].unit == unit { result.size < terms.size }
+  claim every other: UnitId {
+    net(result, other) == if other == unit { 0 } else { net(terms, other) }
+  }
+
+  terms.filter(term => term.unit != unit)
+}
+
+proof fn Catalog.take_out(self, terms: [Term], unit: UnitId) {
+  spec rest = without(terms, unit)
+
+  claim @terms_worth(terms)
+    == @terms_worth(rest).times(@unit_worth(unit).raised_to(net(terms, unit)))
+  claim every kind: Text {
+    @power_of(terms, kind) == @power_of(rest, kind) + net(terms, unit) * @unit_power(unit, kind)
+  }
+
+  size = @unit_worth(unit)
+  rational.small_powers(size)
+  rational.zero_and_one(whole(1))
+  last = terms.last() else return
+  earlier = terms[..terms.size - 1]
+  @take_out(earlier, unit)
+  unfold without(terms, unit)
+  unfold without(earlier, unit)
+  (others, taken) = (@terms_worth(without(earlier, unit)), size.raised_to(net(earlier, unit)))
+  factor = @unit_worth(last.unit).raised_to(last.power)
+  rational.regroup_product(others, taken, factor)
+  if last.unit == unit {
+    prove rest == without(earlier, unit)
+    rational.add_exponents(size, net(earlier, unit), last.power)
+  } else {
+    prove rest == without(earlier, unit) + [last]
+    rational.either_order(taken, factor)
+    rational.regroup_product(others, factor, taken)
+  }
+}
