@@ -1,3 +1,4 @@
+import ../units/ratio { UnitId }
 import ../units/writing
 import ../working/attempt { Attempt }
 import ../working/conversion { Question }
@@ -63,6 +64,15 @@ expect refusal(
     "big = km^12/km^12; huge = big^20",
   )
 ) == "That's too large or too small to work with."
+
+// The catalog would panic at a second base unit of one kind.
+test "no base kind can be taken as a name" {
+  for index in 0..standard_catalog.size() {
+    if standard_catalog.unit(UnitId { index }).meaning is :base(kind) {
+      expect refusal(kind) != "accepted"
+    }
+  }
+}
 
 data Edit { unit: u8, first: u8, second: u8 }
 

@@ -39,6 +39,16 @@ pub type Catalog { entries: List<Entry>, by_symbol: Map<Text, Size>, by_name: Ma
   }
   // What's kept beside a unit always agrees with its definition.
   claim every entry in @entries { agrees_with_definition(@entries, entry) }
+  // Each kind has one base unit, or two would convert one for one with no factor between them.
+  claim every index, entry in @entries {
+    if entry.unit.meaning is :base(kind) {
+      every earlier in 0..index { not @entries[earlier].is_base_of(kind) }
+    }
+  }
+
+fn Entry.is_base_of(self, kind: Str) -> Bool {
+  @unit.meaning is :base(own_kind) and own_kind == kind
+}
 
 spec fn agrees_with_definition(entries: [Entry], entry: Entry) -> Bool {
   match entry.unit.meaning {
@@ -90,6 +100,14 @@ pub spec fn Catalog.unit_power(self, id: UnitId, kind: Str) -> Int {
   @entries.get(id.index)?.dimension.power(kind) else 0
 }
 
+pub spec fn Catalog.definition(self, id: UnitId) -> Ratio? {
+  if (try @entries.get(id.index)).unit.meaning is :defined(ratio) { ratio } else { none }
+}
+
+pub spec fn Catalog.is_base(self, id: UnitId) -> Bool {
+  id.prefix is none and id.index < @entries.size and @definition(id) is none
+}
+
 pub spec fn Catalog.origin(self, id: UnitId) -> Origin {
   @entries.get(id.index)?.unit.origin else :true_zero
 }
@@ -108,6 +126,8 @@ pub fn Catalog.add(edit self, unit: Unit) {
   require if unit.meaning is :defined(ratio) {
     every term in ratio.terms { term.unit.index < @entries.size }
   }
+
+  require if unit.meaning is :base(kind) { not @entries.any(other => other.is_base_of(kind)) }
 
   // The new unit goes at the end, and the others stay as they were.
   claim @entries.size == old @entries.size + 1

@@ -5,8 +5,11 @@
 // the two sides meet as soon as they can, and at worst in the base units.
 import ../numbers/fraction { Fraction }
 import ../numbers/numerals
+import ../numbers/rational { Rational, whole }
 import ../units/catalog { Catalog }
-import ../units/ratio { Ratio, Term, UnitId, gathered, net_power }
+import ../units/ratio { Ratio, Term, UnitId, gathered, net, net_power }
+
+part proofs/factors
 
 pub data Factor { ratio: Ratio, power: Int, is_exact: Bool }
 
@@ -16,22 +19,81 @@ pub type Route = every_step | shortcuts
 // One of some unit is `size` of these terms.
 data Equivalent { size: Fraction, terms: List<Term>, is_exact: Bool }
 
+// What's above the bar is exactly as much as what's below it, and of the same kind.
+pub spec fn equals_one(catalog: Catalog, ratio: Ratio) -> Bool {
+  opaque
+
+  catalog.worth(ratio) == whole(1) and every kind: Text { catalog.power_of(ratio.terms, kind) == 0 }
+}
+
+// A unit's power in all of the factors together.
+pub spec fn net_among(factors: [Factor], unit: UnitId) -> Int {
+  factors.sum(factor => factor.power * net(factor.ratio.terms, unit))
+}
+
+// What the factors' numbers multiply to.
+pub spec fn multiplier(factors: [Factor]) -> Rational {
+  last = factors.last() else return whole(1)
+  multiplier(factors[..factors.size - 1]).times(last.number())
+}
+
+spec fn Factor.number(self) -> Rational { @ratio.number().raised_to(@power) }
+
+spec fn Equivalent.stands_for(self, catalog: Catalog, unit: UnitId) -> Bool {
+  @size.worth().times(catalog.terms_worth(@terms)) == catalog.unit_worth(unit)
+    and every kind: Text {
+      catalog.power_of(@terms, kind) == catalog.unit_power(unit, kind)
+    }
+}
+
 pub fn find_factors(catalog: Catalog, from: Ratio, to: Ratio, route: Route) -> List<Factor> {
+  claim every factor in result { equals_one(catalog, factor.ratio) }
+
+  // If the two measure the same thing, just the wanted units are left, with the right number.
+  claim if every kind: Text {
+    catalog.power_of(from.terms, kind) == catalog.power_of(to.terms, kind)
+  } {
+    catalog.terms_worth(from.terms) == multiplier(result).times(catalog.terms_worth(to.terms))
+      and every unit: UnitId {
+        net(from.terms, unit) + net_among(result, unit) == net(to.terms, unit)
+      }
+  }
+
   var unwanted = gathered(from.terms + to.raised_to(-1).terms), factors = List<Factor>()
-  loop {
-    term = most_derived(catalog, unwanted) else return in_reading_order(from.terms, factors)
+  spec start = unwanted
+  proof chain_begins(catalog, start)
+  while most_derived(catalog, unwanted) is some(term) {
+    invariant turns_into(catalog, start, factors, unwanted)
+    invariant every factor in factors { equals_one(catalog, factor.ratio) }
+
     equivalent = equivalent_of(catalog, term, unwanted, route)
     ratio = as_ratio(term.unit, equivalent)
-    unwanted = gathered(unwanted + ratio.raised_to(term.power).terms)
-    factors.push(Factor {
+    factor = Factor {
       ratio: ratio.raised_to(if term.power < 0 { -1 } else { 1 }),
       power: term.power.abs(),
       is_exact: equivalent.is_exact,
-    })
+    }
+
+    spec before = unwanted
+    unwanted = gathered(unwanted + ratio.raised_to(term.power).terms)
+    proof {
+      ratio_equals_one(catalog, term.unit, equivalent, ratio)
+      factor_equals_one(catalog, ratio, term.power, factor)
+      chain_goes_on(catalog, start, factors, before, factor, unwanted)
+    }
+
+    factors.push(factor)
   }
+
+  proof chain_ends(catalog, from.terms, to.terms, start, factors, unwanted)
+  in_reading_order(from.terms, factors)
 }
 
 fn most_derived(catalog: Catalog, terms: [Term]) -> Term? {
+  claim if result is none {
+    every term in terms { catalog.is_base(term.unit) }
+  }
+
   derived = terms.filter(
     term => term.unit.prefix is not none or catalog.unit(term.unit).meaning is :defined(_)
   )
@@ -39,12 +101,16 @@ fn most_derived(catalog: Catalog, terms: [Term]) -> Term? {
 }
 
 fn equivalent_of(catalog: Catalog, term: Term, unwanted: [Term], route: Route) -> Equivalent {
+  claim result.stands_for(catalog, term.unit)
+
   opposites = unwanted.filter(other => other.power * term.power < 0).map(other => other.unit)
   partner = opposites.first_where(other => match route {
     :every_step => is_one_step(catalog, term.unit, other)
     :shortcuts => catalog.unit_dimension(other).matches(catalog.unit_dimension(term.unit))
   }) else return definition(catalog, term.unit)
 
+  proof catalog.worth_of_lone_unit([Term { unit: partner }])
+  proof rational.dividing_undoes(catalog.unit_worth(term.unit), catalog.unit_worth(partner))
   Equivalent {
     size: catalog.unit_size(term.unit).over(catalog.unit_size(partner)),
     terms: [Term { unit: partner }],
@@ -64,6 +130,10 @@ fn is_one_step(catalog: Catalog, unit: UnitId, other: UnitId) -> Bool {
 }
 
 fn definition(catalog: Catalog, id: UnitId) -> Equivalent {
+  claim result.stands_for(catalog, id)
+
+  proof catalog.unfold_unit(id)
+  proof catalog.worth_of_lone_unit([Term { unit: UnitId { index: id.index } }])
   unit = catalog.unit(id)
   if id.prefix is none and unit.meaning is :defined(ratio) {
     return Equivalent { size: ratio.value(), terms: ratio.terms, is_exact: unit.is_exact }
@@ -78,7 +148,11 @@ fn definition(catalog: Catalog, id: UnitId) -> Equivalent {
 
 // Chooses the numbers that a person would write: 231/1, 1/16 or 5/9.
 fn as_ratio(unit: UnitId, equivalent: Equivalent) -> Ratio {
+  claim result.number() == equivalent.size.worth()
+  claim result.terms == equivalent.terms + [Term { unit, power: -1 }]
+
   size = equivalent.size
+  proof ways_to_write(size)
   terms = equivalent.terms + [Term { unit, power: -1 }]
   (top, bottom) = (Fraction.from_integer(size.numerator), Fraction.from_integer(size.denominator))
   if numerals.is_decimal(size) and not top.is_one() { return Ratio { top: size, terms } }
@@ -91,15 +165,23 @@ fn as_ratio(unit: UnitId, equivalent: Equivalent) -> Ratio {
 
 // Puts each factor after the unit that it cancels, so that the chain reads from left to right.
 fn in_reading_order(start: [Term], take factors: List<Factor>) -> List<Factor> {
+  claim is_permutation(result, old factors) and multiplier(result) == multiplier(old factors)
+
+  proof rational.zero_and_one(multiplier(factors))
   var written = start.list(), ordered = List<Factor>()
   while not factors.is_empty() {
+    invariant is_permutation(ordered + factors, old factors)
+    invariant multiplier(ordered).times(multiplier(factors)) == multiplier(old factors)
+
     position = factors.find_where(factor => cancels(written, main_terms(factor)))
       else factors.find_where(factor => cancels(written, factor.ratio.terms))
+    proof move_factor(multiplier(ordered), factors, position else 0)
     next = factors.remove(position else 0)
     written += next.ratio.raised_to(next.power).terms
     ordered.push(next)
   }
 
+  proof rational.zero_and_one(multiplier(ordered))
   ordered
 }
 

@@ -105,3 +105,44 @@ proof fn Catalog.take_out(self, terms: [Term], unit: UnitId) {
     rational.regroup_product(others, factor, taken)
   }
 }
+
+// A unit is its prefix times the plain unit, and that's as much as its definition.
+pub proof fn Catalog.unfold_unit(self, id: UnitId) {
+  spec plain = UnitId { index: id.index }
+
+  claim @unit_worth(id) == id.prefix_worth().times(@unit_worth(plain))
+  claim if @definition(id) is some(ratio) {
+    @unit_worth(plain) == @worth(ratio)
+      and every kind: Text { @unit_power(id, kind) == @power_of(ratio.terms, kind) }
+  }
+
+  unfold unit_worth_among(@entries, id)
+  unfold unit_worth_among(@entries, plain)
+  rational.zero_and_one(@entries.get(id.index)?.size.worth() else whole(1))
+  rational.either_order(id.prefix_worth(), @unit_worth(plain))
+}
+
+// Base units that measure nothing between them have all canceled.
+pub proof fn Catalog.base_units_cancel(self, terms: [Term], unit: UnitId) {
+  require every term in terms { @is_base(term.unit) }
+  require every kind: Text { @power_of(terms, kind) == 0 }
+  claim net(terms, unit) == 0
+
+  if @is_base(unit) and @entries[unit.index].unit.meaning is :base(kind) {
+    prove every term in terms {
+      @unit_power(term.unit, kind) == if term.unit == unit { 1 } else { 0 }
+    }
+
+    prove @power_of(terms, kind) == net(terms, unit)
+  }
+}
+
+pub proof fn Catalog.worth_is_positive(self, terms: [Term]) {
+  claim @terms_worth(terms).top > 0
+
+  last = terms.last() else return
+  (earlier, size) = (terms[..terms.size - 1], @unit_worth(last.unit))
+  @worth_is_positive(earlier)
+  rational.power_is_positive(size, last.power)
+  rational.signs(@terms_worth(earlier), size.raised_to(last.power))
+}
