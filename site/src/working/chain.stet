@@ -5,7 +5,7 @@ import ../units/catalog { Catalog }
 import ../units/ratio { Ratio }
 import ../units/writing
 import ./conversion { Conversion }
-import ./factors { Factor, Route, find_factors }
+import ./factors { Factor, Route }
 import ./strike { Standing, strike }
 
 // A unit as it's drawn. `left` is how much of its power isn't canceled, and units that cancel each
@@ -35,11 +35,9 @@ pub fn lay_out(
   route: Route,
   digits: Digits,
 ) -> List<Link> {
-  exponent = if conversion.is_flipped() { -1 } else { 1 }
-  from = conversion.quantity.measure.ratio().raised_to(exponent)
-  factors = find_factors(catalog, from, conversion.target.ratio(), route)
-  drafts =
-    givens(catalog, conversion, exponent) + factors.map(factor => draft_factor(catalog, factor))
+  factors = conversion.factors(catalog, route)
+  drafts = givens(catalog, conversion, conversion.exponent())
+    + factors.map(factor => draft_factor(catalog, factor))
   ending = shift(catalog, conversion) + results(catalog, conversion, digits)
   struck(drafts) + ending.map(draft => unstruck(draft))
 }

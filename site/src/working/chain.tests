@@ -1,5 +1,8 @@
+import unicode
+import ../reading/parser { read_quantity }
+import ../units/ratio { Term, gathered, product }
 import ../units/standard { standard_catalog }
-import ./samples { chain_text, conversion_of }
+import ./samples { Pair, chain_text, conversion_of, sample_conversion }
 
 fn drawn(quantity: Str, target: Str) -> Text {
   chain_text(lay_out(standard_catalog, conversion_of(quantity, target), :shortcuts, 4))
@@ -21,3 +24,67 @@ expect drawn("1/3 yd", "ft + in") == "1/3 [yd] × 36 in / 1 [yd] = 12 in = 1 ft 
 expect drawn("50 °F", "K") == "(50 − 32) [°F] × 5 K / 9 [°F] + 273.15 K ≈ 283.2 K"
 expect drawn("20 °C", "°F") == "20 [°C] × 9 °F / 5 [°C] + 32 °F = 68 °F"
 expect drawn("5 %", "1") == "5 [%] × 1 / 100 [%] = 0.05"
+
+// Reads a number as it's drawn, such as 12² or (1.6 × 10⁻¹⁹)⁶. A field would refuse its larger
+// powers.
+fn read_number(text: Str) -> Fraction {
+  if text.cut(')') is (inside, some(power)) {
+    return read_number(inside[1..]).raised_to(read_power(power))
+  }
+
+  if text.cut_text(" × ") is (figures, some(scale)) {
+    return read_number(figures).times(read_number(scale))
+  }
+
+  (base, power) = unicode.split_prefix_where(
+    text,
+    character => character != '⁻' and numerals.superscript_value(character) is none,
+  )
+  if base.is_empty() { return Fraction(1) }
+  read_quantity(standard_catalog, base).amount.raised_to(read_power(power))
+}
+
+fn read_power(text: Str) -> Int {
+  if text.strip_prefix("⁻") is some(rest) { return -read_power(rest) }
+  text.char_list().filter_map(numerals.superscript_value).map(digit => "{digit}").join("").to_int()
+    else 1
+}
+
+// Reads a side as a student would, with just the units that aren't struck.
+fn read_side(side: Side) -> Ratio {
+  Ratio {
+    top: read_number(side.number.replace("…", "")),
+    terms: side.marks.map(mark => Term {
+      unit: standard_catalog.find(mark.symbol) else panic("{mark.symbol} isn't a unit"),
+      power: mark.left,
+    }),
+  }
+}
+
+fn read_link(link: Link) -> Ratio {
+  read_side(link.top).times(read_side(link.bottom).raised_to(-1))
+}
+
+test "the fractions that are drawn multiply to the answer, and leave the units drawn after the =" (
+  amount: i16,
+  pairs: List<Pair>,
+  is_flipped: Bool,
+  route: Route,
+) {
+  conversion = sample_conversion(amount, pairs, is_flipped and amount != 0)
+
+  // A thermometer's chain isn't just a product, and is spelled out above.
+  if conversion.freezing_points is not none { return }
+  links = lay_out(standard_catalog, conversion, route, 6)
+  total = product(links[..links.size - 1].map(link => read_link(link)))
+  ending = read_link(links[links.size - 1])
+  answer = conversion.outcome.amount() else panic("there's no answer")
+  expect gathered(total.terms + ending.raised_to(-1).terms).is_empty()
+  expect ending.value() == numerals.rounded(answer, 6)
+  expect (links[links.size - 1].sign == "=") == (conversion.is_exact and ending.value() == answer)
+  if chain_text(links).contains("…") and amount != 0 {
+    expect numerals.rounded(total.value().over(answer), 9).is_one()
+  } else {
+    expect total.value() == answer
+  }
+}

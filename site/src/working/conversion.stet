@@ -5,10 +5,10 @@ import ../units/catalog { Catalog }
 import ../units/convert { Outcome, Scale, convert }
 import ../units/dimension { Dimension }
 import ../units/quantity { Measure, Quantity }
-import ../units/ratio { UnitId }
+import ../units/ratio { UnitId, net }
 import ../units/writing
 import ./attempt { Attempt }
-import ./factors { find_factors }
+import ./factors { Factor, Route, equals_one, find_factors, multiplier, net_among }
 import ./meaning { are_alike, are_upside_down, in_base_units, is_thermometer }
 
 part proofs/conversion
@@ -35,6 +35,7 @@ pub fn Conversion.new(catalog: Catalog, quantity: Quantity, target: Measure) -> 
   spec is_upside_down = not is_alike and are_upside_down(catalog, have, target)
 
   claim identical(result.quantity, quantity) and identical(result.target, target)
+  claim result.is_in_proportion(catalog)
   claim meaning.size(catalog, have).top != 0 and meaning.size(catalog, target).top != 0
   claim match result.outcome {
     :converted(answer) => is_alike and in_base_units(catalog, answer.worth(), target, have) == given
@@ -64,6 +65,11 @@ pub fn Conversion.new(catalog: Catalog, quantity: Quantity, target: Measure) -> 
   proof scale_is_right(catalog, quantity.amount, have, target, freezing_points?.from, from)
   proof if outcome.amount() is some(answer) {
     scale_is_right(catalog, answer, target, have, freezing_points?.to, to)
+    if freezing_points is some(points) and outcome is :converted(_) {
+      degrees_from_freezing(quantity.amount, answer, points, from, to)
+    }
+
+    rational.small_powers(given)
   }
 
   start = quantity.measure.ratio().raised_to(if outcome is :flipped(_) { -1 } else { 1 })
@@ -98,6 +104,56 @@ pub fn Conversion.answer(self) -> Quantity? {
 }
 
 pub fn Conversion.is_flipped(self) -> Bool { @outcome is :flipped(_) }
+
+// The power that the quantity has in the chain.
+pub fn Conversion.exponent(self) -> Int {
+  if @is_flipped() { -1 } else { 1 }
+}
+
+// The fractions that the chain multiplies the quantity by.
+pub fn Conversion.factors(self, catalog: Catalog, route: Route) -> List<Factor> {
+  spec have = @quantity.measure
+
+  claim every factor in result { equals_one(catalog, factor.ratio) }
+
+  // The chain's numbers multiply to the answer, and its units cancel down to the target's.
+  claim if @is_in_proportion(catalog) and @counted_amounts() is some((given, answer)) {
+    given.times(have.number()).raised_to(@exponent()).times(multiplier(result))
+        == answer.times(@target.number())
+      and every unit: UnitId {
+        @exponent() * net(have.terms(), unit) + net_among(result, unit)
+          == net(@target.terms(), unit)
+      }
+  }
+
+  start = @quantity.measure.ratio().raised_to(@exponent())
+  found = find_factors(catalog, start, @target.ratio(), route)
+  proof if @counted_amounts() is some((given, answer)) {
+    catalog.canceling_changes_nothing(start.terms, [], have.terms(), @exponent())
+    rational.zero_and_one(catalog.terms_worth(have.terms()).raised_to(@exponent()))
+    units_drop_out(given, answer, catalog, have, @target, @exponent(), multiplier(found))
+  }
+
+  found
+}
+
+// The quantity's amount and the answer's. A chain counts a thermometer's degrees from freezing.
+spec fn Conversion.counted_amounts(self) -> (Rational, Rational)? {
+  (given, answer) = (@quantity.amount.worth(), (try @outcome.amount()).worth())
+  points = @freezing_points else return (given, answer)
+  (given.minus(points.from.worth()), answer.minus(points.to.worth()))
+}
+
+// This holds of the catalog that the conversion was made with.
+spec fn Conversion.is_in_proportion(self, catalog: Catalog) -> Bool {
+  (given, answer) = @counted_amounts() else return true
+  given.times(meaning.size(catalog, @quantity.measure)).raised_to(@exponent())
+      == answer.times(meaning.size(catalog, @target))
+    and every kind: Text {
+      @exponent() * catalog.power_of(@quantity.measure.terms(), kind)
+        == catalog.power_of(@target.terms(), kind)
+    }
+}
 
 // What to type in the page's two fields.
 pub data Question { quantity: Text, target: Text }

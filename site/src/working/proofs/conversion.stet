@@ -90,3 +90,57 @@ proof fn one_amount_for_each_value(
     rational.subtracting_undoes(b, whole(reading))
   }
 }
+
+// Two readings of one temperature are as far from freezing as each other.
+proof fn degrees_from_freezing(
+  given: Fraction,
+  answer: Fraction,
+  points: FreezingPoints,
+  from: Scale,
+  to: Scale,
+) {
+  spec have = given.worth().minus(points.from.worth()).times(from.size.worth())
+  spec want = answer.worth().minus(points.to.worth()).times(to.size.worth())
+
+  require has_size_and_zero(from, from.size.worth(), points.from)
+  require has_size_and_zero(to, to.size.worth(), points.to)
+  require from.in_base_units(given) == to.in_base_units(answer)
+
+  claim have.raised_to(1) == want
+
+  freezing = quotient(27_315, 100)
+  shift_either_way(given.worth(), points.from.worth(), from.size.worth(), freezing)
+  shift_either_way(answer.worth(), points.to.worth(), to.size.worth(), freezing)
+  rational.subtracting_undoes(have, freezing)
+  rational.subtracting_undoes(want, freezing)
+  rational.small_powers(have)
+}
+
+// If `multiple` turns one side's units into the other's, it turns its number into the other's too.
+proof fn units_drop_out(
+  given: Rational,
+  answer: Rational,
+  catalog: Catalog,
+  have: Measure,
+  want: Measure,
+  exponent: Int,
+  multiple: Rational,
+) {
+  spec from = catalog.terms_worth(have.terms())
+  spec to = catalog.terms_worth(want.terms())
+  spec start = given.times(have.number()).raised_to(exponent)
+
+  claim if from.raised_to(exponent) == multiple.times(to)
+      and given.times(meaning.size(catalog, have)).raised_to(exponent)
+        == answer.times(meaning.size(catalog, want)) {
+    start.times(multiple) == answer.times(want.number())
+  }
+
+  catalog.worth_is_positive(want.terms())
+  rational.regroup_product(given, have.number(), from)
+  rational.regroup_product(answer, want.number(), to)
+  rational.raise_product(given.times(have.number()), from, exponent)
+  rational.regroup_product(start, multiple, to)
+  rational.dividing_undoes(start.times(multiple), to)
+  rational.dividing_undoes(answer.times(want.number()), to)
+}
