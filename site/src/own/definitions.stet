@@ -17,17 +17,23 @@ pub data Definition { key name: Text, text: Text }
 pub Definition is Json
 
 // A definition that's at fault is left out of the catalog, and has its reason under its name.
-pub data Built { catalog: Catalog, faults: Map<Text, Text> }
+// `needs` has each definition that was added, with the names of the others that its text uses.
+pub data Built { catalog: Catalog, faults: Map<Text, Text>, needs: Map<Text, List<Text>> }
 
 // A definition that's waiting for the other definitions that it uses.
 data Waiting { unit: Unit, text: Text, needs: List<Text> = [] }
 
 pub fn build(definitions: [Definition]) -> Built {
-  var built = Built { catalog: standard_catalog, faults: Map() }
+  var built = Built { catalog: standard_catalog, faults: Map(), needs: Map() }
   var waiting = outline(definitions, edit built.faults)
   while first_ready(waiting) is some(name) {
     ready = waiting.swap_remove(name) else panic("it was just found")
-    add(edit built.catalog, ready) catch refusal { built.faults[name] = refusal.message }
+    add(edit built.catalog, ready) catch refusal {
+      built.faults[name] = refusal.message
+      continue
+    }
+
+    built.needs[name] = ready.needs
   }
 
   for name, _ in waiting {
@@ -50,26 +56,45 @@ pub fn define(edit definitions: List<Definition>, definition: Definition, replac
     none => changed.push(definition)
   }
 
-  faults = build(changed).faults
-  if faults.get(definition.name) is some(message) { fail Refusal { message } }
-  check_nothing_breaks(definitions, faults)
+  if replacing is some(old_name) and old_name != definition.name {
+    check_name_is_free(definitions.filter(other => other.name != old_name), definition)
+  }
+
+  built = build(changed)
+  if built.faults.get(definition.name) is some(message) { fail Refusal { message } }
+  check_nothing_breaks(build(definitions), built, definition.name)
   definitions = changed
 }
 
 pub fn remove(edit definitions: List<Definition>, name: Str) {
   changed = definitions.filter(definition => definition.name != name)
-  check_nothing_breaks(definitions, build(changed).faults)
+  check_nothing_breaks(build(definitions), build(changed), name)
   definitions = changed
 }
 
-// A fault that was there before doesn't stand in the way, or it could never be cleared up.
-fn check_nothing_breaks(before: [Definition], faults: Map<Text, Text>) {
-  known = build(before).faults
-  for name, _ in faults {
-    if not known.has(name) {
-      fail Refusal { message: "That would break “{name}”, so change that first." }
+// A renamed unit keeps its place in the list, where it would take a spelling from those after it.
+fn check_name_is_free(others: [Definition], renamed: Definition) {
+  var faults = Map<Text, Text>()
+  _ = outline(others + [renamed], edit faults)
+  if faults.get(renamed.name) is some(message) { fail Refusal { message } }
+}
+
+fn check_nothing_breaks(before: Built, after: Built, edited: Str) {
+  // A fault that was there before doesn't stand in the way, or it could never be cleared up.
+  for name, _ in after.faults {
+    if not before.faults.has(name) { fail would_break(name) }
+  }
+
+  // Once a unit called "laps" is gone, "4 laps" can still be read, but as four of another unit.
+  for name, needs in after.needs {
+    if name != edited and before.needs.get(name) is some(needed) and needed != needs {
+      fail would_break(name)
     }
   }
+}
+
+fn would_break(name: Str) -> Refusal {
+  Refusal { message: "That would break “{name}”, so change that first." }
 }
 
 // Gives every unit its name first, so that it's clear which ones each definition uses, even in the

@@ -1,3 +1,4 @@
+import ../numbers/fraction { Fraction }
 import ../units/ratio { UnitId }
 import ../units/writing
 import ../working/attempt { Attempt }
@@ -92,5 +93,65 @@ test "an edit is refused just when it would close a circle" (edits: List<Edit>) 
       define(edit definitions, definition, replacing: names[unit])
       needs[unit] = [first, second]
     }
+  }
+}
+
+test "a unit that another needs can't be removed, even if a third would take over its name" {
+  var definitions = defined("laps = 1 m; lap = 400 m; heat = 4 laps")
+  expect remove(edit definitions, "laps") fails Refusal {
+    message: "That would break “heat”, so change that first.",
+  }
+}
+
+test "a unit can't be renamed to a spelling of one further down the list" {
+  var definitions = defined("smoot = 67 in; slice; pizza = 8 slices")
+  (name, owner) = each(("slices", "slice"), ("pizzas", "pizza"), ("kpizza", "kilopizza"))
+  expect define(
+    edit definitions,
+    Definition { name, text: "67 in" },
+    replacing: "smoot",
+  ) fails refused and refused.message == "“{name}” already stands for the {owner}."
+}
+
+// These spellings overlap, so that one unit could be mistaken for another.
+type Spelling = lap | laps | klap | heat | heats | meet
+type Change = put(name: Spelling, uses: Spelling?, replacing: Spelling?) | drop(name: Spelling)
+
+fn size_in(catalog: Catalog, spelling: Str) -> Fraction? {
+  catalog.unit_size(try catalog.find(spelling))
+}
+
+test "no change to one unit alters what a word in another's definition stands for" (
+  changes: List<Change>,
+) {
+  var definitions = defined("laps = 2 m; klap = 3 m; lap = 5 m; heat = 7 laps; meet = 7 klap")
+  var before = build(definitions).catalog
+  for change in changes.first_items(6) {
+    earlier = copy definitions
+    _ = {
+      match change {
+        :put(name, uses, replacing) => define(
+          edit definitions,
+          Definition { name: name.name, text: "7 {uses?.name else "m"}" },
+          replacing: replacing?.name,
+        )
+        :drop(name) => remove(edit definitions, name.name)
+      }
+    } catch _ {
+      continue
+    }
+
+    after = build(definitions).catalog
+    for definition in definitions {
+      (count, some(word)) = definition.text.cut(' ') else panic("each text has two words")
+      meant = after.find(word) else panic("{word} is gone")
+      expect size_in(after, definition.name)
+        == Fraction(count.to_int() else 0).times(after.unit_size(meant))
+      if earlier.has(definition) {
+        expect before.find(word).map(unit => before.name(unit)) == after.name(meant)
+      }
+    }
+
+    before = after
   }
 }
