@@ -8,6 +8,8 @@ import ../units/catalog { Catalog, Unit }
 import ../units/standard { standard_catalog }
 import ./naming
 
+part rules
+
 // Definitions multiply each other, so without limits a few of them could stall the page.
 const max_unfolded_units = 60
 const max_size_bits = 400
@@ -24,9 +26,30 @@ pub data Built { catalog: Catalog, faults: Map<Text, Text>, needs: Map<Text, Lis
 data Waiting { unit: Unit, text: Text, needs: List<Text> = [] }
 
 pub fn build(definitions: [Definition]) -> Built {
+  claim every listed in definitions {
+    result.faults.has(listed.name) or result.needs.has(listed.name)
+  }
+
+  claim every _, needs in result.needs {
+    every need in needs { is_listed(definitions, need) }
+  }
+
+  claim result.is_in_order()
+
   var built = Built { catalog: standard_catalog, faults: Map(), needs: Map() }
   var waiting = outline(definitions, edit built.faults)
   while first_ready(waiting) is some(name) {
+    invariant are_outlines(definitions, waiting)
+    invariant every listed in definitions {
+      built.faults.has(listed.name) or built.needs.has(listed.name) or waiting.has(listed.name)
+    }
+
+    invariant built.is_in_order() and built.catalog.size() >= standard_catalog.size()
+    invariant every added, needs in built.needs {
+      not waiting.has(added)
+        and every need in needs { is_listed(definitions, need) and not waiting.has(need) }
+    }
+
     ready = waiting.swap_remove(name) else panic("it was just found")
     add(edit built.catalog, ready) catch refusal {
       built.faults[name] = refusal.message
@@ -49,6 +72,17 @@ pub fn build(definitions: [Definition]) -> Built {
 // Adds a definition, or puts it in place of the one that's named `replacing`.
 pub fn define(edit definitions: List<Definition>, definition: Definition, replacing: Str? = none) {
   claim if fails { identical(definitions, old definitions) } else { definitions.has(definition) }
+  claim every other in old definitions { replacing == other.name or definitions.has(other) }
+  claim if succeeds {
+    build(definitions).needs.has(definition.name)
+      and not build(definitions).faults.has(definition.name)
+      and nothing_breaks(build(old definitions), build(definitions), definition.name)
+  }
+
+  // No edit gets someone from units that all work to a circle, or to any other fault.
+  claim if succeeds and build(old definitions).faults.is_empty() {
+    build(definitions).faults.is_empty()
+  }
 
   var changed = copy definitions
   match changed.find_where(other => replacing == other.name) {
@@ -67,6 +101,19 @@ pub fn define(edit definitions: List<Definition>, definition: Definition, replac
 }
 
 pub fn remove(edit definitions: List<Definition>, name: Str) {
+  spec others = (old definitions).filter(other => other.name != name)
+
+  claim identical(definitions, if fails { old definitions } else { others })
+  claim succeeds == nothing_breaks(build(old definitions), build(others), name)
+
+  // Nobody loses a unit that one of their working units needs.
+  claim if succeeds {
+    every other in definitions {
+      build(old definitions).faults.has(other.name)
+        or not build(old definitions).uses(other.name, name)
+    }
+  }
+
   changed = definitions.filter(definition => definition.name != name)
   check_nothing_breaks(build(definitions), build(changed), name)
   definitions = changed
@@ -80,6 +127,8 @@ fn check_name_is_free(others: [Definition], renamed: Definition) {
 }
 
 fn check_nothing_breaks(before: Built, after: Built, edited: Str) {
+  claim succeeds == nothing_breaks(before, after, edited)
+
   // A fault that was there before doesn't stand in the way, or it could never be cleared up.
   for name, _ in after.faults {
     if not before.faults.has(name) { fail would_break(name) }
@@ -100,8 +149,20 @@ fn would_break(name: Str) -> Refusal {
 // Gives every unit its name first, so that it's clear which ones each definition uses, even in the
 // plural or with a prefix.
 fn outline(definitions: [Definition], edit faults: Map<Text, Text>) -> Map<Text, Waiting> {
+  claim are_outlines(definitions, result)
+  claim every listed in definitions { faults.has(listed.name) or result.has(listed.name) }
+
   var names = copy standard_catalog, waiting = Map<Text, Waiting>()
-  for definition in definitions {
+  for at, definition in definitions {
+    invariant are_outlines(definitions, waiting)
+    invariant every listed in definitions[..at] {
+      faults.has(listed.name) or waiting.has(listed.name)
+    }
+
+    invariant every index in standard_catalog.size()..names.size() {
+      names.symbol_at(index) is some(symbol) and is_listed(definitions, symbol)
+    }
+
     unit = naming.new_unit(names, definition.name) catch refusal {
       faults[definition.name] = refusal.message
       continue
@@ -116,6 +177,10 @@ fn outline(definitions: [Definition], edit faults: Map<Text, Text>) -> Map<Text,
 }
 
 fn own_units_in(names: Catalog, text: Str) -> List<Text> {
+  claim every name in result {
+    any index in standard_catalog.size()..names.size() { names.symbol_at(index) == name }
+  }
+
   // Text that can't be split up uses nothing, and its problem is reported when it's added.
   tokens = tokenize(text) catch _ { return [] }
   var found = List<Text>(), at = 0
@@ -132,6 +197,10 @@ fn own_units_in(names: Catalog, text: Str) -> List<Text> {
 }
 
 fn first_ready(waiting: Map<Text, Waiting>) -> Text? {
+  claim if result is some(first) {
+    waiting.get(first) is some(ready) and every need in ready.needs { not waiting.has(need) }
+  }
+
   for name, entry in waiting {
     if not entry.needs.any(need => waiting.has(need)) { return name }
   }
@@ -140,6 +209,16 @@ fn first_ready(waiting: Map<Text, Waiting>) -> Text? {
 }
 
 fn add(edit catalog: Catalog, ready: Waiting) {
+  claim catalog.size() >= (old catalog).size()
+  claim every name: Text {
+    catalog.place(name)
+      == if succeeds and ready.unit.symbols.has(name) {
+        Int((old catalog).size())
+      } else {
+        (old catalog).place(name)
+      }
+  }
+
   if ready.text.is_blank() { return catalog.add(ready.unit) }
   quantity = parser.read_quantity(catalog, ready.text) catch problem {
     fail Refusal { message: problem.message }

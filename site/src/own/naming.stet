@@ -10,6 +10,8 @@ const max_name_characters = 24
 // Makes a base unit with this name, which is then a new kind of thing. It gets a plural and the
 // metric prefixes, unless one of those would be spelled like another unit.
 pub fn new_unit(catalog: Catalog, name: Str) -> Unit {
+  claim if succeeds { result.symbols == [name] }
+
   if not is_one_word(name) {
     fail Refusal {
       message: "A name is one word of up to {max_name_characters} letters, and not one like “per” or “square”.",

@@ -45,6 +45,7 @@ pub type Catalog { entries: List<Entry>, by_symbol: Map<Text, Size>, by_name: Ma
       every earlier in 0..index { not @entries[earlier].is_base_of(kind) }
     }
   }
+  claim every _, place in @by_symbol { place < @entries.size }
 
 fn Entry.is_base_of(self, kind: Str) -> Bool {
   @unit.meaning is :base(own_kind) and own_kind == kind
@@ -108,6 +109,17 @@ pub spec fn Catalog.is_base(self, id: UnitId) -> Bool {
   id.prefix is none and id.index < @entries.size and @definition(id) is none
 }
 
+// Where the unit with this symbol is in the catalog, or -1 if there's none.
+pub spec fn Catalog.place(self, symbol: Str) -> Int {
+  claim -1 <= result < @size()
+
+  if @by_symbol.get(symbol) is some(index) { Int(index) } else { -1 }
+}
+
+pub spec fn Catalog.symbol_at(self, index: Int) -> Text? {
+  (try @entries.get(index)).unit.symbols[0]
+}
+
 pub spec fn Catalog.origin(self, id: UnitId) -> Origin {
   @entries.get(id.index)?.unit.origin else :true_zero
 }
@@ -133,6 +145,14 @@ pub fn Catalog.add(edit self, unit: Unit) {
   claim @entries.size == old @entries.size + 1
     and identical(@entries[..old @entries.size], old @entries[..])
   claim identical(@entries[old @entries.size].unit, unit)
+  claim every spelling: Text {
+    @place(spelling)
+      == if unit.symbols.has(spelling) {
+        Int(old @entries.size)
+      } else {
+        (old self).place(spelling)
+      }
+  }
 
   (dimension, size, is_exact) = match unit.meaning {
     :base(kind) => (Dimension.base(kind), Fraction(1), true)
@@ -143,13 +163,25 @@ pub fn Catalog.add(edit self, unit: Unit) {
     )
   }
 
-  for symbol in unit.symbols { @by_symbol[symbol] = @entries.size }
+  unfolded = if unit.meaning is :defined(ratio) { max(@unfolded_count(ratio.terms), 1) } else { 1 }
+  for at, symbol in unit.symbols {
+    invariant every spelling: Text {
+      @by_symbol.get(spelling)
+        == if unit.symbols[..at].has(spelling) {
+          some(@entries.size)
+        } else {
+          (old @by_symbol).get(spelling)
+        }
+    }
+
+    @by_symbol[symbol] = @entries.size
+  }
+
   for name in unit.names {
     @by_name[unicode.lower(name.singular)] = @entries.size
     @by_name[unicode.lower(name.plural)] = @entries.size
   }
 
-  unfolded = if unit.meaning is :defined(ratio) { max(@unfolded_count(ratio.terms), 1) } else { 1 }
   entry = Entry { unit, dimension, size, is_exact, unfolded }
   spec before = @entries
   prove agrees_with_definition(before, entry)
