@@ -6,6 +6,7 @@ import ../units/catalog { Catalog }
 import ../units/quantity { Measure, Quantity }
 import ../units/writing
 import ./conversion { Conversion, Question }
+import ./meaning { are_alike }
 
 pub type Status = blank | unreadable(Problem) | understood(words: Text)
 
@@ -18,8 +19,31 @@ pub data Attempt {
   second_reading: Question? = none,
 }
 
+// Both fields can be read, and they measure the same thing.
+pub spec fn is_like_for_like(catalog: Catalog, question: Question) -> Bool {
+  quantity = parser.read_quantity(catalog, question.quantity) catch _ { return false }
+  target = parser.read_target(catalog, question.target) catch _ { return false }
+  are_alike(catalog, quantity.measure, target)
+}
+
 pub fn Attempt.new(catalog: Catalog, question: Question) -> Attempt {
   claim result.conversion is none or result.second_reading is none
+  claim result.converts_unflipped() == is_like_for_like(catalog, question)
+  claim if result.second_reading is some(reading) {
+    is_like_for_like(catalog, reading) and reading.target == question.target
+  }
+
+  // The conversion is the one for what was typed.
+  claim if result.conversion is some(shown) {
+    identical(
+      shown,
+      Conversion(
+        catalog,
+        parser.read_quantity(catalog, question.quantity),
+        parser.read_target(catalog, question.target),
+      ),
+    )
+  }
 
   (quantity, quantity_status) = try_quantity(catalog, question.quantity)
   (target, target_status) = try_target(catalog, question.target)
@@ -34,7 +58,23 @@ pub fn Attempt.new(catalog: Catalog, question: Question) -> Attempt {
   attempt
 }
 
+pub fn Attempt.converts_unflipped(self) -> Bool { @conversion?.outcome is some(:converted(_)) }
+
+// Nobody presses the button for a second reading and gets a flip, a refusal or another button.
+pub proof fn a_second_reading_gets_an_answer(catalog: Catalog, question: Question) {
+  claim if Attempt(catalog, question) returns first
+      and first.second_reading is some(reading)
+      and Attempt(catalog, reading) returns pressed {
+    pressed.conversion?.outcome is some(:converted(_)) and pressed.second_reading is none
+  }
+}
+
 fn unflipped_reading(catalog: Catalog, question: Question, target: Measure) -> Question? {
+  claim if result is some(reading) {
+    reading.target == question.target
+      and are_alike(catalog, parser.read_quantity(catalog, reading.quantity).measure, target)
+  }
+
   for text in two_ways.second_readings(question.quantity) {
     quantity = parser.read_quantity(catalog, text) catch _ { continue }
     if Conversion(catalog, quantity, target).outcome is :converted(_) {
@@ -46,18 +86,23 @@ fn unflipped_reading(catalog: Catalog, question: Question, target: Measure) -> Q
 }
 
 fn try_quantity(catalog: Catalog, text: Str) -> (Quantity?, Status) {
-  if text.is_blank() { return (none, :blank) }
   quantity = parser.read_quantity(catalog, text) catch problem {
-    return (none, :unreadable(problem))
+    return (none, not_understood(text, problem))
   }
 
   (quantity, understood(catalog, quantity.measure))
 }
 
 fn try_target(catalog: Catalog, text: Str) -> (Measure?, Status) {
-  if text.is_blank() { return (none, :blank) }
-  target = parser.read_target(catalog, text) catch problem { return (none, :unreadable(problem)) }
+  target = parser.read_target(catalog, text) catch problem {
+    return (none, not_understood(text, problem))
+  }
+
   (target, understood(catalog, target))
+}
+
+fn not_understood(text: Str, problem: Problem) -> Status {
+  if text.is_blank() { :blank } else { :unreadable(problem) }
 }
 
 fn understood(catalog: Catalog, measure: Measure) -> Status {

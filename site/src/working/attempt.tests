@@ -112,3 +112,8 @@ test "whatever is divided by a slash converts back to the original, flipped or n
     expect returned.to.dimension.matches(there.from.dimension)
   }
 }
+
+test "a blank field is waited for, and isn't a mistake" {
+  attempt = attempt_at(each("", " \t"), each("", "  "))
+  expect attempt.quantity == :blank and attempt.target == :blank and attempt.conversion is none
+}

@@ -6,6 +6,7 @@ import ../units/catalog { Catalog }
 import ../units/dimension { Dimension }
 import ../units/kinds
 import ../units/writing
+import ./attempt { Attempt, is_like_for_like }
 import ./chain { Draft, Link, struck, unstruck }
 import ./conversion { Conversion, Question }
 import ./strike { Standing }
@@ -56,6 +57,10 @@ fn standings(dimension: Dimension) -> List<Standing> {
 
 // Multiplies or divides the quantity by `supplied`, whichever cancels the leftover.
 pub fn fill(catalog: Catalog, question: Question, leftover: Dimension, supplied: Str) -> Question {
+  claim if succeeds {
+    is_like_for_like(catalog, result) and result.target == question.target
+  }
+
   quantity = parser.read_quantity(catalog, supplied) catch problem {
     fail Refusal { message: problem.message }
   }
@@ -71,10 +76,17 @@ pub fn fill(catalog: Catalog, question: Question, leftover: Dimension, supplied:
   }
 
   factor = writing.ratio_text(catalog, quantity.ratio())
-  Question {
+  filled = Question {
     ..question,
     quantity: "{question.quantity.trim()} {if is_divisor { "÷" } else { "×" }} {factor}",
   }
+
+  // The longer text may be past a field's limits.
+  if not Attempt(catalog, filled).converts_unflipped() {
+    fail Refusal { message: "With that put in, the quantity would be too much to work with." }
+  }
+
+  filled
 }
 
 // The familiar quantities that would fill this gap, each with the question that it makes.
@@ -83,6 +95,8 @@ pub fn fillers(
   question: Question,
   leftover: Dimension,
 ) -> List<(Filler, Question)> {
+  claim every (_, offered) in result { is_like_for_like(catalog, offered) }
+
   var found = List<(Filler, Question)>()
   for filler in Filler.all {
     filled = fill(catalog, question, leftover, filler.quantity) catch _ { continue }

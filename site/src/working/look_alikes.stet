@@ -3,7 +3,7 @@
 import ../units/catalog { Catalog }
 import ../units/quantity { Measure, Quantity }
 import ../units/writing
-import ./attempt { Attempt }
+import ./attempt { Attempt, is_like_for_like }
 import ./conversion { Conversion, Question }
 
 table MixUp | swaps: List<(Str, Str)>    | reason: Str {
@@ -16,6 +16,8 @@ table MixUp | swaps: List<(Str, Str)>    | reason: Str {
 pub data Guess { reason: Text, question: Question }
 
 pub fn guess(catalog: Catalog, question: Question, conversion: Conversion) -> Guess? {
+  claim if result is some(offered) { is_like_for_like(catalog, offered.question) }
+
   var guesses = MixUp.all.map(mix_up => corrected(catalog, conversion, mix_up))
   target = conversion.target.ratio()
   if target.terms.all(term => term.power == 1) {
@@ -28,9 +30,7 @@ pub fn guess(catalog: Catalog, question: Question, conversion: Conversion) -> Gu
     })
   }
 
-  guesses.first_where(
-    found => Attempt(catalog, found.question).conversion?.outcome is some(:converted(_))
-  )
+  guesses.first_where(found => Attempt(catalog, found.question).converts_unflipped())
 }
 
 fn corrected(catalog: Catalog, conversion: Conversion, mix_up: MixUp) -> Guess {
