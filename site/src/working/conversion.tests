@@ -40,3 +40,40 @@ test "there and back through the fields' text gives the original" (
 
 expect conversion_of("-1/7 pc^-6", "m^-6").way_back(standard_catalog) is not none
 expect conversion_of("1 Ypc^24", "ym^24").way_back(standard_catalog) is none
+
+// The standard units, but with other numbers for the three that aren't exact.
+const nudged_catalog: Catalog = nudged([("pc", 2), ("Da", 3), ("rad", 5)])
+
+fn nudged(nudges: [(Str, Int)]) -> Catalog {
+  var catalog = Catalog()
+  for index in 0..standard_catalog.size() {
+    var unit = copy standard_catalog.unit(UnitId { index })
+    factor = nudges.first_where(((symbol, _)) => symbol == unit.symbols[0])?.1 else 1
+    if edit unit.meaning is :defined(ratio) { ratio.top = ratio.top.times(Fraction(factor)) }
+    catalog.add(unit)
+  }
+
+  catalog
+}
+
+fn depends_on_no_rounded_number(conversion: Conversion) -> Bool {
+  Conversion(nudged_catalog, conversion.quantity, conversion.target).outcome == conversion.outcome
+}
+
+test "an answer is called exact just when no rounded number has a part in it" (
+  pairs: List<Pair>,
+  is_flipped: Bool,
+) {
+  conversion = sample_conversion(3, pairs, is_flipped)
+  expect conversion.is_exact == depends_on_no_rounded_number(conversion)
+}
+
+test "a rounded number that's inside both units cancels, and leaves the answer exact" {
+  for (quantity, target, is_exact) in [
+    ("1 fc", "lx", true), ("1 sr", "mrad^2", true), ("1 kDa", "Da", true),
+    ("1 lm", "cd deg^2", false), ("1 kDa", "g", false),
+  ] {
+    conversion = conversion_of(quantity, target)
+    expect conversion.is_exact == is_exact and depends_on_no_rounded_number(conversion) == is_exact
+  }
+}
