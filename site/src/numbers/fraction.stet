@@ -97,7 +97,6 @@ pub fn Fraction.is_below(self, other: Fraction) -> Bool {
 pub fn Fraction.negated(self) -> Fraction {
   claim result.worth() == whole(-1).times(@worth())
 
-  proof rational.is_quotient(whole(-1), -1, 1)
   proof rational.product_of_quotients(-1, 1, @top(), @bottom())
   Fraction { numerator: @numerator.neg(), denominator: @denominator }
 }

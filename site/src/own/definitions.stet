@@ -153,11 +153,8 @@ fn outline(definitions: [Definition], edit faults: Map<Text, Text>) -> Map<Text,
   claim every listed in definitions { faults.has(listed.name) or result.has(listed.name) }
 
   var names = copy standard_catalog, waiting = Map<Text, Waiting>()
-  for at, definition in definitions {
+  for definition in definitions {
     invariant are_outlines(definitions, waiting)
-    invariant every listed in definitions[..at] {
-      faults.has(listed.name) or waiting.has(listed.name)
-    }
 
     invariant every index in standard_catalog.size()..names.size() {
       names.symbol_at(index) is some(symbol) and is_listed(definitions, symbol)

@@ -184,10 +184,8 @@ pub fn Catalog.add(edit self, unit: Unit) {
 
   entry = Entry { unit, dimension, size, is_exact, unfolded }
   spec before = @entries
-  prove agrees_with_definition(before, entry)
   @entries.push(entry)
   prove every kept in @entries { agrees_with_definition(@entries, kept) } by {
-    prove agrees_with_definition(before, kept)
     if kept.unit.meaning is :defined(ratio) {
       later_units_change_nothing(before, @entries, ratio.terms)
     }

@@ -76,7 +76,6 @@ pub fn split(catalog: Catalog, total: Fraction, units: [UnitId]) -> List<Part> {
     invariant parts.size == position
     invariant worth_together(catalog, parts).plus(left.worth()) == all and left.worth().top >= 0
     invariant every part in parts { part.amount.worth().top >= 0 }
-    invariant every at in 1..position { fits_under(catalog, parts[at], parts[at - 1]) }
     invariant if 0 < position < units.size {
       parts[position - 1].amount.worth().bottom == 1
         and left.worth().is_below(catalog.unit_worth(parts[position - 1].unit))

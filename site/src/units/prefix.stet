@@ -51,7 +51,7 @@ spec fn Prefix.as_power(self) -> (Int, Int) {
 pub fn Prefix.factor(self) -> Fraction {
   claim result.worth() == @worth()
 
-  prove @as_power() == (@radix, @exponent) by { cases self }
+  prove @as_power() == (@radix, @exponent)
   Fraction(@radix).raised_to(@exponent)
 }
 

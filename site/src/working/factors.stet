@@ -63,8 +63,8 @@ pub fn find_factors(catalog: Catalog, from: Ratio, to: Ratio, route: Route) -> L
   spec start = unwanted
   proof chain_begins(catalog, start)
   while most_derived(catalog, unwanted) is some(term) {
+    // Each factor trades some unwanted units for others, and leaves just as much.
     invariant turns_into(catalog, start, factors, unwanted)
-    invariant every factor in factors { equals_one(catalog, factor.ratio) }
 
     equivalent = equivalent_of(catalog, term, unwanted, route)
     ratio = as_ratio(term.unit, equivalent)

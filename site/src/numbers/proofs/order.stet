@@ -4,11 +4,6 @@ part of rational
 proof fn order_of_quotients(a: Int, b: Int, c: Int, d: Int) {
   require b > 0, d > 0
   claim quotient(a, b).is_below(quotient(c, d)) == (a * d < c * b)
-
-  (x, y) = (quotient(a, b), quotient(c, d))
-  prove (x.top * b) * (y.bottom * d) == (a * x.bottom) * (y.bottom * d)
-  prove (y.top * d) * (x.bottom * b) == (c * y.bottom) * (x.bottom * b)
-  same_sign(x.top * y.bottom - y.top * x.bottom, b * d, a * d - c * b, x.bottom * y.bottom)
 }
 
 proof fn same_sign(a: Int, b: Int, c: Int, d: Int) {
@@ -21,7 +16,6 @@ pub proof fn floor_of_quotient(count: Int, top: Int, bottom: Int) {
   claim whole(count).is_floor_of(quotient(top, bottom))
 
   x = quotient(top, bottom)
-  same_sign(x.top - count * x.bottom, bottom, top - count * bottom, x.bottom)
   same_sign(x.top - (count + 1) * x.bottom, bottom, top - (count + 1) * bottom, x.bottom)
 }
 
@@ -51,7 +45,6 @@ proof fn difference(a: Rational, b: Rational) {
   claim a.minus(b) == quotient(a.top * b.bottom - b.top * a.bottom, a.bottom * b.bottom)
 
   is_quotient(a, a.top, a.bottom)
-  unfold whole(-1).times(b)
   sum_of_quotients(a.top, a.bottom, -b.top, b.bottom)
 }
 

@@ -6,8 +6,6 @@ pub proof fn power_of_quotient(top: Int, bottom: Int, count: Int) {
   claim quotient(top, bottom).raised_to(count)
     == quotient(big.power(top, count), big.power(bottom, count))
 
-  unfold quotient(top, bottom).raised_to(count)
-  is_quotient(whole(1), 1, 1)
   if count > 0 {
     power_of_quotient(top, bottom, count - 1)
     product_of_quotients(big.power(top, count - 1), big.power(bottom, count - 1), top, bottom)
@@ -18,8 +16,6 @@ pub proof fn power_of_inverse(base: Rational, count: Int) {
   require count >= 0
   claim base.inverse().raised_to(count) == base.raised_to(-count)
 
-  unfold base.inverse().raised_to(count)
-  unfold base.raised_to(-count)
   if count > 0 { power_of_inverse(base, count - 1) }
 }
 
@@ -28,7 +24,6 @@ pub proof fn power_is_positive(base: Rational, exponent: Int) {
   decreases exponent.abs()
   claim base.raised_to(exponent).top > 0
 
-  unfold base.raised_to(exponent)
   if exponent == 0 { return }
   nearer = if exponent > 0 { exponent - 1 } else { exponent + 1 }
   power_is_positive(base, nearer)
@@ -40,8 +35,6 @@ pub proof fn small_powers(base: Rational) {
     and base.raised_to(1) == base
     and base.raised_to(-1) == base.inverse()
 
-  unfold base.raised_to(1) 2
-  unfold base.raised_to(-1) 2
   zero_and_one(base)
   zero_and_one(base.inverse())
 }
@@ -51,10 +44,7 @@ proof fn next_power(base: Rational, exponent: Int) {
   claim base.raised_to(exponent + 1) == base.raised_to(exponent).times(base)
   claim base.raised_to(exponent) == base.raised_to(exponent + 1).over(base)
 
-  unfold base.raised_to(exponent)
-  unfold base.raised_to(exponent + 1)
   dividing_undoes(base.raised_to(exponent), base)
-  dividing_undoes(base.raised_to(exponent + 1), base)
 }
 
 pub proof fn add_exponents(base: Rational, m: Int, n: Int) {
@@ -62,7 +52,6 @@ pub proof fn add_exponents(base: Rational, m: Int, n: Int) {
   decreases n.abs()
   claim base.raised_to(m + n) == base.raised_to(m).times(base.raised_to(n))
 
-  unfold base.raised_to(n)
   zero_and_one(base.raised_to(m))
   if n == 0 { return }
   (nearer, factor) = if n > 0 { (n - 1, base) } else { (n + 1, base.inverse()) }
@@ -75,10 +64,6 @@ pub proof fn raise_product(a: Rational, b: Rational, n: Int) {
   decreases n.abs()
   claim a.times(b).raised_to(n) == a.raised_to(n).times(b.raised_to(n))
 
-  unfold a.times(b).raised_to(n)
-  unfold a.raised_to(n)
-  unfold b.raised_to(n)
-  zero_and_one(whole(1))
   if n > 0 {
     raise_product(a, b, n - 1)
     swap_middle(a.raised_to(n - 1), b.raised_to(n - 1), a, b)
@@ -95,8 +80,6 @@ pub proof fn raise_inverse(base: Rational, n: Int) {
   decreases n.abs()
   claim base.raised_to(n).inverse() == base.raised_to(-n)
 
-  unfold base.raised_to(n)
-  unfold base.raised_to(-n)
   inverse_twice(base)
   if n == 0 { return }
   (nearer, factor) = if n > 0 { (n - 1, base) } else { (n + 1, base.inverse()) }
@@ -109,8 +92,6 @@ pub proof fn multiply_exponents(base: Rational, m: Int, n: Int) {
   decreases n.abs()
   claim base.raised_to(m).raised_to(n) == base.raised_to(n * m)
 
-  unfold base.raised_to(m).raised_to(n)
-  small_powers(base)
   if n > 0 {
     multiply_exponents(base, m, n - 1)
     add_exponents(base, (n - 1) * m, m)
@@ -127,7 +108,6 @@ pub proof fn raise_one(n: Int) {
   claim whole(1).raised_to(n) == whole(1)
 
   small_powers(whole(1))
-  multiply_exponents(whole(1), 0, n)
 }
 
 // A negative power of a quotient is a positive power of it upside down.
@@ -139,8 +119,6 @@ pub proof fn raise_quotient(top: Rational, bottom: Rational, count: Int) {
   raise_product(top, bottom.inverse(), count)
   power_of_inverse(bottom, count)
   raise_inverse(bottom, count)
-  raise_inverse(top.over(bottom), count)
   inverse_of_product(top.raised_to(count), bottom.raised_to(count).inverse())
   inverse_twice(bottom.raised_to(count))
-  either_order(bottom.raised_to(count), top.raised_to(count).inverse())
 }

@@ -10,16 +10,11 @@ proof fn same_lowest_terms(a: Int, b: Int, c: Int, d: Int) {
   same_floor(c, d, a, b, c.floor_div(d), a.floor_div(b))
   prove a.floor_mod(b) * d == c.floor_mod(d) * b
   if a.floor_mod(b) != 0 { same_lowest_terms(b, a.floor_mod(b), d, c.floor_mod(d)) }
-  unfold lowest_terms(a, b)
-  unfold lowest_terms(c, d)
 }
 
 proof fn same_floor(a: Int, b: Int, c: Int, d: Int, low: Int, high: Int) {
   require b > 0, d > 0, a * d == c * b, low * b <= a, c < (high + 1) * d
   claim low <= high
-
-  prove low * b * d <= c * b
-  prove low * d <= c
 }
 
 pub proof fn is_quotient(number: Rational, top: Int, bottom: Int) {
@@ -27,7 +22,6 @@ pub proof fn is_quotient(number: Rational, top: Int, bottom: Int) {
   claim number == quotient(top, bottom)
 
   same_lowest_terms(number.top, number.bottom, top, bottom)
-  unfold quotient(top, bottom)
 }
 
 pub proof fn equal_quotients(a: Int, b: Int, c: Int, d: Int) {
@@ -35,8 +29,6 @@ pub proof fn equal_quotients(a: Int, b: Int, c: Int, d: Int) {
   claim quotient(a, b) == quotient(c, d)
 
   same_lowest_terms(a, b, c, d)
-  unfold quotient(a, b)
-  unfold quotient(c, d)
 }
 
 pub proof fn product_of_quotients(a: Int, b: Int, c: Int, d: Int) {
@@ -44,9 +36,7 @@ pub proof fn product_of_quotients(a: Int, b: Int, c: Int, d: Int) {
   claim quotient(a, b).times(quotient(c, d)) == quotient(a * c, b * d)
 
   (x, y) = (quotient(a, b), quotient(c, d))
-  prove (x.top * b) * (y.top * d) == (a * x.bottom) * (c * y.bottom)
   equal_quotients(x.top * y.top, x.bottom * y.bottom, a * c, b * d)
-  unfold x.times(y)
 }
 
 pub proof fn sum_of_quotients(a: Int, b: Int, c: Int, d: Int) {
@@ -54,10 +44,7 @@ pub proof fn sum_of_quotients(a: Int, b: Int, c: Int, d: Int) {
   claim quotient(a, b).plus(quotient(c, d)) == quotient(a * d + c * b, b * d)
 
   (x, y) = (quotient(a, b), quotient(c, d))
-  prove (x.top * b) * (y.bottom * d) == (a * x.bottom) * (y.bottom * d)
-  prove (y.top * d) * (x.bottom * b) == (c * y.bottom) * (x.bottom * b)
   equal_quotients(x.top * y.bottom + y.top * x.bottom, x.bottom * y.bottom, a * d + c * b, b * d)
-  unfold x.plus(y)
 }
 
 pub proof fn inverse_of_quotient(a: Int, b: Int) {
@@ -70,8 +57,6 @@ pub proof fn inverse_of_quotient(a: Int, b: Int) {
   } else {
     equal_quotients(-x.bottom, -x.top, -b, -a)
   }
-
-  unfold x.inverse()
 }
 
 pub proof fn either_order(a: Rational, b: Rational) {
@@ -94,9 +79,7 @@ pub proof fn regroup_product(a: Rational, b: Rational, c: Rational) {
   is_quotient(a, a.top, a.bottom)
   is_quotient(c, c.top, c.bottom)
   unfold a.times(b)
-  unfold b.times(c)
   product_of_quotients(a.top * b.top, a.bottom * b.bottom, c.top, c.bottom)
-  product_of_quotients(a.top, a.bottom, b.top * c.top, b.bottom * c.bottom)
 }
 
 pub proof fn regroup_sum(a: Rational, b: Rational, c: Rational) {
@@ -104,8 +87,6 @@ pub proof fn regroup_sum(a: Rational, b: Rational, c: Rational) {
 
   is_quotient(a, a.top, a.bottom)
   is_quotient(c, c.top, c.bottom)
-  unfold a.plus(b)
-  unfold b.plus(c)
   sum_of_quotients(a.top * b.bottom + b.top * a.bottom, a.bottom * b.bottom, c.top, c.bottom)
   sum_of_quotients(a.top, a.bottom, b.top * c.bottom + c.top * b.bottom, b.bottom * c.bottom)
 }
@@ -113,10 +94,6 @@ pub proof fn regroup_sum(a: Rational, b: Rational, c: Rational) {
 pub proof fn signs(a: Rational, b: Rational) {
   claim (a.times(b).top == 0) == (a.top == 0 or b.top == 0)
   claim if a.top > 0 and b.top > 0 { a.times(b).top > 0 and a.over(b).top > 0 }
-
-  unfold a.times(b)
-  unfold b.inverse()
-  unfold a.times(b.inverse())
 }
 
 pub proof fn inverse_cancels(a: Rational) {
@@ -130,11 +107,9 @@ pub proof fn inverse_cancels(a: Rational) {
   if a.top > 0 {
     product_of_quotients(a.top, a.bottom, a.bottom, a.top)
     is_quotient(whole(1), a.top * a.bottom, a.bottom * a.top)
-    inverse_of_quotient(a.bottom, a.top)
   } else {
     product_of_quotients(a.top, a.bottom, -a.bottom, -a.top)
     is_quotient(whole(1), a.top * -a.bottom, a.bottom * -a.top)
-    inverse_of_quotient(-a.bottom, -a.top)
   }
 }
 
@@ -142,9 +117,6 @@ pub proof fn inverse_twice(a: Rational) {
   claim a.inverse().inverse() == a and whole(1).inverse() == whole(1)
 
   if a.top != 0 { inverse_cancels(a) }
-  unfold a.inverse()
-  inverse_cancels(whole(1))
-  zero_and_one(whole(1).inverse())
 }
 
 pub proof fn dividing_undoes(a: Rational, b: Rational) {
@@ -152,7 +124,6 @@ pub proof fn dividing_undoes(a: Rational, b: Rational) {
   claim a.over(b).times(b) == a and a.times(b).over(b) == a
 
   regroup_product(a, b.inverse(), b)
-  regroup_product(a, b, b.inverse())
   inverse_cancels(b)
   zero_and_one(a)
 }
@@ -170,7 +141,6 @@ pub proof fn subtracting_undoes(a: Rational, b: Rational) {
 
   either_order(opposite, b)
   regroup_sum(a, opposite, b)
-  regroup_sum(a, b, opposite)
   zero_and_one(a)
 }
 
@@ -178,9 +148,6 @@ pub proof fn multiply_out(a: Rational, b: Rational, c: Rational) {
   claim a.plus(b).times(c) == a.times(c).plus(b.times(c))
 
   is_quotient(c, c.top, c.bottom)
-  unfold a.plus(b)
-  unfold a.times(c)
-  unfold b.times(c)
   (top, bottom) = (a.top * b.bottom + b.top * a.bottom, a.bottom * b.bottom)
   product_of_quotients(top, bottom, c.top, c.bottom)
   (p, q, r, s) = (a.top * c.top, a.bottom * c.bottom, b.top * c.top, b.bottom * c.bottom)
@@ -191,11 +158,10 @@ pub proof fn multiply_out(a: Rational, b: Rational, c: Rational) {
 pub proof fn swap_middle(a: Rational, b: Rational, c: Rational, d: Rational) {
   claim a.times(b).times(c.times(d)) == a.times(c).times(b.times(d))
 
-  regroup_product(a, b, c.times(d))
+  // Bring b and c together, swap them, and part them again.
   regroup_product(b, c, d)
   either_order(b, c)
   regroup_product(c, b, d)
-  regroup_product(a, c, b.times(d))
 }
 
 pub proof fn inverse_of_product(a: Rational, b: Rational) {
@@ -222,16 +188,12 @@ pub proof fn steps_can_be_undone(a: Rational, b: Rational, factor: Rational, shi
   claim if a.times(factor).plus(shift) == b.times(factor).plus(shift) { a == b }
 
   subtracting_undoes(a.times(factor), shift)
-  subtracting_undoes(b.times(factor), shift)
   dividing_undoes(a, factor)
-  dividing_undoes(b, factor)
 }
 
 pub proof fn quotient_of_wholes(top: Int, bottom: Int) {
   require bottom > 0
   claim whole(top).over(whole(bottom)) == quotient(top, bottom)
 
-  is_quotient(whole(top), top, 1)
-  unfold whole(bottom).inverse()
   product_of_quotients(top, 1, 1, bottom)
 }

@@ -18,9 +18,7 @@ pub proof fn Catalog.worth_of_lone_unit(self, terms: [Term]) {
   require terms.size == 1 and terms[0].power == 1
   claim @terms_worth(terms) == @unit_worth(terms[0].unit)
 
-  unfold worth_among(@entries, terms) 2
   rational.small_powers(@unit_worth(terms[0].unit))
-  rational.zero_and_one(@unit_worth(terms[0].unit))
 }
 
 // Only each unit's net power matters. So if `all` cancels down to `a` times `b` to some power, it
@@ -41,7 +39,6 @@ pub proof fn Catalog.canceling_changes_nothing(
 
   if all.size + a.size + b.size == 0 {
     rational.raise_one(exponent)
-    rational.zero_and_one(whole(1))
     return
   }
 
@@ -116,10 +113,7 @@ pub proof fn Catalog.unfold_unit(self, id: UnitId) {
       and every kind: Text { @unit_power(id, kind) == @power_of(ratio.terms, kind) }
   }
 
-  unfold unit_worth_among(@entries, id)
-  unfold unit_worth_among(@entries, plain)
   rational.zero_and_one(@entries.get(id.index)?.size.worth() else whole(1))
-  rational.either_order(id.prefix_worth(), @unit_worth(plain))
 }
 
 // Base units that measure nothing between them have all canceled.

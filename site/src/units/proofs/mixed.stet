@@ -19,7 +19,6 @@ proof fn take_a_part(catalog: Catalog, parts: [Part], next: Part, left: Rational
 
   rational.regroup_sum(done, taken, rest)
   rational.either_order(taken, rest)
-  rational.subtracting_undoes(left, taken)
   rational.signs(left, size)
   rational.signs(left, size.inverse())
   if takes_all {

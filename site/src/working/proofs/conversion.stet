@@ -63,7 +63,6 @@ proof fn shift_either_way(amount: Rational, reading: Rational, size: Rational, f
   rational.multiply_out(amount, whole(-1).times(reading), size)
   rational.regroup_product(whole(-1), reading, size)
   rational.regroup_sum(amount.times(size), below, freezing)
-  rational.either_order(below, freezing)
 }
 
 proof fn one_amount_for_each_value(
@@ -137,10 +136,8 @@ proof fn units_drop_out(
   }
 
   catalog.worth_is_positive(want.terms())
-  rational.regroup_product(given, have.number(), from)
   rational.regroup_product(answer, want.number(), to)
   rational.raise_product(given.times(have.number()), from, exponent)
   rational.regroup_product(start, multiple, to)
   rational.dividing_undoes(start.times(multiple), to)
-  rational.dividing_undoes(answer.times(want.number()), to)
 }

@@ -9,7 +9,6 @@ proof fn ways_to_write(size: Fraction) {
   rational.inverse_twice(size.worth())
   rational.zero_and_one(size.worth())
   rational.quotient_of_wholes(size.numerator.value(), size.denominator.value())
-  unfold size.worth()
 }
 
 proof fn ratio_equals_one(catalog: Catalog, unit: UnitId, equivalent: Equivalent, ratio: Ratio) {
@@ -23,7 +22,6 @@ proof fn ratio_equals_one(catalog: Catalog, unit: UnitId, equivalent: Equivalent
   rational.small_powers(size)
   rational.regroup_product(ratio.number(), catalog.terms_worth(equivalent.terms), size.inverse())
   rational.inverse_cancels(size)
-  unfold equals_one(catalog, ratio)
 }
 
 // A ratio that's needed to a negative power is turned over, and still equals one.
@@ -46,8 +44,6 @@ proof fn factor_equals_one(catalog: Catalog, ratio: Ratio, power: Int, factor: F
   rational.zero_and_one(size.raised_to(sign))
   rational.raise_product(ratio.number(), size, sign)
   rational.raise_one(sign)
-  unfold equals_one(catalog, ratio)
-  unfold equals_one(catalog, factor.ratio)
 }
 
 // Multiplying `start` by these factors leaves the units `left`, and is just as much.
@@ -65,8 +61,6 @@ spec fn turns_into(catalog: Catalog, start: [Term], factors: [Factor], left: [Te
 
 proof fn chain_begins(catalog: Catalog, start: [Term]) {
   claim turns_into(catalog, start, [], start)
-
-  rational.zero_and_one(catalog.terms_worth(start))
 }
 
 proof fn chain_goes_on(
@@ -85,7 +79,6 @@ proof fn chain_goes_on(
   claim turns_into(catalog, start, factors + [next], after)
 
   unfold turns_into(catalog, start, factors, before)
-  unfold turns_into(catalog, start, factors + [next], after)
   unfold equals_one(catalog, next.ratio)
   size = catalog.terms_worth(next.ratio.terms)
   catalog.canceling_changes_nothing(after, before, next.ratio.terms, next.power)
@@ -120,7 +113,6 @@ proof fn chain_ends(
   }
 
   if not are_alike { return }
-  unfold turns_into(catalog, start, factors, left)
   catalog.canceling_changes_nothing(start, from, to, -1)
   prove every unit: UnitId { net(left, unit) == 0 } by { catalog.base_units_cancel(left, unit) }
   catalog.canceling_changes_nothing(left, [], to, 0)
@@ -141,11 +133,9 @@ proof fn move_factor(done: Rational, factors: [Factor], at: Int) {
   earlier = factors[..factors.size - 1]
   if at == earlier.size {
     rational.regroup_product(done, moved, multiplier(earlier))
-    rational.either_order(moved, multiplier(earlier))
   } else {
     move_factor(done, earlier, at)
     others = earlier[..at] + earlier[at + 1..]
-    prove identical(factors[..at] + factors[at + 1..], others + [factors[factors.size - 1]])
     rational.regroup_product(done.times(moved), multiplier(others), last)
     rational.regroup_product(done, multiplier(earlier), last)
   }
