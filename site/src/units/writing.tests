@@ -25,6 +25,9 @@ expect shown(740_705, 1, "h + min") == ("12,345 h 5 min", false)
 expect shown(450, 1, "min + s per mi") == ("7 min 30 s/mi", false)
 expect shown(50, 1, "m + in") == ("1 m 10.63 in", true)
 
+// 3.2806 ft rounds to 3.281, which is a little more than a meter, and that little isn't real.
+expect shown(32_806, 10_000, "m + ft") == ("1 m 0 ft", true)
+
 test "a part that's too long to show is only cut short in an answer that's marked as rounded" {
   quantity = Quantity { amount: ten_to(30), measure: read_target(standard_catalog, "ft + in") }
   rounded = write(standard_catalog, quantity, digits: 4)
