@@ -20,43 +20,68 @@ server. These commands need Node 22.15 or later, and some of the tests need Chro
 
 ## The rules that it keeps
 
-The proofs are about calls that return, and don't rule out a panic. Nothing is proved about reading
-what's typed, or about what's drawn.
+The proofs are about calls that return, and don't rule out a panic or a call that never ends. They
+start from what the parser makes of the text, and stop at exact fractions. So reading, rounding,
+writing and drawing are only tested. They take Stet's big integers on trust.
 
 **Units that measure different things are never converted, and the leftover is named.**
 - *Proved:* two units are converted just when their dimensions are equal. They're flipped just when
-  their dimensions are opposite instead, and the quantity isn't zero. Any other pair gets no number,
-  and its leftover is exactly the quantity's dimension divided by the target's. A compound's
-  dimension follows from its parts, and a new unit's from its definition.
+  their dimensions are opposite instead, and the quantity isn't zero, though a doubtful flip is then
+  held back, as below. Any other pair gets no number, and a mismatch's leftover is exactly the
+  quantity's dimension divided by the target's. A compound's dimension follows from its parts, and
+  every unit's from its definition.
 - *Only tested:* the name that a leftover is given, such as "volume per mass".
 
 **Exactly defined factors stay exact until display, so there and back returns the original.**
-- *Proved:* fractions add, subtract, multiply and divide exactly. Given the two units' sizes and
-  zeros, the answer is exactly as much as the quantity, or as its reciprocal if it was flipped.
-  Converting it back always works, and gives exactly the original.
-- *Only tested:* working out those sizes and zeros, the standard units' definitions (to seven digits,
-  against a second list), rounding, and splitting an answer into a mixed form.
+- *Proved:* fractions add, subtract, multiply, divide and take whole powers exactly. Each prefix has
+  its SI or IEC factor, each unit is as large as its definition, and a compound is the product of its
+  parts. The page's answer is exactly as much as the quantity, or as its reciprocal if it was
+  flipped. Between two thermometers, °C and °F are counted from their freezing points, at 273.15 K,
+  and no other zero is ever shifted. Converting that answer back gives exactly the original.
+- *Only tested:* that the standard definitions are the true ones. Every standard unit's size and
+  dimension is compared exactly with a second list, and so are the two freezing points. Also only
+  tested are the prefixes' symbols, and that an answer is called exact just when no rounded or
+  measured number affects it.
 - *Checked on every call:* the button that converts back is only enabled if the text that it would
   type gives the original. That fails for an answer that's too long to type.
 
+**A mixed answer's parts add up to it.**
+- *Proved:* the exact parts add up to the answer, apart from its sign. None is negative, all but the
+  last are whole, and each is less than one of the unit before it. A mixed form that's typed is added
+  up exactly too.
+- *Only tested:* the sign, rounding the last part, and carrying it, so that nobody is 5 ft 12 in.
+
 **A unit can't be defined through itself.**
-- *Proved:* in the catalog that conversions use, following definitions from a unit never leads back
-  to it. That rests on a check, made each time a unit is added, that it uses only earlier ones. A
-  definition that's refused leaves the list of them as it was.
-- *Only tested:* that an edit is refused just when it would close a circle, and the circle that's
-  named.
+- *Proved:* each of your definitions is added to the catalog or has a fault, and among those that
+  were added, following what each uses never leads back to it. Once an edit or a removal is accepted,
+  no definition has a fault that didn't have one before, and the edited one has none. So a list
+  without circles or other faults stays that way. The other working definitions go on using the same
+  ones of your units. An edit or a removal that's refused leaves the list as it was.
+- *Proved:* a removal takes out only the unit with that name, and never one that a working definition
+  uses. It's refused just when it would give another a fault, or change which units that uses.
+- *Only tested:* finding which units a definition's text uses, which those proofs start from. So is
+  that an edit which closes no circle is accepted, that a name is free, and the circle that's named.
+- *Checked on every call:* a unit that's added to the catalog uses only earlier ones, is more than
+  zero, and isn't a second base unit for one kind. From the first, it's proved that the catalog has no
+  circle, however the text was read.
 
 **The chain is honest.**
-- *Proved:* as much of each unit is struck above the bars as below them, and no pair that could
-  cancel is left.
-- *Only tested,* on generated conversions: each factor equals one, and together they give the answer
-  in the target's units. The rulers are only tested too.
+- *Proved:* each factor equals one. The quantity times the factors is exactly the answer, and their
+  units cancel down to the target's. That covers both lengths of chain, a flipped quantity, and a
+  thermometer's degrees from freezing. As much of each unit is struck above the bars as below them,
+  and no pair that could cancel is left.
+- *Only tested:* that the fractions as they're drawn say the same, which is tried on generated
+  conversions, and on examples for thermometers. The rulers are only tested too.
 
 **A slash is read by the rules below, and a doubtful flip is refused.**
+- *Proved:* a second reading that's offered on a button converts without a flip, and no number is
+  given beside it. After a mismatch, a guess such as "68 °F → °C" converts without a flip too, and so
+  does a quantity whose gap you've filled. These hold because each is *checked on every call* before
+  it's offered.
 - *Only tested,* on generated text: dividing by a quantity with a spaced slash gives the same answer
   as dividing by it in brackets, and that converts back exactly, flipped or not. So is finding a
-  second reading, and that the line under a field means what was typed.
-- *Checked on every call:* a reading that's offered on a button converts without a flip.
+  second reading, and that the line under a field means what was typed. Finding a guess or a filler
+  is tested on examples.
 
 ## Choices that you might notice
 
@@ -86,10 +111,13 @@ what's typed, or about what's drawn.
 - The radian and the parsec have π in them, and are kept to 20 digits. The dalton is measured. An
   answer that depends on one of those three says that it isn't exact.
 - °C and °F are readings when both sides are bare temperatures, and steps anywhere else.
-- In a mixed form, the digits that you choose apply to the last part.
+- In a mixed form, the digits that you choose apply to the last part. Another part is only cut short
+  if it has over 24 significant digits, and the answer is then marked as rounded.
+- A "per" always divides, so parts per million and per billion are typed as `ppm` and `ppb`.
 - A field holds 1,000 characters and 50 brackets, its powers add up to 24 at most, and an exponent
-  goes up to 99.
-- You can't reuse a name, or remove or rename a unit that another one needs.
+  goes up to 99. What's missing from a mismatch can't be put in if it would pass those limits.
+- You can't reuse a name, even another unit's plural or prefixed form, or remove or rename a unit that
+  another one needs.
 - The address has the question but not your units, so a link that uses one works only for you.
 
 ## The code
@@ -102,6 +130,10 @@ what's typed, or about what's drawn.
 | working/ | The factors, the chain, the rulers and the explanations |
 | own/ | The visitor's definitions, and saving them |
 | views/, app.stet | The page |
+
+Claims are written in the numbers of numbers/rational.stet. working/meaning.stet says what a
+conversion has to mean, and own/rules.stet what an edit has to keep. Most lemmas are in each folder's
+proofs/.
 
 It uses Stet's look, icons, tabs, toasts, tooltips, combobox and data table. It leaves out the
 dialog, since removing a unit has Undo in place of a question. The rulers are moved by the browser's
