@@ -117,3 +117,12 @@ test "a blank field is waited for, and isn't a mistake" {
   attempt = attempt_at(each("", " \t"), each("", "  "))
   expect attempt.quantity == :blank and attempt.target == :blank and attempt.conversion is none
 }
+
+// The exact answer, or "" if the page shows no number.
+fn number_for(quantity: Str, target: Str) -> Text {
+  answer = attempt_at(quantity, target).conversion?.answer() else return ""
+  writing.write(standard_catalog, answer).text()
+}
+
+expect number_for(each("6ft-0in", "6 ft-2 in", "6ft1", "5ft1½in"), "in") == ""
+expect number_for("7lbs.6oz.", "oz") == ""
