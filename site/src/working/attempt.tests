@@ -126,3 +126,18 @@ fn number_for(quantity: Str, target: Str) -> Text {
 
 expect number_for(each("6ft-0in", "6 ft-2 in", "6ft1", "5ft1½in"), "in") == ""
 expect number_for("7lbs.6oz.", "oz") == ""
+
+test "however a mixed form is spaced, it gets its own number or none" {
+  (large, small, size) = each(("ft", "in", 12), ("long ton", "lb", 2240))
+  (half, decimals) = each(("", ""), ("½", ".5"), (" 1/2", ".5"))
+  for space in ["", " "] {
+    for joint in ["", " ", "-", ".", ". ", ", ", "+"] {
+      for count in 0..12 {
+        typed = "6{space}{large}{joint}{count}{half}{space}{small}"
+        found = number_for(typed, small)
+        if found.is_empty() and joint is "" | "-" | "." { continue }
+        expect (typed, found) == (typed, "{6 * size + count}{decimals} {small}")
+      }
+    }
+  }
+}
