@@ -106,6 +106,8 @@ writing and drawing are only tested. They take Stet's big integers on trust.
   quantity, and "per … per" where each slash divides in turn. A name with its own "per" gets brackets,
   as in "miles per (60 miles per hour)". A number there has a power of ten if an answer would.
 - A `+` only makes a mixed form, and that's added up before anything is multiplied.
+- Digits that touch a unit are its power, as in `m2`, but `5ft11in` is a mixed form. Where they could
+  be either, as in `6ft1`, `6 ft0 in` and `6ft-2in`, they're refused. So is the point in `7lb.6oz`.
 - Gallons, cups and tons are the US ones, unless you write `imperial gallon` or `long ton`. A year
   is 365.25 days, a month is a twelfth of that, a calorie is 4.184 J, and a kB is 1,000 bytes.
 - The radian and the parsec have π in them, and are kept to 20 digits. The dalton is measured. An

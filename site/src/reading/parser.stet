@@ -231,6 +231,13 @@ fn Parser.product(edit self) -> Ratio {
   if @next_kind() is some(:number(number)) {
     ratio.top = number
     @at += 1
+    if @run_on_digits() is some(token) {
+      fail Problem {
+        message: "Space out a mixed form, as in 6 ft 1 in, or write a power with ^.",
+        from: token.from,
+        to: token.to,
+      }
+    }
   }
 
   while @next_kind() is some(:word(_) | :leading_power(_) | :open) {
@@ -239,6 +246,21 @@ fn Parser.product(edit self) -> Ratio {
 
   if @at == first { fail @problem_here("A unit or a number is missing here.") }
   ratio
+}
+
+// Finds digits after the next unit that pass for its power, but are more likely the rest of a mixed
+// form, as in 6ft1 and 6 ft-2 in. A power that's often meant is left alone, as in 100 ft2 in.
+fn Parser.run_on_digits(self) -> Token? {
+  (unit, word_count) = try find_unit(@catalog, @tokens[@at..])
+  digits = try @tokens.get(@at + word_count)
+  :power(power) = digits.kind else return none
+  if not digits.is_bare_power or power > 1 { return none }
+  if power >= 0 { return digits }
+
+  (next, _) = try find_unit(@catalog, @tokens[@at + word_count + 1..])
+  is_smaller_part = @catalog.unit_dimension(next).matches(@catalog.unit_dimension(unit))
+    and @catalog.unit_size(next).is_below(@catalog.unit_size(unit))
+  if is_smaller_part { digits } else { none }
 }
 
 fn Parser.raised(edit self) -> Ratio {

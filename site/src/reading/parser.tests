@@ -50,6 +50,8 @@ expect spelled(each("5 ft 11 in", "5 ft, 11 in", "5'11\"", "11 inches and 5 feet
 expect spelled("-1 lb 2 1/2 oz") == "-18.5 oz"
 expect spelled("21 mi / 3 h 30 min") == "0.1 mi min⁻¹"
 
+expect blamed("6 ft-2 in") == "-2" and blamed("7lbs.6oz.") == ".6"
+expect blamed(each("6 ft^-2 in", "100 ft2 in", "5 M-1 cm-1", "3 m-3 m3", "kg1 m2")) == "nothing"
 expect blamed("3 gal/mnt") == "mnt"
 expect blamed("5 ft 11") == "11"
 expect blamed("1 s × 5 ft 3 kg") == "5 ft 3 kg"

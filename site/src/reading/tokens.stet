@@ -26,8 +26,15 @@ pub type Kind =
   | open
   | close
 
-// A spaced slash is a / with a space on both sides.
-pub data Token { kind: Kind, from: Size, to: Size, is_spaced_slash: Bool = false }
+pub data Token {
+  kind: Kind,
+  from: Size,
+  to: Size,
+  // This is a / with a space on both sides.
+  is_spaced_slash: Bool = false,
+  // This is a power that's only digits, as in "m2".
+  is_bare_power: Bool = false,
+}
 
 table keyword(word: Str) -> Kind? {
   "/" or "per"                 => :per
@@ -137,20 +144,29 @@ fn add_word(edit tokens: List<Token>, edit cursor: Cursor) {
   if keyword(word.lower_ascii()) is some(kind) { return tokens.push(Token { kind, from, to }) }
 
   tokens.push(Token { kind: :word(word), from, to })
+  check_no_point(cursor)
   if bare_power(edit cursor, touches_number) is some(exponent) {
-    tokens.push(Token { kind: :power(exponent), from: to, to: cursor.offset() })
+    tokens.push(Token {
+      kind: :power(exponent),
+      from: to,
+      to: cursor.offset(),
+      is_bare_power: true,
+    })
+  }
+}
+
+// In "7lb.6oz", the point could end the word or begin the number.
+fn check_no_point(cursor: Cursor) {
+  var ahead = copy cursor
+  if ahead.eat(".") and not ahead.digits().is_empty() {
+    fail ahead.problem_since(cursor.offset(), "Put a space before this point, or after it.")
   }
 }
 
 // A hyphen or a period after a word is as good as a space, as in "foot-pounds" or "fl. oz.".
 fn skip_joiner(edit cursor: Cursor) {
   var ahead = copy cursor
-  is_joiner = if ahead.eat("-") {
-    ahead.is_at(is_word_character)
-  } else {
-    ahead.eat(".") and not ahead.is_at(character => character.is_digit())
-  }
-
+  is_joiner = if ahead.eat("-") { ahead.is_at(is_word_character) } else { ahead.eat(".") }
   if is_joiner { cursor = ahead }
 }
 
