@@ -141,3 +141,6 @@ test "however a mixed form is spaced, it gets its own number or none" {
     }
   }
 }
+
+expect number_for("2 m · 30 cm", "cm") == ""
+expect number_for("60 mi/h · 30 min", "mph") == ""
