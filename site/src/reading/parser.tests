@@ -96,3 +96,18 @@ const pieces: List<Str> =
 test "any jumble is either read or refused, with a part of it to blame" (choices: List<u8>) {
   _ = blamed(choices.map(choice => "{pieces[choice % pieces.size]}").join(""))
 }
+
+test "every sign for multiplying multiplies, unless it's refused" {
+  (sign, left) = (each("×", "*", " x ", " times ", "·", "⋅"), each("2 m", "m", "(2 m)", "3 s/m"))
+  for right in ["30 cm", "½ ft", "hundred cm", "10^3 mm", "5 ft 3 in"] {
+    for space in ["", " "] {
+      typed = [left, sign, right].join(space)
+      found = spelled(typed) catch _ {
+        expect sign is "·" | "⋅"
+        continue
+      }
+
+      expect found == spelled("({left}) × ({right})")
+    }
+  }
+}
