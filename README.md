@@ -106,6 +106,8 @@ writing and drawing are only tested. They take Stet's big integers on trust.
   quantity, and "per … per" where each slash divides in turn. A name with its own "per" gets brackets,
   as in "miles per (60 miles per hour)". A number there has a power of ten if an answer would.
 - A `+` only makes a mixed form, and that's added up before anything is multiplied.
+- A `·` only joins units, or makes a number such as `6·10^23`. Before any other number it's refused,
+  since that's under the bar in `mL/min·100 g`, and above it in `60 mi/h · 30 min`.
 - Digits that touch a unit are its power, as in `m2`, but `5ft11in` is a mixed form. Where they could
   be either, as in `6ft1`, `6 ft0 in` and `6ft-2in`, they're refused. So is the point in `7lb.6oz`.
 - Gallons, cups and tons are the US ones, unless you write `imperial gallon` or `long ton`. A year

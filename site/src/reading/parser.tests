@@ -52,6 +52,7 @@ expect spelled("21 mi / 3 h 30 min") == "0.1 mi min⁻¹"
 
 expect blamed("6 ft-2 in") == "-2" and blamed("7lbs.6oz.") == ".6"
 expect blamed(each("6 ft^-2 in", "100 ft2 in", "5 M-1 cm-1", "3 m-3 m3", "kg1 m2")) == "nothing"
+expect blamed("2 kg·m · 30 cm·s") == "· 30"
 expect blamed("3 gal/mnt") == "mnt"
 expect blamed("5 ft 11") == "11"
 expect blamed("1 s × 5 ft 3 kg") == "5 ft 3 kg"

@@ -36,6 +36,9 @@ pub data Token {
   is_bare_power: Bool = false,
 }
 
+// A dot, as in kg·m, is as good as a space, and so has no token of its own.
+data Dot { from: Size, next_token: Size }
+
 table keyword(word: Str) -> Kind? {
   "/" or "per"                 => :per
   "*" or "×" or "x" or "times" => :times
@@ -66,13 +69,22 @@ pub fn tokenize(text: Str) -> List<Token> {
     fail Problem { message: "That's too long to work with.", from: limit, to: text.size }
   }
 
-  var cursor = Cursor(text), tokens = List<Token>()
+  var cursor = Cursor(text), tokens = List<Token>(), dot: Dot? = none
   loop {
+    // Without its dot, 2 m · 30 cm would be a mixed form.
+    if dot is some(last) and tokens.get(last.next_token)?.kind is some(:number(_)) {
+      fail cursor.problem_since(last.from, "A dot only joins units. Before a number, write ×.")
+    }
+
     follows_space = cursor.is_at(is_space)
     cursor.skip_spaces()
     from = cursor.offset()
     if cursor.rest.is_empty() { return tokens }
-    if cursor.eat("·⋅") { continue }
+    if cursor.eat("·⋅") {
+      dot = Dot { from, next_token: tokens.size }
+      continue
+    }
+
     if add_price(edit tokens, edit cursor) { continue }
     if cursor.is_at(is_word_character) {
       add_word(edit tokens, edit cursor)
