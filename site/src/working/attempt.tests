@@ -144,3 +144,6 @@ test "however a mixed form is spaced, it gets its own number or none" {
 
 expect number_for("2 m · 30 cm", "cm") == ""
 expect number_for("60 mi/h · 30 min", "mph") == ""
+
+expect number_for("2 1/2 × 10^3 m", "m") == "2500 m"
+expect number_for("60 g/½ cup", "g/cup") == "120 g/cup"
