@@ -112,3 +112,17 @@ test "every sign for multiplying multiplies, unless it's refused" {
     }
   }
 }
+
+test "a number means the same however it's spelled, wherever it stands" {
+  (spelling, plain) =
+    each(("½", "0.5"), ("2½", "2.5"), ("2 ¾", "2.75"), ("2 1/2", "2.5"), ("2-3/4", "2.75"))
+  for before in ["", "-", "3 g × ", "3 g ÷ ", "3 g / ", "3 g per ", "3 g/", "5 ft "] {
+    // Slashes that touch divide in turn, so there a fraction can't have one of its own.
+    if before.ends_with("/") and spelling.has('/') { continue }
+    for after in [" in", "in/s", " thousand in", " in × 10^3"] {
+      expect spelled(before + spelling + after) == spelled(before + plain + after)
+    }
+  }
+
+  expect spelled("{spelling} × 10^3 in") == spelled("{plain}e3 in")
+}

@@ -72,14 +72,6 @@ test "homework gets the number that was meant, at once or by the button" (
   if is_twice { (typed, plain) = ("{typed} * {typed}", "({plain})^2") }
   meant = parser.read_quantity(standard_catalog, plain)
   attempt = attempt_at(typed, writing.target_text(standard_catalog, meant.measure))
-
-  // A ½ that touches the slash before it can't be read at all.
-  if typed.contains("/½") {
-    expect attempt.quantity is :unreadable(problem)
-      and problem.message == "“½” has no meaning here."
-    return
-  }
-
   answered = attempt.second_reading.map(reading => Attempt(standard_catalog, reading)) else attempt
   expect answered.conversion?.outcome == :converted(meant.amount)
 }
