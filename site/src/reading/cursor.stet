@@ -41,12 +41,16 @@ pub fn is_space(character: Char) -> Bool { unicode.trim("{character}").is_empty(
 pub fn Cursor.skip_spaces(edit self) { _ = @eat_while(is_space) }
 
 // Reads a number such as 1,500, .5, 2e-3, 6.02 × 10^23, 3/8, 1 1/2 or 2¾.
-pub fn Cursor.number(edit self) -> Fraction? {
-  if @common_fraction() is some(part) { return part }
+pub fn Cursor.number(edit self, may_have_slash: Bool = true) -> Fraction? {
+  if @one_sign_fraction() is some(part) { return part }
+  if may_have_slash and @slashed_fraction(may_have_powers: true) is some(part) { return part }
   whole = try @scientific()
   var ahead = copy self
   if not ahead.eat("-") { ahead.skip_spaces() }
-  part = ahead.common_fraction() else return whole
+
+  // In 2 1/2 × 10^3, the power of ten isn't under the bar.
+  slashed = if may_have_slash { ahead.slashed_fraction(may_have_powers: false) } else { none }
+  part = slashed else ahead.one_sign_fraction() else return whole
   if not whole.is_whole() or not part.is_below(Fraction(1)) { return whole }
   self = ahead
   whole.plus(part)
@@ -65,17 +69,18 @@ table fraction_sign(character: Char) -> (Int, Int)? {
   else => none
 }
 
-fn Cursor.common_fraction(edit self) -> Fraction? {
+fn Cursor.one_sign_fraction(edit self) -> Fraction? {
   var ahead = copy self
-  if fraction_sign(try ahead.next()) is some((above, below)) {
-    self = ahead
-    return Fraction(above).over(Fraction(below))
-  }
+  (above, below) = try fraction_sign(try ahead.next())
+  self = ahead
+  Fraction(above).over(Fraction(below))
+}
 
-  ahead = copy self
+fn Cursor.slashed_fraction(edit self, may_have_powers: Bool) -> Fraction? {
+  var ahead = copy self
   top = try ahead.scientific()
   if not ahead.eat("/") { return none }
-  bottom = try ahead.scientific()
+  bottom = try if may_have_powers { ahead.scientific() } else { ahead.decimal() }
   if bottom.is_zero() {
     fail ahead.problem_since(@offset(), "Nothing can be divided by zero.")
   }

@@ -110,8 +110,7 @@ fn number_or_sign(edit cursor: Cursor, earlier: [Token]) -> Kind {
 
   // In km/60/60 the slashes divide in turn, so 60/60 isn't one number.
   touches_slash = earlier.last() is some(last) and last.kind == :per and last.to == from
-  found = if touches_slash { cursor.scientific() } else { cursor.number() }
-  if found is some(number) { return :number(number) }
+  if cursor.number(may_have_slash: not touches_slash) is some(number) { return :number(number) }
   if cursor.power() is some(exponent) { return :power(exponent) }
 
   // The same marks mean feet and inches in 5' 11", and minutes and seconds in 12° 5' 11".
