@@ -20,3 +20,10 @@ test "the visitor's own units are suggested, and Escape leaves the text alone" {
   tab.click(css("[role=option]"))
   expect shown(tab, "#answer") == "= 1 smoot"
 }
+
+test "Enter after parts per million doesn't divide by a million again" {
+  tab = ask("", "ppb")
+  tab.type("I have", "5 parts per million")
+  tab.press("enter")
+  expect (typed(tab), shown(tab, "#answer")) == ("5 parts per million → ppb", "= 5,000 ppb")
+}
