@@ -1,7 +1,6 @@
 import big { Integer }
 import ../numbers/fraction { Fraction, ten_to }
 import ../numbers/numerals
-import ../reading/problem { Problem }
 import ./prefix { Prefix }
 import ./ratio { UnitId }
 
@@ -17,12 +16,6 @@ test "every name reads as the unit that it's listed under, or as just as much" {
   catalog = standard_catalog
   for unit in every_unit() {
     for name in catalog.unit(unit).names.flat_map(name => [name.singular, name.plural]) {
-      // A "per" always divides, and a part isn't a unit, so ppm and ppb are typed as symbols.
-      if name.starts_with("part ") or name.starts_with("parts ") {
-        expect parser.read_target(catalog, name) fails Problem { unknown_word: some(_), .. }
-        continue
-      }
-
       ratio = parser.read_target(catalog, name).ratio()
       expect (name, catalog.size_of(ratio)) == (name, catalog.unit_size(unit))
       expect catalog.dimension_of(ratio.terms).matches(catalog.unit_dimension(unit))
