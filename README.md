@@ -117,7 +117,7 @@ writing and drawing are only tested. They take Stet's big integers on trust.
 - °C and °F are readings when both sides are bare temperatures, and steps anywhere else.
 - In a mixed form, the digits that you choose apply to the last part. Another part is only cut short
   if it has over 24 significant digits, and the answer is then marked as rounded.
-- A "per" always divides, so parts per million and per billion are typed as `ppm` and `ppb`.
+- In `parts per million`, or per any other number, a part is 1, unless you have a unit of that name.
 - A field holds 1,000 characters and 50 brackets, its powers add up to 24 at most, and an exponent
   goes up to 99. What's missing from a mismatch can't be put in if it would pass those limits.
 - You can't reuse a name, even another unit's plural or prefixed form, or remove or rename a unit that

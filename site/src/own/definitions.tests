@@ -35,6 +35,8 @@ expect answer("$; € = $1.25", "€3/2 L", "$/L") == "1.875 $/L"
 expect answer("slice; guest", "2 slices", each("guests", "1", "kg")) == "no answer"
 expect answer("lap = 1 m; pool = 25 m; lap = 2 pools", "3 laps", "m") == "150 m"
 
+expect answer("part", "3 parts per 2 h", "parts/day") == "36 part/day"
+
 // None of these may take over "km", "mol" or "inches".
 expect answer("KM = 1e6", "1 km", "m") == "1000 m"
 expect answer("ol = 2 m", "1 milliol", "m") == "no answer"

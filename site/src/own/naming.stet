@@ -1,4 +1,4 @@
-// What someone may call a unit of their own. A new name never changes how other text is read.
+// What someone may call a unit of their own. A new name never takes another unit's spelling.
 import ../reading/problem { Refusal }
 import ../reading/tokens { tokenize }
 import ../units/catalog { Catalog, Name, Unit }

@@ -295,10 +295,18 @@ fn Parser.bracketed(edit self) -> Ratio {
 fn Parser.unit(edit self) -> Ratio {
   some(:word(word)) = @next_kind() else fail @problem_here("A unit is missing here.")
   found = find_unit(@catalog, @tokens[@at..])
+  if found is none and @eat_parts() { return Ratio {} }
   (unit, word_count) = found
     else fail Problem { ..@problem_here("“{word}” isn't a known unit."), unknown_word: word }
   @at += word_count
   Ratio { terms: [Term { unit }] }
+}
+
+// In "parts per million" or "parts per thousand", a part is just the number one.
+fn Parser.eat_parts(edit self) -> Bool {
+  [:word(word), :per, :number(_)] =
+    @tokens[@at..].first_items(3).map(token => token.kind) else return false
+  word.lower_ascii() is "part" | "parts" and @eat(:word(word))
 }
 
 // Raises what has been read since the token `first`, if that's possible.

@@ -45,6 +45,7 @@ expect spelled(
 expect spelled(" / 2 m/s") == "0.5 m⁻¹ s⁻¹"
 expect spelled("12 m ÷ 2 m / s") == "6 m m⁻¹ s"
 expect spelled(each("12 m ÷ 2 s / 3 s", "12 m ÷ 2 s / (3 s)")) == "2 m s⁻¹ s⁻¹"
+expect spelled("35 parts per thousand") == "0.035"
 expect spelled("0 m") == "0 m"
 expect spelled(each("5 ft 11 in", "5 ft, 11 in", "5'11\"", "11 inches and 5 feet")) == "71 in"
 expect spelled("-1 lb 2 1/2 oz") == "-18.5 oz"
@@ -53,6 +54,7 @@ expect spelled("21 mi / 3 h 30 min") == "0.1 mi min⁻¹"
 expect blamed("6 ft-2 in") == "-2" and blamed("7lbs.6oz.") == ".6"
 expect blamed(each("6 ft^-2 in", "100 ft2 in", "5 M-1 cm-1", "3 m-3 m3", "kg1 m2")) == "nothing"
 expect blamed("2 kg·m · 30 cm·s") == "· 30"
+expect blamed(each("3 parts", "3 parts per hour")) == "parts"
 expect blamed("3 gal/mnt") == "mnt"
 expect blamed("5 ft 11") == "11"
 expect blamed("1 s × 5 ft 3 kg") == "5 ft 3 kg"
