@@ -37,6 +37,8 @@ expect answer("lap = 1 m; pool = 25 m; lap = 2 pools", "3 laps", "m") == "150 m"
 
 expect answer("part", "3 parts per 2 h", "parts/day") == "36 part/day"
 
+expect answer("notch = 5 deltaC", "2 notches", "°F") == "18 °F"
+
 // None of these may take over "km", "mol" or "inches".
 expect answer("KM = 1e6", "1 km", "m") == "1000 m"
 expect answer("ol = 2 m", "1 milliol", "m") == "no answer"
