@@ -1,4 +1,5 @@
 import ../numbers/fraction { Fraction }
+import ../reading/samples { pick }
 import ../units/ratio { UnitId }
 import ../units/writing
 import ../working/attempt { Attempt }
@@ -76,6 +77,17 @@ test "no base kind can be taken as a name" {
     if standard_catalog.unit(UnitId { index }).meaning is :base(kind) {
       expect refusal(kind) != "accepted"
     }
+  }
+}
+
+const factors: List<Str> = "K|mK|deltaC|deltaF|°R|notch|min|°C/min|K/h|2|%|1/3 h".split_text("|")
+
+test "a unit converts as its definition does" (first: u8, rest: List<u8>) {
+  text =
+    "5 " + ([first] + rest.first_items(2)).map(choice => "({pick(factors, choice)})").join(" × ")
+  lines = "notch = 5 deltaC; thing = {text}"
+  for target in ["°C", "°F", "K", "deltaF", "1/°C", "s", "1", text] {
+    expect answer(lines, "1 thing", target) == answer(lines, text, target)
   }
 }
 
