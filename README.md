@@ -114,7 +114,8 @@ writing and drawing are only tested. They take Stet's big integers on trust.
   is 365.25 days, a month is a twelfth of that, a calorie is 4.184 J, and a kB is 1,000 bytes.
 - The radian and the parsec have π in them, and are kept to 20 digits. The dalton is measured. An
   answer that depends on one of those three says that it isn't exact.
-- °C and °F are readings when both sides are bare temperatures, and steps anywhere else.
+- °C and °F are readings when both sides are bare temperatures, and steps anywhere else. A unit of
+  yours is a step if its definition is, and a step can't be part of a mixed form.
 - In a mixed form, the digits that you choose apply to the last part. Another part is only cut short
   if it has over 24 significant digits, and the answer is then marked as rounded.
 - In `parts per million`, or per any other number, a part is 1, unless you have a unit of that name.

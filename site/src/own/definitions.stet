@@ -4,8 +4,11 @@ import json { Json }
 import ../reading/parser
 import ../reading/problem { Refusal }
 import ../reading/tokens { tokenize }
-import ../units/catalog { Catalog, Unit }
+import ../units/catalog { Catalog, Origin, Unit }
+import ../units/dimension { Dimension }
+import ../units/quantity { Measure }
 import ../units/standard { standard_catalog }
+import ../working/conversion { thermometer }
 import ./naming
 
 part rules
@@ -235,7 +238,15 @@ fn add(edit catalog: Catalog, ready: Waiting) {
     fail Refusal { message: "That's too large or too small to work with." }
   }
 
-  catalog.add(Unit { ..ready.unit, meaning: :defined(ratio) })
+  origin = origin_of(catalog, quantity.measure)
+  catalog.add(Unit { ..ready.unit, meaning: :defined(ratio), origin })
+}
+
+// A unit of temperature is a step if its definition would be converted as one, as 5 deltaC is.
+fn origin_of(catalog: Catalog, measure: Measure) -> Origin {
+  is_temperature =
+    catalog.dimension_of(measure.ratio().terms).matches(Dimension.base("temperature"))
+  if is_temperature and thermometer(catalog, measure) is none { :step } else { :true_zero }
 }
 
 // Finds the shortest way from a definition back to itself.

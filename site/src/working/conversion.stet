@@ -194,7 +194,8 @@ fn find_freezing_points(catalog: Catalog, from: Measure, to: Measure) -> Freezin
   FreezingPoints { from: freezing_point(catalog, units[0]), to: freezing_point(catalog, units[1]) }
 }
 
-fn thermometer(catalog: Catalog, measure: Measure) -> UnitId? {
+// The measure's unit, if an amount of it could be a thermometer's reading.
+pub fn thermometer(catalog: Catalog, measure: Measure) -> UnitId? {
   claim (result is not none) == is_thermometer(catalog, measure)
   claim if result is some(found) { found == measure.terms()[0].unit }
 
