@@ -26,6 +26,12 @@ test "a new unit works at once, in the chain too, and after a reload" {
   expect shown(tab, "#answer") == "= 12.5 lap"
 }
 
+test "a unit that's defined by a measured one converts to that exactly" {
+  tab = at_own_units("1 albumin", "kDa")
+  add(tab, "albumin", "66 kDa")
+  expect shown(tab, "#answer, #exactness") == "= 66 kDa | Exact, with nothing rounded."
+}
+
 test "an edit that closes a circle is refused, and changes nothing" {
   tab = at_own_units("3 pizzas", "slices")
   tab.click("Edit slice")
