@@ -1,3 +1,5 @@
+import ../own/definitions { Definition }
+import ../reading/parser { read_quantity, read_target }
 import ../units/standard { standard_catalog }
 import ./samples { Pair, conversion_of, sample_conversion }
 
@@ -41,13 +43,20 @@ test "there and back through the fields' text gives the original" (
 expect conversion_of("-1/7 pc^-6", "m^-6").way_back(standard_catalog) is not none
 expect conversion_of("1 Ypc^24", "ym^24").way_back(standard_catalog) is none
 
-// The standard units, but with other numbers for the three that aren't exact.
+const own_catalog: Catalog = definitions.build([
+  Definition { name: "albumin", text: "66 kDa" },
+  Definition { name: "arc", text: "2 rad" },
+  Definition { name: "bend", text: "3 arcs" },
+  Definition { name: "tilt", text: "5 ° arc/rad" },
+]).catalog
+
+// The same units, but with other numbers for the three that aren't exact.
 const nudged_catalog: Catalog = nudged([("pc", 2), ("Da", 3), ("rad", 5)])
 
 fn nudged(nudges: [(Str, Int)]) -> Catalog {
   var catalog = Catalog()
-  for index in 0..standard_catalog.size() {
-    var unit = copy standard_catalog.unit(UnitId { index })
+  for index in 0..own_catalog.size() {
+    var unit = copy own_catalog.unit(UnitId { index })
     factor = nudges.first_where(((symbol, _)) => symbol == unit.symbols[0])?.1 else 1
     if edit unit.meaning is :defined(ratio) { ratio.top = ratio.top.times(Fraction(factor)) }
     catalog.add(unit)
@@ -66,6 +75,23 @@ test "an answer is called exact just when no rounded number has a part in it" (
 ) {
   conversion = sample_conversion(3, pairs, is_flipped)
   expect conversion.is_exact == depends_on_no_rounded_number(conversion)
+}
+
+test "between any two units, just what a rounded number affects is marked as not exact" {
+  catalog = own_catalog
+  units = List.filled_by(catalog.size(), index => UnitId { index })
+  for from in units {
+    quantity = read_quantity(catalog, catalog.symbol(from))
+    for to in units {
+      if not catalog.unit_dimension(from).matches(catalog.unit_dimension(to)) { continue }
+      conversion = Conversion(catalog, quantity, read_target(catalog, catalog.symbol(to)))
+      expect conversion.is_exact == depends_on_no_rounded_number(conversion)
+      for factor in Route.all.flat_map(route => conversion.factors(catalog, route)) {
+        text = writing.ratio_text(catalog, factor.ratio)
+        expect (text, factor.is_exact) == (text, nudged_catalog.size_of(factor.ratio).is_one())
+      }
+    }
+  }
 }
 
 test "a rounded number that's inside both units cancels, and leaves the answer exact" {
