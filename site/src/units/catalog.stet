@@ -27,8 +27,9 @@ pub data Unit {
   origin: Origin = :true_zero,
 } where symbols.size > 0 and names.size > 0
 
-// A unit, with what it comes to in base units.
-data Entry { unit: Unit, dimension: Dimension, size: Fraction, is_exact: Bool, unfolded: Int }
+// A unit, with what it comes to in base units. `roundings` has the power that each inexact number
+// has in its size, under the symbol of the unit that the number defines.
+data Entry { unit: Unit, dimension: Dimension, size: Fraction, roundings: Dimension, unfolded: Int }
   where size.is_positive()
 
 pub type Catalog { entries: List<Entry>, by_symbol: Map<Text, Size>, by_name: Map<Text, Size> }
@@ -131,8 +132,30 @@ pub fn Catalog.unit(self, id: UnitId) -> read Unit { @entries[id.index].unit }
 
 pub fn Catalog.has_shifted_zero(self, id: UnitId) -> Bool { @unit(id).origin is :freezes_at(_) }
 
-// Whether every definition between this unit and the base units is exact.
-pub fn Catalog.is_exact(self, id: UnitId) -> Bool { @entries[id.index].is_exact }
+// Whether the unit's size in base units is exact.
+pub fn Catalog.is_exact(self, id: UnitId) -> Bool {
+  @entries[id.index].roundings.parts().is_empty()
+}
+
+// Whether one unit's size in the other is exact, as it is when their inexact numbers cancel.
+pub fn Catalog.is_exact_in(self, id: UnitId, other: UnitId) -> Bool {
+  @entries[id.index].roundings.matches(@entries[other.index].roundings)
+}
+
+fn Catalog.roundings_of(self, unit: Unit) -> Dimension {
+  var roundings = if unit.is_exact {
+    Dimension.pure_number()
+  } else {
+    Dimension.base(unit.symbols[0])
+  }
+
+  :defined(ratio) = unit.meaning else return roundings
+  for term in ratio.terms {
+    roundings = roundings.times(@entries[term.unit.index].roundings, term.power)
+  }
+
+  roundings
+}
 
 pub fn Catalog.add(edit self, unit: Unit) {
   require if unit.meaning is :defined(ratio) {
@@ -154,15 +177,12 @@ pub fn Catalog.add(edit self, unit: Unit) {
       }
   }
 
-  (dimension, size, is_exact) = match unit.meaning {
-    :base(kind) => (Dimension.base(kind), Fraction(1), true)
-    :defined(ratio) => (
-      @dimension_of(ratio.terms),
-      @size_of(ratio),
-      unit.is_exact and ratio.terms.all(term => @is_exact(term.unit)),
-    )
+  (dimension, size) = match unit.meaning {
+    :base(kind) => (Dimension.base(kind), Fraction(1))
+    :defined(ratio) => (@dimension_of(ratio.terms), @size_of(ratio))
   }
 
+  roundings = @roundings_of(unit)
   unfolded = if unit.meaning is :defined(ratio) { max(@unfolded_count(ratio.terms), 1) } else { 1 }
   for at, symbol in unit.symbols {
     invariant every spelling: Text {
@@ -182,7 +202,7 @@ pub fn Catalog.add(edit self, unit: Unit) {
     @by_name[unicode.lower(name.plural)] = @entries.size
   }
 
-  entry = Entry { unit, dimension, size, is_exact, unfolded }
+  entry = Entry { unit, dimension, size, roundings, unfolded }
   spec before = @entries
   @entries.push(entry)
   prove every kept in @entries { agrees_with_definition(@entries, kept) } by {

@@ -114,8 +114,7 @@ fn equivalent_of(catalog: Catalog, term: Term, unwanted: [Term], route: Route) -
   Equivalent {
     size: catalog.unit_size(term.unit).over(catalog.unit_size(partner)),
     terms: [Term { unit: partner }],
-    is_exact: partner.index == term.unit.index
-      or (catalog.is_exact(term.unit) and catalog.is_exact(partner)),
+    is_exact: catalog.is_exact_in(term.unit, partner),
   }
 }
 
