@@ -71,6 +71,16 @@ test "a unit that another needs can't be removed or renamed, and a removal can b
   expect shown(tab, "#answer") == "= 8 slice"
 }
 
+test "a removal can be undone after another unit has taken over the name" {
+  tab = at_own_units("1 cart", "kg")
+  add(tab, "cart", "40 kg")
+  add(tab, "art", "")
+  tab.click("Remove cart")
+  expect shown(tab, "#have-status") == "centiarts"
+  tab.click("Undo")
+  expect shown(tab, "#answer") == "= 40 kg"
+}
+
 test "two tabs can't make a circle between them" {
   (first, second) = (at_own_units("1 smoot", "slices"), at_own_units("1 smoot", "slices"))
   first.click("Edit smoot")
