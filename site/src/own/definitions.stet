@@ -122,6 +122,16 @@ pub fn remove(edit definitions: List<Definition>, name: Str) {
   definitions = changed
 }
 
+// Undoes the removal of a definition from `earlier`, which is the list as it was then.
+pub fn put_back(edit definitions: List<Definition>, removed: Definition, earlier: [Definition]) {
+  // If nothing else has changed, it always works, and the list is just as it was.
+  claim if old definitions == earlier.filter(other => other.name != removed.name) {
+    succeeds and definitions == earlier
+  }
+
+  define(edit definitions, removed)
+}
+
 // A renamed unit keeps its place in the list, where it would take a spelling from those after it.
 fn check_name_is_free(others: [Definition], renamed: Definition) {
   var faults = Map<Text, Text>()

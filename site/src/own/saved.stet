@@ -28,6 +28,15 @@ pub fn define(definition: Definition, replacing: Str? = none) {
   )
 }
 
-pub fn remove(name: Str) {
-  @store.change(saved => definitions.remove(edit saved.definitions, name))
+// Returns the list as it was, which `put_back` needs.
+pub fn remove(name: Str) -> List<Definition> {
+  @store.change(saved => {
+    earlier = copy saved.definitions
+    definitions.remove(edit saved.definitions, name)
+    earlier
+  })
+}
+
+pub fn put_back(removed: Definition, earlier: [Definition]) {
+  @store.change(saved => definitions.put_back(edit saved.definitions, removed, earlier))
 }

@@ -32,13 +32,13 @@ fn submit() {
 action remove(definition: Definition) {
   overlap if running
 
-  saved.remove(definition.name) catch refused {
+  earlier = saved.remove(definition.name) catch refused {
     return toasts.show(refused.message, kind: :warning)
   }
 
   if @editing == definition.name { clear_form() }
   if await toasts.show_with_button("Removed “{definition.name}”.", "Undo") {
-    saved.define(definition) catch refused {
+    saved.put_back(definition, earlier) catch refused {
       toasts.show("It can't be put back. {refused.message}", kind: :warning)
     }
   }
