@@ -97,9 +97,7 @@ pub fn define(edit definitions: List<Definition>, definition: Definition, replac
     check_name_is_free(definitions.filter(other => other.name != old_name), definition)
   }
 
-  built = build(changed)
-  if built.faults.get(definition.name) is some(message) { fail Refusal { message } }
-  check_nothing_breaks(build(definitions), built, definition.name)
+  check_change(definitions, changed, definition.name)
   definitions = changed
 }
 
@@ -129,7 +127,29 @@ pub fn put_back(edit definitions: List<Definition>, removed: Definition, earlier
     succeeds and definitions == earlier
   }
 
-  define(edit definitions, removed)
+  // Otherwise it loses nothing that was made since, and breaks nothing.
+  claim if fails { identical(definitions, old definitions) }
+  claim every other in old definitions { definitions.has(other) }
+  claim if succeeds and definitions != earlier {
+    definitions.has(removed)
+      and nothing_breaks(build(old definitions), build(definitions), removed.name)
+  }
+
+  if definitions == earlier.filter(other => other.name != removed.name) {
+    definitions = earlier.list()
+    return
+  }
+
+  // Once "cart" is gone, it may stand for a centiart, so it goes back in ahead of "art".
+  catalog = build(definitions).catalog
+  owner = catalog.find(removed.name).map(unit => catalog.unit(unit).symbols[0])
+  var changed = copy definitions
+  changed.insert(
+    definitions.find_where(other => owner == other.name) else definitions.size,
+    removed,
+  )
+  check_change(definitions, changed, removed.name)
+  definitions = changed
 }
 
 // A renamed unit keeps its place in the list, where it would take a spelling from those after it.
@@ -137,6 +157,12 @@ fn check_name_is_free(others: [Definition], renamed: Definition) {
   var faults = Map<Text, Text>()
   _ = outline(others + [renamed], edit faults)
   if faults.get(renamed.name) is some(message) { fail Refusal { message } }
+}
+
+fn check_change(before: [Definition], after: [Definition], edited: Str) {
+  built = build(after)
+  if built.faults.get(edited) is some(message) { fail Refusal { message } }
+  check_nothing_breaks(build(before), built, edited)
 }
 
 fn check_nothing_breaks(before: Built, after: Built, edited: Str) {

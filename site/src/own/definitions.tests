@@ -129,6 +129,31 @@ test "a unit can't be renamed to a spelling of one further down the list" {
   ) fails refused and refused.message == "“{name}” already stands for the {owner}."
 }
 
+test "removals can be undone in either order, and keep what was added since" {
+  (first, second) = each(("cart", "art"), ("art", "cart"), ("laps", "lap"), ("laps", "cart"))
+  var definitions = defined("cart = 2 kg; art = 3 kg; laps = 5 m; lap = 7 m")
+  expected = definitions + defined("pool = 25 m")
+  var undos = List<(Definition, List<Definition>)>()
+  for name in [first, second] {
+    removed = definitions.first_where(other => other.name == name) else panic("it's listed")
+    undos.push((removed, definitions))
+    remove(edit definitions, name)
+  }
+
+  define(edit definitions, Definition { name: "pool", text: "25 m" })
+  if each(false, true) { undos.reverse() }
+  for (removed, earlier) in undos { put_back(edit definitions, removed, earlier) }
+  expect definitions.sorted_by(other => other.name) == expected.sorted_by(other => other.name)
+}
+
+test "undoing a removal doesn't replace a new unit of the same name" {
+  earlier = defined("lap = 400 m")
+  var definitions = defined("lap = 50 m")
+  expect put_back(edit definitions, earlier[0], earlier) fails Refusal {
+    message: "“lap” already stands for the lap.",
+  }
+}
+
 // These spellings overlap, so that one unit could be mistaken for another.
 type Spelling = lap | laps | klap | heat | heats | meet
 type Change = put(name: Spelling, uses: Spelling?, replacing: Spelling?) | drop(name: Spelling)
