@@ -93,6 +93,22 @@ test "two tabs can't make a circle between them" {
   expect shown(second, "#answer") == "= 16 slice"
 }
 
+test "a form that's out of date doesn't overwrite what another tab has saved" {
+  (first, second) = (at_own_units("1 smoot", "m"), at_own_units("1 smoot", "m"))
+  first.click("Edit smoot")
+  first.type("Name", "height")
+  second.click("Edit smoot")
+  second.type("Definition", "2 m")
+  second.click("Save changes to smoot")
+  first.click("Save changes to smoot")
+  expect shown(second, "#answer") == "= 2 m"
+  expect shown(first, "#refusal").starts_with("“smoot” was changed while you were editing it.")
+  first.click("Edit smoot")
+  first.type("Name", "height")
+  first.click("Save changes to smoot")
+  expect shown(second, ".definition").starts_with("height = 2 m |")
+}
+
 test "a circle that's found in storage is shown, isn't used, and can be cleared up" {
   tab = at_own_units("1 hen", "eggs")
   tab.store(
