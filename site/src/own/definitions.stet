@@ -101,6 +101,14 @@ pub fn define(edit definitions: List<Definition>, definition: Definition, replac
   definitions = changed
 }
 
+// Saves an edit that began from the definition `seen`, which another tab may have changed since.
+pub fn revise(edit definitions: List<Definition>, seen: Definition, definition: Definition) {
+  // Nobody overwrites a definition that they haven't seen.
+  claim every other in old definitions { other == seen or definitions.has(other) }
+
+  define(edit definitions, definition, replacing: seen.name)
+}
+
 pub fn remove(edit definitions: List<Definition>, name: Str) {
   spec others = (old definitions).filter(other => other.name != name)
 

@@ -22,10 +22,11 @@ fn starters() -> List<Definition> {
   ]
 }
 
-pub fn define(definition: Definition, replacing: Str? = none) {
-  @store.change(
-    saved => definitions.define(edit saved.definitions, definition, replacing: replacing)
-  )
+pub fn define(definition: Definition, replacing: Definition?) {
+  @store.change(saved => match replacing {
+    some(seen) => definitions.revise(edit saved.definitions, seen, definition)
+    none => definitions.define(edit saved.definitions, definition)
+  })
 }
 
 // Returns the list as it was, which `put_back` needs.

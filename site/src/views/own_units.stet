@@ -6,13 +6,13 @@ import ../own/saved
 // The form's vars are outside its view, so that a look at another tab doesn't empty it.
 var name = ""
 var text = ""
-var editing: Text? = none
+var editing: Definition? = none
 var refusal = ""
 
 fn clear_form() { (@name, @text, @editing, @refusal) = ("", "", none, "") }
 
 fn start_editing(definition: Definition) {
-  (@name, @text, @editing, @refusal) = (definition.name, definition.text, definition.name, "")
+  (@name, @text, @editing, @refusal) = (definition.name, definition.text, definition, "")
   Window.focus("definition")
 }
 
@@ -36,7 +36,7 @@ action remove(definition: Definition) {
     return toasts.show(refused.message, kind: :warning)
   }
 
-  if @editing == definition.name { clear_form() }
+  if @editing?.name == definition.name { clear_form() }
   if await toasts.show_with_button("Removed “{definition.name}”.", "Undo") {
     saved.put_back(definition, earlier) catch refused {
       toasts.show("It can't be put back. {refused.message}", kind: :warning)
@@ -78,7 +78,7 @@ view DefinitionForm() {
     </p>
     <div class="row">
       <button class="primary" disabled={@name.is_blank()}>
-        if @editing is some(old_name) { "Save changes to {old_name}" } else { "Add unit" }
+        if @editing is some(seen) { "Save changes to {seen.name}" } else { "Add unit" }
       </button>
       if @editing is not none {
         <button type="button" on.click={clear_form()}>"Cancel"</button>
