@@ -59,6 +59,7 @@ writing and drawing are only tested. They take Stet's big integers on trust.
   ones of your units. An edit or a removal that's refused leaves the list as it was.
 - *Proved:* a removal takes out only the unit with that name, and never one that a working definition
   uses. It's refused just when it would give another a fault, or change which units that uses.
+- *Proved:* an edit never replaces a definition that another tab has changed since the edit began.
 - *Proved:* if nothing else has changed, Undo gives back the list just as it was. Otherwise it loses
   and breaks no other unit, and may be refused.
 - *Only tested:* finding which units a definition's text uses, which those proofs start from. So is

@@ -105,6 +105,17 @@ pub fn define(edit definitions: List<Definition>, definition: Definition, replac
 pub fn revise(edit definitions: List<Definition>, seen: Definition, definition: Definition) {
   // Nobody overwrites a definition that they haven't seen.
   claim every other in old definitions { other == seen or definitions.has(other) }
+  claim if fails { identical(definitions, old definitions) } else { definitions.has(definition) }
+  claim if succeeds {
+    not build(definitions).faults.has(definition.name)
+      and nothing_breaks(build(old definitions), build(definitions), definition.name)
+  }
+
+  if definitions.any(other => other.name == seen.name and other != seen) {
+    fail Refusal {
+      message: "“{seen.name}” was changed while you were editing it. Press Edit to start again.",
+    }
+  }
 
   define(edit definitions, definition, replacing: seen.name)
 }
