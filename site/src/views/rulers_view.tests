@@ -58,6 +58,18 @@ test "whole, half and tenth marks are drawn in their places, at three lengths" {
   }
 }
 
+test "the rulers follow a unit that's redefined after a slide" {
+  (quantity, text) = each(("2 smoot 3 in", "200 m"), ("2 smoot", "2/m"))
+  tab = ask(quantity, "ft")
+  tab.type(slider, "30")
+  tab.click("Your units")
+  tab.click("Edit smoot")
+  tab.type("Definition", text)
+  tab.click("Save changes to smoot")
+  place = tab.attribute(css(".hairline"), "style")
+  expect place == ask(tab.value("I have"), "ft").attribute(css(".hairline"), "style")
+}
+
 test "letting go at zero keeps the rulers' scale" {
   tab = ask("500 yd", "ft")
   tab.press_in(slider, "home")

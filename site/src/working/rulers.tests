@@ -61,3 +61,6 @@ test "mixed forms of any size get rulers, whichever way up" (amount: i16, expone
     for ruler in both(conversion_of(quantity, target)) { expect 8 <= ruler.ticks.size <= 145 }
   }
 }
+
+expect starts("2 wk 3 day", "per yr").size == 2
+expect both(conversion_of("5 min", "day + h + s"))[1].legible_ticks(0.0).size >= 4
