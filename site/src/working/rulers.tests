@@ -64,3 +64,31 @@ test "mixed forms of any size get rulers, whichever way up" (amount: i16, expone
 
 expect starts("2 wk 3 day", "per yr").size == 2
 expect both(conversion_of("5 min", "day + h + s"))[1].legible_ticks(0.0).size >= 4
+
+const ladders: List<Str> = ["yr wk day h s ms", "mi m yd ft in thou", "t st kg lb oz g"]
+
+test "any mixed form gets rulers that have the amount and numbered marks, whichever way up" (
+  ladder: u8,
+  rungs: u8,
+  figures: u8,
+  zeros: u8,
+  is_flipped: Bool,
+) {
+  all = ladders[ladder % ladders.size].split_text(" ")
+  units =
+    List.filled_by(all.size, at => at).filter(at => ((rungs >> at) & 1) == 1).map(at => "{all[at]}")
+  smallest = units.last() else return
+  amount = "{1 + figures % 99}e{zeros % 7} {smallest}"
+  in_parts = units[..units.size - 1].map(unit => "0 {unit} ").join("") + amount
+  power = if is_flipped { -1 } else { 1 }
+  for (quantity, target) in [
+    (in_parts, "{smallest}^{power}"),
+    ("({amount})^{power}", units.join(" + ")),
+  ] {
+    conversion = conversion_of(quantity, target)
+    expect 0.0
+      < span_around(standard_catalog, conversion).percent_at(conversion.quantity.amount)
+      < 100.0
+    for ruler in both(conversion) { expect 4 <= ruler.legible_ticks(0.0).size <= 13 }
+  }
+}
