@@ -19,7 +19,8 @@ table tick_length(weight: Weight) -> Int {
   :large  => 18
 }
 
-// The rulers stay still under the slider for as long as the question is the one that it set.
+// The rulers stay still under the slider for as long as the question is the one that it set,
+// unless one of its units is redefined so that they no longer suit it.
 data Held { question: Question, span: Span }
 
 pub view Rulers(
@@ -31,7 +32,7 @@ pub view Rulers(
   on.ask: Question,
 ) {
   var held: Held? = none
-  live span = if @held is some(kept) and kept.question == question {
+  live span = if @held is some(kept) and kept.question == question and kept.span.suits(conversion) {
     kept.span
   } else {
     rulers.span_around(catalog, conversion)
@@ -51,13 +52,12 @@ pub view Rulers(
     if not 0.0 < @percent < 100.0 and not conversion.quantity.amount.is_zero() { @held = none }
   }
 
-  lower = rulers.lower_ruler(catalog, conversion, @span) else return
   quantity_text = writing.write(catalog, conversion.quantity, digits: digits).text()
 
   <figure>
     <div class="rulers">
       <Face ruler={rulers.upper_ruler(catalog, conversion, @span)} placement={:upper}/>
-      <Face ruler={lower} placement={:lower}/>
+      <Face ruler={rulers.lower_ruler(catalog, conversion, @span)} placement={:lower}/>
       <div class="track">
         <div class="hairline" style.left="{@percent}%"></div>
         <span class="flag above" style.left="{@percent}%" style.translate="{-@percent}%">

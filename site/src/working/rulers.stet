@@ -2,7 +2,7 @@
 import ../numbers/fraction { Fraction, ten_to }
 import ../numbers/numerals
 import ../units/catalog { Catalog }
-import ../units/convert { convert }
+import ../units/convert { Scale, convert }
 import ../units/mixed
 import ../units/quantity { Measure }
 import ../units/writing
@@ -29,6 +29,15 @@ pub fn Span.percent_at(self, amount: Fraction) -> F64 {
 
 pub fn Span.nearest_mark(self, amount: Fraction) -> Int {
   (@percent_at(amount) * F64(@mark_count()) / 100.0).round().to_int_clamped(0, @mark_count())
+}
+
+// Whether the span has the conversion's amount in it, and can all be converted.
+pub fn Span.suits(self, conversion: Conversion) -> Bool {
+  @has(conversion.quantity.amount) and not (conversion.is_flipped() and @has(Fraction(0)))
+}
+
+fn Span.has(self, amount: Fraction) -> Bool {
+  not amount.is_below(@amount_at(0)) and not @amount_at(@mark_count()).is_below(amount)
 }
 
 pub type Weight = small | middle | large
@@ -77,12 +86,12 @@ pub fn upper_ruler(catalog: Catalog, conversion: Conversion, span: Span) -> Rule
   )
 }
 
-// Each mark is placed by converting it back. There's no ruler if the span can't all be converted.
-pub fn lower_ruler(catalog: Catalog, conversion: Conversion, span: Span) -> Ruler? {
-  (start, end) = (span.amount_at(0), span.amount_at(span.mark_count()))
-  if conversion.is_flipped() and start.is_negative() != end.is_negative() { return none }
-  left = try convert(start, conversion.from, conversion.to).amount()
-  right = try convert(end, conversion.from, conversion.to).amount()
+// Each mark is placed by converting it back.
+pub fn lower_ruler(catalog: Catalog, conversion: Conversion, span: Span) -> Ruler {
+  require span.suits(conversion)
+
+  left = converted(span.amount_at(0), conversion.from, conversion.to)
+  right = converted(span.amount_at(span.mark_count()), conversion.from, conversion.to)
   spacing =
     round_spacing(catalog, right.minus(left).abs().over(Fraction(12)), conversion.target.mixed)
   amounts = if left.is_below(right) {
@@ -92,9 +101,12 @@ pub fn lower_ruler(catalog: Catalog, conversion: Conversion, span: Span) -> Rule
   }
 
   ruler(catalog, conversion.target, spacing, amounts, amount => {
-    back = convert(amount, conversion.to, conversion.from).amount()
-    span.percent_at(back else panic("whatever converts, converts back"))
+    span.percent_at(converted(amount, conversion.to, conversion.from))
   })
+}
+
+fn converted(amount: Fraction, from: Scale, to: Scale) -> Fraction {
+  convert(amount, from, to).amount() else panic("every amount on the rulers converts")
 }
 
 fn multiples(step: Fraction, low: Fraction, high: Fraction) -> List<Fraction> {

@@ -3,8 +3,7 @@ import ./samples { Pair, conversion_of, sample_conversion }
 
 fn both(conversion: Conversion) -> List<Ruler> {
   span = span_around(standard_catalog, conversion)
-  lower = lower_ruler(standard_catalog, conversion, span) else panic("there's no lower ruler")
-  [upper_ruler(standard_catalog, conversion, span), lower]
+  [upper_ruler(standard_catalog, conversion, span), lower_ruler(standard_catalog, conversion, span)]
 }
 
 // Each ruler's title, and its first three labels with how far along they are.

@@ -9,8 +9,9 @@ pub data Spacing { major: Fraction, divisions: Int = 10 }
 
 pub fn Spacing.minor(self) -> Fraction { @major.over(Fraction(@divisions)) }
 
-// The smallest round spacing that's at least `least`. In a mixed form it has to divide the larger
-// units evenly, so that feet and inches go by 6 or 12 and not by 10.
+// The smallest round spacing that's at least `least`, and at most three times that. In a mixed form
+// it divides the larger units evenly if it can, so that feet and inches go by 6 or 12 and not
+// by 10.
 pub fn round_spacing(catalog: Catalog, least: Fraction, mixed: [UnitId]) -> Spacing {
   if mixed.is_empty() or not Fraction(1).is_below(least) {
     return Spacing { major: round_up(least) }
@@ -28,7 +29,8 @@ fn mixed_major(catalog: Catalog, least: Fraction, mixed: [UnitId]) -> Fraction {
   for position in reverse 1..sizes.size {
     for count in [1, 2, 3, 4, 5, 6, 7, 8, 10, 15, 20, 30] {
       major = sizes[position].times(Fraction(count))
-      if not major.is_below(least) and sizes[position - 1].over(major).is_whole() { return major }
+      is_in_range = not major.is_below(least) and not least.times(Fraction(3)).is_below(major)
+      if is_in_range and sizes[position - 1].over(major).is_whole() { return major }
     }
   }
 
