@@ -1,5 +1,6 @@
 import unicode
 import ../reading/parser { read_quantity }
+import ../reading/samples as typing { pick }
 import ../units/ratio { Term, gathered, product }
 import ../units/standard { standard_catalog }
 import ./samples { Pair, chain_text, conversion_of, sample_conversion }
@@ -26,9 +27,13 @@ expect drawn("20 °C", "°F") == "20 [°C] × 9 °F / 5 [°C] + 32 °F = 68 °F"
 expect drawn("20 °C", "2 °F/2") == drawn("20 °C", "°F")
 expect drawn("5 %", "1") == "5 [%] × 1 / 100 [%] = 0.05"
 
-// Reads a number as it's drawn, such as 12² or (1.6 × 10⁻¹⁹)⁶. A field would refuse its larger
-// powers.
+// Reads a number as it's drawn, such as 12², (50 − 32) or (1.6 × 10⁻¹⁹)⁶. A field would refuse its
+// larger powers.
 fn read_number(text: Str) -> Fraction {
+  if text.cut_text(" − ") is (reading, some(point)) {
+    return read_number(reading.trim_prefix("(")).minus(read_number(point.trim_suffix(")")))
+  }
+
   if text.cut(')') is (inside, some(power)) {
     return read_number(inside[1..]).raised_to(read_power(power))
   }
@@ -74,7 +79,7 @@ test "the fractions that are drawn multiply to the answer, and leave the units d
 ) {
   conversion = sample_conversion(amount, pairs, is_flipped and amount != 0)
 
-  // A thermometer's chain isn't just a product, and is spelled out above.
+  // A thermometer's chain isn't just a product, and has the next test.
   if conversion.freezing_points is not none { return }
   links = lay_out(standard_catalog, conversion, route, 6)
   total = product(links[..links.size - 1].map(link => read_link(link)))
@@ -88,4 +93,27 @@ test "the fractions that are drawn multiply to the answer, and leave the units d
   } else {
     expect total.value() == answer
   }
+}
+
+const thermometers: List<Str> = ["°C", "°F", "K", "mK", "°R"]
+const ones: List<Str> = ["", " × 2/2", " × 2 ÷ 2", "/4 × 4"]
+
+test "a thermometer's chain, worked as it's drawn, comes to the answer" (
+  reading: i16,
+  from: (u8, u8),
+  to: (u8, u8),
+  route: Route,
+) {
+  conversion = conversion_of(
+    "{reading} {pick(thermometers, from.0)}{pick(ones, from.1)}",
+    pick(thermometers, to.0) + pick(ones, to.1),
+  )
+  links = lay_out(standard_catalog, conversion, route, 6)
+  var total = Fraction(1)
+  for link in links[..links.size - 1] {
+    value = read_link(link).value()
+    total = if link.sign == "+" { total.plus(value) } else { total.times(value) }
+  }
+
+  expect conversion.outcome == :converted(total)
 }
