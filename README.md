@@ -74,7 +74,7 @@ writing and drawing are only tested. They take Stet's big integers on trust.
   thermometer's degrees from freezing. As much of each unit is struck above the bars as below them,
   and no pair that could cancel is left.
 - *Only tested:* that the fractions as they're drawn say the same, which is tried on generated
-  conversions, and on examples for thermometers. The rulers are only tested too.
+  conversions, thermometers included. The rulers are only tested too.
 
 **A slash is read by the rules below, and a doubtful flip is refused.**
 - *Proved:* a second reading that's offered on a button converts without a flip, and no number is

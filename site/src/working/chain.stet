@@ -121,7 +121,7 @@ fn raised_number(number: Fraction, power: Int) -> Text {
 fn shift(catalog: Catalog, conversion: Conversion) -> List<Draft> {
   points = conversion.freezing_points else return []
   if points.to.is_zero() { return [] }
-  draft = draft_ratio(catalog, Ratio { ..conversion.target.ratio(), top: points.to })
+  draft = draft_ratio(catalog, Ratio { top: points.to, terms: conversion.target.ratio().terms })
   [Draft { ..draft, sign: "+", caption: "freezing" }]
 }
 
