@@ -70,6 +70,7 @@ expect blamed("3 m × (0 s)^-1") == "(0 s)^-1"
 expect blamed("3 m × 0") == "3 m × 0"
 expect blamed("2 s m^25") == "m^25"
 expect blamed("((9e99)^99)^99") == "(9e99)^99"
+expect blamed("(1.234567891)^99".repeat(49)) == "(1.234567891)^99"
 expect read_target(standard_catalog, each("", "·", "0 m", "-m")) fails Problem { .. }
 
 test "a spaced slash divides as ÷ and brackets do" (
