@@ -129,3 +129,12 @@ test "a number means the same however it's spelled, wherever it stands" {
 
   expect spelled("{spelling} × 10^3 in") == spelled("{plain}e3 in")
 }
+
+test "powers that are too long together are refused before the rest are worked out" {
+  sign = each(" ", " × ", " ÷ ", "/", " / ", " / 2 ", " m + ", " m × 2 ")
+  power =
+    each("(1.234567891)^99", "(7777777793)^-99", "((1.234567891)^9)^11", "cubic (1.234567891)^33")
+  expect read_quantity(standard_catalog, (power + sign).repeat(8) + power) fails problem
+    and problem.message == "These numbers are too long to work with."
+    and problem.to <= 3 * (power + sign).size
+}
