@@ -22,6 +22,7 @@ import ./tokens { Kind, Token, tokenize }
 // These keep the exact arithmetic quick enough to redo at each keystroke.
 const max_total_power = 24
 const max_bits = 3400
+const max_added_bits = 2 * max_bits
 
 // Each bracket is read by recursion, and the stack has only so much room.
 const max_brackets = 50
@@ -33,6 +34,8 @@ type Parser {
   tokens: List<Token>,
   is_target: Bool = false,
   at: Size = 0,
+  // How much longer all the powers so far have made their numbers.
+  added_bits: Int = 0,
   sums: List<Sum> = [],
   // The units of the mixed form that the text starts with, if it starts with one.
   mixed: List<UnitId> = [],
@@ -310,10 +313,14 @@ fn Parser.eat_parts(edit self) -> Bool {
 }
 
 // Raises what has been read since the token `first`, if that's possible.
-fn Parser.raise(self, first: Size, base: Ratio, exponent: Int) -> Ratio {
+fn Parser.raise(edit self, first: Size, base: Ratio, exponent: Int) -> Ratio {
   if exponent < 0 and base.top.is_zero() {
     fail @problem_since(first, "Nothing can be divided by zero.")
   }
+
+  // A short power can make a long number, so they're all counted, and before they're worked out.
+  @added_bits += max(bit_length(base) - 1, 0) * max(exponent.abs() - 1, 0)
+  if @added_bits > max_added_bits { fail @too_long_since(first) }
 
   raised = base.raised_to(exponent)
   @check_size(first, raised)
@@ -325,7 +332,11 @@ fn Parser.check_size(self, first: Size, ratio: Ratio) {
     fail @problem_since(first, "These powers are too large to work with.")
   }
 
-  if max(ratio.top.bit_length(), ratio.bottom.bit_length()) > max_bits {
-    fail @problem_since(first, "These numbers are too long to work with.")
-  }
+  if bit_length(ratio) > max_bits { fail @too_long_since(first) }
 }
+
+fn Parser.too_long_since(self, first: Size) -> Problem {
+  @problem_since(first, "These numbers are too long to work with.")
+}
+
+fn bit_length(ratio: Ratio) -> Int { max(ratio.top.bit_length(), ratio.bottom.bit_length()) }
