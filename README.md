@@ -18,6 +18,26 @@ server. These commands need Node 22.15 or later, and some of the tests need Chro
     stet prove          # proves the claims
     stet release        # writes the site to site/dist
 
+## Open questions
+
+The first four can give a student a number that she didn't mean, and call it exact.
+
+1. **Should a temperature that isn't bare always be a step?** `25 °C` to `1/K` is 0.04 and not
+   1/298.15, and `300 K × 2` to `°C` is 600 and not 326.85. A note under the chain says that a degree
+   is a step there. The page could show no number, and offer both meanings.
+2. **Should a leftover angle offer a radian too?** Its only button supplies a turn, which suits rpm to
+   Hz. For `100 N m × 3000 rpm` to `kW` that gives 5. The shaft's power is 31.4, which needs `1 rad`.
+3. **Is `3/4 × 10^3` 750?** It's read as 3/4000, since `1/6.02 × 10^23` needs its power under the bar.
+   Both could be refused until they have brackets.
+4. **Should a slash in "I want" or a definition get a second reading?** There `1 / 2 cup` is one per
+   two cups, so a unit that's defined that way gives flipped answers.
+5. **Should `(min + s)/mi` ask for a mixed answer?** Only a list that starts the target does. In
+   brackets it's added up, so the answer is true, but is counted in `61 s/mi`.
+6. **Should text that isn't saved be kept?** An example replaces the question, and Back doesn't restore
+   it. Pressing Edit, or reloading, drops a half-typed definition.
+7. **Should a field limit its slashes?** The text may be read again for each one, so a link that's
+   built with over a hundred of them and a very long number stalls the page for some 15 seconds.
+
 ## The rules that it keeps
 
 The proofs are about calls that return, and don't rule out a panic or a call that never ends. They
@@ -41,9 +61,9 @@ writing and drawing are only tested. They take Stet's big integers on trust.
 - *Only tested:* that the standard definitions are the true ones. Every standard unit's size and
   dimension is compared exactly with a second list, and so are the two freezing points. Also only
   tested are the prefixes' symbols, and that an answer is called exact just when no rounded or
-  measured number affects it.
+  measured number affects it. So is that a unit of yours converts as its definition does.
 - *Checked on every call:* the button that converts back is only enabled if the text that it would
-  type gives the original. That fails for an answer that's too long to type.
+  type gives the original amount. That fails for an answer that's too long to type.
 
 **A mixed answer's parts add up to it.**
 - *Proved:* the exact parts add up to the answer, apart from its sign. None is negative, all but the
@@ -59,7 +79,8 @@ writing and drawing are only tested. They take Stet's big integers on trust.
   ones of your units. An edit or a removal that's refused leaves the list as it was.
 - *Proved:* a removal takes out only the unit with that name, and never one that a working definition
   uses. It's refused just when it would give another a fault, or change which units that uses.
-- *Proved:* an edit never replaces a definition that another tab has changed since the edit began.
+- *Proved:* an edit replaces only the definition that it began from, and not one that another tab has
+  changed since. A browser can still lose one of two saves that are milliseconds apart.
 - *Proved:* if nothing else has changed, Undo gives back the list just as it was. Otherwise it loses
   and breaks no other unit, and may be refused.
 - *Only tested:* finding which units a definition's text uses, which those proofs start from. So is
@@ -111,8 +132,9 @@ writing and drawing are only tested. They take Stet's big integers on trust.
 - A `+` only makes a mixed form, and that's added up before anything is multiplied.
 - A `·` only joins units, or makes a number such as `6·10^23`. Before any other number it's refused,
   since that's under the bar in `mL/min·100 g`, and above it in `60 mi/h · 30 min`.
-- Digits that touch a unit are its power, as in `m2`, but `5ft11in` is a mixed form. Where they could
-  be either, as in `6ft1`, `6 ft0 in` and `6ft-2in`, they're refused. So is the point in `7lb.6oz`.
+- Digits that touch a unit are its power, so `6 ft2 in` is a volume, but `6ft2in` is a mixed form.
+  Where a power is unlikely, as in `6ft1`, `6 ft0 in` and `6ft-2in`, they're refused. So is the point
+  in `7lb.6oz`.
 - Gallons, cups and tons are the US ones, unless you write `imperial gallon` or `long ton`. A year
   is 365.25 days, a month is a twelfth of that, a calorie is 4.184 J, and a kB is 1,000 bytes.
 - The radian and the parsec have π in them, and are kept to 20 digits. The dalton is measured. An
@@ -123,7 +145,8 @@ writing and drawing are only tested. They take Stet's big integers on trust.
   if it has over 24 significant digits, and the answer is then marked as rounded.
 - In `parts per million`, or per any other number, a part is 1, unless you have a unit of that name.
 - A field holds 1,000 characters and 50 brackets, its powers add up to 24 at most, and an exponent
-  goes up to 99. What's missing from a mismatch can't be put in if it would pass those limits.
+  goes up to 99. Its numbers may multiply out to about 1,000 digits, and a unit of yours to about
+  120. What's missing from a mismatch can't be put in if it would pass a field's limits.
 - You can't reuse a name, even another unit's plural or prefixed form, or remove or rename a unit that
   another one needs.
 - The address has the question but not your units, so a link that uses one works only for you.
