@@ -88,8 +88,7 @@ pub fn upper_ruler(catalog: Catalog, conversion: Conversion, span: Span) -> Rule
 
 // Each mark is placed by converting it back.
 pub fn lower_ruler(catalog: Catalog, conversion: Conversion, span: Span) -> Ruler {
-  require span.suits(conversion)
-
+  if not span.suits(conversion) { panic("the span was made for another conversion") }
   left = converted(span.amount_at(0), conversion.from, conversion.to)
   right = converted(span.amount_at(span.mark_count()), conversion.from, conversion.to)
   spacing =
