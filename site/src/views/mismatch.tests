@@ -67,3 +67,24 @@ test "a symbol that was probably mistaken gets a guess, which is only used if it
     expect shown(ask(quantity, target), "#guess button") == guess
   }
 }
+
+test "a leftover angle offers a turn and a radian, and says what each is for" {
+  turn = "A turn for counting cycles, 1 rev"
+  radian = "A radian for torque, arcs and speed at a rim, 1 rad"
+  for (quantity, target, button, answer) in [
+    (
+      "100 N m × 3000 rpm",
+      "kW",
+      radian,
+      "≈ 31.4159 kW | Not exact, since a factor was measured or has π in it.",
+    ),
+    ("10 rad/s × 2 m", "m/s", radian, "= 20 m/s | Exact, with nothing rounded."),
+    ("3000 rpm", "Hz", turn, "= 50 Hz | Exact, with nothing rounded."),
+  ] {
+    tab = ask(quantity, target)
+    expect shown(tab, "#leftover") == "Left over: angle"
+    expect tab.texts(css(".paper form button[type=button]")) == [turn, radian]
+    tab.click(button)
+    expect shown(tab, "#answer, #exactness") == answer
+  }
+}
