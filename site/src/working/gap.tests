@@ -1,3 +1,4 @@
+import ../reading/samples as typing { pick }
 import ../units/standard { standard_catalog }
 import ./samples { conversion_of }
 
@@ -12,4 +13,20 @@ expect filled("1 m^12/ft^11", "1", "2 m") == "1 m^12/ft^11 ÷ 2 m"
 
 expect filled("1 m^12/ft^11", "s", "5 km/h") fails Refusal {
   message: "With that put in, the quantity would be too much to work with.",
+}
+
+const angles: List<Str> = ["rev", "rad", "°", "rpm s", "mrad", "sr/rad", "arcmin^-1"]
+const others: List<Str> = ["1", "m", "N m", "kg/s", "Hz"]
+
+// The dimension can't tell which of the two is meant, so one button alone would be a guess.
+test "wherever an angle is left over, it can be filled by a turn or by a radian" (
+  angle: u8,
+  other: u8,
+  is_wanted: Bool,
+) {
+  (has, lacks) = ("{pick(others, other)} × {pick(angles, angle)}", pick(others, other))
+  (quantity, target) = if is_wanted { (lacks, has) } else { (has, lacks) }
+  :mismatched(leftover) = conversion_of(quantity, target).outcome else panic("there's no gap")
+  offered = fillers(standard_catalog, Question { quantity, target }, leftover)
+  expect offered.map(((filler, _)) => "{filler.quantity}") == ["1 rev", "1 rad"]
 }
