@@ -25,8 +25,6 @@ The first four can give a student a number that she didn't mean, and call it exa
 1. **Should a temperature that isn't bare always be a step?** `25 °C` to `1/K` is 0.04 and not
    1/298.15, and `300 K × 2` to `°C` is 600 and not 326.85. A note under the chain says that a degree
    is a step there. The page could show no number, and offer both meanings.
-2. **Should a leftover angle offer a radian too?** Its only button supplies a turn, which suits rpm to
-   Hz. For `100 N m × 3000 rpm` to `kW` that gives 5. The shaft's power is 31.4, which needs `1 rad`.
 3. **Is `3/4 × 10^3` 750?** It's read as 3/4000, since `1/6.02 × 10^23` needs its power under the bar.
    Both could be refused until they have brackets.
 4. **Should a slash in "I want" or a definition get a second reading?** There `1 / 2 cup` is one per
@@ -110,7 +108,8 @@ writing and drawing are only tested. They take Stet's big integers on trust.
 ## Choices that you might notice
 
 - Only the dimension decides what's the same thing, so a torque in N·m converts to joules. Angle and
-  information are dimensions, so rpm to Hz has an angle left over until you supply a turn.
+  information are dimensions, so rpm to Hz has an angle left over. The page then offers both a turn,
+  for counting cycles, and a radian, for torque, arcs and speed at a rim.
 - Only the dimension decides what's an upside-down pair, too. Any two units with opposite dimensions
   are one, and the answer says "Flipped". That takes in seconds and hertz, and also mpg and acres.
 - A `/` with a space on both sides and a number after it divides by the whole quantity that follows,

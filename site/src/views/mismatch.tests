@@ -68,6 +68,12 @@ test "a symbol that was probably mistaken gets a guess, which is only used if it
   }
 }
 
+test "the buttons for an angle fit a phone" {
+  tab = ask("100 N m × 3000 rpm", "kW")
+  tab.resize(360, 800)
+  expect not tab.overflows_horizontally(css(".paper form .row:last-child"))
+}
+
 test "a leftover angle offers a turn and a radian, and says what each is for" {
   turn = "A turn for counting cycles, 1 rev"
   radian = "A radian for torque, arcs and speed at a rim, 1 rad"

@@ -14,19 +14,20 @@ import ./strike { Standing }
 // The quantity has to be divided or multiplied by something of this kind.
 pub data Missing { name: Text, usual_unit: Text?, is_divisor: Bool }
 
-pub table Filler  | label: Str                | quantity: Str {
-  water           | "Water"                   | "1 g/mL"
-  flour           | "Flour"                   | "0.53 g/mL"
-  sugar           | "Sugar"                   | "0.85 g/mL"
-  steel           | "Steel"                   | "7.85 g/mL"
-  earth           | "Earth's gravity"         | "9.80665 m/s²"
-  moon            | "The Moon's gravity"      | "1.62 m/s²"
-  walking         | "Walking"                 | "5 km/h"
-  sound           | "Sound"                   | "343 m/s"
-  light           | "Light"                   | "299,792,458 m/s"
-  battery         | "A phone's battery"       | "3.85 V"
-  water_molecules | "Water"                   | "18.015 g/mol"
-  cycle           | "One turn for each cycle" | "1 rev"
+pub table Filler  | label: Str                                     | quantity: Str {
+  water           | "Water"                                        | "1 g/mL"
+  flour           | "Flour"                                        | "0.53 g/mL"
+  sugar           | "Sugar"                                        | "0.85 g/mL"
+  steel           | "Steel"                                        | "7.85 g/mL"
+  earth           | "Earth's gravity"                              | "9.80665 m/s²"
+  moon            | "The Moon's gravity"                           | "1.62 m/s²"
+  walking         | "Walking"                                      | "5 km/h"
+  sound           | "Sound"                                        | "343 m/s"
+  light           | "Light"                                        | "299,792,458 m/s"
+  battery         | "A phone's battery"                            | "3.85 V"
+  water_molecules | "Water"                                        | "18.015 g/mol"
+  turn            | "A turn for counting cycles"                   | "1 rev"
+  radian          | "A radian for torque, arcs and speed at a rim" | "1 rad"
 }
 
 pub fn missing(leftover: Dimension) -> Missing {
