@@ -139,3 +139,9 @@ expect number_for("60 mi/h · 30 min", "mph") == ""
 
 expect number_for("2 1/2 × 10^3 m", "m") == "2500 m"
 expect number_for("60 g/½ cup", "g/cup") == "120 g/cup"
+
+expect number_for(each("3/4 × 10^3 m", "3/4*10^3 m", "1/6.02 × 10^23 m"), "m") == ""
+expect number_for("(3/4) × 10^3 m", "m") == "750 m"
+expect number_for("3/4e3 m", "m") == "0.00075 m"
+expect number_for("12 g/6.02 × 10^23", "g") == number_for("12 g ÷ 6.02e23", "g")
+expect number_for("3 / 4 × 10^3 s", "Hz") == "0.00075 Hz"
