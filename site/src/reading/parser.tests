@@ -138,3 +138,29 @@ test "powers that are too long together are refused before the rest are worked o
     and problem.message == "These numbers are too long to work with."
     and problem.to <= 3 * (power + sign).size
 }
+
+const fractions: List<(Str, Str)> = [
+  ("3", "4"), ("1", "6.02"), ("1,500", "1,000"), ("2e3", ".5"), ("3", "4e2"), ("10^2", "10^4"),
+]
+
+const times_signs: List<Str> = " × |×|*| * |x| x | X | times |·| ⋅ ".split_text("|")
+const powers: List<Str> = ["10^3", "10³", "10**23", "10^-2", "10^(-1)", "10⁻⁹"]
+
+test "a fraction before a power of ten is refused, with a way to write each meaning" (
+  fraction: u8,
+  sign: u8,
+  power: u8,
+  place: u8,
+) {
+  (top, bottom) = fractions[fraction % fractions.size]
+  number = "{top}/{bottom}{pick(times_signs, sign)}{pick(powers, power)}"
+  before = pick(["", "-", "2 g × ", "2 g ÷ ", "2 g / ", "2 g per ", "5 ft "], place)
+  typed = "{before}{number} in"
+  expect blamed(typed) == number
+  expect read_target(standard_catalog, typed) fails Problem { .. }
+
+  hint = { spelled(typed) } catch problem { problem.message }
+  [_, above, _, below, _] = hint.replace("”", "“").split_text("“") else panic("{hint}")
+  expect spelled("{above} in") == spelled("({top}) ÷ ({bottom}) × ({pick(powers, power)}) × in")
+  expect spelled("{below} in") == spelled("({top}) ÷ ({bottom}) ÷ ({pick(powers, power)}) × in")
+}
