@@ -25,8 +25,6 @@ The first four can give a student a number that she didn't mean, and call it exa
 1. **Should a temperature that isn't bare always be a step?** `25 °C` to `1/K` is 0.04 and not
    1/298.15, and `300 K × 2` to `°C` is 600 and not 326.85. A note under the chain says that a degree
    is a step there. The page could show no number, and offer both meanings.
-3. **Is `3/4 × 10^3` 750?** It's read as 3/4000, since `1/6.02 × 10^23` needs its power under the bar.
-   Both could be refused until they have brackets.
 4. **Should a slash in "I want" or a definition get a second reading?** There `1 / 2 cup` is one per
    two cups, so a unit that's defined that way gives flipped answers.
 5. **Should `(min + s)/mi` ask for a mixed answer?** Only a list that starts the target does. In
@@ -125,6 +123,10 @@ writing and drawing are only tested. They take Stet's big integers on trust.
   all of them at once. "I want" and definitions get no second reading.
 - A fraction with no spaces is one number, so `1/4 s` is a quarter of a second, and is flipped to
   4 Hz. Write `1/(4 s)` for the other meaning.
+- Such a fraction is refused before a power of ten, with any sign for times, in both fields and in
+  definitions. For `3/4 × 10^3`, the hint gives `(3/4) × 10^3` and `3/4e3`. A mixed number takes the
+  power whole, and it's under the bar after a spaced slash or a unit, as in `12 g/6.02 × 10^23`.
+- A saved definition in a form that's refused is kept, and shows its fault until it's edited.
 - The line under a field says "grams divided by 58.44 grams per mole" for a division by a whole
   quantity, and "per … per" where each slash divides in turn. A name with its own "per" gets brackets,
   as in "miles per (60 miles per hour)". A number there has a power of ten if an answer would.

@@ -80,41 +80,78 @@ fn Cursor.slashed_fraction(edit self, may_have_powers: Bool) -> Fraction? {
   var ahead = copy self
   top = try ahead.scientific()
   if not ahead.eat("/") { return none }
-  bottom = try if may_have_powers { ahead.scientific() } else { ahead.decimal() }
+  bottom = try if may_have_powers { ahead.unscaled() } else { ahead.decimal() }
   if bottom.is_zero() {
     fail ahead.problem_since(@offset(), "Nothing can be divided by zero.")
   }
 
+  if may_have_powers { @check_no_power_after(ahead) }
   self = ahead
   top.over(bottom)
 }
 
-// Reads any number but a fraction.
-pub fn Cursor.scientific(edit self) -> Fraction? {
-  if @power_of_ten() is some(power) { return power }
-  figures = try @decimal()
-  var ahead = copy self
-  if ahead.eat("eE") {
-    // With no digits after it, the e begins a unit, as in 5eV.
-    exponent = ahead.signed_digits() else return figures
-    self = ahead
-    return figures.times(ten_to(exponent))
-  }
-
+// The power of ten is above the bar in 3/4 × 10^3, and under it in 1/6.02 × 10^23.
+fn Cursor.check_no_power_after(self, fraction_end: Cursor) {
+  var ahead = copy fraction_end
   ahead.skip_spaces()
-  if not ahead.eat("×x*·") { return figures }
+  is_times = ahead.eat("×xX*·⋅") or ahead.eat_while(unicode.is_letter).lower_ascii() == "times"
   ahead.skip_spaces()
-  scale = ahead.power_of_ten() else return figures
-  self = ahead
-  figures.times(scale)
+  power_start = copy ahead
+  if not is_times { return }
+  exponent = ahead.exponent_of_ten() else return
+  (fraction, power) = (@text_until(fraction_end), power_start.text_until(ahead))
+  (top, some(bottom)) = fraction.cut('/') else panic("a fraction has a slash")
+  is_plain = bottom.bytes.all(byte => byte is '0'..='9' | '.' | ',')
+  below = if is_plain { "{fraction}e{exponent}" } else { "({top}/({bottom} × {power}))" }
+  fail ahead.problem_since(
+    @offset(),
+    "Write “({fraction}) × {power}” to multiply the whole fraction, or “{below}” to put the power under the bar.",
+  )
 }
 
-fn Cursor.power_of_ten(edit self) -> Fraction? {
+fn Cursor.text_until(self, end: Cursor) -> Str { @rest[..end.offset() - @offset()] }
+
+// Reads any number but a fraction.
+pub fn Cursor.scientific(edit self) -> Fraction? {
+  if @exponent_of_ten() is some(exponent) { return ten_to(exponent) }
+  figures = try @decimal()
+  exponent = @exponent_after_e() else @exponent_after_times() else return figures
+  figures.times(ten_to(exponent))
+}
+
+// Reads a number that has no sign for times in it, such as 4, 4e3 or 10^3.
+fn Cursor.unscaled(edit self) -> Fraction? {
+  if @exponent_of_ten() is some(exponent) { return ten_to(exponent) }
+  figures = try @decimal()
+  exponent = @exponent_after_e() else return figures
+  figures.times(ten_to(exponent))
+}
+
+// With no digits after it, an e begins a unit, as in 5eV.
+fn Cursor.exponent_after_e(edit self) -> Int? {
+  var ahead = copy self
+  if not ahead.eat("eE") { return none }
+  exponent = try ahead.signed_digits()
+  self = ahead
+  exponent
+}
+
+fn Cursor.exponent_after_times(edit self) -> Int? {
+  var ahead = copy self
+  ahead.skip_spaces()
+  if not ahead.eat("×x*·") { return none }
+  ahead.skip_spaces()
+  exponent = try ahead.exponent_of_ten()
+  self = ahead
+  exponent
+}
+
+fn Cursor.exponent_of_ten(edit self) -> Int? {
   var ahead = copy self
   if ahead.digits() != "10" { return none }
   exponent = try ahead.power()
   self = ahead
-  ten_to(exponent)
+  exponent
 }
 
 fn Cursor.decimal(edit self) -> Fraction? {

@@ -139,6 +139,13 @@ test "powers that are too long together are refused before the rest are worked o
     and problem.to <= 3 * (power + sign).size
 }
 
+expect spelled("3/4 × 10^3 m") fails Problem {
+  message: "Write “(3/4) × 10^3” to multiply the whole fraction, or “3/4e3” to put the power under the bar.",
+  ..,
+}
+
+expect spelled(each("3/4 × 1000 m", "3/4 × 1e3 m", "¾ × 10^3 m", "3 × 10^3/4 m")) == "750 m"
+
 const fractions: List<(Str, Str)> = [
   ("3", "4"), ("1", "6.02"), ("1,500", "1,000"), ("2e3", ".5"), ("3", "4e2"), ("10^2", "10^4"),
 ]
