@@ -131,3 +131,16 @@ test "a saved definition that's now refused is kept, and shows its fault" {
   expect shown(tab, "#own-units .danger").starts_with("Write “(3/4) × 10^3”")
   expect shown(tab, "#answer") == ""
 }
+
+const unreadable_notice = "Your saved units couldn't be read, so these are the starters. Saving a change here will replace the ones that were saved."
+
+test "saved units that can't be read are reported, and a reload leaves them alone" {
+  tab = at_own_units("1 ft", "in")
+  expect not tab.is_visible(unreadable_notice)
+  tab.store(:local, "own-units", "\{broken")
+  wait(1s)
+  tab.reload()
+  expect shown(tab, "#answer") == "= 12 in" and tab.is_visible(unreadable_notice)
+  tab.reload()
+  expect tab.stored(:local, "own-units") == "\{broken"
+}
