@@ -1,4 +1,4 @@
-import test_tabs { BrowserTab, wait }
+import test_tabs { BrowserTab, open_blank_tab, wait }
 import ../visitor { ask, shown }
 
 with test_tabs
@@ -143,4 +143,29 @@ test "saved units that can't be read are reported, and a reload leaves them alon
   expect shown(tab, "#answer") == "= 12 in" and tab.is_visible(unreadable_notice)
   tab.reload()
   expect tab.stored(:local, "own-units") == "\{broken"
+}
+
+const two_units = `{"definitions":[{"name":"lap","text":"400 m"},{"name":"guest","text":""}]}`
+
+test "whatever is saved is listed or reported, and only a change that's accepted replaces it" {
+  saved_text = each(
+    two_units,
+    "{two_units[..30]}",
+    two_units.replace("text", "size"),
+    "",
+    "null",
+    "[]",
+    "\{}",
+    `{"definitions":7}`,
+  )
+  tab = open_blank_tab()
+  tab.store(:local, "own-units", saved_text)
+  tab.visit("/?tab=own_units")
+  expect shown(tab, ".definition").starts_with("lap = 400 m") != tab.is_visible(unreadable_notice)
+  add(tab, "foot", "2 m")
+  tab.type("I have", "2 gal/min/ft^2")
+  expect shown(tab, "#refusal") != "" and tab.stored(:local, "own-units") == saved_text
+  add(tab, "pool", "25 m")
+  expect shown(tab, ".definition").ends_with("pool = 25 m")
+    and not tab.is_visible(unreadable_notice)
 }
