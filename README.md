@@ -150,6 +150,8 @@ writing and drawing are only tested. They take Stet's big integers on trust.
   120. What's missing from a mismatch can't be put in if it would pass a field's limits.
 - You can't reuse a name, even another unit's plural or prefixed form, or remove or rename a unit that
   another one needs.
+- If your saved units can't be read, the starters stand in, and **Your units** says so. What was saved
+  is left alone until you save a change, which replaces it.
 - The address has the question but not your units, so a link that uses one works only for you.
 
 ## The code

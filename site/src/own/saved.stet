@@ -13,6 +13,9 @@ pub live all = @store.value.definitions
 pub live catalog = @built.catalog
 pub live faults = @built.faults
 
+// The starters then stand in, and the saved text is left alone until a change is saved.
+pub live is_unreadable = @store.is_unreadable
+
 // The first visit has a few, to show what can be done.
 fn starters() -> List<Definition> {
   [

@@ -11,3 +11,4 @@
 input, .definition { font: 1.15rem var(--font-math); }
 p, .definition { margin: 0; overflow-wrap: anywhere; }
 em { color: var(--muted-foreground); }
+.alert { margin-bottom: 1rem; }

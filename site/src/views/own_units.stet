@@ -45,6 +45,12 @@ action remove(definition: Definition) {
 }
 
 pub view OwnUnits() {
+  if saved.is_unreadable {
+    <p class="alert warning" role="alert">
+      "Your saved units couldn't be read, so these are the starters. Saving a change here will "
+      "replace the ones that were saved."
+    </p>
+  }
   <div class="columns">
     <DefinitionForm/>
     <div>
