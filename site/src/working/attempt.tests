@@ -145,3 +145,9 @@ expect number_for("(3/4) × 10^3 m", "m") == "750 m"
 expect number_for("3/4e3 m", "m") == "0.00075 m"
 expect number_for("12 g/6.02 × 10^23", "g") == number_for("12 g ÷ 6.02e23", "g")
 expect number_for("3 / 4 × 10^3 s", "Hz") == "0.00075 Hz"
+
+test "a field holds thirty slashes, and no more" {
+  expect number_for("1 m" + "/1".repeat(30), "m") == "1 m"
+  expect attempt_at("1 m" + "/1".repeat(31), "m").quantity is :unreadable(problem)
+    and problem.message == "There are too many slashes. The most is 30, counting ÷ and “per”."
+}
