@@ -171,3 +171,21 @@ test "a fraction before a power of ten is refused, with a way to write each mean
   expect spelled("{above} in") == spelled("({top}) ÷ ({bottom}) × ({pick(powers, power)}) × in")
   expect spelled("{below} in") == spelled("({top}) ÷ ({bottom}) ÷ ({pick(powers, power)}) × in")
 }
+
+const divisions: List<Str> = "/1| / 2| ÷ 2| per 2| PER 2| × 1/2| × 1 1/2| × (1/(2))".split_text("|")
+
+test "a text is refused for its slashes just when it has over thirty, however they're written" (
+  choices: List<u8>,
+  count: u8,
+) {
+  slashes = List.filled_by(count % 60, at => pick(divisions, choices.get(at) else u8(at)))
+  typed = "1 percent" + slashes.join("")
+  expect (blamed(typed) == "nothing") == (slashes.size <= 30)
+  is_refused = {
+    read_target(standard_catalog, typed).ratios.is_empty()
+  } catch problem {
+    problem.message.starts_with("There are too many slashes.")
+  }
+
+  expect is_refused == (slashes.size > 30)
+}
