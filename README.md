@@ -31,8 +31,6 @@ The first four can give a student a number that she didn't mean, and call it exa
    brackets it's added up, so the answer is true, but is counted in `61 s/mi`.
 6. **Should text that isn't saved be kept?** An example replaces the question, and Back doesn't restore
    it. Pressing Edit, or reloading, drops a half-typed definition.
-7. **Should a field limit its slashes?** The text may be read again for each one, so a link that's
-   built with over a hundred of them and a very long number stalls the page for some 15 seconds.
 
 ## The rules that it keeps
 
@@ -145,9 +143,10 @@ writing and drawing are only tested. They take Stet's big integers on trust.
 - In a mixed form, the digits that you choose apply to the last part. Another part is only cut short
   if it has over 24 significant digits, and the answer is then marked as rounded.
 - In `parts per million`, or per any other number, a part is 1, unless you have a unit of that name.
-- A field holds 1,000 characters and 50 brackets, its powers add up to 24 at most, and an exponent
-  goes up to 99. Its numbers may multiply out to about 1,000 digits, and a unit of yours to about
-  120. What's missing from a mismatch can't be put in if it would pass a field's limits.
+- A field or a definition holds 1,000 characters, 50 brackets and 30 slashes, counting `÷`, "per" and
+  a fraction's. Its powers add up to 24 at most, and an exponent goes up to 99. Its numbers may
+  multiply out to about 1,000 digits, and a unit of yours to about 120. What's missing from a mismatch
+  can't be put in if it would pass a field's limits.
 - You can't reuse a name, even another unit's plural or prefixed form, or remove or rename a unit that
   another one needs.
 - If your saved units can't be read, the starters stand in, and **Your units** says so. What was saved

@@ -172,7 +172,7 @@ test "a fraction before a power of ten is refused, with a way to write each mean
   expect spelled("{below} in") == spelled("({top}) ÷ ({bottom}) ÷ ({pick(powers, power)}) × in")
 }
 
-const divisions: List<Str> = "/1| / 2| ÷ 2| per 2| PER 2| × 1/2| × 1 1/2| × (1/(2))".split_text("|")
+const divisions: List<Str> = "/1| / 2| ÷ 2| per 2| PER 2| × 1/2| × 1 1/2| × 1/(2)".split_text("|")
 
 test "a text is refused for its slashes just when it has over thirty, however they're written" (
   choices: List<u8>,

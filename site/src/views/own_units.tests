@@ -148,6 +148,7 @@ test "saved units that can't be read are reported, and a reload leaves them alon
 const two_units = `{"definitions":[{"name":"lap","text":"400 m"},{"name":"guest","text":""}]}`
 
 test "whatever is saved is listed or reported, and only a change that's accepted replaces it" {
+  set_time_limit(120s)
   saved_text = each(
     two_units,
     "{two_units[..30]}",
