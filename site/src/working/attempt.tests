@@ -151,3 +151,7 @@ test "a field holds thirty slashes, and no more" {
   expect attempt_at("1 m" + "/1".repeat(31), "m").quantity is :unreadable(problem)
     and problem.message == "There are too many slashes. The most is 30, counting ÷ and “per”."
 }
+
+expect number_for("1 mol × 8.314 J/mol K × 25 °C ÷ 1 atm", "L") == ""
+expect number_for("25 °C", "1/K") == ""
+expect number_for("300 K × 2", "°C") == ""
