@@ -6,7 +6,7 @@ import ../units/catalog { Catalog }
 import ../units/quantity { Measure, Quantity }
 import ../units/writing
 import ./conversion { Conversion, Question }
-import ./meaning { are_alike }
+import ./meaning { are_alike, leaves_degree_open }
 
 pub type Status = blank | unreadable(Problem) | understood(words: Text)
 
@@ -31,6 +31,12 @@ pub fn Attempt.new(catalog: Catalog, question: Question) -> Attempt {
   claim result.converts_unflipped() == is_like_for_like(catalog, question)
   claim if result.second_reading is some(reading) {
     is_like_for_like(catalog, reading) and reading.target == question.target
+  }
+
+  // Nobody gets a number that rests on a guess between a reading and a change.
+  claim if result.conversion is some(shown) and shown.outcome.amount() is not none {
+    not leaves_degree_open(catalog, shown.quantity.measure, shown.target)
+      and not leaves_degree_open(catalog, shown.target, shown.quantity.measure)
   }
 
   // The conversion is the one for what was typed.

@@ -27,6 +27,31 @@ pub spec fn is_thermometer(catalog: Catalog, measure: Measure) -> Bool {
     }
 }
 
+// The measure is a °C or °F and nothing else.
+spec fn is_lone_degree(catalog: Catalog, measure: Measure) -> Bool {
+  measure.ratios is [only]
+    and only.bottom.worth() == whole(1)
+    and only.terms is [term]
+    and term.power == 1
+    and catalog.origin(term.unit) is :freezes_at(_)
+}
+
+// The measure is one unit of temperature, which is either a thermometer's or a step.
+spec fn is_bare(catalog: Catalog, measure: Measure) -> Bool {
+  measure.ratios is [only]
+    and only.bottom.worth() == whole(1)
+    and only.terms is [term]
+    and term.power == 1
+    and every kind: Text {
+      catalog.unit_power(term.unit, kind) == if kind == "temperature" { 1 } else { 0 }
+    }
+}
+
+// Nothing in these two measures says whether the first has a reading or a change.
+pub spec fn leaves_degree_open(catalog: Catalog, measure: Measure, other: Measure) -> Bool {
+  is_lone_degree(catalog, measure) and not is_bare(catalog, other)
+}
+
 pub spec fn size(catalog: Catalog, measure: Measure) -> Rational {
   measure.number().times(catalog.terms_worth(measure.terms()))
 }
