@@ -13,9 +13,11 @@
 // loosely with its quantity in brackets, so that those never change the answer.
 import ../numbers/fraction { Fraction }
 import ../units/catalog { Catalog }
+import ../units/dimension { Dimension }
 import ../units/mixed { Part, Sum }
 import ../units/quantity { Measure, Quantity }
 import ../units/ratio { Ratio, Term, UnitId, product }
+import ./lone_degrees { starts_with_number }
 import ./problem { Problem }
 import ./tokens { Kind, Token, tokenize }
 
@@ -28,11 +30,14 @@ const max_added_bits = 2 * max_bits
 const max_brackets = 50
 
 const max_words_in_name = 3
+const misplaced_minus = "A minus sign can only start a quantity."
 
 type Parser {
   catalog: read Catalog,
   tokens: List<Token>,
   is_target: Bool = false,
+  // In a field a degree may be a reading, and in a definition it's always a step.
+  is_field: Bool = false,
   at: Size = 0,
   // How much longer all the powers so far have made their numbers.
   added_bits: Int = 0,
@@ -41,8 +46,19 @@ type Parser {
   mixed: List<UnitId> = [],
 }
 
-pub fn read_quantity(catalog: Catalog, text: Str) -> Quantity fails Problem {
-  var parser = Parser { catalog, tokens: tokenize(text) }
+fn Parser.new(catalog: Catalog, text: Str, is_target: Bool, is_field: Bool) -> Parser {
+  tokens = tokenize(text)
+  Parser {
+    catalog,
+    tokens: if is_field { lone_degrees.with_signs(catalog, tokens, is_target) } else { tokens },
+    is_target,
+    is_field,
+  }
+}
+
+pub fn read_quantity(catalog: Catalog, text: Str, is_field: Bool = false) -> Quantity
+    fails Problem {
+  var parser = Parser.new(catalog, text, false, is_field)
   is_negative = parser.eat(:minus)
   var ratios = parser.whole_text()
   amount = replace(edit ratios[0].top, Fraction(1))
@@ -59,7 +75,7 @@ pub fn read_quantity(catalog: Catalog, text: Str) -> Quantity fails Problem {
 
 // A target may have a number of its own. With "250 mL", the answer is how many of those there are.
 pub fn read_target(catalog: Catalog, text: Str) -> Measure fails Problem {
-  var parser = Parser { catalog, tokens: tokenize(text), is_target: true }
+  var parser = Parser.new(catalog, text, true, false)
   var ratios = parser.whole_text()
   if ratios.any(ratio => ratio.top.is_zero()) {
     fail parser.problem_since(0, "Nothing can be counted in units of zero.")
@@ -84,7 +100,18 @@ pub fn find_unit(catalog: Catalog, tokens: [Token]) -> (UnitId, Size)? {
 
 // Once a mixed form is multiplied by another unit, it can't be written as a mixed form again.
 fn Parser.measure(self, take ratios: List<Ratio>) -> Measure {
+  if @is_field and @only_looks_bare(ratios) { ratios.push(Ratio {}) }
   Measure { mixed: if ratios[0].above().size == 1 { @mixed } else { [] }, ratios }
+}
+
+// Brackets multiply (300 K × 2) out, but it mustn't pass for the bare temperature 600 K.
+fn Parser.only_looks_bare(self, ratios: [Ratio]) -> Bool {
+  ratios is [only]
+    and only.bottom.is_one()
+    and only.lone_unit() is some(unit)
+    and @catalog.unit_dimension(unit).matches(Dimension.base("temperature"))
+    and @sums.is_empty()
+    and @tokens.count(token => token.kind is :number(_)) > 1
 }
 
 fn Parser.next_kind(self) -> Kind? { @tokens.get(@at)?.kind }
@@ -108,11 +135,11 @@ fn Parser.problem_here(self, message: Str) -> Problem {
 
 fn Parser.whole_text(edit self) -> List<Ratio> {
   ratios = @factors()
-  unread = @next_kind() else return ratios
+  unread = @next_kind() else return lone_degrees.set_apart(ratios, @tokens, @is_target)
   fail @problem_here(match unread {
     :close => "This bracket was never opened."
     :number(_) => "This number needs a unit or a × before it."
-    :minus => "A minus sign can only start a quantity."
+    :minus => misplaced_minus
     else => "This doesn't belong here."
   })
 }
@@ -159,8 +186,7 @@ fn Parser.is_at_dividing_slash(self) -> Bool {
 
 // This is a dividing slash, or would be without the brackets around its quantity.
 fn Parser.is_at_loose_slash(self) -> Bool {
-  @is_at_spaced_slash()
-    and @tokens[@at + 1..].first_where(token => token.kind != :open)?.kind is some(:number(_))
+  @is_at_spaced_slash() and starts_with_number(@tokens[@at + 1..])
 }
 
 fn Parser.inverted_divisor(edit self) -> Ratio {
@@ -245,10 +271,23 @@ fn Parser.product(edit self) -> Ratio {
 
   while @next_kind() is some(:word(_) | :leading_power(_) | :open) {
     ratio = ratio.times(@raised())
+    if @is_field and @is_lone_degree(first, ratio) {
+      ratio = Ratio { terms: [Term { ..ratio.terms[0], typed: ratio.value() }] }
+    }
   }
 
   if @at == first { fail @problem_here("A unit or a number is missing here.") }
+  if ratio.top.is_negative() { fail @problem_since(first, misplaced_minus) }
   ratio
+}
+
+// Whether what has been read since the token `first` is a number and a °C or °F, and no more.
+fn Parser.is_lone_degree(self, first: Size, ratio: Ratio) -> Bool {
+  ratio.lone_unit() is some(unit)
+    and @catalog.has_shifted_zero(unit)
+    and ratio.lone_degree() is none
+    and @tokens[first..@at].any(token => token.kind is :number(_))
+    and lone_degrees.stands_alone(@tokens, first, @at)
 }
 
 // Finds digits after the next unit that pass for its power, but are more likely the rest of a mixed
@@ -339,4 +378,7 @@ fn Parser.too_long_since(self, first: Size) -> Problem {
   @problem_since(first, "These numbers are too long to work with.")
 }
 
-fn bit_length(ratio: Ratio) -> Int { max(ratio.top.bit_length(), ratio.bottom.bit_length()) }
+fn bit_length(ratio: Ratio) -> Int {
+  max(ratio.top.bit_length(), ratio.bottom.bit_length())
+    + ratio.terms.sum(term => (term.typed?.bit_length() else 0) * term.power.abs())
+}

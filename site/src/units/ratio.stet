@@ -15,7 +15,11 @@ pub fn UnitId.prefix_factor(self) -> Fraction {
 }
 
 // A term with a negative power is under the bar.
-pub data Term { unit: UnitId, power: Int = 1 }
+//
+// A °C or °F that stands alone with a number, as in × 25 °C, keeps that number as `typed`. What
+// it's worth depends on whether it's a reading, so it's left out of the ratio's numbers until
+// that's settled.
+pub data Term { unit: UnitId, power: Int = 1, typed: Fraction? = none }
 
 // A unit's power among these terms, once all that can cancel has.
 pub spec fn net(terms: [Term], unit: UnitId) -> Int {
@@ -99,6 +103,12 @@ proof fn net_is_scaled(terms: [Term], raised: [Term], exponent: Int) {
 pub fn Ratio.lone_unit(self) -> UnitId? {
   [term] = @terms else return none
   if term.power == 1 { term.unit } else { none }
+}
+
+// Returns the ratio's term and its number, if it's a degree that stands alone.
+pub fn Ratio.lone_degree(self) -> (Term, Fraction)? {
+  [term] = @terms else return none
+  (term, try term.typed)
 }
 
 pub spec fn number_of_product(ratios: [Ratio]) -> Rational {

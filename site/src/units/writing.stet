@@ -72,7 +72,10 @@ pub fn write_parts(catalog: Catalog, parts: [Part], digits: Digits?) -> Written 
 pub fn unit_text(catalog: Catalog, measure: Measure) -> Text {
   var text = ratio_units(catalog, measure.ratios[0])
   for ratio in measure.ratios[1..] {
-    factor = if is_divisor(ratio) {
+    factor = if ratio.lone_degree() is some((term, typed)) {
+      degree = raised("{numerals.exact(typed)} {catalog.symbol(term.unit)}", term)
+      "{if term.power < 0 { "÷" } else { "×" }} {degree}"
+    } else if is_divisor(ratio) {
       "÷ {ratio_text(catalog, ratio.raised_to(-1))}"
     } else {
       "× {ratio_text(catalog, ratio)}"
@@ -82,6 +85,11 @@ pub fn unit_text(catalog: Catalog, measure: Measure) -> Text {
   }
 
   text
+}
+
+// A lone degree's power covers its number too.
+fn raised(degree: Str, term: Term) -> Text {
+  if term.power.abs() == 1 { degree } else { numerals.with_power("({degree})", term.power.abs()) }
 }
 
 // A factor whose number is under the bar reads better as a division.
@@ -124,6 +132,13 @@ pub fn in_words(catalog: Catalog, measure: Measure) -> Text {
   var words = larger.map(unit => "{catalog.name(unit, is_plural: true)} and ").join("")
   words += ratio_words(catalog, measure.ratios[0])
   for ratio in measure.ratios[1..] {
+    if ratio.lone_degree() is some((term, typed)) {
+      name = catalog.name(term.unit, is_plural: not typed.is_one())
+      degree = raised("{numerals.in_prose(typed)} {name}", term)
+      words += " {if term.power < 0 { "divided by" } else { "times" }} {degree}"
+      continue
+    }
+
     (verb, exponent) = if is_said_as_division(ratio) { ("divided by", -1) } else { ("times", 1) }
     factor = ratio.raised_to(exponent)
     units = ratio_words(catalog, factor, is_plural: not factor.top.is_one())

@@ -1,0 +1,86 @@
+// Finds each number that stands alone with a °C or °F, as one factor or divisor of a field. That
+// may be a thermometer's reading, so the parser mustn't multiply its number into any other.
+import ../units/catalog { Catalog }
+import ../units/ratio { Ratio, Term }
+import ./parser { find_unit }
+import ./tokens { Token }
+
+// Makes one number of the -40 in × -40 °C. The minus that starts a quantity is left to the parser.
+pub fn with_signs(catalog: Catalog, tokens: [Token], is_target: Bool) -> List<Token> {
+  var signed = List<Token>()
+  for at, token in tokens {
+    if token.kind is :number(number)
+        and ends_in_sign(tokens[..at], is_target)
+        and find_unit(catalog, tokens[at + 1..]) is some((unit, _))
+        and catalog.has_shifted_zero(unit) {
+      signed[signed.size - 1] = Token {
+        kind: :number(number.negated()),
+        from: tokens[at - 1].from,
+        to: token.to,
+      }
+    } else {
+      signed.push(token)
+    }
+  }
+
+  signed
+}
+
+fn ends_in_sign(tokens: [Token], is_target: Bool) -> Bool {
+  match tokens.last_items(2).map(token => token.kind) {
+    [:minus] => is_target
+    [:times | :divided_by | :per | :open, :minus] => true
+    else => false
+  }
+}
+
+// Whether the tokens from `first` to `end` are a whole factor or divisor. They aren't if another
+// unit joins them, as in 2 °C/min, unless that has a number of its own, as in 25 °C/1 atm.
+pub fn stands_alone(tokens: [Token], first: Size, end: Size) -> Bool {
+  next = tokens.get(end) else return true
+  match next.kind {
+    :word(_) | :leading_power(_) => false
+    :open => starts_with_number(tokens[end..])
+    :per => starts_with_number(tokens[end + 1..]) or divides_in_turn(tokens[..first].last(), next)
+    else => true
+  }
+}
+
+// The second slash ends the divisor in J/25 °C/mol, but is part of it in K / 2 °C/min.
+fn divides_in_turn(before: read Token?, slash: Token) -> Bool {
+  before is some(token)
+    and token.kind == :per
+    and (slash.is_spaced_slash or not token.is_spaced_slash)
+}
+
+pub fn starts_with_number(tokens: [Token]) -> Bool {
+  tokens.first_where(token => token.kind != :open)?.kind is some(:number(_))
+}
+
+// Gives each lone degree a fraction to itself. One that starts the text gets its number back, since
+// that's a quantity's amount. A target's first number has to be 1.
+pub fn set_apart(ratios: [Ratio], tokens: [Token], is_target: Bool) -> List<Ratio> {
+  var apart = ratios.flat_map(ratio => split(ratio))
+  (term, typed) = apart[0].lone_degree() else return apart
+  first_word = tokens.find_where(token => token.kind is :word(_)) else panic("a degree is a word")
+  is_first = tokens[..first_word].count(token => token.kind is :number(_)) == 1
+  if is_first and term.power == 1 and (typed.is_one() or not is_target) {
+    apart[0] = Ratio { top: typed, terms: [Term { unit: term.unit }] }
+  } else {
+    apart.insert(0, Ratio {})
+  }
+
+  apart
+}
+
+fn split(ratio: Ratio) -> List<Ratio> {
+  var parts =
+    ratio.terms.filter(term => term.typed is not none).map(term => Ratio { terms: [term] })
+  rest = Ratio { ..ratio, terms: ratio.terms.filter(term => term.typed is none) }
+  if rest == Ratio {} and not parts.is_empty() { return parts }
+
+  // The rest stays where it began, so 25 °C/1 atm and 2 L/25 °C both keep their order.
+  leading = ratio.terms.find_where(term => term.typed is none) else parts.size
+  parts.insert(if ratio.top.is_one() { leading } else { 0 }, rest)
+  parts
+}
