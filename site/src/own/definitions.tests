@@ -1,5 +1,6 @@
 import ../numbers/fraction { Fraction }
 import ../reading/samples { pick }
+import ../units/quantity { Sense }
 import ../units/ratio { UnitId }
 import ../units/writing
 import ../working/attempt { Attempt }
@@ -21,10 +22,10 @@ fn refusal(lines: Str) -> Text {
   "accepted"
 }
 
-fn answer(lines: Str, quantity: Str, target: Str) -> Text {
+fn answer(lines: Str, quantity: Str, target: Str, sense: Sense? = none) -> Text {
   catalog = build(defined(lines)).catalog
-  found =
-    Attempt(catalog, Question { quantity, target }).conversion?.answer() else return "no answer"
+  found = Attempt(catalog, Question { quantity, target, sense }).conversion?.answer()
+    else return "no answer"
   writing.write(catalog, found).text()
 }
 
@@ -88,8 +89,14 @@ test "a unit converts as its definition does" (first: u8, rest: List<u8>) {
   text =
     "5 " + ([first] + rest.first_items(2)).map(choice => "({pick(factors, choice)})").join(" × ")
   lines = "notch = 5 deltaC; thing = {text}"
+
+  // A field asks what a degree stands for, where a definition has settled that.
+  catalog = build(defined(lines)).catalog
+  thing = catalog.find("thing") else panic("it was defined")
+  sense = if catalog.unit(thing).origin == :step { Sense.change } else { :reading }
   for target in ["°C", "°F", "K", "deltaF", "1/°C", "s", "1", text] {
-    expect answer(lines, "1 thing", target) == answer(lines, text, target)
+    expect answer(lines, "1 thing", target, sense: sense)
+      == answer(lines, text, target, sense: sense)
   }
 }
 

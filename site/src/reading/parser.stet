@@ -75,7 +75,7 @@ pub fn read_quantity(catalog: Catalog, text: Str, is_field: Bool = false) -> Qua
 
 // A target may have a number of its own. With "250 mL", the answer is how many of those there are.
 pub fn read_target(catalog: Catalog, text: Str) -> Measure fails Problem {
-  var parser = Parser.new(catalog, text, true, false)
+  var parser = Parser.new(catalog, text, true, true)
   var ratios = parser.whole_text()
   if ratios.any(ratio => ratio.top.is_zero()) {
     fail parser.problem_since(0, "Nothing can be counted in units of zero.")

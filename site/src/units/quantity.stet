@@ -3,11 +3,16 @@ import ../numbers/rational { Rational }
 import ./mixed { Sum }
 import ./ratio { Ratio, Term, UnitId, number_of_product, product }
 
+// What a doubtful °C or °F stands for.
+pub type Sense = reading | change
+
 // What an amount is counted in. That's usually one ratio, such as L/100 km, but there's another
 // for each factor that's tacked on, as in cup × 0.53 g/mL. The first ratio's top number is 1.
 //
 // A mixed form lists its units from the largest down, and its amount counts the last of them.
-pub data Measure { ratios: List<Ratio>, mixed: List<UnitId> = [] } where ratios.size > 0
+// It only has a sense if its question had a doubtful degree, and that has been settled.
+pub data Measure { ratios: List<Ratio>, mixed: List<UnitId> = [], sense: Sense? = none }
+  where ratios.size > 0
 
 pub spec fn Measure.number(self) -> Rational { number_of_product(@ratios) }
 pub spec fn Measure.terms(self) -> [Term] { @ratios.flat_map(ratio => ratio.terms) }

@@ -1,51 +1,64 @@
 // What the page makes of its two fields, which it works out again at each keystroke.
 import ../reading/parser
-import ../reading/problem { Problem }
+import ../reading/problem { Problem, Refusal }
 import ../reading/two_ways
 import ../units/catalog { Catalog }
 import ../units/quantity { Measure, Quantity }
 import ../units/writing
 import ./conversion { Conversion, Question }
+import ./degrees
 import ./meaning { are_alike, leaves_degree_open }
 
 pub type Status = blank | unreadable(Problem) | understood(words: Text)
 
 // There's a conversion once both fields are understood, unless it would only be flipped because of
 // how a slash was read. Then there's the second reading, to offer in its place.
+//
+// If a degree is doubtful, there's only a conversion once the question has a sense. That sense may
+// have no answer, and then there's a refusal.
 pub data Attempt {
   quantity: Status,
   target: Status,
+  is_like_for_like: Bool = false,
   conversion: Conversion? = none,
   second_reading: Question? = none,
+  is_doubtful: Bool = false,
+  refusal: Refusal? = none,
 }
 
 // Both fields can be read, and they measure the same thing.
 pub spec fn is_like_for_like(catalog: Catalog, question: Question) -> Bool {
-  quantity = parser.read_quantity(catalog, question.quantity) catch _ { return false }
+  quantity = parser.read_quantity(catalog, question.quantity, is_field: true) catch _ {
+    return false
+  }
+
   target = parser.read_target(catalog, question.target) catch _ { return false }
   are_alike(catalog, quantity.measure, target)
 }
 
 pub fn Attempt.new(catalog: Catalog, question: Question) -> Attempt {
   claim result.conversion is none or result.second_reading is none
-  claim result.converts_unflipped() == is_like_for_like(catalog, question)
+  claim result.is_like_for_like == is_like_for_like(catalog, question)
+  claim if not result.is_doubtful { result.converts_unflipped() == result.is_like_for_like }
   claim if result.second_reading is some(reading) {
     is_like_for_like(catalog, reading) and reading.target == question.target
   }
 
   // Nobody gets a number that rests on a guess between a reading and a change.
-  claim if result.conversion is some(shown) and shown.outcome.amount() is not none {
+  claim if question.sense is none
+      and result.conversion is some(shown)
+      and shown.outcome.amount() is not none {
     not leaves_degree_open(catalog, shown.quantity.measure, shown.target)
       and not leaves_degree_open(catalog, shown.target, shown.quantity.measure)
   }
 
   // The conversion is the one for what was typed.
-  claim if result.conversion is some(shown) {
+  claim if not result.is_doubtful and result.conversion is some(shown) {
     identical(
       shown,
       Conversion(
         catalog,
-        parser.read_quantity(catalog, question.quantity),
+        parser.read_quantity(catalog, question.quantity, is_field: true),
         parser.read_target(catalog, question.target),
       ),
     )
@@ -55,36 +68,63 @@ pub fn Attempt.new(catalog: Catalog, question: Question) -> Attempt {
   (target, target_status) = try_target(catalog, question.target)
   var attempt = Attempt { quantity: quantity_status, target: target_status }
   (some(from), some(to)) = (quantity, target) else return attempt
-  conversion = Conversion(catalog, from, to)
-  if conversion.outcome is :flipped(_) | :zero_has_no_flip {
-    attempt.second_reading = unflipped_reading(catalog, question, conversion.target)
+
+  // Whether the units match doesn't depend on what a degree stands for.
+  unsettled = Conversion(catalog, from, to)
+  attempt.is_like_for_like = unsettled.outcome is :converted(_)
+  if unsettled.outcome is :flipped(_) | :zero_has_no_flip {
+    attempt.second_reading = unflipped_reading(catalog, question, to)
   }
 
-  if attempt.second_reading is none { attempt.conversion = conversion }
+  if attempt.second_reading is not none { return attempt }
+  if unsettled.outcome is :mismatched(_) or not degrees.is_doubtful(catalog, from.measure, to) {
+    return Attempt { ..attempt, conversion: unsettled }
+  }
+
+  attempt.is_doubtful = true
+  sense = question.sense else return attempt
+  given = if sense == :change { with_changes(catalog, question.quantity, from) } else { from }
+  attempt.conversion = degrees.convert_as(catalog, sense, given, to) catch refusal {
+    return Attempt { ..attempt, refusal }
+  }
+
   attempt
 }
 
-pub fn Attempt.converts_unflipped(self) -> Bool { @conversion?.outcome is some(:converted(_)) }
+// Only the amount may be zero, and brackets make a change part of that, as in (2 mol)(0 °C).
+fn with_changes(catalog: Catalog, text: Str, quantity: Quantity) -> Quantity {
+  plain = parser.read_quantity(catalog, text) catch _ { return quantity }
+  if plain.amount.is_zero() and not quantity.amount.is_zero() { plain } else { quantity }
+}
 
-// Nobody presses the button for a second reading and gets a flip, a refusal or another button.
+spec fn Attempt.converts_unflipped(self) -> Bool { @conversion?.outcome is some(:converted(_)) }
+
+// Nobody presses the button for a second reading and gets a flip, a mismatch or another such
+// button. They get the answer, unless there's a degree to ask about first.
 pub proof fn a_second_reading_gets_an_answer(catalog: Catalog, question: Question) {
   claim if Attempt(catalog, question) returns first
       and first.second_reading is some(reading)
       and Attempt(catalog, reading) returns pressed {
-    pressed.conversion?.outcome is some(:converted(_)) and pressed.second_reading is none
+    pressed.is_like_for_like
+      and (pressed.converts_unflipped() or pressed.is_doubtful)
+      and pressed.second_reading is none
   }
 }
 
 fn unflipped_reading(catalog: Catalog, question: Question, target: Measure) -> Question? {
   claim if result is some(reading) {
     reading.target == question.target
-      and are_alike(catalog, parser.read_quantity(catalog, reading.quantity).measure, target)
+      and are_alike(
+        catalog,
+        parser.read_quantity(catalog, reading.quantity, is_field: true).measure,
+        target,
+      )
   }
 
   for text in two_ways.second_readings(question.quantity) {
-    quantity = parser.read_quantity(catalog, text) catch _ { continue }
+    quantity = parser.read_quantity(catalog, text, is_field: true) catch _ { continue }
     if Conversion(catalog, quantity, target).outcome is :converted(_) {
-      return Question { ..question, quantity: text }
+      return Question { quantity: text, target: question.target }
     }
   }
 
@@ -92,7 +132,7 @@ fn unflipped_reading(catalog: Catalog, question: Question, target: Measure) -> Q
 }
 
 fn try_quantity(catalog: Catalog, text: Str) -> (Quantity?, Status) {
-  quantity = parser.read_quantity(catalog, text) catch problem {
+  quantity = parser.read_quantity(catalog, text, is_field: true) catch problem {
     return (none, not_understood(text, problem))
   }
 

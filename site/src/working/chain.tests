@@ -24,7 +24,7 @@ expect drawn("5 ft 11 in", "cm") == "71 [in] × 2.54 cm / 1 [in] ≈ 180.3 cm"
 expect drawn("1/3 yd", "ft + in") == "1/3 [yd] × 36 in / 1 [yd] = 12 in = 1 ft 0 in"
 expect drawn("50 °F", "K") == "(50 − 32) [°F] × 5 K / 9 [°F] + 273.15 K ≈ 283.2 K"
 expect drawn("20 °C", "°F") == "20 [°C] × 9 °F / 5 [°C] + 32 °F = 68 °F"
-expect drawn("20 °C", "2 °F/2") == drawn("20 °C", "°F")
+expect drawn("20 °C", "2 °F/2") == "20 [°C] × 9 °F / 5 [°C] = 36 °F"
 expect drawn("5 %", "1") == "5 [%] × 1 / 100 [%] = 0.05"
 
 // Reads a number as it's drawn, such as 12², (50 − 32) or (1.6 × 10⁻¹⁹)⁶. A field would refuse its

@@ -4,25 +4,28 @@ import ../numbers/rational { Rational, quotient, whole }
 import ../units/catalog { Catalog }
 import ../units/convert { Outcome, Scale, convert }
 import ../units/dimension { Dimension }
-import ../units/quantity { Measure, Quantity }
+import ../units/quantity { Measure, Quantity, Sense }
 import ../units/ratio { UnitId, net }
 import ../units/writing
 import ./attempt { Attempt }
+import ./degrees
 import ./factors { Factor, Route, equals_one, find_factors, multiplier, net_among }
 import ./meaning { are_alike, are_upside_down, in_base_units, is_thermometer }
 
 part proofs/conversion
 
-// What two thermometers read when water freezes.
-pub data FreezingPoints { from: Fraction, to: Fraction }
+// An amount on each of the two scales, such as what two thermometers read when water freezes.
+pub data Points { from: Fraction, to: Fraction }
 
 pub type Conversion {
   pub readonly quantity: Quantity,
   pub readonly target: Measure,
   pub readonly from: Scale,
   pub readonly to: Scale,
-  // This is none unless the quantity is a thermometer's reading.
-  pub readonly freezing_points: FreezingPoints?,
+  // This is none unless both sides are bare thermometers.
+  pub readonly freezing_points: Points?,
+  // Each is 0, unless that side's amount is a doubtful degree that was settled as a reading.
+  pub readonly zeros: Points,
   pub readonly outcome: Outcome,
   // Whether every factor between the two measures is exactly defined.
   pub readonly is_exact: Bool,
@@ -59,8 +62,13 @@ pub fn Conversion.new(catalog: Catalog, quantity: Quantity, target: Measure) -> 
   }
 
   freezing_points = find_freezing_points(catalog, quantity.measure, target)
-  from = scale_of(catalog, quantity.measure, freezing_points?.from)
-  to = scale_of(catalog, target, freezing_points?.to)
+  zeros = Points {
+    from: degrees.zero_of(catalog, quantity.measure),
+    to: degrees.zero_of(catalog, target),
+  }
+
+  from = scale_of(catalog, quantity.measure, freezing_points?.from, zeros.from)
+  to = scale_of(catalog, target, freezing_points?.to, zeros.to)
   outcome = convert(quantity.amount, from, to)
   proof scale_is_right(catalog, quantity.amount, have, target, freezing_points?.from, from)
   proof if outcome.amount() is some(answer) {
@@ -75,7 +83,7 @@ pub fn Conversion.new(catalog: Catalog, quantity: Quantity, target: Measure) -> 
   start = quantity.measure.ratio().raised_to(if outcome is :flipped(_) { -1 } else { 1 })
   factors = find_factors(catalog, start, target.ratio(), :every_step)
   is_exact = factors.all(factor => factor.is_exact)
-  Conversion { quantity, target, from, to, freezing_points, outcome, is_exact }
+  Conversion { quantity, target, from, to, freezing_points, zeros, outcome, is_exact }
 }
 
 // Whatever the page converts can be converted back, and comes back exactly as it was.
@@ -137,10 +145,11 @@ pub fn Conversion.factors(self, catalog: Catalog, route: Route) -> List<Factor> 
   found
 }
 
-// The quantity's amount and the answer's. A chain counts a thermometer's degrees from freezing.
+// The quantity's amount and the answer's. A chain counts a thermometer's degrees from freezing,
+// or from absolute zero.
 spec fn Conversion.counted_amounts(self) -> (Rational, Rational)? {
   (given, answer) = (@quantity.amount.worth(), (try @outcome.amount()).worth())
-  points = @freezing_points else return (given, answer)
+  points = @freezing_points else @zeros
   (given.minus(points.from.worth()), answer.minus(points.to.worth()))
 }
 
@@ -155,8 +164,8 @@ spec fn Conversion.is_in_proportion(self, catalog: Catalog) -> Bool {
     }
 }
 
-// What to type in the page's two fields.
-pub data Question { quantity: Text, target: Text }
+// What to type in the page's two fields, and what to choose for any doubtful degree in them.
+pub data Question { quantity: Text, target: Text, sense: Sense? = none }
 
 // The question that converts the answer back. It has the exact answer, and not the rounded one.
 // It's none if there's no answer, or if that's too long to be read.
@@ -170,7 +179,12 @@ pub fn Conversion.way_back(self, catalog: Catalog) -> Question? {
   if back.outcome.amount() == @quantity.amount { question } else { none }
 }
 
-fn scale_of(catalog: Catalog, measure: Measure, freezing_point: Fraction?) -> Scale {
+fn scale_of(
+  catalog: Catalog,
+  measure: Measure,
+  freezing_point: Fraction?,
+  zero_point: Fraction,
+) -> Scale {
   claim every kind: Text {
     result.dimension.power(kind) == catalog.power_of(measure.terms(), kind)
   }
@@ -179,19 +193,22 @@ fn scale_of(catalog: Catalog, measure: Measure, freezing_point: Fraction?) -> Sc
 
   ratio = measure.ratio()
   size = catalog.size_of(ratio)
-  zero =
-    freezing_point.map(reading => freezing_kelvins().minus(reading.times(size))) else Fraction(0)
+  zero = match freezing_point {
+    some(reading) => freezing_kelvins().minus(reading.times(size))
+    none => zero_point.times(size).negated()
+  }
+
   Scale { dimension: catalog.dimension_of(ratio.terms), size, zero }
 }
 
-// A temperature is a reading only when both sides are bare thermometer scales. In J/(g·°C), or on
-// the way to Δ°F, a degree is a step, and where the scale starts doesn't matter.
-fn find_freezing_points(catalog: Catalog, from: Measure, to: Measure) -> FreezingPoints? {
+// Unless the visitor has said so, a temperature is a reading only when both sides are bare
+// thermometer scales. In J/(g·°C), or on the way to Δ°F, a degree is a step.
+fn find_freezing_points(catalog: Catalog, from: Measure, to: Measure) -> Points? {
   claim counts_from(catalog, from, to, result?.from) and counts_from(catalog, to, from, result?.to)
 
   units = [try thermometer(catalog, from), try thermometer(catalog, to)]
   if not units.any(unit => catalog.has_shifted_zero(unit)) { return none }
-  FreezingPoints { from: freezing_point(catalog, units[0]), to: freezing_point(catalog, units[1]) }
+  Points { from: freezing_point(catalog, units[0]), to: freezing_point(catalog, units[1]) }
 }
 
 // The measure's unit, if an amount of it could be a thermometer's reading.
@@ -199,6 +216,7 @@ pub fn thermometer(catalog: Catalog, measure: Measure) -> UnitId? {
   claim (result is not none) == is_thermometer(catalog, measure)
   claim if result is some(found) { found == measure.terms()[0].unit }
 
+  if measure.sense is not none { return none }
   ratio = measure.ratio()
   unit = try ratio.lone_unit()
   is_temperature = catalog.unit_dimension(unit).matches(Dimension.base("temperature"))
@@ -216,7 +234,7 @@ fn freezing_point(catalog: Catalog, unit: UnitId) -> Fraction {
   freezing_kelvins().over(catalog.unit_size(unit))
 }
 
-fn freezing_kelvins() -> Fraction {
+pub fn freezing_kelvins() -> Fraction {
   claim result.worth() == quotient(27_315, 100)
 
   proof rational.quotient_of_wholes(27_315, 100)

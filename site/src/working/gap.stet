@@ -83,7 +83,7 @@ pub fn fill(catalog: Catalog, question: Question, leftover: Dimension, supplied:
   }
 
   // The longer text may be past a field's limits.
-  if not Attempt(catalog, filled).converts_unflipped() {
+  if not Attempt(catalog, filled).is_like_for_like {
     fail Refusal { message: "With that put in, the quantity would be too much to work with." }
   }
 

@@ -30,7 +30,7 @@ pub fn guess(catalog: Catalog, question: Question, conversion: Conversion) -> Gu
     })
   }
 
-  guesses.first_where(found => Attempt(catalog, found.question).converts_unflipped())
+  guesses.first_where(found => Attempt(catalog, found.question).is_like_for_like)
 }
 
 fn corrected(catalog: Catalog, conversion: Conversion, mix_up: MixUp) -> Guess {

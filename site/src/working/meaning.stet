@@ -2,6 +2,7 @@
 import ../numbers/rational { Rational, quotient, whole }
 import ../units/catalog { Catalog, Origin }
 import ../units/quantity { Measure }
+import ../units/ratio { UnitId }
 
 pub spec fn are_alike(catalog: Catalog, a: Measure, b: Measure) -> Bool {
   every kind: Text {
@@ -15,10 +16,11 @@ pub spec fn are_upside_down(catalog: Catalog, a: Measure, b: Measure) -> Bool {
   }
 }
 
-// One unit of temperature that isn't a step, with no power or number of its own.
+// One unit of temperature that isn't a step, with no power or number of its own, and not in doubt.
 pub spec fn is_thermometer(catalog: Catalog, measure: Measure) -> Bool {
   terms = measure.terms()
-  terms.size == 1
+  measure.sense is none
+    and terms.size == 1
     and terms[0].power == 1
     and measure.number() == whole(1)
     and catalog.origin(terms[0].unit) != :step
@@ -57,7 +59,8 @@ pub spec fn size(catalog: Catalog, measure: Measure) -> Rational {
 }
 
 // How much an amount of `measure` is, when it's converted to or from `other`. Between two
-// thermometers, °C and °F are counted from where water freezes, which is at 273.15 K.
+// thermometers, °C and °F are counted from where water freezes, which is at 273.15 K. An amount
+// that was settled as a reading is counted from absolute zero.
 pub spec fn in_base_units(
   catalog: Catalog,
   amount: Rational,
@@ -70,5 +73,23 @@ pub spec fn in_base_units(
     return amount.minus(whole(reading)).times(size(catalog, measure)).plus(quotient(27_315, 100))
   }
 
-  amount.times(size(catalog, measure))
+  amount.minus(zero_of(catalog, measure)).times(size(catalog, measure))
+}
+
+// Absolute zero is 273.15 K below where water freezes.
+pub spec fn absolute_zero(catalog: Catalog, unit: UnitId) -> Rational {
+  :freezes_at(reading) = catalog.origin(unit) else return whole(0)
+  whole(reading).minus(quotient(27_315, 100).over(catalog.unit_worth(unit)))
+}
+
+pub spec fn zero_of(catalog: Catalog, measure: Measure) -> Rational {
+  first = measure.ratios[0]
+  if measure.sense == :reading
+      and first.bottom.worth() == whole(1)
+      and first.terms is [term]
+      and term.power == 1 {
+    return absolute_zero(catalog, term.unit)
+  }
+
+  whole(0)
 }

@@ -1,13 +1,15 @@
 import ../numbers/numerals { with_power }
-import ../reading/parser { read_quantity, read_target }
 import ../reading/samples as typing { pick }
+import ../units/quantity { Sense }
 import ../units/standard { standard_catalog }
+import ./attempt { Attempt }
 import ./chain { Link, Side }
 import ./conversion { Conversion, Question }
 
-pub fn conversion_of(quantity: Str, target: Str) -> Conversion {
-  catalog = standard_catalog
-  Conversion(catalog, read_quantity(catalog, quantity), read_target(catalog, target))
+// The sense only matters if a degree is doubtful.
+pub fn conversion_of(quantity: Str, target: Str, sense: Sense = :change) -> Conversion {
+  Attempt(standard_catalog, Question { quantity, target, sense }).conversion
+    else panic("{quantity} to {target} isn't converted")
 }
 
 const families = [
@@ -58,15 +60,35 @@ fn side_text(side: Side) -> Text {
 
 // Each @ is a number and a degree alone, as one factor or divisor among others.
 const worked_problems: List<(Str, Str)> = [
-  ("1 mol × 8.314 J/mol K × @ ÷ 1 atm", "L"), ("2 mol * 8.314 J/mol K * @/1 atm", "L"),
-  ("(2 mol)(8.314 J/mol K)(@)/(1 atm)", "L"), ("(2 mol × @) ÷ 4 s", "mol K/min"),
-  ("100 g × 4.184 J/g °C × @", "kJ"), ("10 m × 1.2e-5/°F × @", "mm"), ("@ × 2 J/K", "J"),
-  ("@ times mol", "mol K"), ("@ (2 mol)", "mol K"), ("-3 (@)", "K"), ("2 L × @ ÷ @", "L"),
-  ("2 L × (@/@)", "mL"), ("@ / @", "%"), ("6 J/@", "J/K"), ("6 J per @/mol", "J/mol K"),
-  ("6 J / @ / mol", "J/mol K"), ("1/(@)", "1/K"), ("1 ÷ @", "K"), ("@ ÷ 2 °C/min", "s"),
-  ("@ / 2 min", "°F/100 h"), ("5.67e-8 W/m^2 K^4 × (@)^4", "W/m^2"), ("(@)^-2", "K^2"),
-  ("5 ft 3 in × @ ÷ 3 K", "ft + in"), ("3 m × 2 × °C × @", "m K^2"), ("900 J", "J/K × @"),
-  ("5 L/K", "L ÷ @"), ("5 L/K", "mL/@"), ("600 K", "2 × @"), ("7 ft K", "ft + in * @"),
+  ("1 mol × 8.314 J/mol K × @ ÷ 1 atm", "L"),
+  ("2 mol * 8.314 J/mol K * @/1 atm", "L"),
+  ("(2 mol)(8.314 J/mol K)(@)/(1 atm)", "L"),
+  ("(2 mol × @) ÷ 4 s", "mol K/min"),
+  ("100 g × 4.184 J/g °C × @", "kJ"),
+  ("10 m × 1.2e-5/°F × @", "mm"),
+  ("@ × 2 J/K", "J"),
+  ("@ times mol", "mol K"),
+  ("@ (2 mol)", "mol K"),
+  ("-3 (@)", "K"),
+  ("2 L × @ ÷ @", "L"),
+  ("2 L × (@/@)", "mL"),
+  ("@ / @", "%"),
+  ("6 J/@", "J/K"),
+  ("6 J per @/mol", "J/mol K"),
+  ("6 J / @ / mol", "J/mol K"),
+  ("1/(@)", "1/K"),
+  ("1 ÷ @", "K"),
+  ("@ ÷ 2 °C/min", "s"),
+  ("@ / 2 min", "°F/100 h"),
+  ("5.67e-8 W/m^2 K^4 × (@)^4", "W/m^2"),
+  ("(@)^-2", "K^2"),
+  ("5 ft 3 in × @ ÷ 3 K", "ft + in"),
+  ("3 m × 2 × °C × @", "m K^2"),
+  ("900 J", "J/K × @"),
+  ("5 L/K", "L ÷ @"),
+  ("5 L/K", "mL/@"),
+  ("600 K", "2 × @"),
+  ("7 ft K", "ft + in * @"),
 ]
 
 const celsius: List<Str> = [" °C", "°C", " degC", " ℃", "° C", " degrees Celsius", " deg C"]
@@ -107,6 +129,19 @@ pub fn Homework.in_absolutes(self) -> Question {
   })
 }
 
+// Whether every reading is above absolute zero. None is just at it, since they go by tenths.
+pub fn Homework.is_possible(self) -> Bool {
+  question = @with_each(given => if given.tenths < if given.is_fahrenheit { -4596 } else { -2731 } {
+    "!"
+  } else {
+    ""
+  })
+
+  not (question.quantity + question.target).has('!')
+}
+
 pub fn Homework.in_steps(self) -> Question {
-  @with_each(given => given.written("{given.tenths}e-1", if given.is_fahrenheit { " Δ°F" } else { " Δ°C" }))
+  @with_each(
+    given => given.written("{given.tenths}e-1", if given.is_fahrenheit { " Δ°F" } else { " Δ°C" })
+  )
 }

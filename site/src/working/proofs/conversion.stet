@@ -94,7 +94,7 @@ proof fn one_amount_for_each_value(
 proof fn degrees_from_freezing(
   given: Fraction,
   answer: Fraction,
-  points: FreezingPoints,
+  points: Points,
   from: Scale,
   to: Scale,
 ) {

@@ -1,0 +1,120 @@
+// A °C or °F may be a thermometer's reading or a change in temperature. This finds the questions
+// whose text can't say which, and works them out in the sense that the visitor chooses.
+import ../numbers/fraction { Fraction }
+import ../numbers/numerals
+import ../reading/problem { Refusal }
+import ../units/catalog { Catalog }
+import ../units/dimension { Dimension }
+import ../units/quantity { Measure, Quantity, Sense }
+import ../units/ratio { Ratio, Term, UnitId }
+import ./conversion { Conversion, freezing_kelvins }
+import ./meaning
+
+pub fn is_doubtful(catalog: Catalog, a: Measure, b: Measure) -> Bool {
+  has_doubt(catalog, a, b) or has_doubt(catalog, b, a)
+}
+
+fn has_doubt(catalog: Catalog, measure: Measure, other: Measure) -> Bool {
+  measure.ratios.any(ratio => ratio.lone_degree() is not none)
+    or (amount_degree(catalog, measure) is not none
+      and not (is_bare(catalog, measure) and is_bare(catalog, other)))
+}
+
+// The °C or °F that an amount of this measure stands alone with, as in 25 °C and 25 °C × 2 mol.
+pub fn amount_degree(catalog: Catalog, measure: Measure) -> UnitId? {
+  unit = try first_unit(measure)
+  if catalog.has_shifted_zero(unit) { unit } else { none }
+}
+
+fn is_bare(catalog: Catalog, measure: Measure) -> Bool {
+  measure.ratios.size == 1
+    and first_unit(measure) is some(unit)
+    and catalog.unit_dimension(unit).matches(Dimension.base("temperature"))
+}
+
+fn first_unit(measure: Measure) -> UnitId? {
+  if measure.ratios[0].bottom.is_one() { measure.ratios[0].lone_unit() } else { none }
+}
+
+// Converts with every doubtful degree in that sense, or says why there's no answer.
+pub fn convert_as(
+  catalog: Catalog,
+  sense: Sense,
+  quantity: Quantity,
+  target: Measure,
+) -> Conversion {
+  given = Quantity { ..quantity, measure: settled(catalog, quantity.measure, sense) }
+  check_amount(catalog, given)
+  conversion = Conversion(catalog, given, settled(catalog, target, sense))
+  if conversion.answer() is some(answer) and is_too_cold(catalog, answer) {
+    fail Refusal { message: "The answer would be below absolute zero, and nothing is that cold." }
+  }
+
+  conversion
+}
+
+// The amount at which there's none of a measure. That's only other than 0 for a reading.
+pub fn zero_of(catalog: Catalog, measure: Measure) -> Fraction {
+  if measure.sense == :reading and amount_degree(catalog, measure) is some(unit) {
+    return absolute_zero(catalog, unit)
+  }
+
+  Fraction(0)
+}
+
+// What a thermometer reads at absolute zero.
+pub fn absolute_zero(catalog: Catalog, unit: UnitId) -> Fraction {
+  :freezes_at(reading) = catalog.unit(unit).origin else return Fraction(0)
+  Fraction(reading).minus(freezing_kelvins().over(catalog.unit_size(unit)))
+}
+
+fn is_too_cold(catalog: Catalog, quantity: Quantity) -> Bool {
+  zero = zero_of(catalog, quantity.measure)
+  not zero.is_zero() and quantity.amount.minus(zero).is_negative()
+}
+
+fn check_amount(catalog: Catalog, quantity: Quantity) {
+  if is_too_cold(catalog, quantity) {
+    fail too_cold(catalog, quantity.amount, quantity.measure.ratios[0].terms[0])
+  }
+}
+
+// Puts each lone degree's number into its fraction.
+fn settled(catalog: Catalog, measure: Measure, sense: Sense) -> Measure {
+  var ratios = List<Ratio>()
+  for ratio in measure.ratios { ratios.push(settled_ratio(catalog, ratio, sense)) }
+  Measure { ..measure, ratios, sense }
+}
+
+fn settled_ratio(catalog: Catalog, ratio: Ratio, sense: Sense) -> Ratio {
+  (term, typed) = ratio.lone_degree() else return ratio
+  count = match sense {
+    :reading => typed.minus(absolute_zero(catalog, term.unit))
+    :change => typed
+  }
+
+  if count.is_negative() and sense == :reading { fail too_cold(catalog, typed, term) }
+  if not count.is_positive() {
+    reason = if count.is_negative() {
+      "has a minus sign, and that can only start a quantity"
+    } else if term.power < 0 {
+      "is zero, and nothing can be divided by zero"
+    } else {
+      "is zero, and multiplying by zero leaves nothing to convert"
+    }
+
+    fail Refusal { message: "As a {sense.name}, {degree_text(catalog, typed, term)} {reason}." }
+  }
+
+  Ratio { ..Ratio { top: count }.raised_to(term.power), terms: ratio.terms }
+}
+
+fn too_cold(catalog: Catalog, reading: Fraction, term: Term) -> Refusal {
+  Refusal {
+    message: "{degree_text(catalog, reading, term)} is below absolute zero, and nothing is that cold.",
+  }
+}
+
+fn degree_text(catalog: Catalog, number: Fraction, term: Term) -> Text {
+  "{numerals.faithful(number)} {catalog.symbol(term.unit)}"
+}
