@@ -2,9 +2,11 @@
 import ../numbers/fraction { Fraction }
 import ../numbers/numerals { Digits }
 import ../units/catalog { Catalog }
-import ../units/ratio { Ratio }
+import ../units/quantity { Quantity }
+import ../units/ratio { Ratio, Term }
 import ../units/writing
 import ./conversion { Conversion }
+import ./degrees
 import ./factors { Factor, Route }
 import ./strike { Standing, strike }
 
@@ -36,8 +38,7 @@ pub fn lay_out(
   digits: Digits,
 ) -> List<Link> {
   factors = conversion.factors(catalog, route)
-  drafts = givens(catalog, conversion, conversion.exponent())
-    + factors.map(factor => draft_factor(catalog, factor))
+  drafts = givens(catalog, conversion) + factors.map(factor => draft_factor(catalog, factor))
   ending = shift(catalog, conversion) + results(catalog, conversion, digits)
   struck(drafts) + ending.map(draft => unstruck(draft))
 }
@@ -79,19 +80,48 @@ fn to_link(draft: Draft, left: [Standing], groups: [Text]) -> Link {
   Link { sign: draft.sign, top, bottom, caption: draft.caption }
 }
 
-// The fractions that were typed, which are upside down if `exponent` is -1.
-fn givens(catalog: Catalog, conversion: Conversion, exponent: Int) -> List<Draft> {
-  var ratios = copy conversion.quantity.measure.ratios
-  ratios[0].top = conversion.quantity.amount
-  caption = if exponent < 0 { "given, flipped" } else { "given" }
-  var drafts =
-    ratios.map(ratio => Draft { ..draft_ratio(catalog, ratio.raised_to(exponent)), caption })
+// The fractions that were typed, which are upside down if the quantity is flipped.
+fn givens(catalog: Catalog, conversion: Conversion) -> List<Draft> {
+  caption = if conversion.is_flipped() { "given, flipped" } else { "given" }
+  var drafts = draft_quantity(catalog, conversion.quantity, conversion.exponent(), caption)
   drafts[0].sign = ""
   if conversion.freezing_points is some(points) and not points.from.is_zero() {
     drafts[0].top = "({drafts[0].top} − {numerals.faithful(points.from)})"
   }
 
   drafts
+}
+
+fn draft_quantity(
+  catalog: Catalog,
+  quantity: Quantity,
+  exponent: Int,
+  caption: Str,
+) -> List<Draft> {
+  var ratios = copy quantity.measure.ratios
+  ratios[0].top = quantity.amount
+  if degrees.amount_degree(catalog, quantity.measure) is not none {
+    ratios[0].terms[0].typed = quantity.amount
+  }
+
+  ratios.map(ratio => {
+    if quantity.measure.sense == :reading and ratio.lone_degree() is some((term, reading)) {
+      return draft_reading(catalog, reading, Term { ..term, power: term.power * exponent })
+    }
+
+    Draft { ..draft_ratio(catalog, ratio.raised_to(exponent)), caption }
+  })
+}
+
+fn draft_reading(catalog: Catalog, reading: Fraction, term: Term) -> Draft {
+  offset = numerals.faithful(degrees.absolute_zero(catalog, term.unit).negated())
+  counted = numerals.with_power("({numerals.faithful(reading)} + {offset})", term.power.abs())
+  draft = Draft {
+    units: standings(catalog, Ratio { terms: [term] }),
+    caption: "from absolute zero",
+  }
+
+  if term.power < 0 { Draft { ..draft, bottom: counted } } else { Draft { ..draft, top: counted } }
 }
 
 fn draft_ratio(catalog: Catalog, ratio: Ratio) -> Draft {
@@ -117,34 +147,60 @@ fn raised_number(number: Fraction, power: Int) -> Text {
   numerals.with_power(if text.has(' ') { "({text})" } else { text }, power)
 }
 
-// A thermometer's reading is counted up from the freezing point, once its degrees are converted.
+// Once the degrees are converted, a thermometer's reading is counted up from where the chain began.
 fn shift(catalog: Catalog, conversion: Conversion) -> List<Draft> {
-  points = conversion.freezing_points else return []
-  if points.to.is_zero() { return [] }
-  draft = draft_ratio(catalog, Ratio { top: points.to, terms: conversion.target.ratio().terms })
+  start = conversion.freezing_points?.to else conversion.zeros.to
+  if start.is_zero() or has_reading_inside(conversion) { return [] }
+  draft = draft_ratio(catalog, Ratio { top: start.abs(), terms: conversion.target.ratio().terms })
+  if conversion.freezing_points is none {
+    return [Draft { ..draft, sign: "−", caption: "absolute zero" }]
+  }
+
   [Draft { ..draft, sign: "+", caption: "freezing" }]
 }
 
-// What the chain comes to. If the target is like L/100 km or ft + in, that's then restated.
+// The target has a reading among other factors, as in L × 50 °C.
+fn has_reading_inside(conversion: Conversion) -> Bool {
+  ratios = conversion.target.ratios
+  conversion.target.sense == :reading
+    and ratios.size > 1
+    and (not conversion.zeros.to.is_zero() or ratios.any(ratio => ratio.lone_degree() is not none))
+}
+
+// What the chain comes to. If the target is like L/100 km or ft + in, that's then restated. If it
+// has a reading inside, it's first split into the target's factors, to show how that's counted.
 fn results(catalog: Catalog, conversion: Conversion, digits: Digits) -> List<Draft> {
   answer = conversion.answer() else return []
   target = answer.measure.ratio()
-  value = answer.amount.times(target.value())
-  product = Draft {
-    sign: if conversion.is_exact and numerals.fits(value, digits) { "=" } else { "≈" },
-    top: numerals.display(value, digits),
-    units: standings(catalog, target),
-  }
-
-  if target.value().is_one() and answer.measure.mixed.is_empty() { return [product] }
-  written = writing.write(catalog, answer, digits: digits)
-  [
-    product,
+  is_split = has_reading_inside(conversion)
+  count = if is_split { answer.amount.minus(conversion.zeros.to) } else { copy answer.amount }
+  value = count.times(target.value())
+  var drafts: List<Draft> = [
     Draft {
-      sign: if conversion.is_exact and not written.is_rounded { "=" } else { "≈" },
-      top: written.text(),
+      sign: equals_sign(conversion, numerals.fits(value, digits)),
+      top: numerals.display(value, digits),
+      units: standings(catalog, target),
     },
   ]
+
+  if is_split {
+    drafts += draft_quantity(
+      catalog,
+      Quantity { ..answer, amount: numerals.rounded(answer.amount, digits) },
+      1,
+      "",
+    )
+    drafts[1].sign = equals_sign(conversion, numerals.fits(answer.amount, digits))
+  } else if target.value().is_one() and answer.measure.mixed.is_empty() {
+    return drafts
+  }
+
+  written = writing.write(catalog, answer, digits: digits)
+  drafts + [Draft { sign: equals_sign(conversion, not written.is_rounded), top: written.text() }]
+}
+
+fn equals_sign(conversion: Conversion, fits: Bool) -> Str {
+  if conversion.is_exact and fits { "=" } else { "≈" }
 }
 
 fn standings(catalog: Catalog, ratio: Ratio) -> List<Standing> {

@@ -1,12 +1,17 @@
 import unicode
 import ../reading/parser { read_quantity }
 import ../reading/samples as typing { pick }
+import ../units/quantity { Sense }
 import ../units/ratio { Term, gathered, product }
 import ../units/standard { standard_catalog }
-import ./samples { Pair, chain_text, conversion_of, sample_conversion }
+import ./attempt { Attempt }
+import ./conversion { Question }
+import ./samples { Homework, Pair, chain_text, conversion_of, sample_conversion }
 
-fn drawn(quantity: Str, target: Str) -> Text {
-  chain_text(lay_out(standard_catalog, conversion_of(quantity, target), :shortcuts, 4))
+fn drawn(quantity: Str, target: Str, sense: Sense = :change) -> Text {
+  chain_text(
+    lay_out(standard_catalog, conversion_of(quantity, target, sense: sense), :shortcuts, 4)
+  )
 }
 
 expect drawn("2 gal/min/ft^2", "mm/h")
@@ -27,11 +32,29 @@ expect drawn("20 °C", "°F") == "20 [°C] × 9 °F / 5 [°C] + 32 °F = 68 °F"
 expect drawn("20 °C", "2 °F/2") == "20 [°C] × 9 °F / 5 [°C] = 36 °F"
 expect drawn("5 %", "1") == "5 [%] × 1 / 100 [%] = 0.05"
 
+expect drawn("2 L × 50 °C ÷ 25 °C", "L", sense: :reading)
+  == "2 L × (50 + 273.15) [°C] × 1 / (25 + 273.15) [°C] ≈ 2.168 L"
+
+expect drawn("2 L × 50 °C ÷ 25 °C", "L") == "2 L × 50 [°C] × 1 / 25 [°C] = 4 L"
+
+expect drawn("300 K × 2", "°C", sense: :reading)
+  == "300 [K] × 2 × 1 °C / 1 [K] − 273.15 °C ≈ 326.9 °C"
+
+expect drawn("-40 °F", "1/°R", sense: :reading)
+  == "1 / (−40 + 459.67) [°F] × 1 [°F] / 1 °R ≈ 0.002383 / °R"
+
+expect drawn("596.3 °C mol", "°C × 2 mol", sense: :reading)
+  == "596.3 °C mol = 596.3 °C mol = (25 + 273.15) °C × 2 mol = 25 °C × 2 mol"
+
 // Reads a number as it's drawn, such as 12², (50 − 32) or (1.6 × 10⁻¹⁹)⁶. A field would refuse its
 // larger powers.
 fn read_number(text: Str) -> Fraction {
   if text.cut_text(" − ") is (reading, some(point)) {
     return read_number(reading.trim_prefix("(")).minus(read_number(point.trim_suffix(")")))
+  }
+
+  if text.cut_text(" + ") is (reading, some(offset)) and not text.has('(') {
+    return read_number(reading).plus(read_number(offset))
   }
 
   if text.cut(')') is (inside, some(power)) {
@@ -103,17 +126,67 @@ test "a thermometer's chain, worked as it's drawn, comes to the answer" (
   from: (u8, u8),
   to: (u8, u8),
   route: Route,
+  sense: Sense,
 ) {
-  conversion = conversion_of(
-    "{reading} {pick(thermometers, from.0)}{pick(ones, from.1)}",
-    pick(thermometers, to.0) + pick(ones, to.1),
-  )
-  links = lay_out(standard_catalog, conversion, route, 6)
-  var total = Fraction(1)
-  for link in links[..links.size - 1] {
-    value = read_link(link).value()
-    total = if link.sign == "+" { total.plus(value) } else { total.times(value) }
+  question = Question {
+    quantity: "{reading} {pick(thermometers, from.0)}{pick(ones, from.1)}",
+    target: pick(thermometers, to.0) + pick(ones, to.1),
+    sense,
   }
 
-  expect conversion.outcome == :converted(total)
+  attempt = Attempt(standard_catalog, question)
+  conversion = attempt.conversion else {
+    expect sense == :reading
+      and attempt.refusal is some(refusal)
+      and refusal.message.contains("below absolute zero")
+    return
+  }
+
+  check_chain(conversion, route)
+}
+
+test "whichever sense is chosen, the chain as it's drawn comes to the answer" (
+  homework: Homework,
+  sense: Sense,
+  route: Route,
+) {
+  conversion = Attempt(standard_catalog, Question { ..homework.as_typed(), sense }).conversion
+  if conversion?.answer() is not none and conversion is some(shown) { check_chain(shown, route) }
+}
+
+// Works out what's between each = and the next, as a student would.
+fn worked_out(links: [Link]) -> List<Ratio> {
+  var totals = List<Ratio>()
+  for link in links {
+    ratio = read_link(link)
+    total = if link.sign is "" | "=" | "≈" { none } else { totals.pop() }
+    totals.push(match (total, link.sign) {
+      (none, _) => ratio
+      (some(sum), "+") => Ratio { top: sum.value().plus(ratio.value()), terms: sum.terms }
+      (some(sum), "−") => Ratio { top: sum.value().minus(ratio.value()), terms: sum.terms }
+      (some(factors), _) => factors.times(ratio)
+    })
+  }
+
+  totals
+}
+
+fn check_chain(conversion: Conversion, route: Route) {
+  answer = conversion.answer() else panic("there's no answer")
+  var links = lay_out(standard_catalog, conversion, route, 20)
+
+  // An answer that's restated is written as it is above the chain.
+  if links.count(link => link.sign is "=" | "≈") > 1 {
+    expect links.pop()?.top.number == writing.write(standard_catalog, answer, digits: 20).text()
+  }
+
+  // It's the count of the target that's drawn, unless the target's own reading is drawn after it.
+  totals = worked_out(links)
+  count = if totals.size > 2 { answer.amount.minus(conversion.zeros.to) } else { answer.amount }
+  value = count.times(answer.measure.ratio().value())
+  expect totals[0].value() == value or chain_text(links).contains("…")
+  for total in totals {
+    expect gathered(total.terms + answer.measure.ratio().raised_to(-1).terms).is_empty()
+    expect total.value() == value or numerals.rounded(total.value().over(value), 9).is_one()
+  }
 }

@@ -52,6 +52,14 @@ fn about_flip(catalog: Catalog, conversion: Conversion) -> Note {
 }
 
 fn about_temperature(catalog: Catalog, conversion: Conversion) -> Note? {
+  if conversion.target.sense == :reading {
+    return Note {
+      title: "Counted from absolute zero",
+      text: "A reading can only be multiplied or divided once it's counted from absolute zero, which "
+        + "is −273.15 °C or −459.67 °F. A degree that's part of another unit is still a step.",
+    }
+  }
+
   if conversion.freezing_points is none {
     terms = conversion.quantity.ratio().terms + conversion.target.ratio().terms
     if not terms.any(term => catalog.has_shifted_zero(term.unit)) { return none }

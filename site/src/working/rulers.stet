@@ -33,7 +33,7 @@ pub fn Span.nearest_mark(self, amount: Fraction) -> Int {
 
 // Whether the span has the conversion's amount in it, and can all be converted.
 pub fn Span.suits(self, conversion: Conversion) -> Bool {
-  @has(conversion.quantity.amount) and not (conversion.is_flipped() and @has(Fraction(0)))
+  @has(conversion.quantity.amount) and not (conversion.is_flipped() and @has(conversion.zeros.from))
 }
 
 fn Span.has(self, amount: Fraction) -> Bool {
@@ -52,13 +52,12 @@ pub data Ruler { title: Text, ticks: List<Tick> }
 pub fn span_around(catalog: Catalog, conversion: Conversion) -> Span {
   amount = conversion.quantity.amount
   spacing = round_spacing(catalog, least_major(conversion), conversion.quantity.measure.mixed)
-  is_centered = conversion.is_flipped() or conversion.freezing_points is not none
-  near_end = if is_centered {
-    amount.abs().over(spacing.major).to_whole(:half_up).minus(Fraction(3))
-  } else {
-    Fraction(0)
+  if not conversion.zeros.from.is_zero() {
+    return span_of_reading(amount, conversion.zeros.from, spacing)
   }
 
+  is_centered = conversion.is_flipped() or conversion.freezing_points is not none
+  near_end = if is_centered { centered_start(amount.abs(), spacing) } else { Fraction(0) }
   left_end = if amount.is_negative() {
     near_end.plus(Fraction(major_count)).negated()
   } else {
@@ -68,10 +67,26 @@ pub fn span_around(catalog: Catalog, conversion: Conversion) -> Span {
   Span { first: left_end.times(Fraction(spacing.divisions)), spacing }
 }
 
+fn centered_start(amount: Fraction, spacing: Spacing) -> Fraction {
+  amount.over(spacing.major).to_whole(:half_up).minus(Fraction(3))
+}
+
+// The slider stops short of absolute zero, unless the reading is below the first mark above that.
+fn span_of_reading(reading: Fraction, zero: Fraction, spacing: Spacing) -> Span {
+  var first = centered_start(reading, spacing).times(Fraction(spacing.divisions))
+  coldest = zero.over(spacing.minor()).to_whole(:ceiling)
+  if first.is_below(coldest) { first = coldest }
+  own_mark = reading.over(spacing.minor()).to_whole(:floor)
+  Span { first: if own_mark.is_below(first) { own_mark } else { first }, spacing }
+}
+
 fn least_major(conversion: Conversion) -> Fraction {
-  size = conversion.quantity.amount.abs()
+  size = conversion.quantity.amount.minus(conversion.zeros.from).abs()
   if conversion.is_flipped() { return size.over(Fraction(15)) }
-  if conversion.freezing_points is not none { return size.over(Fraction(50)).plus(Fraction(6)) }
+  if conversion.freezing_points is not none or not conversion.zeros.from.is_zero() {
+    return size.over(Fraction(50)).plus(Fraction(6))
+  }
+
   if size.is_zero() { Fraction(1) } else { size.over(Fraction(6)) }
 }
 

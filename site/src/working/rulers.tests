@@ -1,5 +1,7 @@
 import ../units/standard { standard_catalog }
-import ./samples { Pair, conversion_of, sample_conversion }
+import ./attempt { Attempt }
+import ./conversion { Question }
+import ./samples { Homework, Pair, conversion_of, sample_conversion }
 
 fn both(conversion: Conversion) -> List<Ruler> {
   span = span_around(standard_catalog, conversion)
@@ -89,5 +91,31 @@ test "any mixed form gets rulers that have the amount and numbered marks, whiche
       < span_around(standard_catalog, conversion).percent_at(conversion.quantity.amount)
       < 100.0
     for ruler in both(conversion) { expect 4 <= ruler.legible_ticks(0.0).size <= 13 }
+  }
+}
+
+fn check_rulers(conversion: Conversion) {
+  span = span_around(standard_catalog, conversion)
+  expect span.suits(conversion)
+  for ruler in both(conversion) {
+    places = ruler.ticks.map(tick => tick.percent)
+    expect places[0] >= 0.0 and places[places.size - 1] <= 100.0
+    expect 4 <= ruler.legible_ticks(0.0).size <= 13
+  }
+}
+
+test "a question with a reading in it gets rulers" (homework: Homework) {
+  attempt = Attempt(standard_catalog, Question { ..homework.as_typed(), sense: :reading })
+  if attempt.conversion is some(conversion) { check_rulers(conversion) }
+}
+
+test "a reading's rulers stop short of absolute zero, whichever way up" {
+  for reading in ["-273.149", "-272", "-196", "-40", "0", "25", "1e9"] {
+    for target in ["K", "1/K"] {
+      conversion = conversion_of("{reading} °C × 2", target, sense: :reading)
+      check_rulers(conversion)
+      first = span_around(standard_catalog, conversion).amount_at(0)
+      expect conversion.zeros.from.is_below(first) == ((reading, target) != ("-273.149", "K"))
+    }
   }
 }
