@@ -1,7 +1,8 @@
 // Finds each number that stands alone with a °C or °F, as one factor or divisor of a field. That
 // may be a thermometer's reading, so the parser mustn't multiply its number into any other.
+import ../numbers/fraction { Fraction }
 import ../units/catalog { Catalog }
-import ../units/ratio { Ratio, Term }
+import ../units/ratio { Ratio, Term, product }
 import ./parser { find_unit }
 import ./tokens { Token }
 
@@ -60,10 +61,11 @@ pub fn starts_with_number(tokens: [Token]) -> Bool {
 // Gives each lone degree a fraction to itself. One that starts the text gets its number back, since
 // that's a quantity's amount. A target's first number has to be 1.
 pub fn set_apart(ratios: [Ratio], tokens: [Token], is_target: Bool) -> List<Ratio> {
-  var apart = ratios.flat_map(ratio => split(ratio))
-  (term, typed) = apart[0].lone_degree() else return apart
-  first_word = tokens.find_where(token => token.kind is :word(_)) else panic("a degree is a word")
+  first_word = tokens.find_where(token => token.kind is :word(_)) else tokens.size
   is_first = tokens[..first_word].count(token => token.kind is :number(_)) == 1
+  var apart =
+    split(ratios[0], is_first) + ratios[1..].flat_map(ratio => split(ratio, ratio.top.is_one()))
+  (term, typed) = apart[0].lone_degree() else return apart
   if is_first and term.power == 1 and (typed.is_one() or not is_target) {
     apart[0] = Ratio { top: typed, terms: [Term { unit: term.unit }] }
   } else {
@@ -73,14 +75,32 @@ pub fn set_apart(ratios: [Ratio], tokens: [Token], is_target: Bool) -> List<Rati
   apart
 }
 
-fn split(ratio: Ratio) -> List<Ratio> {
+// If a degree may lead, 25 °C/1 atm and 2 L/25 °C both keep their order. In 2 (25 °C) it may not.
+fn split(ratio: Ratio, may_lead: Bool) -> List<Ratio> {
   var parts =
     ratio.terms.filter(term => term.typed is not none).map(term => Ratio { terms: [term] })
   rest = Ratio { ..ratio, terms: ratio.terms.filter(term => term.typed is none) }
   if rest == Ratio {} and not parts.is_empty() { return parts }
-
-  // The rest stays where it began, so 25 °C/1 atm and 2 L/25 °C both keep their order.
   leading = ratio.terms.find_where(term => term.typed is none) else parts.size
-  parts.insert(if ratio.top.is_one() { leading } else { 0 }, rest)
+  parts.insert(if may_lead { leading } else { 0 }, rest)
   parts
+}
+
+// A degree that's a field's only unit goes with its amount, so 25 × (°C) is 25 °C, and the target
+// °C/2 is °C ÷ 2.
+pub fn with_whole_unit_first(
+  catalog: Catalog,
+  take ratios: List<Ratio>,
+  is_target: Bool,
+) -> List<Ratio> {
+  [term] = ratios.flat_map(ratio => ratio.terms) else return ratios
+  if term.power != 1 or term.typed is not none or not catalog.has_shifted_zero(term.unit) {
+    return ratios
+  }
+
+  first = Ratio { top: if is_target { Fraction(1) } else { ratios[0].top }, terms: [term] }
+  if ratios[0] == first { return ratios }
+  if not is_target { ratios[0].top = Fraction(1) }
+  numbers = Ratio { ..product(ratios), terms: [] }
+  if numbers == Ratio {} { [first] } else { [first, numbers] }
 }

@@ -32,6 +32,9 @@ test rewritten {
   "-(25 °C) mol"         => "-25 °C × 1 mol"
   "-1 (25 °C)"           => "-1 × 25 °C"
   "3 W/(-40 °F)^4"       => "3 W ÷ (-40 °F)⁴"
+  "25 × (°C)"            => "25 °C"
+  "25 × 2 × °C"          => "25 °C × 2"
+  "-25 °C (2 mol)"       => "-25 °C × 2 mol"
   "(25 °C)"              => "25 °C"
   "(300 K × 2)"          => "600 K × 1"
 }

@@ -100,7 +100,7 @@ pub fn find_unit(catalog: Catalog, tokens: [Token]) -> (UnitId, Size)? {
 
 // Once a mixed form is multiplied by another unit, it can't be written as a mixed form again.
 fn Parser.measure(self, take ratios: List<Ratio>) -> Measure {
-  if @is_field and @only_looks_bare(ratios) { ratios.push(Ratio {}) }
+  if @only_looks_bare(ratios) { ratios.push(Ratio {}) }
   Measure { mixed: if ratios[0].above().size == 1 { @mixed } else { [] }, ratios }
 }
 
@@ -135,13 +135,19 @@ fn Parser.problem_here(self, message: Str) -> Problem {
 
 fn Parser.whole_text(edit self) -> List<Ratio> {
   ratios = @factors()
-  unread = @next_kind() else return lone_degrees.set_apart(ratios, @tokens, @is_target)
+  unread = @next_kind() else return @with_degrees_apart(ratios)
   fail @problem_here(match unread {
     :close => "This bracket was never opened."
     :number(_) => "This number needs a unit or a × before it."
     :minus => misplaced_minus
     else => "This doesn't belong here."
   })
+}
+
+fn Parser.with_degrees_apart(self, take ratios: List<Ratio>) -> List<Ratio> {
+  if not @is_field { return ratios }
+  apart = lone_degrees.set_apart(ratios, @tokens, @is_target)
+  lone_degrees.with_whole_unit_first(@catalog, apart, @is_target)
 }
 
 fn Parser.factors(edit self) -> List<Ratio> {

@@ -99,8 +99,43 @@ fn is_divisor(ratio: Ratio) -> Bool { ratio.top.is_one() and not ratio.bottom.is
 pub fn target_text(catalog: Catalog, measure: Measure) -> Text {
   larger = measure.mixed.first_items(max(measure.mixed.size - 1, 0))
   rest = unit_text(catalog, measure)
-  if rest.is_empty() or rest.starts_with("÷") { return spaced("1", rest) }
+
+  // Without its 1, the target 1 × 1 °C would be a bare thermometer.
+  needs_one = rest.starts_with("÷") or (rest.starts_with("×") and measure.sense is not none)
+  if rest.is_empty() or needs_one { return spaced("1", rest) }
   larger.map(unit => "{catalog.symbol(unit)} + ").join("") + rest.trim_prefix("× ")
+}
+
+// Makes a Δ°C of any step that would be written alone with a number, as in 2 °C/100 m, since a field
+// would take that for a doubtful degree.
+pub fn with_plain_steps(catalog: Catalog, take measure: Measure) -> Measure {
+  for position, edit ratio in measure.ratios {
+    if ratio.lone_degree() is not none { continue }
+    written = if position > 0 and is_divisor(ratio) { ratio.raised_to(-1) } else { copy ratio }
+    for at, term in written.terms {
+      if catalog.has_shifted_zero(term.unit) and looks_lone(written, term, position == 0) {
+        ratio.terms[at].unit =
+          catalog.find("Δ{catalog.symbol(term.unit)}") else panic("each thermometer has a step")
+      }
+    }
+  }
+
+  measure
+}
+
+// A first ratio that's only a degree is left as it is, since that's how it was typed.
+fn looks_lone(ratio: Ratio, term: Term, is_first: Bool) -> Bool {
+  has_number_below = not ratio.bottom.is_one()
+  match term.power {
+    1 => ratio.above().size == 1 and (has_number_below or (ratio.below().is_empty() and not is_first))
+    -1 => ratio.below().size == 1 and has_number_below
+    else => false
+  }
+}
+
+// Writes a quantity exactly, to be typed into a field.
+pub fn field_text(catalog: Catalog, quantity: Quantity) -> Text {
+  write(catalog, Quantity { ..quantity, measure: with_plain_steps(catalog, quantity.measure) }).text()
 }
 
 pub fn ratio_text(catalog: Catalog, ratio: Ratio) -> Text {

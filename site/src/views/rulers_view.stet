@@ -42,7 +42,7 @@ pub view Rulers(
 
   fn slide_to(mark: Int) {
     quantity = Quantity { amount: @span.amount_at(mark), measure: conversion.quantity.measure }
-    next = Question { ..question, quantity: writing.write(catalog, quantity).text() }
+    next = Question { ..question, quantity: writing.field_text(catalog, quantity) }
     @held = Held { question: next, span: @span }
     on.ask(next)
   }

@@ -171,8 +171,9 @@ pub data Question { quantity: Text, target: Text, sense: Sense? = none }
 // It's none if there's no answer, or if that's too long to be read.
 pub fn Conversion.way_back(self, catalog: Catalog) -> Question? {
   question = Question {
-    quantity: writing.write(catalog, try @answer()).text(),
-    target: writing.target_text(catalog, @quantity.measure),
+    quantity: writing.field_text(catalog, try @answer()),
+    target: writing.target_text(catalog, writing.with_plain_steps(catalog, @quantity.measure)),
+    sense: @target.sense,
   }
 
   back = try Attempt(catalog, question).conversion

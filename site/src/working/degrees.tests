@@ -1,8 +1,10 @@
+import ../reading/parser { read_target }
+import ../reading/samples as typing { pick }
 import ../units/standard { standard_catalog }
 import ../units/writing
 import ./attempt { Attempt }
 import ./conversion { Question }
-import ./samples { Homework }
+import ./samples { Homework, conversion_of }
 
 fn amount_of(question: Question) -> Fraction? {
   Attempt(standard_catalog, question).conversion?.outcome.amount()
@@ -61,6 +63,7 @@ test meanings {
   "596.3 K", "25 °C"                           => "2 × 25 °C | 23.852 × 25 °C"
   "596.3 J", "°C × 2 J/K"                      => "25 °C × 2 J/K | 298.15 °C × 2 J/K"
   "(2 mol)(0 °C)", "mol K"                     => "546.3 mol·K | 0 mol·K"
+  "25 × (°C)", "1/K"                           => "20/5963 per K | 0.04 per K"
   "-40 °F × 2", "°R"                           => "839.34 °R | -80 °R"
   "100 g × 4.184 J/g °C × 25 Δ°C", "kJ"        => "10.46 kJ"
   "350 °F", "°C"                               => "530/3 °C"
@@ -93,4 +96,77 @@ test "a meaning that has no answer says why" {
   ] {
     expect result_of(quantity, target, sense).starts_with(reason)
   }
+}
+
+fn check_way_back(there: Conversion) {
+  back = there.way_back(standard_catalog) else panic("there's no way back")
+  returned = Attempt(standard_catalog, back).conversion else panic("the way back is refused")
+  expect (returned.outcome.amount(), returned.to.size, returned.to.zero)
+    == (there.quantity.amount, there.from.size, there.from.zero)
+  expect back.sense == there.target.sense
+}
+
+test "whichever sense is chosen, converting back returns the original" (
+  homework: Homework,
+  sense: Sense,
+) {
+  there = Attempt(standard_catalog, Question { ..homework.as_typed(), sense }).conversion
+  if there?.answer() is not none and there is some(shown) { check_way_back(shown) }
+}
+
+const factors: List<Str> =
+  "°C|°F|K|deltaC|1|3|1 °C|20 °C|-4 °F|2 K|5 min|s|°C/min|2 °C/min|1/°F|(°C)|(7 °C)^2".split_text(
+    "|"
+  )
+
+const signs: List<Str> = [" × ", " ÷ ", "/", " / ", " "]
+
+data Factor { sign: u8, choice: u8, has_brackets: Bool }
+
+fn jumble(first: u8, rest: [Factor]) -> Text {
+  pick(factors, first)
+    + rest.first_items(3)
+      .map(factor => {
+        text = pick(factors, factor.choice)
+        pick(signs, factor.sign) + if factor.has_brackets { "({text})" } else { text }
+      })
+      .join("")
+}
+
+test "any jumble of degrees that gets an answer converts back, and can be typed again" (
+  first: u8,
+  rest: List<Factor>,
+  sense: Sense,
+) {
+  typed = jumble(first, rest)
+  units = (read_target(standard_catalog, typed) catch _ { return }).ratio().terms
+  dimension = standard_catalog.dimension_of(units)
+  for degree in ["K", "°F"] {
+    other = "{degree}^{dimension.power("temperature")} h^{dimension.power("time")}"
+    for (quantity, target) in [(typed, other), ("900 {other}", typed), (typed, typed)] {
+      question = Question { quantity, target, sense }
+      there = Attempt(standard_catalog, question).conversion else continue
+      if there.answer() is none { continue }
+      check_way_back(there)
+
+      // The slider does this.
+      retyped = writing.field_text(standard_catalog, there.quantity)
+      expect amount_of(Question { quantity: retyped, target, sense: there.target.sense })
+        == there.outcome.amount()
+    }
+  }
+}
+
+fn way_back(quantity: Str, target: Str, sense: Sense) -> Text {
+  back = conversion_of(quantity, target, sense: sense).way_back(standard_catalog) else return "none"
+  "{back.quantity} → {back.target}, {back.sense?.name else "no sense"}"
+}
+
+test way_back {
+  "2 L × 50 °C ÷ 25 °C", "L", :reading => "12926/5963 L → L × 50 °C ÷ 25 °C, reading"
+  "2 L × 50 °C ÷ 25 °C", "L", :change  => "4 L → L × 50 °C ÷ 25 °C, change"
+  "25 °C", "1/K", :reading             => "20/5963 per K → °C, reading"
+  "3 (0 °C)", "K", :change             => "0 K → °C × 1, change"
+  "5 × 1 K", "°C", :change             => "5 °C → 1 × 1 K, change"
+  "6.5 K/km", "°C/100 m", :reading     => "0.65 Δ°C/100 m → K/km, no sense"
 }

@@ -140,8 +140,10 @@ pub fn Homework.is_possible(self) -> Bool {
   not (question.quantity + question.target).has('!')
 }
 
+// A minus goes outside the brackets, since that's the only place for a step's.
 pub fn Homework.in_steps(self) -> Question {
-  @with_each(
-    given => given.written("{given.tenths}e-1", if given.is_fahrenheit { " Δ°F" } else { " Δ°C" })
-  )
+  @with_each(given => {
+    step = given.written("{Int(given.tenths).abs()}e-1", if given.is_fahrenheit { " Δ°F" } else { " Δ°C" })
+    if given.tenths < 0 { "-{step}" } else { step }
+  })
 }
