@@ -2,26 +2,43 @@ import icons { Icon }
 import widgets/toasts
 import widgets/tooltips
 import ./own/saved
+import ./units/quantity { Sense }
 import ./views/examples { Example }
 import ./views/field { Field }
 import ./views/sheet { Sheet }
 import ./views/shelf { Section, Shelf }
-import ./working/attempt { Attempt }
+import ./working/attempt { Attempt, Wording, wording_of }
 import ./working/conversion { Question }
 
-// The fields and the open tab are kept in the address, so a conversion can be bookmarked or sent to
-// someone.
+// The question and the open tab are kept in the address, so a conversion can be bookmarked or sent
+// to someone.
 view Page(
   edit have: Text = "0.15 gal/min/ft^2",
   edit want: Text = "mm/h",
+  edit degrees: Sense? = none,
   edit tab: Section = :examples,
 ) at "/" {
   var example = Example.sprinkler
-  live question = Question { quantity: @have, target: @want }
+  var last_wording: Wording? = none
+  live question = Question { quantity: @have, target: @want, sense: @degrees }
   live attempt = Attempt(saved.catalog, @question)
   live way_back = @attempt.conversion?.way_back(saved.catalog)
 
-  fn ask(next: Question) { (@have, @want) = (next.quantity, next.target) }
+  fn ask(next: Question) {
+    (@have, @want, @degrees) = (next.quantity, next.target, next.sense)
+  }
+
+  // A choice outlasts an edit to the numbers, even one that can't be read until it's finished.
+  fn retype(take next: Question) {
+    if next.sense is not none {
+      if wording_of(saved.catalog, @question) is some(before) { @last_wording = before }
+      if wording_of(saved.catalog, next) is some(after) and @last_wording != after {
+        next.sense = none
+      }
+    }
+
+    ask(next)
+  }
 
   fn show_next_example() {
     @example = Example.all[(Int(@example) + 1) % Example.all.size]
@@ -43,8 +60,9 @@ view Page(
         id="have"
         label="I have"
         example="55 miles per hour"
-        text={edit @have}
+        text={@have}
         status={@attempt.quantity}
+        on.rewrite={retype(Question { ..@question, quantity: value })}
       />
       <button
         class="icon swap"
@@ -60,8 +78,9 @@ view Page(
         id="want"
         label="I want"
         example="m/s"
-        text={edit @want}
+        text={@want}
         status={@attempt.target}
+        on.rewrite={retype(Question { ..@question, target: value })}
       />
     </div>
     <Sheet catalog={saved.catalog} question={@question} attempt={@attempt} on.ask={ask(value)}/>

@@ -10,8 +10,9 @@ pub view Field(
   id: HtmlName,
   label: Str,
   example: Str,
-  edit text: Text,
+  text: Str,
   status: Status,
+  on.rewrite: Text,
 ) {
   live fault = if status is :unreadable(problem) { some(problem) } else { none }
   live offered = if @fault?.unknown_word is some(word) { suggest(catalog, word) } else { [] }
@@ -19,8 +20,8 @@ pub view Field(
 
   fn insert(suggestion: Suggestion) {
     word = copy (@fault else return)
-    start = "{@text[..word.from]}{suggestion.symbol}"
-    @text = "{start}{@text[word.to..]}"
+    start = "{text[..word.from]}{suggestion.symbol}"
+    on.rewrite("{start}{text[word.to..]}")
     Window.place_caret(id, start)
   }
 
@@ -28,7 +29,7 @@ pub view Field(
     <label for={id}>{label}</label>
     <input
       id={id}
-      value={edit @text}
+      value={text}
       placeholder={example}
       autocomplete="off"
       autocapitalize="off"
@@ -38,7 +39,10 @@ pub view Field(
       aria-autocomplete="list"
       aria-controls={@list.id}
       aria-activedescendant={@list.active_id}
-      on.input={@list.start_over()}
+      on.input={
+        @list.start_over()
+        on.rewrite(value)
+      }
       on.keydown={_ = @list.press(event)}
       on.blur={@list.close()}
     />

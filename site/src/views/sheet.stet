@@ -9,6 +9,7 @@ import ../working/factors { Route }
 import ../working/notes
 import ./answer { Answer }
 import ./chain_view { Chain }
+import ./choice { Choice }
 import ./mismatch { Mismatch }
 import ./offer { Offer }
 import ./rulers_view { Rulers }
@@ -18,8 +19,18 @@ var route = Route.every_step
 
 pub view Sheet(catalog: Catalog, question: Question, attempt: Attempt, on.ask: Question) {
   <section class="paper" aria-label="Working">
+    if attempt.is_doubtful {
+      <Choice chosen={question.sense} on.choose={on.ask(Question { ..question, sense: value })}/>
+    }
     if attempt.conversion is some(conversion) {
       <Worked catalog={catalog} question={question} conversion={conversion} on.ask={on.ask(value)}/>
+    } else if attempt.refusal is some(refusal) {
+      <div class="waiting" role="status"><p id="no-answer">{refusal.message}</p></div>
+    } else if attempt.is_doubtful {
+      <div class="waiting">
+        <p>"The working will appear once you've chosen."</p>
+        <p>"One choice covers each °C or °F that could be either. For one that differs, type Δ°C, deltaC or K."</p>
+      </div>
     } else if attempt.second_reading is some(reading) {
       <TwoWays reading={reading} on.ask={on.ask(value)}/>
     } else if attempt.quantity is :unreadable(problem) {

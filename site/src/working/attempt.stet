@@ -1,7 +1,9 @@
 // What the page makes of its two fields, which it works out again at each keystroke.
 import ../reading/parser
 import ../reading/problem { Problem, Refusal }
+import ../reading/tokens { Kind }
 import ../reading/two_ways
+import ../reading/wording { wording }
 import ../units/catalog { Catalog }
 import ../units/quantity { Measure, Quantity }
 import ../units/writing
@@ -154,4 +156,14 @@ fn not_understood(text: Str, problem: Problem) -> Status {
 fn understood(catalog: Catalog, measure: Measure) -> Status {
   words = writing.in_words(catalog, measure)
   :understood(if words.is_empty() { "a plain number" } else { words })
+}
+
+// A question without its numbers. A sense lasts for as long as this stays the same.
+pub data Wording { quantity: List<Kind>, target: List<Kind> }
+
+// This is none while either field can't be read, as happens halfway through typing a number.
+pub fn wording_of(catalog: Catalog, question: Question) -> Wording? {
+  _ = try try_quantity(catalog, question.quantity).0
+  _ = try try_target(catalog, question.target).0
+  Wording { quantity: wording(question.quantity), target: wording(question.target) } catch _ { none }
 }
