@@ -142,3 +142,23 @@ test "sliding keeps the choice" {
 test "a link with no such choice asks" {
   expect is_asking(open_tab("/?have=300+K*2&want=degC&degrees=neither"))
 }
+
+test "a temperature that's supplied or guessed is asked about too" {
+  tab = ask("1 mol × 8.314 J/mol K ÷ 1 atm", "L")
+  tab.type(css("#supplied"), "0 °C")
+  tab.press("enter")
+  expect is_asking(tab)
+  tab.click("A reading")
+  expect shown(tab, "#answer") == "≈ 22.4127 L"
+  tab.type("I have", "2 L × 50 C ÷ 25 K")
+  tab.click("2 L × 50 °C ÷ 25 K → L")
+  expect is_asking(tab)
+}
+
+test "the choice and a long chain of readings fit a phone" {
+  tab = ask("1 mol × 8.314 J/mol K × 25 °C ÷ 1 atm", "L × 50 °C ÷ -40 °F")
+  tab.resize(360, 800)
+  tab.click("A reading")
+  expect shown(tab, "#answer") != ""
+  for part in ["html", "#choice", ".chain"] { expect not tab.overflows_horizontally(css(part)) }
+}

@@ -35,7 +35,7 @@ test "each sample in the help works" {
 
   expect answers == [
     "= 10.8 MJ", "≈ 32.1522 ft/s²", "= 4,184 J/(kg·K)", "≈ 0.427789 mol", "= 0.25 Hz",
-    "≈ 118.294 mL", "= 34.925 mm", "≈ 3 kg 345.244 g", "≈ 189.271 L",
+    "≈ 118.294 mL", "= 34.925 mm", "≈ 3 kg 345.244 g", "≈ 189.271 L", "= 10.46 kJ",
   ]
 }
 

@@ -165,5 +165,7 @@ pub data Wording { quantity: List<Kind>, target: List<Kind> }
 pub fn wording_of(catalog: Catalog, question: Question) -> Wording? {
   _ = try try_quantity(catalog, question.quantity).0
   _ = try try_target(catalog, question.target).0
-  Wording { quantity: wording(question.quantity), target: wording(question.target) } catch _ { none }
+  Wording { quantity: wording(question.quantity), target: wording(question.target) } catch _ {
+    none
+  }
 }

@@ -11,13 +11,13 @@ import ./conversion { Conversion, freezing_kelvins }
 import ./meaning
 
 pub fn is_doubtful(catalog: Catalog, a: Measure, b: Measure) -> Bool {
-  has_doubt(catalog, a, b) or has_doubt(catalog, b, a)
+  (may_have_reading(catalog, a) or may_have_reading(catalog, b))
+    and not (is_bare(catalog, a) and is_bare(catalog, b))
 }
 
-fn has_doubt(catalog: Catalog, measure: Measure, other: Measure) -> Bool {
-  measure.ratios.any(ratio => ratio.lone_degree() is not none)
-    or (amount_degree(catalog, measure) is not none
-      and not (is_bare(catalog, measure) and is_bare(catalog, other)))
+pub fn may_have_reading(catalog: Catalog, measure: Measure) -> Bool {
+  amount_degree(catalog, measure) is not none
+    or measure.ratios.any(ratio => ratio.lone_degree() is not none)
 }
 
 // The °C or °F that an amount of this measure stands alone with, as in 25 °C and 25 °C × 2 mol.

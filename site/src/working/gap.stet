@@ -5,10 +5,12 @@ import ../reading/problem { Refusal }
 import ../units/catalog { Catalog }
 import ../units/dimension { Dimension }
 import ../units/kinds
+import ../units/quantity { Quantity }
 import ../units/writing
 import ./attempt { Attempt, is_like_for_like }
 import ./chain { Draft, Link, struck, unstruck }
 import ./conversion { Conversion, Question }
+import ./degrees
 import ./strike { Standing }
 
 // The quantity has to be divided or multiplied by something of this kind.
@@ -62,11 +64,15 @@ pub fn fill(catalog: Catalog, question: Question, leftover: Dimension, supplied:
     is_like_for_like(catalog, result) and result.target == question.target
   }
 
-  quantity = parser.read_quantity(catalog, supplied) catch problem {
+  quantity = parser.read_quantity(catalog, supplied, is_field: true) catch problem {
     fail Refusal { message: problem.message }
   }
 
-  if not quantity.amount.is_positive() { fail Refusal { message: "It has to be more than zero." } }
+  // A reading may be zero or negative.
+  if not quantity.amount.is_positive()
+      and degrees.amount_degree(catalog, quantity.measure) is none {
+    fail Refusal { message: "It has to be more than zero." }
+  }
 
   dimension = catalog.dimension_of(quantity.ratio().terms)
   is_divisor = dimension.matches(leftover)
@@ -76,9 +82,9 @@ pub fn fill(catalog: Catalog, question: Question, leftover: Dimension, supplied:
     }
   }
 
-  factor = writing.ratio_text(catalog, quantity.ratio())
+  factor = factor_text(catalog, quantity)
   filled = Question {
-    ..question,
+    target: question.target,
     quantity: "{question.quantity.trim()} {if is_divisor { "÷" } else { "×" }} {factor}",
   }
 
@@ -88,6 +94,15 @@ pub fn fill(catalog: Catalog, question: Question, leftover: Dimension, supplied:
   }
 
   filled
+}
+
+// A degree that may be a reading isn't multiplied out, so that the page can ask about it.
+fn factor_text(catalog: Catalog, quantity: Quantity) -> Text {
+  if quantity.measure.ratios.size > 1 and degrees.may_have_reading(catalog, quantity.measure) {
+    return "({writing.field_text(catalog, quantity)})"
+  }
+
+  writing.ratio_text(catalog, quantity.ratio())
 }
 
 // The familiar quantities that would fill this gap, each with the question that it makes.

@@ -11,6 +11,15 @@ expect filled("25 g / 2 L", "M", "58.44 g/mol") == "25 g / 2 L ÷ 58.44 g/mol"
 expect filled("5 ft 11 in", "m/s", "1 / 3 s") == "5 ft 11 in × 1 per 3 s"
 expect filled("1 m^12/ft^11", "1", "2 m") == "1 m^12/ft^11 ÷ 2 m"
 
+expect filled("2 J/K", "J", "-40 °C") == "2 J/K × -40 °C"
+expect filled("2 J", "J/K", "0 °F") == "2 J ÷ 0 °F"
+expect filled("2 J/mol K", "J", "3 mol × 25 °C") == "2 J/mol K × (3 mol × 25 °C)"
+expect filled("2 J/mol K", "J", "-25 °C/2 × mol") == "2 J/mol K × (-25 °C ÷ 2 per mol)"
+
+expect filled("2 J/K", "J", each("0 K", "-2 × 25 °C")) fails Refusal {
+  message: "It has to be more than zero.",
+}
+
 expect filled("1 m^12/ft^11", "s", "5 km/h") fails Refusal {
   message: "With that put in, the quantity would be too much to work with.",
 }

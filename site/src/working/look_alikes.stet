@@ -24,7 +24,7 @@ pub fn guess(catalog: Catalog, question: Question, conversion: Conversion) -> Gu
     guesses.push(Guess {
       reason: "Units side by side are multiplied, and a mixed form needs a +.",
       question: Question {
-        ..question,
+        quantity: question.quantity,
         target: target.terms.map(term => catalog.symbol(term.unit)).join(" + "),
       },
     })

@@ -143,7 +143,10 @@ pub fn Homework.is_possible(self) -> Bool {
 // A minus goes outside the brackets, since that's the only place for a step's.
 pub fn Homework.in_steps(self) -> Question {
   @with_each(given => {
-    step = given.written("{Int(given.tenths).abs()}e-1", if given.is_fahrenheit { " Δ°F" } else { " Δ°C" })
+    step = given.written(
+      "{Int(given.tenths).abs()}e-1",
+      if given.is_fahrenheit { " Δ°F" } else { " Δ°C" },
+    )
     if given.tenths < 0 { "-{step}" } else { step }
   })
 }
