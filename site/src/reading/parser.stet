@@ -278,7 +278,8 @@ fn Parser.product(edit self) -> Ratio {
   while @next_kind() is some(:word(_) | :leading_power(_) | :open) {
     ratio = ratio.times(@raised())
     if @is_field and @is_lone_degree(first, ratio) {
-      ratio = Ratio { terms: [Term { ..ratio.terms[0], typed: ratio.value() }] }
+      degree = Term { ..ratio.terms[0], typed: ratio.value() }
+      ratio = Ratio { terms: [degree] }
     }
   }
 

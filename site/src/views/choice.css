@@ -9,4 +9,4 @@
 
 p { flex-basis: 100%; margin: 0; font-weight: 600; }
 #choice > div { display: flex; flex: 1 1 17rem; align-items: center; gap: 0.75rem; }
-button { flex: 0 0 6.5rem; }
+button { flex: 0 0 6.5rem; border: 1px solid var(--primary-text); }

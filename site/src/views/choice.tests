@@ -113,6 +113,7 @@ test "a reading that's flipped converts back without asking" {
   tab = ask("25 °C", "1/K")
   tab.click("A reading")
   expect shown(tab, "#answer, #exactness") == "Flipped ≈ 0.00335402 per K | Exactly 20/5963 per K"
+  expect shown(tab, ".note").contains("the other halves, counting from absolute zero.")
   tab.click("Convert back")
   expect shown(tab, "#answer") == "Flipped = 25 °C"
 }

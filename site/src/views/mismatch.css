@@ -12,4 +12,4 @@ strong { color: var(--pen); font-weight: 600; }
 form { display: grid; gap: 0.7rem; max-width: none; }
 input { flex: 0 1 16rem; font: 1.15rem var(--font-math); }
 .row:not(:has(*)) { display: none; }
-button { height: auto; max-width: 100%; white-space: normal; }
+button { height: auto; max-width: 100%; padding-block: 0.3rem; white-space: normal; }

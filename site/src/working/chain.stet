@@ -190,7 +190,8 @@ fn results(catalog: Catalog, conversion: Conversion, digits: Digits) -> List<Dra
       1,
       "",
     )
-    drafts[1].sign = equals_sign(conversion, numerals.fits(answer.amount, digits))
+    drafts[1].sign =
+      equals_sign(conversion, numerals.fits(value, digits) and numerals.fits(answer.amount, digits))
   } else if target.value().is_one() and answer.measure.mixed.is_empty() {
     return drafts
   }

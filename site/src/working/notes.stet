@@ -44,10 +44,12 @@ fn about_sum(catalog: Catalog, sum: Sum) -> Note {
 fn about_flip(catalog: Catalog, conversion: Conversion) -> Note {
   from = writing.in_words(catalog, conversion.quantity.measure)
   to = writing.in_words(catalog, conversion.target)
+  is_shifted = not (conversion.zeros.from.is_zero() and conversion.zeros.to.is_zero())
+  counted = if is_shifted { ", counting from absolute zero" } else { "" }
   Note {
     title: "Upside down",
-    text: "More {from} means fewer {to}: double one, and the other halves. No factor can do that, "
-      + "so the chain starts by turning your quantity over.",
+    text: "More {from} means fewer {to}: double one, and the other halves{counted}. No factor can "
+      + "do that, so the chain starts by turning your quantity over.",
   }
 }
 
