@@ -106,8 +106,8 @@ pub fn target_text(catalog: Catalog, measure: Measure) -> Text {
   larger.map(unit => "{catalog.symbol(unit)} + ").join("") + rest.trim_prefix("× ")
 }
 
-// Makes a Δ°C of any step that would be written alone with a number, as in 2 °C/100 m, since a field
-// would take that for a doubtful degree.
+// Makes a Δ°C of any step that would be written alone with a number, as in 2 °C/100 m, since a
+// field would take that for a doubtful degree.
 pub fn with_plain_steps(catalog: Catalog, take measure: Measure) -> Measure {
   for position, edit ratio in measure.ratios {
     if ratio.lone_degree() is not none { continue }
@@ -127,7 +127,8 @@ pub fn with_plain_steps(catalog: Catalog, take measure: Measure) -> Measure {
 fn looks_lone(ratio: Ratio, term: Term, is_first: Bool) -> Bool {
   has_number_below = not ratio.bottom.is_one()
   match term.power {
-    1 => ratio.above().size == 1 and (has_number_below or (ratio.below().is_empty() and not is_first))
+    1 => ratio.above().size == 1
+      and (has_number_below or (ratio.below().is_empty() and not is_first))
     -1 => ratio.below().size == 1 and has_number_below
     else => false
   }
@@ -135,7 +136,8 @@ fn looks_lone(ratio: Ratio, term: Term, is_first: Bool) -> Bool {
 
 // Writes a quantity exactly, to be typed into a field.
 pub fn field_text(catalog: Catalog, quantity: Quantity) -> Text {
-  write(catalog, Quantity { ..quantity, measure: with_plain_steps(catalog, quantity.measure) }).text()
+  write(catalog, Quantity { ..quantity, measure: with_plain_steps(catalog, quantity.measure) })
+    .text()
 }
 
 pub fn ratio_text(catalog: Catalog, ratio: Ratio) -> Text {

@@ -11,7 +11,7 @@ table Topic | title: Str                    | text: Str | quantity: Str | target
   numbers   | "Numbers"                     | "1,500 and 2.5e-3 work, and so do 6 × 10^23, 3/8, 1½ and 2 million." | "1 3/8 in" | "mm"
   mixed     | "Mixed forms"                 | "Write the parts one after another. To get one back, join its units with + or “and”." | "7 lb 6 oz" | "kg + g"
   factors   | "Factors of your own"         | "Multiply or divide by another quantity with ×, * or ÷, and it joins the chain." | "20 min * 2.5 gal/min" | "L"
-  degrees | "Temperatures" | "Among other factors, 25 °C may be a thermometer's reading or a change, so you're asked which. K and Δ°C, or deltaC, need no asking, and a degree in a unit such as J/g °C is always a change." | "100 g × 4.184 J/g °C × 25 deltaC" | "kJ"
+  degrees   | "Temperatures"                | "Among other factors, 25 °C may be a thermometer's reading or a change, so you're asked which. K and Δ°C, or deltaC, need no asking, and a degree in a unit such as J/g °C is always a change." | "100 g × 4.184 J/g °C × 25 deltaC" | "kJ"
 }
 
 pub view Guide(on.ask: Question) {

@@ -29,7 +29,9 @@ pub view Sheet(catalog: Catalog, question: Question, attempt: Attempt, on.ask: Q
     } else if attempt.is_doubtful {
       <div class="waiting">
         <p>"The working will appear once you've chosen."</p>
-        <p>"One choice covers each °C or °F that could be either. For one that differs, type Δ°C, deltaC or K."</p>
+        <p>
+          "One choice covers each °C or °F that could be either. For one that differs, type Δ°C, deltaC or K."
+        </p>
       </div>
     } else if attempt.second_reading is some(reading) {
       <TwoWays reading={reading} on.ask={on.ask(value)}/>

@@ -9,7 +9,7 @@ import ../units/quantity { Measure, Quantity }
 import ../units/writing
 import ./conversion { Conversion, Question }
 import ./degrees
-import ./meaning { are_alike, leaves_degree_open }
+import ./meaning { are_alike, are_upside_down, leaves_degree_open }
 
 pub type Status = blank | unreadable(Problem) | understood(words: Text)
 
@@ -54,7 +54,29 @@ pub fn Attempt.new(catalog: Catalog, question: Question) -> Attempt {
       and not leaves_degree_open(catalog, shown.target, shown.quantity.measure)
   }
 
-  // The conversion is the one for what was typed.
+  // She's only asked about units that would otherwise convert or flip.
+  claim if result.is_doubtful {
+    have = parser.read_quantity(catalog, question.quantity, is_field: true).measure
+    want = parser.read_target(catalog, question.target)
+    are_alike(catalog, have, want) or are_upside_down(catalog, have, want)
+  }
+
+  // The conversion is the one for what was typed, in the sense that was chosen. That leaves out a
+  // change whose amount is zero, which may have been read again.
+  claim if result.is_doubtful and result.conversion is some(shown) {
+    question.sense is some(sense)
+      and ((sense == :change and shown.quantity.amount.is_zero())
+        or identical(
+          shown,
+          degrees.convert_as(
+            catalog,
+            sense,
+            parser.read_quantity(catalog, question.quantity, is_field: true),
+            parser.read_target(catalog, question.target),
+          ),
+        ))
+  }
+
   claim if not result.is_doubtful and result.conversion is some(shown) {
     identical(
       shown,

@@ -70,9 +70,17 @@ pub fn Conversion.new(catalog: Catalog, quantity: Quantity, target: Measure) -> 
   from = scale_of(catalog, quantity.measure, freezing_points?.from, zeros.from)
   to = scale_of(catalog, target, freezing_points?.to, zeros.to)
   outcome = convert(quantity.amount, from, to)
-  proof scale_is_right(catalog, quantity.amount, have, target, freezing_points?.from, from)
+  proof scale_is_right(
+    catalog,
+    quantity.amount,
+    have,
+    target,
+    freezing_points?.from,
+    zeros.from,
+    from,
+  )
   proof if outcome.amount() is some(answer) {
-    scale_is_right(catalog, answer, target, have, freezing_points?.to, to)
+    scale_is_right(catalog, answer, target, have, freezing_points?.to, zeros.to, to)
     if freezing_points is some(points) and outcome is :converted(_) {
       degrees_from_freezing(quantity.amount, answer, points, from, to)
     }
@@ -190,7 +198,7 @@ fn scale_of(
     result.dimension.power(kind) == catalog.power_of(measure.terms(), kind)
   }
 
-  claim has_size_and_zero(result, meaning.size(catalog, measure), freezing_point)
+  claim has_size_and_zero(result, meaning.size(catalog, measure), freezing_point, zero_point)
 
   ratio = measure.ratio()
   size = catalog.size_of(ratio)

@@ -2,15 +2,18 @@
 // whose text can't say which, and works them out in the sense that the visitor chooses.
 import ../numbers/fraction { Fraction }
 import ../numbers/numerals
+import ../numbers/rational
 import ../reading/problem { Refusal }
 import ../units/catalog { Catalog }
 import ../units/dimension { Dimension }
 import ../units/quantity { Measure, Quantity, Sense }
 import ../units/ratio { Ratio, Term, UnitId }
 import ./conversion { Conversion, freezing_kelvins }
-import ./meaning
+import ./meaning { is_below_absolute_zero, is_settled, is_settled_ratio, leaves_degree_open }
 
 pub fn is_doubtful(catalog: Catalog, a: Measure, b: Measure) -> Bool {
+  claim if leaves_degree_open(catalog, a, b) or leaves_degree_open(catalog, b, a) { result }
+
   (may_have_reading(catalog, a) or may_have_reading(catalog, b))
     and not (is_bare(catalog, a) and is_bare(catalog, b))
 }
@@ -28,6 +31,7 @@ pub fn amount_degree(catalog: Catalog, measure: Measure) -> UnitId? {
 
 fn is_bare(catalog: Catalog, measure: Measure) -> Bool {
   measure.ratios.size == 1
+    and measure.ratios[0].lone_degree() is none
     and first_unit(measure) is some(unit)
     and catalog.unit_dimension(unit).matches(Dimension.base("temperature"))
 }
@@ -43,8 +47,24 @@ pub fn convert_as(
   quantity: Quantity,
   target: Measure,
 ) -> Conversion {
+  claim if succeeds {
+    identical(result.quantity.amount, quantity.amount)
+      and is_settled(catalog, result.quantity.measure, quantity.measure, sense)
+      and is_settled(catalog, result.target, target, sense)
+      and identical(result, Conversion(catalog, result.quantity, result.target))
+  }
+
+  // No reading that's given or answered is below absolute zero.
+  claim if succeeds and result.outcome.amount() is some(answer) {
+    not is_below_absolute_zero(catalog, quantity.amount.worth(), result.quantity.measure)
+      and not is_below_absolute_zero(catalog, answer.worth(), result.target)
+  }
+
   given = Quantity { ..quantity, measure: settled(catalog, quantity.measure, sense) }
-  check_amount(catalog, given)
+  if is_too_cold(catalog, given) {
+    fail too_cold(catalog, given.amount, given.measure.ratios[0].terms[0])
+  }
+
   conversion = Conversion(catalog, given, settled(catalog, target, sense))
   if conversion.answer() is some(answer) and is_too_cold(catalog, answer) {
     fail Refusal { message: "The answer would be below absolute zero, and nothing is that cold." }
@@ -55,6 +75,8 @@ pub fn convert_as(
 
 // The amount at which there's none of a measure. That's only other than 0 for a reading.
 pub fn zero_of(catalog: Catalog, measure: Measure) -> Fraction {
+  claim result.worth() == meaning.zero_of(catalog, measure)
+
   if measure.sense == :reading and amount_degree(catalog, measure) is some(unit) {
     return absolute_zero(catalog, unit)
   }
@@ -64,6 +86,8 @@ pub fn zero_of(catalog: Catalog, measure: Measure) -> Fraction {
 
 // What a thermometer reads at absolute zero.
 pub fn absolute_zero(catalog: Catalog, unit: UnitId) -> Fraction {
+  claim result.worth() == meaning.absolute_zero(catalog, unit)
+
   :freezes_at(reading) = catalog.unit(unit).origin else return Fraction(0)
   Fraction(reading).minus(freezing_kelvins().over(catalog.unit_size(unit)))
 }
@@ -73,20 +97,18 @@ fn is_too_cold(catalog: Catalog, quantity: Quantity) -> Bool {
   not zero.is_zero() and quantity.amount.minus(zero).is_negative()
 }
 
-fn check_amount(catalog: Catalog, quantity: Quantity) {
-  if is_too_cold(catalog, quantity) {
-    fail too_cold(catalog, quantity.amount, quantity.measure.ratios[0].terms[0])
-  }
-}
-
 // Puts each lone degree's number into its fraction.
 fn settled(catalog: Catalog, measure: Measure, sense: Sense) -> Measure {
+  claim if succeeds { is_settled(catalog, result, measure, sense) }
+
   var ratios = List<Ratio>()
   for ratio in measure.ratios { ratios.push(settled_ratio(catalog, ratio, sense)) }
   Measure { ..measure, ratios, sense }
 }
 
 fn settled_ratio(catalog: Catalog, ratio: Ratio, sense: Sense) -> Ratio {
+  claim if succeeds { is_settled_ratio(catalog, result, ratio, sense) }
+
   (term, typed) = ratio.lone_degree() else return ratio
   count = match sense {
     :reading => typed.minus(absolute_zero(catalog, term.unit))
@@ -106,6 +128,8 @@ fn settled_ratio(catalog: Catalog, ratio: Ratio, sense: Sense) -> Ratio {
     fail Refusal { message: "As a {sense.name}, {degree_text(catalog, typed, term)} {reason}." }
   }
 
+  proof rational.inverse_twice(count.worth())
+  proof rational.zero_and_one(count.worth())
   Ratio { ..Ratio { top: count }.raised_to(term.power), terms: ratio.terms }
 }
 

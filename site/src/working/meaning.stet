@@ -1,8 +1,8 @@
 // What a conversion has to mean, in words that only claims use. None of this is in the page.
 import ../numbers/rational { Rational, quotient, whole }
 import ../units/catalog { Catalog, Origin }
-import ../units/quantity { Measure }
-import ../units/ratio { UnitId }
+import ../units/quantity { Measure, Sense }
+import ../units/ratio { Ratio, UnitId }
 
 pub spec fn are_alike(catalog: Catalog, a: Measure, b: Measure) -> Bool {
   every kind: Text {
@@ -51,7 +51,8 @@ spec fn is_bare(catalog: Catalog, measure: Measure) -> Bool {
 
 // Nothing in these two measures says whether the first has a reading or a change.
 pub spec fn leaves_degree_open(catalog: Catalog, measure: Measure, other: Measure) -> Bool {
-  is_lone_degree(catalog, measure) and not is_bare(catalog, other)
+  (is_lone_degree(catalog, measure) and not is_bare(catalog, other))
+    or any ratio in measure.ratios { ratio.terms is [term] and term.typed is not none }
 }
 
 pub spec fn size(catalog: Catalog, measure: Measure) -> Rational {
@@ -92,4 +93,33 @@ pub spec fn zero_of(catalog: Catalog, measure: Measure) -> Rational {
   }
 
   whole(0)
+}
+
+// What's multiplied, when a number stands alone with a degree.
+pub spec fn count_of(catalog: Catalog, typed: Rational, unit: UnitId, sense: Sense) -> Rational {
+  if sense == :reading { typed.minus(absolute_zero(catalog, unit)) } else { typed }
+}
+
+// A lone degree's fraction has its count, which is more than zero. Any other is just as it was.
+pub spec fn is_settled_ratio(catalog: Catalog, settled: Ratio, ratio: Ratio, sense: Sense) -> Bool {
+  if ratio.terms is [term] and term.typed is some(typed) {
+    count = count_of(catalog, typed.worth(), term.unit, sense)
+    return identical(settled.terms, ratio.terms)
+      and count.top > 0
+      and settled.number() == count.raised_to(term.power)
+  }
+
+  identical(settled, ratio)
+}
+
+pub spec fn is_settled(catalog: Catalog, settled: Measure, measure: Measure, sense: Sense) -> Bool {
+  settled.sense == sense
+    and settled.ratios.size == measure.ratios.size
+    and every at, ratio in measure.ratios {
+      is_settled_ratio(catalog, settled.ratios[at], ratio, sense)
+    }
+}
+
+pub spec fn is_below_absolute_zero(catalog: Catalog, amount: Rational, measure: Measure) -> Bool {
+  zero_of(catalog, measure).top != 0 and amount.minus(zero_of(catalog, measure)).top < 0
 }

@@ -17,11 +17,16 @@ spec fn counts_from(catalog: Catalog, measure: Measure, other: Measure, point: F
   reading.worth() == reading_at_freezing(catalog, unit)
 }
 
-spec fn has_size_and_zero(scale: Scale, size: Rational, point: Fraction?) -> Bool {
+spec fn has_size_and_zero(
+  scale: Scale,
+  size: Rational,
+  point: Fraction?,
+  zero_point: Fraction,
+) -> Bool {
   zero = if point is some(reading) {
     quotient(27_315, 100).minus(reading.worth().times(size))
   } else {
-    whole(0)
+    whole(-1).times(zero_point.worth().times(size))
   }
 
   scale.size.worth() == size and scale.zero.worth() == zero
@@ -33,15 +38,24 @@ proof fn scale_is_right(
   measure: Measure,
   other: Measure,
   point: Fraction?,
+  zero_point: Fraction,
   scale: Scale,
 ) {
   require counts_from(catalog, measure, other, point)
-  require has_size_and_zero(scale, meaning.size(catalog, measure), point)
+  require has_size_and_zero(scale, meaning.size(catalog, measure), point, zero_point)
+  require zero_point.worth() == meaning.zero_of(catalog, measure)
   claim scale.in_base_units(amount) == in_base_units(catalog, amount.worth(), measure, other)
 
   (size, freezing) = (scale.size.worth(), quotient(27_315, 100))
   rational.zero_and_one(amount.worth().times(size))
+  if point is none {
+    rational.multiply_out(amount.worth(), whole(-1).times(zero_point.worth()), size)
+    rational.regroup_product(whole(-1), zero_point.worth(), size)
+  }
+
   reading = point else return
+  rational.zero_and_one(whole(-1))
+  rational.zero_and_one(amount.worth())
   unit = measure.terms()[0].unit
   if catalog.origin(unit) is :freezes_at(_) {
     shift_either_way(amount.worth(), reading.worth(), size, freezing)
@@ -77,7 +91,10 @@ proof fn one_amount_for_each_value(
   claim a == b
 
   size = meaning.size(catalog, measure)
-  rational.steps_can_be_undone(a, b, size, whole(0))
+  zero = meaning.zero_of(catalog, measure)
+  rational.steps_can_be_undone(a.minus(zero), b.minus(zero), size, whole(0))
+  rational.subtracting_undoes(a, zero)
+  rational.subtracting_undoes(b, zero)
   if measure.terms().first() is some(term) and catalog.origin(term.unit) is :freezes_at(reading) {
     rational.steps_can_be_undone(
       a.minus(whole(reading)),
@@ -101,8 +118,8 @@ proof fn degrees_from_freezing(
   spec have = given.worth().minus(points.from.worth()).times(from.size.worth())
   spec want = answer.worth().minus(points.to.worth()).times(to.size.worth())
 
-  require has_size_and_zero(from, from.size.worth(), points.from)
-  require has_size_and_zero(to, to.size.worth(), points.to)
+  require has_size_and_zero(from, from.size.worth(), points.from, Fraction(0))
+  require has_size_and_zero(to, to.size.worth(), points.to, Fraction(0))
   require from.in_base_units(given) == to.in_base_units(answer)
 
   claim have.raised_to(1) == want
