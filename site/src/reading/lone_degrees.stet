@@ -66,7 +66,15 @@ pub fn set_apart(ratios: [Ratio], tokens: [Token], is_target: Bool) -> List<Rati
   var apart =
     split(ratios[0], is_first) + ratios[1..].flat_map(ratio => split(ratio, ratio.top.is_one()))
   (term, typed) = apart[0].lone_degree() else return apart
-  if is_first and term.power == 1 and (typed.is_one() or not is_target) {
+  is_amount = is_first and term.power == 1
+  if ratios[0].top.is_zero() {
+    // Only an amount may be zero, so the 0 of -25 °C (0 mol) goes first, and the degree keeps its
+    // sign.
+    if is_amount and tokens[0].kind == :minus { apart[0].terms[0].typed = typed.negated() }
+    zero =
+      apart.remove(apart.find_where(ratio => ratio.top.is_zero()) else panic("it was split off"))
+    apart.insert(0, zero)
+  } else if is_amount and (typed.is_one() or not is_target) {
     apart[0] = Ratio { top: typed, terms: [Term { unit: term.unit }] }
   } else {
     apart.insert(0, Ratio {})

@@ -35,6 +35,7 @@ test rewritten {
   "25 × (°C)"            => "25 °C"
   "25 × 2 × °C"          => "25 °C × 2"
   "-25 °C (2 mol)"       => "-25 °C × 2 mol"
+  "-25 °C (0 mol)"       => "0 mol × -25 °C"
   "(25 °C)"              => "25 °C"
   "(300 K × 2)"          => "600 K × 1"
 }

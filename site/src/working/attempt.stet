@@ -117,8 +117,10 @@ pub fn Attempt.new(catalog: Catalog, question: Question) -> Attempt {
 
 // Only the amount may be zero, and brackets make a change part of that, as in (2 mol)(0 °C).
 fn with_changes(catalog: Catalog, text: Str, quantity: Quantity) -> Quantity {
+  counts = quantity.measure.ratios.filter_map(ratio => ratio.lone_degree()?.1)
+  if counts.all(count => count.is_positive()) { return quantity }
   plain = parser.read_quantity(catalog, text) catch _ { return quantity }
-  if plain.amount.is_zero() and not quantity.amount.is_zero() { plain } else { quantity }
+  if plain.amount.is_zero() { plain } else { quantity }
 }
 
 spec fn Attempt.converts_unflipped(self) -> Bool { @conversion?.outcome is some(:converted(_)) }

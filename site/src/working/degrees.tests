@@ -1,4 +1,4 @@
-import ../reading/parser { read_target }
+import ../reading/parser { read_quantity, read_target }
 import ../reading/samples as typing { pick }
 import ../units/standard { standard_catalog }
 import ../units/writing
@@ -64,6 +64,7 @@ test meanings {
   "596.3 J", "°C × 2 J/K"                      => "25 °C × 2 J/K | 298.15 °C × 2 J/K"
   "(2 mol)(0 °C)", "mol K"                     => "546.3 mol·K | 0 mol·K"
   "25 × (°C)", "1/K"                           => "20/5963 per K | 0.04 per K"
+  "0 °C (0 °C)", "K^2"                         => "74610.9225 K² | 0 K²"
   "-40 °F × 2", "°R"                           => "839.34 °R | -80 °R"
   "100 g × 4.184 J/g °C × 25 Δ°C", "kJ"        => "10.46 kJ"
   "350 °F", "°C"                               => "530/3 °C"
@@ -114,10 +115,9 @@ test "whichever sense is chosen, converting back returns the original" (
   if there?.answer() is not none and there is some(shown) { check_way_back(shown) }
 }
 
-const factors: List<Str> =
-  "°C|°F|K|deltaC|1|3|1 °C|20 °C|-4 °F|2 K|5 min|s|°C/min|2 °C/min|1/°F|(°C)|(7 °C)^2".split_text(
-    "|"
-  )
+const factors: List<Str> = "°C|°F|K|deltaC|1|3|1 °C|20 °C|0 °C|0 s|-4 °F|2 K|5 min|s|°C/min|2 °C/min|1/°F|(°C)|(7 °C)^2".split_text(
+  "|"
+)
 
 const signs: List<Str> = [" × ", " ÷ ", "/", " / ", " "]
 
@@ -155,6 +155,19 @@ test "any jumble of degrees that gets an answer converts back, and can be typed 
         == there.outcome.amount()
     }
   }
+}
+
+test "a change, or a degree that isn't in doubt, is worth what it is in a definition" (
+  is_negative: Bool,
+  first: u8,
+  rest: List<Factor>,
+) {
+  typed = "{if is_negative { "-" } else { "" }}{jumble(first, rest)}"
+  defined = (read_quantity(standard_catalog, typed) catch _ { return }).ratio()
+  dimension = standard_catalog.dimension_of(defined.terms)
+  steps = "deltaC^{dimension.power("temperature")} s^{dimension.power("time")}"
+  expect amount_of(Question { quantity: typed, target: steps, sense: :change })
+    == standard_catalog.size_of(defined)
 }
 
 fn way_back(quantity: Str, target: Str, sense: Sense) -> Text {
