@@ -6,6 +6,7 @@ with the canceled units struck through, above two aligned rulers that you can dr
 
 - Write symbols or words, with prefixes, powers and mixed forms: `5 ft 11 in`, `min + s per mile`.
 - Upside-down pairs, such as `mpg` and `L/100 km`, are flipped and explained.
+- If a °C or °F could be a thermometer's reading or a change, the page asks which.
 - If two units don't match, the page names what's left over, and lets you supply what's missing.
 - The button between the fields converts the exact answer back.
 - Under **Your units**, define your own, or whole new kinds of thing. They're kept in the browser.
@@ -20,17 +21,10 @@ server. These commands need Node 22.15 or later, and some of the tests need Chro
 
 ## Open questions
 
-The first four can give a student a number that she didn't mean, and call it exact.
-
-1. **Should a temperature that isn't bare always be a step?** `25 °C` to `1/K` is 0.04 and not
-   1/298.15, and `300 K × 2` to `°C` is 600 and not 326.85. A note under the chain says that a degree
-   is a step there. The page could show no number, and offer both meanings.
-4. **Should a slash in "I want" or a definition get a second reading?** There `1 / 2 cup` is one per
-   two cups, so a unit that's defined that way gives flipped answers.
-5. **Should `(min + s)/mi` ask for a mixed answer?** Only a list that starts the target does. In
-   brackets it's added up, so the answer is true, but is counted in `61 s/mi`.
-6. **Should text that isn't saved be kept?** An example replaces the question, and Back doesn't restore
-   it. Pressing Edit, or reloading, drops a half-typed definition.
+1. **Should a change be allowed a minus in the middle of a quantity?** `× -40 °C` works as a reading.
+   As a change it's refused, with the reason, as `× -40 Δ°C` is.
+2. **Should a lapse rate such as `6.5 °C/1000 m` ask?** It does, since it has the same form as
+   `25 °C/1 atm` in a gas law.
 
 ## The rules that it keeps
 
@@ -41,9 +35,9 @@ writing and drawing are only tested. They take Stet's big integers on trust.
 **Units that measure different things are never converted, and the leftover is named.**
 - *Proved:* two units are converted just when their dimensions are equal. They're flipped just when
   their dimensions are opposite instead, and the quantity isn't zero, though a doubtful flip is then
-  held back, as below. Any other pair gets no number, and a mismatch's leftover is exactly the
-  quantity's dimension divided by the target's. A compound's dimension follows from its parts, and
-  every unit's from its definition.
+  held back, as below, and so is the number for a doubtful degree. Any other pair gets no number, and
+  a mismatch's leftover is exactly the quantity's dimension divided by the target's. A compound's
+  dimension follows from its parts, and every unit's from its definition.
 - *Only tested:* the name that a leftover is given, such as "volume per mass".
 
 **Exactly defined factors stay exact until display, so there and back returns the original.**
@@ -51,13 +45,26 @@ writing and drawing are only tested. They take Stet's big integers on trust.
   its SI or IEC factor, each unit is as large as its definition, and a compound is the product of its
   parts. The page's answer is exactly as much as the quantity, or as its reciprocal if it was
   flipped. Between two thermometers, °C and °F are counted from their freezing points, at 273.15 K,
-  and no other zero is ever shifted. Converting that answer back gives exactly the original.
+  and a doubtful degree that's a reading is counted from absolute zero. No other zero is ever
+  shifted. Converting that answer back gives exactly the original.
 - *Only tested:* that the standard definitions are the true ones. Every standard unit's size and
   dimension is compared exactly with a second list, and so are the two freezing points. Also only
   tested are the prefixes' symbols, and that an answer is called exact just when no rounded or
   measured number affects it. So is that a unit of yours converts as its definition does.
 - *Checked on every call:* the button that converts back is only enabled if the text that it would
-  type gives the original amount. That fails for an answer that's too long to type.
+  type gives the original amount. That fails for an answer that's past a field's limits.
+
+**No number rests on a guess between a reading and a change.**
+- *Proved:* until you choose, there's no number if the parser has set a number and a degree apart, or
+  if a °C or °F is all of one field's unit and the other field isn't a bare temperature or step.
+  You're never asked about a mismatch.
+- *Proved:* your choice covers every degree that was set apart, in both fields, and changes no other
+  factor. As a reading, each is counted from absolute zero, and neither it nor the answer is below
+  that. This leaves out a change in a quantity whose amount is zero, which is only tested.
+- *Only tested,* on generated text: finding the doubtful degrees, that a reading gets the answer that
+  kelvins would, that a change gets the one that Δ°C would, and that the text which converts back
+  returns the original. That no other degree is asked about, and how long a choice lasts, are tested
+  on examples.
 
 **A mixed answer's parts add up to it.**
 - *Proved:* the exact parts add up to the answer, apart from its sign. None is negative, all but the
@@ -86,16 +93,16 @@ writing and drawing are only tested. They take Stet's big integers on trust.
 **The chain is honest.**
 - *Proved:* each factor equals one. The quantity times the factors is exactly the answer, and their
   units cancel down to the target's. That covers both lengths of chain, a flipped quantity, and a
-  thermometer's degrees from freezing. As much of each unit is struck above the bars as below them,
-  and no pair that could cancel is left.
+  thermometer's degrees from freezing or from absolute zero. As much of each unit is struck above the
+  bars as below them, and no pair that could cancel is left.
 - *Only tested:* that the fractions as they're drawn say the same, which is tried on generated
-  conversions, thermometers included. The rulers are only tested too.
+  conversions, thermometers and both choices included. The rulers are only tested too.
 
 **A slash is read by the rules below, and a doubtful flip is refused.**
 - *Proved:* a second reading that's offered on a button converts without a flip, and no number is
   given beside it. After a mismatch, a guess such as "68 °F → °C" converts without a flip too, and so
   does a quantity whose gap you've filled. These hold because each is *checked on every call* before
-  it's offered.
+  it's offered. Any of the three may still ask about a degree first.
 - *Only tested,* on generated text: dividing by a quantity with a spaced slash gives the same answer
   as dividing by it in brackets, and that converts back exactly, flipped or not. So is finding a
   second reading, and that the line under a field means what was typed. Finding a guess or a filler
@@ -118,13 +125,12 @@ writing and drawing are only tested. They take Stet's big integers on trust.
   numbers with any space beside their slash, as in `1 / 2 cup`, may be a fraction. When "I have" would
   be flipped, or is a zero that can't be, and its second reading converts without a flip, the page
   shows no number and offers that reading on a button. It tries each such slash by itself, and then
-  all of them at once. "I want" and definitions get no second reading.
+  all of them at once.
 - A fraction with no spaces is one number, so `1/4 s` is a quarter of a second, and is flipped to
   4 Hz. Write `1/(4 s)` for the other meaning.
 - Such a fraction is refused before a power of ten, with any sign for times, in both fields and in
   definitions. For `3/4 × 10^3`, the hint gives `(3/4) × 10^3` and `3/4e3`. A mixed number takes the
   power whole, and it's under the bar after a spaced slash or a unit, as in `12 g/6.02 × 10^23`.
-- A saved definition in a form that's refused is kept, and shows its fault until it's edited.
 - The line under a field says "grams divided by 58.44 grams per mole" for a division by a whole
   quantity, and "per … per" where each slash divides in turn. A name with its own "per" gets brackets,
   as in "miles per (60 miles per hour)". A number there has a power of ten if an answer would.
@@ -138,20 +144,42 @@ writing and drawing are only tested. They take Stet's big integers on trust.
   is 365.25 days, a month is a twelfth of that, a calorie is 4.184 J, and a kB is 1,000 bytes.
 - The radian and the parsec have π in them, and are kept to 20 digits. The dalton is measured. An
   answer that depends on one of those three says that it isn't exact.
-- °C and °F are readings when both sides are bare temperatures, and steps anywhere else. A unit of
-  yours is a step if its definition is, and a step can't be part of a mixed form.
+- °C and °F are readings when both sides are bare temperatures, and steps if one is a bare step such
+  as Δ°F. A bare one has one unit and no second number, so `300 K × 1` isn't bare.
+- A °C or °F is doubtful when it's the whole unit of one field and the other isn't bare, or when it
+  stands alone with a number as one factor or divisor. That takes in `(25 °C)^4`, `25 °C/1 atm`, and a
+  target such as `25 °C` or `°C × 2 mol`, where the answer is the number. Any other degree is a step,
+  as in `J/g °C`, `2 °C/min` or a definition.
+- A question with a doubtful degree gets no number until you press **A reading** or **A change**. One
+  choice covers them all, so type Δ°C or K for one that differs. A reading may be zero or negative,
+  and is refused below absolute zero, as is an answer that would be. A change can only be zero or
+  negative as the quantity's amount. A meaning that has no answer says why.
+- The choice can be switched, and is kept by the address, the slider and converting back. It lasts
+  while only numbers are edited, and goes once both fields can be read with other units. Where the
+  page types a step that would look doubtful, it writes Δ°C or Δ°F.
+- A unit of yours is a step if its definition is, and a step can't be part of a mixed form.
 - In a mixed form, the digits that you choose apply to the last part. Another part is only cut short
   if it has over 24 significant digits, and the answer is then marked as rounded.
 - In `parts per million`, or per any other number, a part is 1, unless you have a unit of that name.
+- You can't reuse a name, even another unit's plural or prefixed form, or remove or rename a unit that
+  another one needs.
+- A saved definition in a form that's now refused is kept, and shows its fault until it's edited.
+- If your saved units can't be read, the starters stand in, and **Your units** says so. What was saved
+  is left alone until you save a change, which replaces it.
+- The address has the question but not your units, so a link that uses one works only for you.
+
+## Limits
+
 - A field or a definition holds 1,000 characters, 50 brackets and 30 slashes, counting `÷`, "per" and
   a fraction's. Its powers add up to 24 at most, and an exponent goes up to 99. Its numbers may
   multiply out to about 1,000 digits, and a unit of yours to about 120. What's missing from a mismatch
   can't be put in if it would pass a field's limits.
-- You can't reuse a name, even another unit's plural or prefixed form, or remove or rename a unit that
-  another one needs.
-- If your saved units can't be read, the starters stand in, and **Your units** says so. What was saved
-  is left alone until you save a change, which replaces it.
-- The address has the question but not your units, so a link that uses one works only for you.
+- "I want" and definitions get no second reading. There `1 / 2 cup` is one per two cups, so a unit
+  that's defined that way gives flipped answers.
+- Only a list that starts the target asks for a mixed answer. In `(min + s)/mi` it's added up, so the
+  answer is true, but is counted in `61 s/mi`.
+- Text that isn't saved isn't kept. An example replaces the question, and Back doesn't restore it.
+  Pressing Edit, or reloading, drops a half-typed definition.
 
 ## The code
 
@@ -160,7 +188,7 @@ writing and drawing are only tested. They take Stet's big integers on trust.
 | numbers/ | Exact fractions, and how they're written |
 | units/ | Dimensions, the catalog and the conversion. The standard units are in standard.txt |
 | reading/ | From typed text to quantities |
-| working/ | The factors, the chain, the rulers and the explanations |
+| working/ | Doubtful degrees, the factors, the chain, the rulers and the explanations |
 | own/ | The visitor's definitions, and saving them |
 | views/, app.stet | The page |
 
