@@ -56,15 +56,14 @@ writing and drawing are only tested. They take Stet's big integers on trust.
 
 **No number rests on a guess between a reading and a change.**
 - *Proved:* until you choose, there's no number if the parser has set a number and a degree apart, or
-  if a °C or °F is all of one field's unit and the other field isn't a bare temperature or step.
-  You're never asked about a mismatch.
-- *Proved:* your choice covers every degree that was set apart, in both fields, and changes no other
-  factor. As a reading, each is counted from absolute zero, and neither it nor the answer is below
-  that. This leaves out a change in a quantity whose amount is zero, which is only tested.
-- *Only tested,* on generated text: finding the doubtful degrees, that a reading gets the answer that
-  kelvins would, that a change gets the one that Δ°C would, and that the text which converts back
-  returns the original. That no other degree is asked about, and how long a choice lasts, are tested
-  on examples.
+  if a field's amount stands alone with a °C or °F, unless both fields are bare. You're asked about no
+  other question, and never about a mismatch.
+- *Proved:* your choice covers each of those degrees, in both fields, and changes no other factor. As
+  a reading, each is counted from absolute zero, and none is below that. This leaves out a change in a
+  quantity whose amount is zero, which is only tested.
+- *Only tested,* on generated text: which degrees the parser sets apart, that a reading gets the answer
+  that kelvins would, that a change gets the one that Δ°C would, and that the text which converts back
+  returns the original. How long a choice lasts is tested on examples.
 
 **A mixed answer's parts add up to it.**
 - *Proved:* the exact parts add up to the answer, apart from its sign. None is negative, all but the

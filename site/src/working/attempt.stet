@@ -54,11 +54,12 @@ pub fn Attempt.new(catalog: Catalog, question: Question) -> Attempt {
       and not leaves_degree_open(catalog, shown.target, shown.quantity.measure)
   }
 
-  // She's only asked about units that would otherwise convert or flip.
+  // She's only asked about a doubtful degree, and in units that would otherwise convert or flip.
   claim if result.is_doubtful {
     have = parser.read_quantity(catalog, question.quantity, is_field: true).measure
     want = parser.read_target(catalog, question.target)
-    are_alike(catalog, have, want) or are_upside_down(catalog, have, want)
+    (leaves_degree_open(catalog, have, want) or leaves_degree_open(catalog, want, have))
+      and (are_alike(catalog, have, want) or are_upside_down(catalog, have, want))
   }
 
   // The conversion is the one for what was typed, in the sense that was chosen. That leaves out a

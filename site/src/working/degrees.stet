@@ -12,7 +12,7 @@ import ./conversion { Conversion, freezing_kelvins }
 import ./meaning { is_below_absolute_zero, is_settled, is_settled_ratio, leaves_degree_open }
 
 pub fn is_doubtful(catalog: Catalog, a: Measure, b: Measure) -> Bool {
-  claim if leaves_degree_open(catalog, a, b) or leaves_degree_open(catalog, b, a) { result }
+  claim result == (leaves_degree_open(catalog, a, b) or leaves_degree_open(catalog, b, a))
 
   (may_have_reading(catalog, a) or may_have_reading(catalog, b))
     and not (is_bare(catalog, a) and is_bare(catalog, b))

@@ -29,11 +29,11 @@ pub spec fn is_thermometer(catalog: Catalog, measure: Measure) -> Bool {
     }
 }
 
-// The measure is a °C or °F and nothing else.
-spec fn is_lone_degree(catalog: Catalog, measure: Measure) -> Bool {
-  measure.ratios is [only]
-    and only.bottom.worth() == whole(1)
-    and only.terms is [term]
+// An amount of the measure stands alone with a °C or °F, perhaps before other factors.
+spec fn starts_with_degree(catalog: Catalog, measure: Measure) -> Bool {
+  first = measure.ratios[0]
+  first.bottom.worth() == whole(1)
+    and first.terms is [term]
     and term.power == 1
     and catalog.origin(term.unit) is :freezes_at(_)
 }
@@ -51,7 +51,8 @@ spec fn is_bare(catalog: Catalog, measure: Measure) -> Bool {
 
 // Nothing in these two measures says whether the first has a reading or a change.
 pub spec fn leaves_degree_open(catalog: Catalog, measure: Measure, other: Measure) -> Bool {
-  (is_lone_degree(catalog, measure) and not is_bare(catalog, other))
+  (starts_with_degree(catalog, measure)
+      and not (is_bare(catalog, measure) and is_bare(catalog, other)))
     or any ratio in measure.ratios { ratio.terms is [term] and term.typed is not none }
 }
 
