@@ -54,7 +54,6 @@ proof fn scale_is_right(
   }
 
   reading = point else return
-  rational.zero_and_one(whole(-1))
   rational.zero_and_one(amount.worth())
   unit = measure.terms()[0].unit
   if catalog.origin(unit) is :freezes_at(_) {
