@@ -8,6 +8,7 @@ with the canceled units struck through, above two aligned rulers that you can dr
 - Upside-down pairs, such as `mpg` and `L/100 km`, are flipped and explained.
 - If a °C or °F could be a thermometer's reading or a change, the page asks which.
 - If two units don't match, the page names what's left over, and lets you supply what's missing.
+- Name a substance, as in `25 g NaCl`, and its molar mass joins the chain where it's needed.
 - The button between the fields converts the exact answer back.
 - Under **Your units**, define your own, or whole new kinds of thing. They're kept in the browser.
 
@@ -21,10 +22,11 @@ server. These commands need Node 22.15 or later, and some of the tests need Chro
 
 ## Open questions
 
-1. **Should a change be allowed a minus in the middle of a quantity?** `× -40 °C` works as a reading.
-   As a change it's refused, with the reason, as `× -40 Δ°C` is.
-2. **Should a lapse rate such as `6.5 °C/1000 m` ask?** It does, since it has the same form as
-   `25 °C/1 atm` in a gas law.
+1. **With two or more substances, may a molar mass be used twice?** It may, since "once" is only
+   asked of one substance, and an equilibrium constant needs it. So there a molar mass of yours that's
+   upside down gets a number, with the page's squared in the chain, where one substance gets a mismatch.
+2. **Should `12 g C × 1 mol CO2 / 1 mol C` get a number?** Without "of", each C is a coulomb. They
+   cancel, which leaves 12 g CO₂. The page gives that, and offers `g of C` and `mol of C` above it.
 
 ## The rules that it keeps
 
@@ -133,6 +135,8 @@ writing and drawing are only tested. They take Stet's big integers on trust.
 - The line under a field says "grams divided by 58.44 grams per mole" for a division by a whole
   quantity, and "per … per" where each slash divides in turn. A name with its own "per" gets brackets,
   as in "miles per (60 miles per hour)". A number there has a power of ten if an answer would.
+- A divisor's number stays with its own unit, so `3e8 m/s / 500 nm` is shown as `m/s ÷ 500 nm`.
+  What's in brackets is multiplied out to one fraction, where that unit comes first under the bar.
 - A `+` only makes a mixed form, and that's added up before anything is multiplied.
 - A `·` only joins units, or makes a number such as `6·10^23`. Before any other number it's refused,
   since that's under the bar in `mL/min·100 g`, and above it in `60 mi/h · 30 min`.
@@ -167,8 +171,38 @@ writing and drawing are only tested. They take Stet's big integers on trust.
   is left alone until you save a change, which replaces it.
 - The address has the question but not your units, so a link that uses one works only for you.
 
+## Substances
+
+- In either field, a formula may follow a unit of mass, moles or molarity, yours included, with or
+  without "of". It comes after a space, and after any power, as in `kJ mol⁻¹ NaCl`. It belongs to that
+  unit, or to the whole of a mixed form, which can't have two. Definitions take no formulas.
+- A formula has element symbols in their proper case, counts from 1 to 999, round or square brackets,
+  and a hydrate's `·` before a number. Two are one substance only if they're written alike, subscripts
+  aside. An element with no standard atomic weight is refused, and so are a charge and a state.
+- Without "of", a word that's a unit's symbol or name stays that unit, in brackets too, and so does
+  the "US" of `lb US gallon`. `g H2` is hydrogen, and `g·H2` and `g H^2` have henries. Where adding "of"
+  would mend a mismatch, as in `g Mg`, that's offered on a button. The page writes "of" where it's needed.
+- A formula anywhere else, as in `mL NaOH`, is refused with a hint on where it goes.
+- With one substance, units of mass, moles or molarity that name none count as it, and are shown so.
+  If the question converts with the name ignored, that's the answer. Otherwise the page's molar mass
+  is used once, if that makes the units match.
+- With two or more, each such unit has to name its substance, or the question is refused. Each
+  substance cancels only against itself, through its molar mass where its mass is left against its
+  moles. What's left is named, as in "H₂ per H₂O". The page never guesses a reaction.
+- Either way, a question that can't convert is flipped by the same rules, if it's upside down. The box
+  for what's missing takes any quantity that makes the question convert.
+- Molar masses come from IUPAC's abridged standard atomic weights, which are listed under
+  **Elements**. An answer that uses one isn't exact.
+- A molecule, an atom and a formula unit are each exactly a mole over 6.02214076 × 10²³. Atoms, and a
+  unit of yours that's defined by them, are refused for a formula with more than one. A unit that you'd
+  already saved under one of those names keeps it, but a new one can't take it.
+
 ## Limits
 
+- A change can't have a minus in the middle of a quantity. `× -40 °C` works as a reading, and as a
+  change it's refused with the reason, as `× -40 Δ°C` is.
+- A lapse rate such as `6.5 °C/1000 m` asks about its degree, since it has the same form as
+  `25 °C/1 atm` in a gas law.
 - A field or a definition holds 1,000 characters, 50 brackets and 30 slashes, counting `÷`, "per" and
   a fraction's. Its powers add up to 24 at most, and an exponent goes up to 99. Its numbers may
   multiply out to about 1,000 digits, and a unit of yours to about 120. What's missing from a mismatch
