@@ -16,7 +16,7 @@ import ../units/catalog { Catalog }
 import ../units/dimension { Dimension }
 import ../units/mixed { Part, Sum }
 import ../units/quantity { Measure, Quantity }
-import ../units/ratio { Ratio, Term, UnitId, product }
+import ../units/ratio { Ratio, Term, UnitId, is_plain_divisor, multiplied_out, product }
 import ./lone_degrees { starts_with_number }
 import ./problem { Problem }
 import ./tokens { Kind, Token, tokenize }
@@ -152,7 +152,7 @@ fn Parser.with_degrees_apart(self, take ratios: List<Ratio>) -> List<Ratio> {
 
 fn Parser.factors(edit self) -> List<Ratio> {
   first = @at
-  var ratios: List<Ratio> = [@ratio()]
+  var ratios = @ratio()
   @slashes(edit ratios, may_share_bar: true)
   while @next_kind() is some(:times | :divided_by) {
     exponent = if @next_kind() == :times { 1 } else { -1 }
@@ -161,9 +161,13 @@ fn Parser.factors(edit self) -> List<Ratio> {
     // In kg*m the two make one unit, but a factor that has a number gets a fraction to itself.
     if @next_kind() is some(:number(_) | :open) { ratios.push(Ratio {}) }
     start = @at
-    factor = @ratio()
-    edit last = ratios[ratios.size - 1]
-    last = last.times(@raise(start, factor, exponent))
+    typed = @ratio()
+    factors: List<Ratio> = if exponent < 0 { [multiplied_out(typed)] } else { typed }
+    for position, factor in factors {
+      if position > 0 { ratios.push(Ratio {}) }
+      attach(edit ratios, @raise(start, factor, exponent))
+    }
+
     @slashes(edit ratios, may_share_bar: exponent > 0)
   }
 
@@ -176,11 +180,25 @@ fn Parser.factors(edit self) -> List<Ratio> {
 fn Parser.slashes(edit self, edit ratios: List<Ratio>, may_share_bar: Bool) {
   var shares_bar = may_share_bar
   while @next_kind() == :per {
-    factor = if @is_at_dividing_slash() { @inverted_divisor() } else { @ratio() }
-    shares_bar = shares_bar and factor.top.is_one() and factor.above().is_empty()
-    if not shares_bar { ratios.push(Ratio {}) }
-    edit last = ratios[ratios.size - 1]
-    last = last.times(factor)
+    factors: List<Ratio> = if @is_at_dividing_slash() { [@inverted_divisor()] } else { @ratio() }
+    for factor in factors {
+      shares_bar = shares_bar and factor.top.is_one() and factor.above().is_empty()
+      if not shares_bar { ratios.push(Ratio {}) }
+      attach(edit ratios, factor)
+    }
+  }
+}
+
+// Multiplies the last fraction, unless that would put a divisor's number with another's unit. So
+// the 500 nm of m/s / 500 nm starts a new one.
+fn attach(edit ratios: List<Ratio>, factor: Ratio) {
+  last = ratios.pop() else panic("there's always a first fraction")
+  is_crowded = last.terms.any(is_plain_divisor)
+    or (not last.bottom.is_one() and factor.terms.any(is_plain_divisor))
+  if is_crowded and factor.top.is_one() and not factor.bottom.is_one() {
+    ratios += [last, factor]
+  } else {
+    ratios.push(last.joined(factor))
   }
 }
 
@@ -198,16 +216,16 @@ fn Parser.is_at_loose_slash(self) -> Bool {
 fn Parser.inverted_divisor(edit self) -> Ratio {
   @at += 1
   start = @at
-  var divisor = @sum()
-  while not @is_at_spaced_slash() and @eat(:per) { divisor = divisor.times(@inverted_sum()) }
-  @raise(start, divisor, -1)
+  var ratios: List<Ratio> = [@sum()]
+  while not @is_at_spaced_slash() and @eat(:per) { attach(edit ratios, @inverted_sum()) }
+  @raise(start, multiplied_out(ratios), -1)
 }
 
 // A slash that has nothing before it is just "per", however it's spaced.
-fn Parser.ratio(edit self) -> Ratio {
-  var ratio = if @eat(:per) { @inverted_sum() } else { @sum() }
-  while not @is_at_loose_slash() and @eat(:per) { ratio = ratio.times(@inverted_sum()) }
-  ratio
+fn Parser.ratio(edit self) -> List<Ratio> {
+  var ratios: List<Ratio> = [if @eat(:per) { @inverted_sum() } else { @sum() }]
+  while not @is_at_loose_slash() and @eat(:per) { attach(edit ratios, @inverted_sum()) }
+  ratios
 }
 
 fn Parser.inverted_sum(edit self) -> Ratio {
@@ -276,7 +294,7 @@ fn Parser.product(edit self) -> Ratio {
   }
 
   while @next_kind() is some(:word(_) | :leading_power(_) | :open) {
-    ratio = ratio.times(@raised())
+    ratio = ratio.joined(@raised())
     if @is_field and @is_lone_degree(first, ratio) {
       degree = Term { ..ratio.terms[0], typed: ratio.value() }
       ratio = Ratio { terms: [degree] }
@@ -336,7 +354,7 @@ fn Parser.bracketed(edit self) -> Ratio {
   }
 
   @at += 1
-  inside = product(@factors())
+  inside = multiplied_out(@factors())
   if not @eat(:close) { fail @problem_since(first, "This bracket isn't closed.") }
   inside
 }

@@ -66,6 +66,29 @@ pub fn Ratio.times(take self, other: Ratio) -> Ratio {
   }
 }
 
+// Multiplies, and keeps the number under the bar beside its own unit, as in m/(500 nm·s).
+pub fn Ratio.joined(take self, other: Ratio) -> Ratio {
+  (some(first), some(counted)) = (
+    @terms.find_where(is_plain_divisor),
+    other.terms.find_where(is_plain_divisor),
+  ) else return @times(other)
+  if other.bottom.is_one() or not @bottom.is_one() { return @times(other) }
+  place = @terms.size + counted
+  var total = @times(other)
+  own_unit = total.terms.remove(place)
+  total.terms.insert(first, own_unit)
+  total
+}
+
+// A lone degree gets a fraction to itself, so it's never beside another divisor's number.
+pub fn is_plain_divisor(term: Term) -> Bool { term.power < 0 and term.typed is none }
+
+pub fn multiplied_out(ratios: [Ratio]) -> Ratio {
+  var total = Ratio {}
+  for ratio in ratios { total = total.joined(ratio) }
+  total
+}
+
 pub fn Ratio.raised_to(self, exponent: Int) -> Ratio {
   claim result.number() == @number().raised_to(exponent)
   claim every unit: UnitId { net(result.terms, unit) == exponent * net(@terms, unit) }

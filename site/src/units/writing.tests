@@ -121,3 +121,19 @@ test "what's written exactly reads back as the same quantity" (top: i32, bottom:
       == quantity.measure
   }
 }
+
+expect words("mL/min/100 g") == "milliliters per minute divided by 100 grams"
+expect words("J/2 s/3 m") == "joules per 2 seconds divided by 3 meters"
+expect words("m/s / 2") == "meters per second divided by 2"
+expect words("m s^-1 (500 nm)^-1") == "meters per 500 nanometers per second"
+expect words("(m/s / 500 nm)") == "meters per 500 nanometers per second"
+
+test "however it's divided by, a number is written beside its own unit" {
+  before = each("m/s", "m s^-1", "per s", "kg × 3 m/s", "kg ÷ 3 m/s", "kg / 3 m/s", "kg/s * m")
+  divisor = each("/500 nm", " / 500 nm", " per 500 nm", " ÷ 500 nm", "/(500 nm)")
+  for after in ["", "/K", " / K"] {
+    typed = before + divisor + after
+    expect words(typed).contains("500 nanometer")
+    expect target_text(standard_catalog, read_target(standard_catalog, typed)).contains("500 nm")
+  }
+}

@@ -96,3 +96,11 @@ test "the line under a field writes very large and small numbers with a power of
   expect shown(tab, "#have-status") == "meters times 5.97 × 10²⁴ kilograms"
   expect shown(tab, "#want-status") == "joules per 1.6 × 10⁻¹⁹ coulombs"
 }
+
+test "a divisor's number stays with its own unit, in the chain, the rulers and the line" {
+  tab = ask(each("3e8 m/s / 500 nm", "3e8 m/s/500 nm", "(3e8 m/s)/(500 nm)"), "Hz")
+  expect shown(tab, "#answer") == "= 6 × 10¹⁴ Hz"
+  expect shown(tab, "#have-status") == "meters per second divided by 500 nanometers"
+  expect shown(tab, ".chain .line").starts_with("300,000,000 m | s | 1 | 500 nm | ")
+  expect shown(tab, ".upper .title, .flag.above") == "× 10⁷ m/s ÷ 500 nm | 300,000,000 m/s ÷ 500 nm"
+}

@@ -6,6 +6,7 @@ import ../units/catalog { Catalog }
 import ../units/dimension { Dimension }
 import ../units/kinds
 import ../units/quantity { Quantity }
+import ../units/ratio { Ratio, multiplied_out }
 import ../units/writing
 import ./attempt { Attempt, is_like_for_like }
 import ./chain { Draft, Link, struck, unstruck }
@@ -102,7 +103,8 @@ fn factor_text(catalog: Catalog, quantity: Quantity) -> Text {
     return "({writing.field_text(catalog, quantity)})"
   }
 
-  writing.ratio_text(catalog, quantity.ratio())
+  ratios = [Ratio { top: quantity.amount }] + quantity.measure.ratios
+  writing.ratio_text(catalog, multiplied_out(ratios))
 }
 
 // The familiar quantities that would fill this gap, each with the question that it makes.

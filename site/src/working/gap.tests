@@ -10,6 +10,7 @@ fn filled(quantity: Str, target: Str, supplied: Str) -> Text {
 expect filled("25 g / 2 L", "M", "58.44 g/mol") == "25 g / 2 L ÷ 58.44 g/mol"
 expect filled("5 ft 11 in", "m/s", "1 / 3 s") == "5 ft 11 in × 1 per 3 s"
 expect filled("1 m^12/ft^11", "1", "2 m") == "1 m^12/ft^11 ÷ 2 m"
+expect filled("2 J", "W", "3 m/s / 500 nm") == "2 J × 3 m/(500 nm·s)"
 
 expect filled("2 J/K", "J", "-40 °C") == "2 J/K × -40 °C"
 expect filled("2 J", "J/K", "0 °F") == "2 J ÷ 0 °F"
