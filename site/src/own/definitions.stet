@@ -98,6 +98,13 @@ pub fn define(edit definitions: List<Definition>, definition: Definition, replac
   }
 
   check_change(definitions, changed, definition.name)
+
+  // A standard unit only gives way to a name that was already saved.
+  is_new = not definitions.any(other => other.name == definition.name)
+  if is_new and standard_catalog.find(definition.name) is some(unit) {
+    fail naming.taken(standard_catalog, definition.name, unit)
+  }
+
   definitions = changed
 }
 

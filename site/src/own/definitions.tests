@@ -205,3 +205,37 @@ test "no change to one unit alters what a word in another's definition stands fo
     before = after
   }
 }
+
+// These were saved before the page had particles.
+fn saved_earlier(lines: Str) -> List<Definition> {
+  lines.split_text("; ").map(line => {
+    (name, text) = line.cut_text(" = ")
+    Definition { name, text: text else "" }
+  })
+}
+
+test "a unit that was saved before the particles came keeps every spelling that it had" {
+  (lines, quantity, target, expected) = each(
+    ("molecule = 1 mol / 6e23", "1e-20 mol", "molecules", "6000 molecule"),
+    ("molecule = 1 mol / 6e23", "1e-20 mol", "kilomolecules", "6 kmolecule"),
+    ("Atom = 2 g; pair = 2 atoms", "1 atom × 1 pair", "g^2", "8 g²"),
+    ("atoms = 2 g", "3 atoms", "g", "6 g"),
+    ("tom = 2 g", "3 ktom/atom × 1e-21", "1", "3"),
+    ("formula = 2 g; unit = 3 m", "1 formula unit", "g m", "6 g·m"),
+    ("formula = 2 g", "6.02214076e23 formula units", "mol", "1 mol"),
+  )
+  built = build(saved_earlier(lines))
+  expect built.faults.is_empty()
+  found = Attempt(built.catalog, Question { quantity, target }).conversion?.answer()
+  expect found.map(answer => writing.write(built.catalog, answer).text()) == expected
+}
+
+test "a saved unit with a particle's name can be edited and put back, but a new one is refused" {
+  earlier = saved_earlier("molecule = 1 mol / 6e23")
+  var definitions = copy earlier
+  revise(edit definitions, earlier[0], Definition { name: "molecule", text: "1 mol / 6.02e23" })
+  remove(edit definitions, "molecule")
+  put_back(edit definitions, earlier[0], earlier)
+  expect definitions == earlier
+  expect refusal("atoms = 2 g") == "“atoms” already stands for the atom."
+}

@@ -4,6 +4,7 @@ import ../reading/tokens { tokenize }
 import ../units/catalog { Catalog, Name, Unit }
 import ../units/kinds
 import ../units/prefix { Prefix }
+import ../units/ratio { UnitId }
 
 const max_name_characters = 24
 
@@ -18,9 +19,7 @@ pub fn new_unit(catalog: Catalog, name: Str) -> Unit {
     }
   }
 
-  if catalog.find(name) is some(taken) {
-    fail Refusal { message: "“{name}” already stands for the {catalog.name(taken)}." }
-  }
+  if catalog.find_owner(name) is some(unit) { fail taken(catalog, name, unit) }
 
   if kinds.is_kind(name) {
     fail Refusal { message: "“{name}” is something that units measure." }
@@ -28,17 +27,26 @@ pub fn new_unit(catalog: Catalog, name: Str) -> Unit {
 
   plural = plural_of(name)
   has_clash = Prefix.all.any(prefix => {
-    (prefix.typed_symbols() + [prefix.name]).any(start => catalog.find(start + name) is not none)
+    (prefix.typed_symbols() + [prefix.name]).any(
+      start => catalog.find_owner(start + name) is not none
+    )
   })
 
   Unit {
     symbols: [name],
     names: [
-      Name { singular: name, plural: if catalog.find(plural) is none { plural } else { name } },
+      Name {
+        singular: name,
+        plural: if catalog.find_owner(plural) is none { plural } else { name },
+      },
     ],
     meaning: :base(name),
     prefixes: if has_clash { :plain } else { :metric },
   }
+}
+
+pub fn taken(catalog: Catalog, name: Str, unit: UnitId) -> Refusal {
+  Refusal { message: "“{name}” already stands for the {catalog.name(unit)}." }
 }
 
 fn is_one_word(name: Str) -> Bool {

@@ -92,7 +92,12 @@ pub fn find_unit(catalog: Catalog, tokens: [Token]) -> (UnitId, Size)? {
   for token in tokens.first_items(max_words_in_name) {
     :word(word) = token.kind else break
     words.push(word)
-    if catalog.find(words.join(" ")) is some(unit) { found = (unit, words.size) }
+    unit = catalog.find(words.join(" ")) else continue
+
+    // Someone may have saved both a "formula" and a "unit".
+    is_two_units =
+      catalog.unit(unit).gives_way and found is not none and catalog.find(word) is not none
+    if not is_two_units { found = (unit, words.size) }
   }
 
   found

@@ -27,12 +27,10 @@ pub fn suggest(catalog: Catalog, typed: Str) -> List<Suggestion> {
 fn candidates(catalog: Catalog, word: Str) -> List<UnitId> {
   prefixes = Prefix.all.filter(prefix => prefix.name.get(0) == word.get(0))
   var units = List<UnitId>()
-  for index in 0..catalog.size() {
-    units.push(UnitId { index })
+  for unit in catalog.units_in_use() {
+    units.push(unit)
     for prefix in prefixes {
-      if catalog.unit(UnitId { index }).prefixes.has(prefix) {
-        units.push(UnitId { index, prefix })
-      }
+      if catalog.unit(unit).prefixes.has(prefix) { units.push(UnitId { ..unit, prefix }) }
     }
   }
 

@@ -25,6 +25,8 @@ pub data Unit {
   // This is false if the number in the definition was measured, or has π in it.
   is_exact: Bool = true,
   origin: Origin = :true_zero,
+  // It's only found by a spelling that no other unit has, even as a plural or with a prefix.
+  gives_way: Bool = false,
 } where symbols.size > 0 and names.size > 0
 
 // A unit, with what it comes to in base units. `roundings` has the power that each inexact number
@@ -256,10 +258,21 @@ pub fn Catalog.size_of(self, ratio: Ratio) -> Fraction {
   size
 }
 
-// Case matters in a symbol, since mW isn't MW, but not in a name. A whole spelling comes before one
-// with a prefix, so "min" is a minute.
 pub fn Catalog.find(self, spelling: Str) -> UnitId? {
-  if @by_symbol.get(spelling) is some(index) { return UnitId { index } }
+  @find_owner(spelling) else UnitId { index: try @by_name.get(unicode.lower(spelling)) }
+}
+
+// Lists the units, apart from any that has given its symbol to another.
+pub fn Catalog.units_in_use(self) -> List<UnitId> {
+  List
+    .filled_by(@size(), index => UnitId { index })
+    .filter(id => not @unit(id).gives_way or @find(@symbol(id)) == id)
+}
+
+// Finds a unit that doesn't give way. Case matters in a symbol, since mW isn't MW, but not in a
+// name. A whole spelling comes before one with a prefix, so "min" is a minute.
+pub fn Catalog.find_owner(self, spelling: Str) -> UnitId? {
+  if @find_whole(spelling, @by_symbol) is some(id) { return id }
   for prefix in Prefix.all {
     for symbol in prefix.typed_symbols() {
       if @find_after(prefix, spelling.strip_prefix(symbol), @by_symbol) is some(id) { return id }
@@ -270,12 +283,17 @@ pub fn Catalog.find(self, spelling: Str) -> UnitId? {
 }
 
 fn Catalog.find_name(self, name: Str) -> UnitId? {
-  if @by_name.get(name) is some(index) { return UnitId { index } }
+  if @find_whole(name, @by_name) is some(id) { return id }
   for prefix in Prefix.all {
     if @find_after(prefix, name.strip_prefix(prefix.name), @by_name) is some(id) { return id }
   }
 
   none
+}
+
+fn Catalog.find_whole(self, spelling: Str, spellings: Map<Text, Size>) -> UnitId? {
+  index = try spellings.get(spelling)
+  if @entries[index].unit.gives_way { none } else { UnitId { index } }
 }
 
 fn Catalog.find_after(self, prefix: Prefix, rest: Str?, spellings: Map<Text, Size>) -> UnitId? {

@@ -3,15 +3,13 @@ import fields
 import ./catalog { Catalog, Unit }
 import ./kinds
 import ./prefix { PrefixSet }
-import ./ratio { UnitId }
 import ./writing
 
 pub data Listing { name: Text, symbols: Text, kind: Text, definition: Text, prefixes: Text }
 pub Listing is fields.Fields
 
 pub fn list_units(catalog: Catalog) -> List<Listing> {
-  List.filled_by(catalog.size(), index => {
-    id = UnitId { index }
+  catalog.units_in_use().map(id => {
     unit = catalog.unit(id)
     Listing {
       name: catalog.name(id),

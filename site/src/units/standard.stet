@@ -29,6 +29,7 @@ fn read_unit(catalog: Catalog, line: Str) -> Unit {
     prefixes: PrefixSet.all.first_where(set => flags.has(set.name)) else :plain,
     is_exact: not flags.has("rounded"),
     origin: read_origin(flag_list),
+    gives_way: flags.has("gives way"),
   }
 }
 

@@ -113,7 +113,8 @@ const exact_sizes = """
   [rev] rad = 1/6.2831853071795864769
   [rev2] sr = 1/39.47841760435743447502020111928535423361
   [rev s-1] rpm = 1/60
-  [mol] mol = 1
+  [mol] mol = 1; molecule = 1/602214076000000000000000; atom = 1/602214076000000000000000
+  [mol] formula unit = 1/602214076000000000000000
   [mol m-3] M = 1000
   [cd] cd = 1
   [cd rev2] lm = 1/39.47841760435743447502020111928535423361

@@ -1,4 +1,4 @@
-import test_tabs { BrowserTab, open_blank_tab, wait }
+import test_tabs { BrowserTab, css, open_blank_tab, wait }
 import ../visitor { ask, shown }
 
 with test_tabs
@@ -169,4 +169,14 @@ test "whatever is saved is listed or reported, and only a change that's accepted
   add(tab, "pool", "25 m")
   expect shown(tab, ".definition").ends_with("pool = 25 m")
     and not tab.is_visible(unreadable_notice)
+}
+
+test "a molecule that was saved earlier has no fault, and is used and listed in place of the page's" {
+  tab = at_own_units("1 mol", "molecules")
+  expect shown(tab, "#exactness") == "Exactly 602214076000000000000000 molecule"
+  tab.store(:local, "own-units", `{"definitions":[{"name":"molecule","text":"1 mol / 6e23"}]}`)
+  expect (shown(tab, "#own-units .danger"), shown(tab, "#answer")) == ("", "= 6 × 10²³ molecule")
+  tab.click("All units")
+  tab.type(css("input[type=search]"), "molecule")
+  expect tab.count(css("tbody tr")) == 1
 }
