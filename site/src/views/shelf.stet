@@ -2,6 +2,7 @@
 import widgets/tabs
 import ../units/catalog { Catalog }
 import ../working/conversion { Question }
+import ./element_table { ElementTable }
 import ./examples { Examples }
 import ./guide { Guide }
 import ./own_units { OwnUnits }
@@ -11,6 +12,7 @@ pub table Section | label: Str {
   examples        | "Examples"
   own_units       | "Your units"
   all_units       | "All units"
+  elements        | "Elements"
   guide           | "Help"
 }
 
@@ -31,6 +33,7 @@ pub view Shelf(catalog: Catalog, edit section: Section, on.ask: Question) {
       :examples => <Examples on.ask={on.ask(value)}/>
       :own_units => <OwnUnits/>
       :all_units => <UnitTable catalog={catalog}/>
+      :elements => <ElementTable/>
       :guide => <Guide on.ask={on.ask(value)}/>
     }
   </tabs.Panel>

@@ -49,3 +49,12 @@ test "the table has standard units and the visitor's own" {
   tab.type(css("input[type=search]"), "pizza")
   expect shown(tab, "tbody tr > *") == "pizza | pizza | slice | 8 slice | all metric"
 }
+
+test "the atomic weights are listed as they're published" {
+  tab = open_tab("/")
+  tab.click("Elements")
+  tab.type(css("input[type=search]"), "sodium")
+  expect shown(tab, "tbody tr > *") == "11 | Na | sodium | 22.990"
+  tab.type(css("input[type=search]"), "technetium")
+  expect shown(tab, "tbody tr > *") == "43 | Tc | technetium | none"
+}

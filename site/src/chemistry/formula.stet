@@ -1,0 +1,141 @@
+// Chemical formulas, such as Ca(OH)₂, and what a mole of each weighs.
+import ../numbers/fraction { Fraction }
+import ../reading/cursor { Cursor }
+import ../reading/problem { Refusal }
+import ./elements { Weight }
+
+const max_count = 999
+const subscript_digits: List<Char> = "₀₁₂₃₄₅₆₇₈₉".char_list()
+
+// A substance is only its formula, written with subscripts. So H2O is H₂O, but OH₂ is another.
+pub type Substance { pub readonly formula: Text }
+
+// How many atoms of one element a formula has. Brackets can make that too large for an Int.
+pub data Share { symbol: Text, weight: Weight, count: Fraction }
+
+// The whole formula, or a bracket that's still open. After a hydrate's dot, all that's added to it
+// counts `multiple` times.
+data Group { closer: Str = "", shares: List<Share> = [], multiple: Int = 1 }
+
+type Reader { cursor: Cursor, written: Text = "", groups: List<Group> = [Group {}] }
+
+pub fn Substance.new(text: Str) -> Substance fails Refusal {
+  Substance { formula: read_formula(text).0 }
+}
+
+// Lists each element once, in the order that the formula first has them.
+pub fn Substance.shares(self) -> List<Share> {
+  read_formula(@formula).1 catch _ { panic("a substance's formula has been read before") }
+}
+
+// In grams per mole.
+pub fn Substance.molar_mass(self) -> Fraction {
+  var total = Fraction(0)
+  for share in @shares() { total = total.plus(share.count.times(share.weight.grams)) }
+  total
+}
+
+pub fn Substance.is_one_atom(self) -> Bool { @shares() is [only] and only.count.is_one() }
+
+pub fn is_count_digit(character: Char) -> Bool {
+  character.is_digit() or subscript_digits.has(character)
+}
+
+fn read_formula(text: Str) -> (Text, List<Share>) fails Refusal {
+  var reader = Reader { cursor: Cursor(text) }
+  loop {
+    reader.open_brackets()
+    reader.element()
+    reader.close_brackets()
+    if reader.cursor.rest.is_empty() { break }
+    if reader.cursor.eat("·⋅") { reader.hydrate() }
+  }
+
+  [whole] = reader.groups else fail Refusal { message: "A bracket in the formula isn't closed." }
+  (reader.written, whole.shares)
+}
+
+fn Reader.open_brackets(edit self) {
+  loop {
+    (opener, closer) = if @cursor.eat("(") {
+      ("(", ")")
+    } else if @cursor.eat("[") {
+      ("[", "]")
+    } else {
+      return
+    }
+
+    @written += opener
+    @groups.push(Group { closer })
+  }
+}
+
+fn Reader.close_brackets(edit self) {
+  while @cursor.is_at(character => character is ')' | ']') {
+    group = @groups.pop() else panic("the whole formula's group is never closed")
+    if not @cursor.eat(group.closer) {
+      fail Refusal { message: "The brackets in the formula don't match." }
+    }
+
+    @written += group.closer
+    @add_counted(group.shares)
+  }
+}
+
+fn Reader.element(edit self) {
+  first = @cursor.next()
+  if first is not some('A'..='Z') { fail Refusal { message: why_no_element(first) } }
+  symbol = "{first else ' '}{@cursor.eat_while(character => character is 'a'..='z')}"
+  element = elements.find(symbol) else fail Refusal { message: "“{symbol}” isn't an element." }
+  weight = element.weight
+    else fail Refusal { message: "There's no standard atomic weight for {element.name}, {symbol}." }
+
+  @written += symbol
+  @add_counted([Share { symbol, weight, count: Fraction(1) }])
+}
+
+fn why_no_element(found: Char?) -> Text {
+  character = found else return "An element is missing at the end of the formula."
+  match character {
+    'a'..='z' => "Each element starts with a capital letter, as in NaCl."
+    '.' => "A count is a whole number, and a hydrate takes a raised dot, as in CuSO₄·5H₂O."
+    else => "The formula needs an element where it has “{character}”."
+  }
+}
+
+// Adds the atoms that were just read, as many times as the count after them says.
+fn Reader.add_counted(edit self, shares: [Share]) {
+  count = @count()
+  if count is some(number) {
+    for digit in "{number}".bytes { @written.push_char(subscript_digits[digit - '0']) }
+  }
+
+  edit group = @groups[@groups.size - 1]
+  for share in shares {
+    added = share.count.times(Fraction((count else 1) * group.multiple))
+    match group.shares.find_where(other => other.symbol == share.symbol) {
+      some(at) => group.shares[at].count = group.shares[at].count.plus(added)
+      none => group.shares.push(Share { ..share, count: added })
+    }
+  }
+}
+
+fn Reader.hydrate(edit self) {
+  multiple = @count()
+    else fail Refusal { message: "A hydrate's dot needs a number after it, as in ·1H₂O." }
+  @written += "·{multiple}"
+  @groups[@groups.size - 1].multiple = multiple
+}
+
+fn Reader.count(edit self) -> Int? {
+  typed = @cursor.eat_while(is_count_digit)
+  if typed.is_empty() { return none }
+  digits =
+    typed.char_list().map(digit => subscript_digits.find(digit).map(at => "{at}") else "{digit}")
+  if digits[0] == "0" {
+    fail Refusal { message: "A count can't start with a zero. Oxygen is the letter O." }
+  }
+
+  if digits.join("").to_int() is some(count) and count <= max_count { return count }
+  fail Refusal { message: "A count goes up to {max_count}." }
+}
