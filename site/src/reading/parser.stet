@@ -5,6 +5,7 @@
 //     sum       one product, or a mixed form        5 ft 11 in
 //     product   a number, then units side by side   100 kg m
 //     raised    a unit or a bracket, with a power   (m/s)²
+//     unit      in a field, perhaps with a formula  g NaCl
 //
 // So J/kg·K has the kelvin under the bar, as a textbook means it, and L/100 km has the 100 there.
 //
@@ -29,7 +30,7 @@ const max_added_bits = 2 * max_bits
 // Each bracket is read by recursion, and the stack has only so much room.
 const max_brackets = 50
 
-const max_words_in_name = 3
+pub const max_words_in_name = 3
 const misplaced_minus = "A minus sign can only start a quantity."
 
 type Parser {
@@ -37,7 +38,7 @@ type Parser {
   tokens: List<Token>,
   is_target: Bool = false,
   // In a field a degree may be a reading, and in a definition it's always a step.
-  is_field: Bool = false,
+  may_have_readings: Bool = false,
   at: Size = 0,
   // How much longer all the powers so far have made their numbers.
   added_bits: Int = 0,
@@ -46,19 +47,38 @@ type Parser {
   mixed: List<UnitId> = [],
 }
 
-fn Parser.new(catalog: Catalog, text: Str, is_target: Bool, is_field: Bool) -> Parser {
-  tokens = tokenize(text)
+fn Parser.new(
+  catalog: Catalog,
+  tokens: [Token],
+  is_target: Bool,
+  may_have_readings: Bool,
+) -> Parser {
   Parser {
     catalog,
-    tokens: if is_field { lone_degrees.with_signs(catalog, tokens, is_target) } else { tokens },
+    tokens: if may_have_readings {
+      lone_degrees.with_signs(catalog, tokens, is_target)
+    } else {
+      tokens.list()
+    },
     is_target,
-    is_field,
+    may_have_readings,
   }
 }
 
 pub fn read_quantity(catalog: Catalog, text: Str, is_field: Bool = false) -> Quantity
     fails Problem {
-  var parser = Parser.new(catalog, text, false, is_field)
+  tokens = if is_field { tokenize(text, catalog: catalog) } else { tokenize(text) }
+  quantity_in(catalog, tokens, is_field)
+}
+
+// Reads a field's quantity with every degree as a step.
+pub fn read_with_steps(catalog: Catalog, text: Str) -> Quantity fails Problem {
+  quantity_in(catalog, tokenize(text, catalog: catalog), false)
+}
+
+fn quantity_in(catalog: Catalog, tokens: [Token], may_have_readings: Bool) -> Quantity
+    fails Problem {
+  var parser = Parser.new(catalog, tokens, false, may_have_readings)
   is_negative = parser.eat(:minus)
   var ratios = parser.whole_text()
   amount = replace(edit ratios[0].top, Fraction(1))
@@ -75,7 +95,7 @@ pub fn read_quantity(catalog: Catalog, text: Str, is_field: Bool = false) -> Qua
 
 // A target may have a number of its own. With "250 mL", the answer is how many of those there are.
 pub fn read_target(catalog: Catalog, text: Str) -> Measure fails Problem {
-  var parser = Parser.new(catalog, text, true, true)
+  var parser = Parser.new(catalog, tokenize(text, catalog: catalog), true, true)
   var ratios = parser.whole_text()
   if ratios.any(ratio => ratio.top.is_zero()) {
     fail parser.problem_since(0, "Nothing can be counted in units of zero.")
@@ -150,7 +170,7 @@ fn Parser.whole_text(edit self) -> List<Ratio> {
 }
 
 fn Parser.with_degrees_apart(self, take ratios: List<Ratio>) -> List<Ratio> {
-  if not @is_field { return ratios }
+  if not @may_have_readings { return ratios }
   apart = lone_degrees.set_apart(ratios, @tokens, @is_target)
   lone_degrees.with_whole_unit_first(@catalog, apart, @is_target)
 }
@@ -262,7 +282,14 @@ fn Parser.to_part(self, first: Size, ratio: Ratio) -> Part {
   Part { amount: ratio.value(), unit }
 }
 
-fn Parser.add_up(edit self, first: Size, parts: [Part]) -> Ratio {
+fn Parser.add_up(edit self, first: Size, typed: [Part]) -> Ratio {
+  // A formula belongs to the whole of a mixed form.
+  named = typed.filter_map(part => part.unit.substance)
+  if named.any(substance => substance != named[0]) {
+    fail @problem_since(first, "Different substances can't be added up.")
+  }
+
+  parts = typed.map(part => Part { ..part, unit: part.unit.unnamed() })
   if mixed.objection(@catalog, parts.map(part => part.unit)) is some(message) {
     fail @problem_since(first, message)
   }
@@ -276,7 +303,7 @@ fn Parser.add_up(edit self, first: Size, parts: [Part]) -> Ratio {
   if is_list or (is_leading and not @is_target) { @mixed = sum.parts.map(part => part.unit) }
   total = Ratio {
     top: if is_list { Fraction(1) } else { sum.total.amount },
-    terms: [Term { unit: sum.total.unit }],
+    terms: [Term { unit: UnitId { ..sum.total.unit, substance: named.first() } }],
   }
 
   @sums.push(sum)
@@ -300,7 +327,7 @@ fn Parser.product(edit self) -> Ratio {
 
   while @next_kind() is some(:word(_) | :leading_power(_) | :open) {
     ratio = ratio.joined(@raised())
-    if @is_field and @is_lone_degree(first, ratio) {
+    if @may_have_readings and @is_lone_degree(first, ratio) {
       degree = Term { ..ratio.terms[0], typed: ratio.value() }
       ratio = Ratio { terms: [degree] }
     }
@@ -343,13 +370,21 @@ fn Parser.raised(edit self) -> Ratio {
     @at += 1
   }
 
-  base = if @next_kind() == :open { @bracketed() } else { @unit() }
-  if @next_kind() is some(:power(power)) {
-    exponent *= power
+  var base = if @next_kind() == :open { @bracketed() } else { @unit() }
+  exponent *= @power()
+  if @next_kind() is some(:substance(substance)) and base.lone_unit() is some(unit) {
     @at += 1
+    base.terms[0].unit = UnitId { ..unit, substance }
+    exponent *= @power()
   }
 
   @raise(first, base, exponent)
+}
+
+fn Parser.power(edit self) -> Int {
+  some(:power(power)) = @next_kind() else return 1
+  @at += 1
+  power
 }
 
 fn Parser.bracketed(edit self) -> Ratio {
@@ -410,5 +445,10 @@ fn Parser.too_long_since(self, first: Size) -> Problem {
 
 fn bit_length(ratio: Ratio) -> Int {
   max(ratio.top.bit_length(), ratio.bottom.bit_length())
-    + ratio.terms.sum(term => (term.typed?.bit_length() else 0) * term.power.abs())
+    + ratio.terms.sum(term => own_bit_length(term) * term.power.abs())
+}
+
+// A formula's counts are among a field's numbers too.
+fn own_bit_length(term: Term) -> Int {
+  (term.typed?.bit_length() else 0) + (term.unit.substance?.molar_mass().bit_length() else 0)
 }

@@ -1,7 +1,10 @@
 // Splits what someone typed into numbers, words and signs.
 import unicode
+import ../chemistry/formula { Substance }
 import ../numbers/fraction { Fraction, ten_to }
+import ../units/catalog { Catalog }
 import ./cursor { Cursor, is_space }
+import ./formulas
 import ./problem { Problem }
 
 // This leaves room for a long exact fraction to be converted back.
@@ -17,6 +20,8 @@ const double_marks = "\"\u{2033}”"
 pub type Kind =
   | number(Fraction)
   | word(Text)
+  // This is a formula, with any "of" before it.
+  | substance(Substance)
   // This follows what it raises, as "^2" and "squared" do.
   | power(Int)
   // This comes first, as "square" does.
@@ -66,7 +71,8 @@ table zeros_in(word: Str) -> Int? {
   else       => none
 }
 
-pub fn tokenize(text: Str) -> List<Token> {
+// Formulas are only found if there's a catalog, to say which units take them.
+pub fn tokenize(text: Str, catalog: read Catalog? = none) -> List<Token> {
   limit = text.first_chars(max_characters).size
   check_slashes(text, limit)
   if limit < text.size {
@@ -86,6 +92,15 @@ pub fn tokenize(text: Str) -> List<Token> {
     if cursor.rest.is_empty() { return tokens }
     if cursor.eat("·⋅") {
       dot = Dot { from, next_token: tokens.size }
+      continue
+    }
+
+    if catalog is some(known)
+        and follows_space
+        and dot?.next_token != tokens.size
+        and formulas.read_after(known, tokens, edit cursor) is some(substance) {
+      tokens.push(Token { kind: :substance(substance), from, to: cursor.offset() })
+      skip_joiner(edit cursor)
       continue
     }
 
@@ -124,7 +139,7 @@ fn check_slashes(text: Str, limit: Size) {
   }
 }
 
-fn is_word_character(character: Char) -> Bool {
+pub fn is_word_character(character: Char) -> Bool {
   unicode.is_letter(character)
     or character is '_' | '°' | '∆' | '℃' | '℉' | '%'
     or is_currency_sign(character)

@@ -1,13 +1,14 @@
 // Two forms of slash have a second reading: 1 / 2 cup may be a fraction, and 25 g/58.44 g/mol may
 // divide by the whole quantity. This rewrites the text so that it has only that meaning.
+import ../units/catalog { Catalog }
 import ./tokens { Token, tokenize }
 
 // What to put in place of some bytes of the text.
 data Rewrite { from: Size, to: Size, text: Text }
 
 // Rereads each such slash by itself, and then all of them at once, as 1 / 2 in × 3 / 4 in needs.
-pub fn second_readings(text: Str) -> List<Text> {
-  tokens = tokenize(text) catch _ { return [] }
+pub fn second_readings(catalog: Catalog, text: Str) -> List<Text> {
+  tokens = tokenize(text, catalog: catalog) catch _ { return [] }
   var readings = List<Text>(), together = List<Rewrite>()
   for at in 1..tokens.size {
     if not is_near_unit(tokens[at..]) { continue }

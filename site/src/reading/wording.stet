@@ -1,9 +1,10 @@
 // What's left of a field once its numbers are taken out. An edit that keeps this only edits
 // numbers.
+import ../units/catalog { Catalog }
 import ./tokens { Kind, Token, tokenize }
 
-pub fn wording(text: Str) -> List<Kind> {
-  tokens = tokenize(text)
+pub fn wording(catalog: Catalog, text: Str) -> List<Kind> {
+  tokens = tokenize(text, catalog: catalog)
   var kinds = List<Kind>()
   for at, token in tokens {
     is_numeric =

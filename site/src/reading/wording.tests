@@ -1,7 +1,12 @@
-expect wording(each("2 L × 25 °C", "L × °C", "1/ L × -40 °C", "1/2 L*2 × °C", "2e3 L × 1½ °C"))
-  == wording("2 L × 25 °C")
+import ../units/standard { standard_catalog }
 
-expect wording(each("2 mL × 25 °C", "2 L ÷ 25 °C", "2 L^2 × 25 °C", "1/L × 25 °C", "2 L °C"))
-  != wording("2 L × 25 °C")
+fn words(text: Str) -> List<Kind> { wording(standard_catalog, text) }
 
-expect wording("m2") != wording("m3")
+expect words(each("2 L × 25 °C", "L × °C", "1/ L × -40 °C", "1/2 L*2 × °C", "2e3 L × 1½ °C"))
+  == words("2 L × 25 °C")
+
+expect words(each("2 mL × 25 °C", "2 L ÷ 25 °C", "2 L^2 × 25 °C", "1/L × 25 °C", "2 L °C"))
+  != words("2 L × 25 °C")
+
+expect words("m2") != words("m3")
+expect words("8 g O2") == words("16 g of O₂") and words("8 g O2") != words("8 g O3")

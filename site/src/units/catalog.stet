@@ -31,8 +31,14 @@ pub data Unit {
 
 // A unit, with what it comes to in base units. `roundings` has the power that each inexact number
 // has in its size, under the symbol of the unit that the number defines.
-data Entry { unit: Unit, dimension: Dimension, size: Fraction, roundings: Dimension, unfolded: Int }
-  where size.is_positive()
+data Entry {
+  unit: Unit,
+  dimension: Dimension,
+  size: Fraction,
+  roundings: Dimension,
+  unfolded: Int,
+  counts_atoms: Bool,
+} where size.is_positive()
 
 pub type Catalog { entries: List<Entry>, by_symbol: Map<Text, Size>, by_name: Map<Text, Size> }
   claim every index, entry in @entries {
@@ -109,7 +115,10 @@ pub spec fn Catalog.definition(self, id: UnitId) -> Ratio? {
 }
 
 pub spec fn Catalog.is_base(self, id: UnitId) -> Bool {
-  id.prefix is none and id.index < @entries.size and @definition(id) is none
+  id.prefix is none
+    and id.substance is none
+    and id.index < @entries.size
+    and @definition(id) is none
 }
 
 // Where the unit with this symbol is in the catalog, or -1 if there's none.
@@ -133,6 +142,16 @@ pub fn Catalog.size(self) -> Size { @entries.size }
 pub fn Catalog.unit(self, id: UnitId) -> read Unit { @entries[id.index].unit }
 
 pub fn Catalog.has_shifted_zero(self, id: UnitId) -> Bool { @unit(id).origin is :freezes_at(_) }
+
+// Whether it's a unit of mass, moles or molarity.
+pub fn Catalog.takes_formula(self, id: UnitId) -> Bool {
+  @unit_dimension(id).parts() is [("mass", 1)]
+    | [("substance", 1)]
+    | [("length", -3), ("substance", 1)]
+}
+
+// Whether it's the standard atom, or is defined by that.
+pub fn Catalog.counts_atoms(self, id: UnitId) -> Bool { @entries[id.index].counts_atoms }
 
 // Whether the unit's size in base units is exact.
 pub fn Catalog.is_exact(self, id: UnitId) -> Bool {
@@ -204,7 +223,9 @@ pub fn Catalog.add(edit self, unit: Unit) {
     @by_name[unicode.lower(name.plural)] = @entries.size
   }
 
-  entry = Entry { unit, dimension, size, roundings, unfolded }
+  counts_atoms = (unit.gives_way and unit.symbols[0] == "atom")
+    or (unit.meaning is :defined(ratio) and ratio.terms.any(term => @counts_atoms(term.unit)))
+  entry = Entry { unit, dimension, size, roundings, unfolded, counts_atoms }
   spec before = @entries
   @entries.push(entry)
   prove every kept in @entries { agrees_with_definition(@entries, kept) } by {
@@ -301,13 +322,21 @@ fn Catalog.find_after(self, prefix: Prefix, rest: Str?, spellings: Map<Text, Siz
   if @entries[index].unit.prefixes.has(prefix) { UnitId { index, prefix } } else { none }
 }
 
+// Whether the text is only units and brackets, as the formulas Mg and (K) are.
+pub fn Catalog.has_every_word(self, text: Str) -> Bool {
+  text.replace(")", "(").split('(').list().all(word => word.is_empty() or @find(word) is not none)
+}
+
 pub fn Catalog.symbol(self, id: UnitId) -> Text {
-  "{id.prefix?.symbol else ""}{@unit(id).symbols[0]}"
+  plain = "{id.prefix?.symbol else ""}{@unit(id).symbols[0]}"
+  formula = id.substance?.formula else return plain
+  if @has_every_word(formula) { "{plain} of {formula}" } else { "{plain} {formula}" }
 }
 
 pub fn Catalog.name(self, id: UnitId, is_plural: Bool = false) -> Text {
   name = @unit(id).names[0]
-  "{id.prefix?.name else ""}{if is_plural { name.plural } else { name.singular }}"
+  plain = "{id.prefix?.name else ""}{if is_plural { name.plural } else { name.singular }}"
+  if id.substance is some(substance) { "{plain} of {substance.formula}" } else { plain }
 }
 
 spec fn Catalog.is_defined_by(self, index: Int, other: Int) -> Bool {

@@ -1,10 +1,14 @@
 // A fraction with units in it, such as 231 in³ / 1 gal.
+import ../chemistry/formula { Substance }
 import ../numbers/fraction { Fraction }
 import ../numbers/rational { Rational, whole }
 import ./prefix { Prefix }
 
-// `index` is the unit's place in the catalog.
-pub data UnitId { index: Size, prefix: Prefix? = none }
+// `index` is the unit's place in the catalog. A substance doesn't change a unit's size or its
+// dimension, but g NaCl and g KCl are different units, which don't cancel.
+pub data UnitId { index: Size, prefix: Prefix? = none, substance: Substance? = none }
+
+pub fn UnitId.unnamed(self) -> UnitId { UnitId { index: @index, prefix: @prefix } }
 
 pub spec fn UnitId.prefix_worth(self) -> Rational { @prefix?.worth() else whole(1) }
 

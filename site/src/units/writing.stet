@@ -87,9 +87,9 @@ pub fn unit_text(catalog: Catalog, measure: Measure) -> Text {
   text
 }
 
-// A lone degree's power covers its number too.
-fn raised(degree: Str, term: Term) -> Text {
-  if term.power.abs() == 1 { degree } else { numerals.with_power("({degree})", term.power.abs()) }
+// The power covers all of the text, such as a lone degree's number.
+fn raised(text: Str, term: Term) -> Text {
+  if term.power.abs() == 1 { text } else { numerals.with_power("({text})", term.power.abs()) }
 }
 
 // A factor whose number is under the bar reads better as a division.
@@ -160,7 +160,16 @@ fn ratio_units(catalog: Catalog, ratio: Ratio) -> Text {
 }
 
 fn symbols(catalog: Catalog, terms: [Term]) -> Text {
-  terms.map(term => numerals.with_power(catalog.symbol(term.unit), term.power.abs())).join("·")
+  terms.map(term => with_own_power(catalog.symbol(term.unit), term)).join("·")
+}
+
+// Without brackets, the power of (g CO)² would seem to be part of the formula.
+fn with_own_power(unit: Str, term: Term) -> Text {
+  if term.unit.substance is none {
+    numerals.with_power(unit, term.power.abs())
+  } else {
+    raised(unit, term)
+  }
 }
 
 // Spells a measure out, as in "gallons per minute per square foot", to show how it was understood.
@@ -222,7 +231,7 @@ fn term_words(catalog: Catalog, term: Term, is_plural: Bool) -> Text {
     1 => name
     2 => if is_length { "square {name}" } else { "{name} squared" }
     3 => if is_length { "cubic {name}" } else { "{name} cubed" }
-    else => numerals.with_power(name, term.power.abs())
+    else => with_own_power(name, term)
   }
 }
 

@@ -36,7 +36,7 @@ view Line(side: Side, edit pointed: Text?) {
 
 view Unit(mark: Mark, edit pointed: Text?) {
   if mark.left == mark.power {
-    <b>{numerals.with_power(mark.symbol, mark.power)}</b>
+    <b>{numerals.with_power(mark.base(), mark.power)}</b>
   } else {
     <span
       class="struck pen-{mark.group % pen_count}"
@@ -45,10 +45,10 @@ view Unit(mark: Mark, edit pointed: Text?) {
       on.pointerleave={@pointed = none}
     >
       if mark.left == 0 {
-        <del>{numerals.with_power(mark.symbol, mark.power)}</del>
+        <del>{numerals.with_power(mark.base(), mark.power)}</del>
       } else {
         // As on paper, the old power is crossed out and the new one is written beside it.
-        <b>{mark.symbol}</b>
+        <b>{mark.base()}</b>
         <sup><del>"{mark.power}"</del>" "<b>"{mark.left}"</b></sup>
       }
     </span>

@@ -1,5 +1,5 @@
-import extra/data_table { column }
 import fields
+import extra/data_table { column }
 import ../chemistry/elements
 
 data Row { number: Int, symbol: Text, name: Text, weight: Text }

@@ -10,6 +10,7 @@ import ../units/writing
 import ./conversion { Conversion, Question }
 import ./degrees
 import ./meaning { are_alike, are_upside_down, leaves_degree_open }
+import ./substances { Sides }
 
 pub type Status = blank | unreadable(Problem) | understood(words: Text)
 
@@ -17,7 +18,7 @@ pub type Status = blank | unreadable(Problem) | understood(words: Text)
 // how a slash was read. Then there's the second reading, to offer in its place.
 //
 // If a degree is doubtful, there's only a conversion once the question has a sense. That sense may
-// have no answer, and then there's a refusal.
+// have no answer, and then there's a refusal. There's one too if the substances can't be settled.
 pub data Attempt {
   quantity: Status,
   target: Status,
@@ -30,12 +31,16 @@ pub data Attempt {
 
 // Both fields can be read, and they measure the same thing.
 pub spec fn is_like_for_like(catalog: Catalog, question: Question) -> Bool {
-  quantity = parser.read_quantity(catalog, question.quantity, is_field: true) catch _ {
-    return false
-  }
+  sides = read_sides(catalog, question) catch _ { return false }
+  are_alike(catalog, sides.quantity.measure, sides.target)
+}
 
-  target = parser.read_target(catalog, question.target) catch _ { return false }
-  are_alike(catalog, quantity.measure, target)
+pub fn read_sides(catalog: Catalog, question: Question) -> Sides {
+  substances.name_all(
+    catalog,
+    parser.read_quantity(catalog, question.quantity, is_field: true),
+    parser.read_target(catalog, question.target),
+  )
 }
 
 pub fn Attempt.new(catalog: Catalog, question: Question) -> Attempt {
@@ -56,8 +61,8 @@ pub fn Attempt.new(catalog: Catalog, question: Question) -> Attempt {
 
   // She's only asked about a doubtful degree, and in units that would otherwise convert or flip.
   claim if result.is_doubtful {
-    have = parser.read_quantity(catalog, question.quantity, is_field: true).measure
-    want = parser.read_target(catalog, question.target)
+    have = read_sides(catalog, question).quantity.measure
+    want = read_sides(catalog, question).target
     (leaves_degree_open(catalog, have, want) or leaves_degree_open(catalog, want, have))
       and (are_alike(catalog, have, want) or are_upside_down(catalog, have, want))
   }
@@ -72,8 +77,8 @@ pub fn Attempt.new(catalog: Catalog, question: Question) -> Attempt {
           degrees.convert_as(
             catalog,
             sense,
-            parser.read_quantity(catalog, question.quantity, is_field: true),
-            parser.read_target(catalog, question.target),
+            read_sides(catalog, question).quantity,
+            read_sides(catalog, question).target,
           ),
         ))
   }
@@ -83,8 +88,8 @@ pub fn Attempt.new(catalog: Catalog, question: Question) -> Attempt {
       shown,
       Conversion(
         catalog,
-        parser.read_quantity(catalog, question.quantity, is_field: true),
-        parser.read_target(catalog, question.target),
+        read_sides(catalog, question).quantity,
+        read_sides(catalog, question).target,
       ),
     )
   }
@@ -92,13 +97,18 @@ pub fn Attempt.new(catalog: Catalog, question: Question) -> Attempt {
   (quantity, quantity_status) = try_quantity(catalog, question.quantity)
   (target, target_status) = try_target(catalog, question.target)
   var attempt = Attempt { quantity: quantity_status, target: target_status }
-  (some(from), some(to)) = (quantity, target) else return attempt
+  (some(have), some(want)) = (quantity, target) else return attempt
+  sides = substances.name_all(catalog, have, want) catch refusal {
+    return Attempt { ..attempt, refusal }
+  }
+
+  (from, to) = (sides.quantity, sides.target)
 
   // Whether the units match doesn't depend on what a degree stands for.
   unsettled = Conversion(catalog, from, to)
   attempt.is_like_for_like = unsettled.outcome is :converted(_)
   if unsettled.outcome is :flipped(_) | :zero_has_no_flip {
-    attempt.second_reading = unflipped_reading(catalog, question, to)
+    attempt.second_reading = unflipped_reading(catalog, question, want)
   }
 
   if attempt.second_reading is not none { return attempt }
@@ -108,7 +118,7 @@ pub fn Attempt.new(catalog: Catalog, question: Question) -> Attempt {
 
   attempt.is_doubtful = true
   sense = question.sense else return attempt
-  given = if sense == :change { with_changes(catalog, question.quantity, from) } else { from }
+  given = if sense == :change { with_changes(catalog, question.quantity, sides) } else { from }
   attempt.conversion = degrees.convert_as(catalog, sense, given, to) catch refusal {
     return Attempt { ..attempt, refusal }
   }
@@ -117,10 +127,18 @@ pub fn Attempt.new(catalog: Catalog, question: Question) -> Attempt {
 }
 
 // Only the amount may be zero, and brackets make a change part of that, as in (2 mol)(0 °C).
-fn with_changes(catalog: Catalog, text: Str, quantity: Quantity) -> Quantity {
+fn with_changes(catalog: Catalog, text: Str, sides: Sides) -> Quantity {
+  quantity = sides.quantity
   counts = quantity.measure.ratios.filter_map(ratio => ratio.lone_degree()?.1)
   if counts.all(count => count.is_positive()) { return quantity }
-  plain = parser.read_quantity(catalog, text) catch _ { return quantity }
+  plain = substances.name_all(
+    catalog,
+    parser.read_with_steps(catalog, text),
+    sides.target,
+  ).quantity catch _ {
+    return quantity
+  }
+
   if plain.amount.is_zero() { plain } else { quantity }
 }
 
@@ -141,16 +159,15 @@ pub proof fn a_second_reading_gets_an_answer(catalog: Catalog, question: Questio
 fn unflipped_reading(catalog: Catalog, question: Question, target: Measure) -> Question? {
   claim if result is some(reading) {
     reading.target == question.target
-      and are_alike(
-        catalog,
-        parser.read_quantity(catalog, reading.quantity, is_field: true).measure,
-        target,
-      )
+      and parser.read_quantity(catalog, reading.quantity, is_field: true) returns quantity
+      and substances.name_all(catalog, quantity, target) returns sides
+      and are_alike(catalog, sides.quantity.measure, sides.target)
   }
 
-  for text in two_ways.second_readings(question.quantity) {
+  for text in two_ways.second_readings(catalog, question.quantity) {
     quantity = parser.read_quantity(catalog, text, is_field: true) catch _ { continue }
-    if Conversion(catalog, quantity, target).outcome is :converted(_) {
+    sides = substances.name_all(catalog, quantity, target) catch _ { continue }
+    if Conversion(catalog, sides.quantity, sides.target).outcome is :converted(_) {
       return Question { quantity: text, target: question.target }
     }
   }
@@ -190,7 +207,10 @@ pub data Wording { quantity: List<Kind>, target: List<Kind> }
 pub fn wording_of(catalog: Catalog, question: Question) -> Wording? {
   _ = try try_quantity(catalog, question.quantity).0
   _ = try try_target(catalog, question.target).0
-  Wording { quantity: wording(question.quantity), target: wording(question.target) } catch _ {
+  Wording {
+    quantity: wording(catalog, question.quantity),
+    target: wording(catalog, question.target),
+  } catch _ {
     none
   }
 }

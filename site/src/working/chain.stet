@@ -12,7 +12,12 @@ import ./strike { Standing, strike }
 
 // A unit as it's drawn. `left` is how much of its power isn't canceled, and units that cancel each
 // other have the same `group`.
-pub data Mark { symbol: Text, power: Int, left: Int, group: Int }
+pub data Mark { symbol: Text, power: Int, left: Int, group: Int, has_formula: Bool }
+
+// What the power is written after. That's in brackets for (g CO)².
+pub fn Mark.base(self) -> Text {
+  if @has_formula and @power > 1 { "({@symbol})" } else { @symbol }
+}
 
 // What's above or below one bar. Either part may be empty.
 pub data Side { number: Text, marks: List<Mark> }
@@ -73,6 +78,7 @@ fn to_link(draft: Draft, left: [Standing], groups: [Text]) -> Link {
       power: unit.power.abs(),
       left: left[at].power.abs(),
       group,
+      has_formula: unit.has_formula,
     })
   }
 
@@ -205,5 +211,9 @@ fn equals_sign(conversion: Conversion, fits: Bool) -> Str {
 }
 
 fn standings(catalog: Catalog, ratio: Ratio) -> List<Standing> {
-  ratio.terms.map(term => Standing { symbol: catalog.symbol(term.unit), power: term.power })
+  ratio.terms.map(term => Standing {
+    symbol: catalog.symbol(term.unit),
+    power: term.power,
+    has_formula: term.unit.substance is not none,
+  })
 }

@@ -94,28 +94,65 @@ fn most_derived(catalog: Catalog, terms: [Term]) -> Term? {
     every term in terms { catalog.is_base(term.unit) }
   }
 
-  derived = terms.filter(
-    term => term.unit.prefix is not none or catalog.unit(term.unit).meaning is :defined(_)
-  )
+  derived = terms.filter(term => is_derived(catalog, term.unit))
+
+  // A substance's grams are only left if they have to meet those inside a unit such as the joule.
   derived.max_by(term => (term.unit.index, term.unit.prefix is not none))
+    else terms.first_where(term => term.unit.substance is not none)
+}
+
+fn is_derived(catalog: Catalog, unit: UnitId) -> Bool {
+  unit.prefix is not none or catalog.unit(unit).meaning is :defined(_)
 }
 
 fn equivalent_of(catalog: Catalog, term: Term, unwanted: [Term], route: Route) -> Equivalent {
   claim result.stands_for(catalog, term.unit)
 
-  opposites = unwanted.filter(other => other.power * term.power < 0).map(other => other.unit)
+  opposites = unwanted
+    .filter(other => other.power * term.power < 0 and other.unit.substance == term.unit.substance)
+    .map(other => other.unit)
   partner = opposites.first_where(other => match route {
     :every_step => is_one_step(catalog, term.unit, other)
     :shortcuts => catalog.unit_dimension(other).matches(catalog.unit_dimension(term.unit))
-  }) else return definition(catalog, term.unit)
+  }) else return named_definition(catalog, term.unit)
 
+  counted_in(catalog, term.unit, partner)
+}
+
+fn counted_in(catalog: Catalog, unit: UnitId, partner: UnitId) -> Equivalent {
   proof catalog.worth_of_lone_unit([Term { unit: partner }])
-  proof rational.dividing_undoes(catalog.unit_worth(term.unit), catalog.unit_worth(partner))
+  proof rational.dividing_undoes(catalog.unit_worth(unit), catalog.unit_worth(partner))
   Equivalent {
-    size: catalog.unit_size(term.unit).over(catalog.unit_size(partner)),
+    size: catalog.unit_size(unit).over(catalog.unit_size(partner)),
     terms: [Term { unit: partner }],
-    is_exact: catalog.is_exact_in(term.unit, partner),
+    is_exact: catalog.is_exact_in(unit, partner),
   }
+}
+
+// A definition hands the unit's substance on, so M NaOH is mol NaOH per liter. A slug's has no one
+// unit to take it, so that goes straight to grams.
+fn named_definition(catalog: Catalog, id: UnitId) -> Equivalent {
+  claim result.stands_for(catalog, id)
+
+  var found = definition(catalog, id)
+  if id.substance is none or not is_derived(catalog, id) { return found }
+  if holder_among(catalog, found.terms) is some(at) {
+    found.terms[at].unit.substance = id.substance
+    return found
+  }
+
+  usual = ["g", "mol", "M"]
+      .filter_map(symbol => catalog.find(symbol))
+      .first_where(other => catalog.unit_dimension(other).matches(catalog.unit_dimension(id)))
+    else panic("only a unit of mass, moles or molarity has a substance")
+  counted_in(catalog, id, UnitId { ..usual, substance: id.substance })
+}
+
+// Finds the term that takes a formula, if the others are only lengths and volumes.
+fn holder_among(catalog: Catalog, terms: [Term]) -> Size? {
+  others = terms.count(term => catalog.unit_dimension(term.unit).parts() is [("length", _)])
+  if others != terms.size - 1 { return none }
+  terms.find_where(term => term.power == 1 and catalog.takes_formula(term.unit))
 }
 
 // A small change of prefix isn't worth a step of its own, so an inch is 25.4 mm. It does stop at

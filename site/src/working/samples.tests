@@ -45,7 +45,7 @@ pub fn chain_text(links: [Link]) -> Text {
 
 fn side_text(side: Side) -> Text {
   marks = side.marks.map(mark => {
-    (whole, left) = (with_power(mark.symbol, mark.power), with_power(mark.symbol, mark.left))
+    (whole, left) = (with_power(mark.base(), mark.power), with_power(mark.base(), mark.left))
     if mark.left == mark.power {
       whole
     } else if mark.left == 0 {

@@ -1,7 +1,7 @@
 // Decides which units in a chain are crossed out.
 
 // A unit where it stands in a chain. Its power is negative if it's under the bar.
-pub data Standing { symbol: Text, power: Int }
+pub data Standing { symbol: Text, power: Int, has_formula: Bool = false }
 
 spec fn net_power(units: [Standing], symbol: Str) -> Int {
   units.sum(unit => if unit.symbol == symbol { unit.power } else { 0 })

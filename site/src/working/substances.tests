@@ -1,0 +1,58 @@
+import ../own/definitions { Definition }
+import ../units/writing
+import ./attempt { Attempt }
+import ./chain { lay_out }
+import ./conversion { Question }
+import ./samples { chain_text }
+
+const own_catalog: Catalog = definitions.build([
+  Definition { name: "scoop", text: "2 cup × 0.5 g/mL" },
+  Definition { name: "pair", text: "2 atoms" },
+]).catalog
+
+fn answer(quantity: Str, target: Str) -> Text {
+  attempt = Attempt(own_catalog, Question { quantity, target })
+  conversion = attempt.conversion else return attempt.refusal?.message else "no conversion"
+  found = conversion.answer() else return "mismatch"
+  text = if conversion.is_exact {
+    writing.write(own_catalog, found).text()
+  } else {
+    "≈ {writing.write(own_catalog, found, digits: 6).text()}"
+  }
+
+  if conversion.is_flipped() { "flipped {text}" } else { text }
+}
+
+fn drawn(quantity: Str, target: Str) -> Text {
+  conversion =
+    Attempt(own_catalog, Question { quantity, target }).conversion else panic("it's refused")
+  chain_text(lay_out(own_catalog, conversion, :every_step, 4))
+}
+
+expect answer("25 g NaCl ÷ 58.5 g/mol", "mol NaCl") == "50/117 mol NaCl"
+expect answer("25 g NaCl × 58.44 g/mol", "mol") == "mismatch"
+expect answer("58.5 g NaCl/mol", "mol/g") == "flipped 2/117 mol NaCl/g NaCl"
+expect answer("1 kg H2O × 2 m/s^2", "N") == "2 N"
+expect answer("1 lb 4 oz NaCl", "oz") == "20 oz NaCl"
+expect answer("20 oz", "lb + oz NaCl") == "1 lb 4 oz NaCl"
+expect answer("8.314 J/mol K", "J/mol °C") == "8.314 J/(mol·°C)"
+
+expect answer("2 mol Cu", "atoms") == "1204428152000000000000000 atom Cu"
+
+expect answer("2 mol H2O", each("atoms", "atoms of H2O", "pairs"))
+  == "H₂O has more than one atom, so count it in molecules or formula units."
+
+expect drawn("25 g NaCl ÷ 58.5 g/mol", "mol")
+  == "25 [g NaCl] × 1 mol NaCl / 58.5 [g NaCl] ≈ 0.4274 mol NaCl"
+
+expect drawn("2 M NaOH × 3 L", "mol")
+  == "2 [M NaOH] × 3 [L] × 1 mol NaOH / 1 [L] [M NaOH] = 6 mol NaOH"
+
+expect drawn("1 scoop NaCl", "g")
+  .starts_with("1 [scoop NaCl] × 1 [cup] g NaCl / 1 [mL] [scoop NaCl]")
+
+expect drawn("1 slug Fe", "g")
+  == "1 [slug Fe] × 8.896443230521 × 10¹² g Fe / 609,600,000 [slug Fe] ≈ 14,590 g Fe"
+
+expect drawn("2 kg^2 CO", "g^2")
+  == "2 [(kg CO)²] × 1,000² (g CO)² / 1 [(kg CO)²] = 2,000,000 (g CO)²"
