@@ -141,6 +141,11 @@ pub fn Catalog.new() -> Catalog { Catalog { entries: [], by_symbol: Map(), by_na
 pub fn Catalog.size(self) -> Size { @entries.size }
 pub fn Catalog.unit(self, id: UnitId) -> read Unit { @entries[id.index].unit }
 
+pub fn Catalog.base_unit(self, kind: Str) -> UnitId {
+  index = @entries.find_where(entry => entry.is_base_of(kind)) else panic("{kind} has no unit")
+  UnitId { index }
+}
+
 pub fn Catalog.has_shifted_zero(self, id: UnitId) -> Bool { @unit(id).origin is :freezes_at(_) }
 
 // Whether it's a unit of mass, moles or molarity.

@@ -7,7 +7,7 @@ import ../units/ratio { Ratio, Term }
 import ../units/writing
 import ./conversion { Conversion }
 import ./degrees
-import ./factors { Factor, Route }
+import ./factors { Factor, Route, in_reading_order }
 import ./strike { Standing, strike }
 
 // A unit as it's drawn. `left` is how much of its power isn't canceled, and units that cancel each
@@ -42,10 +42,21 @@ pub fn lay_out(
   route: Route,
   digits: Digits,
 ) -> List<Link> {
-  factors = conversion.factors(catalog, route)
+  factors = with_molar_masses(catalog, conversion, conversion.factors(catalog, route))
   drafts = givens(catalog, conversion) + factors.map(factor => draft_factor(catalog, factor))
   ending = shift(catalog, conversion) + results(catalog, conversion, digits)
   struck(drafts) + ending.map(draft => unstruck(draft))
+}
+
+fn with_molar_masses(
+  catalog: Catalog,
+  conversion: Conversion,
+  take others: List<Factor>,
+) -> List<Factor> {
+  if conversion.molar_masses.is_empty() { return others }
+  exponent = conversion.exponent()
+  masses = conversion.molar_masses.map(mass => mass.factor(catalog, exponent))
+  in_reading_order(conversion.quantity.measure.ratio().raised_to(exponent).terms, masses + others)
 }
 
 // Crosses out whatever cancels among these fractions.

@@ -11,6 +11,7 @@ import ./attempt { Attempt }
 import ./degrees
 import ./factors { Factor, Route, equals_one, find_factors, multiplier, net_among }
 import ./meaning { are_alike, are_upside_down, in_base_units, is_thermometer }
+import ./molar_mass { MolarMass }
 
 part proofs/conversion
 
@@ -20,6 +21,9 @@ pub data Points { from: Fraction, to: Fraction }
 pub type Conversion {
   pub readonly quantity: Quantity,
   pub readonly target: Measure,
+  pub readonly molar_masses: List<MolarMass>,
+  // The quantity's measure times those molar masses, which is what `from` is the scale of.
+  pub readonly weighed: Measure,
   pub readonly from: Scale,
   pub readonly to: Scale,
   // This is none unless both sides are bare thermometers.
@@ -61,13 +65,12 @@ pub fn Conversion.new(catalog: Catalog, quantity: Quantity, target: Measure) -> 
     }
   }
 
-  freezing_points = find_freezing_points(catalog, quantity.measure, target)
-  zeros = Points {
-    from: degrees.zero_of(catalog, quantity.measure),
-    to: degrees.zero_of(catalog, target),
-  }
+  molar_masses = molar_mass.needed(catalog, quantity.measure.ratio().terms, target.ratio().terms)
+  weighed = molar_mass.multiplied(catalog, quantity.measure, molar_masses)
+  freezing_points = find_freezing_points(catalog, weighed, target)
+  zeros = Points { from: degrees.zero_of(catalog, weighed), to: degrees.zero_of(catalog, target) }
 
-  from = scale_of(catalog, quantity.measure, freezing_points?.from, zeros.from)
+  from = scale_of(catalog, weighed, freezing_points?.from, zeros.from)
   to = scale_of(catalog, target, freezing_points?.to, zeros.to)
   outcome = convert(quantity.amount, from, to)
   proof scale_is_right(
@@ -88,10 +91,21 @@ pub fn Conversion.new(catalog: Catalog, quantity: Quantity, target: Measure) -> 
     rational.small_powers(given)
   }
 
-  start = quantity.measure.ratio().raised_to(if outcome is :flipped(_) { -1 } else { 1 })
+  start = weighed.ratio().raised_to(if outcome is :flipped(_) { -1 } else { 1 })
   factors = find_factors(catalog, start, target.ratio(), :every_step)
-  is_exact = factors.all(factor => factor.is_exact)
-  Conversion { quantity, target, from, to, freezing_points, zeros, outcome, is_exact }
+  is_exact = molar_masses.is_empty() and factors.all(factor => factor.is_exact)
+  Conversion {
+    quantity,
+    target,
+    molar_masses,
+    weighed,
+    from,
+    to,
+    freezing_points,
+    zeros,
+    outcome,
+    is_exact,
+  }
 }
 
 // Whatever the page converts can be converted back, and comes back exactly as it was.
@@ -126,9 +140,9 @@ pub fn Conversion.exponent(self) -> Int {
   if @is_flipped() { -1 } else { 1 }
 }
 
-// The fractions that the chain multiplies the quantity by.
+// The fractions that the chain multiplies the quantity by, besides its molar masses.
 pub fn Conversion.factors(self, catalog: Catalog, route: Route) -> List<Factor> {
-  spec have = @quantity.measure
+  spec have = @weighed
 
   claim every factor in result { equals_one(catalog, factor.ratio) }
 
@@ -142,7 +156,7 @@ pub fn Conversion.factors(self, catalog: Catalog, route: Route) -> List<Factor> 
       }
   }
 
-  start = @quantity.measure.ratio().raised_to(@exponent())
+  start = @weighed.ratio().raised_to(@exponent())
   found = find_factors(catalog, start, @target.ratio(), route)
   proof if @counted_amounts() is some((given, answer)) {
     catalog.canceling_changes_nothing(start.terms, [], have.terms(), @exponent())
@@ -164,10 +178,10 @@ spec fn Conversion.counted_amounts(self) -> (Rational, Rational)? {
 // This holds of the catalog that the conversion was made with.
 spec fn Conversion.is_in_proportion(self, catalog: Catalog) -> Bool {
   (given, answer) = @counted_amounts() else return true
-  given.times(meaning.size(catalog, @quantity.measure)).raised_to(@exponent())
+  given.times(meaning.size(catalog, @weighed)).raised_to(@exponent())
       == answer.times(meaning.size(catalog, @target))
     and every kind: Text {
-      @exponent() * catalog.power_of(@quantity.measure.terms(), kind)
+      @exponent() * catalog.power_of(@weighed.terms(), kind)
         == catalog.power_of(@target.terms(), kind)
     }
 }

@@ -200,7 +200,7 @@ fn as_ratio(unit: UnitId, equivalent: Equivalent) -> Ratio {
 }
 
 // Puts each factor after the unit that it cancels, so that the chain reads from left to right.
-fn in_reading_order(start: [Term], take factors: List<Factor>) -> List<Factor> {
+pub fn in_reading_order(start: [Term], take factors: List<Factor>) -> List<Factor> {
   claim is_permutation(result, old factors) and multiplier(result) == multiplier(old factors)
 
   proof rational.zero_and_one(multiplier(factors))

@@ -1,4 +1,5 @@
 // The sentences that explain a conversion.
+import ../chemistry/formula { Substance }
 import ../numbers/numerals { Digits }
 import ../units/catalog { Catalog }
 import ../units/mixed { Sum }
@@ -12,6 +13,10 @@ pub data Note { title: Text, text: Text }
 // Says how the answer that's shown differs from the true one.
 pub fn exactness(catalog: Catalog, conversion: Conversion, digits: Digits) -> Text {
   answer = conversion.answer() else return ""
+  if not conversion.molar_masses.is_empty() {
+    return "Not exact, since a molar mass comes from measured atomic weights."
+  }
+
   if not conversion.is_exact {
     return "Not exact, since a factor was measured or has π in it."
   }
@@ -31,6 +36,7 @@ pub fn exactness(catalog: Catalog, conversion: Conversion, digits: Digits) -> Te
 pub fn explain(catalog: Catalog, conversion: Conversion) -> List<Note> {
   var notes = conversion.quantity.sums.map(sum => about_sum(catalog, sum))
   if conversion.is_flipped() { notes.push(about_flip(catalog, conversion)) }
+  notes += conversion.molar_masses.map(mass => about_molar_mass(mass.substance))
   if about_temperature(catalog, conversion) is some(note) { notes.push(note) }
   notes
 }
@@ -39,6 +45,18 @@ fn about_sum(catalog: Catalog, sum: Sum) -> Note {
   parts = writing.write_parts(catalog, sum.parts, none).text()
   total = writing.write_parts(catalog, [sum.total], none).text()
   Note { title: "Added up first", text: "{parts} is {total}." }
+}
+
+fn about_molar_mass(substance: Substance) -> Note {
+  shares = substance.shares().map(share => {
+    count = if share.count.is_one() { "" } else { "{numerals.faithful(share.count)} × " }
+    "{count}{share.weight.figures} for {share.symbol}"
+  })
+
+  Note {
+    title: "Molar mass of {substance.formula}",
+    text: "{shares.join(" + ")} = {numerals.faithful(substance.molar_mass())} g/mol.",
+  }
 }
 
 fn about_flip(catalog: Catalog, conversion: Conversion) -> Note {

@@ -56,3 +56,35 @@ expect drawn("1 slug Fe", "g")
 
 expect drawn("2 kg^2 CO", "g^2")
   == "2 [(kg CO)²] × 1,000² (g CO)² / 1 [(kg CO)²] = 2,000,000 (g CO)²"
+
+expect answer("25 g NaCl", "mol") == "≈ 0.427789 mol NaCl"
+expect answer("25 g", "mol of NaCl") == "≈ 0.427789 mol NaCl"
+expect answer("1 lb 4 oz NaCl", "mol") == "≈ 9.70210 mol NaCl"
+expect answer("100 mg C6H12O6/dL", "mmol/L") == "≈ 5.55074 mmol C₆H₁₂O₆/L"
+expect answer("2.4 g of Mg", "mol") == "≈ 0.0987451 mol of Mg"
+expect answer("9 g H2O", "molecules") == "≈ 3.00856 × 10²³ molecule H₂O"
+expect answer("9 g H2O", "atoms").starts_with("H₂O has more than one atom")
+expect answer("1 molecule H2O", "amu") == "≈ 18.0150 Da H₂O"
+expect answer("2 mol He × (500 m/s)^2", "J") == "≈ 2,001.3 J"
+expect answer("2 L/g O2", "mol/L") == "flipped ≈ 0.0156260 mol O₂/L"
+expect answer("8 g O2", "L") == "mismatch"
+expect answer("4 g^2 NaCl", "mol^2") == "mismatch"
+expect answer("25 g", "mol") == "mismatch"
+
+test "a mole weighs its molar mass, with or without “of”" {
+  (typed, grams) = each(
+    ("Ca(OH)2", "74.092 g Ca(OH)₂"),
+    ("(NH4)2SO4", "132.134 g (NH₄)₂SO₄"),
+    ("CuSO₄·5H₂O", "249.677 g CuSO₄·5H₂O"),
+    ("C2H6", "30.07 g C₂H₆"),
+    ("CO", "28.01 g CO"),
+    ("Co", "58.933 g Co"),
+  )
+  expect answer("1 mol {each("", "of ")}{typed}", "g") == "≈ {grams}"
+}
+
+expect drawn("25 mg NaCl", "mmol")
+  == "25 [mg NaCl] × 1 [g NaCl] / 1,000 [mg NaCl] × 1 [mol NaCl] / 58.44 [g NaCl] "
+    + "× 1,000 mmol NaCl / 1 [mol NaCl] ≈ 0.4278 mmol NaCl"
+
+expect drawn("2/mol NaCl", "g") == "1 [mol NaCl] / 2 × 58.44 g NaCl / 1 [mol NaCl] ≈ 29.22 g NaCl"

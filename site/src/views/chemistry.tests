@@ -1,0 +1,51 @@
+// What the page makes of a question that names a substance.
+import test_tabs { wait }
+import ../visitor { ask, shown, typed }
+
+with test_tabs
+
+test "a molar mass joins the chain, is added up, and converts back" {
+  tab = ask("25 g NaCl", "mol")
+  expect shown(tab, "#answer") == "≈ 0.427789 mol NaCl"
+  expect shown(tab, "#exactness")
+    == "Not exact, since a molar mass comes from measured atomic weights."
+  expect shown(tab, ".chain .line") == "25 g NaCl | 1 mol NaCl | 58.44 g NaCl | 0.427789 mol NaCl"
+  expect shown(tab, ".chain del") == "g NaCl | g NaCl"
+  expect shown(tab, ".note") == "Molar mass of NaCl. 22.990 for Na + 35.45 for Cl = 58.44 g/mol."
+  tab.click("Convert back")
+  expect (typed(tab), shown(tab, "#answer")) == ("625/1461 mol NaCl → g NaCl", "≈ 25 g NaCl")
+}
+
+test "the substance has subscripts everywhere, and the slider and the address keep it" {
+  tab = ask("5 mol Ca(OH)2", "g")
+  expect shown(tab, ".field p") == "moles of Ca(OH)₂ | grams"
+  expect shown(tab, ".face .title") == "mol Ca(OH)₂ | g Ca(OH)₂"
+  expect shown(tab, ".flag") == "5 mol Ca(OH)₂ | 370.46 g Ca(OH)₂"
+  expect shown(tab, ".note")
+    .ends_with("40.078 for Ca + 2 × 15.999 for O + 2 × 1.008 for H = 74.092 g/mol.")
+  tab.type("Slide along the rulers", "20")
+  wait(1s)
+  tab.reload()
+  expect (typed(tab), shown(tab, "#answer")) == ("2 mol Ca(OH)₂ → g", "≈ 148.184 g Ca(OH)₂")
+}
+
+test "a gas law with a substance still asks about its degree" {
+  tab = ask("8 g O2 × 0.08206 L atm/mol K × 25 °C ÷ 1 atm", "L")
+  expect shown(tab, "#answer") == ""
+  tab.click("A reading")
+  expect shown(tab, "#answer") == "≈ 6.11693 L"
+  tab.click("Convert back")
+  expect shown(tab, "#answer").starts_with("≈ 8 g O₂ × 0.08206 L·atm/(mol O₂·K) × 25 °C")
+}
+
+test "atoms are refused for a formula with more than one" {
+  tab = ask("9 g H2O", "atoms")
+  expect shown(tab, "#answer, #no-answer")
+    == "H₂O has more than one atom, so count it in molecules or formula units."
+}
+
+test "a slash that reads two ways is offered with its substance" {
+  tab = ask("25 g H₂O/18 g/mol", "mol")
+  tab.click("25 g H₂O ÷ 18 g/mol → mol")
+  expect shown(tab, "#exactness") == "Exactly 25/18 mol H₂O"
+}
