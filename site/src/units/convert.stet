@@ -5,7 +5,22 @@ import ./dimension { Dimension }
 
 // A unit, however compound, reduced to what converting needs. An amount on this scale is
 // `amount × size + zero` in base units. Only a thermometer's zero isn't 0.
-pub data Scale { dimension: Dimension, size: Fraction, zero: Fraction } where not size.is_zero()
+//
+// Where substances are kept apart, each has its power under its formula, in place of the mass or
+// the moles that it would add to the dimension.
+pub data Scale {
+  dimension: Dimension,
+  size: Fraction,
+  zero: Fraction,
+  substances: Dimension = Dimension.pure_number(),
+} where not size.is_zero()
+
+// All that the scale measures, to be named.
+pub fn Scale.measures(self) -> Dimension { @dimension.times(@substances, 1) }
+
+fn Scale.matches(self, other: Scale) -> Bool {
+  @dimension.matches(other.dimension) and @substances.matches(other.substances)
+}
 
 pub type Outcome =
   | converted(Fraction)
@@ -23,11 +38,13 @@ pub fn Outcome.amount(self) -> Fraction? {
 }
 
 spec fn are_alike(a: Scale, b: Scale) -> Bool {
-  every kind: Text { a.dimension.power(kind) == b.dimension.power(kind) }
+  (every kind: Text { a.dimension.power(kind) == b.dimension.power(kind) })
+    and every formula: Text { a.substances.power(formula) == b.substances.power(formula) }
 }
 
 spec fn are_upside_down(a: Scale, b: Scale) -> Bool {
-  every kind: Text { a.dimension.power(kind) == -b.dimension.power(kind) }
+  (every kind: Text { a.dimension.power(kind) == -b.dimension.power(kind) })
+    and every formula: Text { a.substances.power(formula) == -b.substances.power(formula) }
 }
 
 pub spec fn Scale.in_base_units(self, amount: Fraction) -> Rational {
@@ -62,15 +79,16 @@ pub fn convert(amount: Fraction, from: Scale, to: Scale) -> Outcome {
 
   claim if result is :mismatched(leftover) {
     every kind: Text {
-      to.dimension.power(kind) + leftover.power(kind) == from.dimension.power(kind)
+      to.dimension.power(kind) + to.substances.power(kind) + leftover.power(kind)
+        == from.dimension.power(kind) + from.substances.power(kind)
     }
   }
 
   base = from.to_base(amount)
-  if from.dimension.matches(to.dimension) { return :converted(to.from_base(base)) }
-  if not from.dimension.matches(to.dimension.inverse()) {
-    return :mismatched(from.dimension.times(to.dimension, -1))
-  }
+  if from.matches(to) { return :converted(to.from_base(base)) }
+  is_upside_down = from.dimension.matches(to.dimension.inverse())
+    and from.substances.matches(to.substances.inverse())
+  if not is_upside_down { return :mismatched(from.measures().times(to.measures(), -1)) }
 
   if base.is_zero() { :zero_has_no_flip } else { :flipped(to.from_base(base.inverse())) }
 }

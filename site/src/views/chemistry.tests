@@ -49,3 +49,12 @@ test "a slash that reads two ways is offered with its substance" {
   tab.click("25 g H₂O ÷ 18 g/mol → mol")
   expect shown(tab, "#exactness") == "Exactly 25/18 mol H₂O"
 }
+
+test "one substance isn't turned into another, and what's left is named" {
+  tab = ask("10 g H2", "g H2O")
+  expect (shown(tab, "#leftover"), shown(tab, "#answer")) == ("Left over: H₂ per H₂O", "")
+  expect shown(tab, "#reason").starts_with("You have H₂ and want H₂O.")
+  expect shown(tab, ".chain .result .line") == "H₂ | H₂O"
+  tab.type("I have", "2 M HCl")
+  expect shown(tab, "#leftover") == "Left over: HCl per H₂O per volume"
+}

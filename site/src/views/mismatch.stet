@@ -17,7 +17,7 @@ pub view Mismatch(
   <header role="status">
     <p id="leftover">"Left over: " <strong>{describe(leftover)}</strong></p>
     <p id="reason" class="muted">
-      "You have {describe(conversion.from.dimension)} and want {describe(conversion.to.dimension)}. "
+      "You have {describe(conversion.from.measures())} and want {describe(conversion.to.measures())}. "
       "Those are different things, so there's no conversion."
     </p>
     if look_alikes.guess(catalog, question, conversion) is some(guess) {

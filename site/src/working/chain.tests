@@ -1,12 +1,12 @@
 import unicode
-import ../reading/parser { read_quantity }
+import ../reading/parser { read_quantity, read_target }
 import ../reading/samples as typing { pick }
 import ../units/quantity { Sense }
 import ../units/ratio { Term, gathered, product }
 import ../units/standard { standard_catalog }
 import ./attempt { Attempt }
 import ./conversion { Question }
-import ./samples { Homework, Pair, chain_text, conversion_of, sample_conversion }
+import ./samples { Chemistry, Homework, Pair, chain_text, conversion_of, sample_conversion }
 
 fn drawn(quantity: Str, target: Str, sense: Sense = :change) -> Text {
   chain_text(
@@ -84,7 +84,8 @@ fn read_side(side: Side) -> Ratio {
   Ratio {
     top: read_number(side.number.replace("…", "")),
     terms: side.marks.map(mark => Term {
-      unit: standard_catalog.find(mark.symbol) else panic("{mark.symbol} isn't a unit"),
+      unit: read_target(standard_catalog, mark.symbol).ratio().lone_unit()
+        else panic("{mark.symbol} isn't a unit"),
       power: mark.left,
     }),
   }
@@ -152,6 +153,24 @@ test "whichever sense is chosen, the chain as it's drawn comes to the answer" (
 ) {
   conversion = Attempt(standard_catalog, Question { ..homework.as_typed(), sense }).conversion
   if conversion?.answer() is not none and conversion is some(shown) { check_chain(shown, route) }
+}
+
+test "through molar masses too, the chain as it's drawn comes to the answer" (
+  chemistry: Chemistry,
+  route: Route,
+) {
+  conversion = Attempt(standard_catalog, chemistry.question()).conversion else return
+  if conversion.answer() is none { return }
+  check_chain(conversion, route)
+
+  // Only a fraction that she typed has two substances in it, or one and none.
+  links = lay_out(standard_catalog, conversion, route, 6)
+  for link in links.filter(link => link.sign == "×" and not link.caption.starts_with("given")) {
+    units = (link.top.marks + link.bottom.marks)
+      .map(mark => read_target(standard_catalog, mark.symbol).ratio().terms[0].unit)
+      .filter(unit => standard_catalog.takes_formula(unit))
+    expect units.all(unit => unit.substance == units[0].substance)
+  }
 }
 
 // Works out what's between each = and the next, as a student would.

@@ -5,13 +5,14 @@ import ../units/catalog { Catalog }
 import ../units/convert { Outcome, Scale, convert }
 import ../units/dimension { Dimension }
 import ../units/quantity { Measure, Quantity, Sense }
-import ../units/ratio { UnitId, net }
+import ../units/ratio { Term, UnitId, net }
 import ../units/writing
 import ./attempt { Attempt }
 import ./degrees
 import ./factors { Factor, Route, equals_one, find_factors, multiplier, net_among }
 import ./meaning { are_alike, are_upside_down, in_base_units, is_thermometer }
 import ./molar_mass { MolarMass }
+import ./substances
 
 part proofs/conversion
 
@@ -65,13 +66,19 @@ pub fn Conversion.new(catalog: Catalog, quantity: Quantity, target: Measure) -> 
     }
   }
 
-  molar_masses = molar_mass.needed(catalog, quantity.measure.ratio().terms, target.ratio().terms)
+  (given_terms, wanted_terms) = (quantity.measure.ratio().terms, target.ratio().terms)
+  molar_masses = molar_mass.needed(catalog, given_terms, wanted_terms)
   weighed = molar_mass.multiplied(catalog, quantity.measure, molar_masses)
   freezing_points = find_freezing_points(catalog, weighed, target)
   zeros = Points { from: degrees.zero_of(catalog, weighed), to: degrees.zero_of(catalog, target) }
 
-  from = scale_of(catalog, weighed, freezing_points?.from, zeros.from)
-  to = scale_of(catalog, target, freezing_points?.to, zeros.to)
+  var from = scale_of(catalog, weighed, freezing_points?.from, zeros.from)
+  var to = scale_of(catalog, target, freezing_points?.to, zeros.to)
+  if substances.named_in(given_terms + wanted_terms).size > 1 {
+    keep_apart(catalog, given_terms, edit from)
+    keep_apart(catalog, wanted_terms, edit to)
+  }
+
   outcome = convert(quantity.amount, from, to)
   proof scale_is_right(
     catalog,
@@ -222,6 +229,11 @@ fn scale_of(
   }
 
   Scale { dimension: catalog.dimension_of(ratio.terms), size, zero }
+}
+
+fn keep_apart(catalog: Catalog, terms: [Term], edit scale: Scale) {
+  apart = substances.apart(catalog, terms)
+  (scale.dimension, scale.substances) = (apart.rest, apart.substances)
 }
 
 // Unless the visitor has said so, a temperature is a reading only when both sides are bare

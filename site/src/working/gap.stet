@@ -49,8 +49,12 @@ pub fn missing(leftover: Dimension) -> Missing {
 
 // Divides what the quantity measures by what the target does, as a chain.
 pub fn dimension_chain(conversion: Conversion, leftover: Dimension) -> List<Link> {
-  have = Draft { sign: "", units: standings(conversion.from.dimension), caption: "you have" }
-  want = Draft { units: standings(conversion.to.dimension.inverse()), caption: "you want, flipped" }
+  have = Draft { sign: "", units: standings(conversion.from.measures()), caption: "you have" }
+  want = Draft {
+    units: standings(conversion.to.measures().inverse()),
+    caption: "you want, flipped",
+  }
+
   struck([have, want])
     + [unstruck(Draft { sign: "=", units: standings(leftover), caption: "left over" })]
 }

@@ -5,7 +5,7 @@ import ../units/dimension { Dimension }
 import ../units/quantity { Measure }
 import ../units/ratio { Ratio, Term, UnitId }
 import ./factors { Factor }
-import ./substances { named_in }
+import ./substances { apart, named_in }
 
 // The quantity is multiplied by one mole of the substance over its grams, to this power.
 pub data MolarMass { substance: Substance, power: Int }
@@ -39,9 +39,35 @@ pub fn multiplied(catalog: Catalog, take measure: Measure, masses: [MolarMass]) 
 
 // There are none if the question needs none, or if they wouldn't make it convert or flip.
 pub fn needed(catalog: Catalog, have: [Term], want: [Term]) -> List<MolarMass> {
-  [only] = named_in(have + want) else return []
-  power = uses(catalog.dimension_of(have), catalog.dimension_of(want))
-  if power == 0 { [] } else { [MolarMass { substance: only, power }] }
+  match named_in(have + want) {
+    [] => []
+    [only] => {
+      power = uses(catalog.dimension_of(have), catalog.dimension_of(want))
+      if power == 0 { [] } else { [MolarMass { substance: only, power }] }
+    }
+    else => needed_by_each(catalog, have, want)
+  }
+}
+
+// Once a substance's moles have canceled, as much of its mass has too.
+fn needed_by_each(catalog: Catalog, have: [Term], want: [Term]) -> List<MolarMass> {
+  (given, wanted) = (apart(catalog, have), apart(catalog, want))
+  if not (given.matches(wanted, 1) or given.matches(wanted, -1)) { return [] }
+  var masses = List<MolarMass>()
+  count_moles(catalog, have, -1, edit masses)
+  count_moles(catalog, want, if given.matches(wanted, 1) { 1 } else { -1 }, edit masses)
+  masses.filter(mass => mass.power != 0)
+}
+
+fn count_moles(catalog: Catalog, terms: [Term], exponent: Int, edit masses: List<MolarMass>) {
+  for term in terms {
+    substance = term.unit.substance else continue
+    power = exponent * term.power * catalog.unit_dimension(term.unit).power("substance")
+    match masses.find_where(mass => mass.substance == substance) {
+      some(at) => masses[at].power += power
+      none => masses.push(MolarMass { substance, power })
+    }
+  }
 }
 
 // One substance's molar mass is used once at most, so one of her own that's upside down isn't put

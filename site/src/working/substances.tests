@@ -1,9 +1,11 @@
+import ../numbers/fraction { Fraction }
+import ../numbers/samples as numbers { ratio_of }
 import ../own/definitions { Definition }
 import ../units/writing
 import ./attempt { Attempt }
 import ./chain { lay_out }
 import ./conversion { Question }
-import ./samples { chain_text }
+import ./samples { Chemistry, Named, Typed, chain_text }
 
 const own_catalog: Catalog = definitions.build([
   Definition { name: "scoop", text: "2 cup × 0.5 g/mL" },
@@ -88,3 +90,74 @@ expect drawn("25 mg NaCl", "mmol")
     + "× 1,000 mmol NaCl / 1 [mol NaCl] ≈ 0.4278 mmol NaCl"
 
 expect drawn("2/mol NaCl", "g") == "1 [mol NaCl] / 2 × 58.44 g NaCl / 1 [mol NaCl] ≈ 29.22 g NaCl"
+
+expect answer("10 g H2", "g H2O") == "mismatch"
+expect answer("1 mol C2H5OH", "mol CH3OCH3") == "mismatch"
+expect answer("10 g H2 × 2 mol H2O / 2 mol H2", "g H2O") == "≈ 89.3601 g H₂O"
+expect answer("10 g H2 ÷ 2 g H2/mol H2 × 1 mol H2O / 1 mol H2", "mol H2O") == "5 mol H₂O"
+expect answer("2 mol H2/mol O2", "mol O₂/mol H₂") == "flipped 0.5 mol O₂/mol H₂"
+expect answer("2 mol H2/mol O2", "g O2/g H2") == "flipped ≈ 7.93601 g O₂/g H₂"
+expect answer("5 g NaCl/kg H2O", "mg NaCl/g H2O") == "5 mg NaCl/g H₂O"
+expect answer("1 kg H2O × 2 m/s^2 × 1 g H2/g H2", "N") == "mismatch"
+expect answer("2 (g NO2)^2/mol N2O4", "(mol NO2)^2/mol N2O4").starts_with("≈ 0.000944974 ")
+
+expect answer("25 mL × 0.1 M NaOH × 1 mol H2SO4 / 2 mol NaOH ÷ 10 mL", "M H2SO4") == "0.125 M H₂SO₄"
+
+expect answer("10 g H2 × 2 mol H2O / 2 mol H2", "g").starts_with("“g” names no substance.")
+
+expect answer("10 g H2 ÷ 2.016 g/mol × 1 mol H2O / 1 mol H2 × 18.015 g/mol", "g H2O")
+  .starts_with("“g” names no substance.")
+
+expect answer("1 mol Cu × 1 mol H2 / 1 mol Cu", "atoms H2").starts_with("H₂ has more than one atom")
+expect answer("1 mol H2 × 1 mol Cu / 2 mol H2", "pairs Cu") == "150553519000000000000000 pair Cu"
+
+// What the ticket's rules give, worked out with no catalog and no dimensions.
+type Expected = refused | mismatch | number(Fraction, is_flipped: Bool, is_exact: Bool)
+
+fn by_the_rules(chemistry: Chemistry) -> Expected {
+  (have, want) = chemistry.units()
+  named = Named.all.filter(substance => (have + want).any(typed => typed.substance == substance))
+  if named.size > 1 and (have + want).any(typed => typed.substance is none) { return :refused }
+  for exponent in [1, -1] {
+    left = have + want.map(typed => Typed { ..typed, power: -exponent * typed.power })
+    var value = Fraction(Int(chemistry.amount) + 1), cancels = true, is_exact = true
+    for typed in left {
+      value = value.times(ratio_of(typed.unit.top, typed.unit.bottom).raised_to(typed.power))
+    }
+
+    groups: List<Named?> = if named.is_empty() { [none] } else { named.map(one => some(one)) }
+    for group in groups {
+      own = left.filter(typed => typed.substance is none or typed.substance == group)
+      mass = own.sum(typed => if typed.unit.is_mass { typed.power } else { 0 })
+      is_too_often = mass.abs() > named.size and named.size < 2
+      if own.sum(typed => typed.power) != 0 or is_too_often { cancels = false }
+      if mass != 0 { is_exact = false }
+      value = value.times(ratio_of(1000, group?.thousandths else 1000).raised_to(mass))
+    }
+
+    if cancels {
+      return :number(value.raised_to(exponent), exponent < 0, is_exact)
+    }
+  }
+
+  :mismatch
+}
+
+test "any question about substances gets what the rules say, and converts back" (
+  chemistry: Chemistry,
+) {
+  conversion = Attempt(own_catalog, chemistry.question()).conversion else {
+    expect by_the_rules(chemistry) == :refused
+    return
+  }
+
+  amount = conversion.outcome.amount() else {
+    expect by_the_rules(chemistry) == :mismatch
+    return
+  }
+
+  expect by_the_rules(chemistry) == :number(amount, conversion.is_flipped(), conversion.is_exact)
+  back = conversion.way_back(own_catalog) else panic("there's no way back")
+  returned = Attempt(own_catalog, back).conversion?.answer() else panic("the way back is refused")
+  expect writing.write(own_catalog, returned) == writing.write(own_catalog, conversion.quantity)
+}
