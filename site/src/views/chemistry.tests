@@ -1,5 +1,5 @@
 // What the page makes of a question that names a substance.
-import test_tabs { wait }
+import test_tabs { BrowserTab, css, wait }
 import ../visitor { ask, shown, typed }
 
 with test_tabs
@@ -57,4 +57,45 @@ test "one substance isn't turned into another, and what's left is named" {
   expect shown(tab, ".chain .result .line") == "H₂ | H₂O"
   tab.type("I have", "2 M HCl")
   expect shown(tab, "#leftover") == "Left over: HCl per H₂O per volume"
+}
+
+fn supply(tab: BrowserTab, quantity: Str) {
+  tab.type(css("#supplied"), quantity)
+  tab.click("Put it in the chain")
+}
+
+test "a mole ratio can be supplied either way up, and then both molar masses are in the chain" {
+  tab = ask("10 g H2", "g H2O")
+  expect tab.count(css(".paper form button[type=button]")) == 0
+  supply(tab, each("2 mol H2O / 2 mol H2", "2 mol H2 / 2 mol H2O"))
+  expect shown(tab, "#answer") == "≈ 89.3601 g H₂O"
+  expect shown(tab, ".chain .line")
+    == "10 g H₂ | 2 mol H₂O | 2 mol H₂ | 1 mol H₂ | 2.016 g H₂ | 18.015 g H₂O | 1 mol H₂O | 89.3601 g H₂O"
+  expect tab.count(css(".note")) == 2
+  tab.click("Convert back")
+  expect shown(tab, "#answer").starts_with("≈ 10 g H₂ × ")
+  tab.click("Convert back")
+  tab.type("I want", "g")
+  expect shown(tab, "#answer, #no-answer").starts_with("“g” names no substance.")
+}
+
+test "what doesn't make the question convert is refused, with the reason" {
+  tab = ask("10 g H2", "g H2O")
+  supply(tab, "1 mol O2 / 2 mol H2")
+  expect shown(tab, "form .danger") == "That's O₂ per H₂, and what's missing is H₂ per H₂O."
+  supply(tab, "1 mol H2O/mol")
+  expect shown(tab, "form .danger").starts_with("“mol” names no substance.")
+  expect typed(tab) == "10 g H2 → g H2O"
+}
+
+test "a molar volume fills the gap from grams to liters, and another material's density isn't offered" {
+  tab = ask("8 g O2", "L")
+  expect shown(tab, "#leftover") == "Left over: density"
+  expect tab.count(css(".paper form button[type=button]")) == 0
+  supply(tab, "2 s")
+  expect shown(tab, "form .danger") == "That's time, and what's missing is density."
+  supply(tab, "22.4 L/mol")
+  expect (typed(tab), shown(tab, "#answer")) == ("8 g O2 × 22.4 L/mol → L", "≈ 5.60035 L")
+  tab.type("I have", "2 mol H2O")
+  expect shown(tab, ".paper form button[type=button]") == "Water, 1 g/mL"
 }

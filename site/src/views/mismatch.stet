@@ -1,3 +1,4 @@
+import ../chemistry/formula { Substance }
 import ../units/catalog { Catalog }
 import ../units/dimension { Dimension }
 import ../units/kinds { describe }
@@ -19,6 +20,9 @@ pub view Mismatch(
     <p id="reason" class="muted">
       "You have {describe(conversion.from.measures())} and want {describe(conversion.to.measures())}. "
       "Those are different things, so there's no conversion."
+      if conversion.substances().size > 1 {
+        " The page never guesses a reaction, so take any mole ratio from its balanced equation."
+      }
     </p>
     if look_alikes.guess(catalog, question, conversion) is some(guess) {
       <Offer reason={guess.reason} question={guess.question} on.ask={on.ask(value)}/>
@@ -30,17 +34,24 @@ pub view Mismatch(
     catalog={catalog}
     question={question}
     leftover={leftover}
+    named={conversion.substances()}
     on.ask={on.ask(value)}
   />
 }
 
-view Supply(catalog: Catalog, question: Question, leftover: Dimension, on.ask: Question) {
+view Supply(
+  catalog: Catalog,
+  question: Question,
+  leftover: Dimension,
+  named: [Substance],
+  on.ask: Question,
+) {
   var supplied = ""
   var refusal = ""
   live missing = gap.missing(leftover)
 
   fn submit() {
-    filled = gap.fill(catalog, question, leftover, @supplied) catch refused {
+    filled = gap.fill(catalog, question, leftover, @supplied, named: named) catch refused {
       @refusal = refused.message
       return
     }
@@ -68,7 +79,7 @@ view Supply(catalog: Catalog, question: Question, leftover: Dimension, on.ask: Q
     </div>
     if not @refusal.is_empty() { <p class="danger" role="alert">{@refusal}</p> }
     <div class="row">
-      for (filler, filled) in gap.fillers(catalog, question, leftover) key filler {
+      for (filler, filled) in gap.fillers(catalog, question, leftover, named: named) key filler {
         <button type="button" on.click={on.ask(filled)}>"{filler.label}, {filler.quantity}"</button>
       }
     </div>

@@ -35,6 +35,13 @@ pub spec fn is_like_for_like(catalog: Catalog, question: Question) -> Bool {
   are_alike(catalog, sides.quantity.measure, sides.target)
 }
 
+pub fn converts(catalog: Catalog, question: Question) -> Bool {
+  claim result == is_like_for_like(catalog, question)
+
+  sides = read_sides(catalog, question) catch _ { return false }
+  Conversion(catalog, sides.quantity, sides.target).outcome is :converted(_)
+}
+
 pub fn read_sides(catalog: Catalog, question: Question) -> Sides {
   substances.name_all(
     catalog,

@@ -1,4 +1,5 @@
 // Puts a quantity and a target together, and gets the answer.
+import ../chemistry/formula { Substance }
 import ../numbers/fraction { Fraction }
 import ../numbers/rational { Rational, quotient, whole }
 import ../units/catalog { Catalog }
@@ -138,6 +139,10 @@ pub proof fn there_and_back(catalog: Catalog, quantity: Quantity, target: Measur
 
 pub fn Conversion.answer(self) -> Quantity? {
   Quantity { amount: try @outcome.amount(), measure: @target }
+}
+
+pub fn Conversion.substances(self) -> List<Substance> {
+  substances.named_in(@quantity.measure.ratio().terms + @target.ratio().terms)
 }
 
 pub fn Conversion.is_flipped(self) -> Bool { @outcome is :flipped(_) }
