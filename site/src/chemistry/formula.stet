@@ -7,6 +7,8 @@ import ./elements { Weight }
 const max_count = 999
 const subscript_digits: List<Char> = "₀₁₂₃₄₅₆₇₈₉".char_list()
 
+pub const bare_dot = "A hydrate's dot needs a number after it, as in ·1H₂O."
+
 // A substance is only its formula, written with subscripts. So H2O is H₂O, but OH₂ is another.
 pub type Substance { pub readonly formula: Text }
 
@@ -122,7 +124,7 @@ fn Reader.add_counted(edit self, shares: [Share]) {
 
 fn Reader.hydrate(edit self) {
   multiple = @count()
-    else fail Refusal { message: "A hydrate's dot needs a number after it, as in ·1H₂O." }
+    else fail Refusal { message: bare_dot }
   @written += "·{multiple}"
   @groups[@groups.size - 1].multiple = multiple
 }

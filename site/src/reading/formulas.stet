@@ -6,6 +6,9 @@ import ./cursor { Cursor, is_space }
 import ./parser { max_words_in_name }
 import ./tokens { Token, is_word_character }
 
+// Some of a field's text, and the byte that it starts at.
+pub data Word { text: Text, from: Size }
+
 // Reads the formula that comes after these tokens, with any "of", if there is one.
 pub fn read_after(catalog: Catalog, tokens: [Token], edit cursor: Cursor) -> Substance? {
   may_start = cursor.is_at(character => character is 'A'..='Z' | '(' | '[' | 'o')
@@ -34,7 +37,7 @@ pub fn read_after(catalog: Catalog, tokens: [Token], edit cursor: Cursor) -> Sub
 
 // Whether the last tokens are a unit that takes a formula, perhaps with a power. The longest name
 // wins, so a "fluid ounce" doesn't.
-fn ends_in_holder(catalog: Catalog, tokens: [Token]) -> Bool {
+pub fn ends_in_holder(catalog: Catalog, tokens: [Token]) -> Bool {
   end = if tokens.last()?.kind is some(:power(_)) { tokens.size - 1 } else { tokens.size }
   for start in max(end - max_words_in_name, 0)..end {
     (unit, word_count) = parser.find_unit(catalog, tokens[start..end]) else continue
@@ -44,7 +47,7 @@ fn ends_in_holder(catalog: Catalog, tokens: [Token]) -> Bool {
   false
 }
 
-fn eat_of(edit cursor: Cursor) -> Bool {
+pub fn eat_of(edit cursor: Cursor) -> Bool {
   var ahead = copy cursor
   if ahead.eat_while(is_word_character) is not "of" | "Of" { return false }
   ahead.skip_spaces()
@@ -62,7 +65,7 @@ fn starts_longer_name(catalog: Catalog, cursor: Cursor) -> Bool {
 
 // Moves past all that would belong to a formula here, good or bad. That stops before a bracket that
 // it didn't open, or that has a quantity in it, as in (8 g O2) and 8 g O2(22.4 L/mol).
-fn eat_formula(edit cursor: Cursor) -> Text {
+pub fn eat_formula(edit cursor: Cursor) -> Text {
   var text = "", depth = 0
   loop {
     var ahead = copy cursor

@@ -99,3 +99,11 @@ test "a molar volume fills the gap from grams to liters, and another material's 
   tab.type("I have", "2 mol H2O")
   expect shown(tab, ".paper form button[type=button]") == "Water, 1 g/mL"
 }
+
+test "a formula after a volume is refused, with a hint" {
+  tab = ask("25 mL NaOH", "L")
+  expect (shown(tab, "mark"), shown(tab, "#answer")) == ("NaOH", "")
+  expect shown(tab, "#have-status").contains("A formula goes right after a unit of mass")
+  tab.type("I have", "3 KW")
+  expect shown(tab, "[role=option]").starts_with("kW kilowatt")
+}

@@ -1,4 +1,5 @@
 // What the page makes of its two fields, which it works out again at each keystroke.
+import ../reading/formula_hints { explained }
 import ../reading/parser
 import ../reading/problem { Problem, Refusal }
 import ../reading/tokens { Kind }
@@ -184,7 +185,7 @@ fn unflipped_reading(catalog: Catalog, question: Question, target: Measure) -> Q
 
 fn try_quantity(catalog: Catalog, text: Str) -> (Quantity?, Status) {
   quantity = parser.read_quantity(catalog, text, is_field: true) catch problem {
-    return (none, not_understood(text, problem))
+    return (none, not_understood(catalog, text, problem))
   }
 
   (quantity, understood(catalog, quantity.measure))
@@ -192,14 +193,14 @@ fn try_quantity(catalog: Catalog, text: Str) -> (Quantity?, Status) {
 
 fn try_target(catalog: Catalog, text: Str) -> (Measure?, Status) {
   target = parser.read_target(catalog, text) catch problem {
-    return (none, not_understood(text, problem))
+    return (none, not_understood(catalog, text, problem))
   }
 
   (target, understood(catalog, target))
 }
 
-fn not_understood(text: Str, problem: Problem) -> Status {
-  if text.is_blank() { :blank } else { :unreadable(problem) }
+fn not_understood(catalog: Catalog, text: Str, problem: Problem) -> Status {
+  if text.is_blank() { :blank } else { :unreadable(explained(catalog, text, problem)) }
 }
 
 fn understood(catalog: Catalog, measure: Measure) -> Status {

@@ -1,6 +1,7 @@
 // What lies between two units that measure different things, and how it can be filled. Filling it
 // changes the quantity into one that does match, so the mismatch itself is never converted.
 import ../chemistry/formula { Substance }
+import ../reading/formula_hints { explained }
 import ../reading/parser
 import ../reading/problem { Problem, Refusal }
 import ../units/catalog { Catalog }
@@ -84,7 +85,7 @@ pub fn fill(
   }
 
   quantity = parser.read_quantity(catalog, supplied, is_field: true) catch problem {
-    fail Refusal { message: problem.message }
+    fail Refusal { message: explained(catalog, supplied, problem).message }
   }
 
   // A reading may be zero or negative.
