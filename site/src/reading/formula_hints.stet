@@ -2,8 +2,8 @@
 import unicode
 import ../chemistry/formula { Substance, bare_dot }
 import ../units/catalog { Catalog }
-import ./cursor { Cursor, is_space }
-import ./formulas { Word, eat_formula, eat_of, ends_in_holder }
+import ./cursor { Cursor }
+import ./formulas { Word, eat_formula, eat_of, ends_in_holder, is_after_space }
 import ./parser
 import ./problem { Problem }
 import ./suggest { suggest }
@@ -40,8 +40,7 @@ fn hint(catalog: Catalog, text: Str, word: Word, unknown_word: Text?) -> Text? {
   start = text[..word.from]
   before = tokenize(start, catalog: catalog) catch _ { return none }
   if is_units(catalog, word.text) { return none }
-  is_after_space = start.char_list().last() is some(last) and is_space(last)
-  if ends_in_holder(catalog, before) and is_after_space {
+  if ends_in_holder(catalog, before) and is_after_space(text, word.from) {
     return why_bad(catalog, word.text, unknown_word)
   }
 

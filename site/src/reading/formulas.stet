@@ -4,7 +4,7 @@ import ../chemistry/formula { Substance, is_count_digit }
 import ../units/catalog { Catalog }
 import ./cursor { Cursor, is_space }
 import ./parser { max_words_in_name }
-import ./tokens { Token, is_word_character }
+import ./tokens { Token, is_word_character, tokenize }
 
 // Some of a field's text, and the byte that it starts at.
 pub data Word { text: Text, from: Size }
@@ -84,4 +84,25 @@ pub fn eat_formula(edit cursor: Cursor) -> Text {
     text.push_char(character)
     cursor = ahead
   }
+}
+
+// Lists the words that stand where a formula could, and were read as units.
+pub fn passed_over(catalog: Catalog, text: Str) -> List<Word> {
+  tokens = tokenize(text, catalog: catalog) catch _ { return [] }
+  var words = List<Word>()
+  for at, token in tokens {
+    if token.kind is :word(_)
+        and text[token.from] is 'A'..='Z'
+        and ends_in_holder(catalog, tokens[..at])
+        and is_after_space(text, token.from) {
+      var cursor = Cursor(text[token.from..])
+      words.push(Word { text: eat_formula(edit cursor), from: token.from })
+    }
+  }
+
+  words
+}
+
+pub fn is_after_space(text: Str, at: Size) -> Bool {
+  text[..at].char_list().last() is some(last) and is_space(last)
 }

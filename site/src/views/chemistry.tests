@@ -107,3 +107,14 @@ test "a formula after a volume is refused, with a hint" {
   tab.type("I have", "3 KW")
   expect shown(tab, "[role=option]").starts_with("kW kilowatt")
 }
+
+test "a formula that's also a unit stays that unit, and “of” is offered" {
+  tab = ask("2.4 g Mg", "mol")
+  expect shown(tab, "#answer") == ""
+  expect shown(tab, "#caution").starts_with("Without “of”, Mg is the megagram. Did you mean")
+  tab.click("2.4 g of Mg → mol")
+  expect (shown(tab, "#answer"), shown(tab, "#caution")) == ("≈ 0.0987451 mol of Mg", "")
+  tab.click("Convert back")
+  expect (tab.value("I want"), shown(tab, "#answer")) == ("g of Mg", "≈ 2.4 g of Mg")
+  expect shown(ask("8.314 J/mol K", "cal/mol K"), "#answer, #caution") == "≈ 1.98709 cal/(mol·K)"
+}

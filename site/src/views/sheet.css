@@ -43,3 +43,6 @@ mark {
   border-radius: 0.4rem;
   overflow-wrap: anywhere;
 }
+
+#caution { padding: 0.3rem var(--margin) 0; }
+#caution .note { margin: 0.7rem 0 0; }

@@ -6,6 +6,7 @@ import ../working/attempt { Attempt }
 import ../working/conversion { Conversion, Question }
 import ../working/chain { lay_out }
 import ../working/factors { Route }
+import ../working/missed_formulas { Caution, caution }
 import ../working/notes
 import ./answer { Answer }
 import ./chain_view { Chain }
@@ -19,6 +20,9 @@ var route = Route.every_step
 
 pub view Sheet(catalog: Catalog, question: Question, attempt: Attempt, on.ask: Question) {
   <section class="paper" aria-label="Working">
+    if caution(catalog, question, attempt) is some(found) {
+      <CautionLine found={found} on.ask={on.ask(value)}/>
+    }
     if attempt.is_doubtful {
       <Choice chosen={question.sense} on.choose={on.ask(Question { ..question, sense: value })}/>
     }
@@ -43,6 +47,15 @@ pub view Sheet(catalog: Catalog, question: Question, attempt: Attempt, on.ask: Q
       <div class="waiting"><p>"Type a quantity and the units that you want it in."</p></div>
     }
   </section>
+}
+
+view CautionLine(found: Caution, on.ask: Question) {
+  <div id="caution" role="status">
+    match found {
+      :needs_of(guess) => <Offer reason={guess.reason} question={guess.question} on.ask={on.ask(value)}/>
+      :bad_formula(reason) => <p class="note">{reason}</p>
+    }
+  </div>
 }
 
 view Worked(catalog: Catalog, question: Question, conversion: Conversion, on.ask: Question) {

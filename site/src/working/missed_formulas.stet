@@ -1,0 +1,76 @@
+// A word that was meant as a formula may have been read as a unit, as Mg is a megagram. The page
+// never guesses, but it says so.
+import ../chemistry/elements
+import ../chemistry/formula { Substance }
+import ../reading/formulas { Word, passed_over }
+import ../units/catalog { Catalog }
+import ./attempt { Attempt, converts, is_like_for_like }
+import ./conversion { Question }
+import ./look_alikes { Guess }
+
+pub type Caution = needs_of(Guess) | bad_formula(reason: Text)
+
+data Missed { word: Word, is_in_target: Bool }
+
+// An answer may need a caution too, since two coulombs cancel unnoticed in 12 g C × 1 mol CO2/1 mol
+// C. With no substance in it that takes two different words, so that J/mol K is left in peace.
+pub fn caution(catalog: Catalog, question: Question, attempt: Attempt) -> Caution? {
+  claim if result is some(:needs_of(offered)) { is_like_for_like(catalog, offered.question) }
+
+  if attempt.conversion is none and attempt.refusal is none { return none }
+  is_plain_answer = attempt.conversion is some(conversion)
+    and conversion.outcome is not :mismatched(_)
+    and conversion.substances().is_empty()
+  missed = passed_over(catalog, question.quantity).map(word => Missed { word, is_in_target: false })
+    + passed_over(catalog, question.target).map(word => Missed { word, is_in_target: true })
+  good = missed.filter(found => fault(found.word.text) is none)
+  for choice in choices(good) {
+    if is_plain_answer and choice.all(found => found.word.text == choice[0].word.text) { continue }
+    mended = with_of(question, choice)
+    if converts(catalog, mended) {
+      return :needs_of(Guess { reason: reason(catalog, choice[0].word.text), question: mended })
+    }
+  }
+
+  if is_plain_answer { return none }
+  :bad_formula(try missed.filter_map(found => why_not_formula(catalog, found.word.text)).first())
+}
+
+// The K of g K may be potassium while that of J/mol K isn't. So this tries each word by itself,
+// then all that are spelled alike, and then all of them.
+fn choices(missed: [Missed]) -> List<List<Missed>> {
+  var found: List<List<Missed>> = missed.map(one => [one])
+  groups = missed.map(one => missed.filter(other => other.word.text == one.word.text))
+  for group in groups + [missed.list()] {
+    if not group.is_empty() and not found.has(group) { found.push(group) }
+  }
+
+  found
+}
+
+fn with_of(question: Question, choice: [Missed]) -> Question {
+  var mended = Question { quantity: question.quantity, target: question.target }
+  for missed in choice.reversed() {
+    edit text = if missed.is_in_target { mended.target } else { mended.quantity }
+    text = "{text[..missed.word.from]}of {text[missed.word.from..]}"
+  }
+
+  mended
+}
+
+fn reason(catalog: Catalog, word: Str) -> Text {
+  meaning = catalog.find(word).map(unit => "the {catalog.name(unit)}") else "a unit"
+  "Without “of”, {word} is {meaning}."
+}
+
+fn fault(word: Str) -> Text? {
+  _ = Substance(word) catch refusal { return refusal.message }
+  none
+}
+
+// C02 can be read as a coulomb squared, but it's more likely a slip.
+fn why_not_formula(catalog: Catalog, word: Str) -> Text? {
+  letters = word.bytes.find_where(byte => byte is not 'A'..='Z' | 'a'..='z') else word.size
+  if elements.find(word[..letters]) is none or catalog.has_every_word(word) { return none }
+  "“{word}” was read as units, since it isn't a formula. {try fault(word)}"
+}
