@@ -51,8 +51,13 @@ test "the address keeps the question and the open tab" {
 test "the page fits a phone, even with the longest answers" {
   set_time_limit(120s)
   for (quantity, target) in [
-    ("32 psi", "kPa"), ("1e-99 pc^12/Da^12", "in^12/gr^12"), ("1e99 m", "mi + ft + in"),
+    ("32 psi", "kPa"),
+    ("1e-99 pc^12/Da^12", "in^12/gr^12"),
+    ("1e99 m", "mi + ft + in"),
     ("1 H", "lx"),
+    ("1 lb {"CH3".repeat(40)}", "molecules"),
+    ("1 g {"CH3".repeat(40)}", "g H2O"),
+    ("2.4 g Mg", "mol"),
   ] {
     tab = ask(quantity, target)
     tab.resize(360, 800)

@@ -11,6 +11,7 @@ test "each example comes out as it does by hand" {
     "Left over: volume per mass",
     "≈ 176.667 °C",
     "Flipped ≈ 8 min 0.571973 s/mi",
+    "≈ 89.3601 g H₂O",
     "≈ 220.632 kPa",
     "≈ 2 h 58.9570 min",
     "≈ 0.997857 cm/min",
@@ -34,8 +35,21 @@ test "each sample in the help works" {
   }
 
   expect answers == [
-    "= 10.8 MJ", "≈ 32.1522 ft/s²", "= 4,184 J/(kg·K)", "≈ 0.427789 mol", "= 0.25 Hz",
-    "≈ 118.294 mL", "= 34.925 mm", "≈ 3 kg 345.244 g", "≈ 189.271 L", "= 10.46 kJ",
+    "= 10.8 MJ",
+    "≈ 32.1522 ft/s²",
+    "= 4,184 J/(kg·K)",
+    "≈ 0.427789 mol",
+    "= 0.25 Hz",
+    "≈ 118.294 mL",
+    "= 34.925 mm",
+    "≈ 3 kg 345.244 g",
+    "≈ 189.271 L",
+    "= 10.46 kJ",
+    "= 2.5 mmol NaOH",
+    "≈ 0.0987451 mol of Mg",
+    "≈ 0.427789 mol NaCl",
+    "≈ 31.9122 g O₂",
+    "≈ 3.00856 × 10²³ molecule H₂O",
   ]
 }
 
