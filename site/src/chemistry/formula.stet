@@ -1,5 +1,6 @@
 // Chemical formulas, such as Ca(OH)₂, and what a mole of each weighs.
 import ../numbers/fraction { Fraction }
+import ../numbers/rational { Rational, whole }
 import ../reading/cursor { Cursor }
 import ../reading/problem { Refusal }
 import ./elements { Weight }
@@ -32,9 +33,34 @@ pub fn Substance.shares(self) -> List<Share> {
 
 // In grams per mole.
 pub fn Substance.molar_mass(self) -> Fraction {
+  claim result.worth() == @grams()
+
+  shares = @shares()
   var total = Fraction(0)
-  for share in @shares() { total = total.plus(share.count.times(share.weight.grams)) }
+  for at, share in shares {
+    invariant total.worth() == weight_together(shares[..at])
+
+    total = total.plus(share.count.times(share.weight.grams))
+  }
+
+  if not total.is_positive() { panic("every formula has an atom, and every atom a weight") }
   total
+}
+
+// What a mole weighs. A claim can rely on that being more than zero, as it's checked before use.
+pub spec fn Substance.grams(self) -> Rational {
+  opaque
+
+  claim result.top > 0
+
+  total = weight_together(@shares())
+  if total.top > 0 { total } else { whole(1) }
+}
+
+spec fn weight_together(shares: [Share]) -> Rational {
+  last = shares.last() else return whole(0)
+  weight_together(shares[..shares.size - 1])
+    .plus(last.count.worth().times(last.weight.grams.worth()))
 }
 
 pub fn Substance.is_one_atom(self) -> Bool { @shares() is [only] and only.count.is_one() }
@@ -53,8 +79,9 @@ fn read_formula(text: Str) -> (Text, List<Share>) fails Refusal {
     if reader.cursor.eat("·⋅") { reader.hydrate() }
   }
 
-  [whole] = reader.groups else fail Refusal { message: "A bracket in the formula isn't closed." }
-  (reader.written, whole.shares)
+  [outermost] = reader.groups
+    else fail Refusal { message: "A bracket in the formula isn't closed." }
+  (reader.written, outermost.shares)
 }
 
 fn Reader.open_brackets(edit self) {
@@ -123,8 +150,7 @@ fn Reader.add_counted(edit self, shares: [Share]) {
 }
 
 fn Reader.hydrate(edit self) {
-  multiple = @count()
-    else fail Refusal { message: bare_dot }
+  multiple = @count() else fail Refusal { message: bare_dot }
   @written += "·{multiple}"
   @groups[@groups.size - 1].multiple = multiple
 }

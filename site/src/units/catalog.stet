@@ -142,6 +142,12 @@ pub fn Catalog.size(self) -> Size { @entries.size }
 pub fn Catalog.unit(self, id: UnitId) -> read Unit { @entries[id.index].unit }
 
 pub fn Catalog.base_unit(self, kind: Str) -> UnitId {
+  claim @unit_worth(result) == whole(1)
+  claim every other: Text {
+    @unit_power(result, other) == if other == kind { 1 } else { 0 }
+  }
+
+  proof rational.zero_and_one(whole(1))
   index = @entries.find_where(entry => entry.is_base_of(kind)) else panic("{kind} has no unit")
   UnitId { index }
 }
@@ -210,6 +216,8 @@ pub fn Catalog.add(edit self, unit: Unit) {
 
   roundings = @roundings_of(unit)
   unfolded = if unit.meaning is :defined(ratio) { max(@unfolded_count(ratio.terms), 1) } else { 1 }
+  counts_atoms = (unit.gives_way and unit.symbols[0] == "atom")
+    or (unit.meaning is :defined(ratio) and ratio.terms.any(term => @counts_atoms(term.unit)))
   for at, symbol in unit.symbols {
     invariant every spelling: Text {
       @by_symbol.get(spelling)
@@ -228,8 +236,6 @@ pub fn Catalog.add(edit self, unit: Unit) {
     @by_name[unicode.lower(name.plural)] = @entries.size
   }
 
-  counts_atoms = (unit.gives_way and unit.symbols[0] == "atom")
-    or (unit.meaning is :defined(ratio) and ratio.terms.any(term => @counts_atoms(term.unit)))
   entry = Entry { unit, dimension, size, roundings, unfolded, counts_atoms }
   spec before = @entries
   @entries.push(entry)

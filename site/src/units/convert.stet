@@ -37,14 +37,18 @@ pub fn Outcome.amount(self) -> Fraction? {
   }
 }
 
-spec fn are_alike(a: Scale, b: Scale) -> Bool {
-  (every kind: Text { a.dimension.power(kind) == b.dimension.power(kind) })
-    and every formula: Text { a.substances.power(formula) == b.substances.power(formula) }
+pub spec fn Scale.is_like(self, other: Scale) -> Bool {
+  (every kind: Text { @dimension.power(kind) == other.dimension.power(kind) })
+    and every formula: Text {
+      @substances.power(formula) == other.substances.power(formula)
+    }
 }
 
-spec fn are_upside_down(a: Scale, b: Scale) -> Bool {
-  (every kind: Text { a.dimension.power(kind) == -b.dimension.power(kind) })
-    and every formula: Text { a.substances.power(formula) == -b.substances.power(formula) }
+pub spec fn Scale.is_upside_down(self, other: Scale) -> Bool {
+  (every kind: Text { @dimension.power(kind) == -other.dimension.power(kind) })
+    and every formula: Text {
+      @substances.power(formula) == -other.substances.power(formula)
+    }
 }
 
 pub spec fn Scale.in_base_units(self, amount: Fraction) -> Rational {
@@ -68,10 +72,10 @@ pub fn Scale.from_base(self, base: Fraction) -> Fraction {
 pub fn convert(amount: Fraction, from: Scale, to: Scale) -> Outcome {
   spec given = from.in_base_units(amount)
 
-  claim (result is :converted(_)) == are_alike(from, to)
+  claim (result is :converted(_)) == from.is_like(to)
   claim (result is :flipped(_))
-    == (not are_alike(from, to) and are_upside_down(from, to) and given.top != 0)
-  claim (result is :mismatched(_)) == not (are_alike(from, to) or are_upside_down(from, to))
+    == (not from.is_like(to) and from.is_upside_down(to) and given.top != 0)
+  claim (result is :mismatched(_)) == not (from.is_like(to) or from.is_upside_down(to))
 
   // The answer is exactly as much as the quantity, or as its reciprocal.
   claim if result is :converted(answer) { to.in_base_units(answer) == given }

@@ -52,7 +52,11 @@ pub view Sheet(catalog: Catalog, question: Question, attempt: Attempt, on.ask: Q
 view CautionLine(found: Caution, on.ask: Question) {
   <div id="caution" role="status">
     match found {
-      :needs_of(guess) => <Offer reason={guess.reason} question={guess.question} on.ask={on.ask(value)}/>
+      :needs_of(guess) => <Offer
+        reason={guess.reason}
+        question={guess.question}
+        on.ask={on.ask(value)}
+      />
       :bad_formula(reason) => <p class="note">{reason}</p>
     }
   </div>

@@ -32,8 +32,8 @@ pub data Attempt {
 
 // Both fields can be read, and they measure the same thing.
 pub spec fn is_like_for_like(catalog: Catalog, question: Question) -> Bool {
-  sides = read_sides(catalog, question) catch _ { return false }
-  are_alike(catalog, sides.quantity.measure, sides.target)
+  target = parser.read_target(catalog, question.target) catch _ { return false }
+  converts_to(catalog, question.quantity, target)
 }
 
 pub fn converts(catalog: Catalog, question: Question) -> Bool {
@@ -164,12 +164,17 @@ pub proof fn a_second_reading_gets_an_answer(catalog: Catalog, question: Questio
   }
 }
 
+spec fn converts_to(catalog: Catalog, text: Str, target: Measure) -> Bool {
+  opaque
+
+  quantity = parser.read_quantity(catalog, text, is_field: true) catch _ { return false }
+  sides = substances.name_all(catalog, quantity, target) catch _ { return false }
+  are_alike(catalog, sides.quantity.measure, sides.target)
+}
+
 fn unflipped_reading(catalog: Catalog, question: Question, target: Measure) -> Question? {
   claim if result is some(reading) {
-    reading.target == question.target
-      and parser.read_quantity(catalog, reading.quantity, is_field: true) returns quantity
-      and substances.name_all(catalog, quantity, target) returns sides
-      and are_alike(catalog, sides.quantity.measure, sides.target)
+    reading.target == question.target and converts_to(catalog, reading.quantity, target)
   }
 
   for text in two_ways.second_readings(catalog, question.quantity) {

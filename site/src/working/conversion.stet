@@ -11,8 +11,11 @@ import ../units/writing
 import ./attempt { Attempt }
 import ./degrees
 import ./factors { Factor, Route, equals_one, find_factors, multiplier, net_among }
-import ./meaning { are_alike, are_upside_down, in_base_units, is_thermometer }
-import ./molar_mass { MolarMass }
+import ./matter {
+  has_several, has_substance, in_grams, matches_with, measured_power, substance_power,
+}
+import ./meaning { are_alike, are_upside_down, how_much, in_base_units, is_thermometer }
+import ./molar_mass { MolarMass, divisor_of, uses_of }
 import ./substances
 
 part proofs/conversion
@@ -39,31 +42,51 @@ pub type Conversion {
 
 pub fn Conversion.new(catalog: Catalog, quantity: Quantity, target: Measure) -> Conversion {
   spec have = quantity.measure
-  spec given = in_base_units(catalog, quantity.amount.worth(), have, target)
+  spec given = how_much(catalog, quantity.amount.worth(), have, target)
   spec is_alike = are_alike(catalog, have, target)
   spec is_upside_down = not is_alike and are_upside_down(catalog, have, target)
+  spec terms = have.terms() + target.terms()
 
   claim identical(result.quantity, quantity) and identical(result.target, target)
   claim result.is_in_proportion(catalog)
+  claim molar_mass.is_weighed(catalog, result.weighed, have, result.molar_masses)
   claim meaning.size(catalog, have).top != 0 and meaning.size(catalog, target).top != 0
   claim match result.outcome {
-    :converted(answer) => is_alike and in_base_units(catalog, answer.worth(), target, have) == given
+    :converted(answer) => is_alike and how_much(catalog, answer.worth(), target, have) == given
     :flipped(answer) => is_upside_down
       and given.top != 0
-      and in_base_units(catalog, answer.worth(), target, have) == given.inverse()
+      and how_much(catalog, answer.worth(), target, have) == given.inverse()
     :zero_has_no_flip => is_upside_down and given.top == 0
     :mismatched(leftover) => not is_alike and not is_upside_down and every kind: Text {
       leftover.power(kind)
-        == catalog.power_of(have.terms(), kind) - catalog.power_of(target.terms(), kind)
+        == measured_power(catalog, have.terms(), terms, kind)
+          - measured_power(catalog, target.terms(), terms, kind)
     }
   }
 
   // Nobody is given a number for units that measure different things, unless it's marked as
-  // flipped.
+  // flipped. Only a substance's molar mass can stand between mass and moles.
   claim if result.outcome.amount() is not none {
-    every kind: Text {
-      catalog.power_of(have.terms(), kind)
-        == catalog.power_of(target.terms(), kind) * if result.is_flipped() { -1 } else { 1 }
+    matches_with(
+      catalog,
+      have.terms(),
+      target.terms(),
+      result.exponent(),
+      uses_of(result.molar_masses),
+    )
+  }
+
+  claim if not has_substance(terms) { result.molar_masses.is_empty() }
+  claim if not has_several(terms) { uses_of(result.molar_masses).abs() <= 1 }
+  claim if result.is_exact {
+    result.molar_masses.is_empty() and identical(result.weighed, have)
+  }
+
+  // One substance never turns into another, except by a ratio in the question itself.
+  claim if result.outcome.amount() is not none and has_several(terms) {
+    every written: Text {
+      substance_power(catalog, have.terms(), written)
+        == result.exponent() * substance_power(catalog, target.terms(), written)
     }
   }
 
@@ -80,23 +103,52 @@ pub fn Conversion.new(catalog: Catalog, quantity: Quantity, target: Measure) -> 
     keep_apart(catalog, wanted_terms, edit to)
   }
 
+  prove is_scale_of(catalog, from, have.terms(), weighed.terms(), has_several(terms))
+  prove is_scale_of(catalog, to, target.terms(), target.terms(), has_several(terms))
   outcome = convert(quantity.amount, from, to)
+  proof scales_follow_rules(
+    catalog,
+    have.terms(),
+    target.terms(),
+    weighed.terms(),
+    molar_masses,
+    from,
+    to,
+  )
+  proof thermometers_have_no_moles(catalog, have)
+  proof thermometers_have_no_moles(catalog, target)
+  prove if freezing_points is not none {
+    catalog.power_of(weighed.terms(), "temperature") == 1
+      and catalog.power_of(target.terms(), "temperature") == 1
+      and outcome is not :flipped(_)
+  }
+
+  prove (outcome is :converted(_)) == is_alike
+  prove (outcome is :mismatched(_)) == not (is_alike or is_upside_down)
   proof scale_is_right(
     catalog,
     quantity.amount,
-    have,
+    weighed,
     target,
     freezing_points?.from,
     zeros.from,
     from,
   )
+  proof weighing_divides(catalog, quantity.amount.worth(), have, weighed, target, molar_masses)
   proof if outcome.amount() is some(answer) {
-    scale_is_right(catalog, answer, target, have, freezing_points?.to, zeros.to, to)
+    scale_is_right(catalog, answer, target, weighed, freezing_points?.to, zeros.to, to)
     if freezing_points is some(points) and outcome is :converted(_) {
       degrees_from_freezing(quantity.amount, answer, points, from, to)
     }
 
-    rational.small_powers(given)
+    weighing_divides(catalog, answer.worth(), have, weighed, target, molar_masses)
+    grams_come_out_even(
+      from.in_base_units(quantity.amount),
+      divisor_of(molar_masses),
+      in_grams(catalog, have.terms(), target.terms()),
+      in_grams(catalog, target.terms(), have.terms()),
+    )
+    rational.small_powers(from.in_base_units(quantity.amount))
   }
 
   start = weighed.ratio().raised_to(if outcome is :flipped(_) { -1 } else { 1 })
@@ -125,16 +177,40 @@ pub proof fn there_and_back(catalog: Catalog, quantity: Quantity, target: Measur
   }
 
   there = Conversion(catalog, quantity, target).answer() else return
-  given = in_base_units(catalog, quantity.amount.worth(), quantity.measure, target)
+  given = how_much(catalog, quantity.amount.worth(), quantity.measure, target)
   if given.top != 0 { rational.inverse_cancels(given) }
+  cancels_both_ways(catalog, quantity.measure.terms(), target.terms(), 1)
+  cancels_both_ways(catalog, target.terms(), quantity.measure.terms(), 1)
+  cancels_both_ways(catalog, quantity.measure.terms(), target.terms(), -1)
   back = Conversion(catalog, there, quantity.measure).answer() else return
-  one_amount_for_each_value(
+  one_amount_for_each_weight(
     catalog,
     quantity.amount.worth(),
     back.amount.worth(),
     quantity.measure,
     target,
   )
+}
+
+// A question with no formula is answered just as it was before there were any.
+pub proof fn no_formula_changes_nothing(
+  catalog: Catalog,
+  amount: Rational,
+  a: Measure,
+  b: Measure,
+) {
+  require not has_substance(a.terms() + b.terms())
+  claim how_much(catalog, amount, a, b) == in_base_units(catalog, amount, a, b)
+  claim are_alike(catalog, a, b) == every kind: Text {
+    catalog.power_of(a.terms(), kind) == catalog.power_of(b.terms(), kind)
+  }
+
+  claim are_upside_down(catalog, a, b) == every kind: Text {
+    catalog.power_of(a.terms(), kind) == -catalog.power_of(b.terms(), kind)
+  }
+
+  rational.raise_one(catalog.power_of(a.terms(), "substance"))
+  rational.zero_and_one(in_base_units(catalog, amount, a, b))
 }
 
 pub fn Conversion.answer(self) -> Quantity? {
@@ -224,6 +300,7 @@ fn scale_of(
     result.dimension.power(kind) == catalog.power_of(measure.terms(), kind)
   }
 
+  claim every written: Text { result.substances.power(written) == 0 }
   claim has_size_and_zero(result, meaning.size(catalog, measure), freezing_point, zero_point)
 
   ratio = measure.ratio()

@@ -137,7 +137,9 @@ fn named_definition(catalog: Catalog, id: UnitId) -> Equivalent {
   var found = definition(catalog, id)
   if id.substance is none or not is_derived(catalog, id) { return found }
   if holder_among(catalog, found.terms) is some(at) {
+    spec unnamed = found.terms
     found.terms[at].unit.substance = id.substance
+    proof catalog.names_change_nothing(unnamed, found.terms)
     return found
   }
 

@@ -3,17 +3,14 @@ import ../numbers/rational { Rational, quotient, whole }
 import ../units/catalog { Catalog, Origin }
 import ../units/quantity { Measure, Sense }
 import ../units/ratio { Ratio, UnitId }
+import ./matter { cancels, in_grams }
 
 pub spec fn are_alike(catalog: Catalog, a: Measure, b: Measure) -> Bool {
-  every kind: Text {
-    catalog.power_of(a.terms(), kind) == catalog.power_of(b.terms(), kind)
-  }
+  cancels(catalog, a.terms(), b.terms(), 1)
 }
 
 pub spec fn are_upside_down(catalog: Catalog, a: Measure, b: Measure) -> Bool {
-  every kind: Text {
-    catalog.power_of(a.terms(), kind) == -catalog.power_of(b.terms(), kind)
-  }
+  cancels(catalog, a.terms(), b.terms(), -1)
 }
 
 // One unit of temperature that isn't a step, with no power or number of its own, and not in doubt.
@@ -76,6 +73,17 @@ pub spec fn in_base_units(
   }
 
   amount.minus(zero_of(catalog, measure)).times(size(catalog, measure))
+}
+
+// The same, with each mole of a substance counted as its grams.
+pub spec fn how_much(
+  catalog: Catalog,
+  amount: Rational,
+  measure: Measure,
+  other: Measure,
+) -> Rational {
+  in_base_units(catalog, amount, measure, other)
+    .times(in_grams(catalog, measure.terms(), other.terms()))
 }
 
 // Absolute zero is 273.15 K below where water freezes.

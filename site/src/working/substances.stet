@@ -4,14 +4,21 @@ import ../reading/problem { Refusal }
 import ../units/catalog { Catalog }
 import ../units/dimension { Dimension }
 import ../units/quantity { Measure, Quantity }
-import ../units/ratio { Term }
+import ../units/ratio { Ratio, Term, UnitId }
+import ./matter { has_several, has_substance, names, only_adds, other_power, substance_power }
 
 pub data Sides { quantity: Quantity, target: Measure }
 
 // Lists each substance that the terms name, once.
 pub fn named_in(terms: [Term]) -> List<Substance> {
+  claim every substance: Substance { result.has(substance) == names(terms, substance) }
+  claim (result.size > 0) == has_substance(terms) and (result.size > 1) == has_several(terms)
+
   var found = List<Substance>()
-  for term in terms {
+  for at, term in terms {
+    invariant every substance: Substance { found.has(substance) == names(terms[..at], substance) }
+    invariant found.size < 2 or found[0] != found[1]
+
     if term.unit.substance is some(substance) and not found.has(substance) { found.push(substance) }
   }
 
@@ -20,6 +27,25 @@ pub fn named_in(terms: [Term]) -> List<Substance> {
 
 // Gives every unit of mass, moles or molarity its substance, or says why that can't be done.
 pub fn name_all(catalog: Catalog, quantity: Quantity, target: Measure) -> Sides fails Refusal {
+  spec typed = quantity.measure.terms() + target.terms()
+
+  // No number or unit changes, and no unit changes its substance.
+  claim if succeeds and has_substance(typed) and not has_several(typed) {
+    identical(result.quantity.amount, quantity.amount) and every substance: Substance {
+      if names(typed, substance) {
+        only_adds(result.quantity.measure, quantity.measure, substance)
+          and only_adds(result.target, target, substance)
+      }
+    }
+  }
+
+  claim if not has_substance(typed) { succeeds and identical(result, Sides { quantity, target }) }
+  claim if succeeds and has_several(typed) {
+    identical(result, Sides { quantity, target }) and every term in typed {
+      term.unit.substance is not none or not catalog.takes_formula(term.unit)
+    }
+  }
+
   terms = quantity.measure.ratio().terms + target.ratio().terms
   match named_in(terms) {
     [] => Sides { quantity, target }
@@ -37,14 +63,20 @@ pub fn name_all(catalog: Catalog, quantity: Quantity, target: Measure) -> Sides 
   }
 }
 
-fn all_of(catalog: Catalog, take measure: Measure, substance: Substance) -> Measure {
-  for edit ratio in measure.ratios {
-    for edit term in ratio.terms {
-      if catalog.takes_formula(term.unit) { term.unit.substance = substance }
-    }
-  }
+fn all_of(catalog: Catalog, measure: Measure, substance: Substance) -> Measure {
+  claim only_adds(result, measure, substance)
 
-  measure
+  ratios = measure.ratios.map(ratio => Ratio {
+    ..ratio,
+    terms: ratio.terms.map(term => with_name(catalog, term, substance)),
+  })
+
+  Measure { ..measure, ratios }
+}
+
+fn with_name(catalog: Catalog, term: Term, substance: Substance) -> Term {
+  if term.unit.substance is not none or not catalog.takes_formula(term.unit) { return term }
+  Term { ..term, unit: UnitId { ..term.unit, substance } }
 }
 
 fn check_is_named(catalog: Catalog, term: Term) {
@@ -70,17 +102,26 @@ fn check_atoms(catalog: Catalog, term: Term, substance: Substance) {
 pub data Apart { substances: Dimension, rest: Dimension }
 
 pub fn apart(catalog: Catalog, terms: [Term]) -> Apart {
-  var substances = Dimension.pure_number(), rest = Dimension.pure_number()
-  for term in terms {
-    dimension = catalog.unit_dimension(term.unit)
-    rest = rest.times(dimension, term.power)
-    substance = term.unit.substance else continue
-    substances = substances.times(Dimension.base(substance.formula), term.power)
-    rest = rest
-      .times(Dimension.base("mass"), -term.power * dimension.power("mass"))
-      .times(Dimension.base("substance"), -term.power * dimension.power("substance"))
+  claim every written: Text {
+    result.substances.power(written) == substance_power(catalog, terms, written)
   }
 
+  claim every kind: Text { result.rest.power(kind) == other_power(catalog, terms, kind) }
+
+  var substances = Dimension.pure_number(), mass = 0, moles = 0
+  for term in terms {
+    substance = term.unit.substance else continue
+    dimension = catalog.unit_dimension(term.unit)
+    (own_mass, own_moles) =
+      (term.power * dimension.power("mass"), term.power * dimension.power("substance"))
+    substances = substances.times(Dimension.base(substance.formula), own_mass + own_moles)
+    mass += own_mass
+    moles += own_moles
+  }
+
+  rest = catalog.dimension_of(terms)
+    .times(Dimension.base("mass"), -mass)
+    .times(Dimension.base("substance"), -moles)
   Apart { substances, rest }
 }
 

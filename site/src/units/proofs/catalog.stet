@@ -140,3 +140,28 @@ pub proof fn Catalog.worth_is_positive(self, terms: [Term]) {
   rational.power_is_positive(size, last.power)
   rational.signs(@terms_worth(earlier), size.raised_to(last.power))
 }
+
+// Naming a substance changes neither the size of a unit nor its dimension.
+pub proof fn Catalog.name_changes_nothing(self, unit: UnitId, named: UnitId) {
+  require named.index == unit.index and named.prefix == unit.prefix
+  claim @unit_worth(named) == @unit_worth(unit)
+
+  unfold unit_worth_among(@entries, named)
+  unfold unit_worth_among(@entries, unit)
+}
+
+pub proof fn Catalog.names_change_nothing(self, terms: [Term], named: [Term]) {
+  require named.size == terms.size
+  require every at, term in terms {
+    named[at].power == term.power
+      and named[at].unit.index == term.unit.index
+      and named[at].unit.prefix == term.unit.prefix
+  }
+
+  claim @terms_worth(named) == @terms_worth(terms)
+  claim every kind: Text { @power_of(named, kind) == @power_of(terms, kind) }
+
+  last = terms.last() else return
+  @name_changes_nothing(last.unit, named[terms.size - 1].unit)
+  @names_change_nothing(terms[..terms.size - 1], named[..terms.size - 1])
+}

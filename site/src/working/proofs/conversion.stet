@@ -157,3 +157,174 @@ proof fn units_drop_out(
   rational.regroup_product(start, multiple, to)
   rational.dividing_undoes(start.times(multiple), to)
 }
+
+// The molar masses divide how much the quantity is, and shift no zero on either side.
+proof fn weighing_divides(
+  catalog: Catalog,
+  amount: Rational,
+  have: Measure,
+  weighed: Measure,
+  target: Measure,
+  masses: [MolarMass],
+) {
+  spec is_between_thermometers = is_thermometer(catalog, have) and is_thermometer(catalog, target)
+
+  require molar_mass.is_weighed(catalog, weighed, have, masses)
+  require meaning.size(catalog, weighed).top != 0
+  require if masses.is_empty() {
+    identical(weighed, have)
+  } else {
+    weighed.terms().size >= 2 and not is_between_thermometers
+  }
+
+  claim in_base_units(catalog, amount, weighed, target).times(divisor_of(masses))
+    == in_base_units(catalog, amount, have, target)
+  claim in_base_units(catalog, amount, target, weighed)
+    == in_base_units(catalog, amount, target, have)
+  claim meaning.size(catalog, have).top != 0 and divisor_of(masses).top > 0
+  claim in_grams(catalog, have.terms(), target.terms()).top > 0
+  claim (how_much(catalog, amount, have, target).top == 0)
+    == (in_base_units(catalog, amount, weighed, target).top == 0)
+
+  (size, divisor) = (meaning.size(catalog, weighed), divisor_of(masses))
+  base = in_base_units(catalog, amount, weighed, target)
+  molar_mass.divisor_is_positive(masses)
+  molar_mass.grams_are_positive(catalog, have.terms(), target.terms())
+  rational.zero_and_one(base)
+  rational.regroup_product(amount.minus(meaning.zero_of(catalog, have)), size, divisor)
+  rational.signs(size, divisor)
+  rational.signs(base, divisor)
+  rational.signs(base.times(divisor), in_grams(catalog, have.terms(), target.terms()))
+}
+
+// `base` is the quantity once it has been divided by its molar masses.
+proof fn grams_come_out_even(base: Rational, divisor: Rational, have: Rational, want: Rational) {
+  spec given = base.times(divisor).times(have)
+
+  claim if divisor.times(have) == want.raised_to(1) { base.times(want) == given }
+  claim if divisor.times(have) == want.raised_to(-1) {
+    base.inverse().times(want) == given.inverse()
+  }
+
+  rational.small_powers(want)
+  rational.regroup_product(base, divisor, have)
+  rational.inverse_of_product(base, want.inverse())
+  rational.inverse_twice(want)
+}
+
+proof fn one_amount_for_each_weight(
+  catalog: Catalog,
+  a: Rational,
+  b: Rational,
+  measure: Measure,
+  other: Measure,
+) {
+  require meaning.size(catalog, measure).top != 0
+  require how_much(catalog, a, measure, other) == how_much(catalog, b, measure, other)
+  claim a == b
+
+  grams = in_grams(catalog, measure.terms(), other.terms())
+  molar_mass.grams_are_positive(catalog, measure.terms(), other.terms())
+  rational.dividing_undoes(in_base_units(catalog, a, measure, other), grams)
+  rational.dividing_undoes(in_base_units(catalog, b, measure, other), grams)
+  one_amount_for_each_value(catalog, a, b, measure, other)
+}
+
+proof fn thermometers_have_no_moles(catalog: Catalog, measure: Measure) {
+  claim if is_thermometer(catalog, measure) { molar_mass.has_no_moles(catalog, measure.terms()) }
+}
+
+// What a scale measures. Substances that are kept apart need no molar mass to match.
+spec fn is_scale_of(
+  catalog: Catalog,
+  scale: Scale,
+  typed: [Term],
+  weighed: [Term],
+  is_apart: Bool,
+) -> Bool {
+  opaque
+
+  (every kind: Text {
+    scale.dimension.power(kind)
+      == if is_apart {
+        matter.other_power(catalog, typed, kind)
+      } else {
+        catalog.power_of(weighed, kind)
+      }
+  })
+    and every written: Text {
+      scale.substances.power(written)
+        == if is_apart { substance_power(catalog, typed, written) } else { 0 }
+    }
+}
+
+proof fn scales_follow_rules(
+  catalog: Catalog,
+  have: [Term],
+  want: [Term],
+  weighed: [Term],
+  masses: [MolarMass],
+  from: Scale,
+  to: Scale,
+) {
+  spec is_apart = has_several(have + want)
+  spec is_alike = matter.cancels(catalog, have, want, 1)
+  spec is_upside_down = not is_alike and matter.cancels(catalog, have, want, -1)
+  spec exponent = if is_alike { 1 } else { -1 }
+
+  require is_scale_of(catalog, from, have, weighed, is_apart)
+  require is_scale_of(catalog, to, want, want, is_apart)
+  require molar_mass.are_needed(catalog, masses, have, want)
+  require is_apart or uses_of(masses).abs() <= 1
+  require has_substance(have + want) or uses_of(masses) == 0
+  require every kind: Text {
+    catalog.power_of(weighed, kind) == matter.weighed_power(catalog, have, uses_of(masses), kind)
+  }
+
+  claim from.is_like(to) == is_alike
+  claim if not is_alike { from.is_upside_down(to) == is_upside_down }
+  claim if is_alike or is_upside_down {
+    molar_mass.bridges(catalog, masses, have, want, exponent)
+      and (every kind: Text {
+        exponent * catalog.power_of(weighed, kind) == catalog.power_of(want, kind)
+      })
+      and if is_apart { matter.matches_apart(catalog, have, want, exponent) }
+  } else {
+    every kind: Text {
+      from.dimension.power(kind) + from.substances.power(kind)
+          == measured_power(catalog, have, have + want, kind)
+        and to.dimension.power(kind) + to.substances.power(kind)
+          == measured_power(catalog, want, have + want, kind)
+    }
+  }
+
+  unfold is_scale_of(catalog, from, have, weighed, is_apart)
+  unfold is_scale_of(catalog, to, want, want, is_apart)
+  unfold molar_mass.are_needed(catalog, masses, have, want)
+  unfold matter.cancels(catalog, have, want, 1)
+  unfold matter.cancels(catalog, have, want, -1)
+  if is_apart { return }
+  uses = uses_of(masses)
+  prove from.is_like(to) == matches_with(catalog, have, want, 1, uses)
+  prove from.is_upside_down(to) == matches_with(catalog, have, want, -1, uses)
+  prove uses == 0 or uses == 1 or uses == -1
+}
+
+// On the way back, a molar mass goes the other way up, unless the question is flipped.
+proof fn cancels_both_ways(catalog: Catalog, a: [Term], b: [Term], exponent: Int) {
+  require exponent == 1 or exponent == -1
+  claim if matter.cancels(catalog, a, b, exponent) { matter.cancels(catalog, b, a, exponent) }
+
+  prove has_several(a + b) == has_several(b + a) and has_substance(a + b) == has_substance(b + a)
+
+  unfold matter.cancels(catalog, a, b, exponent)
+  unfold matter.cancels(catalog, b, a, exponent)
+  prove if matches_with(catalog, a, b, exponent, 0) { matches_with(catalog, b, a, exponent, 0) }
+  prove if matches_with(catalog, a, b, exponent, 1) {
+    matches_with(catalog, b, a, exponent, -exponent)
+  }
+
+  prove if matches_with(catalog, a, b, exponent, -1) {
+    matches_with(catalog, b, a, exponent, exponent)
+  }
+}
