@@ -103,6 +103,7 @@ pub fn Conversion.new(catalog: Catalog, quantity: Quantity, target: Measure) -> 
     keep_apart(catalog, wanted_terms, edit to)
   }
 
+  // Each scale measures what the rules compare, so `convert` decides as they do.
   prove is_scale_of(catalog, from, have.terms(), weighed.terms(), has_several(terms))
   prove is_scale_of(catalog, to, target.terms(), target.terms(), has_several(terms))
   outcome = convert(quantity.amount, from, to)

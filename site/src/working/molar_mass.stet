@@ -59,7 +59,6 @@ pub fn multiplied(catalog: Catalog, measure: Measure, masses: [MolarMass]) -> Me
   proof rational.zero_and_one(meaning.size(catalog, measure))
   for at, mass in masses {
     invariant is_weighed(catalog, weighed, measure, masses[..at])
-    invariant if at == 0 { identical(weighed, measure) }
     invariant if at > 0 and masses[0].power != 0 { weighed.terms().size >= 2 }
 
     ratio = mass.ratio(catalog)
@@ -152,7 +151,6 @@ fn needed_by_one(
   power = uses_to_match(catalog, have, want, 1) else uses_to_match(catalog, have, want, -1) else 0
   masses: List<MolarMass> = if power == 0 { [] } else { [MolarMass { substance, power }] }
   proof one_substance(catalog, have, want, substance, power)
-  proof unfold are_needed(catalog, masses, have, want)
   masses
 }
 
@@ -171,7 +169,6 @@ fn uses_to_match(catalog: Catalog, have: [Term], want: [Term], exponent: Int) ->
   wanted = Dimension.pure_number().times(catalog.dimension_of(want), exponent)
   power = wanted.power("substance") - given.power("substance")
   weighed = given.times(Dimension.base("substance"), power).times(Dimension.base("mass"), -power)
-  proof unfold cancels(catalog, have, want, exponent)
   if power.abs() <= 1 and weighed.matches(wanted) { power } else { none }
 }
 

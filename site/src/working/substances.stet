@@ -15,10 +15,7 @@ pub fn named_in(terms: [Term]) -> List<Substance> {
   claim (result.size > 0) == has_substance(terms) and (result.size > 1) == has_several(terms)
 
   var found = List<Substance>()
-  for at, term in terms {
-    invariant every substance: Substance { found.has(substance) == names(terms[..at], substance) }
-    invariant found.size < 2 or found[0] != found[1]
-
+  for term in terms {
     if term.unit.substance is some(substance) and not found.has(substance) { found.push(substance) }
   }
 

@@ -145,9 +145,6 @@ pub proof fn Catalog.worth_is_positive(self, terms: [Term]) {
 pub proof fn Catalog.name_changes_nothing(self, unit: UnitId, named: UnitId) {
   require named.index == unit.index and named.prefix == unit.prefix
   claim @unit_worth(named) == @unit_worth(unit)
-
-  unfold unit_worth_among(@entries, named)
-  unfold unit_worth_among(@entries, unit)
 }
 
 pub proof fn Catalog.names_change_nothing(self, terms: [Term], named: [Term]) {

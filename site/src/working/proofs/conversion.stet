@@ -300,14 +300,10 @@ proof fn scales_follow_rules(
 
   unfold is_scale_of(catalog, from, have, weighed, is_apart)
   unfold is_scale_of(catalog, to, want, want, is_apart)
-  unfold molar_mass.are_needed(catalog, masses, have, want)
-  unfold matter.cancels(catalog, have, want, 1)
-  unfold matter.cancels(catalog, have, want, -1)
   if is_apart { return }
   uses = uses_of(masses)
   prove from.is_like(to) == matches_with(catalog, have, want, 1, uses)
   prove from.is_upside_down(to) == matches_with(catalog, have, want, -1, uses)
-  prove uses == 0 or uses == 1 or uses == -1
 }
 
 // On the way back, a molar mass goes the other way up, unless the question is flipped.
@@ -315,11 +311,6 @@ proof fn cancels_both_ways(catalog: Catalog, a: [Term], b: [Term], exponent: Int
   require exponent == 1 or exponent == -1
   claim if matter.cancels(catalog, a, b, exponent) { matter.cancels(catalog, b, a, exponent) }
 
-  prove has_several(a + b) == has_several(b + a) and has_substance(a + b) == has_substance(b + a)
-
-  unfold matter.cancels(catalog, a, b, exponent)
-  unfold matter.cancels(catalog, b, a, exponent)
-  prove if matches_with(catalog, a, b, exponent, 0) { matches_with(catalog, b, a, exponent, 0) }
   prove if matches_with(catalog, a, b, exponent, 1) {
     matches_with(catalog, b, a, exponent, -exponent)
   }

@@ -14,7 +14,6 @@ proof fn mole_per_gram(catalog: Catalog, mole: UnitId, gram: UnitId, terms: [Ter
   require catalog.unit_worth(mole) == whole(1) and catalog.unit_worth(gram) == whole(1)
   claim catalog.terms_worth(terms) == whole(1)
 
-  catalog.name_changes_nothing(mole, terms[0].unit)
   catalog.name_changes_nothing(gram, terms[1].unit)
   catalog.worth_of_lone_unit(terms[..1])
   rational.raise_one(-1)
@@ -49,13 +48,11 @@ proof fn one_more(
 
   worth = catalog.terms_worth(before.terms())
   size = meaning.size(catalog, before)
-  prove after.terms() == before.terms() + raised.terms
   catalog.canceling_changes_nothing(after.terms(), before.terms(), ratio.terms, mass.power)
   rational.raise_one(mass.power)
   rational.zero_and_one(worth)
   prove after.number() == before.number().times(raised.number())
   rational.regroup_product(before.number(), raised.number(), worth)
-  rational.either_order(raised.number(), worth)
   rational.regroup_product(before.number(), worth, raised.number())
   prove meaning.size(catalog, after) == size.times(raised.number())
   rational.swap_middle(size, raised.number(), divisor, grams)
@@ -70,15 +67,12 @@ proof fn no_substance(catalog: Catalog, have: [Term], want: [Term]) {
 
   prove not has_several(have + want) and not has_several(want + have)
 
-  unfold cancels(catalog, have, want, 1)
-  unfold cancels(catalog, have, want, -1)
   unfold in_grams(catalog, have, want)
   unfold in_grams(catalog, want, have)
   rational.raise_one(catalog.power_of(have, "substance"))
   rational.raise_one(catalog.power_of(want, "substance"))
   rational.raise_one(1)
   rational.raise_one(-1)
-  rational.zero_and_one(whole(1))
 }
 
 proof fn no_moles_in_all(catalog: Catalog, terms: [Term]) {
@@ -100,7 +94,6 @@ proof fn one_substance(catalog: Catalog, have: [Term], want: [Term], only: Subst
   prove not has_several(want + have)
   prove matter.first_molar_mass(have + want) == grams
   prove matter.first_molar_mass(want + have) == grams
-  rational.small_powers(grams)
   rational.zero_and_one(grams.raised_to(uses))
   prove divisor_of(masses) == grams.raised_to(uses)
   rational.add_exponents(grams, uses, given)
@@ -130,10 +123,8 @@ proof fn several_substances(
     == in_grams(catalog, want, have).raised_to(exponent)
 
   all_matter_cancels(catalog, have, want, exponent)
-  prove has_several(want + have)
   each_is_positive(catalog, have)
   rational.small_powers(given)
-  rational.zero_and_one(given.inverse())
   rational.either_order(given.inverse(), wanted)
   rational.dividing_undoes(wanted, given)
 }
@@ -251,11 +242,9 @@ proof fn one_power_grows(before: [MolarMass], after: [MolarMass], at: Int, more:
   last = before[end].substance.grams().raised_to(before[end].power)
   rational.regroup_product(earlier, last, added)
   if at == end {
-    prove identical(after[..end], before[..end])
     rational.add_exponents(before[at].substance.grams(), before[at].power, more)
   } else {
     one_power_grows(before[..end], after[..end], at, more)
-    rational.either_order(last, added)
     rational.regroup_product(earlier, added, last)
   }
 }
