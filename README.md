@@ -35,20 +35,38 @@ start from what the parser makes of the text, and stop at exact fractions. So re
 writing and drawing are only tested. They take Stet's big integers on trust.
 
 **Units that measure different things are never converted, and the leftover is named.**
-- *Proved:* two units are converted just when their dimensions are equal. They're flipped just when
-  their dimensions are opposite instead, and the quantity isn't zero, though a doubtful flip is then
-  held back, as below, and so is the number for a doubtful degree. Any other pair gets no number, and
-  a mismatch's leftover is exactly the quantity's dimension divided by the target's. A compound's
-  dimension follows from its parts, and every unit's from its definition.
+- *Proved:* with no formula, two units are converted just when their dimensions are equal. They're
+  flipped just when their dimensions are opposite instead, and the quantity isn't zero, though a
+  doubtful flip is then held back, as below, and so is the number for a doubtful degree. Any other pair
+  gets no number, and a mismatch's leftover is exactly the quantity's dimension divided by the
+  target's. A compound's dimension follows from its parts, and every unit's from its definition.
 - *Only tested:* the name that a leftover is given, such as "volume per mass".
+
+**One substance never turns into another, except by a ratio that you typed.**
+- *Proved:* with two or more, a unit of mass, moles or molarity that names none is refused. A question
+  that isn't refused converts just when each substance has the same power on both sides, in mass and
+  moles together, and so does every other kind. If they're all opposite instead, it flips as above.
+- *Proved:* with one, a question that isn't refused converts or flips just when its dimensions do so as
+  they are, or with the molar mass used once. Counting an unnamed unit as that substance changes no
+  number or unit.
+- *Proved:* the answer is exactly as much as the quantity, or its reciprocal, with each mole counted as
+  its substance's grams. Converting it back gives exactly the original. An answer that's called exact
+  uses no molar mass, and a molar mass is the sum of each element's count times its weight.
+- *Proved:* a question with no formula uses no molar mass, and these rules add nothing to it.
+- *Only tested:* finding and reading a formula, which units take one, the hints, that atoms are refused
+  and nothing else is, and that an answer which needs no molar mass is called exact. Generated
+  questions are compared with a plain model of these rules. That text with no formula is read as it was
+  is tested on examples.
+- *Only tested, in part:* the atomic weights. Eleven are compared with a second list, and the rest only
+  by their order. They were written down without IUPAC's table at hand.
 
 **Exactly defined factors stay exact until display, so there and back returns the original.**
 - *Proved:* fractions add, subtract, multiply, divide and take whole powers exactly. Each prefix has
   its SI or IEC factor, each unit is as large as its definition, and a compound is the product of its
   parts. The page's answer is exactly as much as the quantity, or as its reciprocal if it was
-  flipped. Between two thermometers, °C and °F are counted from their freezing points, at 273.15 K,
-  and a doubtful degree that's a reading is counted from absolute zero. No other zero is ever
-  shifted. Converting that answer back gives exactly the original.
+  flipped, apart from any molar mass. Between two thermometers, °C and °F are counted from their
+  freezing points, at 273.15 K, and a doubtful degree that's a reading is counted from absolute zero.
+  No other zero is ever shifted. Converting that answer back gives exactly the original.
 - *Only tested:* that the standard definitions are the true ones. Every standard unit's size and
   dimension is compared exactly with a second list, and so are the two freezing points. Also only
   tested are the prefixes' symbols, and that an answer is called exact just when no rounded or
@@ -92,18 +110,20 @@ writing and drawing are only tested. They take Stet's big integers on trust.
   circle, however the text was read.
 
 **The chain is honest.**
-- *Proved:* each factor equals one. The quantity times the factors is exactly the answer, and their
-  units cancel down to the target's. That covers both lengths of chain, a flipped quantity, and a
-  thermometer's degrees from freezing or from absolute zero. As much of each unit is struck above the
-  bars as below them, and no pair that could cancel is left.
+- *Proved:* each factor but a molar mass equals one. Once any molar masses are in the quantity, that
+  times the factors is exactly the answer, and their units cancel down to the target's.
+  That covers both lengths of chain, a flipped quantity, and a thermometer's degrees from freezing or
+  from absolute zero. As much of each unit is struck above the bars as below them, and no pair that
+  could cancel is left.
 - *Only tested:* that the fractions as they're drawn say the same, which is tried on generated
-  conversions, thermometers and both choices included. The rulers are only tested too.
+  conversions, with thermometers, both choices and molar masses. So is that no factor of the page's has
+  two substances in it. The rulers are only tested too.
 
 **A slash is read by the rules below, and a doubtful flip is refused.**
 - *Proved:* a second reading that's offered on a button converts without a flip, and no number is
   given beside it. After a mismatch, a guess such as "68 °F → °C" converts without a flip too, and so
-  does a quantity whose gap you've filled. These hold because each is *checked on every call* before
-  it's offered. Any of the three may still ask about a degree first.
+  do a quantity whose gap you've filled and one that "of" is added to. These hold because each is
+  *checked on every call* before it's offered. Any of them may still ask about a degree first.
 - *Only tested,* on generated text: dividing by a quantity with a spaced slash gives the same answer
   as dividing by it in brackets, and that converts back exactly, flipped or not. So is finding a
   second reading, and that the line under a field means what was typed. Finding a guess or a filler
@@ -181,7 +201,10 @@ writing and drawing are only tested. They take Stet's big integers on trust.
   aside. An element with no standard atomic weight is refused, and so are a charge and a state.
 - Without "of", a word that's a unit's symbol or name stays that unit, in brackets too, and so does
   the "US" of `lb US gallon`. `g H2` is hydrogen, and `g·H2` and `g H^2` have henries. Where adding "of"
-  would mend a mismatch, as in `g Mg`, that's offered on a button. The page writes "of" where it's needed.
+  would mend a mismatch, as in `g Mg`, that's offered on a button. It's offered above an answer too, if
+  that names a substance or has two different such words. The page writes "of" where it's needed.
+- A bad formula is refused with the reason. Without "of", one that can be read as units still is, so
+  `mol C02` has a coulomb squared. The reason is then shown above any mismatch or named substance.
 - A formula anywhere else, as in `mL NaOH`, is refused with a hint on where it goes.
 - With one substance, units of mass, moles or molarity that name none count as it, and are shown so.
   If the question converts with the name ignored, that's the answer. Otherwise the page's molar mass
@@ -190,7 +213,8 @@ writing and drawing are only tested. They take Stet's big integers on trust.
   substance cancels only against itself, through its molar mass where its mass is left against its
   moles. What's left is named, as in "H₂ per H₂O". The page never guesses a reaction.
 - Either way, a question that can't convert is flipped by the same rules, if it's upside down. The box
-  for what's missing takes any quantity that makes the question convert.
+  for what's missing takes any quantity that makes the question convert. Where a substance is named, no
+  other material's density or molar mass is offered.
 - Molar masses come from IUPAC's abridged standard atomic weights, which are listed under
   **Elements**. An answer that uses one isn't exact.
 - A molecule, an atom and a formula unit are each exactly a mole over 6.02214076 × 10²³. Atoms, and a
@@ -203,10 +227,13 @@ writing and drawing are only tested. They take Stet's big integers on trust.
   change it's refused with the reason, as `× -40 Δ°C` is.
 - A lapse rate such as `6.5 °C/1000 m` asks about its degree, since it has the same form as
   `25 °C/1 atm` in a gas law.
-- A field or a definition holds 1,000 characters, 50 brackets and 30 slashes, counting `÷`, "per" and
-  a fraction's. Its powers add up to 24 at most, and an exponent goes up to 99. Its numbers may
-  multiply out to about 1,000 digits, and a unit of yours to about 120. What's missing from a mismatch
-  can't be put in if it would pass a field's limits.
+- A field or a definition holds 1,000 characters, 50 brackets outside formulas, and 30 slashes,
+  counting `÷`, "per" and a fraction's. Its powers add up to 24 at most, and an exponent goes up to
+  99. Its numbers and molar masses may multiply out to about 1,000 digits, and a unit of yours to
+  about 120. What's missing from a mismatch can't be put in if it would pass a field's limits.
+- The slider and converting back write one substance's formula after each unit that counts as it. With
+  a very long formula, that can pass a field's length.
+- Two divisors inside one pair of brackets share a number, so `(6 J/2 s/3 m)` is over 6 s·m.
 - "I want" and definitions get no second reading. There `1 / 2 cup` is one per two cups, so a unit
   that's defined that way gives flipped answers.
 - Only a list that starts the target asks for a mixed answer. In `(min + s)/mi` it's added up, so the
@@ -220,14 +247,15 @@ writing and drawing are only tested. They take Stet's big integers on trust.
 |-|-|
 | numbers/ | Exact fractions, and how they're written |
 | units/ | Dimensions, the catalog and the conversion. The standard units are in standard.txt |
+| chemistry/ | Formulas, and the elements, whose weights are in elements.txt |
 | reading/ | From typed text to quantities |
-| working/ | Doubtful degrees, the factors, the chain, the rulers and the explanations |
+| working/ | Doubtful degrees, substances, the factors, the chain, the rulers and the explanations |
 | own/ | The visitor's definitions, and saving them |
 | views/, app.stet | The page |
 
 Claims are written in the numbers of numbers/rational.stet. working/meaning.stet says what a
-conversion has to mean, and own/rules.stet what an edit has to keep. Most lemmas are in each folder's
-proofs/.
+conversion has to mean, working/matter.stet what substances do, and own/rules.stet what an edit has
+to keep. Most lemmas are in each folder's proofs/.
 
 It uses Stet's look, icons, tabs, toasts, tooltips, combobox and data table. It leaves out the
 dialog, since removing a unit has Undo in place of a question. The rulers are moved by the browser's

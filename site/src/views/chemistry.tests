@@ -118,3 +118,16 @@ test "a formula that's also a unit stays that unit, and “of” is offered" {
   expect (tab.value("I want"), shown(tab, "#answer")) == ("g of Mg", "≈ 2.4 g of Mg")
   expect shown(ask("8.314 J/mol K", "cal/mol K"), "#answer, #caution") == "≈ 1.98709 cal/(mol·K)"
 }
+
+test "a mixed form keeps its substance on the way back" {
+  tab = ask("1 lb 4 oz NaCl", "mol")
+  expect shown(tab, "#answer") == "≈ 9.70210 mol NaCl"
+  tab.click("Convert back")
+  expect (tab.value("I want"), shown(tab, "#answer")) == ("lb + oz NaCl", "≈ 1 lb 4 oz NaCl")
+}
+
+test "a change of zero in brackets keeps the substance" {
+  tab = ask("(2 g H2O)(0 °C)", "mol K")
+  tab.click("A change")
+  expect shown(tab, "#answer") == "≈ 0 mol H₂O·K"
+}
