@@ -120,6 +120,12 @@ fn equivalent_of(catalog: Catalog, term: Term, unwanted: [Term], route: Route) -
 }
 
 fn counted_in(catalog: Catalog, unit: UnitId, partner: UnitId) -> Equivalent {
+  proved require every kind: Text {
+    catalog.unit_power(partner, kind) == catalog.unit_power(unit, kind)
+  }
+
+  claim result.stands_for(catalog, unit)
+
   proof catalog.worth_of_lone_unit([Term { unit: partner }])
   proof rational.dividing_undoes(catalog.unit_worth(unit), catalog.unit_worth(partner))
   Equivalent {
