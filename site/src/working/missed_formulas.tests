@@ -1,4 +1,5 @@
 import ../units/standard { standard_catalog }
+import ./samples { Reaction }
 
 fn said(quantity: Str, target: Str) -> Text {
   question = Question { quantity, target }
@@ -25,4 +26,13 @@ test said {
   "1 kg M2", "g"                                   => ""
   "1 mol C02", "mol C^2"                           => ""
   "1 mol C02", "g"                                 => "“C02” was read as units, since it isn't a formula. A count can't start with a zero. Oxygen is the letter O."
+}
+
+test "a reaction gets the number that was meant or none, wherever “of” is left out" (
+  reaction: Reaction,
+) {
+  if reaction.has_one_substance() { return }
+  shown = Attempt(standard_catalog, reaction.as_typed()).conversion
+  meant = Attempt(standard_catalog, reaction.as_meant()).conversion
+  expect shown?.outcome.amount() is none or shown?.outcome == meant?.outcome
 }
