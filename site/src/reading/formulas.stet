@@ -4,7 +4,7 @@ import ../chemistry/formula { Substance, is_count_digit }
 import ../units/catalog { Catalog }
 import ./cursor { Cursor, is_space }
 import ./parser { max_words_in_name }
-import ./tokens { Token, is_word_character, tokenize }
+import ./tokens { Token, is_word_character }
 
 // Some of a field's text, and the byte that it starts at.
 pub data Word { text: Text, from: Size }
@@ -35,16 +35,20 @@ pub fn read_after(catalog: Catalog, tokens: [Token], edit cursor: Cursor) -> Sub
   substance
 }
 
-// Whether the last tokens are a unit that takes a formula, perhaps with a power. The longest name
-// wins, so a "fluid ounce" doesn't.
 pub fn ends_in_holder(catalog: Catalog, tokens: [Token]) -> Bool {
+  last_holder(catalog, tokens) is not none
+}
+
+// Finds where the last unit starts, if the tokens end in one that takes a formula, perhaps with a
+// power. The longest name wins, so a "fluid ounce" doesn't.
+pub fn last_holder(catalog: Catalog, tokens: [Token]) -> Size? {
   end = if tokens.last()?.kind is some(:power(_)) { tokens.size - 1 } else { tokens.size }
   for start in max(end - max_words_in_name, 0)..end {
     (unit, word_count) = parser.find_unit(catalog, tokens[start..end]) else continue
-    if start + word_count == end { return catalog.takes_formula(unit) }
+    if start + word_count == end { return if catalog.takes_formula(unit) { start } else { none } }
   }
 
-  false
+  none
 }
 
 pub fn eat_of(edit cursor: Cursor) -> Bool {
@@ -84,23 +88,6 @@ pub fn eat_formula(edit cursor: Cursor) -> Text {
     text.push_char(character)
     cursor = ahead
   }
-}
-
-// Lists the words that stand where a formula could, and were read as units.
-pub fn passed_over(catalog: Catalog, text: Str) -> List<Word> {
-  tokens = tokenize(text, catalog: catalog) catch _ { return [] }
-  var words = List<Word>()
-  for at, token in tokens {
-    if token.kind is :word(_)
-        and text[token.from] is 'A'..='Z'
-        and ends_in_holder(catalog, tokens[..at])
-        and is_after_space(text, token.from) {
-      var cursor = Cursor(text[token.from..])
-      words.push(Word { text: eat_formula(edit cursor), from: token.from })
-    }
-  }
-
-  words
 }
 
 pub fn is_after_space(text: Str, at: Size) -> Bool {

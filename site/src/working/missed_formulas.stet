@@ -2,7 +2,7 @@
 // never guesses, but it says so.
 import ../chemistry/elements
 import ../chemistry/formula { Substance }
-import ../reading/formulas { Word, passed_over }
+import ../reading/passed_over { Passed, passed_over }
 import ../units/catalog { Catalog }
 import ./attempt { Attempt, converts, is_like_for_like }
 import ./conversion { Question }
@@ -10,7 +10,7 @@ import ./look_alikes { Guess }
 
 pub type Caution = needs_of(Guess) | bad_formula(reason: Text)
 
-data Missed { word: Word, is_in_target: Bool }
+data Missed { word: Passed, is_in_target: Bool }
 
 // An answer may need a caution too, since two coulombs cancel unnoticed in 12 g C × 1 mol CO2/1 mol
 // C. With no substance in it that takes two different words, so that J/mol K is left in peace.

@@ -1,0 +1,75 @@
+// Finds the words in a field that stand where a formula could, and were read as units.
+import ../chemistry/formula { Substance }
+import ../units/catalog { Catalog }
+import ./cursor { Cursor }
+import ./formulas { eat_formula, is_after_space, last_holder }
+import ./tokens { Token, tokenize }
+
+// `text` is all that a formula would take in, from the byte `from`, and `holder` is the unit before
+// it, as that was typed. If the word is two-way, `two_way` has it without any brackets.
+pub data Passed { text: Text, from: Size, holder: Text, two_way: Text? }
+
+pub fn passed_over(catalog: Catalog, text: Str) -> List<Passed> {
+  tokens = tokenize(text, catalog: catalog) catch _ { return [] }
+  var words = List<Passed>()
+  for at in 1..tokens.size {
+    (before, token) = (tokens[at - 1], tokens[at])
+    may_start = token.kind == :open or (token.kind is :word(_) and text[token.from] is 'A'..='Z')
+    if not may_start or not is_only_spaced(text[before.to..token.from]) { continue }
+    start = last_holder(catalog, tokens[..at]) else continue
+    var cursor = Cursor(text[token.from..])
+    found = eat_formula(edit cursor)
+    word = unit_and_formula(catalog, found)
+    is_kelvin = word == "K" and is_under_slash(tokens[..start]) and not has_number(tokens[..start])
+    words.push(Passed {
+      text: found,
+      from: token.from,
+      holder: text[tokens[start].from..before.to],
+      two_way: if is_kelvin { none } else { word },
+    })
+  }
+
+  words
+}
+
+// No formula can follow a dot, even a spaced one, as in g · Mg.
+fn is_only_spaced(gap: Str) -> Bool {
+  is_after_space(gap, gap.size) and not gap.contains("·") and not gap.contains("⋅")
+}
+
+// Gives the word if it's both a unit and a good formula. That takes in (Mg), and the Mg of Mg(s),
+// whose state passes for seconds.
+fn unit_and_formula(catalog: Catalog, text: Str) -> Text? {
+  if not catalog.has_every_word(text) { return none }
+  word = if is_formula(text) { text } else { text.cut('(').0 }
+  if not is_formula(word) { return none }
+  bare = word.trim_chars(ascii_set("()"))
+  if catalog.find(bare) is none { word } else { bare }
+}
+
+fn is_formula(text: Str) -> Bool {
+  _ = Substance(text) catch _ { return false }
+  true
+}
+
+// Whether a slash or a "per" takes in what follows these tokens, or the brackets that it's in.
+fn is_under_slash(tokens: [Token]) -> Bool {
+  var depth = 0, is_same_factor = true
+  for token in reverse tokens {
+    match token.kind {
+      :close => depth += 1
+      :open if depth > 0 => depth -= 1
+      :open => is_same_factor = true
+      :times | :divided_by if depth == 0 => is_same_factor = false
+      :per if depth == 0 and is_same_factor => return true
+      else => continue
+    }
+  }
+
+  false
+}
+
+// Whether the unit that follows these tokens has a number of its own.
+fn has_number(tokens: [Token]) -> Bool {
+  tokens.last_where(token => token.kind is not :open | :leading_power(_))?.kind is some(:number(_))
+}
