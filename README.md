@@ -20,14 +20,6 @@ server. These commands need Node 22.15 or later, and some of the tests need Chro
     stet prove          # proves the claims
     stet release        # writes the site to site/dist
 
-## Open questions
-
-1. **With two or more substances, may a molar mass be used twice?** It may, since "once" is only
-   asked of one substance, and an equilibrium constant needs it. So there a molar mass of yours that's
-   upside down gets a number, with the page's squared in the chain, where one substance gets a mismatch.
-2. **Should `12 g C × 1 mol CO2 / 1 mol C` get a number?** Without "of", each C is a coulomb. They
-   cancel, which leaves 12 g CO₂. The page gives that, and offers `g of C` and `mol of C` above it.
-
 ## The rules that it keeps
 
 The proofs are about calls that return, and don't rule out a panic or a call that never ends. They
@@ -200,9 +192,18 @@ writing and drawing are only tested. They take Stet's big integers on trust.
   and a hydrate's `·` before a number. Two are one substance only if they're written alike, subscripts
   aside. An element with no standard atomic weight is refused, and so are a charge and a state.
 - Without "of", a word that's a unit's symbol or name stays that unit, in brackets too, and so does
-  the "US" of `lb US gallon`. `g H2` is hydrogen, and `g·H2` and `g H^2` have henries. Where adding "of"
-  would mend a mismatch, as in `g Mg`, that's offered on a button. It's offered above an answer too, if
-  that names a substance or has two different such words. The page writes "of" where it's needed.
+  the "US" of `lb US gallon`. `g H2` is hydrogen, and `g·H2` and `g H^2` have henries. The page writes "of"
+  where it's needed.
+- A word is *two-way* if it stands where a formula could, without "of", and is both a good formula and
+  a unit, as in `g Mg`, `g (Mg)` and `g Mg(s)`. A K isn't, if the unit before it is under a slash or
+  "per" with no number of its own, as in `J/mol K` and `J/(g K)`.
+- A question with a two-way word is held up if it names a substance, or has a second, different
+  two-way word. It then gets no number, chain, rulers or leftover, whether or not it would have
+  converted. The page gives the word's two meanings, and says that `g·Mg` is the unit. One button puts
+  "of" before every two-way word in both fields, even if that makes a mismatch or a refusal.
+- In any other question the word stays a unit. Where adding "of" would mend a mismatch, as in `g Mg`
+  to `mol`, that's offered on a button, with a dot before any two-way word that it leaves a unit. It's
+  offered above an answer too, if that names a substance or has two different such words, counting a K.
 - A bad formula is refused with the reason. Without "of", one that can be read as units still is, so
   `mol C02` has a coulomb squared. The reason is then shown above any mismatch or named substance.
 - A formula anywhere else, as in `mL NaOH`, is refused with a hint on where it goes.
@@ -223,6 +224,12 @@ writing and drawing are only tested. They take Stet's big integers on trust.
 
 ## Limits
 
+- The K of `mol H2/mol K` is the kelvin, as it is in `J/mol K`. So `3 g H2/g K` to `mol H2/mol K` gets
+  a number that's wrong for potassium, with "of" offered above it. Write `mol of K`. The exception
+  needs a slash or "per", so beside a substance `J mol⁻¹ K⁻¹` is held up until it's `J mol⁻¹·K⁻¹`.
+- With two or more substances, a molar mass may be used more than once, as an equilibrium constant
+  needs. So there a molar mass of yours that's upside down gets a number, with the page's squared in
+  the chain, where one substance gets a mismatch.
 - A change can't have a minus in the middle of a quantity. `× -40 °C` works as a reading, and as a
   change it's refused with the reason, as `× -40 Δ°C` is.
 - A lapse rate such as `6.5 °C/1000 m` asks about its degree, since it has the same form as

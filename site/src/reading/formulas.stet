@@ -45,7 +45,9 @@ pub fn last_holder(catalog: Catalog, tokens: [Token]) -> Size? {
   end = if tokens.last()?.kind is some(:power(_)) { tokens.size - 1 } else { tokens.size }
   for start in max(end - max_words_in_name, 0)..end {
     (unit, word_count) = parser.find_unit(catalog, tokens[start..end]) else continue
-    if start + word_count == end { return if catalog.takes_formula(unit) { start } else { none } }
+    if start + word_count == end {
+      return if catalog.takes_formula(unit) { start } else { none }
+    }
   }
 
   none

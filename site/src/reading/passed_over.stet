@@ -7,7 +7,7 @@ import ./tokens { Token, tokenize }
 
 // `text` is all that a formula would take in, from the byte `from`, and `holder` is the unit before
 // it, as that was typed. If the word is two-way, `two_way` has it without any brackets.
-pub data Passed { text: Text, from: Size, holder: Text, two_way: Text? }
+pub data Passed { text: Text, from: Size, holder: Text, holder_end: Size, two_way: Text? }
 
 pub fn passed_over(catalog: Catalog, text: Str) -> List<Passed> {
   tokens = tokenize(text, catalog: catalog) catch _ { return [] }
@@ -25,6 +25,7 @@ pub fn passed_over(catalog: Catalog, text: Str) -> List<Passed> {
       text: found,
       from: token.from,
       holder: text[tokens[start].from..before.to],
+      holder_end: before.to,
       two_way: if is_kelvin { none } else { word },
     })
   }

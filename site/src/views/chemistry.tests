@@ -127,7 +127,7 @@ test "a mixed form keeps its substance on the way back" {
 }
 
 test "a change of zero in brackets keeps the substance" {
-  tab = ask("(2 g H2O)(0 °C)", "mol K")
+  tab = ask("(2 g H2O)(0 °C)", "mol·K")
   tab.click("A change")
   expect shown(tab, "#answer") == "≈ 0 mol H₂O·K"
 }

@@ -6,6 +6,7 @@ import ../working/attempt { Attempt }
 import ../working/conversion { Conversion, Question }
 import ../working/chain { lay_out }
 import ../working/factors { Route }
+import ../working/hold { Hold, as_formulas }
 import ../working/missed_formulas { Caution, caution }
 import ../working/notes
 import ./answer { Answer }
@@ -28,6 +29,8 @@ pub view Sheet(catalog: Catalog, question: Question, attempt: Attempt, on.ask: Q
     }
     if attempt.conversion is some(conversion) {
       <Worked catalog={catalog} question={question} conversion={conversion} on.ask={on.ask(value)}/>
+    } else if attempt.hold is some(hold) {
+      <Held catalog={catalog} question={question} hold={hold} on.ask={on.ask(value)}/>
     } else if attempt.refusal is some(refusal) {
       <div class="waiting" role="status"><p id="no-answer">{refusal.message}</p></div>
     } else if attempt.is_doubtful {
@@ -107,6 +110,17 @@ view Working(catalog: Catalog, conversion: Conversion) {
 
 view RouteButton(choice: Route, label: Str) {
   <button class="small" aria-pressed={@route == choice} on.click={@route = choice}>{label}</button>
+}
+
+view Held(catalog: Catalog, question: Question, hold: Hold, on.ask: Question) {
+  <div id="held" class="waiting" role="status">
+    <p class="quoted">"Is it a substance or a unit?"</p>
+    <Offer
+      reason={hold.reason(catalog)}
+      question={as_formulas(catalog, question)}
+      on.ask={on.ask(value)}
+    />
+  </div>
 }
 
 view TwoWays(reading: Question, on.ask: Question) {

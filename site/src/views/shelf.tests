@@ -47,6 +47,7 @@ test "each sample in the help works" {
     "= 10.46 kJ",
     "= 2.5 mmol NaOH",
     "≈ 0.0987451 mol of Mg",
+    "≈ 39.7982 g MgO",
     "≈ 0.427789 mol NaCl",
     "≈ 31.9122 g O₂",
     "≈ 3.00856 × 10²³ molecule H₂O",

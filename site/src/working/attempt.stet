@@ -10,6 +10,7 @@ import ../units/quantity { Measure, Quantity }
 import ../units/writing
 import ./conversion { Conversion, Question }
 import ./degrees
+import ./hold { Hold, find_hold }
 import ./meaning { are_alike, are_upside_down, leaves_degree_open }
 import ./substances { Sides }
 
@@ -20,6 +21,8 @@ pub type Status = blank | unreadable(Problem) | understood(words: Text)
 //
 // If a degree is doubtful, there's only a conversion once the question has a sense. That sense may
 // have no answer, and then there's a refusal. There's one too if the substances can't be settled.
+//
+// A question that's held up by one of its words has none of these.
 pub data Attempt {
   quantity: Status,
   target: Status,
@@ -28,12 +31,13 @@ pub data Attempt {
   second_reading: Question? = none,
   is_doubtful: Bool = false,
   refusal: Refusal? = none,
+  hold: Hold? = none,
 }
 
-// Both fields can be read, and they measure the same thing.
+// Both fields can be read, no word holds them up, and they measure the same thing.
 pub spec fn is_like_for_like(catalog: Catalog, question: Question) -> Bool {
   target = parser.read_target(catalog, question.target) catch _ { return false }
-  converts_to(catalog, question.quantity, target)
+  converts_to(catalog, question, target)
 }
 
 pub fn converts(catalog: Catalog, question: Question) -> Bool {
@@ -44,11 +48,22 @@ pub fn converts(catalog: Catalog, question: Question) -> Bool {
 }
 
 pub fn read_sides(catalog: Catalog, question: Question) -> Sides {
-  substances.name_all(
-    catalog,
-    parser.read_quantity(catalog, question.quantity, is_field: true),
-    parser.read_target(catalog, question.target),
-  )
+  sides_to(catalog, question, parser.read_target(catalog, question.target))
+}
+
+// `target` is the question's, which has already been read.
+fn sides_to(catalog: Catalog, question: Question, target: Measure) -> Sides {
+  quantity = parser.read_quantity(catalog, question.quantity, is_field: true)
+  if hold_of(catalog, question, quantity, target) is some(hold) {
+    fail Refusal { message: hold.reason(catalog) }
+  }
+
+  substances.name_all(catalog, quantity, target)
+}
+
+fn hold_of(catalog: Catalog, question: Question, quantity: Quantity, target: Measure) -> Hold? {
+  named = substances.named_in(quantity.measure.ratio().terms + target.ratio().terms)
+  find_hold(catalog, [question.quantity, question.target], not named.is_empty())
 }
 
 pub fn Attempt.new(catalog: Catalog, question: Question) -> Attempt {
@@ -106,6 +121,8 @@ pub fn Attempt.new(catalog: Catalog, question: Question) -> Attempt {
   (target, target_status) = try_target(catalog, question.target)
   var attempt = Attempt { quantity: quantity_status, target: target_status }
   (some(have), some(want)) = (quantity, target) else return attempt
+  attempt.hold = hold_of(catalog, question, have, want)
+  if attempt.hold is not none { return attempt }
   sides = substances.name_all(catalog, have, want) catch refusal {
     return Attempt { ..attempt, refusal }
   }
@@ -164,25 +181,22 @@ pub proof fn a_second_reading_gets_an_answer(catalog: Catalog, question: Questio
   }
 }
 
-spec fn converts_to(catalog: Catalog, text: Str, target: Measure) -> Bool {
+spec fn converts_to(catalog: Catalog, question: Question, target: Measure) -> Bool {
   opaque
 
-  quantity = parser.read_quantity(catalog, text, is_field: true) catch _ { return false }
-  sides = substances.name_all(catalog, quantity, target) catch _ { return false }
+  sides = sides_to(catalog, question, target) catch _ { return false }
   are_alike(catalog, sides.quantity.measure, sides.target)
 }
 
 fn unflipped_reading(catalog: Catalog, question: Question, target: Measure) -> Question? {
   claim if result is some(reading) {
-    reading.target == question.target and converts_to(catalog, reading.quantity, target)
+    reading.target == question.target and converts_to(catalog, reading, target)
   }
 
   for text in two_ways.second_readings(catalog, question.quantity) {
-    quantity = parser.read_quantity(catalog, text, is_field: true) catch _ { continue }
-    sides = substances.name_all(catalog, quantity, target) catch _ { continue }
-    if Conversion(catalog, sides.quantity, sides.target).outcome is :converted(_) {
-      return Question { quantity: text, target: question.target }
-    }
+    reading = Question { quantity: text, target: question.target }
+    sides = sides_to(catalog, reading, target) catch _ { continue }
+    if Conversion(catalog, sides.quantity, sides.target).outcome is :converted(_) { return reading }
   }
 
   none

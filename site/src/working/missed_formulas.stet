@@ -6,14 +6,16 @@ import ../reading/passed_over { Passed, passed_over }
 import ../units/catalog { Catalog }
 import ./attempt { Attempt, converts, is_like_for_like }
 import ./conversion { Question }
+import ./hold { as_unit, as_units }
 import ./look_alikes { Guess }
 
 pub type Caution = needs_of(Guess) | bad_formula(reason: Text)
 
 data Missed { word: Passed, is_in_target: Bool }
 
-// An answer may need a caution too, since two coulombs cancel unnoticed in 12 g C × 1 mol CO2/1 mol
-// C. With no substance in it that takes two different words, so that J/mol K is left in peace.
+// This is for a question that isn't held up. An answer may need a caution too, since two kelvins
+// cancel unnoticed between g H2/g K and mol H2/mol K. With no substance in it that takes two
+// different words, so that J/mol K is left in peace.
 pub fn caution(catalog: Catalog, question: Question, attempt: Attempt) -> Caution? {
   claim if result is some(:needs_of(offered)) { is_like_for_like(catalog, offered.question) }
 
@@ -26,7 +28,9 @@ pub fn caution(catalog: Catalog, question: Question, attempt: Attempt) -> Cautio
   good = missed.filter(found => fault(found.word.text) is none)
   for choice in choices(good) {
     if is_plain_answer and choice.all(found => found.word.text == choice[0].word.text) { continue }
-    mended = with_of(question, choice)
+
+    // Once a substance is named, any two-way word that's left would hold the question up.
+    mended = as_units(catalog, with_of(question, choice))
     if converts(catalog, mended) {
       return :needs_of(Guess { reason: reason(catalog, choice[0].word.text), question: mended })
     }
@@ -59,8 +63,7 @@ fn with_of(question: Question, choice: [Missed]) -> Question {
 }
 
 fn reason(catalog: Catalog, word: Str) -> Text {
-  meaning = catalog.find(word).map(unit => "the {catalog.name(unit)}") else "a unit"
-  "Without “of”, {word} is {meaning}."
+  "Without “of”, {word} is {as_unit(catalog, word)}."
 }
 
 fn fault(word: Str) -> Text? {

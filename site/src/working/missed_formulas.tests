@@ -1,9 +1,15 @@
 import ../units/standard { standard_catalog }
-import ./samples { Reaction }
+import ./hold { as_formulas }
 
 fn said(quantity: Str, target: Str) -> Text {
   question = Question { quantity, target }
-  match caution(standard_catalog, question, Attempt(standard_catalog, question)) {
+  attempt = Attempt(standard_catalog, question)
+  if attempt.hold is not none {
+    mended = as_formulas(standard_catalog, question)
+    return "held: {mended.quantity} → {mended.target}"
+  }
+
+  match caution(standard_catalog, question, attempt) {
     some(:needs_of(guess)) => "{guess.question.quantity} → {guess.question.target}"
     some(:bad_formula(why)) => why
     none => ""
@@ -15,10 +21,16 @@ test said {
   "2.4 g", "mol Mg"                                => "2.4 g → mol of Mg"
   "2.4 g Mg", "mol Mg"                             => "2.4 g of Mg → mol of Mg"
   "39 g K × 8 J/mol K × 300 K", "J"                => "39 g of K × 8 J/mol K × 300 K → J"
-  "12 g C × 1 mol S / 1 mol C", "g S"              => "12 g of C × 1 mol of S / 1 mol of C → g of S"
-  "12 g C × 1 mol CO2 / 1 mol C", "g CO2"          => "12 g of C × 1 mol CO2 / 1 mol of C → g CO2"
-  "2 mol H2 × 1 mol C / 2 mol H2", "mol CH4"       => ""
-  "1 g H2 × 1 mol O2/1 mol H2 × 1 g C/g O2", "g C" => "1 g H2 × 1 mol O2/1 mol H2 × 1 g of C/g O2 → g of C"
+  "12 g C × 1 mol S / 1 mol C", "g S"              => "held: 12 g of C × 1 mol of S / 1 mol of C → g of S"
+  "12 g C × 1 mol CO2 / 1 mol C", "g CO2"          => "held: 12 g of C × 1 mol CO2 / 1 mol of C → g CO2"
+  "2 mol H2 × 1 mol C / 2 mol H2", "mol CH4"       => "held: 2 mol H2 × 1 mol of C / 2 mol H2 → mol CH4"
+  "1 g H2 × 1 mol O2/1 mol H2 × 1 g C/g O2", "g C" => "held: 1 g H2 × 1 mol O2/1 mol H2 × 1 g of C/g O2 → g of C"
+  "39 g K × 8 J mol-1 K-1 × 300 K", "J"            => "39 g of K × 8 J mol-1·K-1 × 300 K → J"
+  "39 g K × 1 mol H2/mol K", "g H2"                => "held: 39 g of K × 1 mol H2/mol K → g H2"
+  "39 g of K × 1 mol H2/mol K", "g H2"             => "39 g of K × 1 mol H2/mol of K → g H2"
+  "3 g H2/g K", "mol H2/mol K"                     => "3 g H2/g of K → mol H2/mol of K"
+  "12 g C(s) × 1 mol CO2 / 1 mol C(s)", "g CO2"    => "held: 12 g of C(s) × 1 mol CO2 / 1 mol of C(s) → g CO2"
+  "12 g (C)", "kg C"                               => ""
   "2.4 g Mg", "L"                                  => ""
   "2.4 g·Mg", "mol"                                => ""
   "8.314 J/mol K", "cal/mol K"                     => ""
@@ -26,13 +38,4 @@ test said {
   "1 kg M2", "g"                                   => ""
   "1 mol C02", "mol C^2"                           => ""
   "1 mol C02", "g"                                 => "“C02” was read as units, since it isn't a formula. A count can't start with a zero. Oxygen is the letter O."
-}
-
-test "a reaction gets the number that was meant or none, wherever “of” is left out" (
-  reaction: Reaction,
-) {
-  if reaction.has_one_substance() { return }
-  shown = Attempt(standard_catalog, reaction.as_typed()).conversion
-  meant = Attempt(standard_catalog, reaction.as_meant()).conversion
-  expect shown?.outcome.amount() is none or shown?.outcome == meant?.outcome
 }

@@ -229,12 +229,7 @@ const reactions: List<Str> = [
 pub data Mention { unit: u8, has_of: Bool }
 
 // One substance and another that it's to be turned into, with "of" left out here and there.
-pub data Reaction {
-  form: u8,
-  from: u8,
-  to: u8,
-  mentions: (Mention, Mention, Mention, Mention),
-}
+pub data Reaction { form: u8, from: u8, to: u8, mentions: (Mention, Mention, Mention, Mention) }
 
 fn Reaction.with_each(self, write: fn(Mention, Str, Str) -> Text) -> Question {
   (from, to) = (pick(species, @from), pick(species, @to))
@@ -252,7 +247,9 @@ fn Reaction.with_each(self, write: fn(Mention, Str, Str) -> Text) -> Question {
 }
 
 pub fn Reaction.as_typed(self) -> Question {
-  @with_each((mention, unit, formula) => "{unit}{if mention.has_of { " of" } else { "" }} {formula}")
+  @with_each(
+    (mention, unit, formula) => "{unit}{if mention.has_of { " of" } else { "" }} {formula}"
+  )
 }
 
 pub fn Reaction.as_meant(self) -> Question {

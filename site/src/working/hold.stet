@@ -1,0 +1,56 @@
+// The text can't settle whether the Mg of g Mg is magnesium or a megagram. Where the wrong one
+// could turn one substance into another, the question is held up, and nothing is worked out.
+import ../chemistry/elements
+import ../reading/passed_over { Passed, passed_over }
+import ../units/catalog { Catalog }
+import ./conversion { Question }
+
+pub type Hold = two_way(List<Passed>)
+
+// `texts` are the parts of one question.
+pub fn find_hold(catalog: Catalog, texts: [Text], has_substance: Bool) -> Hold? {
+  words =
+    texts.flat_map(text => passed_over(catalog, text)).filter(word => word.two_way is not none)
+  if words.any(word => has_substance or word.two_way != words[0].two_way) { return :two_way(words) }
+  none
+}
+
+// Gives each word's two meanings, and how to write them.
+pub fn Hold.reason(self, catalog: Catalog) -> Text {
+  :two_way(words) = self
+  var sentences = Map<Text, Text>()
+  for found in words {
+    word = found.two_way else continue
+    if sentences.has(word) { continue }
+    substance = elements.find(word)?.name else "a substance"
+    sentences[word] = "{word} may be {substance} or {as_unit(catalog, word)}. "
+      + "Write {found.holder} of {found.text} for the substance, or {found.holder}·{found.text} for the unit."
+  }
+
+  sentences.values().join(" ")
+}
+
+pub fn as_unit(catalog: Catalog, word: Str) -> Text {
+  catalog.find(word).map(unit => "the {catalog.name(unit)}") else "a unit"
+}
+
+// Puts "of" before every two-way word, in both fields.
+pub fn as_formulas(catalog: Catalog, question: Question) -> Question {
+  joined_by(catalog, question, " of ")
+}
+
+// Puts a dot before each, so that it can only be the unit.
+pub fn as_units(catalog: Catalog, question: Question) -> Question {
+  joined_by(catalog, question, "·")
+}
+
+fn joined_by(catalog: Catalog, question: Question, joint: Str) -> Question {
+  var texts = [copy question.quantity, copy question.target]
+  for edit text in texts {
+    for word in passed_over(catalog, text).reversed() {
+      if word.two_way is not none { text = text[..word.holder_end] + joint + text[word.from..] }
+    }
+  }
+
+  Question { quantity: texts[0], target: texts[1] }
+}
