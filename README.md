@@ -201,6 +201,7 @@ writing and drawing are only tested. They take Stet's big integers on trust.
   two-way word. It then gets no number, chain, rulers or leftover, whether or not it would have
   converted. The page gives the word's two meanings, and says that `g·Mg` is the unit. One button puts
   "of" before every two-way word in both fields, even if that makes a mismatch or a refusal.
+  The box for what's missing refuses a quantity that would hold the question up, with the same reason.
 - In any other question the word stays a unit. Where adding "of" would mend a mismatch, as in `g Mg`
   to `mol`, that's offered on a button, with a dot before any two-way word that it leaves a unit. It's
   offered above an answer too, if that names a substance or has two different such words, counting a K.

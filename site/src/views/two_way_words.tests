@@ -87,3 +87,16 @@ test "a dot keeps a unit a unit, through the slider and converting back" {
   tab.type("Slide along the rulers", "20")
   expect shown(tab, "#answer") == "≈ 106.134 kJ"
 }
+
+// The page would write the C of what's supplied as mol·C, and so hide that it had been two-way.
+test "the box for what's missing goes by the same rule" {
+  (quantity, target, supplied, word) = each(
+    ("44 g CO2", "L", "1 mol C / 1 mol CO2 × 0.44 L / 1 g C", "C may be carbon"),
+    ("24 g Mg", "g", "1 mol MgO / 1 mol Mg", "Mg may be magnesium"),
+  )
+  tab = ask(quantity, target)
+  tab.type(css("#supplied"), supplied)
+  tab.click("Put it in the chain")
+  expect (typed(tab), shown(tab, "#answer")) == ("{quantity} → {target}", "")
+  expect shown(tab, "form .danger").starts_with(word)
+}

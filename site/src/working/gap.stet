@@ -14,6 +14,7 @@ import ./attempt { converts, is_like_for_like, read_sides }
 import ./chain { Draft, Link, struck, unstruck }
 import ./conversion { Conversion, Question }
 import ./degrees
+import ./hold { find_hold }
 import ./strike { Standing }
 import ./substances { named_in }
 
@@ -99,6 +100,12 @@ pub fn fill(
   is_other_kind = not dimension.matches(leftover) and not dimension.matches(leftover.inverse())
   has_substance = not named.is_empty() or not named_in(terms).is_empty()
   if is_other_kind and not has_substance { fail other_kind(dimension, leftover) }
+
+  // The factor is about to be written with dots, which would settle its two-way words as units.
+  if find_hold(catalog, [question.quantity, question.target, supplied], has_substance)
+      is some(hold) {
+    fail Refusal { message: hold.reason(catalog) }
+  }
 
   // A molar mass may make up the rest, so the dimension alone doesn't say which sign it takes.
   start = question.quantity.trim()
