@@ -1,5 +1,7 @@
 import ../units/standard { standard_catalog }
+import ../reading/samples as typing { pick }
 import ./hold { as_formulas }
+import ./samples { Reaction }
 
 fn said(quantity: Str, target: Str) -> Text {
   question = Question { quantity, target }
@@ -38,4 +40,20 @@ test said {
   "1 kg M2", "g"                                   => ""
   "1 mol C02", "mol C^2"                           => ""
   "1 mol C02", "g"                                 => "“C02” was read as units, since it isn't a formula. A count can't start with a zero. Oxygen is the letter O."
+}
+
+// Each of these can be read as units.
+const slips: List<Str> = ["C02", "N02", "S04", "H0", "H2(g)", "N2(g)", "Pm2"]
+
+test "no number stands beside the reason that a word is no formula" (reaction: Reaction, slip: u8) {
+  question = reaction.mistyped(pick(slips, slip))
+  attempt = Attempt(standard_catalog, question)
+  if caution(standard_catalog, question, attempt) is some(:bad_formula(_)) {
+    expect attempt.conversion?.answer() is none
+  }
+
+  // Nor does the mistyped substance pass for one that's named.
+  if attempt.conversion is some(shown) {
+    expect shown.answer() is none or shown.substances().is_empty()
+  }
 }
