@@ -206,7 +206,8 @@ writing and drawing are only tested. They take Stet's big integers on trust.
   to `mol`, that's offered on a button, with a dot before any two-way word that it leaves a unit. It's
   offered above an answer too, if that names a substance or has two different such words, counting a K.
 - A bad formula is refused with the reason. Without "of", one that can be read as units still is, so
-  `mol C02` has a coulomb squared. The reason is then shown above any mismatch or named substance.
+  `mol C02` has a coulomb squared. If the question names a substance, it's then held up, with just the
+  reason. Otherwise the reason is shown above any mismatch, and never beside a number.
 - A formula anywhere else, as in `mL NaOH`, is refused with a hint on where it goes.
 - With one substance, units of mass, moles or molarity that name none count as it, and are shown so.
   If the question converts with the name ignored, that's the answer. Otherwise the page's molar mass

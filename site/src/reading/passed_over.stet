@@ -1,4 +1,5 @@
 // Finds the words in a field that stand where a formula could, and were read as units.
+import ../chemistry/elements
 import ../chemistry/formula { Substance }
 import ../units/catalog { Catalog }
 import ./cursor { Cursor }
@@ -6,8 +7,9 @@ import ./formulas { eat_formula, is_after_space, last_holder }
 import ./tokens { Token, tokenize }
 
 // `text` is all that a formula would take in, from the byte `from`, and `holder` is the unit before
-// it, as that was typed. If the word is two-way, `two_way` has it without any brackets.
-pub data Passed { text: Text, from: Size, holder: Text, holder_end: Size, two_way: Text? }
+// it, as that was typed. If the word is two-way, `two_way` has it without any brackets. If it
+// looks like a mistyped formula, `slip` says why it isn't one.
+pub data Passed { text: Text, from: Size, holder: Text, holder_end: Size, two_way: Text?, slip: Text? }
 
 pub fn passed_over(catalog: Catalog, text: Str) -> List<Passed> {
   tokens = tokenize(text, catalog: catalog) catch _ { return [] }
@@ -27,6 +29,7 @@ pub fn passed_over(catalog: Catalog, text: Str) -> List<Passed> {
       holder: text[tokens[start].from..before.to],
       holder_end: before.to,
       two_way: if is_kelvin { none } else { word },
+      slip: why_not_formula(catalog, found),
     })
   }
 
@@ -48,9 +51,18 @@ fn unit_and_formula(catalog: Catalog, text: Str) -> Text? {
   if catalog.find(bare) is none { word } else { bare }
 }
 
-fn is_formula(text: Str) -> Bool {
-  _ = Substance(text) catch _ { return false }
-  true
+pub fn is_formula(text: Str) -> Bool { fault(text) is none }
+
+fn fault(text: Str) -> Text? {
+  _ = Substance(text) catch refusal { return refusal.message }
+  none
+}
+
+// C02 can be read as a coulomb squared, but it's more likely a slip.
+fn why_not_formula(catalog: Catalog, word: Str) -> Text? {
+  letters = word.bytes.find_where(byte => byte is not 'A'..='Z' | 'a'..='z') else word.size
+  if elements.find(word[..letters]) is none or catalog.has_every_word(word) { return none }
+  "“{word}” was read as units, since it isn't a formula. {try fault(word)}"
 }
 
 // Whether a slash or a "per" takes in what follows these tokens, or the brackets that it's in.

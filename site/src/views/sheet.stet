@@ -114,12 +114,17 @@ view RouteButton(choice: Route, label: Str) {
 
 view Held(catalog: Catalog, question: Question, hold: Hold, on.ask: Question) {
   <div id="held" class="waiting" role="status">
-    <p class="quoted">"Is it a substance or a unit?"</p>
-    <Offer
-      reason={hold.reason(catalog)}
-      question={as_formulas(catalog, question)}
-      on.ask={on.ask(value)}
-    />
+    if hold is :two_way(_) {
+      <p class="quoted">"Is it a substance or a unit?"</p>
+      <Offer
+        reason={hold.reason(catalog)}
+        question={as_formulas(catalog, question)}
+        on.ask={on.ask(value)}
+      />
+    } else {
+      <p class="quoted">"Is a formula mistyped?"</p>
+      <p class="note">{hold.reason(catalog)}</p>
+    }
   </div>
 }
 

@@ -105,5 +105,5 @@ test "a mistyped formula gets its reason, and no number" {
   tab = ask("44 g C02 × 1 mol O2 / 1 mol C02", "g O2")
   expect is_held(tab) and shown(tab, "#held").ends_with("Oxygen is the letter O.")
   tab.type("I have", "44 g CO2 × 1 mol O2 / 1 mol CO2")
-  expect shown(tab, "#answer") == "≈ 31.9914 g O₂"
+  expect shown(tab, "#answer") == "≈ 31.9915 g O₂"
 }

@@ -5,19 +5,25 @@ import ../reading/passed_over { Passed, passed_over }
 import ../units/catalog { Catalog }
 import ./conversion { Question }
 
-pub type Hold = two_way(List<Passed>)
+pub type Hold = two_way(List<Passed>) | mistyped(reason: Text)
 
 // `texts` are the parts of one question.
 pub fn find_hold(catalog: Catalog, texts: [Text], has_substance: Bool) -> Hold? {
-  words =
-    texts.flat_map(text => passed_over(catalog, text)).filter(word => word.two_way is not none)
+  passed = texts.flat_map(text => passed_over(catalog, text))
+  words = passed.filter(word => word.two_way is not none)
   if words.any(word => has_substance or word.two_way != words[0].two_way) { return :two_way(words) }
-  none
+  if not has_substance { return none }
+  :mistyped(try passed.first_where(word => word.slip is not none)?.slip)
 }
 
-// Gives each word's two meanings, and how to write them.
 pub fn Hold.reason(self, catalog: Catalog) -> Text {
-  :two_way(words) = self
+  match self {
+    :two_way(words) => both_meanings(catalog, words)
+    :mistyped(reason) => reason
+  }
+}
+
+fn both_meanings(catalog: Catalog, words: [Passed]) -> Text {
   var sentences = Map<Text, Text>()
   for found in words {
     word = found.two_way else continue

@@ -1,8 +1,6 @@
 // A word that was meant as a formula may have been read as a unit, as Mg is a megagram. The page
 // never guesses, but it says so.
-import ../chemistry/elements
-import ../chemistry/formula { Substance }
-import ../reading/passed_over { Passed, passed_over }
+import ../reading/passed_over { Passed, is_formula, passed_over }
 import ../units/catalog { Catalog }
 import ./attempt { Attempt, converts, is_like_for_like }
 import ./conversion { Question }
@@ -25,7 +23,7 @@ pub fn caution(catalog: Catalog, question: Question, attempt: Attempt) -> Cautio
     and conversion.substances().is_empty()
   missed = passed_over(catalog, question.quantity).map(word => Missed { word, is_in_target: false })
     + passed_over(catalog, question.target).map(word => Missed { word, is_in_target: true })
-  good = missed.filter(found => fault(found.word.text) is none)
+  good = missed.filter(found => is_formula(found.word.text))
   for choice in choices(good) {
     if is_plain_answer and choice.all(found => found.word.text == choice[0].word.text) { continue }
 
@@ -37,7 +35,7 @@ pub fn caution(catalog: Catalog, question: Question, attempt: Attempt) -> Cautio
   }
 
   if is_plain_answer { return none }
-  :bad_formula(try missed.filter_map(found => why_not_formula(catalog, found.word.text)).first())
+  :bad_formula(try missed.filter_map(found => found.word.slip).first())
 }
 
 // The K of g K may be potassium while that of J/mol K isn't. So this tries each word by itself,
@@ -64,16 +62,4 @@ fn with_of(question: Question, choice: [Missed]) -> Question {
 
 fn reason(catalog: Catalog, word: Str) -> Text {
   "Without “of”, {word} is {as_unit(catalog, word)}."
-}
-
-fn fault(word: Str) -> Text? {
-  _ = Substance(word) catch refusal { return refusal.message }
-  none
-}
-
-// C02 can be read as a coulomb squared, but it's more likely a slip.
-fn why_not_formula(catalog: Catalog, word: Str) -> Text? {
-  letters = word.bytes.find_where(byte => byte is not 'A'..='Z' | 'a'..='z') else word.size
-  if elements.find(word[..letters]) is none or catalog.has_every_word(word) { return none }
-  "“{word}” was read as units, since it isn't a formula. {try fault(word)}"
 }
