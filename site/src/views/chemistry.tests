@@ -131,3 +131,14 @@ test "a change of zero in brackets keeps the substance" {
   tab.click("A change")
   expect shown(tab, "#answer") == "≈ 0 mol H₂O·K"
 }
+
+test "a molality's kilograms aren't labeled as the salt" {
+  target = each("mol/kg", "mol NaCl/kg")
+  tab = ask("29 g NaCl / 2 kg", target)
+  expect shown(tab, "#answer") == "≈ 0.248118 {target}"
+  expect shown(tab, ".lower .title, .flag.below") == "{target} | 0.248118 {target}"
+  expect shown(tab, ".upper .title") == "g NaCl/2 kg"
+  tab.click("Convert back")
+  expect (typed(tab), shown(tab, "#answer"))
+    == ("725/2922 {target} → g NaCl/2 kg", "≈ 29 g NaCl/2 kg")
+}
