@@ -1,10 +1,12 @@
 import ../numbers/fraction { Fraction }
 import ../numbers/samples as numbers { ratio_of }
 import ../own/definitions { Definition }
+import ../reading/parser
 import ../units/writing
 import ./attempt { Attempt }
 import ./chain { lay_out }
 import ./conversion { Question }
+import ./rulers
 import ./samples { Chemistry, Named, Typed, chain_text }
 
 const own_catalog: Catalog = definitions.build([
@@ -160,4 +162,34 @@ test "any question about substances gets what the rules say, and converts back" 
   back = conversion.way_back(own_catalog) else panic("there's no way back")
   returned = Attempt(own_catalog, back).conversion?.answer() else panic("the way back is refused")
   expect writing.write(own_catalog, returned) == writing.write(own_catalog, conversion.quantity)
+}
+
+// The substance that some text names for each of its units, above the bar and then below it.
+fn labels(text: Str) -> List<Substance?> {
+  ratio = parser.read_quantity(own_catalog, text, is_field: true).ratio()
+  (ratio.above() + ratio.below())
+    .filter(term => own_catalog.takes_formula(term.unit))
+    .map(term => term.unit.substance)
+}
+
+test "among several units of matter, only those that were typed with a substance are shown with one" (
+  chemistry: Chemistry,
+) {
+  question = chemistry.question()
+  conversion = Attempt(own_catalog, question).conversion else return
+  found = conversion.answer() else return
+  back = conversion.way_back(own_catalog) else panic("there's no way back")
+  span = rulers.span_around(own_catalog, conversion)
+  upper = rulers.upper_ruler(own_catalog, conversion, span).title
+  lower = rulers.lower_ruler(own_catalog, conversion, span).title
+  for (typed, shown) in [
+    (question.target, writing.write(own_catalog, found).text()),
+    (question.target, lower.trim_prefix("× ")),
+    (question.target, back.quantity),
+    (question.quantity, upper.trim_prefix("× ")),
+    (question.quantity, back.target),
+  ] {
+    expect labels(shown)
+      == if labels(typed) is [none] { [conversion.substances().first()] } else { labels(typed) }
+  }
 }
