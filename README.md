@@ -209,9 +209,14 @@ writing and drawing are only tested. They take Stet's big integers on trust.
   `mol C02` has a coulomb squared. If the question names a substance, it's then held up, with just the
   reason. Otherwise the reason is shown above any mismatch, and never beside a number.
 - A formula anywhere else, as in `mL NaOH`, is refused with a hint on where it goes.
-- With one substance, units of mass, moles or molarity that name none count as it, and are shown so.
+- With one substance, units of mass, moles or molarity that name none count as it.
   If the question converts with the name ignored, that's the answer. Otherwise the page's molar mass
   is used once, if that makes the units match.
+- If the target has more than one such unit, the answer and the lower ruler name only the substances
+  that you typed there, so `29 g NaCl / 2 kg` to `mol/kg` is in mol/kg. A single one, or a mixed form,
+  is shown with what it counts as. The upper ruler, the slider and converting back go by the same rule.
+- The chain always shows what each unit counts as, so there a molality's kilograms of water are
+  "kg NaCl". Naming the solvent avoids that, as in `29 g NaCl / 2 kg H2O` to `mol NaCl/kg H2O`.
 - With two or more, each such unit has to name its substance, or the question is refused. Each
   substance cancels only against itself, through its molar mass where its mass is left against its
   moles. What's left is named, as in "H₂ per H₂O". The page never guesses a reaction.
@@ -240,8 +245,9 @@ writing and drawing are only tested. They take Stet's big integers on trust.
   counting `÷`, "per" and a fraction's. Its powers add up to 24 at most, and an exponent goes up to
   99. Its numbers and molar masses may multiply out to about 1,000 digits, and a unit of yours to
   about 120. What's missing from a mismatch can't be put in if it would pass a field's limits.
-- The slider and converting back write one substance's formula after each unit that counts as it. With
-  a very long formula, that can pass a field's length.
+- A field's only unit of mass, moles or molarity is labeled as the one substance, even if it's a
+  solvent's, as in `1 mol NaCl ÷ 0.5 mol/kg` to `kg`. The slider and converting back write that
+  formula in, and a very long one can then pass a field's length.
 - Two divisors inside one pair of brackets share a number, so `(6 J/2 s/3 m)` is over 6 s·m.
 - "I want" and definitions get no second reading. There `1 / 2 cup` is one per two cups, so a unit
   that's defined that way gives flipped answers.

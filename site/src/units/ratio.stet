@@ -23,7 +23,9 @@ pub fn UnitId.prefix_factor(self) -> Fraction {
 // A °C or °F that stands alone with a number, as in × 25 °C, keeps that number as `typed`. What
 // it's worth depends on whether it's a reading, so it's left out of the ratio's numbers until
 // that's settled.
-pub data Term { unit: UnitId, power: Int = 1, typed: Fraction? = none }
+//
+// A substance is assumed if the unit only counts as it, and wasn't typed with it.
+pub data Term { unit: UnitId, power: Int = 1, typed: Fraction? = none, is_assumed: Bool = false }
 
 // A unit's power among these terms, once all that can cancel has.
 pub spec fn net(terms: [Term], unit: UnitId) -> Int {

@@ -70,8 +70,9 @@ pub fn write_parts(catalog: Catalog, parts: [Part], digits: Digits?) -> Written 
 
 // Writes a measure as it follows a number, such as "L/100 km", "per s" or "× 250 mL".
 pub fn unit_text(catalog: Catalog, measure: Measure) -> Text {
-  var text = ratio_units(catalog, measure.ratios[0])
-  for ratio in measure.ratios[1..] {
+  ratios = measure.as_labeled().ratios
+  var text = ratio_units(catalog, ratios[0])
+  for ratio in ratios[1..] {
     factor = if ratio.lone_degree() is some((term, typed)) {
       degree = raised("{numerals.exact(typed)} {catalog.symbol(term.unit)}", term)
       "{if term.power < 0 { "÷" } else { "×" }} {degree}"
@@ -176,8 +177,9 @@ fn with_own_power(unit: Str, term: Term) -> Text {
 pub fn in_words(catalog: Catalog, measure: Measure) -> Text {
   larger = measure.mixed.first_items(max(measure.mixed.size - 1, 0))
   var words = larger.map(unit => "{catalog.name(unit, is_plural: true)} and ").join("")
-  words += ratio_words(catalog, measure.ratios[0])
-  for ratio in measure.ratios[1..] {
+  ratios = measure.as_labeled().ratios
+  words += ratio_words(catalog, ratios[0])
+  for ratio in ratios[1..] {
     if ratio.lone_degree() is some((term, typed)) {
       name = catalog.name(term.unit, is_plural: not typed.is_one())
       degree = raised("{numerals.in_prose(typed)} {name}", term)

@@ -35,7 +35,7 @@ test "a gas law with a substance still asks about its degree" {
   tab.click("A reading")
   expect shown(tab, "#answer") == "≈ 6.11693 L"
   tab.click("Convert back")
-  expect shown(tab, "#answer").starts_with("≈ 8 g O₂ × 0.08206 L·atm/(mol O₂·K) × 25 °C")
+  expect shown(tab, "#answer").starts_with("≈ 8 g O₂ × 0.08206 L·atm/(mol·K) × 25 °C")
 }
 
 test "atoms are refused for a formula with more than one" {

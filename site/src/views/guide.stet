@@ -15,7 +15,7 @@ table Topic | title: Str                    | text: Str | quantity: Str | target
   formulas  | "Naming a substance"          | "A formula can follow a unit of mass, moles or molarity, or a whole mixed form. Write elements in their proper case, with counts up to 999, brackets, and a hydrate's dot before a number, as in CuSO₄·5H₂O. Two formulas are one substance only if they're written alike." | "0.1 M NaOH × 25 mL" | "mmol"
   with_of   | "When it needs “of”"          | "“Of” is optional, unless the formula is also a unit. Mg is a megagram and K is a kelvin, so write g of Mg and mol of K. Definitions take no formulas." | "2.4 g of Mg" | "mol"
   two_way   | "A substance or a unit"       | "A word such as Mg, C or N after a unit of mass, moles or molarity may be either. If the question also names a substance, or has a different such word, you get no number until you write g of Mg for the substance or g·Mg for the unit. One button adds every “of”. A K stays the kelvin after a unit that's under a slash or “per” with no number of its own, as in J/mol K, so there potassium needs its “of”. A mistyped formula, such as C02 with a zero, gets no number beside a substance either." | "24 g of Mg × 1 mol MgO / 1 mol of Mg" | "g MgO"
-  weighing  | "Molar mass"                  | "With one substance, units that name none count as it. If they don't match as they are, its molar mass is used once. That's added up from the weights under Elements, so the answer isn't exact. To use your own, multiply or divide by it." | "25 g NaCl" | "mol"
+  weighing  | "Molar mass"                  | "With one substance, units that name none count as it. If they don't match as they are, its molar mass is used once. That's added up from the weights under Elements, so the answer isn't exact. To use your own, multiply or divide by it. The kilograms of a molality count as the solute too, unless you name the solvent, as in mol NaCl/kg H2O." | "25 g NaCl" | "mol"
   reactions | "Reactions"                   | "With two or more substances, every unit of mass, moles or molarity has to name its own, and each cancels only against itself. The page never guesses a reaction, so type the mole ratio from the balanced equation." | "8 g CH4 × 2 mol O2 / 1 mol CH4" | "g O2"
   particles | "Particles"                   | "A mole is exactly 6.02214076 × 10²³ molecules, atoms or formula units. Atoms are only for a formula with one atom, such as Cu." | "9 g H2O" | "molecules"
 }

@@ -115,7 +115,7 @@ pub spec fn each_in_grams(catalog: Catalog, terms: [Term]) -> Rational {
   )
 }
 
-// The two are the same, except that `named` may give this substance to a unit that had none.
+// The two are the same, except that `named` may assume this substance for a unit that had none.
 pub spec fn only_adds(named: Measure, typed: Measure, substance: Substance) -> Bool {
   named.mixed == typed.mixed
     and named.sense == typed.sense
@@ -130,6 +130,6 @@ pub spec fn only_adds_to(named: Ratio, typed: Ratio, substance: Substance) -> Bo
     and every at, term in typed.terms {
       identical(named.terms[at], term)
         or (term.unit.substance is none
-          and identical(named.terms[at], Term { ..term, unit: UnitId { ..term.unit, substance } }))
+          and identical(named.terms[at], Term { ..term, unit: UnitId { ..term.unit, substance }, is_assumed: true }))
     }
 }

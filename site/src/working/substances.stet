@@ -73,7 +73,7 @@ fn all_of(catalog: Catalog, measure: Measure, substance: Substance) -> Measure {
 
 fn with_name(catalog: Catalog, term: Term, substance: Substance) -> Term {
   if term.unit.substance is not none or not catalog.takes_formula(term.unit) { return term }
-  Term { ..term, unit: UnitId { ..term.unit, substance } }
+  Term { ..term, unit: UnitId { ..term.unit, substance }, is_assumed: true }
 }
 
 fn check_is_named(catalog: Catalog, term: Term) {

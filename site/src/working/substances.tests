@@ -35,7 +35,7 @@ fn drawn(quantity: Str, target: Str) -> Text {
 
 expect answer("25 g NaCl ÷ 58.5 g/mol", "mol NaCl") == "50/117 mol NaCl"
 expect answer("25 g NaCl × 58.44 g/mol", "mol") == "mismatch"
-expect answer("58.5 g NaCl/mol", "mol/g") == "flipped 2/117 mol NaCl/g NaCl"
+expect answer("58.5 g NaCl/mol", "mol/g") == "flipped 2/117 mol/g"
 expect answer("1 kg H2O × 2 m/s^2", "N") == "2 N"
 expect answer("1 lb 4 oz NaCl", "oz") == "20 oz NaCl"
 expect answer("20 oz", "lb + oz NaCl") == "1 lb 4 oz NaCl"
@@ -71,6 +71,8 @@ expect answer("9 g H2O", "atoms").starts_with("H₂O has more than one atom")
 expect answer("1 molecule H2O", "amu") == "≈ 18.0150 Da H₂O"
 expect answer("2 mol He × (500 m/s)^2", "J") == "≈ 2,001.3 J"
 expect answer("2 L/g O2", "mol/L") == "flipped ≈ 0.0156260 mol O₂/L"
+expect answer("20 oz NaCl", "lb + oz") == "1 lb 4 oz NaCl"
+expect answer("29 g NaCl / 2 kg H2O", "mol NaCl/kg H2O") == "≈ 0.248118 mol NaCl/kg H₂O"
 expect answer("8 g O2", "L") == "mismatch"
 expect answer("4 g^2 NaCl", "mol^2") == "mismatch"
 expect answer("25 g", "mol") == "mismatch"
