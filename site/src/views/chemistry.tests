@@ -142,3 +142,13 @@ test "a molality's kilograms aren't labeled as the salt" {
   expect (typed(tab), shown(tab, "#answer"))
     == ("725/2922 {target} → g NaCl/2 kg", "≈ 29 g NaCl/2 kg")
 }
+
+test "a mole ratio is read back the way up that it was typed" {
+  tab = ask("10 g H2 × 1 mol O2 / 2 mol H2", "g O2")
+  expect shown(tab, "#answer") == "≈ 79.3601 g O₂"
+  expect shown(tab, "#have-status") == "grams of H₂ times 1 mole of O₂ per 2 moles of H₂"
+  expect shown(tab, ".upper .title, .flag.above")
+    == "g H₂ × 1 mol O₂/2 mol H₂ | 10 g H₂ × 1 mol O₂/2 mol H₂"
+  tab.type("Slide along the rulers", "20")
+  expect tab.value("I have") == "4 g H₂ × 1 mol O₂/2 mol H₂"
+}
