@@ -137,3 +137,27 @@ test "however it's divided by, a number is written beside its own unit" {
     expect target_text(standard_catalog, read_target(standard_catalog, typed)).contains("500 nm")
   }
 }
+
+const openings: List<Str> = ["g", "g/s", "g / 4 s", "g ÷ 4 s", "g ÷ 4 g/s", "g × 3 m/s", "25 °C"]
+const tops: List<Str> = ["1 mol", "3 mol", "1.0 mol", "mol", "1 mol s"]
+const bottoms: List<Str> = ["L", "1 L", "2 L", "(2 L)", "0.5 L h", "2 L^2"]
+
+// Whether the mole comes before the liter, and isn't part of a divisor.
+fn is_upright(shown: Str) -> Bool {
+  text = shown.replace("divided by", "÷").replace("times", "×").replace("liter", "L")
+  (before, some(after)) = text.cut_text("mol") else return false
+  after.has('L') and before.split_text("×").last()?.contains("÷") == false
+}
+
+test "a ratio after × is shown the way up that it was typed" {
+  start = openings[each(0..openings.size)] + each(" × ", "*")
+  ratios = tops.flat_map(top => bottoms.flat_map(bottom => {
+    ["{top}/{bottom}", "{top} / {bottom}", "{top} per {bottom}", "({top} / {bottom})"].list()
+  }))
+
+  for ratio in ratios {
+    measure = read_quantity(standard_catalog, start + ratio, is_field: true).measure
+    shown = [unit_text(standard_catalog, measure), in_words(standard_catalog, measure)]
+    expect shown.filter(text => not is_upright(text)) == []
+  }
+}
