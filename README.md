@@ -147,6 +147,7 @@ writing and drawing are only tested. They take Stet's big integers on trust.
 - The line under a field says "grams divided by 58.44 grams per mole" for a division by a whole
   quantity, and "per … per" where each slash divides in turn. A name with its own "per" gets brackets,
   as in "miles per (60 miles per hour)". A number there has a power of ten if an answer would.
+- A ratio that's typed after × is shown the way up that it was typed, in that line and on the rulers.
 - A divisor's number stays with its own unit, so `3e8 m/s / 500 nm` is shown as `m/s ÷ 500 nm`.
   What's in brackets is multiplied out to one fraction, where that unit comes first under the bar.
 - A `+` only makes a mixed form, and that's added up before anything is multiplied.

@@ -87,8 +87,13 @@ pub fn set_apart(ratios: [Ratio], tokens: [Token], is_target: Bool) -> List<Rati
 fn split(ratio: Ratio, may_lead: Bool) -> List<Ratio> {
   var parts =
     ratio.terms.filter(term => term.typed is not none).map(term => Ratio { terms: [term] })
-  rest = Ratio { ..ratio, terms: ratio.terms.filter(term => term.typed is none) }
-  if rest == Ratio {} and not parts.is_empty() { return parts }
+  if parts.is_empty() { return [ratio] }
+  var rest = Ratio { ..ratio, terms: ratio.terms.filter(term => term.typed is none) }
+
+  // What's left of 25 °C × mol/2 L is a factor, but what's left of × 25 °C/2 atm is a divisor.
+  is_factor = ratio.follows_times or parts[0].terms[0].power > 0
+  rest.follows_times = is_factor and not rest.above().is_empty()
+  if rest == Ratio {} { return parts }
   leading = ratio.terms.find_where(term => term.typed is none) else parts.size
   parts.insert(if may_lead { leading } else { 0 }, rest)
   parts

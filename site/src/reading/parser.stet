@@ -101,7 +101,11 @@ pub fn read_target(catalog: Catalog, text: Str) -> Measure fails Problem {
     fail parser.problem_since(0, "Nothing can be counted in units of zero.")
   }
 
-  if not ratios[0].top.is_one() { ratios.insert(0, Ratio {}) }
+  if not ratios[0].top.is_one() {
+    ratios[0].follows_times = true
+    ratios.insert(0, Ratio {})
+  }
+
   parser.measure(ratios)
 }
 
@@ -180,20 +184,27 @@ fn Parser.factors(edit self) -> List<Ratio> {
   var ratios = @ratio()
   @slashes(edit ratios, may_share_bar: true)
   while @next_kind() is some(:times | :divided_by) {
-    exponent = if @next_kind() == :times { 1 } else { -1 }
+    follows_times = @next_kind() == :times
+    exponent = if follows_times { 1 } else { -1 }
     @at += 1
 
     // In kg*m the two make one unit, but a factor that has a number gets a fraction to itself.
-    if @next_kind() is some(:number(_) | :open) { ratios.push(Ratio {}) }
+    // So does one after a divisor, since that's shown the other way up.
+    is_after_divisor = ratios.size > 1 and not ratios[ratios.size - 1].follows_times
+    if @next_kind() is some(:number(_) | :open) or (follows_times and is_after_divisor) {
+      ratios.push(Ratio { follows_times })
+    }
+
     start = @at
     typed = @ratio()
     factors: List<Ratio> = if exponent < 0 { [multiplied_out(typed)] } else { typed }
     for position, factor in factors {
       if position > 0 { ratios.push(Ratio {}) }
-      attach(edit ratios, @raise(start, factor, exponent))
+      raised = @raise(start, factor, exponent)
+      attach(edit ratios, Ratio { ..raised, follows_times: follows_times and position == 0 })
     }
 
-    @slashes(edit ratios, may_share_bar: exponent > 0)
+    @slashes(edit ratios, may_share_bar: follows_times)
   }
 
   @check_size(first, product(ratios))
@@ -223,7 +234,7 @@ fn attach(edit ratios: List<Ratio>, factor: Ratio) {
   if is_crowded and factor.top.is_one() and not factor.bottom.is_one() {
     ratios += [last, factor]
   } else {
-    ratios.push(last.joined(factor))
+    ratios.push(Ratio { ..last.joined(factor), follows_times: last.follows_times })
   }
 }
 

@@ -9,7 +9,14 @@ import ./tokens { Token, tokenize }
 // `text` is all that a formula would take in, from the byte `from`, and `holder` is the unit before
 // it, as that was typed. If the word is two-way, `two_way` has it without any brackets. If it
 // looks like a mistyped formula, `slip` says why it isn't one.
-pub data Passed { text: Text, from: Size, holder: Text, holder_end: Size, two_way: Text?, slip: Text? }
+pub data Passed {
+  text: Text,
+  from: Size,
+  holder: Text,
+  holder_end: Size,
+  two_way: Text?,
+  slip: Text?,
+}
 
 pub fn passed_over(catalog: Catalog, text: Str) -> List<Passed> {
   tokens = tokenize(text, catalog: catalog) catch _ { return [] }

@@ -28,11 +28,18 @@ pub fn Measure.ratio(self) -> Ratio {
 pub fn Measure.as_labeled(self) -> Measure {
   terms = @ratios.flat_map(ratio => ratio.terms)
   if terms.count(term => term.unit.substance is not none) < 2 { return self }
-  Measure { ..self, ratios: @ratios.map(ratio => Ratio { ..ratio, terms: ratio.terms.map(as_typed) }) }
+  Measure {
+    ..self,
+    ratios: @ratios.map(ratio => Ratio { ..ratio, terms: ratio.terms.map(as_typed) }),
+  }
 }
 
 fn as_typed(term: Term) -> Term {
-  if term.is_assumed { Term { ..term, unit: term.unit.unnamed(), is_assumed: false } } else { term }
+  if term.is_assumed {
+    Term { ..term, unit: term.unit.unnamed(), is_assumed: false }
+  } else {
+    term
+  }
 }
 
 // `sums` has the mixed forms that were added up while it was read, so that they can be shown.

@@ -33,10 +33,12 @@ pub spec fn net(terms: [Term], unit: UnitId) -> Int {
 }
 
 // Both numbers and all the terms are kept as they were written, so that they can be drawn that way.
+// One that follows × is never written as a division, which would turn it over.
 pub data Ratio {
   top: Fraction = Fraction(1),
   bottom: Fraction = Fraction(1),
   terms: List<Term> = [],
+  follows_times: Bool = false,
 }
 
 // The ratio's number, without its units.

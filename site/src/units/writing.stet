@@ -93,8 +93,10 @@ fn raised(text: Str, term: Term) -> Text {
   if term.power.abs() == 1 { text } else { numerals.with_power("({text})", term.power.abs()) }
 }
 
-// A factor whose number is under the bar reads better as a division.
-fn is_divisor(ratio: Ratio) -> Bool { ratio.top.is_one() and not ratio.bottom.is_one() }
+// A factor whose number is under the bar reads better as a division, unless it was typed after ×.
+fn is_divisor(ratio: Ratio) -> Bool {
+  not ratio.follows_times and ratio.top.is_one() and not ratio.bottom.is_one()
+}
 
 // Writes a measure as it's typed for a target.
 pub fn target_text(catalog: Catalog, measure: Measure) -> Text {
@@ -198,6 +200,7 @@ pub fn in_words(catalog: Catalog, measure: Measure) -> Text {
 
 // Terms stay in the order that they were typed, so ÷ 1 g/mL and ÷ 8 L/100 km begin under the bar.
 fn is_said_as_division(ratio: Ratio) -> Bool {
+  if ratio.follows_times { return false }
   begins_below = ratio.terms.first() is some(term) and term.power < 0
   is_divisor(ratio) or (begins_below and (ratio.top.is_one() or not ratio.bottom.is_one()))
 }

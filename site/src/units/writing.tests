@@ -161,3 +161,9 @@ test "a ratio after × is shown the way up that it was typed" {
     expect shown.filter(text => not is_upright(text)) == []
   }
 }
+
+expect words("m × 1/(4 s)") == "meters times 1 per 4 seconds"
+expect words("m × 3 s^-1/2 g") == "meters times 3 per second divided by 2 grams"
+expect words("g ÷ 2 s^-1") == "grams divided by 2 per second"
+expect words("g ÷ 2 s × mol/L") == "grams divided by 2 seconds times 1 mole per liter"
+expect words("L × 25 °C/2 atm") == "liters times 25 degrees Celsius divided by 2 atmospheres"

@@ -129,7 +129,10 @@ pub spec fn only_adds_to(named: Ratio, typed: Ratio, substance: Substance) -> Bo
     and named.terms.size == typed.terms.size
     and every at, term in typed.terms {
       identical(named.terms[at], term)
-        or (term.unit.substance is none
-          and identical(named.terms[at], Term { ..term, unit: UnitId { ..term.unit, substance }, is_assumed: true }))
+        or (term.unit.substance is none and identical(named.terms[at], Term {
+          ..term,
+          unit: UnitId { ..term.unit, substance },
+          is_assumed: true,
+        }))
     }
 }

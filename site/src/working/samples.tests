@@ -258,7 +258,11 @@ pub fn Reaction.as_meant(self) -> Question {
 
 // The same question, with this in place of the first substance.
 pub fn Reaction.mistyped(self, slip: Str) -> Question {
-  @with_each((_, unit, formula) => if formula == pick(species, @from) { "{unit} {slip}" } else { "{unit} of {formula}" })
+  @with_each((_, unit, formula) => if formula == pick(species, @from) {
+    "{unit} {slip}"
+  } else {
+    "{unit} of {formula}"
+  })
 }
 
 pub fn Reaction.has_one_substance(self) -> Bool { pick(species, @from) == pick(species, @to) }
