@@ -1,4 +1,4 @@
-import test_tabs { css, open_tab, wait }
+import test_tabs { BrowserTab, css, open_tab, wait }
 import ./visitor { ask, shown, typed }
 
 with test_tabs
@@ -65,6 +65,16 @@ test "the page fits a phone, even with the longest answers" {
     expect not tab.overflows_horizontally(css("html"))
       and not tab.overflows_horizontally(css(".chain"))
   }
+}
+
+// A line of the answer is about 33 pixels tall on a phone.
+fn is_on_one_line(tab: BrowserTab) -> Bool { tab.bounding_box(css("#answer strong")).height < 45.0 }
+
+test "a phone keeps the answer's number on one line" {
+  set_time_limit(120s)
+  tab = ask("9 g H2O", "molecules")
+  tab.resize(390, 800)
+  expect shown(tab, "#answer strong") == "3.00856 × 10²³" and is_on_one_line(tab)
 }
 
 test "nothing that's pressed or typed makes the page panic" {
