@@ -77,6 +77,20 @@ test "a phone keeps the answer's number on one line" {
   expect shown(tab, "#answer strong") == "3.00856 × 10²³" and is_on_one_line(tab)
 }
 
+test "at any phone's width, a number that fits the sheet is on one line" {
+  set_time_limit(120s)
+  tab = ask("9 g H2O", "molecules")
+  tab.type("Digits", "10")
+  for (quantity, target) in [("9 g H2O", "molecules"), ("-7e20 s", "Hz"), ("1e12 m", "mi")] {
+    tab.type("I have", quantity)
+    tab.type("I want", target)
+    for width in [320, 360, 390, 430, 480] {
+      tab.resize(width, 800)
+      expect is_on_one_line(tab) and not tab.overflows_horizontally(css("#answer"))
+    }
+  }
+}
+
 test "nothing that's pressed or typed makes the page panic" {
   set_time_limit(240s)
   tab = open_tab("/")
