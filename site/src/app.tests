@@ -84,9 +84,14 @@ test "at any phone's width, a number that fits the sheet is on one line" {
   for (quantity, target) in [("9 g H2O", "molecules"), ("-7e20 s", "Hz"), ("1e12 m", "mi")] {
     tab.type("I have", quantity)
     tab.type("I want", target)
+
+    // The type is the same size up to this width, and the sheet has a margin of 16 on each side.
+    tab.resize(600, 800)
+    needed = tab.bounding_box(css("#answer strong")).width + 32.0
     for width in [320, 360, 390, 430, 480] {
       tab.resize(width, 800)
-      expect is_on_one_line(tab) and not tab.overflows_horizontally(css("#answer"))
+      expect is_on_one_line(tab) == (needed <= tab.bounding_box(css(".paper header")).width)
+      expect not tab.overflows_horizontally(css("#answer"))
     }
   }
 }
