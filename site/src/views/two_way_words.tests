@@ -19,7 +19,7 @@ test "burning magnesium gets no number while Mg may be the megagram" {
   tab = ask("24 g Mg × 1 mol MgO / 1 mol Mg", each("g MgO", "g"))
   expect is_held(tab)
   expect shown(tab, "#guess").starts_with(
-    "Mg may be magnesium or the megagram. Write g of Mg for the substance, or g·Mg for the unit."
+    "Mg may be magnesium or the megagram. Write “g of Mg” for the substance, or “g·Mg” for the unit."
   )
 }
 
@@ -61,7 +61,7 @@ test "a question is held up whether or not it would have converted" {
 
 test "a word is asked about before a degree or a slash is" {
   tab = ask("8 g O2 × 8.314 J mol-1 K-1 × 25 °C", "J")
-  expect is_held(tab) and shown(tab, "#guess").contains("mol-1·K for the unit.")
+  expect is_held(tab) and shown(tab, "#guess").contains("“mol-1·K” for the unit.")
   expect is_held(ask("24 g Mg/24.3 g Mg/mol", "mol MgO"))
 }
 
@@ -78,7 +78,7 @@ test "a kelvin under a slash, and one two-way word by itself, have their numbers
 
 test "a dot keeps a unit a unit, through the slider and converting back" {
   tab = ask("2 mol Cu × 96485 J/mol V × 1.1 V", "kJ")
-  expect is_held(tab) and shown(tab, "#guess").contains("mol·V for the unit.")
+  expect is_held(tab) and shown(tab, "#guess").contains("“mol·V” for the unit.")
   tab.type("I have", "2 mol Cu × 96485 J/mol·V × 1.1 V")
   expect shown(tab, "#answer") == "= 212.267 kJ"
   tab.click("Convert back")

@@ -30,7 +30,7 @@ fn both_meanings(catalog: Catalog, words: [Passed]) -> Text {
     if sentences.has(word) { continue }
     substance = elements.find(word)?.name else "a substance"
     sentences[word] = "{word} may be {substance} or {as_unit(catalog, word)}. "
-      + "Write {found.holder} of {found.text} for the substance, or {found.holder}·{found.text} for the unit."
+      + "Write “{found.holder} of {found.text}” for the substance, or “{found.holder}·{found.text}” for the unit."
   }
 
   sentences.values().join(" ")
