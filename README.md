@@ -8,6 +8,7 @@ with the canceled units struck through, above two aligned rulers that you can dr
 - Upside-down pairs, such as `mpg` and `L/100 km`, are flipped and explained.
 - If a °C or °F could be a thermometer's reading or a change, the page asks which.
 - If two units don't match, the page names what's left over, and lets you supply what's missing.
+- If a word could be a substance or a unit, as Mg can, and that may matter, the page asks.
 - Name a substance, as in `25 g NaCl`, and its molar mass joins the chain where it's needed.
 - The button between the fields converts the exact answer back.
 - Under **Your units**, define your own, or whole new kinds of thing. They're kept in the browser.
@@ -20,6 +21,12 @@ server. These commands need Node 22.15 or later, and some of the tests need Chro
     stet prove          # proves the claims
     stet release        # writes the site to site/dist
 
+## Open questions
+
+1. **Should a mistyped formula hold up a question that names no substance?** It doesn't, since the page
+   gives no reason beside such an answer, and every other question keeps its number. So
+   `12 g C × 1 mol C02 / 1 mol C` to `g C02`, with zeros, is 12 g·C², in coulombs.
+
 ## The rules that it keeps
 
 The proofs are about calls that return, and don't rule out a panic or a call that never ends. They
@@ -27,7 +34,7 @@ start from what the parser makes of the text, and stop at exact fractions. So re
 writing and drawing are only tested. They take Stet's big integers on trust.
 
 **Units that measure different things are never converted, and the leftover is named.**
-- *Proved:* with no formula, two units are converted just when their dimensions are equal. They're
+- *Proved:* with no formula and no word that holds them up, two units are converted just when their dimensions are equal. They're
   flipped just when their dimensions are opposite instead, and the quantity isn't zero, though a
   doubtful flip is then held back, as below, and so is the number for a doubtful degree. Any other pair
   gets no number, and a mismatch's leftover is exactly the quantity's dimension divided by the
@@ -35,6 +42,13 @@ writing and drawing are only tested. They take Stet's big integers on trust.
 - *Only tested:* the name that a leftover is given, such as "volume per mass".
 
 **One substance never turns into another, except by a ratio that you typed.**
+- *Proved:* a question whose fields can be read is held up just when it names a substance and has a
+  two-way or mistyped word, or has two different two-way words. It then gets no working, and isn't
+  asked about a degree or a slash. No second reading, guess or filled gap that's offered is held up.
+  What's said here of converting is about questions that aren't.
+- *Only tested:* finding those words, with the exception for K, and the button that adds "of". On
+  generated reactions, leaving out "of" gives the number that was meant or none, and nothing that the
+  slider or converting back types is held up.
 - *Proved:* with two or more, a unit of mass, moles or molarity that names none is refused. A question
   that isn't refused converts just when each substance has the same power on both sides, in mass and
   moles together, and so does every other kind. If they're all opposite instead, it flips as above.
@@ -44,7 +58,9 @@ writing and drawing are only tested. They take Stet's big integers on trust.
 - *Proved:* the answer is exactly as much as the quantity, or its reciprocal, with each mole counted as
   its substance's grams. Converting it back gives exactly the original. An answer that's called exact
   uses no molar mass, and a molar mass is the sum of each element's count times its weight.
-- *Proved:* a question with no formula uses no molar mass, and these rules add nothing to it.
+- *Proved:* a question with no formula uses no molar mass, and the rules for substances add nothing to it.
+- *Proved:* labeling a measure changes no number or unit. It leaves a substance out just when that was
+  assumed, and is on one of several units. That the page shows those labels is only tested.
 - *Only tested:* finding and reading a formula, which units take one, the hints, that atoms are refused
   and nothing else is, and that an answer which needs no molar mass is called exact. Generated
   questions are compared with a plain model of these rules. That text with no formula is read as it was
@@ -118,7 +134,8 @@ writing and drawing are only tested. They take Stet's big integers on trust.
   *checked on every call* before it's offered. Any of them may still ask about a degree first.
 - *Only tested,* on generated text: dividing by a quantity with a spaced slash gives the same answer
   as dividing by it in brackets, and that converts back exactly, flipped or not. So is finding a
-  second reading, and that the line under a field means what was typed. Finding a guess or a filler
+  second reading, and that the line under a field means what was typed, with each ratio after × the
+  right way up. Finding a guess or a filler
   is tested on examples.
 
 ## Choices that you might notice
@@ -265,7 +282,7 @@ writing and drawing are only tested. They take Stet's big integers on trust.
 | units/ | Dimensions, the catalog and the conversion. The standard units are in standard.txt |
 | chemistry/ | Formulas, and the elements, whose weights are in elements.txt |
 | reading/ | From typed text to quantities |
-| working/ | Doubtful degrees, substances, the factors, the chain, the rulers and the explanations |
+| working/ | Doubtful degrees and words, substances, the factors, the chain, the rulers and the explanations |
 | own/ | The visitor's definitions, and saving them |
 | views/, app.stet | The page |
 

@@ -26,6 +26,19 @@ pub fn Measure.ratio(self) -> Ratio {
 // The measure as it's shown. An assumed substance is only named if there's no other unit that has
 // one, since the kilograms of a molality count as the solute, and are really the solvent.
 pub fn Measure.as_labeled(self) -> Measure {
+  // No number or unit changes, and a substance is only left out if it was assumed, among several.
+  spec has_several = @terms().count(term => term.unit.substance is not none) > 1
+  claim result.ratios.size == @ratios.size and every at, ratio in @ratios {
+    shown = result.ratios[at]
+    identical(shown, Ratio { ..ratio, terms: shown.terms })
+      and shown.terms.size == ratio.terms.size
+      and every place, term in ratio.terms {
+        shown.terms[place].power == term.power
+          and shown.terms[place].unit
+            == if has_several and term.is_assumed { term.unit.unnamed() } else { term.unit }
+      }
+  }
+
   terms = @ratios.flat_map(ratio => ratio.terms)
   if terms.count(term => term.unit.substance is not none) < 2 { return self }
   Measure {

@@ -1,6 +1,7 @@
 // What the page makes of its two fields, which it works out again at each keystroke.
 import ../reading/formula_hints { explained }
 import ../reading/parser
+import ../reading/passed_over { passed_over }
 import ../reading/problem { Problem, Refusal }
 import ../reading/tokens { Kind }
 import ../reading/two_ways
@@ -10,7 +11,8 @@ import ../units/quantity { Measure, Quantity }
 import ../units/writing
 import ./conversion { Conversion, Question }
 import ./degrees
-import ./hold { Hold, find_hold }
+import ./hold { Hold, find_hold, holds_up }
+import ./matter { has_substance }
 import ./meaning { are_alike, are_upside_down, leaves_degree_open }
 import ./substances { Sides }
 
@@ -40,6 +42,29 @@ pub spec fn is_like_for_like(catalog: Catalog, question: Question) -> Bool {
   converts_to(catalog, question, target)
 }
 
+spec fn is_held_up(catalog: Catalog, question: Question) -> Bool {
+  quantity = parser.read_quantity(catalog, question.quantity, is_field: true) catch _ {
+    return false
+  }
+
+  target = parser.read_target(catalog, question.target) catch _ { return false }
+  is_held_up_as(catalog, question, quantity, target)
+}
+
+spec fn is_held_up_as(
+  catalog: Catalog,
+  question: Question,
+  quantity: Quantity,
+  target: Measure,
+) -> Bool {
+  opaque
+
+  holds_up(
+    passed_over(catalog, question.quantity) + passed_over(catalog, question.target),
+    has_substance(quantity.measure.terms() + target.terms()),
+  )
+}
+
 pub fn converts(catalog: Catalog, question: Question) -> Bool {
   claim result == is_like_for_like(catalog, question)
 
@@ -48,22 +73,32 @@ pub fn converts(catalog: Catalog, question: Question) -> Bool {
 }
 
 pub fn read_sides(catalog: Catalog, question: Question) -> Sides {
-  sides_to(catalog, question, parser.read_target(catalog, question.target))
+  to_sides(
+    catalog,
+    question,
+    parser.read_quantity(catalog, question.quantity, is_field: true),
+    parser.read_target(catalog, question.target),
+  )
 }
 
-// `target` is the question's, which has already been read.
-fn sides_to(catalog: Catalog, question: Question, target: Measure) -> Sides {
-  quantity = parser.read_quantity(catalog, question.quantity, is_field: true)
-  if hold_of(catalog, question, quantity, target) is some(hold) {
-    fail Refusal { message: hold.reason(catalog) }
+// Every question comes through here once its fields are read, whether it's asked or only offered.
+fn to_sides(catalog: Catalog, question: Question, quantity: Quantity, target: Measure) -> Sides
+    fails Hold | Refusal {
+  claim (fails Hold(_)) == is_held_up_as(catalog, question, quantity, target)
+
+  // No substance is in the working beside a unit that may have been meant as another.
+  claim if succeeds and has_substance(result.quantity.measure.terms() + result.target.terms()) {
+    every word in passed_over(catalog, question.quantity) + passed_over(catalog, question.target) {
+      word.two_way is none and word.slip is none
+    }
+  }
+
+  named = substances.named_in(quantity.measure.ratio().terms + target.ratio().terms)
+  if find_hold(catalog, [question.quantity, question.target], not named.is_empty()) is some(hold) {
+    fail hold
   }
 
   substances.name_all(catalog, quantity, target)
-}
-
-fn hold_of(catalog: Catalog, question: Question, quantity: Quantity, target: Measure) -> Hold? {
-  named = substances.named_in(quantity.measure.ratio().terms + target.ratio().terms)
-  find_hold(catalog, [question.quantity, question.target], not named.is_empty())
 }
 
 pub fn Attempt.new(catalog: Catalog, question: Question) -> Attempt {
@@ -72,6 +107,12 @@ pub fn Attempt.new(catalog: Catalog, question: Question) -> Attempt {
   claim if not result.is_doubtful { result.converts_unflipped() == result.is_like_for_like }
   claim if result.second_reading is some(reading) {
     is_like_for_like(catalog, reading) and reading.target == question.target
+  }
+
+  // A question is held up just when its words call for that, and then nothing is worked out.
+  claim (result.hold is not none) == is_held_up(catalog, question)
+  claim if result.hold is not none {
+    result.conversion is none and result.second_reading is none and not result.is_doubtful
   }
 
   // Nobody gets a number that rests on a guess between a reading and a change.
@@ -121,10 +162,11 @@ pub fn Attempt.new(catalog: Catalog, question: Question) -> Attempt {
   (target, target_status) = try_target(catalog, question.target)
   var attempt = Attempt { quantity: quantity_status, target: target_status }
   (some(have), some(want)) = (quantity, target) else return attempt
-  attempt.hold = hold_of(catalog, question, have, want)
-  if attempt.hold is not none { return attempt }
-  sides = substances.name_all(catalog, have, want) catch refusal {
-    return Attempt { ..attempt, refusal }
+  sides = to_sides(catalog, question, have, want) catch failure {
+    return match failure {
+      Hold(hold) => Attempt { ..attempt, hold }
+      Refusal(refusal) => Attempt { ..attempt, refusal }
+    }
   }
 
   (from, to) = (sides.quantity, sides.target)
@@ -184,7 +226,11 @@ pub proof fn a_second_reading_gets_an_answer(catalog: Catalog, question: Questio
 spec fn converts_to(catalog: Catalog, question: Question, target: Measure) -> Bool {
   opaque
 
-  sides = sides_to(catalog, question, target) catch _ { return false }
+  quantity = parser.read_quantity(catalog, question.quantity, is_field: true) catch _ {
+    return false
+  }
+
+  sides = to_sides(catalog, question, quantity, target) catch _ { return false }
   are_alike(catalog, sides.quantity.measure, sides.target)
 }
 
@@ -195,7 +241,8 @@ fn unflipped_reading(catalog: Catalog, question: Question, target: Measure) -> Q
 
   for text in two_ways.second_readings(catalog, question.quantity) {
     reading = Question { quantity: text, target: question.target }
-    sides = sides_to(catalog, reading, target) catch _ { continue }
+    quantity = parser.read_quantity(catalog, text, is_field: true) catch _ { continue }
+    sides = to_sides(catalog, reading, quantity, target) catch _ { continue }
     if Conversion(catalog, sides.quantity, sides.target).outcome is :converted(_) { return reading }
   }
 

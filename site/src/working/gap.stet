@@ -14,7 +14,7 @@ import ./attempt { converts, is_like_for_like, read_sides }
 import ./chain { Draft, Link, struck, unstruck }
 import ./conversion { Conversion, Question }
 import ./degrees
-import ./hold { find_hold }
+import ./hold { Hold, find_hold }
 import ./strike { Standing }
 import ./substances { named_in }
 
@@ -129,6 +129,7 @@ fn why_unfilled(
   sides = read_sides(catalog, filled) catch failure {
     return match failure {
       Refusal(refusal) => refusal
+      Hold(hold) => Refusal { message: hold.reason(catalog) }
       Problem(_) => too_much
     }
   }

@@ -7,8 +7,24 @@ import ./conversion { Question }
 
 pub type Hold = two_way(List<Passed>) | mistyped(reason: Text)
 
+// Whether the words that were passed over in a question hold it up.
+pub spec fn holds_up(words: [Passed], has_substance: Bool) -> Bool {
+  if has_substance {
+    return any word in words { word.two_way is not none or word.slip is not none }
+  }
+
+  any a in words {
+    any b in words {
+      a.two_way is some(one) and b.two_way is some(other) and one != other
+    }
+  }
+}
+
 // `texts` are the parts of one question.
 pub fn find_hold(catalog: Catalog, texts: [Text], has_substance: Bool) -> Hold? {
+  claim (result is not none)
+    == holds_up(texts.flat_map(text => passed_over(catalog, text)), has_substance)
+
   passed = texts.flat_map(text => passed_over(catalog, text))
   words = passed.filter(word => word.two_way is not none)
   if words.any(word => has_substance or word.two_way != words[0].two_way) { return :two_way(words) }
