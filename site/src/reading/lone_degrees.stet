@@ -91,7 +91,8 @@ fn split(ratio: Ratio, may_lead: Bool) -> List<Ratio> {
   var rest = Ratio { ..ratio, terms: ratio.terms.filter(term => term.typed is none) }
 
   // What's left of 25 °C × mol/2 L is a factor, but what's left of × 25 °C/2 atm is a divisor.
-  is_factor = ratio.follows_times or parts[0].terms[0].power > 0
+  first = ratio.terms[0]
+  is_factor = ratio.follows_times or (first.typed is not none and first.power > 0)
   rest.follows_times = is_factor and not rest.above().is_empty()
   if rest == Ratio {} { return parts }
   leading = ratio.terms.find_where(term => term.typed is none) else parts.size

@@ -167,3 +167,4 @@ expect words("m × 3 s^-1/2 g") == "meters times 3 per second divided by 2 grams
 expect words("g ÷ 2 s^-1") == "grams divided by 2 per second"
 expect words("g ÷ 2 s × mol/L") == "grams divided by 2 seconds times 1 mole per liter"
 expect words("L × 25 °C/2 atm") == "liters times 25 degrees Celsius divided by 2 atmospheres"
+expect words("L ÷ 2 s^-1/25 °C") == "liters divided by 2 per second times 25 degrees Celsius"
