@@ -18,6 +18,11 @@ pub data Passed {
   slip: Text?,
 }
 
+// Rewrites the field with this between the word and its holder.
+pub fn Passed.joined_by(self, field: Str, joint: Str) -> Text {
+  field[..@holder_end] + joint + field[@from..]
+}
+
 pub fn passed_over(catalog: Catalog, text: Str) -> List<Passed> {
   tokens = tokenize(text, catalog: catalog) catch _ { return [] }
   var words = List<Passed>()

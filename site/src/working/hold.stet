@@ -58,21 +58,17 @@ pub fn as_unit(catalog: Catalog, word: Str) -> Text {
 
 // Puts "of" before every two-way word, in both fields.
 pub fn as_formulas(catalog: Catalog, question: Question) -> Question {
-  joined_by(catalog, question, " of ")
+  Question {
+    quantity: with_of(catalog, question.quantity),
+    target: with_of(catalog, question.target),
+  }
 }
 
-// Puts a dot before each, so that it can only be the unit.
-pub fn as_units(catalog: Catalog, question: Question) -> Question {
-  joined_by(catalog, question, "·")
-}
-
-fn joined_by(catalog: Catalog, question: Question, joint: Str) -> Question {
-  var texts = [copy question.quantity, copy question.target]
-  for edit text in texts {
-    for word in passed_over(catalog, text).reversed() {
-      if word.two_way is not none { text = text[..word.holder_end] + joint + text[word.from..] }
-    }
+fn with_of(catalog: Catalog, field: Str) -> Text {
+  var text: Text = field
+  for word in passed_over(catalog, field).reversed() {
+    if word.two_way is not none { text = word.joined_by(text, " of ") }
   }
 
-  Question { quantity: texts[0], target: texts[1] }
+  text
 }

@@ -37,7 +37,12 @@ test "what the slider and converting back type is never held up, and comes back 
   factors = ["", " × 2 J/mol K × 3 K mol/J", " × 2 g·V/g·V", " × 2 mol V ÷ 1 mol V"]
   typed = reaction.as_typed()
   asked = Question { ..typed, quantity: typed.quantity + factors[other_factor % factors.size] }
-  for question in [asked, as_formulas(standard_catalog, asked), as_units(standard_catalog, asked)] {
+  dotted = Question { ..asked, quantity: asked.quantity.replace(" V", "·V") }
+  for question in [
+    asked,
+    as_formulas(standard_catalog, asked),
+    as_formulas(standard_catalog, dotted),
+  ] {
     there = Attempt(standard_catalog, question).conversion else continue
     if there.answer() is none { continue }
     slid = Question { ..question, quantity: writing.field_text(standard_catalog, there.quantity) }

@@ -4,7 +4,7 @@ import ../reading/passed_over { Passed, is_formula, passed_over }
 import ../units/catalog { Catalog }
 import ./attempt { Attempt, converts, is_like_for_like }
 import ./conversion { Question }
-import ./hold { as_unit, as_units }
+import ./hold { as_unit }
 import ./look_alikes { Guess }
 
 pub type Caution = needs_of(Guess) | bad_formula(reason: Text)
@@ -26,9 +26,7 @@ pub fn caution(catalog: Catalog, question: Question, attempt: Attempt) -> Cautio
   good = missed.filter(found => is_formula(found.word.text))
   for choice in choices(good) {
     if is_plain_answer and choice.all(found => found.word.text == choice[0].word.text) { continue }
-
-    // Once a substance is named, any two-way word that's left would hold the question up.
-    mended = as_units(catalog, with_of(question, choice))
+    mended = with_of(question, missed, choice)
     if converts(catalog, mended) {
       return :needs_of(Guess { reason: reason(catalog, choice[0].word.text), question: mended })
     }
@@ -50,11 +48,14 @@ fn choices(missed: [Missed]) -> List<List<Missed>> {
   found
 }
 
-fn with_of(question: Question, choice: [Missed]) -> Question {
+// Any two-way word that isn't chosen gets a dot, or it would hold up a question with a substance.
+fn with_of(question: Question, all: [Missed], choice: [Missed]) -> Question {
   var mended = Question { quantity: question.quantity, target: question.target }
-  for missed in choice.reversed() {
+  for missed in all.reversed() {
+    is_chosen = choice.has(missed)
+    if not is_chosen and missed.word.two_way is none { continue }
     edit text = if missed.is_in_target { mended.target } else { mended.quantity }
-    text = "{text[..missed.word.from]}of {text[missed.word.from..]}"
+    text = missed.word.joined_by(text, if is_chosen { " of " } else { "·" })
   }
 
   mended
