@@ -34,11 +34,12 @@ start from what the parser makes of the text, and stop at exact fractions. So re
 writing and drawing are only tested. They take Stet's big integers on trust.
 
 **Units that measure different things are never converted, and the leftover is named.**
-- *Proved:* with no formula and no word that holds them up, two units are converted just when their dimensions are equal. They're
-  flipped just when their dimensions are opposite instead, and the quantity isn't zero, though a
-  doubtful flip is then held back, as below, and so is the number for a doubtful degree. Any other pair
-  gets no number, and a mismatch's leftover is exactly the quantity's dimension divided by the
-  target's. A compound's dimension follows from its parts, and every unit's from its definition.
+- *Proved:* with no formula and no word that holds them up, two units are converted just when their
+  dimensions are equal. They're flipped just when their dimensions are opposite instead, and the
+  quantity isn't zero, though a doubtful flip is then held back, as below, and so is the number for a
+  doubtful degree. Any other pair gets no number, and a mismatch's leftover is exactly the quantity's
+  dimension divided by the target's. A compound's dimension follows from its parts, and every unit's
+  from its definition.
 - *Only tested:* the name that a leftover is given, such as "volume per mass".
 
 **One substance never turns into another, except by a ratio that you typed.**
@@ -58,7 +59,8 @@ writing and drawing are only tested. They take Stet's big integers on trust.
 - *Proved:* the answer is exactly as much as the quantity, or its reciprocal, with each mole counted as
   its substance's grams. Converting it back gives exactly the original. An answer that's called exact
   uses no molar mass, and a molar mass is the sum of each element's count times its weight.
-- *Proved:* a question with no formula uses no molar mass, and the rules for substances add nothing to it.
+- *Proved:* a question with no formula uses no molar mass, and the rules for substances add nothing to
+  it.
 - *Proved:* labeling a measure changes no number or unit. It leaves a substance out just when that was
   assumed, and is on one of several units. That the page shows those labels is only tested.
 - *Only tested:* finding and reading a formula, which units take one, the hints, that atoms are refused
@@ -210,8 +212,8 @@ writing and drawing are only tested. They take Stet's big integers on trust.
   and a hydrate's `·` before a number. Two are one substance only if they're written alike, subscripts
   aside. An element with no standard atomic weight is refused, and so are a charge and a state.
 - Without "of", a word that's a unit's symbol or name stays that unit, in brackets too, and so does
-  the "US" of `lb US gallon`. `g H2` is hydrogen, and `g·H2` and `g H^2` have henries. The page writes "of"
-  where it's needed.
+  the "US" of `lb US gallon`. `g H2` is hydrogen, and `g·H2` and `g H^2` have henries. The page writes
+  "of" where it's needed.
 - A word is *two-way* if it stands where a formula could, without "of", and is both a good formula and
   a unit, as in `g Mg`, `g (Mg)` and `g Mg(s)`. A K isn't, if the unit before it is under a slash or
   "per" with no number of its own, as in `J/mol K` and `J/(g K)`.
@@ -227,9 +229,9 @@ writing and drawing are only tested. They take Stet's big integers on trust.
   `mol C02` has a coulomb squared. If the question names a substance, it's then held up, with just the
   reason. Otherwise the reason is shown above any mismatch, and never beside a number.
 - A formula anywhere else, as in `mL NaOH`, is refused with a hint on where it goes.
-- With one substance, units of mass, moles or molarity that name none count as it.
-  If the question converts with the name ignored, that's the answer. Otherwise the page's molar mass
-  is used once, if that makes the units match.
+- With one substance, units of mass, moles or molarity that name none count as it. If the question
+  converts with the name ignored, that's the answer. Otherwise the page's molar mass is used once, if
+  that makes the units match.
 - If the target has more than one such unit, the answer and the lower ruler name only the substances
   that you typed there, so `29 g NaCl / 2 kg` to `mol/kg` is in mol/kg. A single one, or a mixed form,
   is shown with what it counts as. The upper ruler, the slider and converting back go by the same rule.
