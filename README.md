@@ -46,13 +46,14 @@ writing and drawing are only tested. They take Stet's big integers on trust.
 - *Proved:* a question whose fields can be read is held up just when it names a substance and has a
   two-way or mistyped word, or has two different two-way words. It then gets no working, and isn't
   asked about a degree or a slash. No second reading, guess or filled gap that's offered is held up.
-  What's said here of converting is about questions that aren't.
+  The other rules here are about questions that aren't.
 - *Only tested:* finding those words, with the exception for K, and the button that adds "of". On
-  generated reactions, leaving out "of" gives the number that was meant or none, and nothing that the
-  slider or converting back types is held up.
-- *Proved:* with two or more, a unit of mass, moles or molarity that names none is refused. A question
-  that isn't refused converts just when each substance has the same power on both sides, in mass and
-  moles together, and so does every other kind. If they're all opposite instead, it flips as above.
+  generated reactions between two substances, leaving out "of" gives the number that was meant or
+  none, and nothing that the slider or converting back types is held up.
+- *Proved:* with two or more substances, a unit of mass, moles or molarity that names none is refused.
+  A question that isn't refused converts just when each substance has the same power on both sides, in
+  mass and moles together, and so does every other kind. If they're all opposite instead, it flips as
+  above.
 - *Proved:* with one, a question that isn't refused converts or flips just when its dimensions do so as
   they are, or with the molar mass used once. Counting an unnamed unit as that substance changes no
   number or unit.
@@ -137,8 +138,7 @@ writing and drawing are only tested. They take Stet's big integers on trust.
 - *Only tested,* on generated text: dividing by a quantity with a spaced slash gives the same answer
   as dividing by it in brackets, and that converts back exactly, flipped or not. So is finding a
   second reading, and that the line under a field means what was typed, with each ratio after × the
-  right way up. Finding a guess or a filler
-  is tested on examples.
+  right way up. Finding a guess or a filler is tested on examples.
 
 ## Choices that you might notice
 
@@ -237,9 +237,10 @@ writing and drawing are only tested. They take Stet's big integers on trust.
   is shown with what it counts as. The upper ruler, the slider and converting back go by the same rule.
 - The chain always shows what each unit counts as, so there a molality's kilograms of water are
   "kg NaCl". Naming the solvent avoids that, as in `29 g NaCl / 2 kg H2O` to `mol NaCl/kg H2O`.
-- With two or more, each such unit has to name its substance, or the question is refused. Each
-  substance cancels only against itself, through its molar mass where its mass is left against its
-  moles. What's left is named, as in "H₂ per H₂O". The page never guesses a reaction.
+- With two or more substances, each unit of mass, moles or molarity has to name its own, or the
+  question is refused. Each substance cancels only against itself, through its molar mass where its
+  mass is left against its moles. What's left is named, as in "H₂ per H₂O". The page never guesses a
+  reaction.
 - Either way, a question that can't convert is flipped by the same rules, if it's upside down. The box
   for what's missing takes any quantity that makes the question convert. Where a substance is named, no
   other material's density or molar mass is offered.
