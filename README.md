@@ -5,6 +5,7 @@ A converter for compound units that shows its working. Type what you have, such 
 with the canceled units struck through, above two aligned rulers that you can drag along.
 
 - Write symbols or words, with prefixes, powers and mixed forms: `5 ft 11 in`, `min + s per mile`.
+- A factor can be negative, as in `16 g CH4 × -890 kJ/mol`, or zero.
 - Upside-down pairs, such as `mpg` and `L/100 km`, are flipped and explained.
 - If a °C or °F could be a thermometer's reading or a change, the page asks which.
 - If two units don't match, the page names what's left over, and lets you supply what's missing.
@@ -23,9 +24,9 @@ server. These commands need Node 22.15 or later, and some of the tests need Chro
 
 ## Open questions
 
-1. **Should a mistyped formula hold up a question that names no substance?** It doesn't, since the page
-   gives no reason beside such an answer, and every other question keeps its number. So
-   `12 g C × 1 mol C02 / 1 mol C` to `g C02`, with zeros, is 12 g·C², in coulombs.
+1. **Should the box for what's missing take a negative quantity, and may "I want" start with a minus?**
+   Neither is a later factor in a field, so both are still refused. `-9.8 m/s^2` has to be typed into
+   "I have", and as a target it needs brackets.
 
 ## The rules that it keeps
 
@@ -187,14 +188,17 @@ writing and drawing are only tested. They take Stet's big integers on trust.
   as in `J/g °C`, `2 °C/min` or a definition.
 - A question with a doubtful degree gets no number until you press **A reading** or **A change**. One
   choice covers them all, so type Δ°C or K for one that differs. A reading may be zero or negative,
-  and is refused below absolute zero, as is an answer that would be. A change can only be zero or
-  negative as the quantity's amount. A meaning that has no answer says why.
+  and is refused below absolute zero, as is an answer that would be. A change is a factor like any
+  other. A meaning that has no answer says why.
 - The choice can be switched, and is kept by the address, the slider and converting back. It lasts
   while only numbers are edited, and goes once both fields can be read with other units. Where the
   page types a step that would look doubtful, it writes Δ°C or Δ°F.
 - A unit of yours is a step if its definition is, and a step can't be part of a mixed form.
 - In a mixed form, the digits that you choose apply to the last part. Another part is only cut short
   if it has over 24 significant digits, and the answer is then marked as rounded.
+- If the big answer has just one unit, and that's a word with no prefix or power, it's plural unless
+  the number before it is exactly 1. So it's "8 furlongs" and "4 × 2 cups", but "3 per day" and "2 kbit".
+  Units of yours count as words. The chain and the rulers keep the singular.
 - In `parts per million`, or per any other number, a part is 1, unless you have a unit of that name.
 - You can't reuse a name, even another unit's plural or prefixed form, or remove or rename a unit that
   another one needs.
@@ -202,6 +206,23 @@ writing and drawing are only tested. They take Stet's big integers on trust.
 - If your saved units can't be read, the starters stand in, and **Your units** says so. What was saved
   is left alone until you save a change, which replaces it.
 - The address has the question but not your units, so a link that uses one works only for you.
+
+## Negative and zero factors
+
+- A minus may start "I have". In either field it may also start a bracket, or follow `×`, `*`, `÷` or
+  a slash with a space on both sides. It changes the sign, and nothing about how the rest is read.
+- It covers all of a mixed form, so `3 × -5 ft 3 in` is −15 ft 9 in. A power takes in a minus that's
+  inside its bracket, so `(-3 m)^2` is 9 m², and `-(3 m)^2` is −9 m².
+- A minus anywhere else is refused, since there's no subtraction. So is a negative part of a mixed
+  form, as in `5 ft + (-3 in)`. Only a reading may have its minus after any slash or "per", or at the
+  start of "I want".
+- The chain, the line under the field and the rulers keep a later minus on its own number, even where
+  they'd otherwise multiply out, as in `(2 kg)(-9.8 m/s^2)`.
+- A factor of zero in "I have" is moved to the front, so `2 kg × 0 m/s^2` is shown as `0 m/s² × 2 kg`,
+  and that's the amount that the rulers vary. Several zeros make one fraction. Dividing by zero is
+  refused, and so is a zero in "I want".
+- In a definition, no factor can be negative or zero. What's put in the box for what's missing has to
+  be more than zero, unless it's a reading.
 
 ## Substances
 
@@ -258,8 +279,8 @@ writing and drawing are only tested. They take Stet's big integers on trust.
 - With two or more substances, a molar mass may be used more than once, as an equilibrium constant
   needs. So there a molar mass of yours that's upside down gets a number, with the page's squared in
   the chain, where one substance gets a mismatch.
-- A change can't have a minus in the middle of a quantity. `× -40 °C` works as a reading, and as a
-  change it's refused with the reason, as `× -40 Δ°C` is.
+- A mistyped formula doesn't hold up a question that names no substance, and the page gives no reason
+  beside the answer. So `12 g C × 1 mol C02 / 1 mol C` to `g C02`, with zeros, is 12 g·C², in coulombs.
 - A lapse rate such as `6.5 °C/1000 m` asks about its degree, since it has the same form as
   `25 °C/1 atm` in a gas law.
 - A field or a definition holds 1,000 characters, 50 brackets outside formulas, and 30 slashes,
