@@ -58,6 +58,11 @@ expect refusal("km = 1 mi") == "“km” already stands for the kilometer."
 expect refusal("time") == "“time” is something that units measure."
 expect refusal(each("", "per", "a b", "a2", "million", "lap.")).starts_with("A name is one word")
 expect refusal(each("lap = 0 m", "lap = -1 m")) == "A unit has to be more than zero."
+
+expect refusal(each("lap = 2 m × -3", "lap = -2 m / -3", "lap = (-2 m)(-3)"))
+  == "A unit or a number is missing here."
+
+expect refusal("lap = 2 m × 0") == "Multiplying by zero leaves nothing to convert."
 expect refusal("lap = 1 m" + " ÷ 1".repeat(30)) == "accepted"
 expect refusal("lap = 1 m" + " ÷ 1".repeat(31)).starts_with("There are too many slashes.")
 expect refusal("arc = 2 rad; bend = 1 arc 5 deg") == "A mixed form can't have arcs in it."

@@ -3,37 +3,7 @@
 import ../numbers/fraction { Fraction }
 import ../units/catalog { Catalog }
 import ../units/ratio { Ratio, Term, product }
-import ./parser { find_unit }
 import ./tokens { Token }
-
-// Makes one number of the -40 in × -40 °C. The minus that starts a quantity is left to the parser.
-pub fn with_signs(catalog: Catalog, tokens: [Token], is_target: Bool) -> List<Token> {
-  var signed = List<Token>()
-  for at, token in tokens {
-    if token.kind is :number(number)
-        and ends_in_sign(tokens[..at], is_target)
-        and find_unit(catalog, tokens[at + 1..]) is some((unit, _))
-        and catalog.has_shifted_zero(unit) {
-      signed[signed.size - 1] = Token {
-        kind: :number(number.negated()),
-        from: tokens[at - 1].from,
-        to: token.to,
-      }
-    } else {
-      signed.push(token)
-    }
-  }
-
-  signed
-}
-
-fn ends_in_sign(tokens: [Token], is_target: Bool) -> Bool {
-  match tokens.last_items(2).map(token => token.kind) {
-    [:minus] => is_target
-    [:times | :divided_by | :per | :open, :minus] => true
-    else => false
-  }
-}
 
 // Whether the tokens from `first` to `end` are a whole factor or divisor. They aren't if another
 // unit joins them, as in 2 °C/min, unless that has a number of its own, as in 25 °C/1 atm.
@@ -58,11 +28,31 @@ pub fn starts_with_number(tokens: [Token]) -> Bool {
   tokens.first_where(token => token.kind != :open)?.kind is some(:number(_))
 }
 
+// The first unit among these tokens has just one number before it.
+fn has_one_number_first(tokens: [Token]) -> Bool {
+  first_word = tokens.find_where(token => token.kind is :word(_)) else tokens.size
+  tokens[..first_word].count(token => token.kind is :number(_)) == 1
+}
+
+// Puts a minus on the first number of what was read from these tokens. So -(25 °C) is 25 degrees
+// below zero, as it is at the start of a quantity, and -(25 °C)² is a square with a minus.
+pub fn negated(take ratio: Ratio, tokens: [Token]) -> Ratio {
+  if edit ratio.terms.first() is some(term)
+      and term.typed is some(typed)
+      and term.power == 1
+      and has_one_number_first(tokens) {
+    term.typed = typed.negated()
+  } else {
+    ratio.top = ratio.top.negated()
+  }
+
+  ratio
+}
+
 // Gives each lone degree a fraction to itself. One that starts the text gets its number back, since
 // that's a quantity's amount. A target's first number has to be 1.
 pub fn set_apart(ratios: [Ratio], tokens: [Token], is_target: Bool) -> List<Ratio> {
-  first_word = tokens.find_where(token => token.kind is :word(_)) else tokens.size
-  is_first = tokens[..first_word].count(token => token.kind is :number(_)) == 1
+  is_first = has_one_number_first(tokens)
   var apart =
     split(ratios[0], is_first) + ratios[1..].flat_map(ratio => split(ratio, ratio.top.is_one()))
   (term, typed) = apart[0].lone_degree() else return apart

@@ -40,8 +40,12 @@ test rewritten {
   "(300 K × 2)"          => "600 K × 1"
 }
 
-// Only a reading may be negative or zero there, and a definition has none.
-expect lone(each("m × -2 °C/min", "m × -2 K", "m × 0 °C/min", "5 °C - 2 °C")) fails Problem { .. }
+expect lone(each("m × -2 °C/min", "m × -2 K")) == ""
+expect lone(each("m × -2 (°C)", "m × -(2) °C", "m × -(2 °C)", "m/-2 °C", "m per -2 °C")) == "-2"
+expect lone(each("m × -(2 °C)^2", "m × -3 (2 °C)", "m × -(-2 °C)")) == "2"
+
+// Only a reading may be zero there, or have a minus after any slash, and a definition has none.
+expect lone(each("m/-2 °C s", "m/-2 K", "m × 0 °C/min", "5 °C - 2 °C")) fails Problem { .. }
 expect read_quantity(standard_catalog, each("m × -2 °C", "m × 0 °C")) fails Problem { .. }
 expect read_target(standard_catalog, "-2 °C/min") fails Problem { .. }
 

@@ -12,6 +12,8 @@
 // A dividing slash has a space on both sides and a number after it, as in 25 g / 58.44 g/mol. It
 // binds as loosely as ÷, and its divisor ends at the next spaced slash, × or ÷. It binds just as
 // loosely with its quantity in brackets, so that those never change the answer.
+//
+// In a field a sum may have a minus, wherever signs.stet finds one.
 import ../numbers/fraction { Fraction }
 import ../units/catalog { Catalog }
 import ../units/dimension { Dimension }
@@ -20,6 +22,7 @@ import ../units/quantity { Measure, Quantity }
 import ../units/ratio { Ratio, Term, UnitId, is_plain_divisor, multiplied_out, product }
 import ./lone_degrees { starts_with_number }
 import ./problem { Problem }
+import ./signs { with_signs }
 import ./tokens { Kind, Token, tokenize }
 
 // These keep the exact arithmetic quick enough to redo at each keystroke.
@@ -31,14 +34,23 @@ const max_added_bits = 2 * max_bits
 const max_brackets = 50
 
 pub const max_words_in_name = 3
-const misplaced_minus = "A minus sign can only start a quantity."
+const minus_in_definition = "A minus sign can only start a quantity."
+
+const minus_in_field =
+  "A minus can only start “I have” or a bracket, or follow ×, ÷ or a / with a space on both sides."
+
+// What the text is. Where there are no readings, every degree is a step.
+table Source        | is_field: Bool | may_have_readings: Bool {
+  definition        | false          | false
+  quantity          | true           | true
+  quantity_in_steps | true           | false
+  target            | true           | true
+}
 
 type Parser {
   catalog: read Catalog,
   tokens: List<Token>,
-  is_target: Bool = false,
-  // In a field a degree may be a reading, and in a definition it's always a step.
-  may_have_readings: Bool = false,
+  source: Source,
   at: Size = 0,
   // How much longer all the powers so far have made their numbers.
   added_bits: Int = 0,
@@ -47,38 +59,30 @@ type Parser {
   mixed: List<UnitId> = [],
 }
 
-fn Parser.new(
-  catalog: Catalog,
-  tokens: [Token],
-  is_target: Bool,
-  may_have_readings: Bool,
-) -> Parser {
-  Parser {
-    catalog,
-    tokens: if may_have_readings {
-      lone_degrees.with_signs(catalog, tokens, is_target)
-    } else {
-      tokens.list()
-    },
-    is_target,
-    may_have_readings,
+fn Parser.new(catalog: Catalog, text: Str, source: Source) -> Parser {
+  tokens = if source.is_field {
+    with_signs(catalog, tokenize(text, catalog: catalog), source == :target)
+  } else {
+    tokenize(text)
   }
+
+  Parser { catalog, tokens, source }
 }
+
+fn Parser.is_target(self) -> Bool { @source == :target }
 
 pub fn read_quantity(catalog: Catalog, text: Str, is_field: Bool = false) -> Quantity
     fails Problem {
-  tokens = if is_field { tokenize(text, catalog: catalog) } else { tokenize(text) }
-  quantity_in(catalog, tokens, is_field)
+  quantity_in(catalog, text, if is_field { :quantity } else { :definition })
 }
 
 // Reads a field's quantity with every degree as a step.
 pub fn read_with_steps(catalog: Catalog, text: Str) -> Quantity fails Problem {
-  quantity_in(catalog, tokenize(text, catalog: catalog), false)
+  quantity_in(catalog, text, :quantity_in_steps)
 }
 
-fn quantity_in(catalog: Catalog, tokens: [Token], may_have_readings: Bool) -> Quantity
-    fails Problem {
-  var parser = Parser.new(catalog, tokens, false, may_have_readings)
+fn quantity_in(catalog: Catalog, text: Str, source: Source) -> Quantity fails Problem {
+  var parser = Parser.new(catalog, text, source)
   is_negative = parser.eat(:minus)
   var ratios = parser.whole_text()
   amount = replace(edit ratios[0].top, Fraction(1))
@@ -95,7 +99,7 @@ fn quantity_in(catalog: Catalog, tokens: [Token], may_have_readings: Bool) -> Qu
 
 // A target may have a number of its own. With "250 mL", the answer is how many of those there are.
 pub fn read_target(catalog: Catalog, text: Str) -> Measure fails Problem {
-  var parser = Parser.new(catalog, tokenize(text, catalog: catalog), true, true)
+  var parser = Parser.new(catalog, text, :target)
   var ratios = parser.whole_text()
   if ratios.any(ratio => ratio.top.is_zero()) {
     fail parser.problem_since(0, "Nothing can be counted in units of zero.")
@@ -168,15 +172,15 @@ fn Parser.whole_text(edit self) -> List<Ratio> {
   fail @problem_here(match unread {
     :close => "This bracket was never opened."
     :number(_) => "This number needs a unit or a × before it."
-    :minus => misplaced_minus
+    :minus => if @source.is_field { minus_in_field } else { minus_in_definition }
     else => "This doesn't belong here."
   })
 }
 
 fn Parser.with_degrees_apart(self, take ratios: List<Ratio>) -> List<Ratio> {
-  if not @may_have_readings { return ratios }
-  apart = lone_degrees.set_apart(ratios, @tokens, @is_target)
-  lone_degrees.with_whole_unit_first(@catalog, apart, @is_target)
+  if not @source.may_have_readings { return ratios }
+  apart = lone_degrees.set_apart(ratios, @tokens, @is_target())
+  lone_degrees.with_whole_unit_first(@catalog, apart, @is_target())
 }
 
 fn Parser.factors(edit self) -> List<Ratio> {
@@ -274,7 +278,11 @@ fn Parser.sum(edit self) -> Ratio {
   first = @at
   leading = @product()
   if leading.terms.is_empty() or not @is_at_part() { return leading }
-  var parts: List<Part> = [@to_part(first, leading)]
+
+  // A minus before the first part covers them all.
+  has_minus = @tokens[first].minus is not none
+  unsigned = if has_minus { lone_degrees.negated(leading, @tokens[first..@at]) } else { leading }
+  var parts: List<Part> = [@to_part(first, unsigned)]
   while @is_at_part() {
     _ = @eat(:plus)
     start = @at
@@ -282,7 +290,8 @@ fn Parser.sum(edit self) -> Ratio {
     parts.push(@to_part(start, next))
   }
 
-  @add_up(first, parts)
+  total = @add_up(first, parts)
+  if has_minus { Ratio { ..total, top: total.top.negated() } } else { total }
 }
 
 fn Parser.is_at_part(self) -> Bool { @next_kind() is some(:plus | :number(_)) }
@@ -290,6 +299,10 @@ fn Parser.is_at_part(self) -> Bool { @next_kind() is some(:plus | :number(_)) }
 fn Parser.to_part(self, first: Size, ratio: Ratio) -> Part {
   unit = ratio.lone_unit()
     else fail @problem_since(first, "Each part of a mixed form needs one unit, as in 5 ft 11 in.")
+  if ratio.value().is_negative() {
+    fail @problem_since(first, "There's no subtraction. A minus goes before a whole mixed form.")
+  }
+
   Part { amount: ratio.value(), unit }
 }
 
@@ -310,8 +323,8 @@ fn Parser.add_up(edit self, first: Size, typed: [Part]) -> Ratio {
 
   // A target such as ft + in only lists units, and isn't a foot plus an inch.
   is_list =
-    @is_target and is_leading and not @tokens[first..@at].any(token => token.kind is :number(_))
-  if is_list or (is_leading and not @is_target) { @mixed = sum.parts.map(part => part.unit) }
+    @is_target() and is_leading and not @tokens[first..@at].any(token => token.kind is :number(_))
+  if is_list or (is_leading and not @is_target()) { @mixed = sum.parts.map(part => part.unit) }
   total = Ratio {
     top: if is_list { Fraction(1) } else { sum.total.amount },
     terms: [Term { unit: UnitId { ..sum.total.unit, substance: named.first() } }],
@@ -323,9 +336,10 @@ fn Parser.add_up(edit self, first: Size, typed: [Part]) -> Ratio {
 
 fn Parser.product(edit self) -> Ratio {
   first = @at
+  minus = @tokens.get(first)?.minus
   var ratio = Ratio {}
   if @next_kind() is some(:number(number)) {
-    ratio.top = number
+    ratio.top = if minus is none { number } else { number.negated() }
     @at += 1
     if @run_on_digits() is some(token) {
       fail Problem {
@@ -337,15 +351,31 @@ fn Parser.product(edit self) -> Ratio {
   }
 
   while @next_kind() is some(:word(_) | :leading_power(_) | :open) {
-    ratio = ratio.joined(@raised())
-    if @may_have_readings and @is_lone_degree(first, ratio) {
+    is_signed = @at == first and minus is not none
+    raised = @raised()
+    factor = if is_signed { lone_degrees.negated(raised, @tokens[first..@at]) } else { raised }
+    ratio = ratio.joined(factor)
+    if @source.may_have_readings and @is_lone_degree(first, ratio) {
       degree = Term { ..ratio.terms[0], typed: ratio.value() }
       ratio = Ratio { terms: [degree] }
     }
   }
 
-  if @at == first { fail @problem_here("A unit or a number is missing here.") }
-  if ratio.top.is_negative() { fail @problem_since(first, misplaced_minus) }
+  if @at == first {
+    is_minus = @source.is_field and @next_kind() == :minus
+    fail @problem_here(
+      if is_minus { minus_in_field } else { "A unit or a number is missing here." }
+    )
+  }
+
+  if minus is some(sign) and sign.is_only_for_reading {
+    if ratio.terms.first()?.typed is none {
+      fail Problem { message: minus_in_field, from: sign.from, to: @tokens[first].to }
+    }
+
+    ratio.terms[0].is_only_reading = true
+  }
+
   ratio
 }
 

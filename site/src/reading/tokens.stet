@@ -42,7 +42,12 @@ pub data Token {
   is_spaced_slash: Bool = false,
   // This is a power that's only digits, as in "m2".
   is_bare_power: Bool = false,
+  // This is the sign of the factor that the token starts, once signs.stet has found it.
+  minus: Minus? = none,
 }
+
+// A thermometer's reading may have its minus where no other number can, as in J/-40 °C.
+pub data Minus { from: Size, is_only_for_reading: Bool = false }
 
 // A dot, as in kg·m, is as good as a space, and so has no token of its own.
 data Dot { from: Size, next_token: Size }

@@ -22,10 +22,16 @@ pub fn UnitId.prefix_factor(self) -> Fraction {
 //
 // A °C or °F that stands alone with a number, as in × 25 °C, keeps that number as `typed`. What
 // it's worth depends on whether it's a reading, so it's left out of the ratio's numbers until
-// that's settled.
+// that's settled. It can't be a change if its minus is where only a reading's may be.
 //
 // A substance is assumed if the unit only counts as it, and wasn't typed with it.
-pub data Term { unit: UnitId, power: Int = 1, typed: Fraction? = none, is_assumed: Bool = false }
+pub data Term {
+  unit: UnitId,
+  power: Int = 1,
+  typed: Fraction? = none,
+  is_only_reading: Bool = false,
+  is_assumed: Bool = false,
+}
 
 // A unit's power among these terms, once all that can cancel has.
 pub spec fn net(terms: [Term], unit: UnitId) -> Int {

@@ -103,8 +103,10 @@ pub fn target_text(catalog: Catalog, measure: Measure) -> Text {
   larger = measure.mixed.first_items(max(measure.mixed.size - 1, 0))
   rest = unit_text(catalog, measure)
 
-  // Without its 1, the target 1 × 1 °C would be a bare thermometer.
-  needs_one = rest.starts_with("÷") or (rest.starts_with("×") and measure.sense is not none)
+  // A target can't start with a minus, and without its 1, 1 × 1 °C would be a bare thermometer.
+  needs_one = rest.starts_with("÷")
+    or rest.starts_with("× -")
+    or (rest.starts_with("×") and measure.sense is not none)
   if rest.is_empty() or needs_one { return spaced("1", rest) }
   larger.map(unit => "{catalog.symbol(unit)} + ").join("") + rest.trim_prefix("× ")
 }
@@ -152,7 +154,7 @@ fn ratio_units(catalog: Catalog, ratio: Ratio) -> Text {
   above = symbols(catalog, ratio.above())
   number = if ratio.bottom.is_one() { "" } else { numerals.exact(ratio.bottom) }
   var below = spaced(number, symbols(catalog, ratio.below()))
-  if ratio.below().size > 1 or number.has('/') { below = "({below})" }
+  if ratio.below().size > 1 or number.has('/') or ratio.bottom.is_negative() { below = "({below})" }
   if below.is_empty() {
     above
   } else if above.is_empty() {

@@ -197,7 +197,7 @@ pub fn Attempt.new(catalog: Catalog, question: Question) -> Attempt {
 fn with_changes(catalog: Catalog, text: Str, sides: Sides) -> Quantity {
   quantity = sides.quantity
   counts = quantity.measure.ratios.filter_map(ratio => ratio.lone_degree()?.1)
-  if counts.all(count => count.is_positive()) { return quantity }
+  if not counts.any(count => count.is_zero()) { return quantity }
   plain = substances.name_all(
     catalog,
     parser.read_with_steps(catalog, text),

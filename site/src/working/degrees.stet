@@ -116,9 +116,10 @@ fn settled_ratio(catalog: Catalog, ratio: Ratio, sense: Sense) -> Ratio {
   }
 
   if count.is_negative() and sense == :reading { fail too_cold(catalog, typed, term) }
-  if not count.is_positive() {
-    reason = if count.is_negative() {
-      "has a minus sign, and that can only start a quantity"
+  needs_brackets = sense == :change and term.is_only_reading
+  if needs_brackets or count.is_zero() {
+    reason = if needs_brackets {
+      "has a minus sign, and needs brackets around it there"
     } else if term.power < 0 {
       "is zero, and nothing can be divided by zero"
     } else {

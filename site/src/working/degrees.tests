@@ -66,6 +66,11 @@ test meanings {
   "25 × (°C)", "1/K"                           => "20/5963 per K | 0.04 per K"
   "0 °C (0 °C)", "K^2"                         => "74610.9225 K² | 0 K²"
   "-40 °F × 2", "°R"                           => "839.34 °R | -80 °R"
+  "2 × -40 °C", "K"                            => "466.3 K | -80 K"
+  "2 × -(40 °C)", "K"                          => "466.3 K | -80 K"
+  "-80 J", "J/K × -40 °C"                      => "-1600/4663 J/K × -40 °C | 2 J/K × -40 °C"
+  "25 °C × -2", "K"                            => "-596.3 K | -50 K"
+  "(-40 K)", "°C"                              => "-313.15 °C"
   "100 g × 4.184 J/g °C × 25 Δ°C", "kJ"        => "10.46 kJ"
   "350 °F", "°C"                               => "530/3 °C"
   "(25 °C)", "(°F)"                            => "77 °F"
@@ -93,7 +98,8 @@ test "a meaning that has no answer says why" {
       "As a reading, −273.15 °C is zero, and nothing can be divided",
     ),
     ("2 × 0 °C", "K", :change, "As a change, 0 °C is zero, and multiplying by zero"),
-    ("2 × -40 °C", "K", :change, "As a change, −40 °C has a minus sign"),
+    ("2/-40 °C", "1/K", :change, "As a change, −40 °C has a minus sign, and needs brackets"),
+    ("2 K", "-40 °C", :change, "As a change, −40 °C has a minus sign, and needs brackets"),
   ] {
     expect result_of(quantity, target, sense).starts_with(reason)
   }
@@ -115,7 +121,7 @@ test "whichever sense is chosen, converting back returns the original" (
   if there?.answer() is not none and there is some(shown) { check_way_back(shown) }
 }
 
-const factors: List<Str> = "°C|°F|K|deltaC|1|3|1 °C|20 °C|0 °C|0 s|-4 °F|2 K|5 min|s|°C/min|2 °C/min|1/°F|(°C)|(7 °C)^2".split_text(
+const factors: List<Str> = "°C|°F|K|deltaC|1|3|1 °C|20 °C|0 °C|0 s|-4 °F|2 K|-3 K|-1|-2 °C/min|5 min|s|°C/min|2 °C/min|1/°F|(°C)|(7 °C)^2".split_text(
   "|"
 )
 

@@ -90,10 +90,9 @@ pub fn fill(
   }
 
   // A reading may be zero or negative.
-  if not quantity.amount.is_positive()
-      and degrees.amount_degree(catalog, quantity.measure) is none {
-    fail Refusal { message: "It has to be more than zero." }
-  }
+  may_be_reading = degrees.amount_degree(catalog, quantity.measure) is not none
+  counted = if may_be_reading { quantity.measure.ratio() } else { quantity.ratio() }
+  if not counted.value().is_positive() { fail Refusal { message: "It has to be more than zero." } }
 
   terms = quantity.ratio().terms
   dimension = catalog.dimension_of(terms)

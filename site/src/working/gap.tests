@@ -13,11 +13,12 @@ expect filled("1 m^12/ft^11", "1", "2 m") == "1 m^12/ft^11 ÷ 2 m"
 expect filled("2 J", "W", "3 m/s / 500 nm") == "2 J × 3 m/(500 nm·s)"
 
 expect filled("2 J/K", "J", "-40 °C") == "2 J/K × -40 °C"
+expect filled("2 J/K", "J", "-2 × -3 K") == "2 J/K × 6 K"
 expect filled("2 J", "J/K", "0 °F") == "2 J ÷ 0 °F"
 expect filled("2 J/mol K", "J", "3 mol × 25 °C") == "2 J/mol K × (3 mol × 25 °C)"
 expect filled("2 J/mol K", "J", "-25 °C/2 × mol") == "2 J/mol K × (-25 °C × 1 mol/2)"
 
-expect filled("2 J/K", "J", each("0 K", "-2 × 25 °C")) fails Refusal {
+expect filled("2 J/K", "J", each("0 K", "-2 × 25 °C", "2 × -3 K", "25 °C ÷ -2")) fails Refusal {
   message: "It has to be more than zero.",
 }
 

@@ -109,12 +109,13 @@ pub spec fn count_of(catalog: Catalog, typed: Rational, unit: UnitId, sense: Sen
   if sense == :reading { typed.minus(absolute_zero(catalog, unit)) } else { typed }
 }
 
-// A lone degree's fraction has its count, which is more than zero. Any other is just as it was.
+// A lone degree's fraction has its count, which isn't zero, and is only negative for a change. Any
+// other is just as it was.
 pub spec fn is_settled_ratio(catalog: Catalog, settled: Ratio, ratio: Ratio, sense: Sense) -> Bool {
   if ratio.terms is [term] and term.typed is some(typed) {
     count = count_of(catalog, typed.worth(), term.unit, sense)
     return identical(settled.terms, ratio.terms)
-      and count.top > 0
+      and (count.top > 0 or (count.top < 0 and sense == :change))
       and settled.number() == count.raised_to(term.power)
   }
 

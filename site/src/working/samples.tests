@@ -1,6 +1,8 @@
 import ../numbers/numerals { with_power }
+import ../reading/parser { read_quantity }
 import ../reading/samples as typing { pick }
 import ../units/quantity { Sense }
+import ../units/ratio { gathered }
 import ../units/standard { standard_catalog }
 import ./attempt { Attempt }
 import ./chain { Link, Side }
@@ -89,6 +91,7 @@ const worked_problems: List<(Str, Str)> = [
   ("5 L/K", "mL/@"),
   ("600 K", "2 × @"),
   ("7 ft K", "ft + in * @"),
+  ("@ × -2 J/K ÷ @", "J/K"),
 ]
 
 const celsius: List<Str> = [" °C", "°C", " degC", " ℃", "° C", " degrees Celsius", " deg C"]
@@ -140,15 +143,10 @@ pub fn Homework.is_possible(self) -> Bool {
   not (question.quantity + question.target).has('!')
 }
 
-// A minus goes outside the brackets, since that's the only place for a step's.
 pub fn Homework.in_steps(self) -> Question {
-  @with_each(given => {
-    step = given.written(
-      "{Int(given.tenths).abs()}e-1",
-      if given.is_fahrenheit { " Δ°F" } else { " Δ°C" },
-    )
-    if given.tenths < 0 { "-{step}" } else { step }
-  })
+  @with_each(
+    given => given.written("{given.tenths}e-1", if given.is_fahrenheit { " Δ°F" } else { " Δ°C" })
+  )
 }
 
 // Each unit is this many grams, moles or moles per liter.
@@ -266,3 +264,50 @@ pub fn Reaction.mistyped(self, slip: Str) -> Question {
 }
 
 pub fn Reaction.has_one_substance(self) -> Bool { pick(species, @from) == pick(species, @to) }
+
+// Each # is a factor. Only a square takes its minus away.
+const factor_forms: List<Str> = [
+  " × #", "*#", " ÷ #", " / #", " × (#)", " ÷ (#)", " / (#)", "/(#)", " (#)", " × (#)^2", " (#)^-3",
+  " × (# × 7)", " ÷ (7 / #)",
+]
+
+const quantities: List<Str> = [
+  "3", "9.8 m/s^2", "2/3 kg", "1 s", "890 kJ/mol", "(5 ft 3 in)", "8 L/100 km", "15 Δ°C", "4e-3/s",
+]
+
+pub data Later { form: u8, quantity: u8, has_minus: Bool }
+
+// A number and up to three later factors, any of which may be negative.
+pub data Signed { first: u8, next: Later, rest: List<Later> }
+
+pub fn Signed.factors(self) -> List<Later> { [@next] + @rest.first_items(2) }
+
+fn Signed.with_minus(self, minus: Str) -> Text {
+  factors = @factors().map(later => {
+    sign = if later.has_minus { minus } else { "" }
+    pick(factor_forms, later.form).replace("#", sign + pick(quantities, later.quantity))
+  })
+
+  pick(["2 kg", "5", "6 m/s"], @first) + factors.join("")
+}
+
+pub fn Signed.text(self) -> Text { @with_minus("-") }
+pub fn Signed.without_minuses(self) -> Text { @with_minus("") }
+
+pub fn Signed.is_negative(self) -> Bool {
+  @factors().count(later => later.has_minus and not pick(factor_forms, later.form).ends_with("^2"))
+      % 2
+    == 1
+}
+
+// Something positive that it converts to, or is flipped to.
+pub fn Signed.other_side(self, is_flipped: Bool) -> Text {
+  terms = (read_quantity(standard_catalog, @without_minuses()) catch _ {
+    panic("it can be read")
+  }).ratio().terms
+
+  units = gathered(terms).map(
+    term => " {standard_catalog.symbol(term.unit)}^{if is_flipped { -term.power } else { term.power }}"
+  )
+  "7{units.join("")}"
+}

@@ -1,0 +1,40 @@
+import ../numbers/numerals
+import ../units/standard { standard_catalog }
+import ./parser { read_quantity, read_target }
+import ./problem { Problem }
+
+fn number(text: Str) -> Text {
+  numerals.exact(read_quantity(standard_catalog, text, is_field: true).ratio().value())
+}
+
+fn blamed(text: Str) -> Text {
+  _ = number(text) catch problem { return text[problem.from..problem.to] }
+  "nothing"
+}
+
+test number {
+  "2 m x -3"            => "-6"
+  "2 m times − 3"       => "-6"
+  "2 m*-1 1/2"          => "-3"
+  "2 m × -10^2"         => "-200"
+  "2 m × -2 million"    => "-4000000"
+  "2 kg × -gee"         => "-2"
+  "2 × (-3 m)^2"        => "18"
+  "2 × -(3 m)^2"        => "-18"
+  "2 × (-2 m)^-3"       => "-0.25"
+  "2 × -(-3 m)"         => "6"
+  "12 m/(-2 s)"         => "-6"
+  "126 in ÷ -5 ft 3 in" => "-2"
+  "(-5' 3\")^2"         => "3969"
+  "2 × -(5 ft) + 3 in"  => "-126"
+  "2 g O2(-3 J/g)"      => "-6"
+}
+
+expect blamed(each("2 m /-3 s", "2 m/ -3 s", "2 m per -3 s", "2 m · -3 s", "2 m/-(3 s)")) == "-"
+expect blamed(each("--2 m", "2 m × -", "2 m × - × 3", "2 × 5 ft -3 in", "5 ft + -3 in")) == "-"
+expect blamed(each("5 ft + (-3 in)", "(-3 in) + 5 ft", "2 × -5 ft + (-3 in)")) == "(-3 in)"
+expect blamed("2 m/-3 °C s") == "-3"
+expect read_target(standard_catalog, each("-2 m", "m/-2 s", "m - s")) fails Problem { .. }
+
+// Picking a suggestion replaces what's blamed, and that mustn't take the minus with it.
+expect blamed("2 m × -blink") == "blink"

@@ -1,0 +1,57 @@
+// Generated quantities with minuses in them, beside the same ones without.
+import ../numbers/fraction { Fraction }
+import ../reading/samples as typing { Given, pick }
+import ../units/standard { standard_catalog }
+import ../units/writing
+import ./attempt { Attempt }
+import ./conversion { Conversion, Question }
+import ./samples { Signed, conversion_of }
+
+fn amount_of(quantity: Str, target: Str) -> Fraction {
+  conversion_of(quantity, target).outcome.amount() else panic("{quantity} has no answer")
+}
+
+// Such a question gets no number, as 5 / 3 s to s doesn't.
+fn has_second_reading(quantity: Str, target: Str) -> Bool {
+  Attempt(standard_catalog, Question { quantity, target }).second_reading is not none
+}
+
+test "each minus turns the answer's sign, and changes nothing else, in either field" (
+  signed: Signed,
+  is_flipped: Bool,
+) {
+  other = signed.other_side(is_flipped)
+  if has_second_reading(signed.without_minuses(), other) { return }
+  sign = Fraction(if signed.is_negative() { -1 } else { 1 })
+  expect amount_of(signed.text(), other) == amount_of(signed.without_minuses(), other).times(sign)
+  expect amount_of(other, signed.text()) == amount_of(other, signed.without_minuses()).times(sign)
+}
+
+test "a later factor gets the answer that it would get first" (
+  rest: Given,
+  factor: Given,
+  form: u8,
+) {
+  negative = "-{factor.text()}"
+  later = pick(["A × B", "A*B", "A × (B)", "(A)(B)"], form)
+    .replace("A", rest.text())
+    .replace("B", negative)
+  target = "({rest.text()})({factor.text()}) × 7"
+  expect amount_of(later, target) == amount_of("{negative} × {rest.text()}", target)
+}
+
+test "what converting back and the slider type keeps every sign" (
+  signed: Signed,
+  is_flipped: Bool,
+) {
+  other = signed.other_side(is_flipped)
+  if has_second_reading(signed.without_minuses(), other) { return }
+  for (quantity, target) in [(signed.text(), other), (other, signed.text())] {
+    there = conversion_of(quantity, target)
+    back = there.way_back(standard_catalog) else panic("there's no way back")
+    returned = conversion_of(back.quantity, back.target)
+    expect (returned.outcome.amount(), returned.to.size) == (there.quantity.amount, there.from.size)
+    expect amount_of(writing.field_text(standard_catalog, there.quantity), target)
+      == there.outcome.amount()
+  }
+}
