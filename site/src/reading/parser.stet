@@ -13,13 +13,16 @@
 // binds as loosely as ÷, and its divisor ends at the next spaced slash, × or ÷. It binds just as
 // loosely with its quantity in brackets, so that those never change the answer.
 //
-// In a field a sum may have a minus, wherever signs.stet finds one.
+// In a field a sum may have a minus, wherever signs.stet finds one. A sum or a bracket comes to one
+// fraction, unless it takes more to keep each minus on its own number.
 import ../numbers/fraction { Fraction }
 import ../units/catalog { Catalog }
 import ../units/dimension { Dimension }
 import ../units/mixed { Part, Sum }
 import ../units/quantity { Measure, Quantity }
-import ../units/ratio { Ratio, Term, UnitId, is_plain_divisor, multiplied_out, product }
+import ../units/ratio {
+  Ratio, Term, UnitId, in_few_fractions, is_plain_divisor, multiplied_out, multiply_last, product,
+}
 import ./lone_degrees { starts_with_number }
 import ./problem { Problem }
 import ./signs { with_signs }
@@ -201,7 +204,7 @@ fn Parser.factors(edit self) -> List<Ratio> {
 
     start = @at
     typed = @ratio()
-    factors: List<Ratio> = if exponent < 0 { [multiplied_out(typed)] } else { typed }
+    factors: List<Ratio> = if exponent < 0 { in_few_fractions(typed) } else { typed }
     for position, factor in factors {
       if position > 0 { ratios.push(Ratio {}) }
       raised = @raise(start, factor, exponent)
@@ -220,7 +223,7 @@ fn Parser.factors(edit self) -> List<Ratio> {
 fn Parser.slashes(edit self, edit ratios: List<Ratio>, may_share_bar: Bool) {
   var shares_bar = may_share_bar
   while @next_kind() == :per {
-    factors: List<Ratio> = if @is_at_dividing_slash() { [@inverted_divisor()] } else { @ratio() }
+    factors: List<Ratio> = if @is_at_dividing_slash() { @inverted_divisor() } else { @ratio() }
     for factor in factors {
       shares_bar = shares_bar and factor.top.is_one() and factor.above().is_empty()
       if not shares_bar { ratios.push(Ratio {}) }
@@ -230,12 +233,13 @@ fn Parser.slashes(edit self, edit ratios: List<Ratio>, may_share_bar: Bool) {
 }
 
 // Multiplies the last fraction, unless that would put a divisor's number with another's unit. So
-// the 500 nm of m/s / 500 nm starts a new one.
+// the 500 nm of m/s / 500 nm starts a new one, and so does the -3 of m / 2 / -3.
 fn attach(edit ratios: List<Ratio>, factor: Ratio) {
   last = ratios.pop() else panic("there's always a first fraction")
   is_crowded = last.terms.any(is_plain_divisor)
     or (not last.bottom.is_one() and factor.terms.any(is_plain_divisor))
-  if is_crowded and factor.top.is_one() and not factor.bottom.is_one() {
+  if (is_crowded and factor.top.is_one() and not factor.bottom.is_one())
+      or last.would_move_minus(factor) {
     ratios += [last, factor]
   } else {
     ratios.push(Ratio { ..last.joined(factor), follows_times: last.follows_times })
@@ -253,31 +257,36 @@ fn Parser.is_at_loose_slash(self) -> Bool {
   @is_at_spaced_slash() and starts_with_number(@tokens[@at + 1..])
 }
 
-fn Parser.inverted_divisor(edit self) -> Ratio {
+fn Parser.inverted_divisor(edit self) -> List<Ratio> {
   @at += 1
   start = @at
-  var ratios: List<Ratio> = [@sum()]
-  while not @is_at_spaced_slash() and @eat(:per) { attach(edit ratios, @inverted_sum()) }
-  @raise(start, multiplied_out(ratios), -1)
+  var ratios = @sum()
+  while not @is_at_spaced_slash() and @eat(:per) { @divide_by_sum(edit ratios) }
+  @raise_all(start, in_few_fractions(ratios), -1)
 }
 
 // A slash that has nothing before it is just "per", however it's spaced.
 fn Parser.ratio(edit self) -> List<Ratio> {
-  var ratios: List<Ratio> = [if @eat(:per) { @inverted_sum() } else { @sum() }]
-  while not @is_at_loose_slash() and @eat(:per) { attach(edit ratios, @inverted_sum()) }
+  var ratios = if @eat(:per) { @inverted_sum() } else { @sum() }
+  while not @is_at_loose_slash() and @eat(:per) { @divide_by_sum(edit ratios) }
   ratios
 }
 
-fn Parser.inverted_sum(edit self) -> Ratio {
-  start = @at
-  sum = @sum()
-  @raise(start, sum, -1)
+fn Parser.divide_by_sum(edit self, edit ratios: List<Ratio>) {
+  for divisor in @inverted_sum() { attach(edit ratios, divisor) }
 }
 
-fn Parser.sum(edit self) -> Ratio {
+fn Parser.inverted_sum(edit self) -> List<Ratio> {
+  start = @at
+  sum = @sum()
+  @raise_all(start, sum, -1)
+}
+
+fn Parser.sum(edit self) -> List<Ratio> {
   first = @at
-  leading = @product()
-  if leading.terms.is_empty() or not @is_at_part() { return leading }
+  typed = @product()
+  if typed.all(ratio => ratio.terms.is_empty()) or not @is_at_part() { return typed }
+  leading = multiplied_out(typed)
 
   // A minus before the first part covers them all.
   has_minus = @tokens[first].minus is not none
@@ -287,11 +296,11 @@ fn Parser.sum(edit self) -> Ratio {
     _ = @eat(:plus)
     start = @at
     next = @product()
-    parts.push(@to_part(start, next))
+    parts.push(@to_part(start, multiplied_out(next)))
   }
 
   total = @add_up(first, parts)
-  if has_minus { Ratio { ..total, top: total.top.negated() } } else { total }
+  [if has_minus { Ratio { ..total, top: total.top.negated() } } else { total }]
 }
 
 fn Parser.is_at_part(self) -> Bool { @next_kind() is some(:plus | :number(_)) }
@@ -334,12 +343,12 @@ fn Parser.add_up(edit self, first: Size, typed: [Part]) -> Ratio {
   total
 }
 
-fn Parser.product(edit self) -> Ratio {
+fn Parser.product(edit self) -> List<Ratio> {
   first = @at
   minus = @tokens.get(first)?.minus
-  var ratio = Ratio {}
+  var ratios: List<Ratio> = [Ratio {}]
   if @next_kind() is some(:number(number)) {
-    ratio.top = if minus is none { number } else { number.negated() }
+    ratios[0].top = if minus is none { number } else { number.negated() }
     @at += 1
     if @run_on_digits() is some(token) {
       fail Problem {
@@ -352,12 +361,14 @@ fn Parser.product(edit self) -> Ratio {
 
   while @next_kind() is some(:word(_) | :leading_power(_) | :open) {
     is_signed = @at == first and minus is not none
-    raised = @raised()
-    factor = if is_signed { lone_degrees.negated(raised, @tokens[first..@at]) } else { raised }
-    ratio = ratio.joined(factor)
-    if @source.may_have_readings and @is_lone_degree(first, ratio) {
-      degree = Term { ..ratio.terms[0], typed: ratio.value() }
-      ratio = Ratio { terms: [degree] }
+    var raised = @raised()
+    if is_signed {
+      raised[0] = lone_degrees.negated(raised[0], @tokens[first..@at])
+    }
+
+    for factor in raised { multiply_last(edit ratios, factor) }
+    if @source.may_have_readings and @lone_degree(first, ratios) is some(degree) {
+      ratios = [Ratio { terms: [degree] }]
     }
   }
 
@@ -369,23 +380,25 @@ fn Parser.product(edit self) -> Ratio {
   }
 
   if minus is some(sign) and sign.is_only_for_reading {
-    if ratio.terms.first()?.typed is none {
+    if ratios[0].terms.first()?.typed is none {
       fail Problem { message: minus_in_field, from: sign.from, to: @tokens[first].to }
     }
 
-    ratio.terms[0].is_only_reading = true
+    ratios[0].terms[0].is_only_reading = true
   }
 
-  ratio
+  ratios
 }
 
-// Whether what has been read since the token `first` is a number and a °C or °F, and no more.
-fn Parser.is_lone_degree(self, first: Size, ratio: Ratio) -> Bool {
-  ratio.lone_unit() is some(unit)
-    and @catalog.has_shifted_zero(unit)
-    and ratio.lone_degree() is none
+// What has been read since the token `first`, if that's a number and a °C or °F, and no more.
+fn Parser.lone_degree(self, first: Size, ratios: [Ratio]) -> Term? {
+  [term] = ratios.flat_map(ratio => ratio.terms) else return none
+  is_lone = term.power == 1
+    and term.typed is none
+    and @catalog.has_shifted_zero(term.unit)
     and @tokens[first..@at].any(token => token.kind is :number(_))
     and lone_degrees.stands_alone(@tokens, first, @at)
+  if is_lone { Term { ..term, typed: product(ratios).value() } } else { none }
 }
 
 // Finds digits after the next unit that pass for its power, but are more likely the rest of a mixed
@@ -403,7 +416,7 @@ fn Parser.run_on_digits(self) -> Token? {
   if is_smaller_part { digits } else { none }
 }
 
-fn Parser.raised(edit self) -> Ratio {
+fn Parser.raised(edit self) -> List<Ratio> {
   first = @at
   var exponent = 1
   if @next_kind() is some(:leading_power(power)) {
@@ -411,15 +424,15 @@ fn Parser.raised(edit self) -> Ratio {
     @at += 1
   }
 
-  var base = if @next_kind() == :open { @bracketed() } else { @unit() }
+  var base: List<Ratio> = if @next_kind() == :open { @bracketed() } else { [@unit()] }
   exponent *= @power()
-  if @next_kind() is some(:substance(substance)) and base.lone_unit() is some(unit) {
+  if @next_kind() is some(:substance(substance)) and base[0].lone_unit() is some(unit) {
     @at += 1
-    base.terms[0].unit = UnitId { ..unit, substance }
+    base[0].terms[0].unit = UnitId { ..unit, substance }
     exponent *= @power()
   }
 
-  @raise(first, base, exponent)
+  @raise_all(first, base, exponent)
 }
 
 fn Parser.power(edit self) -> Int {
@@ -428,14 +441,14 @@ fn Parser.power(edit self) -> Int {
   power
 }
 
-fn Parser.bracketed(edit self) -> Ratio {
+fn Parser.bracketed(edit self) -> List<Ratio> {
   first = @at
   if @tokens[..first].count(token => token.kind == :open) >= max_brackets {
     fail @problem_here("There are too many brackets.")
   }
 
   @at += 1
-  inside = multiplied_out(@factors())
+  inside = in_few_fractions(@factors())
   if not @eat(:close) { fail @problem_since(first, "This bracket isn't closed.") }
   inside
 }
@@ -455,6 +468,12 @@ fn Parser.eat_parts(edit self) -> Bool {
   [:word(word), :per, :number(_)] =
     @tokens[@at..].first_items(3).map(token => token.kind) else return false
   word.lower_ascii() is "part" | "parts" and @eat(:word(word))
+}
+
+fn Parser.raise_all(edit self, first: Size, bases: [Ratio], exponent: Int) -> List<Ratio> {
+  var raised = List<Ratio>()
+  for base in bases { raised.push(@raise(first, base, exponent)) }
+  raised
 }
 
 // Raises what has been read since the token `first`, if that's possible.

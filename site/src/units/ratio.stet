@@ -103,6 +103,26 @@ pub fn multiplied_out(ratios: [Ratio]) -> Ratio {
   total
 }
 
+// Whether multiplying the two would move a minus off the number that it was typed on.
+pub fn Ratio.would_move_minus(self, other: Ratio) -> Bool {
+  [(@top, other.top), (@bottom, other.bottom)].any(((a, b)) => {
+    (a.is_negative() or b.is_negative()) and not a.is_one() and not b.is_one()
+  })
+}
+
+// Multiplies the last fraction, or starts another if that would move a minus.
+pub fn multiply_last(edit ratios: List<Ratio>, factor: Ratio) {
+  if ratios[ratios.size - 1].would_move_minus(factor) { ratios.push(Ratio {}) }
+  ratios[ratios.size - 1] = ratios[ratios.size - 1].joined(factor)
+}
+
+// Multiplies out as far as that leaves each minus on its own number.
+pub fn in_few_fractions(ratios: [Ratio]) -> List<Ratio> {
+  var few: List<Ratio> = [Ratio {}]
+  for ratio in ratios { multiply_last(edit few, ratio) }
+  few
+}
+
 pub fn Ratio.raised_to(self, exponent: Int) -> Ratio {
   claim result.number() == @number().raised_to(exponent)
   claim every unit: UnitId { net(result.terms, unit) == exponent * net(@terms, unit) }

@@ -19,6 +19,13 @@ test "a weight is negative, wherever its minus is" {
     == "= −19.6 N | Exact, with nothing rounded."
 }
 
+test "brackets side by side keep their minuses" {
+  tab = ask("(-2 kg)(-9.8 m/s^2)", "N")
+  expect tab.texts(css(".chain li")).first_items(2) == ["−2 kg", "× −9.8 m over s²"]
+  expect shown(tab, "#have-status") == "kilograms times -9.8 meters per second squared"
+  expect shown(tab, ".flag") == "−2 kg × -9.8 m/s² | 19.6 N"
+}
+
 test "the rulers run opposite ways, and sliding keeps the minus" {
   tab = ask("2 kg * -9.8 m/s^2", "N")
   expect shown(tab, ".flag") == "2 kg × -9.8 m/s² | −19.6 N"

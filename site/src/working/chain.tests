@@ -6,7 +6,7 @@ import ../units/ratio { Term, gathered, product }
 import ../units/standard { standard_catalog }
 import ./attempt { Attempt }
 import ./conversion { Question }
-import ./samples { Chemistry, Homework, Pair, chain_text, conversion_of, sample_conversion }
+import ./samples { Chemistry, Homework, Pair, Signed, chain_text, conversion_of, sample_conversion }
 
 fn drawn(quantity: Str, target: Str, sense: Sense = :change) -> Text {
   chain_text(
@@ -153,6 +153,18 @@ test "whichever sense is chosen, the chain as it's drawn comes to the answer" (
 ) {
   conversion = Attempt(standard_catalog, Question { ..homework.as_typed(), sense }).conversion
   if conversion?.answer() is not none and conversion is some(shown) { check_chain(shown, route) }
+}
+
+test "with negative factors in either field, the chain as it's drawn comes to the answer" (
+  signed: Signed,
+  is_flipped: Bool,
+  route: Route,
+) {
+  other = signed.other_side(is_flipped)
+  for (quantity, target) in [(signed.text(), other), (other, signed.text())] {
+    conversion = Attempt(standard_catalog, Question { quantity, target }).conversion else continue
+    check_chain(conversion, route)
+  }
 }
 
 test "through molar masses too, the chain as it's drawn comes to the answer" (

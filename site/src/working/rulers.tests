@@ -1,7 +1,7 @@
 import ../units/standard { standard_catalog }
 import ./attempt { Attempt }
 import ./conversion { Question }
-import ./samples { Homework, Pair, conversion_of, sample_conversion }
+import ./samples { Homework, Pair, Signed, conversion_of, sample_conversion }
 
 fn both(conversion: Conversion) -> List<Ruler> {
   span = span_around(standard_catalog, conversion)
@@ -107,6 +107,16 @@ fn check_rulers(conversion: Conversion) {
 test "a question with a reading in it gets rulers" (homework: Homework) {
   attempt = Attempt(standard_catalog, Question { ..homework.as_typed(), sense: :reading })
   if attempt.conversion is some(conversion) { check_rulers(conversion) }
+}
+
+test "a question with negative factors gets rulers, whichever way up" (
+  signed: Signed,
+  is_flipped: Bool,
+) {
+  other = signed.other_side(is_flipped)
+  for (quantity, target) in [(signed.text(), other), (other, signed.text())] {
+    check_rulers(Attempt(standard_catalog, Question { quantity, target }).conversion else continue)
+  }
 }
 
 test "a reading's rulers stop short of absolute zero, whichever way up" {

@@ -300,6 +300,14 @@ pub fn Signed.is_negative(self) -> Bool {
     == 1
 }
 
+// The numbers that have a minus, in order of their text. It's none if a power changes one of them.
+pub fn Signed.negative_numbers(self) -> List<Text>? {
+  negative = @factors().filter(later => later.has_minus)
+  if negative.any(later => pick(factor_forms, later.form).has('^')) { return none }
+  numbers: List<Str> = ["3", "9.8", "2/3", "1", "890", "63", "8", "15", "0.004"]
+  negative.map(later => pick(numbers, later.quantity)).sorted()
+}
+
 // Something positive that it converts to, or is flipped to.
 pub fn Signed.other_side(self, is_flipped: Bool) -> Text {
   terms = (read_quantity(standard_catalog, @without_minuses()) catch _ {

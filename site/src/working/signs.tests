@@ -4,8 +4,10 @@ import ../reading/samples as typing { Given, pick }
 import ../units/standard { standard_catalog }
 import ../units/writing
 import ./attempt { Attempt }
+import ./chain { lay_out }
 import ./conversion { Conversion, Question }
-import ./samples { Signed, conversion_of }
+import ./rulers { span_around, upper_ruler }
+import ./samples { Signed, chain_text, conversion_of }
 
 fn amount_of(quantity: Str, target: Str) -> Fraction {
   conversion_of(quantity, target).outcome.amount() else panic("{quantity} has no answer")
@@ -54,4 +56,40 @@ test "what converting back and the slider type keeps every sign" (
     expect amount_of(writing.field_text(standard_catalog, there.quantity), target)
       == there.outcome.amount()
   }
+}
+
+// A unit's power has ⁻, so these are only the numbers' signs.
+fn negative_numbers(text: Str) -> List<Text> {
+  text.replace("−", "-").split_text("-")[1..].map(rest => "{rest.cut(' ').0.cut(')').0}").sorted()
+}
+
+test "the chain, the words and the upper ruler have each minus on its own number" (
+  signed: Signed,
+  is_flipped: Bool,
+) {
+  typed = signed.negative_numbers() else return
+  other = signed.other_side(is_flipped)
+  if has_second_reading(signed.without_minuses(), other) { return }
+  conversion = conversion_of(signed.text(), other)
+  links = lay_out(standard_catalog, conversion, :shortcuts, 6)
+  for shown in [
+    chain_text(links.filter(link => link.caption.starts_with("given"))),
+    writing.in_words(standard_catalog, conversion.quantity.measure),
+    upper_ruler(standard_catalog, conversion, span_around(standard_catalog, conversion)).title,
+  ] {
+    expect negative_numbers(shown) == typed
+  }
+}
+
+fn rewritten(quantity: Str) -> Text {
+  writing.field_text(standard_catalog, conversion_of(quantity, quantity).quantity)
+}
+
+test rewritten {
+  "(2 kg)(-9.8 m/s^2)"  => "2 kg × -9.8 m/s²"
+  "(-2 kg)(-9.8 m/s^2)" => "-2 kg × -9.8 m/s²"
+  "(2 kg)(3)(-4 m) s"   => "6 kg × -4 m·s"
+  "12 m / -2 / -3"      => "12 m/(-2) ÷ -3"
+  "6 J ÷ (-2 kg × 3 m)" => "6 J ÷ -2 kg ÷ 3 m"
+  "2 kg × (-3 m/s)^2"   => "2 kg × 9 m²/s²"
 }
