@@ -36,7 +36,7 @@ fn has_one_number_first(tokens: [Token]) -> Bool {
 
 // Puts a minus on the first number of what was read from these tokens. So -(25 °C) is 25 degrees
 // below zero, as it is at the start of a quantity, and -(25 °C)² is a square with a minus.
-pub fn negated(take ratio: Ratio, tokens: [Token]) -> Ratio {
+pub fn negate(edit ratio: Ratio, tokens: [Token]) {
   if edit ratio.terms.first() is some(term)
       and term.typed is some(typed)
       and term.power == 1
@@ -45,8 +45,6 @@ pub fn negated(take ratio: Ratio, tokens: [Token]) -> Ratio {
   } else {
     ratio.top = ratio.top.negated()
   }
-
-  ratio
 }
 
 // Gives each lone degree a fraction to itself. One that starts the text gets its number back, since
@@ -56,15 +54,7 @@ pub fn set_apart(ratios: [Ratio], tokens: [Token], is_target: Bool) -> List<Rati
   var apart =
     split(ratios[0], is_first) + ratios[1..].flat_map(ratio => split(ratio, ratio.top.is_one()))
   (term, typed) = apart[0].lone_degree() else return apart
-  is_amount = is_first and term.power == 1
-  if ratios[0].top.is_zero() {
-    // Only an amount may be zero, so the 0 of -25 °C (0 mol) goes first, and the degree keeps its
-    // sign.
-    if is_amount and tokens[0].kind == :minus { apart[0].terms[0].typed = typed.negated() }
-    zero =
-      apart.remove(apart.find_where(ratio => ratio.top.is_zero()) else panic("it was split off"))
-    apart.insert(0, zero)
-  } else if is_amount and (typed.is_one() or not is_target) {
+  if is_first and term.power == 1 and (typed.is_one() or not is_target) {
     apart[0] = Ratio { top: typed, terms: [Term { unit: term.unit }] }
   } else {
     apart.insert(0, Ratio {})

@@ -36,16 +36,18 @@ test rewritten {
   "25 × 2 × °C"          => "25 °C × 2"
   "-25 °C (2 mol)"       => "-25 °C × 2 mol"
   "-25 °C (0 mol)"       => "0 mol × -25 °C"
+  "-25 °C × 0 mol"       => "0 mol × -25 °C"
+  "(25 °C)^2 (0 mol)"    => "0 mol × (25 °C)²"
   "(25 °C)"              => "25 °C"
   "(300 K × 2)"          => "600 K × 1"
 }
 
-expect lone(each("m × -2 °C/min", "m × -2 K")) == ""
+expect lone(each("m × -2 °C/min", "m × -2 K", "m × 0 °C/min")) == ""
 expect lone(each("m × -2 (°C)", "m × -(2) °C", "m × -(2 °C)", "m/-2 °C", "m per -2 °C")) == "-2"
 expect lone(each("m × -(2 °C)^2", "m × -3 (2 °C)", "m × -(-2 °C)")) == "2"
 
-// Only a reading may be zero there, or have a minus after any slash, and a definition has none.
-expect lone(each("m/-2 °C s", "m/-2 K", "m × 0 °C/min", "5 °C - 2 °C")) fails Problem { .. }
+// Only a reading may be a divisor of zero, or have a minus after any slash. A definition has none.
+expect lone(each("m/-2 °C s", "m/-2 K", "m ÷ 0 °C/min", "5 °C - 2 °C")) fails Problem { .. }
 expect read_quantity(standard_catalog, each("m × -2 °C", "m × 0 °C")) fails Problem { .. }
 expect read_target(standard_catalog, "-2 °C/min") fails Problem { .. }
 

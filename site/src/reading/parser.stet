@@ -88,16 +88,38 @@ fn quantity_in(catalog: Catalog, text: Str, source: Source) -> Quantity fails Pr
   var parser = Parser.new(catalog, text, source)
   is_negative = parser.eat(:minus)
   var ratios = parser.whole_text()
-  amount = replace(edit ratios[0].top, Fraction(1))
-  if ratios.any(ratio => ratio.top.is_zero()) {
-    fail parser.problem_since(0, "Multiplying by zero leaves nothing to convert.")
+  if is_negative { ratios[0].top = ratios[0].top.negated() }
+  if ratios[1..].any(ratio => ratio.top.is_zero()) {
+    if not source.is_field {
+      fail parser.problem_since(0, "Multiplying by zero leaves nothing to convert.")
+    }
+
+    ratios = parser.with_zero_first(ratios)
   }
 
-  Quantity {
-    amount: if is_negative { amount.negated() } else { amount },
-    measure: parser.measure(ratios),
-    sums: parser.sums,
+  amount = replace(edit ratios[0].top, Fraction(1))
+  Quantity { amount, measure: parser.measure(ratios), sums: parser.sums }
+}
+
+// Nothing could be counted in a measure of zero, so the factors that are zero become the amount.
+fn Parser.with_zero_first(edit self, take ratios: List<Ratio>) -> List<Ratio> {
+  @mixed = []
+
+  // A degree that stood alone with the amount may still be a reading, and a step is still a step.
+  if @source.may_have_readings and @is_only_degree(ratios[0]) {
+    ratios[0] = Ratio { terms: [Term { ..ratios[0].terms[0], typed: ratios[0].top }] }
   }
+
+  var zero = multiplied_out(ratios.filter(ratio => ratio.top.is_zero()))
+  if @source.may_have_readings and @is_only_degree(zero) {
+    zero.terms[0].unit = @catalog.step_of(zero.terms[0].unit)
+  }
+
+  [zero] + ratios.filter(ratio => not ratio.top.is_zero() and ratio != Ratio {})
+}
+
+fn Parser.is_only_degree(self, ratio: Ratio) -> Bool {
+  ratio.bottom.is_one() and ratio.lone_unit() is some(unit) and @catalog.has_shifted_zero(unit)
 }
 
 // A target may have a number of its own. With "250 mL", the answer is how many of those there are.
@@ -286,12 +308,12 @@ fn Parser.sum(edit self) -> List<Ratio> {
   first = @at
   typed = @product()
   if typed.all(ratio => ratio.terms.is_empty()) or not @is_at_part() { return typed }
-  leading = multiplied_out(typed)
+  var leading = multiplied_out(typed)
 
   // A minus before the first part covers them all.
   has_minus = @tokens[first].minus is not none
-  unsigned = if has_minus { lone_degrees.negated(leading, @tokens[first..@at]) } else { leading }
-  var parts: List<Part> = [@to_part(first, unsigned)]
+  if has_minus { lone_degrees.negate(edit leading, @tokens[first..@at]) }
+  var parts: List<Part> = [@to_part(first, leading)]
   while @is_at_part() {
     _ = @eat(:plus)
     start = @at
@@ -362,10 +384,7 @@ fn Parser.product(edit self) -> List<Ratio> {
   while @next_kind() is some(:word(_) | :leading_power(_) | :open) {
     is_signed = @at == first and minus is not none
     var raised = @raised()
-    if is_signed {
-      raised[0] = lone_degrees.negated(raised[0], @tokens[first..@at])
-    }
-
+    if is_signed { lone_degrees.negate(edit raised[0], @tokens[first..@at]) }
     for factor in raised { multiply_last(edit ratios, factor) }
     if @source.may_have_readings and @lone_degree(first, ratios) is some(degree) {
       ratios = [Ratio { terms: [degree] }]

@@ -33,8 +33,14 @@ test number {
 expect blamed(each("2 m /-3 s", "2 m/ -3 s", "2 m per -3 s", "2 m · -3 s", "2 m/-(3 s)")) == "-"
 expect blamed(each("--2 m", "2 m × -", "2 m × - × 3", "2 × 5 ft -3 in", "5 ft + -3 in")) == "-"
 expect blamed(each("5 ft + (-3 in)", "(-3 in) + 5 ft", "2 × -5 ft + (-3 in)")) == "(-3 in)"
+expect blamed("2 × -3 °C + 5 K") == "3 °C + 5 K"
 expect blamed("2 m/-3 °C s") == "-3"
 expect read_target(standard_catalog, each("-2 m", "m/-2 s", "m - s")) fails Problem { .. }
+
+expect number(each("2 m × 0", "2 m × -0 s", "0 m × 0 s", "2 m ÷ 3 s × (4 × 0)")) == "0"
+expect blamed(each("2 m ÷ -0 s", "2 m / -0 s", "0 m × 0 ÷ 0 s")) == "0 s"
+expect blamed(each("2 m ÷ (-3 × 0)", "2 m/(-3 × 0)")) == "(-3 × 0)"
+expect read_target(standard_catalog, each("m × 0", "m × -0 s", "(-2 m)(0)")) fails Problem { .. }
 
 // Picking a suggestion replaces what's blamed, and that mustn't take the minus with it.
 expect blamed("2 m × -blink") == "blink"

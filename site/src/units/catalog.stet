@@ -154,6 +154,11 @@ pub fn Catalog.base_unit(self, kind: Str) -> UnitId {
 
 pub fn Catalog.has_shifted_zero(self, id: UnitId) -> Bool { @unit(id).origin is :freezes_at(_) }
 
+// Gives Δ°C for °C.
+pub fn Catalog.step_of(self, thermometer: UnitId) -> UnitId {
+  @find("Δ{@symbol(thermometer)}") else panic("each thermometer has a step")
+}
+
 // Whether it's a unit of mass, moles or molarity.
 pub fn Catalog.takes_formula(self, id: UnitId) -> Bool {
   @unit_dimension(id).parts() is [("mass", 1)]

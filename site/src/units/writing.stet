@@ -119,8 +119,7 @@ pub fn with_plain_steps(catalog: Catalog, take measure: Measure) -> Measure {
     written = if position > 0 and is_divisor(ratio) { ratio.raised_to(-1) } else { copy ratio }
     for at, term in written.terms {
       if catalog.has_shifted_zero(term.unit) and looks_lone(written, term, position == 0) {
-        ratio.terms[at].unit =
-          catalog.find("Δ{catalog.symbol(term.unit)}") else panic("each thermometer has a step")
+        ratio.terms[at].unit = catalog.step_of(term.unit)
       }
     }
   }

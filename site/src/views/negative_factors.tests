@@ -1,4 +1,4 @@
-// What the page does with a factor that's negative.
+// What the page does with a factor that's negative or zero.
 import test_tabs { css, open_tab }
 import ../visitor { ask, shown, typed }
 
@@ -89,4 +89,19 @@ test "cooling is asked about, and works as a change" {
   expect shown(tab, "#answer") == "= −15.69 kJ" and shown(tab, ".chain li").contains("× −15 °C")
   tab.click("A reading")
   expect shown(tab, "#exactness") == "Exactly 270.0249 kJ"
+}
+
+test "a factor of zero goes first, and is what the slider changes" {
+  tab = ask("2 kg × 0 m/s^2", "N")
+  expect shown(tab, "#answer, .flag") == "= 0 N | 0 m/s² × 2 kg | 0 N"
+  tab.type("Slide along the rulers", "30")
+  expect (typed(tab), shown(tab, "#answer")) == ("3 m/s² × 2 kg → N", "= 6 N")
+}
+
+test "no change in temperature takes no heat" {
+  tab = ask("250 g × 4.184 J/g °C × 0 °C", "kJ")
+  tab.click("A change")
+  expect shown(tab, "#answer") == "= 0 kJ"
+  tab.click("A reading")
+  expect shown(tab, "#exactness") == "Exactly 285.7149 kJ"
 }

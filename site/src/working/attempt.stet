@@ -185,27 +185,26 @@ pub fn Attempt.new(catalog: Catalog, question: Question) -> Attempt {
 
   attempt.is_doubtful = true
   sense = question.sense else return attempt
-  given = if sense == :change { with_changes(catalog, question.quantity, sides) } else { from }
-  attempt.conversion = degrees.convert_as(catalog, sense, given, to) catch refusal {
+  attempt.conversion = {
+    given = if sense == :change { with_changes(catalog, question.quantity, sides) } else { from }
+    degrees.convert_as(catalog, sense, given, to)
+  } catch refusal {
     return Attempt { ..attempt, refusal }
   }
 
   attempt
 }
 
-// Only the amount may be zero, and brackets make a change part of that, as in (2 mol)(0 °C).
-fn with_changes(catalog: Catalog, text: Str, sides: Sides) -> Quantity {
+// A factor of zero has to be the amount, and 0 °C is only such a factor once it's a change.
+fn with_changes(catalog: Catalog, text: Str, sides: Sides) -> Quantity fails Refusal {
   quantity = sides.quantity
-  counts = quantity.measure.ratios.filter_map(ratio => ratio.lone_degree()?.1)
-  if not counts.any(count => count.is_zero()) { return quantity }
-  plain = substances.name_all(
-    catalog,
-    parser.read_with_steps(catalog, text),
-    sides.target,
-  ).quantity catch _ {
-    return quantity
+  lone = quantity.measure.ratios.filter_map(ratio => ratio.lone_degree())
+  if not lone.any(((term, count)) => term.power > 0 and count.is_zero()) { return quantity }
+  in_steps = parser.read_with_steps(catalog, text) catch problem {
+    fail Refusal { message: problem.message }
   }
 
+  plain = substances.name_all(catalog, in_steps, sides.target).quantity
   if plain.amount.is_zero() { plain } else { quantity }
 }
 

@@ -69,6 +69,11 @@ test meanings {
   "2 × -40 °C", "K"                            => "466.3 K | -80 K"
   "2 × -(40 °C)", "K"                          => "466.3 K | -80 K"
   "-80 J", "J/K × -40 °C"                      => "-1600/4663 J/K × -40 °C | 2 J/K × -40 °C"
+  "2 × 0 °C", "K"                              => "546.3 K | 0 K"
+  "25 °C × 0", "K"                             => "0 K | 0 K"
+  "0 °C × 2 × 0", "K"                          => "0 K | 0 K"
+  "300 K × 0", "°C"                            => "-273.15 °C | 0 °C"
+  "2 mol × 0 × °C", "mol K"                    => "0 mol·K"
   "25 °C × -2", "K"                            => "-596.3 K | -50 K"
   "(-40 K)", "°C"                              => "-313.15 °C"
   "100 g × 4.184 J/g °C × 25 Δ°C", "kJ"        => "10.46 kJ"
@@ -97,7 +102,10 @@ test "a meaning that has no answer says why" {
       :reading,
       "As a reading, −273.15 °C is zero, and nothing can be divided",
     ),
-    ("2 × 0 °C", "K", :change, "As a change, 0 °C is zero, and multiplying by zero"),
+    ("2 K", "2 × 0 °C", :change, "As a change, 0 °C is zero, and multiplying by zero"),
+    ("2 ÷ 0 °C", "1/K", :change, "As a change, 0 °C is zero, and nothing can be divided"),
+    ("2 × 0 °C ÷ 0 °C", "1", :change, "Nothing can be divided by zero."),
+    ("2 × -273.15 °C", "K", :reading, "As a reading, −273.15 °C is zero, and multiplying by zero"),
     ("2/-40 °C", "1/K", :change, "As a change, −40 °C has a minus sign, and needs brackets"),
     ("2 K", "-40 °C", :change, "As a change, −40 °C has a minus sign, and needs brackets"),
   ] {

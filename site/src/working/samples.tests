@@ -267,7 +267,7 @@ pub fn Reaction.has_one_substance(self) -> Bool { pick(species, @from) == pick(s
 
 // Each # is a factor. Only a square takes its minus away.
 const factor_forms: List<Str> = [
-  " × #", "*#", " ÷ #", " / #", " × (#)", " ÷ (#)", " / (#)", "/(#)", " (#)", " × (#)^2", " (#)^-3",
+  " × #", "*#", " ÷ #", " / #", " × (#)", " ÷ (#)", " / (#)", "/(#)", " (#)", " × (#)^2", " (#)^-1",
   " × (# × 7)", " ÷ (7 / #)",
 ]
 

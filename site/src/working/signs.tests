@@ -1,5 +1,6 @@
 // Generated quantities with minuses in them, beside the same ones without.
 import ../numbers/fraction { Fraction }
+import ../reading/parser { read_quantity }
 import ../reading/samples as typing { Given, pick }
 import ../units/standard { standard_catalog }
 import ../units/writing
@@ -82,10 +83,25 @@ test "the chain, the words and the upper ruler have each minus on its own number
 }
 
 fn rewritten(quantity: Str) -> Text {
-  writing.field_text(standard_catalog, conversion_of(quantity, quantity).quantity)
+  writing.field_text(standard_catalog, read_quantity(standard_catalog, quantity, is_field: true))
+}
+
+test "a later factor of zero gets the answer that it would get first, and converts back" (
+  signed: Signed,
+  form: u8,
+) {
+  zero = pick([" × 0 kg", "*-0 kg", " × (0 kg)", " × 0 × 0 kg"], form)
+  target = "{signed.other_side(false)} lb"
+  there = conversion_of(signed.text() + zero, target)
+  first = conversion_of("0 kg × {signed.text()}", target)
+  expect there.outcome == :converted(Fraction(0)) and there.from.size == first.from.size
+  expect there.way_back(standard_catalog) is not none
 }
 
 test rewritten {
+  "-2 kg × 0 m/s^2"     => "0 m/s² × -2 kg"
+  "5 ft 3 in × 0 kg"    => "0 kg × 63 in"
+  "0 kg × 3 s × 0 m"    => "0 kg·m × 3 s"
   "(2 kg)(-9.8 m/s^2)"  => "2 kg × -9.8 m/s²"
   "(-2 kg)(-9.8 m/s^2)" => "-2 kg × -9.8 m/s²"
   "(2 kg)(3)(-4 m) s"   => "6 kg × -4 m·s"
