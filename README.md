@@ -158,7 +158,8 @@ writing and drawing are only tested. They take Stet's big integers on trust.
   numbers with any space beside their slash, as in `1 / 2 cup`, may be a fraction. When "I have" would
   be flipped, or is a zero that can't be, and its second reading converts without a flip, the page
   shows no number and offers that reading on a button. It tries each such slash by itself, and then
-  all of them at once.
+  all of them at once. A minus makes no difference, unless a later °C or °F may be a reading below
+  zero. Then a slash before a minus is taken as it's written, until you choose **A change**.
 - A fraction with no spaces is one number, so `1/4 s` is a quarter of a second, and is flipped to
   4 Hz. Write `1/(4 s)` for the other meaning.
 - Such a fraction is refused before a power of ten, with any sign for times, in both fields and in

@@ -1,6 +1,7 @@
 // A minus that starts a later factor is taken into the token after it. So the rest of the text is
 // read just as it would be without the minus, and only the sign differs.
 import ../units/catalog { Catalog }
+import ./lone_degrees { stands_alone }
 import ./parser { find_unit }
 import ./tokens { Minus, Token }
 
@@ -31,6 +32,17 @@ fn minus_before(catalog: Catalog, tokens: [Token], at: Size, is_target: Bool) ->
 
 fn starts_factor(token: Token) -> Bool {
   token.is_spaced_slash or token.kind is :times | :divided_by | :open
+}
+
+// Whether a later number is negative, and stands alone with a °C or °F.
+pub fn has_cold_degree(catalog: Catalog, signed: [Token]) -> Bool {
+  for at, token in signed {
+    if token.minus is none { continue }
+    size = degree_size(catalog, signed[at..]) else continue
+    if stands_alone(signed, at, at + size) { return true }
+  }
+
+  false
 }
 
 // How many tokens a number and its °C or °F take, if that's how these start.

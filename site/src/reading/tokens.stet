@@ -46,6 +46,8 @@ pub data Token {
   minus: Minus? = none,
 }
 
+pub fn Token.start(self) -> Size { @minus?.from else @from }
+
 // A thermometer's reading may have its minus where no other number can, as in J/-40 °C.
 pub data Minus { from: Size, is_only_for_reading: Bool = false }
 

@@ -1,14 +1,19 @@
 // Two forms of slash have a second reading: 1 / 2 cup may be a fraction, and 25 g/58.44 g/mol may
 // divide by the whole quantity. This rewrites the text so that it has only that meaning.
 import ../units/catalog { Catalog }
+import ./signs { has_cold_degree, with_signs }
 import ./tokens { Token, tokenize }
 
 // What to put in place of some bytes of the text.
 data Rewrite { from: Size, to: Size, text: Text }
 
 // Rereads each such slash by itself, and then all of them at once, as 1 / 2 in × 3 / 4 in needs.
-pub fn second_readings(catalog: Catalog, text: Str) -> List<Text> {
-  tokens = tokenize(text, catalog: catalog) catch _ { return [] }
+pub fn second_readings(catalog: Catalog, text: Str, may_have_readings: Bool) -> List<Text> {
+  plain = tokenize(text, catalog: catalog) catch _ { return [] }
+  signed = with_signs(catalog, plain, false)
+
+  // Where a thermometer may read below zero, a slash before a minus is only taken as it's written.
+  tokens = if may_have_readings and has_cold_degree(catalog, signed) { plain } else { signed }
   var readings = List<Text>(), together = List<Rewrite>()
   for at in 1..tokens.size {
     if not is_near_unit(tokens[at..]) { continue }
@@ -36,7 +41,7 @@ fn as_fraction(text: Str, tokens: [Token]) -> Rewrite? {
   if not (is_slash(text, slash) and is_between_numbers and has_space) { return none }
 
   // Closing up 1 million / 4 wouldn't make one number of it, so that gets brackets.
-  closed = "{typed(text, top)}/{typed(text, bottom)}"
+  closed = "{typed(text, top)}/{text[bottom.start()..bottom.to]}"
   is_one_number = (tokenize(closed).size == 1) catch _ { false }
   Rewrite {
     from: top.from,
@@ -54,28 +59,34 @@ fn as_division(text: Str, tokens: [Token]) -> Rewrite? {
   // In 25 g/2/58.44 g/mol, nobody means the fraction 2/58.44.
   if is_slash(text, next) and after_next.kind is :number(_) { return none }
   inner = try find_per(tokens, 2)
-  above = text[number.from..tokens[inner - 1].to]
-  Rewrite {
-    from: before.to,
-    to: (try tokens.get(inner + 1)).from,
-    text: " ÷ {above}{if is_slash(text, tokens[inner]) { "/" } else { " per " }}",
-  }
+  below = try tokens.get(inner + 1)
+  above = text[number.start()..tokens[inner - 1].to]
+  start = " ÷ {above}{if is_slash(text, tokens[inner]) { "/" } else { " per " }}"
+  if below.minus is none { return Rewrite { from: before.to, to: below.from, text: start } }
+
+  // After a slash that's closed up, a minus needs brackets.
+  to = tokens[end_of_sum(tokens, inner + 1) - 1].to
+  Rewrite { from: before.to, to, text: "{start}({text[below.start()..to]})" }
 }
 
 // Finds the first / or "per" in the factor that begins at `start`, outside any brackets.
 fn find_per(tokens: [Token], start: Size) -> Size? {
+  end = end_of_sum(tokens, start)
+  if tokens.get(end)?.kind == :per { end } else { none }
+}
+
+fn end_of_sum(tokens: [Token], start: Size) -> Size {
   var depth = 0
   for at in start..tokens.size {
     match tokens[at].kind {
-      :per if depth == 0 => return at
-      :times | :divided_by | :close if depth == 0 => return none
+      :per | :times | :divided_by | :close if depth == 0 => return at
       :open => depth += 1
       :close => depth -= 1
       else => continue
     }
   }
 
-  none
+  tokens.size
 }
 
 fn typed(text: Str, token: Token) -> Str { text[token.from..token.to] }

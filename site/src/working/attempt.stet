@@ -238,7 +238,7 @@ fn unflipped_reading(catalog: Catalog, question: Question, target: Measure) -> Q
     reading.target == question.target and converts_to(catalog, reading, target)
   }
 
-  for text in two_ways.second_readings(catalog, question.quantity) {
+  for text in two_ways.second_readings(catalog, question.quantity, question.sense != :change) {
     reading = Question { quantity: text, target: question.target }
     quantity = parser.read_quantity(catalog, text, is_field: true) catch _ { continue }
     sides = to_sides(catalog, reading, quantity, target) catch _ { continue }

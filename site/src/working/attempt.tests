@@ -30,6 +30,12 @@ test offered {
   "1/2 / 2 cup", "mL"                 => "(1/2 / 2) cup"
   "1 / 2 in × 3 / 4 in", "mm^2"       => "1/2 in × 3/4 in"
   "1 / 2 cup × 6 s × 1 / 3 s", "mL"   => "1/2 cup × 6 s × 1 / 3 s"
+  "1 / -2 cup", "mL"                  => "(1 / -2) cup"
+  "3 × -1 / 2 cup", "mL"              => "3 × -1/2 cup"
+  "-445 kJ / -890 kJ / mol", "mol"    => "-445 kJ ÷ -890 kJ/mol"
+  "40 L ÷ 8 L / -100 km × 2", "km"    => "40 L ÷ 8 L/(-100 km) × 2"
+  "4 m ÷ 2 m / -1 h 30 min", "h"      => "4 m ÷ 2 m/(-1 h 30 min)"
+  "1 / -2 °C/min", "K/s"              => "(1 / -2) °C/min"
   "30 mi / 2 gal", "L/100 km"         => "flipped"
   "40 L / 8 L/100 km", "1/km"         => "flipped"
   "25 g/(58.44 g)/mol", "mol"         => "flipped"
@@ -37,6 +43,16 @@ test offered {
   "1 ÷ 2 s", "s"                      => "flipped"
   "1 cup", "1 / 2 cup"                => "flipped"
   "1 / 2 cup", "g"                    => "nothing"
+}
+
+test "a negative reading is flipped as it's written, and a change gets its second reading" {
+  question = Question { quantity: "-30 K / -2 °C / min", target: "min" }
+  reading = Attempt(standard_catalog, Question { ..question, sense: :reading })
+  change = Attempt(standard_catalog, Question { ..question, sense: :change })
+  expect reading.conversion?.is_flipped() == true
+  further_on = Question { quantity: "1 / 2 per -5 °C", target: "1/K", sense: :reading }
+  expect Attempt(standard_catalog, further_on).conversion?.is_flipped() == true
+  expect change.second_reading?.quantity == "-30 K ÷ -2 °C/min"
 }
 
 const numbers: List<Str> = ["1", "3", "58.44", "2e3", "½", "million"]

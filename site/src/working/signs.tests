@@ -24,8 +24,10 @@ test "each minus turns the answer's sign, and changes nothing else, in either fi
   is_flipped: Bool,
 ) {
   other = signed.other_side(is_flipped)
-  if has_second_reading(signed.without_minuses(), other) { return }
   sign = Fraction(if signed.is_negative() { -1 } else { 1 })
+  is_offered = has_second_reading(signed.without_minuses(), other)
+  expect has_second_reading(signed.text(), other) == is_offered
+  if is_offered { return }
   expect amount_of(signed.text(), other) == amount_of(signed.without_minuses(), other).times(sign)
   expect amount_of(other, signed.text()) == amount_of(other, signed.without_minuses()).times(sign)
 }
