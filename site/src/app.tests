@@ -34,6 +34,20 @@ test "converting back returns the original, though the answer was shown rounded"
   expect typed(tab) == "1.8 m → ft + in"
 }
 
+test "an answer's only unit is plural if it's a word, unless the number is 1" {
+  tab = open_tab("/")
+  for (quantity, target, answer) in [
+    ("18 g H2O", "molecules", "≈ 6.01713 × 10²³ molecules H₂O"),
+    ("1 mi", "furlongs", "= 8 furlongs"),
+    ("220 yd", "furlongs", "= 1 furlong"),
+    ("1 mi", "ft", "= 5,280 ft"),
+  ] {
+    tab.type("I have", quantity)
+    tab.type("I want", target)
+    expect shown(tab, "#answer") == answer
+  }
+}
+
 test "zero miles per gallon has no answer" {
   tab = ask("0 mpg", "L/100 km")
   expect tab.is_visible("1 ÷ 0") and shown(tab, "#answer") == ""

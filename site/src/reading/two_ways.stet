@@ -62,7 +62,9 @@ fn as_division(text: Str, tokens: [Token]) -> Rewrite? {
   below = try tokens.get(inner + 1)
   above = text[number.start()..tokens[inner - 1].to]
   start = " ÷ {above}{if is_slash(text, tokens[inner]) { "/" } else { " per " }}"
-  if below.minus is none { return Rewrite { from: before.to, to: below.from, text: start } }
+  if below.minus is none {
+    return Rewrite { from: before.to, to: below.from, text: start }
+  }
 
   // After a slash that's closed up, a minus needs brackets.
   to = tokens[end_of_sum(tokens, inner + 1) - 1].to

@@ -349,6 +349,13 @@ pub fn Catalog.symbol(self, id: UnitId) -> Text {
   if @has_every_word(formula) { "{plain} of {formula}" } else { "{plain} {formula}" }
 }
 
+// A symbol only has a plural if it's a whole word, as "furlong" is and "ft" and "kbit" aren't.
+pub fn Catalog.plural_symbol(self, id: UnitId) -> Text {
+  (unit, symbol) = (@unit(id), @symbol(id))
+  name = unit.names.first_where(name => name.singular == unit.symbols[0]) else return symbol
+  if id.prefix is none { name.plural + symbol.trim_prefix(name.singular) } else { symbol }
+}
+
 pub fn Catalog.name(self, id: UnitId, is_plural: Bool = false) -> Text {
   name = @unit(id).names[0]
   plain = "{id.prefix?.name else ""}{if is_plural { name.plural } else { name.singular }}"

@@ -1,4 +1,5 @@
 // Writes quantities and measures as text that the parser can read back.
+import ../numbers/fraction { Fraction }
 import ../numbers/numerals { Digits }
 import ./catalog { Catalog }
 import ./mixed { Part }
@@ -26,6 +27,28 @@ pub fn write(catalog: Catalog, quantity: Quantity, digits: Digits? = none) -> Wr
     pieces: [piece],
     is_rounded: digits is some(count) and not numerals.fits(quantity.amount, count),
   }
+}
+
+// Writes the big answer, where a unit that's by itself agrees with its number, as in "8 furlongs".
+pub fn write_answer(catalog: Catalog, answer: Quantity, digits: Digits) -> Written {
+  var written = write(catalog, answer, digits: digits)
+  [term] = answer.measure.as_labeled().ratio().terms else return written
+  if answer.measure.mixed.is_empty()
+      and term.power.abs() == 1
+      and not count_of_unit(answer).is_one() {
+    edit piece = written.pieces[0]
+    piece.unit = piece.unit.replace(catalog.symbol(term.unit), catalog.plural_symbol(term.unit))
+  }
+
+  written
+}
+
+// The number that's written before a quantity's only unit, which is 2 in "4 × 2 cups".
+fn count_of_unit(quantity: Quantity) -> Fraction {
+  var ratios = copy quantity.measure.ratios
+  ratios[0].top = quantity.amount
+  ratio = ratios.first_where(ratio => not ratio.terms.is_empty()) else panic("it has a unit")
+  if ratio.below().is_empty() { ratio.top } else { ratio.bottom }
 }
 
 fn write_mixed(catalog: Catalog, quantity: Quantity, digits: Digits?) -> Written {

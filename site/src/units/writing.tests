@@ -35,6 +35,41 @@ test "a part that's too long to show is only cut short in an answer that's marke
   expect write(standard_catalog, quantity).text() == "83333333333333333333333333333 ft 4 in"
 }
 
+fn answered(top: Int, bottom: Int, target: Str) -> Text {
+  write_answer(standard_catalog, quantity_of(top, bottom, target), 4).text()
+}
+
+test answered {
+  1, 1, "days"              => "1 day"
+  0, 1, "day"               => "0 days"
+  -1, 1, "day"              => "−1 days"
+  1, 2, "cup"               => "0.5 cups"
+  100_001, 100_000, "day"   => "1.000 days"
+  2, 1, "century"           => "2 centuries"
+  2, 1, "short ton"         => "2 tons"
+  2, 1, "formula unit NaCl" => "2 formula units NaCl"
+  2, 1, "atom of Mg"        => "2 atoms of Mg"
+  2, 1, "gauss"             => "2 gauss"
+  2, 1, "feet"              => "2 ft"
+  2, 1, "btu"               => "2 Btu"
+  2, 1, "kilobits"          => "2 kbit"
+  2, 1, "furlong^2"         => "2 furlong²"
+  2, 1, "furlong/day"       => "2 furlong/day"
+  15, 1, "fortnight + day"  => "1 fortnight 1 day"
+  30, 1, "fortnight + day"  => "2 fortnight 2 day"
+  3, 1, "1/day"             => "3 per day"
+  3, 1, "1/(100 day)"       => "3 per 100 days"
+  4, 1, "2 cup"             => "4 × 2 cups"
+}
+
+test "any standard unit's answer can be typed back in" {
+  for unit in standard_catalog.units_in_use() {
+    measure = Measure { ratios: [Ratio { terms: [Term { unit }] }] }
+    text = write_answer(standard_catalog, Quantity { amount: Fraction(2), measure }, 4).text()
+    expect read_quantity(standard_catalog, text).measure == measure
+  }
+}
+
 const mixed_targets: List<Str> = ["ft + in", "h + min + s", "m + ft + in", "mi + ft", "mL + cc"]
 
 test "a mixed answer's written parts add up to it, or nearly if it's marked as rounded" (

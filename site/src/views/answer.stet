@@ -8,7 +8,7 @@ import ../working/notes
 const digit_choices: List<Digits> = [2, 3, 4, 5, 6, 8, 10, 15]
 
 pub view Answer(catalog: Catalog, conversion: Conversion, answer: Quantity, edit digits: Digits) {
-  live written = writing.write(catalog, answer, digits: @digits)
+  live written = writing.write_answer(catalog, answer, @digits)
 
   <header>
     <div>

@@ -18,12 +18,12 @@ fn add(tab: BrowserTab, name: Str, text: Str) {
 test "a new unit works at once, in the chain too, and after a reload" {
   tab = at_own_units("5 km", "laps")
   add(tab, " lap ", "400 m")
-  expect shown(tab, "#answer") == "= 12.5 lap"
+  expect shown(tab, "#answer") == "= 12.5 laps"
   expect shown(tab, ".chain li") == "5 km | × 1 lap over 0.4 km | = 12.5 lap"
   expect tab.value("Name") == "" and tab.is_disabled("Add unit")
   wait(1s)
   tab.reload()
-  expect shown(tab, "#answer") == "= 12.5 lap"
+  expect shown(tab, "#answer") == "= 12.5 laps"
 }
 
 test "a unit that's defined by a measured one converts to that exactly" {
@@ -38,7 +38,7 @@ test "an edit that closes a circle is refused, and changes nothing" {
   tab.type("Definition", "pizza/8")
   tab.click("Save changes to slice")
   expect shown(tab, "#refusal") == "A unit can't be defined through itself: slice → pizza → slice."
-  expect shown(tab, "#answer") == "= 24 slice"
+  expect shown(tab, "#answer") == "= 24 slices"
   tab.type("Definition", "100 g")
   expect shown(tab, "#refusal") == ""
   tab.click("Save changes to slice")
@@ -68,7 +68,7 @@ test "a unit that another needs can't be removed or renamed, and a removal can b
   tab.click("Remove pizza")
   expect (shown(tab, "#answer"), tab.value("Name")) == ("", "")
   tab.click("Undo")
-  expect shown(tab, "#answer") == "= 8 slice"
+  expect shown(tab, "#answer") == "= 8 slices"
 }
 
 test "a removal can be undone after another unit has taken over the name" {
@@ -90,7 +90,7 @@ test "two tabs can't make a circle between them" {
   first.click("Save changes to smoot")
   second.click("Save changes to slice")
   expect shown(second, "#refusal").ends_with("slice → smoot → pizza → slice.")
-  expect shown(second, "#answer") == "= 16 slice"
+  expect shown(second, "#answer") == "= 16 slices"
 }
 
 test "a form that's out of date doesn't overwrite what another tab has saved" {
@@ -175,7 +175,7 @@ test "a molecule that was saved earlier has no fault, and is used and listed in 
   tab = at_own_units("1 mol", "molecules")
   expect shown(tab, "#exactness") == "Exactly 602214076000000000000000 molecule"
   tab.store(:local, "own-units", `{"definitions":[{"name":"molecule","text":"1 mol / 6e23"}]}`)
-  expect (shown(tab, "#own-units .danger"), shown(tab, "#answer")) == ("", "= 6 × 10²³ molecule")
+  expect (shown(tab, "#own-units .danger"), shown(tab, "#answer")) == ("", "= 6 × 10²³ molecules")
   tab.click("All units")
   tab.type(css("input[type=search]"), "molecule")
   expect tab.count(css("tbody tr")) == 1

@@ -50,7 +50,7 @@ test "each sample in the help works" {
     "≈ 39.7982 g MgO",
     "≈ 0.427789 mol NaCl",
     "≈ 31.9122 g O₂",
-    "≈ 3.00856 × 10²³ molecule H₂O",
+    "≈ 3.00856 × 10²³ molecules H₂O",
   ]
 }
 
