@@ -11,6 +11,7 @@ table Topic | title: Str                    | text: Str | quantity: Str | target
   numbers   | "Numbers"                     | "1,500 and 2.5e-3 work, and so do 6 × 10^23, 3/8, 1½ and 2 million." | "1 3/8 in" | "mm"
   mixed     | "Mixed forms"                 | "Write the parts one after another. To get one back, join its units with + or “and”." | "7 lb 6 oz" | "kg + g"
   factors   | "Factors of your own"         | "Multiply or divide by another quantity with ×, * or ÷, and it joins the chain." | "20 min * 2.5 gal/min" | "L"
+  signs     | "Negative factors"            | "A minus can start “I have”. In either field it can also start a bracket, or follow ×, *, ÷ or a / with a space on both sides, as in a heat of reaction, gravity or cooling. Signs multiply as in arithmetic, so (-3 m/s)^2 is positive. A minus before a mixed form covers all of it, and there's no subtraction. A factor in “I have” can be zero too, and then goes first in the chain." | "16 g CH4 × -890 kJ/mol" | "kJ"
   degrees   | "Temperatures"                | "Among other factors, 25 °C may be a thermometer's reading or a change, so you're asked which. K and Δ°C, or deltaC, need no asking, and a degree in a unit such as J/g °C is always a change." | "100 g × 4.184 J/g °C × 25 deltaC" | "kJ"
   formulas  | "Naming a substance"          | "A formula can follow a unit of mass, moles or molarity, or a whole mixed form. Write elements in their proper case, with counts up to 999, brackets, and a hydrate's dot before a number, as in CuSO₄·5H₂O. Two formulas are one substance only if they're written alike." | "0.1 M NaOH × 25 mL" | "mmol"
   with_of   | "When it needs “of”"          | "“Of” is optional, unless the formula is also a unit. Mg is a megagram and K is a kelvin, so write g of Mg and mol of K. Definitions take no formulas." | "2.4 g of Mg" | "mol"

@@ -15,6 +15,7 @@ test "each example comes out as it does by hand" {
     "≈ 220.632 kPa",
     "≈ 2 h 58.9570 min",
     "≈ 0.997857 cm/min",
+    "≈ −887.615 kJ",
     "≈ 366.713 mm/h",
   ] {
     tab.click("Another example")
@@ -44,6 +45,7 @@ test "each sample in the help works" {
     "= 34.925 mm",
     "≈ 3 kg 345.244 g",
     "≈ 189.271 L",
+    "≈ −887.615 kJ",
     "= 10.46 kJ",
     "= 2.5 mmol NaOH",
     "≈ 0.0987451 mol of Mg",
