@@ -43,7 +43,7 @@ pub fn negate(edit ratio: Ratio, tokens: [Token]) {
       and has_one_number_first(tokens) {
     term.typed = typed.negated()
   } else {
-    ratio.top = ratio.top.negated()
+    ratio.top.negate()
   }
 }
 

@@ -88,7 +88,7 @@ fn quantity_in(catalog: Catalog, text: Str, source: Source) -> Quantity fails Pr
   var parser = Parser.new(catalog, text, source)
   is_negative = parser.eat(:minus)
   var ratios = parser.whole_text()
-  if is_negative { ratios[0].top = ratios[0].top.negated() }
+  if is_negative { ratios[0].top.negate() }
   if ratios[1..].any(ratio => ratio.top.is_zero()) {
     if not source.is_field {
       fail parser.problem_since(0, "Multiplying by zero leaves nothing to convert.")
@@ -107,7 +107,8 @@ fn Parser.with_zero_first(edit self, take ratios: List<Ratio>) -> List<Ratio> {
 
   // A degree that stood alone with the amount may still be a reading, and a step is still a step.
   if @source.may_have_readings and @is_only_degree(ratios[0]) {
-    ratios[0] = Ratio { terms: [Term { ..ratios[0].terms[0], typed: ratios[0].top }] }
+    edit first = ratios[0]
+    first.terms[0].typed = replace(edit first.top, Fraction(1))
   }
 
   var zero = multiplied_out(ratios.filter(ratio => ratio.top.is_zero()))
@@ -321,8 +322,9 @@ fn Parser.sum(edit self) -> List<Ratio> {
     parts.push(@to_part(start, multiplied_out(next)))
   }
 
-  total = @add_up(first, parts)
-  [if has_minus { Ratio { ..total, top: total.top.negated() } } else { total }]
+  var total = @add_up(first, parts)
+  if has_minus { total.top.negate() }
+  [total]
 }
 
 fn Parser.is_at_part(self) -> Bool { @next_kind() is some(:plus | :number(_)) }
