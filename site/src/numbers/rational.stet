@@ -82,6 +82,10 @@ pub spec fn Rational.raised_to(self, exponent: Int) -> Rational {
   }
 }
 
+pub spec fn Rational.sign(self) -> Int {
+  if @top < 0 { -1 } else if @top > 0 { 1 } else { 0 }
+}
+
 pub spec fn Rational.is_below(self, other: Rational) -> Bool {
   @top * other.bottom < other.top * @bottom
 }

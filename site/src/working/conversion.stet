@@ -6,7 +6,7 @@ import ../units/catalog { Catalog }
 import ../units/convert { Outcome, Scale, convert }
 import ../units/dimension { Dimension }
 import ../units/quantity { Measure, Quantity, Sense }
-import ../units/ratio { Term, UnitId, net }
+import ../units/ratio { Ratio, Term, UnitId, net, number_of_product }
 import ../units/writing
 import ./attempt { Attempt }
 import ./degrees
@@ -14,7 +14,7 @@ import ./factors { Factor, Route, equals_one, find_factors, multiplier, net_amon
 import ./matter {
   has_several, has_substance, in_grams, matches_with, measured_power, substance_power,
 }
-import ./meaning { are_alike, are_upside_down, how_much, in_base_units, is_thermometer }
+import ./meaning { are_alike, are_upside_down, how_much, in_base_units, is_thermometer, sign_of }
 import ./molar_mass { MolarMass, divisor_of, uses_of }
 import ./substances
 
@@ -191,6 +191,23 @@ pub proof fn there_and_back(catalog: Catalog, quantity: Quantity, target: Measur
     quantity.measure,
     target,
   )
+}
+
+// No minus is lost or gained, in either field, by a flip or by a molar mass. This leaves out two
+// bare thermometers, since 10 °F is below 0 °C.
+pub proof fn the_sign_is_right(catalog: Catalog, quantity: Quantity, target: Measure) {
+  require not (is_thermometer(catalog, quantity.measure) and is_thermometer(catalog, target))
+  claim if Conversion(catalog, quantity, target) returns shown
+      and shown.outcome.amount() is some(answer) {
+    sign_of(catalog, answer.worth(), target)
+      == sign_of(catalog, quantity.amount.worth(), quantity.measure)
+  }
+
+  answer = Conversion(catalog, quantity, target).outcome.amount() else return
+  only_numbers_have_signs(catalog, quantity.amount.worth(), quantity.measure, target)
+  only_numbers_have_signs(catalog, answer.worth(), target, quantity.measure)
+  given = how_much(catalog, quantity.amount.worth(), quantity.measure, target)
+  rational.signs_multiply(given, given)
 }
 
 // A question with no formula is answered just as it was before there were any.

@@ -86,6 +86,17 @@ pub spec fn how_much(
     .times(in_grams(catalog, measure.terms(), other.terms()))
 }
 
+// The signs of all the numbers in these fractions, above the bars and below, multiplied together.
+pub spec fn sign_of_factors(ratios: [Ratio]) -> Int {
+  last = ratios.last() else return 1
+  sign_of_factors(ratios[..ratios.size - 1]) * last.top.worth().sign() * last.bottom.worth().sign()
+}
+
+// The sign of an amount with its measure's factors. A reading is counted from absolute zero.
+pub spec fn sign_of(catalog: Catalog, amount: Rational, measure: Measure) -> Int {
+  amount.minus(zero_of(catalog, measure)).sign() * sign_of_factors(measure.ratios)
+}
+
 // Absolute zero is 273.15 K below where water freezes.
 pub spec fn absolute_zero(catalog: Catalog, unit: UnitId) -> Rational {
   :freezes_at(reading) = catalog.origin(unit) else return whole(0)

@@ -11,6 +11,10 @@ proof fn same_sign(a: Int, b: Int, c: Int, d: Int) {
   claim (a < 0) == (c < 0)
 }
 
+pub proof fn signs_multiply(a: Rational, b: Rational) {
+  claim a.times(b).sign() == a.sign() * b.sign() and b.inverse().sign() == b.sign()
+}
+
 pub proof fn floor_of_quotient(count: Int, top: Int, bottom: Int) {
   require 0 <= top - count * bottom < bottom
   claim whole(count).is_floor_of(quotient(top, bottom))

@@ -230,6 +230,41 @@ proof fn one_amount_for_each_weight(
   one_amount_for_each_value(catalog, a, b, measure, other)
 }
 
+proof fn factors_keep_their_signs(ratios: [Ratio]) {
+  claim number_of_product(ratios).sign() == meaning.sign_of_factors(ratios)
+
+  last = ratios.last() else return
+  earlier = ratios[..ratios.size - 1]
+  factors_keep_their_signs(earlier)
+  rational.signs_multiply(number_of_product(earlier), last.number())
+  rational.signs_multiply(last.top.worth(), last.bottom.worth())
+  rational.signs_multiply(last.top.worth(), last.bottom.worth().inverse())
+}
+
+// Every unit and every molar mass is more than zero.
+proof fn only_numbers_have_signs(
+  catalog: Catalog,
+  amount: Rational,
+  measure: Measure,
+  other: Measure,
+) {
+  require not (is_thermometer(catalog, measure) and is_thermometer(catalog, other))
+  claim how_much(catalog, amount, measure, other).sign() == sign_of(catalog, amount, measure)
+
+  factors_keep_their_signs(measure.ratios)
+  catalog.worth_is_positive(measure.terms())
+  molar_mass.grams_are_positive(catalog, measure.terms(), other.terms())
+  rational.signs_multiply(measure.number(), catalog.terms_worth(measure.terms()))
+  rational.signs_multiply(
+    amount.minus(meaning.zero_of(catalog, measure)),
+    meaning.size(catalog, measure),
+  )
+  rational.signs_multiply(
+    in_base_units(catalog, amount, measure, other),
+    in_grams(catalog, measure.terms(), other.terms()),
+  )
+}
+
 proof fn thermometers_have_no_moles(catalog: Catalog, measure: Measure) {
   claim if is_thermometer(catalog, measure) { molar_mass.has_no_moles(catalog, measure.terms()) }
 }
