@@ -184,6 +184,18 @@ test "a change, or a degree that isn't in doubt, is worth what it is in a defini
     == standard_catalog.size_of(defined)
 }
 
+test "in any jumble, with minuses and zeros, a change gets just the number that Δ°C would" (
+  first: u8,
+  rest: List<Factor>,
+) {
+  typed = jumble(first, rest)
+  units = (read_quantity(standard_catalog, typed, is_field: true) catch _ { return }).ratio().terms
+  dimension = standard_catalog.dimension_of(units)
+  target = "deltaC^{dimension.power("temperature")} s^{dimension.power("time")}"
+  expect amount_of(Question { quantity: typed, target, sense: :change })
+    == amount_of(Question { quantity: typed.replace("°", "Δ°"), target })
+}
+
 fn way_back(quantity: Str, target: Str, sense: Sense) -> Text {
   back = conversion_of(quantity, target, sense: sense).way_back(standard_catalog) else return "none"
   "{back.quantity} → {back.target}, {back.sense?.name else "no sense"}"
