@@ -86,6 +86,15 @@ writing and drawing are only tested. They take Stet's big integers on trust.
 - *Checked on every call:* the button that converts back is only enabled if the text that it would
   type gives the original amount. That fails for an answer that's past a field's limits.
 
+**The answer's sign is right, wherever the minus was typed.**
+- *Proved:* given the fractions that the parser made, the signs of all their numbers multiply to the
+  answer's, whichever field or side of a bar they're in, flipped or not, and through any molar mass. A
+  reading is counted from absolute zero there. This leaves out two bare thermometers.
+- *Only tested,* on generated text: that the parser puts each minus into those fractions, that a later
+  factor gets the answer that it would get first, that a zero is moved to the front, and that the
+  chain, the line under the field and the upper ruler show each minus on its number. Where a minus is
+  refused, and that it covers a mixed form, are tested on examples.
+
 **No number rests on a guess between a reading and a change.**
 - *Proved:* until you choose, there's no number if the parser has set a number and a degree apart, or
   if a field's amount stands alone with a °C or °F, unless both fields are bare. You're asked about no
@@ -170,7 +179,8 @@ writing and drawing are only tested. They take Stet's big integers on trust.
   as in "miles per (60 miles per hour)". A number there has a power of ten if an answer would.
 - A ratio that's typed after × is shown the way up that it was typed, in that line and on the rulers.
 - A divisor's number stays with its own unit, so `3e8 m/s / 500 nm` is shown as `m/s ÷ 500 nm`.
-  What's in brackets is multiplied out to one fraction, where that unit comes first under the bar.
+  What's in brackets is multiplied out to one fraction, where that unit comes first under the bar,
+  unless that would move a minus.
 - A `+` only makes a mixed form, and that's added up before anything is multiplied.
 - A `·` only joins units, or makes a number such as `6·10^23`. Before any other number it's refused,
   since that's under the bar in `mL/min·100 g`, and above it in `60 mi/h · 30 min`.
@@ -212,6 +222,7 @@ writing and drawing are only tested. They take Stet's big integers on trust.
 
 - A minus may start "I have". In either field it may also start a bracket, or follow `×`, `*`, `÷` or
   a slash with a space on both sides. It changes the sign, and nothing about how the rest is read.
+  On a reading it means below zero, in `× -(25 °C)` as in `× -25 °C`.
 - It covers all of a mixed form, so `3 × -5 ft 3 in` is −15 ft 9 in. A power takes in a minus that's
   inside its bracket, so `(-3 m)^2` is 9 m², and `-(3 m)^2` is −9 m².
 - A minus anywhere else is refused, since there's no subtraction. So is a negative part of a mixed
@@ -282,6 +293,7 @@ writing and drawing are only tested. They take Stet's big integers on trust.
   the chain, where one substance gets a mismatch.
 - A mistyped formula doesn't hold up a question that names no substance, and the page gives no reason
   beside the answer. So `12 g C × 1 mol C02 / 1 mol C` to `g C02`, with zeros, is 12 g·C², in coulombs.
+- A hyphen between two words is a space, so `2 kg x-gee` has no minus. `x -gee` and `x-9.8` have one.
 - A lapse rate such as `6.5 °C/1000 m` asks about its degree, since it has the same form as
   `25 °C/1 atm` in a gas law.
 - A field or a definition holds 1,000 characters, 50 brackets outside formulas, and 30 slashes,
