@@ -204,6 +204,8 @@ pub proof fn the_sign_is_right(catalog: Catalog, quantity: Quantity, target: Mea
   }
 
   answer = Conversion(catalog, quantity, target).outcome.amount() else return
+
+  // Each side has the sign of its numbers, and the two are equal or each other's reciprocal.
   only_numbers_have_signs(catalog, quantity.amount.worth(), quantity.measure, target)
   only_numbers_have_signs(catalog, answer.worth(), target, quantity.measure)
   given = how_much(catalog, quantity.amount.worth(), quantity.measure, target)
