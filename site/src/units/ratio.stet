@@ -113,7 +113,8 @@ pub fn Ratio.would_move_minus(self, other: Ratio) -> Bool {
 // Multiplies the last fraction, or starts another if that would move a minus.
 pub fn multiply_last(edit ratios: List<Ratio>, factor: Ratio) {
   if ratios[ratios.size - 1].would_move_minus(factor) { ratios.push(Ratio {}) }
-  ratios[ratios.size - 1] = ratios[ratios.size - 1].joined(factor)
+  last = ratios.pop() else panic("there's always a first fraction")
+  ratios.push(last.joined(factor))
 }
 
 // Multiplies out as far as that leaves each minus on its own number.
