@@ -1,0 +1,68 @@
+# Reviews
+
+## 2027-01-08, after "A factor can be negative"
+
+I tried about 400 questions by hand, on minuses, zeros, degrees, formulas and odd spacing. On the
+page I tried the box for what's missing, converting back, reloading, a phone's width, and own units
+with two tabs, circles and Undo. On 33,000 generated questions nothing panicked, every answer
+converted back, and what the slider types kept its meaning. Of 37,500 more, the 19,825 that had a
+number before the ticket all kept it. Contrived fields of 1,000 characters take up to about 5
+seconds to draw. I found no wrong arithmetic and no lost data. Each bug is in how text is read.
+
+### Bugs, worst first
+
+1. **A decimal point right after `x` is dropped.** `4x.5 L` to `L` should be 2, as `4 x .5 L` and
+   `4*.5 L` are, or be refused, as the point in `7lb.6oz` is. The page says "= 20 L".
+   `6"x.25"` to `in^2` is 150, and not 1.5. So too after "per" and "and": `5 ft and.5 in` is 65 in.
+   A unit defined as `6 in x.5 in` is saved, and is 30 in².
+
+2. **A minus before a bracket gives the wrong sign if the bracket starts with a reading.**
+   `-(25 °C × 0.1 kJ/K)` to `kJ`, with **A reading**, is the −TΔS of a homework problem. It should
+   be −29.815, since the minus is on the whole product, and that's what `-(0.1 kJ/K × 25 °C)` gets.
+   The page says "= 24.815 kJ", with −25 °C in the chain. As a later factor,
+   `2 mol × -(25 °C × 0.1 kJ/mol K)` is 49.63 kJ, and should be −59.63. The ticket says that the
+   sign is right wherever the minus was typed, and README.md only excepts a reading that's alone in
+   its bracket. The first form had its wrong number before the ticket, and the second is new.
+
+3. **A power of ten after a capital X is split from its number.** `18 g/6.02 X 10^23` to `g` should
+   be 2.99003 × 10⁻²³, as it is with `x` or `×`. README.md says that the power is under the bar
+   there. The page says 2.99003 × 10²³ g, and so it does with "times". `2.5 X 10^2 °C` to `°F` should
+   be 482, but the page asks, and gives 1,219.51 or 450. A unit defined as `1 mol / 6.02 X 10^23` is
+   1.66113 × 10²² mol. A mixed number loses its power with any sign: `1 m / 2 1/2 × 10^3` is 400 m,
+   where README.md's rule gives 0.0004.
+
+4. **The box for what's missing turns a doubtful slash over without a word.** Ask for `10 mi` in
+   `mph`. The page says "What's missing is time. Divide by it". Put in `1 / 2 h`. That should give
+   20 mph, as `1/2 h` does, or no number and the second reading, as `1 / 2 h` does in "I have".
+   The page multiplies by "1 per 2 h", and says "= 5 mph", exact and not flipped. For `0.5 M` in
+   `mol`, the volume `25 g/1.25 g/mL` gives 0.000025 mol, and not 0.01.
+
+5. **An oxidation state is weighed as iodine and vanadium.** `1 mol Cu(II)SO4` to `g` should be
+   159.602, or be refused, as README.md says that a charge is. The page says 413.402 g.
+   `52 mg Cr(VI)/L` to `mM` is 0.226246, and not 1.00008. Only the note on the molar mass shows why.
+
+6. **A new unit can take the spelling "atom".** Define `tom` as `6 ft`. Then `1 atom` to `m` should
+   still be a mismatch, since README.md says that a new unit can't take that name. The page says
+   1.8288 × 10⁻¹⁸ m, in "attotoms". `1 atom Cu` is refused, and `2 atoms Cu` to `g` can't be
+   converted back.
+
+### For the owner to decide
+
+Each follows a rule or a limit in README.md, and can give a student a wrong number.
+
+- **A reading that's taken as a change, without asking.** A unit defined as `8.314 J/mol K × 25 °C`
+  is 207.85 J/mol, and not 2,478.82. `1 mol × 0.08206 L atm/mol K × 25 °C/atm` is 2.0515 L, with a
+  note, though `25 °C/1 atm` and `25 °C ÷ atm` would be asked about.
+- **Potassium is offered for a forgotten temperature.** `2 mol × 8.314 J/mol K` to `J` offers
+  `J/mol of K`, and pressing that gives 16.628 J.
+- **A substance that's read as a unit.** `12 g C × 1 mol C02 / 1 mol C` to `g C02` is 12 g·C², with no
+  warning. `3 g H2/g K` to `mol H2/mol K` is 3, with "of" offered above it. A state after a space
+  isn't refused, so `0.5 M NaCl (l)` to `g` is 29.22, for one liter.
+- **A molar mass that hides a mistake, or a flip.** `58 g NaCl/kg` to `kg/mol` is 0.00338952, though
+  it's 0.992471 mol/kg. `2 g H2 × 2.016 g H2/mol H2 × 1 mol H2O/mol H2` to `g H2O` gets a number,
+  though its molar mass is upside down.
+- **A solvent that's named as the solute.** `1 mol NaCl ÷ 0.5 mol/kg` to `kg` is "2 kg NaCl".
+- **A minus that isn't one.** `2 kg x-gee` is +19.6133 N, and with a unit `$`, `3 x-$5` is +15 $.
+  `10 kg-2 kg` to `kg` isn't refused as subtraction, but is "Flipped = 0.1 kg".
+- **A fraction that's read as two divisions.** `5 mi/3/4 h` is 0.416667 mph, and `5 mi / 3/4 h` is
+  6.66667. In "I want", `1 / 2 cup` is one per two cups.
