@@ -30,24 +30,32 @@ server. These commands need Node 22.15 or later, and some of the tests need Chro
 
 ## The rules that it keeps
 
-The proofs are about calls that return, and don't rule out a panic or a call that never ends. They
-start from what the parser makes of the text, and stop at exact fractions. So reading, rounding,
-writing and drawing are only tested. They take Stet's big integers on trust.
+The proofs start once your text has been read, and stop at exact fractions. These gaps are in every
+rule below:
+
+- Reading the text is only tested, and text that's misread gets a wrong answer. REVIEWS.md lists the
+  known cases. The line under each field says how it was read.
+- Rounding, writing, drawing, the slider and saving your units are only tested.
+- It's only tested that the page shows a flip or a leftover once it's worked out, and that it gives an
+  answer once you've chosen a reading or a change.
+- If you choose **A change** and the answer is zero, that answer is only tested.
+- The proofs don't rule out a crash or a page that hangs, and take Stet's big integers on trust.
 
 **Units that measure different things are never converted, and the leftover is named.**
-- *Proved:* with no formula and no word that holds them up, two units are converted just when their
-  dimensions are equal. They're flipped just when their dimensions are opposite instead, and the
-  quantity isn't zero, though a doubtful flip is then held back, as below, and so is the number for a
-  doubtful degree. Any other pair gets no number, and a mismatch's leftover is exactly the quantity's
-  dimension divided by the target's. A compound's dimension follows from its parts, and every unit's
-  from its definition.
+- *Proved:* with no formula, two units are converted just when their dimensions are equal. They're
+  flipped just when their dimensions are opposite instead, and the quantity isn't zero. Any other pair
+  gets no number. The page may first ask about a word, a degree or a slash, as below.
+- *Proved:* the leftover is exactly the quantity's dimension divided by the target's. A compound's
+  dimension follows from its parts, and every unit's from its definition.
 - *Only tested:* the name that a leftover is given, such as "volume per mass".
 
 **One substance never turns into another, except by a ratio that you typed.**
-- *Proved:* a question whose fields can be read is held up just when it names a substance and has a
-  two-way or mistyped word, or has two different two-way words. It then gets no working, and isn't
-  asked about a degree or a slash. No second reading, guess or filled gap that's offered is held up.
-  The other rules here are about questions that aren't.
+
+A *two-way* word, such as the Mg of `g Mg`, may be a substance or a unit. A question that's *held up*
+gets no working until you've mended such a word. The other rules are about questions that aren't.
+- *Proved:* a question that can be read is held up in just two cases. Either it names a substance and
+  has a two-way word or a mistyped formula, or it has two different two-way words. In any other
+  question the word stays a unit, even if you meant a substance, as Limits shows.
 - *Only tested:* finding those words, with the exception for K, and the button that adds "of". On
   generated reactions between two substances, leaving out "of" gives the number that was meant or
   none, and nothing that the slider or converting back types is held up.
@@ -55,16 +63,16 @@ writing and drawing are only tested. They take Stet's big integers on trust.
   A question that isn't refused converts just when each substance has the same power on both sides, in
   mass and moles together, and so does every other kind. If they're all opposite instead, it flips as
   above.
-- *Proved:* with one, a question that isn't refused converts or flips just when its dimensions do so as
-  they are, or with the molar mass used once. Counting an unnamed unit as that substance changes no
-  number or unit.
+- *Proved:* with one substance, a question that isn't refused converts or flips just when its
+  dimensions allow that, as they are or with the molar mass used once. Counting an unnamed unit as that
+  substance changes no number or unit.
 - *Proved:* the answer is exactly as much as the quantity, or its reciprocal, with each mole counted as
   its substance's grams. Converting it back gives exactly the original. An answer that's called exact
   uses no molar mass, and a molar mass is the sum of each element's count times its weight.
 - *Proved:* a question with no formula uses no molar mass, and the rules for substances add nothing to
   it.
-- *Proved:* labeling a measure changes no number or unit. It leaves a substance out just when that was
-  assumed, and is on one of several units. That the page shows those labels is only tested.
+- *Proved:* writing substances beside the units changes no number or unit. A substance is left off just
+  when you didn't type it there, and the field has several units of mass, moles or molarity.
 - *Only tested:* finding and reading a formula, which units take one, the hints, that atoms are refused
   and nothing else is, and that an answer which needs no molar mass is called exact. Generated
   questions are compared with a plain model of these rules. That text with no formula is read as it was
@@ -87,22 +95,26 @@ writing and drawing are only tested. They take Stet's big integers on trust.
   type gives the original amount. That fails for an answer that's past a field's limits.
 
 **The answer's sign is right, wherever the minus was typed.**
-- *Proved:* given the fractions that the parser made, the signs of all their numbers multiply to the
-  answer's, whichever field or side of a bar they're in, flipped or not, and through any molar mass. A
-  reading is counted from absolute zero there. This leaves out two bare thermometers.
-- *Only tested,* on generated text: that the parser puts each minus into those fractions, that a later
-  factor gets the answer that it would get first, that a zero is moved to the front, and that the
-  chain, the line under the field and the upper ruler show each minus on its number. Where a minus is
-  refused, and that it covers a mixed form, are tested on examples.
+- *Proved:* once each minus has been given to a number, the signs of all the numbers multiply to the
+  answer's. That holds in both fields, on both sides of a bar, through a flip and through a molar mass.
+  A reading counts from absolute zero, so −25 °C isn't negative there. This leaves out a plain
+  conversion between thermometers, such as 10 °F to °C.
+- *Only tested:* which number gets each minus. That's known to be wrong for a reading in
+  `-(25 °C × 0.1 kJ/K)`, where the 25 gets the minus that's on the whole product.
+- *Only tested,* on generated text: that a later factor gets the answer that it would get first, that a
+  zero is moved to the front, and that the chain, the line under the field and the upper ruler show each
+  minus on its number. Where a minus is refused, and that it covers a mixed form, are tested on examples.
 
 **No number rests on a guess between a reading and a change.**
-- *Proved:* until you choose, there's no number if the parser has set a number and a degree apart, or
-  if a field's amount stands alone with a °C or °F, unless both fields are bare. You're asked about no
-  other question, and never about a mismatch.
+
+This is about a *doubtful* °C or °F, which stands alone with its number, as in `2 mol × 25 °C`, or is a
+field's whole unit. Two plain temperatures aren't doubtful. A degree in `25 °C/atm`, or in a unit of
+yours, is taken as a change without asking.
+- *Proved:* once a degree is found to be doubtful, there's no number until you choose. You're asked
+  about no other question, and never about a mismatch.
 - *Proved:* your choice covers each of those degrees, in both fields, and changes no other factor. As
-  a reading, each is counted from absolute zero, and none is below that. This leaves out a change in a
-  quantity whose amount is zero, which is only tested.
-- *Only tested,* on generated text: which degrees the parser sets apart, that a reading gets the answer
+  a reading, each is counted from absolute zero, and none is below that.
+- *Only tested,* on generated text: finding the doubtful degrees, that a reading gets the answer
   that kelvins would, that a change gets the one that Δ°C would, and that the text which converts back
   returns the original. How long a choice lasts is tested on examples.
 
@@ -131,24 +143,31 @@ writing and drawing are only tested. They take Stet's big integers on trust.
   circle, however the text was read.
 
 **The chain is honest.**
-- *Proved:* each factor but a molar mass equals one. Once any molar masses are in the quantity, that
-  times the factors is exactly the answer, and their units cancel down to the target's.
+- *Proved:* each factor that the page adds equals one, apart from a molar mass. The quantity times any
+  molar masses and those factors is exactly the answer, and their units cancel down to the target's.
   That covers both lengths of chain, a flipped quantity, and a thermometer's degrees from freezing or
-  from absolute zero. As much of each unit is struck above the bars as below them, and no pair that
-  could cancel is left.
+  from absolute zero.
+- *Proved:* as much of each unit is struck above the bars as below them, and no pair that could cancel
+  is left.
 - *Only tested:* that the fractions as they're drawn say the same, which is tried on generated
   conversions, with thermometers, both choices and molar masses. So is that no factor of the page's has
   two substances in it. The rulers are only tested too.
 
 **A slash is read by the rules below, and a doubtful flip is refused.**
-- *Proved:* a second reading that's offered on a button converts without a flip, and no number is
-  given beside it. After a mismatch, a guess such as "68 °F → °C" converts without a flip too, and so
-  do a quantity whose gap you've filled and one that "of" is added to. These hold because each is
-  *checked on every call* before it's offered. Any of them may still ask about a degree first.
+- *Proved:* no number is given beside a slash's second reading, such as `1/2 cup` for `1 / 2 cup`.
+- *Only tested,* on generated text: finding a second reading. Only "I have" gets one, so the box for
+  what's missing takes `1 / 2 h` as one per two hours, with no warning.
 - *Only tested,* on generated text: dividing by a quantity with a spaced slash gives the same answer
-  as dividing by it in brackets, and that converts back exactly, flipped or not. So is finding a
-  second reading, and that the line under a field means what was typed, with each ratio after × the
-  right way up. Finding a guess or a filler is tested on examples.
+  as dividing by it in brackets, and that converts back exactly, flipped or not. So is that the line
+  under a field means what was typed, with each ratio after × the right way up.
+
+**A question that the page offers in place of yours converts.**
+- *Checked on every call:* a second reading, a guess such as "68 °F → °C", an offer of "of" and a filled
+  gap each convert without a flip, and aren't held up. It's proved that none of them skips that check.
+  They may still ask about a degree first. The button on a question that's held up has no such check,
+  and may lead to a mismatch.
+- *Only tested,* on examples: finding a guess or a filler, and that a filled gap has the quantity that
+  you put in.
 
 ## Choices that you might notice
 
