@@ -35,7 +35,8 @@ seconds to draw. I found no wrong arithmetic and no lost data. Each bug is in ho
    `mph`. The page says "What's missing is time. Divide by it". Put in `1 / 2 h`. That should give
    20 mph, as `1/2 h` does, or no number and the second reading, as `1 / 2 h` does in "I have".
    The page multiplies by "1 per 2 h", and says "= 5 mph", exact and not flipped. For `0.5 M` in
-   `mol`, the volume `25 g/1.25 g/mL` gives 0.000025 mol, and not 0.01.
+   `mol`, the volume `25 g/1.25 g/mL` gives 0.000025 mol, and not 0.01. A test in gap.tests expects
+   this reading of `1 / 3 s`, so it may be deliberate, but README.md didn't list it as a limit.
 
 5. **An oxidation state is weighed as iodine and vanadium.** `1 mol Cu(II)SO4` to `g` should be
    159.602, or be refused, as README.md says that a charge is. The page says 413.402 g.
