@@ -67,3 +67,65 @@ Each follows a rule or a limit in README.md, and can give a student a wrong numb
   `10 kg-2 kg` to `kg` isn't refused as subtraction, but is "Flipped = 0.1 kg".
 - **A fraction that's read as two divisions.** `5 mi/3/4 h` is 0.416667 mph, and `5 mi / 3/4 h` is
   6.66667. In "I want", `1 / 2 cup` is one per two cups.
+
+## 2027-01-08, a second look
+
+I looked where the review above didn't: at what the page types for you, through its suggestions and
+guesses, and at clicking twice, ions, odd addresses, full storage and a list of 400 own units. I tried
+about 130 questions and 100 misspelled units by hand. I also ran 24,000 generated questions with own
+units, currencies and stray Unicode, and none panicked. Of the 8,400 or so that had an answer, all
+converted back but the contrived `10 ° × C`, whose button is disabled. I found no wrong arithmetic.
+The six bugs above haven't been fixed, and these six are new.
+
+### Bugs, worst first
+
+1. **The offer of "°C" for "C" takes a reading as a change, without asking.** Type
+   `(2 mol)(8.314 J/mol K)(25 C)` to `J`. The page says that C is the coulomb, and offers a button.
+   Pressing it should ask which the degree is, as `(25 °C)` does there, and **A reading** is
+   4,957.64 J. But the button types `415.7 mol·J·°C/(mol·K)`, and the page says "= 415.7 J", exact.
+   Her own numbers are gone, and there's no choice to press. A note says that the degree is a step.
+   This breaks "No number rests on a guess between a reading and a change". In the same way,
+   `2 atm × 5 L/(0.08206 L atm/mol K × 25 C)` to `mol` gives 4.87448, and not 0.408727, and
+   `1 mol × 0.08206 L atm/mol K × 25 C / 1 atm` to `L` gives 2.0515, and not 24.4662.
+
+2. **A suggestion drops or changes a prefix, and Tab accepts it.** Type `4.7 kohms`, with `ohm`
+   wanted, and press Tab to move on. That should be 4,700, or stay refused. The field becomes
+   `4.7 Ω`, which is the only suggestion, and the page says "= 4.7 Ω". So too `5 mmoles` becomes
+   `5 mol`, `500 Mbytes` becomes `500 B`, and `1013 mbars` becomes `1013 bar`. A capital M turns into
+   milli, so `200 Mpa` to `psi` is 0.0000290075, and not 29,007.5, and `100 Mhz` is 0.1 Hz. Bytes turn
+   into bits, so `10 MBps` is 1.25 MB/s. Enter does the same, and so does "I want".
+
+3. **An ion's charge is read as a power.** README.md says that a charge is refused, and `Cl-` is. But
+   `0.1 M NO3^-1` to `g/L` is "Flipped ≈ 620.04 g NO₃/L", where it should be refused or be 6.2004.
+   `2 mol Cl⁻¹` to `g` is "Flipped ≈ 17.725 g Cl", and not 70.9. With the ion in both fields there
+   isn't even a flip: `2 mol CaCl2 × 2 mol Cl^-1 / 1 mol CaCl2` to `g Cl^-1` is "0.112835 per g Cl",
+   and not 141.8 g.
+
+4. **A double click on Remove removes two units.** Add `lap` as `400 m`, and then `keg` as
+   `15.5 gal`. Double-click the trash can beside `lap`. Only `lap` should go, but `keg` goes too, and
+   that's saved. Each gets an Undo, which lasts 10 seconds or until a reload. Seen in Chromium.
+
+5. **A bracket after a mixed form multiplies only its last part.** `5 ft 11 in (2)` to `ft + in`
+   should be 11 ft 10 in, as it is with `× 2`, or be refused. README.md says that a mixed form is
+   added up before anything is multiplied. The page says "= 6 ft 10 in". `1 h 30 min (3)` is 2.5 h,
+   and not 4.5. The line under the field doesn't show the factor, and a note has "5 ft 22 in".
+
+6. **A British ton is a US ton of uranium and potassium.** `1 ton (UK)` to `kg` should be 1,016.05, as
+   `1 long ton` is, or be refused. The page says "≈ 907.185 kg (UK)", and `1000 kg` to `ton (UK)` is
+   "1.10231 tons (UK)", and not 0.984207. `1 ton UK` is "= 2,000 lb UK". The refusal of `1 UK ton`
+   leads there, since its hint is to put UK right after a unit of mass.
+
+### For the owner to decide
+
+Each follows a rule or a limit in README.md, and can give a student a wrong number or lose a unit.
+
+- **A refused Undo can't be tried again.** Remove `pizza` and then `slice`, and undo them in that
+  order. The first is refused, since "slices" isn't known yet, and its button goes. So `slice` comes
+  back, and `pizza` is lost.
+- **Two coulombs that cancel.** `2 L × 50 C/25 C` to `L` is 4, with no offer of °C. As readings, it's
+  2.16770.
+- **A slip that makes a good formula.** `18 g H20`, with a zero, is 0.892857 mol H₂₀. The isotope in
+  `1 mol U235` weighs 55,937.1 g. `10 g H2 × 1 mol O^2 / 2 mol H2` to `g O^2` is 634.841 (g O)².
+- **A number in words beside a slash.** `10 mg/5 parts per million` is 2 × 10⁻¹² kg, and
+  `10 mg/5 ppm` is 2 kg. `5/100 thousand` is 50,000,000 ppm, and `5 per 100 thousand` is 50.
+- **A fraction whose 2 is read as a power.** `7lb2/3oz` is 37.3333 lb, and `7 lb 2/3 oz` is 7.04167.
