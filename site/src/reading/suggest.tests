@@ -14,3 +14,15 @@ expect symbols("kilo").starts_with("km kg ")
 expect symbols("kgs") == "kg"
 expect symbols("qqq") == ""
 expect symbols("parts") == "ppm ppb"
+
+fn first_symbol(word: Str) -> Text { symbols(word).cut(' ').0 }
+
+test first_symbol {
+  "Mpa"    => "MPa"
+  "kohms"  => "kΩ"
+  "mmoles" => "mmol"
+  "Mbytes" => "MB"
+  "mbars"  => "mbar"
+  "Mhz"    => "MHz"
+  "furl"   => "furlong"
+}

@@ -27,3 +27,11 @@ test "Enter after parts per million doesn't divide by a million again" {
   tab.press("enter")
   expect (typed(tab), shown(tab, "#answer")) == ("5 parts per million → ppb", "= 5,000 ppb")
 }
+
+test "a click takes a suggestion, with the prefix that was typed" {
+  tab = ask("", "ohm")
+  tab.type("I have", "4.7 kohms")
+  tab.click(css("[role=option]:first-child"))
+  expect typed(tab) == "4.7 kΩ → ohm"
+  expect shown(tab, "#answer, #exactness") == "= 4,700 Ω | Exact, with nothing rounded."
+}
