@@ -1,3 +1,4 @@
+import ../own/definitions { Definition }
 import ../units/standard { standard_catalog }
 
 fn symbols(word: Str) -> Text {
@@ -25,4 +26,38 @@ test first_symbol {
   "mbars"  => "mbar"
   "Mhz"    => "MHz"
   "furl"   => "furlong"
+}
+
+const own_catalog: Catalog =
+  definitions.build([Definition { name: "smoot", text: "67 in" }]).catalog
+
+// Each bit of `capitals` gives one letter its case.
+fn in_any_case(spelling: Str, capitals: u16) -> Text {
+  var text = ""
+  for at, letter in spelling.char_list() {
+    is_capital = (capitals >> (at % 16)) & 1 == 1
+    text.push_char(if is_capital { unicode.upper_char(letter) } else { unicode.lower_char(letter) })
+  }
+
+  text
+}
+
+test "the first suggestion keeps a prefix, however the unit after it is spelled" (
+  choice: u8,
+  prefix: Prefix,
+  capitals: u16,
+) {
+  takers = own_catalog.units_in_use().filter(id => own_catalog.unit(id).prefixes.has(prefix))
+  meant = UnitId { ..takers[choice % takers.size], prefix }
+  unit = own_catalog.unit(meant)
+  for start in prefix.typed_symbols() {
+    for spelling in unit.symbols + unit.names.flat_map(name => [name.singular, name.plural]) {
+      word = start + in_any_case(spelling, capitals)
+
+      // Nothing is suggested for a known word, and "dah" is both a dAh and a daH.
+      if own_catalog.find(word) is not none or word == "dah" { continue }
+      first = suggest(own_catalog, word).first() else panic("{word} gets no suggestion")
+      expect (word, own_catalog.find(first.symbol)) == (word, meant)
+    }
+  }
 }
