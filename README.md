@@ -11,6 +11,7 @@ with the canceled units struck through, above two aligned rulers that you can dr
 - If two units don't match, the page names what's left over, and lets you supply what's missing.
 - If a word could be a substance or a unit, as Mg can, and that may matter, the page asks.
 - Name a substance, as in `25 g NaCl`, and its molar mass joins the chain where it's needed.
+- A word that isn't known gets a list of the units that you may have meant.
 - The button between the fields converts the exact answer back.
 - Under **Your units**, define your own, or whole new kinds of thing. They're kept in the browser.
 
@@ -236,6 +237,20 @@ yours, is taken as a change without asking.
 - If your saved units can't be read, the starters stand in, and **Your units** says so. What was saved
   is left alone until you save a change, which replaces it.
 - The address has the question but not your units, so a link that uses one works only for you.
+
+## Suggestions
+
+- In either field, the first word that isn't known gets up to six suggestions, which may be units of
+  yours. Taking one replaces just that word, with the unit's symbol.
+- If the word is a prefix's symbol, in its proper case, before the name or symbol of a unit that takes
+  it, in any case, then that unit with that prefix is first. So `Mpa` leads with MPa, and `kohms` with
+  kΩ. Next come symbols that differ only in case, and then units that the word begins. Misspellings
+  are only suggested if there's nothing else.
+- A suggestion goes by spelling alone, and not by what would convert, so read its name before you take
+  it. `MBps` leads with Mbps, which is bits, and `pa` with the picoampere. One for a prefix in the
+  wrong case or a misspelled unit may have another prefix, or none, as Ω has for `Kohms`.
+- A word that's a unit already gets none, so `200 mPa` stays in millipascals. Nor are there any in a
+  definition, or in the box for what's missing.
 
 ## Negative and zero factors
 

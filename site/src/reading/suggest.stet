@@ -1,6 +1,6 @@
 // Guesses which units someone might mean by a word that's unfinished or misspelled.
 import unicode
-import ../units/catalog { Catalog }
+import ../units/catalog { Catalog, Unit }
 import ../units/prefix { Prefix }
 import ../units/ratio { UnitId }
 
@@ -9,12 +9,17 @@ const max_suggestions = 6
 pub data Suggestion { symbol: Text, name: Text }
 
 // The best reason for a suggestion comes first.
-type Likeness = differs_in_case | unfinished | misspelled
+type Likeness = keeps_prefix | differs_in_case | unfinished | misspelled
 
 pub fn suggest(catalog: Catalog, typed: Str) -> List<Suggestion> {
   word = unicode.lower(typed)
   var found =
     candidates(catalog, word).filter_map(unit => (try likeness(catalog, unit, word), unit))
+  for unit in after_prefix_symbol(catalog, typed) {
+    found.retain(((_, other)) => other != unit)
+    found.push((:keeps_prefix, unit))
+  }
+
   if found.any(((reason, _)) => reason != :misspelled) {
     found.retain(((reason, _)) => reason != :misspelled)
   }
@@ -22,6 +27,30 @@ pub fn suggest(catalog: Catalog, typed: Str) -> List<Suggestion> {
   found.sort_by(((reason, unit)) => (Int(reason), unit.index))
   found.first_items(max_suggestions)
     .map(((_, unit)) => Suggestion { symbol: catalog.symbol(unit), name: catalog.name(unit) })
+}
+
+// Finds the units that the word spells after a prefix's symbol, as Mpa and kohms do. Only the
+// prefix has to be in its proper case, since an M isn't an m.
+fn after_prefix_symbol(catalog: Catalog, typed: Str) -> List<UnitId> {
+  var units = List<UnitId>()
+  for prefix in Prefix.all {
+    for symbol in prefix.typed_symbols() {
+      rest = unicode.lower(typed.strip_prefix(symbol) else continue)
+      for id in catalog.units_in_use() {
+        unit = catalog.unit(id)
+        if unit.prefixes.has(prefix) and is_spelled(unit, rest) {
+          units.push(UnitId { ..id, prefix })
+        }
+      }
+    }
+  }
+
+  units
+}
+
+fn is_spelled(unit: Unit, word: Str) -> Bool {
+  spellings = unit.symbols + unit.names.flat_map(name => [name.singular, name.plural])
+  spellings.any(spelling => unicode.lower(spelling) == word)
 }
 
 fn candidates(catalog: Catalog, word: Str) -> List<UnitId> {
