@@ -35,3 +35,25 @@ test "a click takes a suggestion, with the prefix that was typed" {
   expect typed(tab) == "4.7 kΩ → ohm"
   expect shown(tab, "#answer, #exactness") == "= 4,700 Ω | Exact, with nothing rounded."
 }
+
+test "Tab and Enter only take a suggestion that the arrow keys have moved to" {
+  (field, other, next) = each(("I have", "I want", "I want"), ("I want", "I have", "Examples"))
+  tab = ask("", "")
+  tab.type(other, "psi")
+  tab.type(field, "200 Mpa")
+  tab.press("tab")
+  expect (tab.value(field), shown(tab, "#answer")) == ("200 Mpa", "")
+  expect tab.is_focused(next)
+  tab.type(field, "200 Mpa")
+  tab.press("enter")
+  expect (tab.value(field), shown(tab, "#answer")) == ("200 Mpa", "")
+  for key in ["enter", "tab"] {
+    tab.type(field, "200 Mpa")
+    tab.press("down")
+    tab.press(key)
+    expect tab.value(field) == "200 MPa" and tab.is_focused(field)
+  }
+
+  expect shown(tab, "#answer")
+    == if field == "I have" { "≈ 29,007.5 psi" } else { "≈ 0.0000344738 × 200 MPa" }
+}
