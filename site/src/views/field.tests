@@ -37,6 +37,7 @@ test "a click takes a suggestion, with the prefix that was typed" {
 }
 
 test "Tab and Enter only take a suggestion that the arrow keys have moved to" {
+  set_time_limit(120s)
   (field, other, next) = each(("I have", "I want", "I want"), ("I want", "I have", "Examples"))
   tab = ask("", "")
   tab.type(other, "psi")
@@ -56,4 +57,36 @@ test "Tab and Enter only take a suggestion that the arrow keys have moved to" {
 
   expect shown(tab, "#answer")
     == if field == "I have" { "≈ 29,007.5 psi" } else { "≈ 0.0000344738 × 200 MPa" }
+}
+
+const keys: List<Str> = "down|up|escape|left|home|end|pagedown|pageup|shift+tab".split_text("|")
+
+test "no suggestion enters a field unless it was picked, whatever comes before Tab or Enter" {
+  set_time_limit(240s)
+  (field, last_key) = (each("I have", "I want"), each("tab", "enter"))
+  tab = ask("", "")
+  for has_moved in [false, true] {
+    for step in keys + ["retype", "hover", "leave"] {
+      tab.type(field, "Mpa")
+      if has_moved { tab.press("down") }
+      match step {
+        "retype" => tab.type(field, "Mpa")
+        "hover" => tab.hover(css("[role=option]:last-child"))
+        "leave" => tab.focus("Another example")
+        else => tab.press(step)
+      }
+
+      expect (step, tab.value(field)) == (step, "Mpa")
+      tab.press_in(field, last_key)
+
+      // Up from the first suggestion goes back to the text.
+      is_picked = if has_moved {
+        step is "down" | "hover" | "pagedown" | "pageup"
+      } else {
+        step is "down" | "up"
+      }
+
+      expect (step, has_moved, tab.value(field) is "MPa" | "mPa") == (step, has_moved, is_picked)
+    }
+  }
 }
