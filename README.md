@@ -242,6 +242,8 @@ yours, is taken as a change without asking.
 
 - In either field, the first word that isn't known gets up to six suggestions, which may be units of
   yours. Taking one replaces just that word, with the unit's symbol.
+- A click takes a suggestion. Tab and Enter only take one that you've moved to with the arrow keys, and
+  otherwise leave your text alone.
 - If the word is a prefix's symbol, in its proper case, before the name or symbol of a unit that takes
   it, in any case, then that unit with that prefix is first. So `Mpa` leads with MPa, and `kohms` with
   kΩ. Next come symbols that differ only in case, and then units that the word begins. Misspellings

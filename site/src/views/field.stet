@@ -16,13 +16,24 @@ pub view Field(
 ) {
   live fault = if status is :unreadable(problem) { some(problem) } else { none }
   live offered = if @fault?.unknown_word is some(word) { suggest(catalog, word) } else { [] }
-  live list = combobox.choices(@offered, mode: :in_text, on.pick: insert(value))
+  live list = combobox.choices(@offered, mode: :suggest, on.pick: insert(value))
 
   fn insert(suggestion: Suggestion) {
     word = copy (@fault else return)
     start = "{text[..word.from]}{suggestion.symbol}"
     on.rewrite("{start}{text[word.to..]}")
     Window.place_caret(id, start)
+  }
+
+  // No suggestion is active until an arrow key has moved to it. The list takes that one on Enter,
+  // but not on Tab, and would make one active for someone who's only paging down.
+  fn press(key: KeyEvent) {
+    if key.key == "Tab" and not key.shift and @list.active is some(position) {
+      key.prevent_default()
+      @list.pick(position)
+    } else if key.key is not "PageUp" | "PageDown" {
+      _ = @list.press(key)
+    }
   }
 
   <div class="field">
@@ -43,7 +54,7 @@ pub view Field(
         @list.start_over()
         on.rewrite(value)
       }
-      on.keydown={_ = @list.press(event)}
+      on.keydown={press(event)}
       on.blur={@list.close()}
     />
     <combobox.Listbox list={@list}>

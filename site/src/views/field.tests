@@ -7,6 +7,7 @@ test "a suggestion replaces just the word that isn't known" {
   tab = ask("", "km/h")
   tab.type("I have", "3 µm × 2 furl/µm/min")
   expect shown(tab, "[role=option]") == "furlong furlong"
+  tab.press("down")
   tab.press("enter")
   expect typed(tab) == "3 µm × 2 furlong/µm/min → km/h"
   expect (shown(tab, "[role=option]"), shown(tab, "#answer")) == ("", "≈ 72.4205 km/h")
