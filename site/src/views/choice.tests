@@ -163,3 +163,25 @@ test "the choice and a long chain of readings fit a phone" {
   expect shown(tab, "#answer") != ""
   for part in ["html", "#choice", ".chain"] { expect not tab.overflows_horizontally(css(part)) }
 }
+
+test "the offer of °C only adds degree signs, and then the page asks" {
+  tab = ask("(2 mol)(8.314 J/mol K)(25 C)", "J")
+  tab.click(css("#guess button"))
+  expect typed(tab) == "(2 mol)(8.314 J/mol K)(25 °C) → J" and is_asking(tab)
+  tab.click("A reading")
+  expect shown(tab, "#exactness") == "Exactly 4,957.6382 J"
+  tab.click("A change")
+  expect shown(tab, "#answer, #exactness") == "= 415.7 J | Exact, with nothing rounded."
+}
+
+test "a gas law with a plain C or F gets its reading by the offer" {
+  (quantity, target, answer) = each(
+    ("2 atm × 5 L/(0.08206 L atm/mol K × 25 C)", "mol", "≈ 0.408727 mol"),
+    ("1 mol × 0.08206 L atm/mol K × 25 C / 1 atm", "L", "≈ 24.4662 L"),
+    ("1 mol × 0.08206 L atm/mol K × 77F / 1 atm", "L", "≈ 24.4662 L"),
+  )
+  tab = ask(quantity, target)
+  tab.click(css("#guess button"))
+  tab.click("A reading")
+  expect shown(tab, "#answer") == answer
+}
