@@ -1,0 +1,51 @@
+import ../units/quantity { Sense }
+import ../units/standard { standard_catalog }
+import ./attempt { converts }
+import ./samples { Homework }
+
+// What's offered, if the question is a mismatch and the one that was meant converts.
+fn offer_for(typed: Question, meant: Question) -> Question? {
+  conversion = try Attempt(standard_catalog, typed).conversion
+  if conversion.outcome is not :mismatched(_) or not converts(standard_catalog, meant) {
+    return none
+  }
+
+  guess(standard_catalog, typed, conversion)?.question else panic("nothing is offered")
+}
+
+fn without_signs(text: Str) -> Text { text.replace("°C", "C").replace("°F", "F") }
+
+test "the offer of degrees is what was typed, with its signs put back, and asks" (
+  homework: Homework,
+) {
+  meant = homework.as_typed()
+  typed = Question { quantity: without_signs(meant.quantity), target: without_signs(meant.target) }
+  offered = offer_for(typed, meant) else return
+  expect offered == meant and Attempt(standard_catalog, offered).is_doubtful
+}
+
+// Each has a slip in "I have", what was meant by it, and what that adds to the target.
+const slips: List<(Str, Str, Str)> = [
+  ("8 oz", "8 fl oz", "mL"), ("3 lb", "3 lbf", "N"), ("2 J/F", "2 J/°F", "J/K"),
+]
+
+test "no offer settles a doubtful degree, or changes the answer to either choice" (
+  homework: Homework,
+  slip: u8,
+) {
+  (mistaken, mended, unit) = slips[slip % slips.size]
+  problem = homework.as_typed()
+  meant = Question {
+    quantity: "{problem.quantity} × {mended}",
+    target: "{problem.target} × 1 {unit}",
+  }
+
+  typed = Question { ..meant, quantity: "{problem.quantity} × {mistaken}" }
+  offered = offer_for(typed, meant) else return
+  expect Attempt(standard_catalog, offered).conversion is none
+  for sense in [Sense.reading, :change] {
+    right = Attempt(standard_catalog, Question { ..meant, sense }).conversion else continue
+    expect Attempt(standard_catalog, Question { ..offered, sense }).conversion?.outcome
+      == right.outcome
+  }
+}
