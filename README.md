@@ -117,7 +117,8 @@ yours, is taken as a change without asking.
   a reading, each is counted from absolute zero, and none is below that.
 - *Only tested,* on generated text: finding the doubtful degrees, that a reading gets the answer
   that kelvins would, that a change gets the one that Δ°C would, and that the text which converts back
-  returns the original. How long a choice lasts is tested on examples.
+  returns the original. So is that the offer of °C only adds degree signs, and that neither it nor an
+  offer of fl oz or lbf settles a degree. How long a choice lasts is tested on examples.
 
 **A mixed answer's parts add up to it.**
 - *Proved:* the exact parts add up to the answer, apart from its sign. None is negative, all but the
@@ -221,6 +222,8 @@ yours, is taken as a change without asking.
   choice covers them all, so type Δ°C or K for one that differs. A reading may be zero or negative,
   and is refused below absolute zero, as is an answer that would be. A change is a factor like any
   other. A meaning that has no answer says why.
+- If a mismatch would be mended by °C for C and °F for F, the page offers your own text with just those
+  signs added, and then asks about any degree that's doubtful. `coulombs` and `farads` get no offer.
 - The choice can be switched, and is kept by the address, the slider and converting back. It lasts
   while only numbers are edited, and goes once both fields can be read with other units. Where the
   page types a step that would look doubtful, it writes Δ°C or Δ°F.

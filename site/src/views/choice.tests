@@ -169,7 +169,7 @@ test "the offer of °C only adds degree signs, and then the page asks" {
   tab.click(css("#guess button"))
   expect typed(tab) == "(2 mol)(8.314 J/mol K)(25 °C) → J" and is_asking(tab)
   tab.click("A reading")
-  expect shown(tab, "#exactness") == "Exactly 4,957.6382 J"
+  expect shown(tab, "#exactness") == "Exactly 4957.6382 J"
   tab.click("A change")
   expect shown(tab, "#answer, #exactness") == "= 415.7 J | Exact, with nothing rounded."
 }

@@ -49,3 +49,12 @@ test "no offer settles a doubtful degree, or changes the answer to either choice
       == right.outcome
   }
 }
+
+fn signed(text: Str) -> Text { with_degree_signs(standard_catalog, text) }
+
+test signed {
+  " 1,500 µJ/(g·C)  x 77F" => " 1,500 µJ/(g·°C)  x 77°F"
+  "20 deg C ÷ 4° F × 2 C"  => "20 deg C ÷ 4° F × 2 °C"
+  "12 g of C × 2 mF/C^2"   => "12 g of C × 2 mF/°C^2"
+  "3 coulombs"             => "3 coulombs"
+}
