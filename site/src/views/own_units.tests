@@ -180,3 +180,9 @@ test "a molecule that was saved earlier has no fault, and is used and listed in 
   tab.type(css("input[type=search]"), "molecule")
   expect tab.count(css("tbody tr")) == 1
 }
+
+test "a definition keeps a power of ten with its number, after a capital X too" {
+  tab = at_own_units("1 speck", "mol")
+  add(tab, "speck", "1 mol / 6.02 X 10^23")
+  expect shown(tab, "#answer") == "≈ 1.66113 × 10⁻²⁴ mol"
+}

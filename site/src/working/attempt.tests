@@ -171,3 +171,12 @@ test "a field holds thirty slashes, and no more" {
 expect number_for("1 mol × 8.314 J/mol K × 25 °C ÷ 1 atm", "L") == ""
 expect number_for("25 °C", "1/K") == ""
 expect number_for("300 K × 2", "°C") == ""
+
+test "a power of ten stays with its number after a capital X or the word “times”" {
+  quantity = each("18 g/6.02 X 10^23", "18 g/6.02X10^23", "18 g ÷ 6.02 times 10^23")
+  expect number_for(quantity, "g") == number_for("18 g ÷ 6.02e23", "g")
+}
+
+expect number_for("2.5 X 10^2 °C", "°F") == "482 °F"
+expect number_for("1 m / 2 1/2 × 10^3", "m") == "0.0004 m"
+expect number_for("3/4 X 10^3 m", "m") == ""
