@@ -189,3 +189,36 @@ test "a text is refused for its slashes just when it has over thirty, however th
 
   expect is_refused == (slashes.size > 30)
 }
+
+const figures: List<(Str, Str)> = [
+  ("6.02", "6.02"), ("1,500", "1500"), (".5", "0.5"), ("2 1/2", "2.5"), ("2-3/4", "2.75"),
+  ("2½", "2.5"), ("2 ¾", "2.75"), ("½", "0.5"),
+]
+
+// How the text is read as a quantity, a definition and a target, each of which may refuse it.
+fn readings(text: Str) -> (Quantity?, Quantity?, Measure?) {
+  (
+    some(read_quantity(standard_catalog, text, is_field: true)) catch _ { none },
+    some(read_quantity(standard_catalog, text)) catch _ { none },
+    some(read_target(standard_catalog, text)) catch _ { none },
+  )
+}
+
+test "a number and its power of ten are one number, with any sign for times, wherever it stands" (
+  number: u8,
+  sign: u8,
+  power: u8,
+  place: u8,
+  unit: u8,
+) {
+  (spelling, plain) = figures[number % figures.size]
+  before = pick(["", "-", "2 g × -", "2 g ÷ ", "2 g / ", "2 g per ", "2 g/", "5 ft "], place)
+  after = pick([" in", " °C", " g/mol", " × 3 s", "/4 in", " thousand"], unit)
+
+  // Slashes that touch divide in turn, so there a fraction can't have one of its own.
+  if before.ends_with("/") and spelling.has('/') { return }
+  times = pick(times_signs + ["X", "times", " Times ", "⋅"], sign)
+  exponent = pick(["3", "3", "23", "-2", "-1", "-9"], power)
+  expect readings("{before}{spelling}{times}{pick(powers, power)}{after}")
+    == readings("{before}{plain}e{exponent}{after}")
+}
