@@ -193,8 +193,10 @@ yours, is taken as a change without asking.
 - A fraction with no spaces is one number, so `1/4 s` is a quarter of a second, and is flipped to
   4 Hz. Write `1/(4 s)` for the other meaning.
 - Such a fraction is refused before a power of ten, with any sign for times, in both fields and in
-  definitions. For `3/4 × 10^3`, the hint gives `(3/4) × 10^3` and `3/4e3`. A mixed number takes the
-  power whole, and it's under the bar after a spaced slash or a unit, as in `12 g/6.02 × 10^23`.
+  definitions. For `3/4 × 10^3`, the hint gives `(3/4) × 10^3` and `3/4e3`.
+- A decimal, a mixed number or a `½` takes a power of ten whole, after `×`, `x`, `X`, `*`, a raised dot
+  or "times". So the power is under the bar after a spaced slash or a unit, as in `12 g/6.02 × 10^23`.
+  After "million", or a number that has a power already, it's another factor.
 - The line under a field says "grams divided by 58.44 grams per mole" for a division by a whole
   quantity, and "per … per" where each slash divides in turn. A name with its own "per" gets brackets,
   as in "miles per (60 miles per hour)". A number there has a power of ten if an answer would.

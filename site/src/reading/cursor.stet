@@ -40,18 +40,29 @@ pub fn is_space(character: Char) -> Bool { unicode.trim("{character}").is_empty(
 
 pub fn Cursor.skip_spaces(edit self) { _ = @eat_while(is_space) }
 
-// Reads a number such as 1,500, .5, 2e-3, 6.02 × 10^23, 3/8, 1 1/2 or 2¾.
+// Reads a number such as 1,500, .5, 2e-3, 6.02 × 10^23, 3/8, 1 1/2 or 2¾ × 10^3.
 pub fn Cursor.number(edit self, may_have_slash: Bool = true) -> Fraction? {
-  if @one_sign_fraction() is some(part) { return part }
-  if may_have_slash and @slashed_fraction(may_have_powers: true) is some(part) { return part }
-  whole = try @scientific()
-  var ahead = copy self
-  if not ahead.eat("-") { ahead.skip_spaces() }
+  start = copy self
+  top = match @mixed_number(may_have_slash) {
+    some(mixed) => mixed.times(ten_to(@exponent_after_times() else return mixed))
+    none => try @scientific()
+  }
 
-  // In 2 1/2 × 10^3, the power of ten isn't under the bar.
-  slashed = if may_have_slash { ahead.slashed_fraction(may_have_powers: false) } else { none }
-  part = slashed else ahead.one_sign_fraction() else return whole
-  if not whole.is_whole() or not part.is_below(Fraction(1)) { return whole }
+  if not may_have_slash { return top }
+  bottom = @denominator(start.offset(), may_have_power: true) else return top
+  start.check_no_power_after(self)
+  top.over(bottom)
+}
+
+// Reads a number such as 1 1/2, 2¾ or ½, and leaves any power of ten after it.
+fn Cursor.mixed_number(edit self, may_have_slash: Bool) -> Fraction? {
+  if @one_sign_fraction() is some(part) { return part }
+  var ahead = copy self
+  whole = try ahead.scientific()
+  if not ahead.eat("-") { ahead.skip_spaces() }
+  slashed = if may_have_slash { ahead.slashed_fraction() } else { none }
+  part = slashed else try ahead.one_sign_fraction()
+  if not whole.is_whole() or not part.is_below(Fraction(1)) { return none }
   self = ahead
   whole.plus(part)
 }
@@ -76,31 +87,35 @@ fn Cursor.one_sign_fraction(edit self) -> Fraction? {
   Fraction(above).over(Fraction(below))
 }
 
-fn Cursor.slashed_fraction(edit self, may_have_powers: Bool) -> Fraction? {
+fn Cursor.slashed_fraction(edit self) -> Fraction? {
   var ahead = copy self
   top = try ahead.scientific()
-  if not ahead.eat("/") { return none }
-  bottom = try if may_have_powers { ahead.unscaled() } else { ahead.decimal() }
-  if bottom.is_zero() {
-    fail ahead.problem_since(@offset(), "Nothing can be divided by zero.")
-  }
-
-  if may_have_powers { @check_no_power_after(ahead) }
+  bottom = try ahead.denominator(@offset(), may_have_power: false)
   self = ahead
   top.over(bottom)
+}
+
+// Reads the slash and what's under it, in the fraction that began at `from`.
+fn Cursor.denominator(edit self, from: Size, may_have_power: Bool) -> Fraction? {
+  var ahead = copy self
+  if not ahead.eat("/") { return none }
+  bottom = try if may_have_power { ahead.unscaled() } else { ahead.decimal() }
+  if bottom.is_zero() {
+    fail ahead.problem_since(from, "Nothing can be divided by zero.")
+  }
+
+  self = ahead
+  bottom
 }
 
 // The power of ten is above the bar in 3/4 × 10^3, and under it in 1/6.02 × 10^23.
 fn Cursor.check_no_power_after(self, fraction_end: Cursor) {
   var ahead = copy fraction_end
-  ahead.skip_spaces()
-  is_times = ahead.eat("×xX*·⋅") or ahead.eat_while(unicode.is_letter).lower_ascii() == "times"
-  ahead.skip_spaces()
+  if not ahead.eat_times() { return }
   power_start = copy ahead
-  if not is_times { return }
   exponent = ahead.exponent_of_ten() else return
   (fraction, power) = (@text_until(fraction_end), power_start.text_until(ahead))
-  (top, some(bottom)) = fraction.cut('/') else panic("a fraction has a slash")
+  (top, some(bottom)) = fraction.cut_last('/') else panic("a fraction has a slash")
   is_plain = bottom.bytes.all(byte => byte is '0'..='9' | '.' | ',')
   below = if is_plain { "{fraction}e{exponent}" } else { "({top}/({bottom} × {power}))" }
   fail ahead.problem_since(
@@ -138,12 +153,20 @@ fn Cursor.exponent_after_e(edit self) -> Int? {
 
 fn Cursor.exponent_after_times(edit self) -> Int? {
   var ahead = copy self
-  ahead.skip_spaces()
-  if not ahead.eat("×x*·") { return none }
-  ahead.skip_spaces()
+  if not ahead.eat_times() { return none }
   exponent = try ahead.exponent_of_ten()
   self = ahead
   exponent
+}
+
+// Moves past any way of writing times, and the spaces around it.
+fn Cursor.eat_times(edit self) -> Bool {
+  var ahead = copy self
+  ahead.skip_spaces()
+  is_times = ahead.eat("×xX*·⋅") or ahead.eat_while(unicode.is_letter).lower_ascii() == "times"
+  ahead.skip_spaces()
+  if is_times { self = ahead }
+  is_times
 }
 
 fn Cursor.exponent_of_ten(edit self) -> Int? {
