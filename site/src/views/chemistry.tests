@@ -152,3 +152,30 @@ test "a mole ratio is read back the way up that it was typed" {
   tab.type("Slide along the rulers", "20")
   expect tab.value("I have") == "4 g H₂ × 1 mol O₂/2 mol H₂"
 }
+
+test "an oxidation state gets no number, and is said to be one" {
+  tab = ask("", "")
+  for (quantity, target) in [
+    ("1 mol Cu(II)SO4", "g"),
+    ("52 mg Cr(VI)/L", "mM"),
+    ("1 mol", "g of Fe(III)"),
+  ] {
+    tab.type("I have", quantity)
+    tab.type("I want", target)
+    expect shown(tab, "#answer") == ""
+    expect shown(tab, ".field .danger")
+      .ends_with("A Roman numeral in brackets is an oxidation state, so leave it out.")
+  }
+}
+
+test "iodine and other brackets are still weighed" {
+  tab = ask("", "g")
+  for (formula, answer) in [
+    ("CuSO4", "≈ 159.602 g CuSO₄"),
+    ("PbI2", "≈ 461 g PbI₂"),
+    ("Fe(NO3)3", "≈ 241.857 g Fe(NO₃)₃"),
+  ] {
+    tab.type("I have", "1 mol {formula}")
+    expect shown(tab, "#answer") == answer
+  }
+}
