@@ -1,3 +1,4 @@
+import ../chemistry/elements
 import ../units/standard { standard_catalog }
 import ../reading/samples as typing { pick }
 import ./hold { as_formulas }
@@ -55,5 +56,42 @@ test "no number stands beside the reason that a word is no formula" (reaction: R
   // Nor does the mistyped substance pass for one that's named.
   if attempt.conversion is some(shown) {
     expect shown.answer() is none or shown.substances().is_empty()
+  }
+}
+
+// Whatever the page says in place of an answer.
+fn objection(question: Question) -> Text {
+  attempt = Attempt(standard_catalog, question)
+  if attempt.conversion?.answer() is not none { return "a number" }
+  for status in [attempt.quantity, attempt.target] {
+    if status is :unreadable(problem) { return problem.message }
+  }
+
+  attempt.hold?.reason(standard_catalog) else said(question.quantity, question.target)
+}
+
+// Each @ is an element with its oxidation state.
+const oxidized: List<(Str, Str)> = [
+  ("1 mol @", "g"),
+  ("52 mg @/L", "mM"),
+  ("1 mol", "g of @"),
+  ("1 mol @SO4", "g"),
+  ("1 mol K3[@(CN)6]", "g"),
+  ("2 g @ × 1 mol H2/mol @", "g H2"),
+  ("2 g @ × 1 mol Pb(V)/1 mol @", "g Pb(V)"),
+]
+
+test "no element's oxidation state gets a number, and each gets its reason" {
+  numeral = each("I", "II", "III", "IV", "V", "VI", "VII", "VIII")
+  for element in elements.all.filter(element => element.weight is not none) {
+    state = "{element.symbol}({numeral})"
+    for (quantity, target) in oxidized {
+      question = Question {
+        quantity: quantity.replace("@", state),
+        target: target.replace("@", state),
+      }
+
+      expect (question, objection(question).contains("is an oxidation state")) == (question, true)
+    }
   }
 }
