@@ -285,6 +285,8 @@ yours, is taken as a change without asking.
 - A formula has element symbols in their proper case, counts from 1 to 999, round or square brackets,
   and a hydrate's `·` before a number. Two are one substance only if they're written alike, subscripts
   aside. An element with no standard atomic weight is refused, and so are a charge and a state.
+- A round bracket that comes right after an element's symbol, and holds only a Roman numeral from I to
+  VIII, is an oxidation state. That's refused with or without "of", so write `CuSO4` for `Cu(II)SO4`.
 - Without "of", a word that's a unit's symbol or name stays that unit, in brackets too, and so does
   the "US" of `lb US gallon`. `g H2` is hydrogen, and `g·H2` and `g H^2` have henries. The page writes
   "of" where it's needed.
@@ -334,6 +336,9 @@ yours, is taken as a change without asking.
   the chain, where one substance gets a mismatch.
 - A mistyped formula doesn't hold up a question that names no substance, and the page gives no reason
   beside the answer. So `12 g C × 1 mol C02 / 1 mol C` to `g C02`, with zeros, is 12 g·C², in coulombs.
+- An oxidation state that's written in any other way is weighed as iodine and vanadium, as in `FeII`,
+  `Fe[III]` and `Fe2(III)O3`. Without "of", one that's nothing but units, as `g V(V)` is, stays those
+  units. It gets its reason as `C02` does, and holds a question up as a two-way word does.
 - A hyphen between two words is a space, so `2 kg x-gee` has no minus. `x -gee` and `x-9.8` have one.
 - A lapse rate such as `6.5 °C/1000 m` asks about its degree, since it has the same form as
   `25 °C/1 atm` in a gas law.

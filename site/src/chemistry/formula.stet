@@ -9,6 +9,11 @@ const max_count = 999
 const subscript_digits: List<Char> = "₀₁₂₃₄₅₆₇₈₉".char_list()
 
 pub const bare_dot = "A hydrate's dot needs a number after it, as in ·1H₂O."
+const oxidation_state = "A Roman numeral in brackets is an oxidation state, so leave it out."
+
+const oxidation_states: List<Str> = [
+  "(I)", "(II)", "(III)", "(IV)", "(V)", "(VI)", "(VII)", "(VIII)",
+]
 
 // A substance is only its formula, written with subscripts. So H2O is H₂O, but OH₂ is another.
 pub type Substance { pub readonly formula: Text }
@@ -69,6 +74,12 @@ pub fn is_count_digit(character: Char) -> Bool {
   character.is_digit() or subscript_digits.has(character)
 }
 
+// Whether the text starts as a formula does, and goes wrong at an oxidation state.
+pub fn has_oxidation_state(text: Str) -> Bool {
+  _ = read_formula(text) catch refusal { return refusal.message == oxidation_state }
+  false
+}
+
 fn read_formula(text: Str) -> (Text, List<Share>) fails Refusal {
   var reader = Reader { cursor: Cursor(text) }
   loop {
@@ -116,6 +127,12 @@ fn Reader.element(edit self) {
   if first is not some('A'..='Z') { fail Refusal { message: why_no_element(first) } }
   symbol = "{first else ' '}{@cursor.eat_while(character => character is 'a'..='z')}"
   element = elements.find(symbol) else fail Refusal { message: "“{symbol}” isn't an element." }
+
+  // These would pass for groups of iodine and vanadium.
+  if oxidation_states.any(state => @cursor.rest.starts_with(state)) {
+    fail Refusal { message: oxidation_state }
+  }
+
   weight = element.weight
     else fail Refusal { message: "There's no standard atomic weight for {element.name}, {symbol}." }
 

@@ -16,6 +16,10 @@ test weighed {
   "H999"        => "1006.992"
   "C·2H·3O"     => "62.024"
   "(C·2H)3O"    => "58.08"
+  "C(IIII)"     => "519.611"
+  "Fe2(III)"    => "492.39"
+  "FeII"        => "309.645"
+  "Tc(VII)"     => "A Roman numeral in brackets is an oxidation state, so leave it out."
   "C02"         => "A count can't start with a zero. Oxygen is the letter O."
   "H₀"          => "A count can't start with a zero. Oxygen is the letter O."
   "H1000"       => "A count goes up to 999."

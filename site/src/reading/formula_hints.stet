@@ -1,6 +1,6 @@
 // Says more about text that can't be read, when the part at fault looks like a formula.
 import unicode
-import ../chemistry/formula { Substance, bare_dot }
+import ../chemistry/formula { Substance, bare_dot, has_oxidation_state }
 import ../units/catalog { Catalog }
 import ./cursor { Cursor }
 import ./formulas { Word, eat_formula, eat_of, ends_in_holder, is_after_space }
@@ -40,7 +40,8 @@ fn hint(catalog: Catalog, text: Str, word: Word, unknown_word: Text?) -> Text? {
   start = text[..word.from]
   before = tokenize(start, catalog: catalog) catch _ { return none }
   if is_units(catalog, word.text) { return none }
-  if ends_in_holder(catalog, before) and is_after_space(text, word.from) {
+  is_in_place = ends_in_holder(catalog, before) and is_after_space(text, word.from)
+  if is_in_place or has_oxidation_state(word.text) {
     return why_bad(catalog, word.text, unknown_word)
   }
 

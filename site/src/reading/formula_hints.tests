@@ -35,6 +35,9 @@ test "a bad formula gets its reason without “of” too" {
   expect said("1 mol of {word}") == "[{word}] {reason}"
 }
 
+// Otherwise the hint would be to write g II, and that's iodine.
+expect said("25 mL Cu(II)SO4").ends_with("is an oxidation state, so leave it out.")
+
 expect said("3 kg metr") == "[metr] “metr” isn't a known unit."
 expect said("3 m Blink") == "[Blink] “Blink” isn't a known unit."
 expect said("3 kg (m") == "[(m] This bracket isn't closed."

@@ -1,6 +1,6 @@
 // Finds the words in a field that stand where a formula could, and were read as units.
 import ../chemistry/elements
-import ../chemistry/formula { Substance }
+import ../chemistry/formula { Substance, has_oxidation_state }
 import ../units/catalog { Catalog }
 import ./cursor { Cursor }
 import ./formulas { eat_formula, is_after_space, last_holder }
@@ -70,10 +70,11 @@ fn fault(text: Str) -> Text? {
   none
 }
 
-// C02 can be read as a coulomb squared, but it's more likely a slip.
+// C02 can be read as a coulomb squared, and V(V) as two volts, but each is more likely a slip.
 fn why_not_formula(catalog: Catalog, word: Str) -> Text? {
   letters = word.bytes.find_where(byte => byte is not 'A'..='Z' | 'a'..='z') else word.size
-  if elements.find(word[..letters]) is none or catalog.has_every_word(word) { return none }
+  is_slip = elements.find(word[..letters]) is not none and not catalog.has_every_word(word)
+  if not is_slip and not has_oxidation_state(word) { return none }
   "“{word}” was read as units, since it isn't a formula. {try fault(word)}"
 }
 

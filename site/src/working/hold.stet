@@ -27,7 +27,12 @@ pub fn find_hold(catalog: Catalog, texts: [Text], has_substance: Bool) -> Hold? 
 
   passed = texts.flat_map(text => passed_over(catalog, text))
   words = passed.filter(word => word.two_way is not none)
-  if words.any(word => has_substance or word.two_way != words[0].two_way) { return :two_way(words) }
+  if words.any(word => has_substance or word.two_way != words[0].two_way) {
+    // No "of" would mend V(V).
+    reason = words.filter_map(word => word.slip).first() else return :two_way(words)
+    return :mistyped(reason)
+  }
+
   if not has_substance { return none }
   :mistyped(try passed.first_where(word => word.slip is not none)?.slip)
 }

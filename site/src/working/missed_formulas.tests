@@ -86,6 +86,8 @@ test "no element's oxidation state gets a number, and each gets its reason" {
   for element in elements.all.filter(element => element.weight is not none) {
     state = "{element.symbol}({numeral})"
     for (quantity, target) in oxidized {
+      // With one two-way word and no substance, the word stays a unit, as in g C to kg C.
+      if target == "g {state}" { continue }
       question = Question {
         quantity: quantity.replace("@", state),
         target: target.replace("@", state),
