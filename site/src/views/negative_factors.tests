@@ -105,3 +105,25 @@ test "no change in temperature takes no heat" {
   tab.click("A reading")
   expect shown(tab, "#exactness") == "Exactly 285.7149 kJ"
 }
+
+test "a minus before a bracket is on the whole product, and not on its reading" {
+  (quantity, answer, change) = each(
+    ("-(25 °C × 0.1 kJ/K)", "= −29.815 kJ", "= −2.5 kJ"),
+    ("2 mol × -(25 °C × 0.1 kJ/mol K)", "= −59.63 kJ", "= −5 kJ"),
+  )
+  tab = ask(quantity, "kJ")
+  tab.click("A change")
+  expect shown(tab, "#answer") == change
+  tab.click("A reading")
+  expect shown(tab, "#answer, #exactness") == "{answer} | Exact, with nothing rounded."
+  expect shown(tab, ".chain li").contains("(25 + 273.15) °C")
+  expect not shown(tab, ".chain li").contains("−25")
+  tab.click("Convert back")
+  expect shown(tab, "#answer") is "= 25 °C × -0.1 kJ/K" | "= 2 mol × 25 °C × -0.1 kJ/(mol·K)"
+}
+
+test "a minus that's only on a reading is below zero" {
+  tab = ask(each("(-25 °C × 0.1 kJ/K)", "0.1 kJ/K × -(25 °C)", "-(25 °C) × 0.1 kJ/K"), "kJ")
+  tab.click("A reading")
+  expect shown(tab, "#answer") == "= 24.815 kJ"
+}
