@@ -209,3 +209,42 @@ test way_back {
   "5 × 1 K", "°C", :change             => "5 °C → 1 × 1 K, change"
   "6.5 K/km", "°C/100 m", :reading     => "0.65 Δ°C/100 m → K/km, no sense"
 }
+
+// Each has more in it than the reading at @.
+const products: List<Str> = [
+  "@ × 0.1 kJ/K", "0.1 kJ/K × @", "@ × 1", "@ × mol", "@/2 atm", "@ ÷ -4 s", "(@) mol", "@ (2 mol)",
+  "(@ × 3) × 2 s", "@ / 50 °C", "@ × 0", "(@)^2 × 3", "-(@) × 2",
+]
+
+const bracket_places: List<Str> = [
+  "#", "# × 7 g", "#(7 g)", "#^1", "7 g × #", "7 g ÷ #", "7 g / #", "7 g (#)", "(#)",
+]
+
+test "a minus before a bracket with more than a reading turns the sign, and nothing else" (
+  product: u8,
+  place: u8,
+  tenths: i16,
+  spelling: u8,
+  sense: Sense,
+) {
+  reading = pick(["# °C", "#°F", "# degrees Celsius", "# (°C)"], spelling)
+  bracket = "({pick(products, product).replace("@", reading.replace("#", "{tenths}e-1"))})"
+  plain = pick(bracket_places, place).replace("#", bracket)
+  signed = pick(bracket_places, place).replace("#", "-{bracket}")
+  units = (read_quantity(standard_catalog, plain, is_field: true) catch _ { return }).ratio().terms
+  other = writing.ratio_text(standard_catalog, Ratio { terms: units }).replace("°", "Δ°")
+  check_opposite(
+    Question { quantity: signed, target: other, sense },
+    Question { quantity: plain, target: other, sense },
+  )
+  check_opposite(
+    Question { quantity: other, target: "1 × {signed}", sense },
+    Question { quantity: other, target: "1 × {plain}", sense },
+  )
+}
+
+fn check_opposite(signed: Question, plain: Question) {
+  expect (signed, amount_of(signed)) == (signed, amount_of(plain)?.negated())
+  there = Attempt(standard_catalog, signed).conversion else return
+  if there.answer() is not none { check_way_back(there) }
+}
