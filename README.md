@@ -100,8 +100,8 @@ gets no working until you've mended such a word. The other rules are about quest
   answer's. That holds in both fields, on both sides of a bar, through a flip and through a molar mass.
   A reading counts from absolute zero, so −25 °C isn't negative there. This leaves out a plain
   conversion between thermometers, such as 10 °F to °C.
-- *Only tested:* which number gets each minus. That's known to be wrong for a reading in
-  `-(25 °C × 0.1 kJ/K)`, where the 25 gets the minus that's on the whole product.
+- *Only tested:* which number gets each minus. On generated text, one before a bracket that holds more
+  than a reading turns the answer's sign, and leaves the reading as it is.
 - *Only tested,* on generated text: that a later factor gets the answer that it would get first, that a
   zero is moved to the front, and that the chain, the line under the field and the upper ruler show each
   minus on its number. Where a minus is refused, and that it covers a mixed form, are tested on examples.
@@ -264,6 +264,8 @@ yours, is taken as a change without asking.
 - A minus may start "I have". In either field it may also start a bracket, or follow `×`, `*`, `÷` or
   a slash with a space on both sides. It changes the sign, and nothing about how the rest is read.
   On a reading it means below zero, in `× -(25 °C)` as in `× -25 °C`.
+- Before a bracket that holds more than a reading, a minus is on the whole product. So
+  `-(25 °C × 0.1 kJ/K)` is shown as `25 °C × -0.1 kJ/K`.
 - It covers all of a mixed form, so `3 × -5 ft 3 in` is −15 ft 9 in. A power takes in a minus that's
   inside its bracket, so `(-3 m)^2` is 9 m², and `-(3 m)^2` is −9 m².
 - A minus anywhere else is refused, since there's no subtraction. So is a negative part of a mixed

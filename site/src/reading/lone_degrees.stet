@@ -34,13 +34,30 @@ fn has_one_number_first(tokens: [Token]) -> Bool {
   tokens[..first_word].count(token => token.kind is :number(_)) == 1
 }
 
-// Puts a minus on the first number of what was read from these tokens. So -(25 °C) is 25 degrees
-// below zero, as it is at the start of a quantity, and -(25 °C)² is a square with a minus.
+// Whether the tokens start with a bracket that goes on after its first unit, as (25 °C × 2) does. A
+// minus before that is on the whole product, and so mustn't go on a reading.
+pub fn starts_with_product(tokens: [Token]) -> Bool {
+  var depth = 0, has_unit = false
+  for at, token in tokens {
+    is_same_name = token.kind is :word(_) and at > 0 and tokens[at - 1].kind is :word(_)
+    if has_unit and not is_same_name and token.kind is not :close | :power(_) { return true }
+    if token.kind is :word(_) { has_unit = true }
+    if token.kind == :open { depth += 1 }
+    if token.kind == :close { depth -= 1 }
+    if depth <= 0 { break }
+  }
+
+  false
+}
+
+// Puts a minus on what was read from these tokens. So -(25 °C) is 25 degrees below zero, as it is
+// at the start of a quantity, but -(25 °C)² and -(25 °C × 2) have a reading of 25 in them.
 pub fn negate(edit ratio: Ratio, tokens: [Token]) {
   if edit ratio.terms.first() is some(term)
       and term.typed is some(typed)
       and term.power == 1
-      and has_one_number_first(tokens) {
+      and has_one_number_first(tokens)
+      and not starts_with_product(tokens) {
     term.typed = typed.negated()
   } else {
     ratio.top.negate()

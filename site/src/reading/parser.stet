@@ -88,7 +88,12 @@ fn quantity_in(catalog: Catalog, text: Str, source: Source) -> Quantity fails Pr
   var parser = Parser.new(catalog, text, source)
   is_negative = parser.eat(:minus)
   var ratios = parser.whole_text()
-  if is_negative { ratios[0].top.negate() }
+
+  // A reading that starts the text is about to become the amount, and only then takes a minus.
+  is_on_product = is_negative and lone_degrees.starts_with_product(parser.tokens[1..])
+  if is_on_product { ratios[0].top.negate() }
+  ratios = parser.with_degrees_apart(ratios)
+  if is_negative and not is_on_product { ratios[0].top.negate() }
   if ratios[1..].any(ratio => ratio.top.is_zero()) {
     if not source.is_field {
       fail parser.problem_since(0, "Multiplying by zero leaves nothing to convert.")
@@ -126,7 +131,8 @@ fn Parser.is_only_degree(self, ratio: Ratio) -> Bool {
 // A target may have a number of its own. With "250 mL", the answer is how many of those there are.
 pub fn read_target(catalog: Catalog, text: Str) -> Measure fails Problem {
   var parser = Parser.new(catalog, text, :target)
-  var ratios = parser.whole_text()
+  typed = parser.whole_text()
+  var ratios = parser.with_degrees_apart(typed)
   if ratios.any(ratio => ratio.top.is_zero()) {
     fail parser.problem_since(0, "Nothing can be counted in units of zero.")
   }
@@ -194,7 +200,7 @@ fn Parser.problem_here(self, message: Str) -> Problem {
 
 fn Parser.whole_text(edit self) -> List<Ratio> {
   ratios = @factors()
-  unread = @next_kind() else return @with_degrees_apart(ratios)
+  unread = @next_kind() else return ratios
   fail @problem_here(match unread {
     :close => "This bracket was never opened."
     :number(_) => "This number needs a unit or a × before it."

@@ -107,9 +107,14 @@ test "no change in temperature takes no heat" {
 }
 
 test "a minus before a bracket is on the whole product, and not on its reading" {
-  (quantity, answer, change) = each(
-    ("-(25 °C × 0.1 kJ/K)", "= −29.815 kJ", "= −2.5 kJ"),
-    ("2 mol × -(25 °C × 0.1 kJ/mol K)", "= −59.63 kJ", "= −5 kJ"),
+  (quantity, answer, change, back) = each(
+    ("-(25 °C × 0.1 kJ/K)", "= −29.815 kJ", "= −2.5 kJ", "= 25 °C × -0.1 kJ/K"),
+    (
+      "2 mol × -(25 °C × 0.1 kJ/mol K)",
+      "= −59.63 kJ",
+      "= −5 kJ",
+      "= 2 mol × -0.1 kJ/(mol·K) × 25 °C",
+    ),
   )
   tab = ask(quantity, "kJ")
   tab.click("A change")
@@ -119,7 +124,7 @@ test "a minus before a bracket is on the whole product, and not on its reading" 
   expect shown(tab, ".chain li").contains("(25 + 273.15) °C")
   expect not shown(tab, ".chain li").contains("−25")
   tab.click("Convert back")
-  expect shown(tab, "#answer") is "= 25 °C × -0.1 kJ/K" | "= 2 mol × 25 °C × -0.1 kJ/(mol·K)"
+  expect shown(tab, "#answer") == back
 }
 
 test "a minus that's only on a reading is below zero" {
