@@ -104,3 +104,14 @@ test "a divisor's number stays with its own unit, in the chain, the rulers and t
   expect shown(tab, ".chain .line").starts_with("300,000,000 m | s | 1 | 500 nm | ")
   expect shown(tab, ".upper .title, .flag.above") == "× 10⁷ m/s ÷ 500 nm | 300,000,000 m/s ÷ 500 nm"
 }
+
+test "a power of a half is refused, and any other power divides" {
+  tab = open_tab("/")
+  for (quantity, target) in [("1 m^1/2", "m"), ("1 V/Hz^1/2", "V/Hz")] {
+    expect answer_to(tab, quantity, target) == ""
+    expect shown(tab, "#have-status") == "A power needs a whole number, as in m^2."
+  }
+
+  expect answer_to(tab, "10 m^2/2", "m^2") == "= 5 m²"
+  expect answer_to(tab, "2 kg × (3 m/s)^2/2", "J") == "= 9 J"
+}
