@@ -222,3 +222,19 @@ test "a number and its power of ten are one number, with any sign for times, whe
   expect readings("{before}{spelling}{times}{pick(powers, power)}{after}")
     == readings("{before}{plain}e{exponent}{after}")
 }
+
+test "a slash and a digit after a power divide, unless it's ^1, which is refused as a root is" (
+  place: u8,
+  base: u8,
+  divisor: u16,
+) {
+  start = pick(["", "4 ", "-4 g/", "4 g × ", "4 g ÷ 2 "], place)
+    + pick(["m", "Hz", "(3 m/s)", "square ft", "(10)"], base)
+  expect readings("{start}^1/{divisor}") == readings("{start}^(1/{divisor})")
+  for power in ["^2", "^-1", "^11", "^(1)", "**1", "¹", "^1 "] {
+    expect readings("{start}{power}/{divisor}") == readings("{start}{power} per {divisor}")
+  }
+}
+
+expect spelled(each("10^1/2 m", "3 × 10^1/2 m")) fails Problem { .. }
+expect spelled(each("3 m^1/s", "6 m^1/ 2 s", "6 m^1/(2 s)")) == "3 m s⁻¹"
