@@ -207,6 +207,8 @@ yours, is taken as a change without asking.
 - A `+` only makes a mixed form, and that's added up before anything is multiplied.
 - A `·` only joins units, or makes a number such as `6·10^23`. Before any other number it's refused,
   since that's under the bar in `mL/min·100 g`, and above it in `60 mi/h · 30 min`.
+- A power is a whole number. One that's written `^1/` and then a digit, with no spaces, is refused, as
+  `m^(1/2)` is. After any other power a slash divides, as in `(3 m/s)^2/2`.
 - Digits that touch a unit are its power, so `6 ft2 in` is a volume, but `6ft2in` is a mixed form.
   Where a power is unlikely, as in `6ft1`, `6 ft0 in` and `6ft-2in`, they're refused. So is the point
   in `7lb.6oz`.
@@ -341,6 +343,7 @@ yours, is taken as a change without asking.
 - An oxidation state that's written in any other way is weighed as iodine and vanadium, as in `FeII`,
   `Fe[III]` and `Fe2(III)O3`. Without "of", one that's nothing but units, as `g V(V)` is, stays those
   units. It gets its reason as `C02` does, and holds a question up as a two-way word does.
+- Only `^1/` is caught as a root. So `m^3/2`, `s^-1/2` and `m**1/2` are each divided by 2.
 - A hyphen between two words is a space, so `2 kg x-gee` has no minus. `x -gee` and `x-9.8` have one.
 - A lapse rate such as `6.5 °C/1000 m` asks about its degree, since it has the same form as
   `25 °C/1 atm` in a gas law.

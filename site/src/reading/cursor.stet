@@ -208,6 +208,14 @@ pub fn Cursor.digits(edit self) -> Text { @eat_while(character => character.is_d
 // Reads a power such as ^2, ^(-1), **3 or ⁻².
 pub fn Cursor.power(edit self) -> Int? {
   from = @offset()
+
+  // The 1/2 of m^1/2 is a root, though the 2 of v^2/2 divides.
+  if @rest.strip_prefix("^1/") is some(below) and Cursor(below).is_at(next => next.is_digit()) {
+    @rest = below
+    _ = @digits()
+    fail @not_whole_since(from)
+  }
+
   if not (@eat("^") or (@rest.starts_with("**") and @eat("*") and @eat("*"))) {
     return @superscript()
   }
@@ -215,11 +223,13 @@ pub fn Cursor.power(edit self) -> Int? {
   @skip_spaces()
   has_bracket = @eat("(")
   exponent = @signed_digits()
-  if exponent is none or (has_bracket and not @eat(")")) {
-    fail @problem_since(from, "A power needs a whole number, as in m^2.")
-  }
+  if exponent is none or (has_bracket and not @eat(")")) { fail @not_whole_since(from) }
 
   exponent
+}
+
+fn Cursor.not_whole_since(self, from: Size) -> Problem {
+  @problem_since(from, "A power needs a whole number, as in m^2.")
 }
 
 pub fn Cursor.signed_digits(edit self) -> Int? {
@@ -243,9 +253,7 @@ fn Cursor.superscript(edit self) -> Int? {
 }
 
 fn Cursor.to_exponent(self, from: Size, number: Fraction) -> Int {
-  if not number.is_whole() {
-    fail @problem_since(from, "A power needs a whole number, as in m^2.")
-  }
+  if not number.is_whole() { fail @not_whole_since(from) }
 
   if number.numerator.to_int() is some(exponent) and exponent <= max_exponent { return exponent }
   fail @problem_since(from, "That power is too large to work with.")

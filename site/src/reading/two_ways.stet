@@ -61,7 +61,10 @@ fn as_division(text: Str, tokens: [Token]) -> Rewrite? {
   inner = try find_per(tokens, 2)
   below = try tokens.get(inner + 1)
   above = text[number.start()..tokens[inner - 1].to]
-  start = " ÷ {above}{if is_slash(text, tokens[inner]) { "/" } else { " per " }}"
+
+  // Closed up, ^1 / 100 would be refused as a root.
+  can_close_up = is_slash(text, tokens[inner]) and not above.ends_with("^1")
+  start = " ÷ {above}{if can_close_up { "/" } else { " per " }}"
   if below.minus is none {
     return Rewrite { from: before.to, to: below.from, text: start }
   }

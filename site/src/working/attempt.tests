@@ -21,6 +21,8 @@ test offered {
   "40 L / 8 L / 100 km", "km"         => "40 L ÷ 8 L/100 km"
   "40 L ÷ 8 L / 100 km", "km"         => "40 L ÷ 8 L/100 km"
   "40 L ÷ 8 L / (100 km)", "km"       => "40 L ÷ 8 L/(100 km)"
+  "40 L / 8 L^1 / 100 km", "km"       => "40 L ÷ 8 L^1 per 100 km"
+  "10^1 / 2 cup", "mL"                => "(10^1 / 2) cup"
   "0 g/58.44 g/mol", "mol"            => "0 g ÷ 58.44 g/mol"
   "-3 /4 in", "mm"                    => "-3/4 in"
   "1 / 2 cup/min", "mL/s"             => "1/2 cup/min"
