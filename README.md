@@ -23,12 +23,6 @@ server. These commands need Node 22.15 or later, and some of the tests need Chro
     stet prove          # proves the claims
     stet release        # writes the site to site/dist
 
-## Open questions
-
-1. **Should the box for what's missing take a negative quantity, and may "I want" start with a minus?**
-   Neither is a later factor in a field, so both are still refused. `-9.8 m/s^2` has to be typed into
-   "I have", and as a target it needs brackets.
-
 ## The rules that it keeps
 
 The proofs start once your text has been read, and stop at exact fractions. These gaps are in every
@@ -170,6 +164,11 @@ yours, is taken as a change without asking.
   and may lead to a mismatch.
 - *Only tested,* on examples: finding a guess or a filler, and that a filled gap has the quantity that
   you put in.
+
+**No suggestion enters a field unless you picked it.**
+- *Only tested,* in both fields: that Tab and Enter take one just when an arrow key has moved to it,
+  with another key, a hover or a visit elsewhere in between.
+- *Only tested,* on generated words: that the first suggestion keeps a prefix's symbol.
 
 ## Choices that you might notice
 
@@ -344,6 +343,10 @@ yours, is taken as a change without asking.
   `Fe[III]` and `Fe2(III)O3`. Without "of", one that's nothing but units, as `g V(V)` is, stays those
   units. It gets its reason as `C02` does, and holds a question up as a two-way word does.
 - Only `^1/` is caught as a root. So `m^3/2`, `s^-1/2` and `m**1/2` are each divided by 2.
+- The box for what's missing takes no negative quantity but a reading, and "I want" can't start with a
+  minus unless that's a reading's. So `-9.8 m/s^2` has to be typed into "I have", and as a target it
+  needs brackets.
+- A charge that's written as a power, as in `M NO3^-1`, is read as one, and isn't refused.
 - A hyphen between two words is a space, so `2 kg x-gee` has no minus. `x -gee` and `x-9.8` have one.
 - A lapse rate such as `6.5 °C/1000 m` asks about its degree, since it has the same form as
   `25 °C/1 atm` in a gas law.

@@ -1,5 +1,8 @@
 # Reviews
 
+Bugs 2, 3 and 5 of the first review have since been fixed, and so have bugs 1 and 2 of the second,
+though `MBps` still suggests Mbps. The others are open.
+
 ## 2027-01-08, after "A factor can be negative"
 
 I tried about 400 questions by hand, on minuses, zeros, degrees, formulas and odd spacing. On the
