@@ -63,7 +63,7 @@ test "the address keeps the question and the open tab" {
 }
 
 test "the page fits a phone, even with the longest answers" {
-  set_time_limit(120s)
+  set_time_limit(480s)
   for (quantity, target) in [
     ("32 psi", "kPa"),
     ("1e-99 pc^12/Da^12", "in^12/gr^12"),

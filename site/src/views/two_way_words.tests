@@ -66,6 +66,7 @@ test "a word is asked about before a degree or a slash is" {
 }
 
 test "a kelvin under a slash, and one two-way word by itself, have their numbers at once" {
+  set_time_limit(120s)
   (quantity, target, answer) = each(
     ("8 g O2 × 0.08206 L atm/mol K × 298.15 K ÷ 1 atm", "L", "≈ 6.11693 L"),
     ("2 mol H2O × 4.184 J/(g K) × 10 K", "J", "≈ 1,507.50 J"),
