@@ -267,7 +267,7 @@ yours, is taken as a change without asking.
   On a reading it means below zero, in `× -(25 °C)` as in `× -25 °C`.
 - Before a bracket that holds more than a reading, a minus is on the whole product. So
   `-(25 °C × 0.1 kJ/K)` is shown as `25 °C × -0.1 kJ/K`.
-- It covers all of a mixed form, so `3 × -5 ft 3 in` is −15 ft 9 in. A power takes in a minus that's
+- A minus covers all of a mixed form, so `3 × -5 ft 3 in` is −15 ft 9 in. A power takes in a minus that's
   inside its bracket, so `(-3 m)^2` is 9 m², and `-(3 m)^2` is −9 m².
 - A minus anywhere else is refused, since there's no subtraction. So is a negative part of a mixed
   form, as in `5 ft + (-3 in)`. Only a reading may have its minus after any slash or "per", or at the

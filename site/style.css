@@ -19,3 +19,6 @@
 }
 
 html, body { background: light-dark(#f4f0e6, #15171a); }
+
+/* This is the suggestion that Tab or Enter would take. */
+[role="option"][aria-selected="true"] { background: var(--highlighter); }
