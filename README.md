@@ -28,7 +28,7 @@ server. These commands need Node 22.15 or later, and some of the tests need Chro
 The proofs start once your text has been read, and stop at exact fractions. These gaps are in every
 rule below:
 
-- Reading the text is only tested, and text that's misread gets a wrong answer. REVIEWS.md lists the
+- Reading the text is only tested, and text that's misread gets a wrong answer. Limits lists the
   known cases. The line under each field says how it was read.
 - Rounding, writing, drawing, the slider and saving your units are only tested.
 - It's only tested that the page shows a flip or a leftover once it's worked out, and that it gives an
@@ -203,7 +203,8 @@ yours, is taken as a change without asking.
 - A divisor's number stays with its own unit, so `3e8 m/s / 500 nm` is shown as `m/s ÷ 500 nm`.
   What's in brackets is multiplied out to one fraction, where that unit comes first under the bar,
   unless that would move a minus.
-- A `+` only makes a mixed form, and that's added up before anything is multiplied.
+- A `+` only makes a mixed form, and that's added up before anything is multiplied, except by a
+  bracket right after it, as Limits shows.
 - A `·` only joins units, or makes a number such as `6·10^23`. Before any other number it's refused,
   since that's under the bar in `mL/min·100 g`, and above it in `60 mi/h · 30 min`.
 - A power is a whole number. One that's written `^1/` and then a digit, with no spaces, is refused, as
@@ -287,7 +288,8 @@ yours, is taken as a change without asking.
   unit, or to the whole of a mixed form, which can't have two. Definitions take no formulas.
 - A formula has element symbols in their proper case, counts from 1 to 999, round or square brackets,
   and a hydrate's `·` before a number. Two are one substance only if they're written alike, subscripts
-  aside. An element with no standard atomic weight is refused, and so are a charge and a state.
+  aside. An element with no standard atomic weight is refused. So are a charge and a state, except
+  where they pass for a power or for units, as Limits shows.
 - A round bracket that comes right after an element's symbol, and holds only a Roman numeral from I to
   VIII, is an oxidation state. That's refused with or without "of", so write `CuSO4` for `Cu(II)SO4`.
 - Without "of", a word that's a unit's symbol or name stays that unit, in brackets too, and so does
@@ -327,43 +329,129 @@ yours, is taken as a change without asking.
   **Elements**. An answer that uses one isn't exact.
 - A molecule, an atom and a formula unit are each exactly a mole over 6.02214076 × 10²³. Atoms, and a
   unit of yours that's defined by them, are refused for a formula with more than one. A unit that you'd
-  already saved under one of those names keeps it, but a new one can't take it.
+  already saved under one of those names keeps it. A new one can't be given such a name, though its
+  prefixed form can spell "atom", as Limits shows.
 
 ## Limits
 
-- The K of `mol H2/mol K` is the kelvin, as it is in `J/mol K`. So `3 g H2/g K` to `mol H2/mol K` gets
-  a number that's wrong for potassium, with "of" offered above it. Write `mol of K`. The exception
-  needs a slash or "per", so beside a substance `J mol⁻¹ K⁻¹` is held up until it's `J mol⁻¹·K⁻¹`.
-- With two or more substances, a molar mass may be used more than once, as an equilibrium constant
-  needs. So there a molar mass of yours that's upside down gets a number, with the page's squared in
-  the chain, where one substance gets a mismatch.
-- A mistyped formula doesn't hold up a question that names no substance, and the page gives no reason
-  beside the answer. So `12 g C × 1 mol C02 / 1 mol C` to `g C02`, with zeros, is 12 g·C², in coulombs.
-- An oxidation state that's written in any other way is weighed as iodine and vanadium, as in `FeII`,
-  `Fe[III]` and `Fe2(III)O3`. Without "of", one that's nothing but units, as `g V(V)` is, stays those
-  units. It gets its reason as `C02` does, and holds a question up as a two-way word does.
-- Only `^1/` is caught as a root. So `m^3/2`, `s^-1/2` and `m**1/2` are each divided by 2.
+Most of these are text that the page misreads, and many give a wrong number with no warning. The line
+under each field says how it was read, so check that first.
+
+### Misread numbers and powers
+
+- A decimal point right after `x`, "per" or "and" is dropped, in a definition too. So `4x.5 L` is
+  20 L, and `5 ft and.5 in` is 65 in. Put a space or a zero before the point, as in `4x0.5 L`.
+- A number in words beside a slash may go to the wrong side of the bar. `5/100 thousand` is 50, and
+  `10 mg/5 parts per million` is 2 × 10⁻¹² kg. Write `5 per 100 thousand` and `10 mg/5 ppm`.
+- Only `^1/` is caught as a root. So `m^3/2`, `s^-1/2` and `m**1/2` are each divided by 2. Take any
+  root yourself.
+
+### Misread slashes
+
+- A fraction right after a slash that it touches is read as two divisions, so `5 mi/3/4 h` is
+  0.416667 mph. Write `5 mi / 3/4 h`, which is 6.66667 mph.
+- "I want" and definitions get no second reading. There `1 / 2 cup` is one per two cups, so a unit
+  that's defined that way gives flipped answers. Write `1/2 cup`.
+- Nor does the box for what's missing, which may turn such a quantity over without a word. For `10 mi`
+  to `mph`, putting in `1 / 2 h` gives 5 mph. Put in `1/2 h`, which gives 20 mph. Likewise, put in
+  `25 g ÷ 1.25 g/mL` and not `25 g/1.25 g/mL`.
+- Two divisors inside one pair of brackets share a number, so `(6 J/2 s/3 m)` is shown over 6 s·m.
+  Leave the brackets out to keep them apart.
+
+### Misread mixed forms
+
+- A bracket right after a mixed form multiplies only its last part, so `5 ft 11 in (2)` is 6 ft 10 in.
+  Write `5 ft 11 in × 2`, which is 11 ft 10 in.
+- A fraction that touches the unit before it has its top read as a power, so `7lb2/3oz` is 37.3333 lb.
+  Write `7 lb 2/3 oz`, which is 7.04167 lb.
+- Only a list that starts the target asks for a mixed answer. In `(min + s)/mi` it's added up, so the
+  answer is true, but is counted in `61 s/mi`. Write `min + s per mile`.
+
+### Misread and refused minuses
+
+- A hyphen between two words is a space, and `x` and `$` count as words. So `2 kg x-gee` is
+  +19.6133 N, and with a unit `$`, `3 x-$5` is +15 $. Put a space before the minus, or write `×`.
+  `x-9.8` keeps its minus.
+- A minus and digits that touch a unit are its power, so `10 kg-2 kg` isn't refused as a subtraction.
+  To `kg`, it's "Flipped = 0.1 kg". Subtract before you type.
 - The box for what's missing takes no negative quantity but a reading, and "I want" can't start with a
   minus unless that's a reading's. So `-9.8 m/s^2` has to be typed into "I have", and as a target it
   needs brackets.
-- A charge that's written as a power, as in `M NO3^-1`, is read as one, and isn't refused.
-- A hyphen between two words is a space, so `2 kg x-gee` has no minus. `x -gee` and `x-9.8` have one.
+
+### Misread temperatures
+
+- A reading in a definition is taken as a change, without asking. A unit that's defined as
+  `8.314 J/mol K × 25 °C` is 207.85 J/mol. Write `298.15 K` there, which gives 2,478.82 J/mol.
+- So is a reading that another unit joins. `1 mol × 0.08206 L atm/mol K × 25 °C/atm` is 2.0515 L, with
+  only a note. Write `25 °C/1 atm` or `25 °C ÷ atm`, and choose **A reading**, to get 24.4662 L.
 - A lapse rate such as `6.5 °C/1000 m` asks about its degree, since it has the same form as
-  `25 °C/1 atm` in a gas law.
+  `25 °C/1 atm`. Choose **A change**, or write Δ°C.
+- Two coulombs that cancel get no offer of °C, so `2 L × 50 C/25 C` is 4 L. Write `°C` or `degC`, and
+  as readings it's 2.16770 L.
+
+### Misread formulas
+
+- A charge that's written as a power is read as one. `0.1 M NO3^-1` to `g/L` is flipped, and gives
+  620.04. Leave the charge out, as in `0.1 M NO3`, which gives 6.2004.
+- A count that's written as a power is read as one too. `10 g H2 × 1 mol O^2 / 2 mol H2` to `g O^2` is
+  634.841 (g O)². Write `O2`, which gives 79.3601 g.
+- Without "of", the Cu of `Cu(s)` is read as "cubic", and its state as seconds. So
+  `10 g Cu(s) × 2 mol Ag / 1 mol Cu(s)` to `g Ag` gives exactly 20. Leave the states out, and it's
+  33.9502.
+- A state after a space is read as a unit, so `0.5 M NaCl (l)` to `g` is 29.22, for one liter. Leave
+  the state out, and give any volume as a factor, as in `0.5 M NaCl × 1 L`.
+- An oxidation state is weighed as iodine and vanadium if it's written as in `FeII`, `Fe[III]` or
+  `Fe2(III)O3`. Without "of", one that's nothing but units, as `g V(V)` is, stays those units. It gets
+  its reason as `C02` does, and holds a question up as a two-way word does. Leave oxidation states out.
+- A slip that makes a good formula is weighed as it stands. `18 g H20`, with a zero, is
+  0.892857 mol H₂₀, and the isotope in `1 mol U235` weighs 55,937.1 g. Check the formula in the answer,
+  and give an isotope its own molar mass, as in `1 mol × 235.04 g/mol`.
+- A mistyped formula doesn't hold up a question that names no substance, and the page gives no reason
+  beside the answer. So `12 g C × 1 mol C02 / 1 mol C` to `g C02`, with zeros, is 12 g·C², in coulombs.
+  Write "of" before each formula, and a bad one is refused.
+- The UK of `1 ton (UK)` or `1 ton UK` is uranium and potassium, so that's a US ton, of 907.185 kg. The
+  hint for `1 UK ton` leads there too. Write `1 long ton`, which is 1,016.05 kg.
+- The K of `mol H2/mol K` is the kelvin, as it is in `J/mol K`. So `3 g H2/g K` to `mol H2/mol K` gives
+  3, which is wrong for potassium, with "of" offered above it. Write `g of K` and `mol of K`.
+- Potassium is offered for a forgotten temperature. `2 mol × 8.314 J/mol K` to `J` offers
+  `J/mol of K`, and pressing that gives 16.628 J. Put the temperature in instead, as in `× 298.15 K`.
+- A K only stays the kelvin under a slash or "per". So beside a substance, `J mol⁻¹ K⁻¹` is held up
+  until it's `J mol⁻¹·K⁻¹`.
+
+### Molar masses and solvents
+
+- A molar mass can hide a flip. `58 g NaCl/kg` to `kg/mol` gives 0.00338952, though it's
+  0.992471 mol/kg. Name the solvent, as in `58 g NaCl/kg H2O` to `kg H2O/mol NaCl`, which is flipped
+  to 1.00759.
+- With two or more substances, a molar mass may be used more than once, as an equilibrium constant
+  needs. So a molar mass of yours that's upside down gets a number, with the page's squared in the
+  chain, as in `2 g H2 × 2.016 g H2/mol H2 × 1 mol H2O/mol H2` to `g H2O`. Leave yours out, or divide
+  by it.
+- A field's only unit of mass, moles or molarity is labeled as the one substance, even if it's a
+  solvent's. So `1 mol NaCl ÷ 0.5 mol/kg` to `kg` is "2 kg NaCl". Name the solvent, as in
+  `1 mol NaCl ÷ 0.5 mol NaCl/kg H2O` to `kg H2O`.
+
+### Losing a unit or a name
+
+- A new unit can take the spelling "atom" by way of a prefix. Once `tom` is defined as `6 ft`, `1 atom`
+  is an attotom, and `1 atom Cu` is refused. An answer in atoms can't then be converted back. Give the
+  unit another name, or write `atoms`.
+- A double click on **Remove** can remove two units. With `lap` listed above `keg`, double-clicking
+  the trash can beside `lap` takes both. Click once, or press each **Undo**, which lasts for 10 seconds
+  or until a reload.
+- An **Undo** that's refused can't be tried again. If you remove `pizza` and then `slice`, and undo them
+  in that order, `pizza` is lost. Undo the latest removal first, or define the unit again.
+- Text that isn't saved isn't kept. An example replaces the question, and Back doesn't restore it.
+  Pressing **Edit**, or reloading, drops a half-typed definition.
+
+### Sizes
+
 - A field or a definition holds 1,000 characters, 50 brackets outside formulas, and 30 slashes,
   counting `÷`, "per" and a fraction's. Its powers add up to 24 at most, and an exponent goes up to
   99. Its numbers and molar masses may multiply out to about 1,000 digits, and a unit of yours to
-  about 120. What's missing from a mismatch can't be put in if it would pass a field's limits.
-- A field's only unit of mass, moles or molarity is labeled as the one substance, even if it's a
-  solvent's, as in `1 mol NaCl ÷ 0.5 mol/kg` to `kg`. The slider and converting back write that
-  formula in, and a very long one can then pass a field's length.
-- Two divisors inside one pair of brackets share a number, so `(6 J/2 s/3 m)` is over 6 s·m.
-- "I want" and definitions get no second reading. There `1 / 2 cup` is one per two cups, so a unit
-  that's defined that way gives flipped answers.
-- Only a list that starts the target asks for a mixed answer. In `(min + s)/mi` it's added up, so the
-  answer is true, but is counted in `61 s/mi`.
-- Text that isn't saved isn't kept. An example replaces the question, and Back doesn't restore it.
-  Pressing Edit, or reloading, drops a half-typed definition.
+  about 120. A contrived field near those limits can take a few seconds to draw.
+- What's missing from a mismatch can't be put in if it would pass a field's limits. The slider and
+  converting back may write a formula in, and a very long one can then pass a field's length.
 
 ## The code
 
