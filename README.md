@@ -170,85 +170,190 @@ yours, is taken as a change without asking.
   with another key, a hover or a visit elsewhere in between.
 - *Only tested,* on generated words: that the first suggestion keeps a prefix's symbol.
 
-## Choices that you might notice
+## The rules
 
-- Only the dimension decides what's the same thing, so a torque in N·m converts to joules. Angle and
-  information are dimensions, so rpm to Hz has an angle left over. The page then offers both a turn,
-  for counting cycles, and a radian, for torque, arcs and speed at a rim.
-- Only the dimension decides what's an upside-down pair, too. Any two units with opposite dimensions
-  are one, and the answer says "Flipped". That takes in seconds and hertz, and also mpg and acres.
-- A `/` with a space on both sides and a number after it divides by the whole quantity that follows,
-  as `÷` does, so `25 g / 58.44 g/mol` is in moles. That quantity ends at the next `/` with a space on
-  both sides, or the next `×`, `*` or `÷`. This holds in both fields and in definitions. Such a
-  slash and `÷` go from left to right, so `12 ÷ 6 / 2` and `12 ÷ 6 / (2)` are both 1. Any other
-  slash after a `÷` is part of its divisor, as in `12 m ÷ 6 m / s`.
-- Any other `/` takes everything up to the next `/`, `×`, `*` or `÷`, so `J/kg K` is J/(kg·K).
-- Two forms have a second reading: `25 g/58.44 g/mol` may mean `25 g ÷ 58.44 g/mol`, and two bare
-  numbers with any space beside their slash, as in `1 / 2 cup`, may be a fraction. When "I have" would
-  be flipped, or is a zero that can't be, and its second reading converts without a flip, the page
-  shows no number and offers that reading on a button. It tries each such slash by itself, and then
-  all of them at once. A minus makes no difference, unless a later °C or °F may be a reading below
-  zero. Then a slash before a minus is taken as it's written, until you choose **A change**.
-- A fraction with no spaces is one number, so `1/4 s` is a quarter of a second, and is flipped to
-  4 Hz. Write `1/(4 s)` for the other meaning.
-- Such a fraction is refused before a power of ten, with any sign for times, in both fields and in
-  definitions. For `3/4 × 10^3`, the hint gives `(3/4) × 10^3` and `3/4e3`.
+"I have" and "I want" are the two *fields*. A *definition* is the text of a unit of yours. Where a rule
+points to [Limits](#limits), that has the cases which it misses.
+
+### What converts
+
+- Only the dimension decides what's the same thing, so a torque in N·m converts to joules. If two units
+  don't match, the page names what's left over, and has a box for what's missing.
+- Any two units with opposite dimensions are an upside-down pair, and the answer says "Flipped". That
+  takes in `mpg` and `L/100 km`, seconds and hertz, and also mpg and acres.
+- Angle and information are dimensions, so rpm to Hz has an angle left over. The page then offers both
+  a turn, for counting cycles, and a radian, for torque, arcs and speed at a rim.
+- The box for what's missing takes any quantity that makes the question convert, so long as it's more
+  than zero or is a thermometer's reading.
+
+### Standard units
+
+- Write symbols or words, with prefixes.
+- Gallons, cups and tons are the US ones, unless you write `imperial gallon` or `long ton`. A year is
+  365.25 days, a month is a twelfth of that, a calorie is 4.184 J, and a kB is 1,000 bytes.
+- The radian and the parsec have π in them, and are kept to 20 digits. The dalton is measured. An
+  answer that depends on one of those three says that it isn't exact.
+- In `parts per million`, or per any other number, a part is 1, unless you have a unit of that name.
+
+### Numbers and powers
+
+- A fraction with no spaces is one number, so `1/4 s` is a quarter of a second, and is flipped to 4 Hz.
+  Write `1/(4 s)` for the other meaning. Limits shows what happens if it touches a slash or a unit.
 - A decimal, a mixed number or a `½` takes a power of ten whole, after `×`, `x`, `X`, `*`, a raised dot
   or "times". So the power is under the bar after a spaced slash or a unit, as in `12 g/6.02 × 10^23`.
   After "million", or a number that has a power already, it's another factor.
+- A fraction such as `3/4` is refused before a power of ten, in both fields and in definitions. For
+  `3/4 × 10^3`, the hint gives `(3/4) × 10^3` and `3/4e3`.
+- A `·` only joins units, or makes a number such as `6·10^23`. Before any other number it's refused,
+  since that's under the bar in `mL/min·100 g`, and above it in `60 mi/h · 30 min`.
+- A power is a whole number, and a slash after it divides, as in `(3 m/s)^2/2`. But `^1/` and then a
+  digit, with no spaces, is refused as `m^(1/2)` is.
+- Digits that touch a unit are its power, so `6 ft2 in` is a volume, but `6ft2in` is a mixed form.
+  Where a power is unlikely, as in `6ft1`, `6 ft0 in` and `6ft-2in`, they're refused. So is a point
+  between a unit and digits, as in `7lb.6oz`.
+
+### Slashes
+
+- A `/` with a space on both sides and a number after it divides by the whole quantity that follows,
+  as `÷` does, so `25 g / 58.44 g/mol` is in moles. That quantity ends at the next `/` with a space on
+  both sides, or the next `×`, `*` or `÷`. This holds in both fields and in definitions.
+- Such a slash and `÷` go from left to right, so `12 ÷ 6 / 2` and `12 ÷ 6 / (2)` are both 1. Any other
+  slash after a `÷` is part of its divisor, as in `12 m ÷ 6 m / s`.
+- Any other `/` takes everything up to the next `/`, `×`, `*` or `÷`, so `J/kg K` is J/(kg·K).
+- In "I have", two forms have a *second reading*. `25 g/58.44 g/mol` may mean `25 g ÷ 58.44 g/mol`, and
+  two bare numbers with any space beside their slash, as in `1 / 2 cup`, may be a fraction.
+- When "I have" would be flipped, or is a zero that can't be, and its second reading converts without
+  a flip, the page shows no number and offers that reading on a button. It tries each such slash by
+  itself, and then all of them at once.
+- A minus makes no difference to a second reading, unless a later °C or °F may be a reading below zero.
+  Then a slash before a minus is taken as it's written, until you choose **A change**.
+
+### Mixed forms
+
+- Type the parts one after another, as in `5 ft 11 in`. To get a mixed answer, start the target with its
+  units, as in `min + s per mile`. A `+` only makes a mixed form.
+- A mixed form is added up before it's multiplied, except by a bracket right after it, as Limits shows.
+  A step, such as Δ°C, can't be one of its parts.
+- A minus before a mixed form covers all of it, so `3 × -5 ft 3 in` is −15 ft 9 in. A negative part, as
+  in `5 ft + (-3 in)`, is refused.
+- In a mixed answer, the digits that you choose apply to the last part. Another part is only cut short
+  if it has over 24 significant digits, and the answer is then marked as rounded.
+
+### Minuses and zeros
+
+- A minus may start "I have". In either field it may also start a bracket, or follow `×`, `*`, `÷` or a
+  slash with a space on both sides, as in `16 g CH4 × -890 kJ/mol`. It changes the sign, and nothing
+  about how the rest is read.
+- A reading's minus may also follow any slash or "per", or start "I want". There's no subtraction, so a
+  minus anywhere else is refused, unless it passes for a hyphen or a power, as Limits shows.
+- On a reading, a minus means below zero, in `× -(25 °C)` as in `× -25 °C`. Before a bracket that holds
+  more than a reading, it's on the whole product. So `-(25 °C × 0.1 kJ/K)` is shown as
+  `25 °C × -0.1 kJ/K`.
+- A power takes in a minus that's inside its bracket, so `(-3 m)^2` is 9 m², and `-(3 m)^2` is −9 m².
+- A factor of zero in "I have" is moved to the front, so `2 kg × 0 m/s^2` is shown as `0 m/s² × 2 kg`,
+  and that's the amount that the rulers vary. Several zeros make one fraction. Dividing by zero is
+  refused, and so is a zero in "I want".
+
+### Temperatures
+
+A °C or °F is either a thermometer's *reading*, or a *step*, which the page calls a change.
+
+- °C and °F are readings when both sides are bare temperatures, and steps if one is a bare step such as
+  Δ°F. A bare one has one unit and no second number, so `300 K × 1` isn't bare.
+- A °C or °F is *doubtful* when it's the whole unit of one field and the other isn't bare, or when it
+  stands alone with a number as one factor or divisor. That takes in `(25 °C)^4`, `25 °C/1 atm`, and a
+  target such as `25 °C` or `°C × 2 mol`, where the answer is the number.
+- Any other degree is a step, as in `J/g °C`, `2 °C/min` or a definition. Where the page types a step
+  that would look doubtful, it writes Δ°C or Δ°F.
+- A question with a doubtful degree gets no number until you press **A reading** or **A change**. One
+  choice covers them all, so type Δ°C or K for one that differs.
+- A reading that you choose may be zero or negative, and is refused below absolute zero, as is an answer
+  that would be. A change is a factor like any other. A meaning that has no answer says why.
+- The choice can be switched, and is kept by the address, the slider and converting back. It lasts
+  while only numbers are edited, and goes once both fields can be read with other units.
+- If a mismatch would be mended by °C for C and °F for F, the page offers your own text with just those
+  signs added, and then asks about any degree that's doubtful. `coulombs` and `farads` get no offer.
+
+### Writing a formula
+
+- In either field, a formula may follow a unit of mass, moles or molarity, yours included, with or
+  without "of". It comes after a space, and after any power, as in `kJ mol⁻¹ NaCl`. It belongs to that
+  unit, or to the whole of a mixed form, which can't have two.
+- A formula anywhere else, as in `mL NaOH`, is refused with a hint on where it goes, unless it can be
+  read as units.
+- A formula has element symbols in their proper case, counts from 1 to 999, round or square brackets,
+  and a hydrate's `·` before a number. Two are one substance only if they're written alike, subscripts
+  aside.
+- A formula can't have a charge, a state, an oxidation state, or an element with no standard atomic
+  weight. An oxidation state is a round bracket that comes right after an element's symbol, and holds
+  only a Roman numeral from I to VIII. So write `CuSO4` for `Cu(II)SO4`.
+- A bad formula is refused with the reason, with or without "of". But some charges, states and oxidation
+  states pass for powers, units or elements, as Limits shows.
+
+### A formula or a unit
+
+- Without "of", a word that's a unit's symbol or name is that unit, in brackets too, and so is the "US"
+  of `lb US gallon`. `g H2` is hydrogen, and `g·H2` and `g H^2` have henries. The page writes "of"
+  where it's needed.
+- Such a word is *two-way* if it stands where a formula could and is a good formula too, as in `g Mg`,
+  `g (Mg)` and `g Mg(s)`. A K isn't, if the unit before it is under a slash or "per" with no number of
+  its own, as in `J/mol K` and `J/(g K)`.
+- Without "of", a bad formula that can be read as units is those units, so `mol C02` has a coulomb
+  squared. It counts as a *mistyped* formula if it starts as an element does.
+- A question is *held up* if it names a substance and has a two-way word or a mistyped formula, or if it
+  has two different two-way words. It then gets no number, chain, rulers or leftover, whether or not it
+  would have converted. The box for what's missing refuses a quantity that would hold the question up,
+  with the same reason.
+- For a two-way word, the page gives its two meanings, and says that `g·Mg` is the unit. One button puts
+  "of" before every two-way word in both fields, even if that makes a mismatch or a refusal. For a
+  mistyped formula, it gives just the reason.
+- In a question that isn't held up, a mistyped formula's reason is shown above any mismatch, and never
+  beside a number.
+- Where adding "of" would mend a mismatch, as in `g Mg` to `mol`, that's offered on a button, with a dot
+  before any two-way word that it leaves a unit. It's offered above an answer too, if that names a
+  substance or has two different such words, counting a K.
+
+### Substances
+
+- With one substance, units of mass, moles or molarity that name none count as it. If the question
+  converts with the name ignored, that's the answer. Otherwise the page's molar mass is used once, if
+  that makes the units match, as in `25 g NaCl` to `mol`.
+- With two or more substances, each unit of mass, moles or molarity has to name its own, or the
+  question is refused. Each substance cancels only against itself, through its molar mass where its
+  mass is left against its moles. What's left is named, as in "H₂ per H₂O". The page never guesses a
+  reaction.
+- Either way, a question that can't convert is flipped by the same rules, if it's upside down. Where a
+  substance is named, no other material's density or molar mass is offered for what's missing.
+- If the target has more than one unit of mass, moles or molarity, the answer and the lower ruler name
+  only the substances that you typed there, so `29 g NaCl / 2 kg` to `mol/kg` is in mol/kg. A single
+  one, or a mixed form, is shown with what it counts as. The upper ruler, the slider and converting back
+  go by the same rule.
+- The chain always shows what each unit counts as, so there a molality's kilograms of water are
+  "kg NaCl". Naming the solvent avoids that, as in `29 g NaCl / 2 kg H2O` to `mol NaCl/kg H2O`.
+- Molar masses come from IUPAC's abridged standard atomic weights, which are listed under
+  **Elements**. An answer that uses one isn't exact.
+- A molecule, an atom and a formula unit are each exactly a mole over 6.02214076 × 10²³. Atoms, and a
+  unit of yours that's defined by them, are refused for a formula with more than one.
+
+### How a question and its answer are shown
+
 - The line under a field says "grams divided by 58.44 grams per mole" for a division by a whole
   quantity, and "per … per" where each slash divides in turn. A name with its own "per" gets brackets,
   as in "miles per (60 miles per hour)". A number there has a power of ten if an answer would.
 - A ratio that's typed after × is shown the way up that it was typed, in that line and on the rulers.
-- A divisor's number stays with its own unit, so `3e8 m/s / 500 nm` is shown as `m/s ÷ 500 nm`.
-  What's in brackets is multiplied out to one fraction, where that unit comes first under the bar,
-  unless that would move a minus.
-- A `+` only makes a mixed form, and that's added up before anything is multiplied, except by a
-  bracket right after it, as Limits shows.
-- A `·` only joins units, or makes a number such as `6·10^23`. Before any other number it's refused,
-  since that's under the bar in `mL/min·100 g`, and above it in `60 mi/h · 30 min`.
-- A power is a whole number. One that's written `^1/` and then a digit, with no spaces, is refused, as
-  `m^(1/2)` is. After any other power a slash divides, as in `(3 m/s)^2/2`.
-- Digits that touch a unit are its power, so `6 ft2 in` is a volume, but `6ft2in` is a mixed form.
-  Where a power is unlikely, as in `6ft1`, `6 ft0 in` and `6ft-2in`, they're refused. So is the point
-  in `7lb.6oz`.
-- Gallons, cups and tons are the US ones, unless you write `imperial gallon` or `long ton`. A year
-  is 365.25 days, a month is a twelfth of that, a calorie is 4.184 J, and a kB is 1,000 bytes.
-- The radian and the parsec have π in them, and are kept to 20 digits. The dalton is measured. An
-  answer that depends on one of those three says that it isn't exact.
-- °C and °F are readings when both sides are bare temperatures, and steps if one is a bare step such
-  as Δ°F. A bare one has one unit and no second number, so `300 K × 1` isn't bare.
-- A °C or °F is doubtful when it's the whole unit of one field and the other isn't bare, or when it
-  stands alone with a number as one factor or divisor. That takes in `(25 °C)^4`, `25 °C/1 atm`, and a
-  target such as `25 °C` or `°C × 2 mol`, where the answer is the number. Any other degree is a step,
-  as in `J/g °C`, `2 °C/min` or a definition.
-- A question with a doubtful degree gets no number until you press **A reading** or **A change**. One
-  choice covers them all, so type Δ°C or K for one that differs. A reading may be zero or negative,
-  and is refused below absolute zero, as is an answer that would be. A change is a factor like any
-  other. A meaning that has no answer says why.
-- If a mismatch would be mended by °C for C and °F for F, the page offers your own text with just those
-  signs added, and then asks about any degree that's doubtful. `coulombs` and `farads` get no offer.
-- The choice can be switched, and is kept by the address, the slider and converting back. It lasts
-  while only numbers are edited, and goes once both fields can be read with other units. Where the
-  page types a step that would look doubtful, it writes Δ°C or Δ°F.
-- A unit of yours is a step if its definition is, and a step can't be part of a mixed form.
-- In a mixed form, the digits that you choose apply to the last part. Another part is only cut short
-  if it has over 24 significant digits, and the answer is then marked as rounded.
+- Outside brackets, a divisor's number stays with its own unit, so `3e8 m/s / 500 nm` is shown as
+  `m/s ÷ 500 nm`. What's in brackets is multiplied out to one fraction, where that unit comes first
+  under the bar.
+- The chain, that line and the rulers keep a later minus on its own number, even where they'd otherwise
+  multiply out, as in `(2 kg)(-9.8 m/s^2)`.
 - If the big answer has just one unit, and that's a word with no prefix or power, it's plural unless
   the number before it is exactly 1. So it's "8 furlongs" and "4 × 2 cups", but "3 per day" and "2 kbit".
-  Units of yours count as words. The chain and the rulers keep the singular.
-- In `parts per million`, or per any other number, a part is 1, unless you have a unit of that name.
-- You can't reuse a name, even another unit's plural or prefixed form, or remove or rename a unit that
-  another one needs.
-- A saved definition in a form that's now refused is kept, and shows its fault until it's edited.
-- If your saved units can't be read, the starters stand in, and **Your units** says so. What was saved
-  is left alone until you save a change, which replaces it.
-- The address has the question but not your units, so a link that uses one works only for you.
+  Units of yours count as words. The chain and the rulers use the singular.
 
-## Suggestions
+### Suggestions
 
-- In either field, the first word that isn't known gets up to six suggestions, which may be units of
-  yours. Taking one replaces just that word, with the unit's symbol.
+- Only the two fields have suggestions. The first word that isn't known gets up to six, which may be
+  units of yours. Taking one replaces just that word, with the unit's symbol.
 - A click takes a suggestion. Tab and Enter only take one that you've moved to with the arrow keys, and
   otherwise leave your text alone.
 - If the word is a prefix's symbol, in its proper case, before the name or symbol of a unit that takes
@@ -258,79 +363,22 @@ yours, is taken as a change without asking.
 - A suggestion goes by spelling alone, and not by what would convert, so read its name before you take
   it. `MBps` leads with Mbps, which is bits, and `pa` with the picoampere. One for a prefix in the
   wrong case or a misspelled unit may have another prefix, or none, as Ω has for `Kohms`.
-- A word that's a unit already gets none, so `200 mPa` stays in millipascals. Nor are there any in a
-  definition, or in the box for what's missing.
 
-## Negative and zero factors
+### Your units
 
-- A minus may start "I have". In either field it may also start a bracket, or follow `×`, `*`, `÷` or
-  a slash with a space on both sides. It changes the sign, and nothing about how the rest is read.
-  On a reading it means below zero, in `× -(25 °C)` as in `× -25 °C`.
-- Before a bracket that holds more than a reading, a minus is on the whole product. So
-  `-(25 °C × 0.1 kJ/K)` is shown as `25 °C × -0.1 kJ/K`.
-- A minus covers all of a mixed form, so `3 × -5 ft 3 in` is −15 ft 9 in. A power takes in a minus that's
-  inside its bracket, so `(-3 m)^2` is 9 m², and `-(3 m)^2` is −9 m².
-- A minus anywhere else is refused, since there's no subtraction. So is a negative part of a mixed
-  form, as in `5 ft + (-3 in)`. Only a reading may have its minus after any slash or "per", or at the
-  start of "I want".
-- The chain, the line under the field and the rulers keep a later minus on its own number, even where
-  they'd otherwise multiply out, as in `(2 kg)(-9.8 m/s^2)`.
-- A factor of zero in "I have" is moved to the front, so `2 kg × 0 m/s^2` is shown as `0 m/s² × 2 kg`,
-  and that's the amount that the rulers vary. Several zeros make one fraction. Dividing by zero is
-  refused, and so is a zero in "I want".
-- In a definition, no factor can be negative or zero. What's put in the box for what's missing has to
-  be more than zero, unless it's a reading.
-
-## Substances
-
-- In either field, a formula may follow a unit of mass, moles or molarity, yours included, with or
-  without "of". It comes after a space, and after any power, as in `kJ mol⁻¹ NaCl`. It belongs to that
-  unit, or to the whole of a mixed form, which can't have two. Definitions take no formulas.
-- A formula has element symbols in their proper case, counts from 1 to 999, round or square brackets,
-  and a hydrate's `·` before a number. Two are one substance only if they're written alike, subscripts
-  aside. An element with no standard atomic weight is refused. So are a charge and a state, except
-  where they pass for a power or for units, as Limits shows.
-- A round bracket that comes right after an element's symbol, and holds only a Roman numeral from I to
-  VIII, is an oxidation state. That's refused with or without "of", so write `CuSO4` for `Cu(II)SO4`.
-- Without "of", a word that's a unit's symbol or name stays that unit, in brackets too, and so does
-  the "US" of `lb US gallon`. `g H2` is hydrogen, and `g·H2` and `g H^2` have henries. The page writes
-  "of" where it's needed.
-- A word is *two-way* if it stands where a formula could, without "of", and is both a good formula and
-  a unit, as in `g Mg`, `g (Mg)` and `g Mg(s)`. A K isn't, if the unit before it is under a slash or
-  "per" with no number of its own, as in `J/mol K` and `J/(g K)`.
-- A question with a two-way word is held up if it names a substance, or has a second, different
-  two-way word. It then gets no number, chain, rulers or leftover, whether or not it would have
-  converted. The page gives the word's two meanings, and says that `g·Mg` is the unit. One button puts
-  "of" before every two-way word in both fields, even if that makes a mismatch or a refusal.
-  The box for what's missing refuses a quantity that would hold the question up, with the same reason.
-- In any other question the word stays a unit. Where adding "of" would mend a mismatch, as in `g Mg`
-  to `mol`, that's offered on a button, with a dot before any two-way word that it leaves a unit. It's
-  offered above an answer too, if that names a substance or has two different such words, counting a K.
-- A bad formula is refused with the reason. Without "of", one that can be read as units still is, so
-  `mol C02` has a coulomb squared. If the question names a substance, it's then held up, with just the
-  reason. Otherwise the reason is shown above any mismatch, and never beside a number.
-- A formula anywhere else, as in `mL NaOH`, is refused with a hint on where it goes.
-- With one substance, units of mass, moles or molarity that name none count as it. If the question
-  converts with the name ignored, that's the answer. Otherwise the page's molar mass is used once, if
-  that makes the units match.
-- If the target has more than one such unit, the answer and the lower ruler name only the substances
-  that you typed there, so `29 g NaCl / 2 kg` to `mol/kg` is in mol/kg. A single one, or a mixed form,
-  is shown with what it counts as. The upper ruler, the slider and converting back go by the same rule.
-- The chain always shows what each unit counts as, so there a molality's kilograms of water are
-  "kg NaCl". Naming the solvent avoids that, as in `29 g NaCl / 2 kg H2O` to `mol NaCl/kg H2O`.
-- With two or more substances, each unit of mass, moles or molarity has to name its own, or the
-  question is refused. Each substance cancels only against itself, through its molar mass where its
-  mass is left against its moles. What's left is named, as in "H₂ per H₂O". The page never guesses a
-  reaction.
-- Either way, a question that can't convert is flipped by the same rules, if it's upside down. The box
-  for what's missing takes any quantity that makes the question convert. Where a substance is named, no
-  other material's density or molar mass is offered.
-- Molar masses come from IUPAC's abridged standard atomic weights, which are listed under
-  **Elements**. An answer that uses one isn't exact.
-- A molecule, an atom and a formula unit are each exactly a mole over 6.02214076 × 10²³. Atoms, and a
-  unit of yours that's defined by them, are refused for a formula with more than one. A unit that you'd
-  already saved under one of those names keeps it. A new one can't be given such a name, though its
-  prefixed form can spell "atom", as Limits shows.
+- Under **Your units**, define a unit by others, or leave its definition empty for a new kind of thing.
+  A unit can't be defined through itself.
+- A definition takes no formulas, and none of its factors can be negative or zero. A unit is a step if
+  its definition is.
+- You can't remove or rename a unit that another one needs.
+- You can't give a unit a name that's in use, even as another unit's plural or prefixed form. A saved
+  unit that's called "molecule" or "atom" has that name in place of the standard one. A new unit can't
+  be called that, though its prefixed form can spell "atom", as Limits shows.
+- Your units are kept in the browser. The address has the question but not your units, so a link that
+  uses one works only for you.
+- A saved definition that can't be read is kept, and shows its fault until it's edited. If the whole
+  list can't be read, the starters stand in, and **Your units** says so. What was saved is left alone
+  until you save a change, which replaces it.
 
 ## Limits
 
