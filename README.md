@@ -1,174 +1,50 @@
 # Units That Cancel
 
-A converter for compound units that shows its working. Type what you have, such as
-`0.15 gal/min/ft^2`, and what you want, such as `mm/h`. Each keystroke rebuilds a chain of fractions
-with the canceled units struck through, above two aligned rulers that you can drag along.
+Units That Cancel is a web page that converts compound units and shows its working. It's for a student
+who needs, say, gallons per minute per square foot as millimeters per hour, and wants to see why. The
+page lays out the chain of fractions, strikes through the units that cancel, and names what's missing
+when two units don't match. It also handles temperatures, molar masses and units that you define.
 
-- Write symbols or words, with prefixes, powers and mixed forms: `5 ft 11 in`, `min + s per mile`.
-- A factor can be negative, as in `16 g CH4 × -890 kJ/mol`, or zero.
-- Upside-down pairs, such as `mpg` and `L/100 km`, are flipped and explained.
-- If a °C or °F could be a thermometer's reading or a change, the page asks which.
-- If two units don't match, the page names what's left over, and lets you supply what's missing.
-- If a word could be a substance or a unit, as Mg can, and that may matter, the page asks.
-- Name a substance, as in `25 g NaCl`, and its molar mass joins the chain where it's needed.
-- A word that isn't known gets a list of the units that you may have meant.
-- The button between the fields converts the exact answer back.
-- Under **Your units**, define your own, or whole new kinds of thing. They're kept in the browser.
+## Starting it
 
-It's written in Stet, whose pages are experimental, and has been tried only in Chromium. It has no
-server. These commands need Node 22.15 or later, and some of the tests need Chromium.
+The page is written in Stet, and runs in the browser with no server. You need Stet, and Node 22.15 or
+later. Run this in the project's folder, and then open the address that it prints.
 
-    stet run --watch    # serves the page
-    stet test           # runs the tests
-    stet prove          # proves the claims
-    stet release        # writes the site to site/dist
+    stet run --watch
 
-## The rules that it keeps
+Stet's pages are experimental, and this one has been tried only in Chromium.
 
-The proofs start once your text has been read, and stop at exact fractions. These gaps are in every
-rule below:
+## One conversion
 
-- Reading the text is only tested, and text that's misread gets a wrong answer. Limits lists the
-  known cases. The line under each field says how it was read.
-- Rounding, writing, drawing, the slider and saving your units are only tested.
-- It's only tested that the page shows a flip or a leftover once it's worked out, and that it gives an
-  answer once you've chosen a reading or a change.
-- If you choose **A change** and the answer is zero, that answer is only tested.
-- The proofs don't rule out a crash or a page that hangs, and take Stet's big integers on trust.
+Type `90 km/h` under **I have**, and `m/s` under **I want**. There's no button to press, since each
+keystroke rebuilds the working. The page draws this chain:
 
-**Units that measure different things are never converted, and the leftover is named.**
-- *Proved:* with no formula, two units are converted just when their dimensions are equal. They're
-  flipped just when their dimensions are opposite instead, and the quantity isn't zero. Any other pair
-  gets no number. The page may first ask about a word, a degree or a slash, as below.
-- *Proved:* the leftover is exactly the quantity's dimension divided by the target's. A compound's
-  dimension follows from its parts, and every unit's from its definition.
-- *Only tested:* the name that a leftover is given, such as "volume per mass".
+    90 km    1 h     1 min   1,000 m   25 m
+    ───── × ────── × ───── × ─────── = ────
+      h     60 min   60 s     1 km      s
 
-**One substance never turns into another, except by a ratio that you typed.**
+Each km, h and min is struck through, which leaves meters over seconds. Above the chain is the answer,
+**= 25 m/s**, with the line "Exact, with nothing rounded."
 
-A *two-way* word, such as the Mg of `g Mg`, may be a substance or a unit. A question that's *held up*
-gets no working until you've mended such a word. The other rules are about questions that aren't.
-- *Proved:* a question that can be read is held up in just two cases. Either it names a substance and
-  has a two-way word or a mistyped formula, or it has two different two-way words. In any other
-  question the word stays a unit, even if you meant a substance, as Limits shows.
-- *Only tested:* finding those words, with the exception for K, and the button that adds "of". On
-  generated reactions between two substances, leaving out "of" gives the number that was meant or
-  none, and nothing that the slider or converting back types is held up.
-- *Proved:* with two or more substances, a unit of mass, moles or molarity that names none is refused.
-  A question that isn't refused converts just when each substance has the same power on both sides, in
-  mass and moles together, and so does every other kind. If they're all opposite instead, it flips as
-  above.
-- *Proved:* with one substance, a question that isn't refused converts or flips just when its
-  dimensions allow that, as they are or with the molar mass used once. Counting an unnamed unit as that
-  substance changes no number or unit.
-- *Proved:* the answer is exactly as much as the quantity, or its reciprocal, with each mole counted as
-  its substance's grams. Converting it back gives exactly the original. An answer that's called exact
-  uses no molar mass, and a molar mass is the sum of each element's count times its weight.
-- *Proved:* a question with no formula uses no molar mass, and the rules for substances add nothing to
-  it.
-- *Proved:* writing substances beside the units changes no number or unit. A substance is left off just
-  when you didn't type it there, and the field has several units of mass, moles or molarity.
-- *Only tested:* finding and reading a formula, which units take one, the hints, that atoms are refused
-  and nothing else is, and that an answer which needs no molar mass is called exact. Generated
-  questions are compared with a plain model of these rules. That text with no formula is read as it was
-  is tested on examples.
-- *Only tested, in part:* the atomic weights. Eleven are compared with a second list, and the rest only
-  by their order. They were written down without IUPAC's table at hand.
+Under the chain are two aligned rulers, which you can drag along to try other amounts. The button
+between the fields converts the exact answer back. **Examples** and **Help** have more to try.
 
-**Exactly defined factors stay exact until display, so there and back returns the original.**
-- *Proved:* fractions add, subtract, multiply, divide and take whole powers exactly. Each prefix has
-  its SI or IEC factor, each unit is as large as its definition, and a compound is the product of its
-  parts. The page's answer is exactly as much as the quantity, or as its reciprocal if it was
-  flipped, apart from any molar mass. Between two thermometers, °C and °F are counted from their
-  freezing points, at 273.15 K, and a doubtful degree that's a reading is counted from absolute zero.
-  No other zero is ever shifted. Converting that answer back gives exactly the original.
-- *Only tested:* that the standard definitions are the true ones. Every standard unit's size and
-  dimension is compared exactly with a second list, and so are the two freezing points. Also only
-  tested are the prefixes' symbols, and that an answer is called exact just when no rounded or
-  measured number affects it. So is that a unit of yours converts as its definition does.
-- *Checked on every call:* the button that converts back is only enabled if the text that it would
-  type gives the original amount. That fails for an answer that's past a field's limits.
+## What is proved, and what is only tested
 
-**The answer's sign is right, wherever the minus was typed.**
-- *Proved:* once each minus has been given to a number, the signs of all the numbers multiply to the
-  answer's. That holds in both fields, on both sides of a bar, through a flip and through a molar mass.
-  A reading counts from absolute zero, so −25 °C isn't negative there. This leaves out a plain
-  conversion between thermometers, such as 10 °F to °C.
-- *Only tested:* which number gets each minus. On generated text, one before a bracket that holds more
-  than a reading turns the answer's sign, and leaves the reading as it is.
-- *Only tested,* on generated text: that a later factor gets the answer that it would get first, that a
-  zero is moved to the front, and that the chain, the line under the field and the upper ruler show each
-  minus on its number. Where a minus is refused, and that it covers a mixed form, are tested on examples.
+The proofs start once your text has been read, and stop at exact fractions. Between those, it's proved
+that:
 
-**No number rests on a guess between a reading and a change.**
+- Units that measure different things get no number, unless they're each other upside down.
+- The answer is exactly as much as the quantity, or its reciprocal if it's flipped, and converting it
+  back returns the original.
+- The chain's factors multiply to the answer, and its units cancel down to the target's.
+- One substance only turns into another by a ratio that you typed.
+- A degree that's found to be doubtful gets no number until you say whether it's a reading or a change.
+- No working unit of yours is defined through itself.
 
-This is about a *doubtful* °C or °F, which stands alone with its number, as in `2 mol × 25 °C`, or is a
-field's whole unit. Two plain temperatures aren't doubtful. A degree in `25 °C/atm`, or in a unit of
-yours, is taken as a change without asking.
-- *Proved:* once a degree is found to be doubtful, there's no number until you choose. You're asked
-  about no other question, and never about a mismatch.
-- *Proved:* your choice covers each of those degrees, in both fields, and changes no other factor. As
-  a reading, each is counted from absolute zero, and none is below that.
-- *Only tested,* on generated text: finding the doubtful degrees, that a reading gets the answer
-  that kelvins would, that a change gets the one that Δ°C would, and that the text which converts back
-  returns the original. So is that the offer of °C only adds degree signs, and that neither it nor an
-  offer of fl oz or lbf settles a degree. How long a choice lasts is tested on examples.
-
-**A mixed answer's parts add up to it.**
-- *Proved:* the exact parts add up to the answer, apart from its sign. None is negative, all but the
-  last are whole, and each is less than one of the unit before it. A mixed form that's typed is added
-  up exactly too.
-- *Only tested:* the sign, rounding the last part, and carrying it, so that nobody is 5 ft 12 in.
-
-**A unit can't be defined through itself.**
-- *Proved:* each of your definitions is added to the catalog or has a fault, and among those that
-  were added, following what each uses never leads back to it. Once an edit or a removal is accepted,
-  no definition has a fault that didn't have one before, and the edited one has none. So a list
-  without circles or other faults stays that way. The other working definitions go on using the same
-  ones of your units. An edit or a removal that's refused leaves the list as it was.
-- *Proved:* a removal takes out only the unit with that name, and never one that a working definition
-  uses. It's refused just when it would give another a fault, or change which units that uses.
-- *Proved:* an edit replaces only the definition that it began from, and not one that another tab has
-  changed since. A browser can still lose one of two saves that are milliseconds apart.
-- *Proved:* if nothing else has changed, Undo gives back the list just as it was. Otherwise it loses
-  and breaks no other unit, and may be refused.
-- *Only tested:* finding which units a definition's text uses, which those proofs start from. So is
-  that an edit which closes no circle is accepted, that a name is free, and the circle that's named.
-- *Checked on every call:* a unit that's added to the catalog uses only earlier ones, is more than
-  zero, and isn't a second base unit for one kind. From the first, it's proved that the catalog has no
-  circle, however the text was read.
-
-**The chain is honest.**
-- *Proved:* each factor that the page adds equals one, apart from a molar mass. The quantity times any
-  molar masses and those factors is exactly the answer, and their units cancel down to the target's.
-  That covers both lengths of chain, a flipped quantity, and a thermometer's degrees from freezing or
-  from absolute zero.
-- *Proved:* as much of each unit is struck above the bars as below them, and no pair that could cancel
-  is left.
-- *Only tested:* that the fractions as they're drawn say the same, which is tried on generated
-  conversions, with thermometers, both choices and molar masses. So is that no factor of the page's has
-  two substances in it. The rulers are only tested too.
-
-**A slash is read by the rules below, and a doubtful flip is refused.**
-- *Proved:* no number is given beside a slash's second reading, such as `1/2 cup` for `1 / 2 cup`.
-- *Only tested,* on generated text: finding a second reading. Only "I have" gets one, so the box for
-  what's missing takes `1 / 2 h` as one per two hours, with no warning.
-- *Only tested,* on generated text: dividing by a quantity with a spaced slash gives the same answer
-  as dividing by it in brackets, and that converts back exactly, flipped or not. So is that the line
-  under a field means what was typed, with each ratio after × the right way up.
-
-**A question that the page offers in place of yours converts.**
-- *Checked on every call:* a second reading, a guess such as "68 °F → °C", an offer of "of" and a filled
-  gap each convert without a flip, and aren't held up. It's proved that none of them skips that check.
-  They may still ask about a degree first. The button on a question that's held up has no such check,
-  and may lead to a mismatch.
-- *Only tested,* on examples: finding a guess or a filler, and that a filled gap has the quantity that
-  you put in.
-
-**No suggestion enters a field unless you picked it.**
-- *Only tested,* in both fields: that Tab and Enter take one just when an arrow key has moved to it,
-  with another key, a hover or a visit elsewhere in between.
-- *Only tested,* on generated words: that the first suggestion keeps a prefix's symbol.
+Reading your text is only tested, and text that's misread can get a wrong number. [Limits](#limits) lists
+the known cases. The sizes of the standard units, the atomic weights, rounding, drawing and saving are
+only tested too. [What is proved, in detail](#what-is-proved-in-detail) has each claim and its gaps.
 
 ## The rules
 
@@ -284,11 +160,11 @@ A °C or °F is either a thermometer's *reading*, or a *step*, which the page ca
 - A formula has element symbols in their proper case, counts from 1 to 999, round or square brackets,
   and a hydrate's `·` before a number. Two are one substance only if they're written alike, subscripts
   aside.
-- A formula can't have a charge, a state, an oxidation state, or an element with no standard atomic
-  weight. An oxidation state is a round bracket that comes right after an element's symbol, and holds
-  only a Roman numeral from I to VIII. So write `CuSO4` for `Cu(II)SO4`.
-- A bad formula is refused with the reason, with or without "of". But some charges, states and oxidation
-  states pass for powers, units or elements, as Limits shows.
+- A formula with a charge, a state, an oxidation state, or an element that has no standard atomic weight
+  is bad, and is refused with the reason. The exceptions are those that pass for powers, units or other
+  elements, which the next section and Limits show.
+- An oxidation state is a round bracket that comes right after an element's symbol, and holds only a
+  Roman numeral from I to VIII. It's looked for with or without "of", so write `CuSO4` for `Cu(II)SO4`.
 
 ### A formula or a unit
 
@@ -299,7 +175,8 @@ A °C or °F is either a thermometer's *reading*, or a *step*, which the page ca
   `g (Mg)` and `g Mg(s)`. A K isn't, if the unit before it is under a slash or "per" with no number of
   its own, as in `J/mol K` and `J/(g K)`.
 - Without "of", a bad formula that can be read as units is those units, so `mol C02` has a coulomb
-  squared. It counts as a *mistyped* formula if it starts as an element does.
+  squared. It's called *mistyped* if it starts with an element's symbol, and isn't only units and
+  brackets. Any bad formula that can't be read as units is refused with the reason.
 - A question is *held up* if it names a substance and has a two-way word or a mistyped formula, or if it
   has two different two-way words. It then gets no number, chain, rulers or leftover, whether or not it
   would have converted. The box for what's missing refuses a quantity that would hold the question up,
@@ -501,7 +378,154 @@ under each field says how it was read, so check that first.
 - What's missing from a mismatch can't be put in if it would pass a field's limits. The slider and
   converting back may write a formula in, and a very long one can then pass a field's length.
 
+## What is proved, in detail
+
+These gaps are in everything below:
+
+- Reading the text is only tested, so each claim is about the question as it was read.
+- Rounding, writing, drawing, the slider and saving your units are only tested.
+- It's only tested that the page shows a flip or a leftover once it's worked out, and that it gives an
+  answer once you've chosen a reading or a change.
+- If you choose **A change** and the answer is zero, that answer is only tested.
+- The proofs don't rule out a crash or a page that hangs, and take Stet's big integers on trust.
+
+**Units that measure different things are never converted, and the leftover is named.**
+- *Proved:* with no formula, two units are converted just when their dimensions are equal. They're
+  flipped just when their dimensions are opposite instead, and the quantity isn't zero. Any other pair
+  gets no number. The page may first ask about a word, a degree or a slash.
+- *Proved:* the leftover is exactly the quantity's dimension divided by the target's. A compound's
+  dimension follows from its parts, and every unit's from its definition.
+- *Only tested:* the name that a leftover is given, such as "volume per mass".
+
+**What's read as one substance never turns into another, except by a ratio that you typed.**
+
+A formula that's read as units isn't covered, as Limits shows. After the first two, these points are
+about questions that aren't held up.
+- *Proved:* a question that can be read is held up in just two cases. Either it names a substance and
+  has a two-way word or a mistyped formula, or it has two different two-way words.
+- *Only tested:* finding those words, with the exception for K, and the button that adds "of". On
+  generated reactions between two substances, leaving out "of" gives the number that was meant or
+  none, and nothing that the slider or converting back types is held up.
+- *Proved:* with two or more substances, a unit of mass, moles or molarity that names none is refused.
+  A question that isn't refused converts just when each substance has the same power on both sides, in
+  mass and moles together, and so does every other kind. If they're all opposite instead, it flips as
+  above.
+- *Proved:* with one substance, a question that isn't refused converts or flips just when its
+  dimensions allow that, as they are or with the molar mass used once. Counting an unnamed unit as that
+  substance changes no number or unit.
+- *Proved:* the answer is exactly as much as the quantity, or its reciprocal, with each mole counted as
+  its substance's grams. Converting it back gives exactly the original. An answer that's called exact
+  uses no molar mass, and a molar mass is the sum of each element's count times its weight.
+- *Proved:* a question with no formula uses no molar mass, and goes by its units' dimensions and sizes
+  alone.
+- *Proved:* writing substances beside the units changes no number or unit. A substance is left off just
+  when you didn't type it there, and the field has several units of mass, moles or molarity.
+- *Only tested:* finding and reading a formula, which units take one, the hints, that atoms are refused
+  and nothing else is, and that an answer which needs no molar mass is called exact. Generated
+  questions are compared with a plain model of these rules. That units aren't mistaken for a formula
+  is tested on examples.
+- *Only tested, in part:* the atomic weights. Eleven are compared with a second list, and the rest only
+  by their order. They were written down without IUPAC's table at hand.
+
+**Exactly defined factors stay exact until display, so there and back returns the original.**
+- *Proved:* fractions add, subtract, multiply, divide and take whole powers exactly. Each prefix has
+  its SI or IEC factor, each unit is as large as its definition, and a compound is the product of its
+  parts. The page's answer is exactly as much as the quantity, or as its reciprocal if it was
+  flipped, apart from any molar mass. Between two thermometers, °C and °F are counted from their
+  freezing points, at 273.15 K, and a doubtful degree that's a reading is counted from absolute zero.
+  No other zero is ever shifted. Converting that answer back gives exactly the original.
+- *Only tested:* that the standard definitions are the true ones. Every standard unit's size and
+  dimension is compared exactly with a second list, and so are the two freezing points. Also only
+  tested are the prefixes' symbols, and that an answer is called exact just when no rounded or
+  measured number affects it. So is that a unit of yours converts as its definition does.
+- *Checked on every call:* the button that converts back is only enabled if the text that it would
+  type gives the original amount. That fails for an answer that's past a field's limits.
+
+**No minus that has been read is lost.**
+- *Proved:* once each minus has been given to a number, the signs of all the numbers multiply to the
+  answer's. That holds in both fields, on both sides of a bar, through a flip and through a molar mass.
+  A reading counts from absolute zero, so −25 °C isn't negative there. This leaves out a plain
+  conversion between thermometers, such as 10 °F to °C.
+- *Only tested:* which number gets each minus. On generated text, one before a bracket that holds more
+  than a reading turns the answer's sign, and leaves the reading as it is.
+- *Only tested,* on generated text: that a later factor gets the answer that it would get first, that a
+  zero is moved to the front, and that the chain, the line under the field and the upper ruler show each
+  minus on its number. Where a minus is refused, and that it covers a mixed form, are tested on examples.
+
+**A doubtful degree gets no number until you choose a reading or a change.**
+
+A degree in `25 °C/atm`, or in a unit of yours, isn't doubtful, and is taken as a change without asking.
+- *Proved:* once a degree is found to be doubtful, there's no number until you choose. You're asked
+  about no other question, and never about a mismatch.
+- *Proved:* your choice covers each of those degrees, in both fields, and changes no other factor. As
+  a reading, each is counted from absolute zero, and none is below that.
+- *Only tested,* on generated text: finding the doubtful degrees, that a reading gets the answer
+  that kelvins would, that a change gets the one that Δ°C would, and that the text which converts back
+  returns the original. So is that the offer of °C only adds degree signs, and that neither it nor an
+  offer of fl oz or lbf settles a degree. How long a choice lasts is tested on examples.
+
+**A mixed answer's parts add up to it.**
+- *Proved:* the exact parts add up to the answer, apart from its sign. None is negative, all but the
+  last are whole, and each is less than one of the unit before it. A mixed form that's typed is added
+  up exactly too.
+- *Only tested:* the sign, rounding the last part, and carrying it, so that nobody is 5 ft 12 in.
+
+**A unit can't be defined through itself.**
+- *Proved:* each of your definitions is added to the catalog or has a fault, and among those that
+  were added, following what each uses never leads back to it. Once an edit or a removal is accepted,
+  no definition has a fault that didn't have one before, and the edited one has none. So a list
+  without circles or other faults stays that way. The other working definitions go on using the same
+  ones of your units. An edit or a removal that's refused leaves the list as it was.
+- *Proved:* a removal takes out only the unit with that name, and never one that a working definition
+  uses. It's refused just when it would give another a fault, or change which units that uses.
+- *Proved:* an edit replaces only the definition that it began from, and not one that another tab has
+  changed since. A browser can still lose one of two saves that are milliseconds apart.
+- *Proved:* if nothing else has changed, Undo gives back the list just as it was. Otherwise it loses
+  and breaks no other unit, and may be refused.
+- *Only tested:* finding which units a definition's text uses, which those proofs start from. So is
+  that an edit which closes no circle is accepted, that a name is free, and the circle that's named.
+- *Checked on every call:* a unit that's added to the catalog uses only earlier ones, is more than
+  zero, and isn't a second base unit for one kind. From the first, it's proved that the catalog has no
+  circle, however the text was read.
+
+**The chain is honest.**
+- *Proved:* each factor that the page adds equals one, apart from a molar mass. The quantity times any
+  molar masses and those factors is exactly the answer, and their units cancel down to the target's.
+  That covers both lengths of chain, a flipped quantity, and a thermometer's degrees from freezing or
+  from absolute zero.
+- *Proved:* as much of each unit is struck above the bars as below them, and no pair that could cancel
+  is left.
+- *Only tested:* that the fractions as they're drawn say the same, which is tried on generated
+  conversions, with thermometers, both choices and molar masses. So is that no factor of the page's has
+  two substances in it. The rulers are only tested too.
+
+**In "I have", a flip that rests on a doubtful slash is refused.**
+- *Proved:* no number is given beside a slash's second reading, such as `1/2 cup` for `1 / 2 cup`.
+- *Only tested,* on generated text: finding a second reading.
+- *Only tested,* on generated text: dividing by a quantity with a spaced slash gives the same answer
+  as dividing by it in brackets, and that converts back exactly, flipped or not. So is that the line
+  under a field means what was typed, with each ratio after × the right way up.
+
+**A question that the page offers in place of yours converts.**
+- *Checked on every call:* a second reading, a guess such as "68 °F → °C", an offer of "of" and a filled
+  gap each convert without a flip, and aren't held up. It's proved that none of them skips that check.
+  They may still ask about a degree first. The button on a question that's held up has no such check,
+  and may lead to a mismatch.
+- *Only tested,* on examples: finding a guess or a filler, and that a filled gap has the quantity that
+  you put in.
+
+**No suggestion enters a field unless you picked it.**
+- *Only tested,* in both fields: that Tab and Enter take one just when an arrow key has moved to it,
+  with another key, a hover or a visit elsewhere in between.
+- *Only tested,* on generated words: that the first suggestion keeps a prefix's symbol.
+
 ## The code
+
+Some of the tests need Chromium.
+
+    stet test       # runs the tests
+    stet prove      # proves the claims
+    stet release    # writes the site to site/dist
 
 | In site/src | |
 |-|-|
