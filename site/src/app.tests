@@ -1,5 +1,5 @@
 import test_tabs { BrowserTab, css, open_tab, wait }
-import ./visitor { ask, shown, typed }
+import ./visitor { answer_to, ask, retype, shown, typed }
 
 with test_tabs
 
@@ -18,8 +18,7 @@ test "a mistake is marked, and the last answer doesn't linger" {
   expect shown(tab, "#have-status") == "“blink” isn't a known unit."
   expect (shown(tab, "mark"), shown(tab, "#answer")) == ("blink", "")
   expect tab.is_disabled("Convert back")
-  tab.type("I have", "3 m")
-  tab.type("I want", "ft +")
+  retype(tab, "3 m", "ft +")
   expect shown(tab, "mark") == "+"
   tab.type("I want", "")
   expect tab.is_visible("Type a quantity and the units that you want it in.")
@@ -42,9 +41,7 @@ test "an answer's only unit is plural if it's a word, unless the number is 1" {
     ("220 yd", "furlongs", "= 1 furlong"),
     ("1 mi", "ft", "= 5,280 ft"),
   ] {
-    tab.type("I have", quantity)
-    tab.type("I want", target)
-    expect shown(tab, "#answer") == answer
+    expect answer_to(tab, quantity, target) == answer
   }
 }
 
@@ -96,8 +93,7 @@ test "at any phone's width, a number that fits the sheet is on one line" {
   tab = ask("9 g H2O", "molecules")
   tab.type("Digits", "10")
   for (quantity, target) in [("9 g H2O", "molecules"), ("-7e20 s", "Hz"), ("1e12 m", "mi")] {
-    tab.type("I have", quantity)
-    tab.type("I want", target)
+    retype(tab, quantity, target)
 
     // The type is the same size up to this width, and the sheet has a margin of 16 on each side.
     tab.resize(600, 800)

@@ -1,6 +1,6 @@
 // What the page makes of a question that names a substance.
 import test_tabs { BrowserTab, css, wait }
-import ../visitor { ask, shown, typed }
+import ../visitor { answer_to, ask, shown, typed }
 
 with test_tabs
 
@@ -160,9 +160,7 @@ test "an oxidation state gets no number, and is said to be one" {
     ("52 mg Cr(VI)/L", "mM"),
     ("1 mol", "g of Fe(III)"),
   ] {
-    tab.type("I have", quantity)
-    tab.type("I want", target)
-    expect shown(tab, "#answer") == ""
+    expect answer_to(tab, quantity, target) == ""
     expect shown(tab, ".field .danger")
       .ends_with("A Roman numeral in brackets is an oxidation state, so leave it out.")
   }

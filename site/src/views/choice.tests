@@ -1,6 +1,6 @@
 // What the page does with a degree that may be a reading or a change.
 import test_tabs { BrowserTab, css, open_tab, wait }
-import ../visitor { ask, shown, typed }
+import ../visitor { ask, retype, shown, typed }
 
 with test_tabs
 
@@ -99,8 +99,7 @@ test "each meaning comes out as it does by hand" {
     ("1 atm × 22.4 L ÷ 1 mol ÷ 0.08206 L atm/mol K", "°C", "≈ −0.179003 °C", "≈ 272.971 °C"),
     ("0.01 /K", "°C", "Flipped = −173.15 °C", "Flipped = 100 °C"),
   ] {
-    tab.type("I have", quantity)
-    tab.type("I want", target)
+    retype(tab, quantity, target)
     expect is_asking(tab)
     tab.click("A reading")
     expect shown(tab, "#answer") == reading
@@ -127,8 +126,7 @@ test "a degree that isn't doubtful is converted without asking" {
     ("2 °C/min", "°F/h", "= 216 °F/h"),
     ("4.184 J/g °C", "Btu/lb °F", "≈ 0.999331 Btu/(lb·°F)"),
   ] {
-    tab.type("I have", quantity)
-    tab.type("I want", target)
+    retype(tab, quantity, target)
     expect shown(tab, "#choice, #answer") == answer
   }
 }

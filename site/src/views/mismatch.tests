@@ -1,5 +1,5 @@
 import test_tabs { css }
-import ../visitor { ask, shown, typed }
+import ../visitor { ask, retype, shown, typed }
 
 with test_tabs
 
@@ -38,8 +38,7 @@ test "a familiar density is multiplied or divided, as the gap needs" {
   expect tab.count(css(".paper form button[type=button]")) == 4
   tab.click("Flour, 0.53 g/mL")
   expect shown(tab, "#answer") == "= 1,060 g"
-  tab.type("I have", "170 g")
-  tab.type("I want", "mL")
+  retype(tab, "170 g", "mL")
   tab.click("Sugar, 0.85 g/mL")
   expect (typed(tab), shown(tab, "#answer")) == ("170 g ÷ 0.85 g/mL → mL", "= 200 mL")
 }

@@ -1,6 +1,6 @@
 // What the page does with a factor that's negative or zero.
 import test_tabs { css, open_tab }
-import ../visitor { ask, shown, typed }
+import ../visitor { answer_to, ask, retype, shown, typed }
 
 with test_tabs
 
@@ -49,9 +49,7 @@ test "signs multiply as in arithmetic" {
     ("3 × -5 ft 3 in", "ft + in", "= −15 ft 9 in"),
     ("10 m / -2 s", "s/m", "Flipped = −0.2 s/m"),
   ] {
-    tab.type("I have", quantity)
-    tab.type("I want", target)
-    expect shown(tab, "#answer") == answer
+    expect answer_to(tab, quantity, target) == answer
   }
 }
 
@@ -76,8 +74,7 @@ test "there's no subtraction, and no dividing by zero" {
     ("2 kg × --3 m", "kg m", "-"),
     ("2 kg ÷ 0 s", "kg/s", "0 s"),
   ] {
-    tab.type("I have", quantity)
-    tab.type("I want", target)
+    retype(tab, quantity, target)
     expect (shown(tab, "mark"), shown(tab, "#answer")) == (marked, "")
   }
 }

@@ -1,14 +1,8 @@
 // What the page makes of a slash.
-import test_tabs { BrowserTab, css, open_tab }
-import ../visitor { ask, shown }
+import test_tabs { css, open_tab }
+import ../visitor { answer_to, ask, shown }
 
 with test_tabs
-
-fn answer_to(tab: BrowserTab, quantity: Str, target: Str) -> Text {
-  tab.type("I have", quantity)
-  tab.type("I want", target)
-  shown(tab, "#answer")
-}
 
 test "a spaced slash divides by the whole quantity after it" {
   tab = ask("25 g / 58.44 g/mol", "mol")

@@ -1,6 +1,6 @@
 // What the page makes of a word that may be a formula or a unit.
 import test_tabs { BrowserTab, css }
-import ../visitor { ask, shown, typed }
+import ../visitor { ask, retype, shown, typed }
 
 with test_tabs
 
@@ -30,8 +30,7 @@ test "one button makes magnesium of each Mg, and the question is then like any o
   expect shown(tab, "#answer") == "≈ 39.7982 g MgO"
   tab.click("Convert back")
   expect shown(tab, "#answer").starts_with("≈ 24 g of Mg ")
-  tab.type("I have", "24 g Mg × 1 mol MgO / 1 mol Mg")
-  tab.type("I want", "g")
+  retype(tab, "24 g Mg × 1 mol MgO / 1 mol Mg", "g")
   add_of(tab)
   expect shown(tab, "#answer, #no-answer").starts_with("“g” names no substance.")
 }
@@ -53,8 +52,7 @@ test "a question is held up whether or not it would have converted" {
   expect shown(tab, "#guess").contains("Pt may be platinum or the petatonne.")
   add_of(tab)
   expect shown(tab, "#answer, #leftover") == "Left over: Mg per Pt"
-  tab.type("I have", "24 g Mg")
-  tab.type("I want", "g MgO")
+  retype(tab, "24 g Mg", "g MgO")
   add_of(tab)
   expect shown(tab, "#answer, #leftover") == "Left over: Mg per MgO"
 }
