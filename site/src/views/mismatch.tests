@@ -93,3 +93,22 @@ test "a leftover angle offers a turn and a radian, and says what each is for" {
     expect shown(tab, "#answer, #exactness") == answer
   }
 }
+
+test "an m that was meant as minutes gets the offer of min" {
+  tab = ask("90 m", "h")
+  expect shown(tab, "#answer, #leftover") == "Left over: speed"
+  expect shown(tab, "#guess").starts_with("An m is a meter, and a minute is min.")
+  tab.click("90 min → h")
+  expect shown(tab, "#answer, #exactness") == "= 1.5 h | Exact, with nothing rounded."
+}
+
+test "a familiar gravity or speed fills the gap" {
+  (quantity, target, button, answer) = each(
+    ("70 kg", "N", "The Moon's gravity, 1.62 m/s²", "= 113.4 N"),
+    ("10 km", "h + min", "Walking, 5 km/h", "= 2 h 0 min"),
+  )
+  tab = ask(quantity, target)
+  expect shown(tab, "#answer") == ""
+  tab.click(button)
+  expect shown(tab, "#answer, #exactness") == "{answer} | Exact, with nothing rounded."
+}

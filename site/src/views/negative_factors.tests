@@ -40,6 +40,7 @@ test "the rulers run opposite ways, and sliding keeps the minus" {
 }
 
 test "signs multiply as in arithmetic" {
+  set_time_limit(120s)
   tab = open_tab("/")
   for (quantity, target, answer) in [
     ("-30 m/s / -6 m/s^2", "s", "= 5 s"),

@@ -186,3 +186,24 @@ test "a definition keeps a power of ten with its number, after a capital X too" 
   add(tab, "speck", "1 mol / 6.02 X 10^23")
   expect shown(tab, "#answer") == "≈ 1.66113 × 10⁻²⁴ mol"
 }
+
+test "a half-typed unit outlasts a look at another tab, and isn't added" {
+  tab = at_own_units("1 m", "m")
+  tab.type("Name", "lap")
+  tab.type("Definition", "400")
+  tab.click("Help")
+  tab.click("Your units")
+  expect (tab.value("Name"), tab.value("Definition")) == ("lap", "400")
+  expect shown(tab, ".definition")
+    == "smoot = 5 ft 7 in | slice is its own kind of thing | pizza = 8 slices"
+}
+
+test "Undo is refused once a new unit has the same name" {
+  tab = at_own_units("1 m", "m")
+  tab.click("Remove pizza")
+  add(tab, "pizza", "6 slices")
+  tab.click("Undo")
+  expect tab.is_visible("It can't be put back. “pizza” already stands for the pizza.")
+  expect shown(tab, ".definition")
+    == "smoot = 5 ft 7 in | slice is its own kind of thing | pizza = 6 slices"
+}

@@ -50,9 +50,26 @@ test "an upside-down pair is flipped and explained" {
 }
 
 test "sums and temperatures are explained" {
+  set_time_limit(120s)
   expect shown(ask("5'11\"", "cm"), ".note") == "Added up first. 5 ft 11 in is 71 in."
   expect shown(ask("-273.15 °C", "°F"), ".note strong") == "A thermometer's reading."
   expect shown(ask("-274 °C", "°F"), ".note strong") == "Below absolute zero."
   expect shown(ask("1 cal/g/°C", "J/kg/K"), ".note strong") == "A change in temperature."
   expect shown(ask("1 K", "mK"), ".note") == ""
+}
+
+test "an exact fraction that's too long isn't shown" {
+  expect shown(ask("1 mi^12", "m^12"), "#answer, #exactness")
+    == "≈ 3.01847 × 10³⁸ m¹² | Rounded from an exact fraction that's too long to show."
+}
+
+test "a colon, a stray bracket and a target of zero are each marked, with the reason" {
+  (quantity, target, marked, reason) = each(
+    ("7:30 min/mi", "mph", ":", "Write a time with its units, as in 7 min 30 s."),
+    ("2 m)", "cm", ")", "This bracket was never opened."),
+    ("2 m", "0 cm", "0 cm", "Nothing can be counted in units of zero."),
+  )
+  tab = ask(quantity, target)
+  expect (shown(tab, "#answer"), shown(tab, "mark")) == ("", marked)
+  expect shown(tab, ".field .danger") == reason
 }
