@@ -67,10 +67,10 @@ const inner_slashes: List<Str> = ["/", " / ", "/ ", " /", " per "]
 type Form = fraction | division(rate: u8, inner_slash: u8)
 
 // A fraction of a unit or a division by a rate, spaced in any way.
-data Homework { top: u8, slash: u8, bottom: u8, unit: u8, form: Form }
+data SlashProblem { top: u8, slash: u8, bottom: u8, unit: u8, form: Form }
 
 // Gives what a student types, and what she means by it.
-fn Homework.texts(self) -> (Text, Text) {
+fn SlashProblem.texts(self) -> (Text, Text) {
   (top, bottom, unit) = (pick(numbers, @top), pick(numbers, @bottom), pick(units, @unit))
   match @form {
     :fraction =>
@@ -83,10 +83,10 @@ fn Homework.texts(self) -> (Text, Text) {
 }
 
 test "homework gets the number that was meant, at once or by the button" (
-  homework: Homework,
+  problem: SlashProblem,
   is_twice: Bool,
 ) {
-  var (typed, plain) = homework.texts()
+  var (typed, plain) = problem.texts()
   if is_twice { (typed, plain) = ("{typed} * {typed}", "({plain})^2") }
   meant = parser.read_quantity(standard_catalog, plain)
   attempt = attempt_at(typed, writing.target_text(standard_catalog, meant.measure))

@@ -1,12 +1,16 @@
 import unicode
 import ../reading/parser { read_quantity, read_target }
-import ../reading/samples as typing { pick }
+import ../reading/samples { pick }
 import ../units/quantity { Sense }
 import ../units/ratio { Term, gathered, product }
 import ../units/standard { standard_catalog }
+import ./asking { chain_text, conversion_of }
 import ./attempt { Attempt }
 import ./conversion { Question }
-import ./samples { Chemistry, Homework, Pair, Signed, chain_text, conversion_of, sample_conversion }
+import ./samples/compound_units { Pair, sample_conversion }
+import ./samples/degree_problems { DegreeProblem }
+import ./samples/signed_factors { Signed }
+import ./samples/substance_problems { Chemistry }
 
 fn drawn(quantity: Str, target: Str, sense: Sense = :change) -> Text {
   chain_text(
@@ -147,11 +151,11 @@ test "a thermometer's chain, worked as it's drawn, comes to the answer" (
 }
 
 test "whichever sense is chosen, the chain as it's drawn comes to the answer" (
-  homework: Homework,
+  problem: DegreeProblem,
   sense: Sense,
   route: Route,
 ) {
-  conversion = Attempt(standard_catalog, Question { ..homework.as_typed(), sense }).conversion
+  conversion = Attempt(standard_catalog, Question { ..problem.as_typed(), sense }).conversion
   if conversion?.answer() is not none and conversion is some(shown) { check_chain(shown, route) }
 }
 

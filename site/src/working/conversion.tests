@@ -1,7 +1,8 @@
 import ../own/definitions { Definition }
 import ../reading/parser { read_quantity, read_target }
 import ../units/standard { standard_catalog }
-import ./samples { Pair, conversion_of, sample_conversion }
+import ./asking { conversion_of }
+import ./samples/compound_units { Pair, sample_conversion }
 
 fn exactly(quantity: Str, target: Str) -> Text {
   answer = conversion_of(quantity, target).answer() else return "no answer"

@@ -1,32 +1,33 @@
 import ../reading/parser { read_quantity, read_target }
-import ../reading/samples as typing { pick }
+import ../reading/samples { pick }
 import ../units/standard { standard_catalog }
 import ../units/writing
+import ./asking { conversion_of }
 import ./attempt { Attempt }
 import ./conversion { Question }
-import ./samples { Homework, conversion_of }
+import ./samples/degree_problems { DegreeProblem }
 
 fn amount_of(question: Question) -> Fraction? {
   Attempt(standard_catalog, question).conversion?.outcome.amount()
 }
 
 test "a number that's given without asking is the same for a reading as for a change" (
-  homework: Homework,
+  problem: DegreeProblem,
 ) {
-  amount = amount_of(homework.as_typed())
+  amount = amount_of(problem.as_typed())
   expect amount is none
-    or (amount == amount_of(homework.in_absolutes()) and amount == amount_of(homework.in_steps()))
+    or (amount == amount_of(problem.in_absolutes()) and amount == amount_of(problem.in_steps()))
 }
 
 test "a reading gets the answer that kelvins would, and a change the one that Δ°C would" (
-  homework: Homework,
+  problem: DegreeProblem,
 ) {
-  typed = homework.as_typed()
+  typed = problem.as_typed()
   expect Attempt(standard_catalog, typed).is_doubtful
-  expect amount_of(Question { ..typed, sense: :change }) == amount_of(homework.in_steps())
+  expect amount_of(Question { ..typed, sense: :change }) == amount_of(problem.in_steps())
   reading = amount_of(Question { ..typed, sense: :reading })
-  if homework.is_possible() {
-    expect reading is not none and reading == amount_of(homework.in_absolutes())
+  if problem.is_possible() {
+    expect reading is not none and reading == amount_of(problem.in_absolutes())
   } else {
     expect reading is none
   }
@@ -122,10 +123,10 @@ fn check_way_back(there: Conversion) {
 }
 
 test "whichever sense is chosen, converting back returns the original" (
-  homework: Homework,
+  problem: DegreeProblem,
   sense: Sense,
 ) {
-  there = Attempt(standard_catalog, Question { ..homework.as_typed(), sense }).conversion
+  there = Attempt(standard_catalog, Question { ..problem.as_typed(), sense }).conversion
   if there?.answer() is not none and there is some(shown) { check_way_back(shown) }
 }
 

@@ -1,6 +1,7 @@
 import ../units/standard { standard_catalog }
 import ../units/writing
-import ./samples { Pair, conversion_of, sample_conversion }
+import ./asking { conversion_of }
+import ./samples/compound_units { Pair, sample_conversion }
 
 fn listed(quantity: Str, target: Str, route: Route = :every_step) -> Text {
   conversion = conversion_of(quantity, target)

@@ -1,6 +1,6 @@
-import ../reading/samples as typing { pick }
+import ../reading/samples { pick }
 import ../units/standard { standard_catalog }
-import ./samples { conversion_of }
+import ./asking { conversion_of }
 
 fn filled(quantity: Str, target: Str, supplied: Str) -> Text {
   :mismatched(leftover) = conversion_of(quantity, target).outcome else panic("there's no gap")

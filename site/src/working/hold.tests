@@ -1,7 +1,7 @@
 import ../units/standard { standard_catalog }
 import ../units/writing
 import ./attempt { Attempt }
-import ./samples { Reaction }
+import ./samples/reactions { Reaction }
 
 test "a reaction gets the number that was meant or none, wherever “of” is left out" (
   reaction: Reaction,

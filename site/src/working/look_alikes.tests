@@ -1,7 +1,7 @@
 import ../units/quantity { Sense }
 import ../units/standard { standard_catalog }
 import ./attempt { converts }
-import ./samples { Homework }
+import ./samples/degree_problems { DegreeProblem }
 
 // What's offered, if the question is a mismatch and the one that was meant converts.
 fn offer_for(typed: Question, meant: Question) -> Question? {
@@ -16,9 +16,9 @@ fn offer_for(typed: Question, meant: Question) -> Question? {
 fn without_signs(text: Str) -> Text { text.replace("°C", "C").replace("°F", "F") }
 
 test "the offer of degrees is what was typed, with its signs put back, and asks" (
-  homework: Homework,
+  problem: DegreeProblem,
 ) {
-  meant = homework.as_typed()
+  meant = problem.as_typed()
   typed = Question { quantity: without_signs(meant.quantity), target: without_signs(meant.target) }
   offered = offer_for(typed, meant) else return
   expect offered == meant and Attempt(standard_catalog, offered).is_doubtful
@@ -30,17 +30,14 @@ const slips: List<(Str, Str, Str)> = [
 ]
 
 test "no offer settles a doubtful degree, or changes the answer to either choice" (
-  homework: Homework,
+  problem: DegreeProblem,
   slip: u8,
 ) {
   (mistaken, mended, unit) = slips[slip % slips.size]
-  problem = homework.as_typed()
-  meant = Question {
-    quantity: "{problem.quantity} × {mended}",
-    target: "{problem.target} × 1 {unit}",
-  }
+  start = problem.as_typed()
+  meant = Question { quantity: "{start.quantity} × {mended}", target: "{start.target} × 1 {unit}" }
 
-  typed = Question { ..meant, quantity: "{problem.quantity} × {mistaken}" }
+  typed = Question { ..meant, quantity: "{start.quantity} × {mistaken}" }
   offered = offer_for(typed, meant) else return
   expect Attempt(standard_catalog, offered).conversion is none
   for sense in [Sense.reading, :change] {

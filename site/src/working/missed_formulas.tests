@@ -1,8 +1,8 @@
 import ../chemistry/elements
+import ../reading/samples { pick }
 import ../units/standard { standard_catalog }
-import ../reading/samples as typing { pick }
 import ./hold { as_formulas }
-import ./samples { Reaction }
+import ./samples/reactions { Reaction }
 
 fn said(quantity: Str, target: Str) -> Text {
   question = Question { quantity, target }

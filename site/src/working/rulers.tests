@@ -1,7 +1,10 @@
 import ../units/standard { standard_catalog }
+import ./asking { conversion_of }
 import ./attempt { Attempt }
 import ./conversion { Question }
-import ./samples { Homework, Pair, Signed, conversion_of, sample_conversion }
+import ./samples/compound_units { Pair, sample_conversion }
+import ./samples/degree_problems { DegreeProblem }
+import ./samples/signed_factors { Signed }
 
 fn both(conversion: Conversion) -> List<Ruler> {
   span = span_around(standard_catalog, conversion)
@@ -104,8 +107,8 @@ fn check_rulers(conversion: Conversion) {
   }
 }
 
-test "a question with a reading in it gets rulers" (homework: Homework) {
-  attempt = Attempt(standard_catalog, Question { ..homework.as_typed(), sense: :reading })
+test "a question with a reading in it gets rulers" (problem: DegreeProblem) {
+  attempt = Attempt(standard_catalog, Question { ..problem.as_typed(), sense: :reading })
   if attempt.conversion is some(conversion) { check_rulers(conversion) }
 }
 

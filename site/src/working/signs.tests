@@ -1,14 +1,15 @@
 // Generated quantities with minuses in them, beside the same ones without.
 import ../numbers/fraction { Fraction }
 import ../reading/parser { read_quantity }
-import ../reading/samples as typing { Given, pick }
+import ../reading/samples { Given, pick }
 import ../units/standard { standard_catalog }
 import ../units/writing
+import ./asking { chain_text, conversion_of }
 import ./attempt { Attempt }
 import ./chain { lay_out }
 import ./conversion { Conversion, Question }
 import ./rulers { span_around, upper_ruler }
-import ./samples { Signed, chain_text, conversion_of }
+import ./samples/signed_factors { Signed }
 
 fn amount_of(quantity: Str, target: Str) -> Fraction {
   conversion_of(quantity, target).outcome.amount() else panic("{quantity} has no answer")

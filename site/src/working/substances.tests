@@ -1,13 +1,14 @@
 import ../numbers/fraction { Fraction }
-import ../numbers/samples as numbers { ratio_of }
+import ../numbers/samples { ratio_of }
 import ../own/definitions { Definition }
 import ../reading/parser
 import ../units/writing
+import ./asking { chain_text }
 import ./attempt { Attempt }
 import ./chain { lay_out }
 import ./conversion { Question }
 import ./rulers
-import ./samples { Chemistry, Named, Typed, chain_text }
+import ./samples/substance_problems { Chemistry, Named, Typed }
 
 const own_catalog: Catalog = definitions.build([
   Definition { name: "scoop", text: "2 cup × 0.5 g/mL" },
