@@ -3,7 +3,8 @@
 import json { Json }
 import ../reading/parser
 import ../reading/problem { Refusal }
-import ../reading/tokens { tokenize }
+import ../reading/tokenizer { tokenize }
+import ../reading/unit_names { find_unit }
 import ../units/catalog { Catalog, Origin, Unit }
 import ../units/dimension { Dimension }
 import ../units/quantity { Measure }
@@ -247,7 +248,7 @@ fn own_units_in(names: Catalog, text: Str) -> List<Text> {
   tokens = tokenize(text) catch _ { return [] }
   var found = List<Text>(), at = 0
   while at < tokens.size {
-    named = parser.find_unit(names, tokens[at..])
+    named = find_unit(names, tokens[at..])
     if named is some((unit, _)) and unit.index >= standard_catalog.size() {
       found.push(names.unit(unit).symbols[0])
     }

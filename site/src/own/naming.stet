@@ -1,6 +1,6 @@
 // What someone may call a unit of their own. A new name never takes another unit's spelling.
 import ../reading/problem { Refusal }
-import ../reading/tokens { tokenize }
+import ../reading/tokenizer { tokenize }
 import ../units/catalog { Catalog, Name, Unit }
 import ../units/kinds
 import ../units/prefix { Prefix }

@@ -38,6 +38,14 @@ pub fn Cursor.eat(edit self, choices: Str) -> Bool {
 
 pub fn is_space(character: Char) -> Bool { unicode.trim("{character}").is_empty() }
 
+pub fn is_word_character(character: Char) -> Bool {
+  unicode.is_letter(character)
+    or character is '_' | '°' | '∆' | '℃' | '℉' | '%'
+    or is_currency_sign(character)
+}
+
+pub fn is_currency_sign(character: Char) -> Bool { character is '$' | '€' | '£' | '¥' }
+
 pub fn Cursor.skip_spaces(edit self) { _ = @eat_while(is_space) }
 
 // Reads a number such as 1,500, .5, 2e-3, 6.02 × 10^23, 3/8, 1 1/2 or 2¾ × 10^3.

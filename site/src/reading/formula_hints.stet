@@ -7,7 +7,7 @@ import ./formulas { Word, eat_formula, eat_of, ends_in_holder, is_after_space }
 import ./parser
 import ./problem { Problem }
 import ./suggest { suggest }
-import ./tokens { tokenize }
+import ./tokenizer { tokenize }
 
 pub fn explained(catalog: Catalog, text: Str, take problem: Problem) -> Problem {
   word = word_at(text, problem.from) else return problem

@@ -2,9 +2,9 @@
 // one, so everything else is read as units.
 import ../chemistry/formula { Substance, has_oxidation_state, is_count_digit }
 import ../units/catalog { Catalog }
-import ./cursor { Cursor, is_space }
-import ./parser { max_words_in_name }
-import ./tokens { Token, is_word_character }
+import ./cursor { Cursor, is_space, is_word_character }
+import ./tokens { Token }
+import ./unit_names { find_unit, max_words_in_name }
 
 // Some of a field's text, and the byte that it starts at.
 pub data Word { text: Text, from: Size }
@@ -46,7 +46,7 @@ pub fn ends_in_holder(catalog: Catalog, tokens: [Token]) -> Bool {
 pub fn last_holder(catalog: Catalog, tokens: [Token]) -> Size? {
   end = if tokens.last()?.kind is some(:power(_)) { tokens.size - 1 } else { tokens.size }
   for start in max(end - max_words_in_name, 0)..end {
-    (unit, word_count) = parser.find_unit(catalog, tokens[start..end]) else continue
+    (unit, word_count) = find_unit(catalog, tokens[start..end]) else continue
     if start + word_count == end {
       return if catalog.takes_formula(unit) { start } else { none }
     }

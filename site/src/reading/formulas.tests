@@ -1,6 +1,7 @@
 import ../own/definitions { Definition }
 import ../units/standard { standard_catalog }
 import ../units/writing
+import ./parser
 
 fn read_with(catalog: Catalog, text: Str) -> Text {
   quantity = parser.read_quantity(catalog, text, is_field: true) catch problem {

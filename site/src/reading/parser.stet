@@ -26,7 +26,9 @@ import ../units/ratio {
 import ./lone_degrees { starts_with_number }
 import ./problem { Problem }
 import ./signs { with_signs }
-import ./tokens { Kind, Token, tokenize }
+import ./tokenizer { tokenize }
+import ./tokens { Kind, Token }
+import ./unit_names { find_unit }
 
 // These keep the exact arithmetic quick enough to redo at each keystroke.
 const max_total_power = 24
@@ -36,7 +38,6 @@ const max_added_bits = 2 * max_bits
 // Each bracket is read by recursion, and the stack has only so much room.
 const max_brackets = 50
 
-pub const max_words_in_name = 3
 const minus_in_definition = "A minus sign can only start a quantity."
 
 const minus_in_field =
@@ -143,24 +144,6 @@ pub fn read_target(catalog: Catalog, text: Str) -> Measure fails Problem {
   }
 
   parser.measure(ratios)
-}
-
-// Finds the unit that the first tokens name, and how many words that takes. The longest name wins,
-// so a "foot pound" is one unit.
-pub fn find_unit(catalog: Catalog, tokens: [Token]) -> (UnitId, Size)? {
-  var words = List<Text>(), found: (UnitId, Size)? = none
-  for token in tokens.first_items(max_words_in_name) {
-    :word(word) = token.kind else break
-    words.push(word)
-    unit = catalog.find(words.join(" ")) else continue
-
-    // Someone may have saved both a "formula" and a "unit".
-    is_two_units =
-      catalog.unit(unit).gives_way and found is not none and catalog.find(word) is not none
-    if not is_two_units { found = (unit, words.size) }
-  }
-
-  found
 }
 
 // Once a mixed form is multiplied by another unit, it can't be written as a mixed form again.

@@ -4,7 +4,8 @@ import ../chemistry/formula { Substance, has_oxidation_state }
 import ../units/catalog { Catalog }
 import ./cursor { Cursor }
 import ./formulas { eat_formula, is_after_space, last_holder }
-import ./tokens { Token, tokenize }
+import ./tokenizer { tokenize }
+import ./tokens { Token }
 
 // `text` is all that a formula would take in, from the byte `from`, and `holder` is the unit before
 // it, as that was typed. If the word is two-way, `two_way` has it without any brackets. If it

@@ -2,8 +2,8 @@
 // read just as it would be without the minus, and only the sign differs.
 import ../units/catalog { Catalog }
 import ./lone_degrees { stands_alone }
-import ./parser { find_unit }
 import ./tokens { Minus, Token }
+import ./unit_names { find_unit }
 
 // Any other minus stays a token, which the parser refuses unless it starts a quantity.
 pub fn with_signs(catalog: Catalog, tokens: [Token], is_target: Bool) -> List<Token> {

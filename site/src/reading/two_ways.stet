@@ -2,7 +2,8 @@
 // divide by the whole quantity. This rewrites the text so that it has only that meaning.
 import ../units/catalog { Catalog }
 import ./signs { has_cold_degree, with_signs }
-import ./tokens { Token, tokenize }
+import ./tokenizer { tokenize }
+import ./tokens { Token }
 
 // What to put in place of some bytes of the text.
 data Rewrite { from: Size, to: Size, text: Text }

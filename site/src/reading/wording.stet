@@ -1,7 +1,8 @@
 // What's left of a field once its numbers are taken out. An edit that keeps this only edits
 // numbers.
 import ../units/catalog { Catalog }
-import ./tokens { Kind, Token, tokenize }
+import ./tokenizer { tokenize }
+import ./tokens { Kind, Token }
 
 pub fn wording(catalog: Catalog, text: Str) -> List<Kind> {
   tokens = tokenize(text, catalog: catalog)

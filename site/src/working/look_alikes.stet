@@ -1,7 +1,7 @@
 // Many mismatches come from a symbol that doesn't mean what it seems to, as in "68 F" to "C". The
 // page never guesses, but it offers the question that was probably meant.
-import ../reading/parser { find_unit }
-import ../reading/tokens { tokenize }
+import ../reading/tokenizer { tokenize }
+import ../reading/unit_names { find_unit }
 import ../units/catalog { Catalog }
 import ../units/quantity { Measure, Quantity }
 import ../units/writing
