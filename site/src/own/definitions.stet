@@ -283,7 +283,7 @@ fn add(edit catalog: Catalog, ready: Waiting) {
   }
 
   if ready.text.is_blank() { return catalog.add(ready.unit) }
-  quantity = parser.read_quantity(catalog, ready.text) catch problem {
+  quantity = parser.read_definition(catalog, ready.text) catch problem {
     fail Refusal { message: problem.message }
   }
 

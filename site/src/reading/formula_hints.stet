@@ -56,7 +56,7 @@ fn hint(catalog: Catalog, text: Str, word: Word, unknown_word: Text?) -> Text? {
 }
 
 fn is_units(catalog: Catalog, word: Str) -> Bool {
-  _ = parser.read_quantity(catalog, word) catch _ { return false }
+  _ = parser.read_definition(catalog, word) catch _ { return false }
   true
 }
 

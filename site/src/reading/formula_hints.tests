@@ -1,7 +1,7 @@
 import ../units/standard { standard_catalog }
 
 fn said(text: Str) -> Text {
-  _ = parser.read_quantity(standard_catalog, text, is_field: true) catch first {
+  _ = parser.read_quantity(standard_catalog, text) catch first {
     problem = explained(standard_catalog, text, first)
     return "[{text[problem.from..problem.to]}] {problem.message}"
   }

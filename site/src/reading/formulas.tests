@@ -4,12 +4,12 @@ import ../units/writing
 import ./parser
 
 fn read_with(catalog: Catalog, text: Str) -> Text {
-  quantity = parser.read_quantity(catalog, text, is_field: true) catch problem {
+  quantity = parser.read_quantity(catalog, text) catch problem {
     return "[{text[problem.from..problem.to]}] {problem.message}"
   }
 
   written = writing.write(catalog, quantity).text()
-  expect parser.read_quantity(catalog, written, is_field: true).measure == quantity.measure
+  expect parser.read_quantity(catalog, written).measure == quantity.measure
   written
 }
 
@@ -56,8 +56,8 @@ test "without “of”, a unit stays a unit" {
     "1 kg (m/s)^2",
     "1 kg Pm2",
   )
-  expect parser.read_quantity(standard_catalog, text, is_field: true)
-    == parser.read_quantity(standard_catalog, text)
+  expect parser.read_quantity(standard_catalog, text)
+    == parser.read_definition(standard_catalog, text)
 }
 
 expect as_read("1 mol of C02") == "[C02] A count can't start with a zero. Oxygen is the letter O."

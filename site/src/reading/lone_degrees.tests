@@ -1,17 +1,17 @@
+import ../numbers/numerals
 import ../units/standard { standard_catalog }
 import ../units/writing
-import ../numbers/numerals
-import ./parser { read_quantity, read_target }
+import ./parser { read_definition, read_quantity, read_target }
 import ./problem { Problem }
 
 // The numbers that stand alone with a degree, apart from one that's the quantity's amount.
 fn lone(text: Str) -> Text {
-  measure = read_quantity(standard_catalog, text, is_field: true).measure
+  measure = read_quantity(standard_catalog, text).measure
   measure.ratios.filter_map(ratio => numerals.exact((try ratio.lone_degree()).1)).join(" ")
 }
 
 fn rewritten(text: Str) -> Text {
-  writing.write(standard_catalog, read_quantity(standard_catalog, text, is_field: true)).text()
+  writing.write(standard_catalog, read_quantity(standard_catalog, text)).text()
 }
 
 expect lone(each("2 L × 25 °C", "2 L (25 degF)", "2 L*25 (°C)", "2 L × (25) ℃", "(2 L × 25° C)"))
@@ -48,7 +48,7 @@ expect lone(each("m × -(2 °C)^2", "m × -3 (2 °C)", "m × -(-2 °C)")) == "2"
 
 // Only a reading may be a divisor of zero, or have a minus after any slash. A definition has none.
 expect lone(each("m/-2 °C s", "m/-2 K", "m ÷ 0 °C/min", "5 °C - 2 °C")) fails Problem { .. }
-expect read_quantity(standard_catalog, each("m × -2 °C", "m × 0 °C")) fails Problem { .. }
+expect read_definition(standard_catalog, each("m × -2 °C", "m × 0 °C")) fails Problem { .. }
 expect read_target(standard_catalog, "-2 °C/min") fails Problem { .. }
 
 expect lone(each("m (1e99 °C)^20", "m" + " × 1e99 °C".repeat(20))) fails Problem {
@@ -57,7 +57,7 @@ expect lone(each("m (1e99 °C)^20", "m" + " × 1e99 °C".repeat(20))) fails Prob
 }
 
 test "the line under a field has each lone degree's number" {
-  quantity = read_quantity(standard_catalog, "L × -4 °F/(1 °C)^2", is_field: true)
+  quantity = read_quantity(standard_catalog, "L × -4 °F/(1 °C)^2")
   expect writing.in_words(standard_catalog, quantity.measure)
     == "liters times -4 degrees Fahrenheit divided by (1 degree Celsius)²"
 }

@@ -43,7 +43,8 @@ const minus_in_definition = "A minus sign can only start a quantity."
 const minus_in_field =
   "A minus can only start “I have” or a bracket, or follow ×, ÷ or a / with a space on both sides."
 
-// What the text is. Where there are no readings, every degree is a step.
+// What the text is. Only a field has formulas, and later factors that are negative or zero. Where
+// there are no readings, every degree is a step.
 table Source        | is_field: Bool | may_have_readings: Bool {
   definition        | false          | false
   quantity          | true           | true
@@ -75,14 +76,19 @@ fn Parser.new(catalog: Catalog, text: Str, source: Source) -> Parser {
 
 fn Parser.is_target(self) -> Bool { @source == :target }
 
-pub fn read_quantity(catalog: Catalog, text: Str, is_field: Bool = false) -> Quantity
-    fails Problem {
-  quantity_in(catalog, text, if is_field { :quantity } else { :definition })
+// Reads "I have", or what's put in the box for what's missing.
+pub fn read_quantity(catalog: Catalog, text: Str) -> Quantity fails Problem {
+  quantity_in(catalog, text, :quantity)
 }
 
-// Reads a field's quantity with every degree as a step.
-pub fn read_with_steps(catalog: Catalog, text: Str) -> Quantity fails Problem {
+// Reads "I have" with every degree as a step.
+pub fn read_quantity_in_steps(catalog: Catalog, text: Str) -> Quantity fails Problem {
   quantity_in(catalog, text, :quantity_in_steps)
+}
+
+// Reads the text that defines a unit, whether that's a standard one or the visitor's.
+pub fn read_definition(catalog: Catalog, text: Str) -> Quantity fails Problem {
+  quantity_in(catalog, text, :definition)
 }
 
 fn quantity_in(catalog: Catalog, text: Str, source: Source) -> Quantity fails Problem {

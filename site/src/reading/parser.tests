@@ -4,7 +4,7 @@ import ./samples { Given, pick }
 
 // Spells out what was read, as the number and then each unit with its power.
 fn spelled(text: Str) -> Text {
-  ratio = read_quantity(standard_catalog, text).ratio()
+  ratio = read_definition(standard_catalog, text).ratio()
   terms = ratio.terms.map(
     term => " {numerals.with_power(standard_catalog.symbol(term.unit), term.power)}"
   )
@@ -12,7 +12,10 @@ fn spelled(text: Str) -> Text {
 }
 
 fn blamed(text: Str) -> Text {
-  _ = read_quantity(standard_catalog, text) catch problem { return text[problem.from..problem.to] }
+  _ = read_definition(standard_catalog, text) catch problem {
+    return text[problem.from..problem.to]
+  }
+
   "nothing"
 }
 
@@ -134,7 +137,7 @@ test "powers that are too long together are refused before the rest are worked o
   sign = each(" ", " × ", " ÷ ", "/", " / ", " / 2 ", " m + ", " m × 2 ")
   power =
     each("(1.234567891)^99", "(7777777793)^-99", "((1.234567891)^9)^11", "cubic (1.234567891)^33")
-  expect read_quantity(standard_catalog, (power + sign).repeat(8) + power) fails problem
+  expect read_definition(standard_catalog, (power + sign).repeat(8) + power) fails problem
     and problem.message == "These numbers are too long to work with."
     and problem.to <= 3 * (power + sign).size
 }
@@ -198,8 +201,8 @@ const figures: List<(Str, Str)> = [
 // How the text is read as a quantity, a definition and a target, each of which may refuse it.
 fn readings(text: Str) -> (Quantity?, Quantity?, Measure?) {
   (
-    some(read_quantity(standard_catalog, text, is_field: true)) catch _ { none },
     some(read_quantity(standard_catalog, text)) catch _ { none },
+    some(read_definition(standard_catalog, text)) catch _ { none },
     some(read_target(standard_catalog, text)) catch _ { none },
   )
 }

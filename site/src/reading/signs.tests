@@ -4,7 +4,7 @@ import ./parser { read_quantity, read_target }
 import ./problem { Problem }
 
 fn number(text: Str) -> Text {
-  numerals.exact(read_quantity(standard_catalog, text, is_field: true).ratio().value())
+  numerals.exact(read_quantity(standard_catalog, text).ratio().value())
 }
 
 fn blamed(text: Str) -> Text {

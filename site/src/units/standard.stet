@@ -44,7 +44,10 @@ fn read_name(text: Str) -> Name {
 
 fn read_meaning(catalog: Catalog, definition: Str) -> Meaning {
   if definition.strip_prefix("[") is some(kind) { return :base(kind.trim_suffix("]")) }
-  quantity = parser.read_quantity(catalog, definition) catch problem { panic("{problem.message}") }
+  quantity = parser.read_definition(catalog, definition) catch problem {
+    panic("{problem.message}")
+  }
+
   :defined(quantity.ratio())
 }
 

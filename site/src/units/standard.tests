@@ -61,8 +61,8 @@ test "each unit is as large as the handbooks say" {
   catalog = standard_catalog
   for entry in handbook.replace("\n", "; ").split_text("; ") {
     (symbol, some(size)) = entry.cut(' ') else panic("an entry needs a size")
-    unit = parser.read_quantity(catalog, symbol).ratio()
-    expected = parser.read_quantity(catalog, size)
+    unit = parser.read_definition(catalog, symbol).ratio()
+    expected = parser.read_definition(catalog, size)
     found = catalog.size_of(unit).over(catalog.size_of(expected.measure.ratio()))
     expect (symbol, numerals.exact(numerals.rounded(found, 7)))
       == (symbol, numerals.exact(expected.amount))

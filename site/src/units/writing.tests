@@ -1,6 +1,6 @@
 import ../numbers/fraction { ten_to }
 import ../numbers/samples { ratio_of }
-import ../reading/parser { read_quantity, read_target }
+import ../reading/parser { read_definition, read_quantity, read_target }
 import ../reading/samples as typing { Given, pick }
 import ./standard { standard_catalog }
 
@@ -66,7 +66,7 @@ test "any standard unit's answer can be typed back in" {
   for unit in standard_catalog.units_in_use() {
     measure = Measure { ratios: [Ratio { terms: [Term { unit }] }] }
     text = write_answer(standard_catalog, Quantity { amount: Fraction(2), measure }, 4).text()
-    expect read_quantity(standard_catalog, text).measure == measure
+    expect read_definition(standard_catalog, text).measure == measure
   }
 }
 
@@ -82,7 +82,7 @@ test "a mixed answer's written parts add up to it, or nearly if it's marked as r
   amount = ratio_of(top, Int(bottom) + 1).times(ten_to(exponent % 40))
   measure = read_target(standard_catalog, pick(mixed_targets, target))
   written = write(standard_catalog, Quantity { amount, measure }, digits: digits)
-  total = read_quantity(standard_catalog, written.text().replace("…", "")).amount
+  total = read_definition(standard_catalog, written.text().replace("…", "")).amount
   expect written.is_rounded == (total != amount)
 
   // A part that's cut short keeps 12 digits, and the last part keeps the chosen number.
@@ -125,7 +125,7 @@ test "the words mean what was typed, so two different readings never share them"
 
 test "the words have a power of ten just where an answer does" {
   for exponent in -99..=99 {
-    number = read_quantity(standard_catalog, "5.97e{exponent}").amount
+    number = read_definition(standard_catalog, "5.97e{exponent}").amount
     answer = numerals.display(number, 6)
     written = if answer.contains("×") { answer } else { numerals.exact(number) }
     for (sign, word) in [("*", "times"), ("÷", "divided by"), ("/", "per")] {
@@ -150,7 +150,7 @@ test "what's written exactly reads back as the same quantity" (top: i32, bottom:
   ]
   for target in targets {
     quantity = quantity_of(top, Int(bottom) + 1, target)
-    read_back = read_quantity(standard_catalog, write(standard_catalog, quantity).text())
+    read_back = read_definition(standard_catalog, write(standard_catalog, quantity).text())
     expect (read_back.amount, read_back.measure) == (quantity.amount, quantity.measure)
     expect read_target(standard_catalog, target_text(standard_catalog, quantity.measure))
       == quantity.measure
@@ -191,7 +191,7 @@ test "a ratio after × is shown the way up that it was typed" {
   }))
 
   for ratio in ratios {
-    measure = read_quantity(standard_catalog, start + ratio, is_field: true).measure
+    measure = read_quantity(standard_catalog, start + ratio).measure
     shown = [unit_text(standard_catalog, measure), in_words(standard_catalog, measure)]
     expect shown.filter(text => not is_upright(text)) == []
   }

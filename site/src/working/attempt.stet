@@ -43,9 +43,7 @@ pub spec fn is_like_for_like(catalog: Catalog, question: Question) -> Bool {
 }
 
 spec fn is_held_up(catalog: Catalog, question: Question) -> Bool {
-  quantity = parser.read_quantity(catalog, question.quantity, is_field: true) catch _ {
-    return false
-  }
+  quantity = parser.read_quantity(catalog, question.quantity) catch _ { return false }
 
   target = parser.read_target(catalog, question.target) catch _ { return false }
   is_held_up_as(catalog, question, quantity, target)
@@ -76,7 +74,7 @@ pub fn read_sides(catalog: Catalog, question: Question) -> Sides {
   to_sides(
     catalog,
     question,
-    parser.read_quantity(catalog, question.quantity, is_field: true),
+    parser.read_quantity(catalog, question.quantity),
     parser.read_target(catalog, question.target),
   )
 }
@@ -200,7 +198,7 @@ fn with_changes(catalog: Catalog, text: Str, sides: Sides) -> Quantity fails Ref
   quantity = sides.quantity
   lone = quantity.measure.ratios.filter_map(ratio => ratio.lone_degree())
   if not lone.any(((term, count)) => term.power > 0 and count.is_zero()) { return quantity }
-  in_steps = parser.read_with_steps(catalog, text) catch problem {
+  in_steps = parser.read_quantity_in_steps(catalog, text) catch problem {
     fail Refusal { message: problem.message }
   }
 
@@ -225,9 +223,7 @@ pub proof fn a_second_reading_gets_an_answer(catalog: Catalog, question: Questio
 spec fn converts_to(catalog: Catalog, question: Question, target: Measure) -> Bool {
   opaque
 
-  quantity = parser.read_quantity(catalog, question.quantity, is_field: true) catch _ {
-    return false
-  }
+  quantity = parser.read_quantity(catalog, question.quantity) catch _ { return false }
 
   sides = to_sides(catalog, question, quantity, target) catch _ { return false }
   are_alike(catalog, sides.quantity.measure, sides.target)
@@ -240,7 +236,7 @@ fn unflipped_reading(catalog: Catalog, question: Question, target: Measure) -> Q
 
   for text in two_ways.second_readings(catalog, question.quantity, question.sense != :change) {
     reading = Question { quantity: text, target: question.target }
-    quantity = parser.read_quantity(catalog, text, is_field: true) catch _ { continue }
+    quantity = parser.read_quantity(catalog, text) catch _ { continue }
     sides = to_sides(catalog, reading, quantity, target) catch _ { continue }
     if Conversion(catalog, sides.quantity, sides.target).outcome is :converted(_) { return reading }
   }
@@ -249,7 +245,7 @@ fn unflipped_reading(catalog: Catalog, question: Question, target: Measure) -> Q
 }
 
 fn try_quantity(catalog: Catalog, text: Str) -> (Quantity?, Status) {
-  quantity = parser.read_quantity(catalog, text, is_field: true) catch problem {
+  quantity = parser.read_quantity(catalog, text) catch problem {
     return (none, not_understood(catalog, text, problem))
   }
 

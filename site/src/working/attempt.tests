@@ -88,7 +88,7 @@ test "homework gets the number that was meant, at once or by the button" (
 ) {
   var (typed, plain) = problem.texts()
   if is_twice { (typed, plain) = ("{typed} * {typed}", "({plain})^2") }
-  meant = parser.read_quantity(standard_catalog, plain)
+  meant = parser.read_definition(standard_catalog, plain)
   attempt = attempt_at(typed, writing.target_text(standard_catalog, meant.measure))
   answered = attempt.second_reading.map(reading => Attempt(standard_catalog, reading)) else attempt
   expect answered.conversion?.outcome == :converted(meant.amount)

@@ -1,5 +1,5 @@
 import unicode
-import ../reading/parser { read_quantity, read_target }
+import ../reading/parser { read_definition, read_target }
 import ../reading/samples { pick }
 import ../units/quantity { Sense }
 import ../units/ratio { Term, gathered, product }
@@ -74,7 +74,7 @@ fn read_number(text: Str) -> Fraction {
     character => character != '⁻' and numerals.superscript_value(character) is none,
   )
   if base.is_empty() { return Fraction(1) }
-  read_quantity(standard_catalog, base).amount.raised_to(read_power(power))
+  read_definition(standard_catalog, base).amount.raised_to(read_power(power))
 }
 
 fn read_power(text: Str) -> Int {

@@ -1,5 +1,5 @@
 import ../own/definitions { Definition }
-import ../reading/parser { read_quantity, read_target }
+import ../reading/parser { read_definition, read_target }
 import ../units/standard { standard_catalog }
 import ./asking { conversion_of }
 import ./samples/compound_units { Pair, sample_conversion }
@@ -82,7 +82,7 @@ test "between any two units, just what a rounded number affects is marked as not
   catalog = own_catalog
   units = List.filled_by(catalog.size(), index => UnitId { index })
   for from in units {
-    quantity = read_quantity(catalog, catalog.symbol(from))
+    quantity = read_definition(catalog, catalog.symbol(from))
     for to in units {
       if not catalog.unit_dimension(from).matches(catalog.unit_dimension(to)) { continue }
       conversion = Conversion(catalog, quantity, read_target(catalog, catalog.symbol(to)))

@@ -1,4 +1,4 @@
-import ../reading/parser { read_quantity, read_target }
+import ../reading/parser { read_definition, read_quantity, read_target }
 import ../reading/samples { pick }
 import ../units/standard { standard_catalog }
 import ../units/writing
@@ -178,7 +178,7 @@ test "a change, or a degree that isn't in doubt, is worth what it is in a defini
   rest: List<Factor>,
 ) {
   typed = "{if is_negative { "-" } else { "" }}{jumble(first, rest)}"
-  defined = (read_quantity(standard_catalog, typed) catch _ { return }).ratio()
+  defined = (read_definition(standard_catalog, typed) catch _ { return }).ratio()
   dimension = standard_catalog.dimension_of(defined.terms)
   steps = "deltaC^{dimension.power("temperature")} s^{dimension.power("time")}"
   expect amount_of(Question { quantity: typed, target: steps, sense: :change })
@@ -190,7 +190,7 @@ test "in any jumble, with minuses and zeros, a change gets just the number that 
   rest: List<Factor>,
 ) {
   typed = jumble(first, rest)
-  units = (read_quantity(standard_catalog, typed, is_field: true) catch _ { return }).ratio().terms
+  units = (read_quantity(standard_catalog, typed) catch _ { return }).ratio().terms
   dimension = standard_catalog.dimension_of(units)
   target = "deltaC^{dimension.power("temperature")} s^{dimension.power("time")}"
   expect amount_of(Question { quantity: typed, target, sense: :change })
@@ -232,7 +232,7 @@ test "a minus before a bracket with more than a reading turns the sign, and noth
   bracket = "({pick(products, product).replace("@", reading.replace("#", "{tenths}e-1"))})"
   plain = pick(bracket_places, place).replace("#", bracket)
   signed = pick(bracket_places, place).replace("#", "-{bracket}")
-  units = (read_quantity(standard_catalog, plain, is_field: true) catch _ { return }).ratio().terms
+  units = (read_quantity(standard_catalog, plain) catch _ { return }).ratio().terms
   other = writing.ratio_text(standard_catalog, Ratio { terms: units }).replace("°", "Δ°")
   check_opposite(
     Question { quantity: signed, target: other, sense },

@@ -85,7 +85,7 @@ pub fn fill(
     is_like_for_like(catalog, result) and result.target == question.target
   }
 
-  quantity = parser.read_quantity(catalog, supplied, is_field: true) catch problem {
+  quantity = parser.read_quantity(catalog, supplied) catch problem {
     fail Refusal { message: explained(catalog, supplied, problem).message }
   }
 

@@ -86,7 +86,7 @@ test "the chain, the words and the upper ruler have each minus on its own number
 }
 
 fn rewritten(quantity: Str) -> Text {
-  writing.field_text(standard_catalog, read_quantity(standard_catalog, quantity, is_field: true))
+  writing.field_text(standard_catalog, read_quantity(standard_catalog, quantity))
 }
 
 test "a later factor of zero gets the answer that it would get first, and converts back" (

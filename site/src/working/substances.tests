@@ -169,7 +169,7 @@ test "any question about substances gets what the rules say, and converts back" 
 
 // The substance that some text names for each of its units, above the bar and then below it.
 fn labels(text: Str) -> List<Substance?> {
-  ratio = parser.read_quantity(own_catalog, text, is_field: true).ratio()
+  ratio = parser.read_quantity(own_catalog, text).ratio()
   (ratio.above() + ratio.below())
     .filter(term => own_catalog.takes_formula(term.unit))
     .map(term => term.unit.substance)

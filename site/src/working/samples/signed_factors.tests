@@ -1,5 +1,5 @@
 // Generated quantities whose later factors may be negative.
-import ../../reading/parser { read_quantity }
+import ../../reading/parser { read_definition }
 import ../../reading/samples { pick }
 import ../../units/ratio { gathered }
 import ../../units/standard { standard_catalog }
@@ -49,7 +49,7 @@ pub fn Signed.negative_numbers(self) -> List<Text>? {
 
 // Something positive that it converts to, or is flipped to.
 pub fn Signed.other_side(self, is_flipped: Bool) -> Text {
-  terms = (read_quantity(standard_catalog, @without_minuses()) catch _ {
+  terms = (read_definition(standard_catalog, @without_minuses()) catch _ {
     panic("it can be read")
   }).ratio().terms
 
