@@ -2,9 +2,7 @@ import ../numbers/fraction { Fraction }
 import ../reading/samples { pick }
 import ../units/quantity { Sense }
 import ../units/ratio { UnitId }
-import ../units/writing
-import ../working/attempt { Attempt }
-import ../working/conversion { Question }
+import ../working/asking { result_of }
 
 // Makes each definition in turn. One whose name is already there replaces it.
 fn defined(lines: Str) -> List<Definition> {
@@ -22,29 +20,36 @@ fn refusal(lines: Str) -> Text {
   "accepted"
 }
 
-fn answer(lines: Str, quantity: Str, target: Str, sense: Sense? = none) -> Text {
-  catalog = build(defined(lines)).catalog
-  found = Attempt(catalog, Question { quantity, target, sense }).conversion?.answer()
-    else return "no answer"
-  writing.write(catalog, found).text()
-}
+fn catalog_of(lines: Str) -> Catalog { build(defined(lines)).catalog }
 
-expect answer("smoot = 5 ft 7 in", each("2 kilosmoots", "2 ksmoot", "2000 Smoots"), "m")
-  == "3403.6 m"
+expect result_of(
+  each("2 kilosmoots", "2 ksmoot", "2000 Smoots"),
+  "m",
+  catalog: catalog_of("smoot = 5 ft 7 in"),
+) == "3403.6 m"
 
-expect answer("slice; pizza = 8 slices; party = 3 pizzas", "2 parties", "slice") == "48 slice"
-expect answer("$; € = $1.25", "€3/2 L", "$/L") == "1.875 $/L"
-expect answer("slice; guest", "2 slices", each("guests", "1", "kg")) == "no answer"
-expect answer("lap = 1 m; pool = 25 m; lap = 2 pools", "3 laps", "m") == "150 m"
+expect result_of(
+  "2 parties",
+  "slice",
+  catalog: catalog_of("slice; pizza = 8 slices; party = 3 pizzas"),
+) == "48 slice"
 
-expect answer("part", "3 parts per 2 h", "parts/day") == "36 part/day"
+expect result_of("€3/2 L", "$/L", catalog: catalog_of("$; € = $1.25")) == "1.875 $/L"
 
-expect answer("notch = 5 deltaC", "2 notches", "°F") == "18 °F"
+expect result_of("2 slices", each("guests", "1", "kg"), catalog: catalog_of("slice; guest"))
+  == "mismatch"
+
+expect result_of("3 laps", "m", catalog: catalog_of("lap = 1 m; pool = 25 m; lap = 2 pools"))
+  == "150 m"
+
+expect result_of("3 parts per 2 h", "parts/day", catalog: catalog_of("part")) == "36 part/day"
+
+expect result_of("2 notches", "°F", catalog: catalog_of("notch = 5 deltaC")) == "18 °F"
 
 // None of these may take over "km", "mol" or "inches".
-expect answer("KM = 1e6", "1 km", "m") == "1000 m"
-expect answer("ol = 2 m", "1 milliol", "m") == "no answer"
-expect answer("inche = 2 m", "12 inches", "ft") == "1 ft"
+expect result_of("1 km", "m", catalog: catalog_of("KM = 1e6")) == "1000 m"
+expect result_of("1 milliol", "m", catalog: catalog_of("ol = 2 m")) == "unread"
+expect result_of("12 inches", "ft", catalog: catalog_of("inche = 2 m")) == "1 ft"
 
 expect refusal(
   each("lap = 2 lap", "lap = 2 laps", "lap = 1 kilolap", "lap = m lap/lap", "lap = m lap^0")
@@ -96,12 +101,12 @@ test "a unit converts as its definition does" (first: u8, rest: List<u8>) {
   lines = "notch = 5 deltaC; thing = {text}"
 
   // A field asks what a degree stands for, where a definition has settled that.
-  catalog = build(defined(lines)).catalog
+  catalog = catalog_of(lines)
   thing = catalog.find("thing") else panic("it was defined")
   sense = if catalog.unit(thing).origin == :step { Sense.change } else { :reading }
   for target in ["°C", "°F", "K", "deltaF", "1/°C", "s", "1", text] {
-    expect answer(lines, "1 thing", target, sense: sense)
-      == answer(lines, text, target, sense: sense)
+    expect result_of("1 thing", target, sense: sense, catalog: catalog)
+      == result_of(text, target, sense: sense, catalog: catalog)
   }
 }
 
@@ -231,8 +236,7 @@ test "a unit that was saved before the particles came keeps every spelling that 
   )
   built = build(saved_earlier(lines))
   expect built.faults.is_empty()
-  found = Attempt(built.catalog, Question { quantity, target }).conversion?.answer()
-  expect found.map(answer => writing.write(built.catalog, answer).text()) == expected
+  expect result_of(quantity, target, catalog: built.catalog) == expected
 }
 
 test "a saved unit with a particle's name can be edited and put back, but a new one is refused" {

@@ -1,6 +1,7 @@
 import ../numbers/numerals
 import ../units/standard { standard_catalog }
 import ../units/writing
+import ./helpers { rewritten }
 import ./parser { read_definition, read_quantity, read_target }
 import ./problem { Problem }
 
@@ -8,10 +9,6 @@ import ./problem { Problem }
 fn lone(text: Str) -> Text {
   measure = read_quantity(standard_catalog, text).measure
   measure.ratios.filter_map(ratio => numerals.exact((try ratio.lone_degree()).1)).join(" ")
-}
-
-fn rewritten(text: Str) -> Text {
-  writing.write(standard_catalog, read_quantity(standard_catalog, text)).text()
 }
 
 expect lone(each("2 L × 25 °C", "2 L (25 degF)", "2 L*25 (°C)", "2 L × (25) ℃", "(2 L × 25° C)"))

@@ -1,5 +1,6 @@
 import ../numbers/numerals
 import ../units/standard { standard_catalog }
+import ./helpers { blamed }
 import ./samples { Given, pick }
 
 // Spells out what was read, as the number and then each unit with its power.
@@ -9,14 +10,6 @@ fn spelled(text: Str) -> Text {
     term => " {numerals.with_power(standard_catalog.symbol(term.unit), term.power)}"
   )
   numerals.exact(ratio.value()) + terms.join("")
-}
-
-fn blamed(text: Str) -> Text {
-  _ = read_definition(standard_catalog, text) catch problem {
-    return text[problem.from..problem.to]
-  }
-
-  "nothing"
 }
 
 expect spelled(each("3 gal/min/ft^2", "3 gallons per minute per square foot", "3 gal/(min·ft²)"))
@@ -54,26 +47,29 @@ expect spelled(each("5 ft 11 in", "5 ft, 11 in", "5'11\"", "11 inches and 5 feet
 expect spelled("-1 lb 2 1/2 oz") == "-18.5 oz"
 expect spelled("21 mi / 3 h 30 min") == "0.1 mi min⁻¹"
 
-expect blamed("6 ft-2 in") == "-2" and blamed("7lbs.6oz.") == ".6"
-expect blamed(each("6 ft^-2 in", "100 ft2 in", "5 M-1 cm-1", "3 m-3 m3", "kg1 m2")) == "nothing"
-expect blamed("2 kg·m · 30 cm·s") == "· 30"
-expect blamed(each("3 parts", "3 parts per hour")) == "parts"
-expect blamed("3 gal/mnt") == "mnt"
-expect blamed("5 ft 11") == "11"
-expect blamed("1 s × 5 ft 3 kg") == "5 ft 3 kg"
-expect blamed("2 m 3 m") == "2 m 3 m"
-expect blamed("20 °C + 5 °F") == "20 °C + 5 °F"
-expect blamed("3 gal/") == "/"
-expect blamed("3 gal/(min") == "(min"
-expect blamed("(".repeat(1000)) == "("
-expect blamed("3 gal)") == ")"
-expect blamed("1 000 m") == "000"
-expect blamed(each("3 m/0 s", "3 m / 0 s", "3 m ÷ 0 s")) == "0 s"
-expect blamed("3 m × (0 s)^-1") == "(0 s)^-1"
-expect blamed("3 m × 0") == "3 m × 0"
-expect blamed("2 s m^25") == "m^25"
-expect blamed("((9e99)^99)^99") == "(9e99)^99"
-expect blamed("(1.234567891)^99".repeat(49)) == "(1.234567891)^99"
+expect blamed(read_definition, "6 ft-2 in") == "-2" and blamed(read_definition, "7lbs.6oz.") == ".6"
+
+expect blamed(read_definition, each("6 ft^-2 in", "100 ft2 in", "5 M-1 cm-1", "3 m-3 m3", "kg1 m2"))
+  == "nothing"
+
+expect blamed(read_definition, "2 kg·m · 30 cm·s") == "· 30"
+expect blamed(read_definition, each("3 parts", "3 parts per hour")) == "parts"
+expect blamed(read_definition, "3 gal/mnt") == "mnt"
+expect blamed(read_definition, "5 ft 11") == "11"
+expect blamed(read_definition, "1 s × 5 ft 3 kg") == "5 ft 3 kg"
+expect blamed(read_definition, "2 m 3 m") == "2 m 3 m"
+expect blamed(read_definition, "20 °C + 5 °F") == "20 °C + 5 °F"
+expect blamed(read_definition, "3 gal/") == "/"
+expect blamed(read_definition, "3 gal/(min") == "(min"
+expect blamed(read_definition, "(".repeat(1000)) == "("
+expect blamed(read_definition, "3 gal)") == ")"
+expect blamed(read_definition, "1 000 m") == "000"
+expect blamed(read_definition, each("3 m/0 s", "3 m / 0 s", "3 m ÷ 0 s")) == "0 s"
+expect blamed(read_definition, "3 m × (0 s)^-1") == "(0 s)^-1"
+expect blamed(read_definition, "3 m × 0") == "3 m × 0"
+expect blamed(read_definition, "2 s m^25") == "m^25"
+expect blamed(read_definition, "((9e99)^99)^99") == "(9e99)^99"
+expect blamed(read_definition, "(1.234567891)^99".repeat(49)) == "(1.234567891)^99"
 expect read_target(standard_catalog, each("", "·", "0 m", "-m")) fails Problem { .. }
 
 test "a spaced slash divides as ÷ and brackets do" (
@@ -101,7 +97,7 @@ const pieces: List<Str> =
   "0|2|1/3|m|ft|in|°C|s| |/| / |×|÷|+|-|(|)|^|²|⁻|sq |'|.|,|e".split_text("|")
 
 test "any jumble is either read or refused, with a part of it to blame" (choices: List<u8>) {
-  _ = blamed(choices.map(choice => "{pieces[choice % pieces.size]}").join(""))
+  _ = blamed(read_definition, choices.map(choice => "{pieces[choice % pieces.size]}").join(""))
 }
 
 test "every sign for multiplying multiplies, unless it's refused" {
@@ -166,7 +162,7 @@ test "a fraction before a power of ten is refused, with a way to write each mean
   number = "{top}/{bottom}{pick(times_signs, sign)}{pick(powers, power)}"
   before = pick(["", "-", "2 g × ", "2 g ÷ ", "2 g / ", "2 g per ", "5 ft "], place)
   typed = "{before}{number} in"
-  expect blamed(typed) == number
+  expect blamed(read_definition, typed) == number
   expect read_target(standard_catalog, typed) fails Problem { .. }
 
   hint = { spelled(typed) } catch problem { problem.message }
@@ -183,7 +179,7 @@ test "a text is refused for its slashes just when it has over thirty, however th
 ) {
   slashes = List.filled_by(count % 60, at => pick(divisions, choices.get(at) else u8(at)))
   typed = "1 percent" + slashes.join("")
-  expect (blamed(typed) == "nothing") == (slashes.size <= 30)
+  expect (blamed(read_definition, typed) == "nothing") == (slashes.size <= 30)
   is_refused = {
     read_target(standard_catalog, typed).ratios.is_empty()
   } catch problem {

@@ -1,15 +1,11 @@
 import ../numbers/numerals
 import ../units/standard { standard_catalog }
+import ./helpers { blamed }
 import ./parser { read_quantity, read_target }
 import ./problem { Problem }
 
 fn number(text: Str) -> Text {
   numerals.exact(read_quantity(standard_catalog, text).ratio().value())
-}
-
-fn blamed(text: Str) -> Text {
-  _ = number(text) catch problem { return text[problem.from..problem.to] }
-  "nothing"
 }
 
 test number {
@@ -30,17 +26,27 @@ test number {
   "2 g O2(-3 J/g)"      => "-6"
 }
 
-expect blamed(each("2 m /-3 s", "2 m/ -3 s", "2 m per -3 s", "2 m · -3 s", "2 m/-(3 s)")) == "-"
-expect blamed(each("--2 m", "2 m × -", "2 m × - × 3", "2 × 5 ft -3 in", "5 ft + -3 in")) == "-"
-expect blamed(each("5 ft + (-3 in)", "(-3 in) + 5 ft", "2 × -5 ft + (-3 in)")) == "(-3 in)"
-expect blamed("2 × -3 °C + 5 K") == "3 °C + 5 K"
-expect blamed("2 m/-3 °C s") == "-3"
+expect blamed(
+  read_quantity,
+  each("2 m /-3 s", "2 m/ -3 s", "2 m per -3 s", "2 m · -3 s", "2 m/-(3 s)"),
+) == "-"
+
+expect blamed(
+  read_quantity,
+  each("--2 m", "2 m × -", "2 m × - × 3", "2 × 5 ft -3 in", "5 ft + -3 in"),
+) == "-"
+
+expect blamed(read_quantity, each("5 ft + (-3 in)", "(-3 in) + 5 ft", "2 × -5 ft + (-3 in)"))
+  == "(-3 in)"
+
+expect blamed(read_quantity, "2 × -3 °C + 5 K") == "3 °C + 5 K"
+expect blamed(read_quantity, "2 m/-3 °C s") == "-3"
 expect read_target(standard_catalog, each("-2 m", "m/-2 s", "m - s")) fails Problem { .. }
 
 expect number(each("2 m × 0", "2 m × -0 s", "0 m × 0 s", "2 m ÷ 3 s × (4 × 0)")) == "0"
-expect blamed(each("2 m ÷ -0 s", "2 m / -0 s", "0 m × 0 ÷ 0 s")) == "0 s"
-expect blamed(each("2 m ÷ (-3 × 0)", "2 m/(-3 × 0)")) == "(-3 × 0)"
+expect blamed(read_quantity, each("2 m ÷ -0 s", "2 m / -0 s", "0 m × 0 ÷ 0 s")) == "0 s"
+expect blamed(read_quantity, each("2 m ÷ (-3 × 0)", "2 m/(-3 × 0)")) == "(-3 × 0)"
 expect read_target(standard_catalog, each("m × 0", "m × -0 s", "(-2 m)(0)")) fails Problem { .. }
 
 // Picking a suggestion replaces what's blamed, and that mustn't take the minus with it.
-expect blamed("2 m × -blink") == "blink"
+expect blamed(read_quantity, "2 m × -blink") == "blink"

@@ -1,15 +1,71 @@
 // Steps that the tests share, to ask a question and to write out what it gets.
 import ../numbers/numerals { with_power }
+import ../units/catalog { Catalog }
 import ../units/quantity { Sense }
 import ../units/standard { standard_catalog }
+import ../units/writing
 import ./attempt { Attempt }
-import ./chain { Link, Side }
+import ./chain { Link, Side, lay_out }
 import ./conversion { Conversion, Question }
+import ./factors { Route }
+
+pub fn attempt_at(
+  quantity: Str,
+  target: Str,
+  sense: Sense? = none,
+  catalog: Catalog = standard_catalog,
+) -> Attempt {
+  Attempt(catalog, Question { quantity, target, sense })
+}
 
 // The sense only matters if a degree is doubtful.
-pub fn conversion_of(quantity: Str, target: Str, sense: Sense = :change) -> Conversion {
-  Attempt(standard_catalog, Question { quantity, target, sense }).conversion
+pub fn conversion_of(
+  quantity: Str,
+  target: Str,
+  sense: Sense = :change,
+  catalog: Catalog = standard_catalog,
+) -> Conversion {
+  attempt_at(quantity, target, sense: sense, catalog: catalog).conversion
     else panic("{quantity} to {target} isn't converted")
+}
+
+// The answer, or why there's none. An exact one is written in full, and any other to six digits.
+pub fn result_of(
+  quantity: Str,
+  target: Str,
+  sense: Sense? = none,
+  catalog: Catalog = standard_catalog,
+) -> Text {
+  attempt = attempt_at(quantity, target, sense: sense, catalog: catalog)
+  if attempt.conversion is some(conversion) { return answer_text(catalog, conversion) }
+  if attempt.refusal is some(refusal) { return refusal.message }
+  if attempt.hold is not none { return "held up" }
+  if attempt.second_reading is not none { return "second reading" }
+  if attempt.is_doubtful { "asks" } else { "unread" }
+}
+
+fn answer_text(catalog: Catalog, conversion: Conversion) -> Text {
+  if conversion.outcome is :mismatched(_) { return "mismatch" }
+  answer = conversion.answer() else return "1 ÷ 0"
+  text = if conversion.is_exact {
+    writing.write(catalog, answer).text()
+  } else {
+    "≈ {writing.write(catalog, answer, digits: 6).text()}"
+  }
+
+  if conversion.is_flipped() { "flipped {text}" } else { text }
+}
+
+// The chain of a question that has an answer, with that to four digits.
+pub fn drawn(
+  quantity: Str,
+  target: Str,
+  route: Route = :shortcuts,
+  sense: Sense = :change,
+  catalog: Catalog = standard_catalog,
+) -> Text {
+  conversion = conversion_of(quantity, target, sense: sense, catalog: catalog)
+  chain_text(lay_out(catalog, conversion, route, 4))
 }
 
 // Writes a chain on one line, with what's struck in square brackets.

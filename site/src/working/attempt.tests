@@ -1,9 +1,6 @@
 import ../reading/samples { Given, pick }
 import ../units/standard { standard_catalog }
-
-fn attempt_at(quantity: Str, target: Str) -> Attempt {
-  Attempt(standard_catalog, Question { quantity, target })
-}
+import ./asking { attempt_at, result_of }
 
 fn offered(quantity: Str, target: Str) -> Text {
   attempt = attempt_at(quantity, target)
@@ -128,14 +125,8 @@ test "a blank field is waited for, and isn't a mistake" {
   expect attempt.quantity == :blank and attempt.target == :blank and attempt.conversion is none
 }
 
-// The exact answer, or "" if the page shows no number.
-fn number_for(quantity: Str, target: Str) -> Text {
-  answer = attempt_at(quantity, target).conversion?.answer() else return ""
-  writing.write(standard_catalog, answer).text()
-}
-
-expect number_for(each("6ft-0in", "6 ft-2 in", "6ft1", "5ft1½in"), "in") == ""
-expect number_for("7lbs.6oz.", "oz") == ""
+expect result_of(each("6ft-0in", "6 ft-2 in", "6ft1", "5ft1½in"), "in") == "unread"
+expect result_of("7lbs.6oz.", "oz") == "unread"
 
 test "however a mixed form is spaced, it gets its own number or none" {
   (large, small, size) = each(("ft", "in", 12), ("long ton", "lb", 2240))
@@ -144,41 +135,41 @@ test "however a mixed form is spaced, it gets its own number or none" {
     for joint in ["", " ", "-", ".", ". ", ", ", "+"] {
       for count in 0..12 {
         typed = "6{space}{large}{joint}{count}{half}{space}{small}"
-        found = number_for(typed, small)
-        if found.is_empty() and joint is "" | "-" | "." { continue }
+        found = result_of(typed, small)
+        if found is "unread" | "mismatch" and joint is "" | "-" | "." { continue }
         expect (typed, found) == (typed, "{6 * size + count}{decimals} {small}")
       }
     }
   }
 }
 
-expect number_for("2 m · 30 cm", "cm") == ""
-expect number_for("60 mi/h · 30 min", "mph") == ""
+expect result_of("2 m · 30 cm", "cm") == "unread"
+expect result_of("60 mi/h · 30 min", "mph") == "unread"
 
-expect number_for("2 1/2 × 10^3 m", "m") == "2500 m"
-expect number_for("60 g/½ cup", "g/cup") == "120 g/cup"
+expect result_of("2 1/2 × 10^3 m", "m") == "2500 m"
+expect result_of("60 g/½ cup", "g/cup") == "120 g/cup"
 
-expect number_for(each("3/4 × 10^3 m", "3/4*10^3 m", "1/6.02 × 10^23 m"), "m") == ""
-expect number_for("(3/4) × 10^3 m", "m") == "750 m"
-expect number_for("3/4e3 m", "m") == "0.00075 m"
-expect number_for("12 g/6.02 × 10^23", "g") == number_for("12 g ÷ 6.02e23", "g")
-expect number_for("3 / 4 × 10^3 s", "Hz") == "0.00075 Hz"
+expect result_of(each("3/4 × 10^3 m", "3/4*10^3 m", "1/6.02 × 10^23 m"), "m") == "unread"
+expect result_of("(3/4) × 10^3 m", "m") == "750 m"
+expect result_of("3/4e3 m", "m") == "0.00075 m"
+expect result_of("12 g/6.02 × 10^23", "g") == result_of("12 g ÷ 6.02e23", "g")
+expect result_of("3 / 4 × 10^3 s", "Hz") == "0.00075 Hz"
 
 test "a field holds thirty slashes, and no more" {
-  expect number_for("1 m" + "/1".repeat(30), "m") == "1 m"
+  expect result_of("1 m" + "/1".repeat(30), "m") == "1 m"
   expect attempt_at("1 m" + "/1".repeat(31), "m").quantity is :unreadable(problem)
     and problem.message == "There are too many slashes. The most is 30, counting ÷ and “per”."
 }
 
-expect number_for("1 mol × 8.314 J/mol K × 25 °C ÷ 1 atm", "L") == ""
-expect number_for("25 °C", "1/K") == ""
-expect number_for("300 K × 2", "°C") == ""
+expect result_of("1 mol × 8.314 J/mol K × 25 °C ÷ 1 atm", "L") == "asks"
+expect result_of("25 °C", "1/K") == "asks"
+expect result_of("300 K × 2", "°C") == "asks"
 
 test "a power of ten stays with its number after a capital X or the word “times”" {
   quantity = each("18 g/6.02 X 10^23", "18 g/6.02X10^23", "18 g ÷ 6.02 times 10^23")
-  expect number_for(quantity, "g") == number_for("18 g ÷ 6.02e23", "g")
+  expect result_of(quantity, "g") == result_of("18 g ÷ 6.02e23", "g")
 }
 
-expect number_for("2.5 X 10^2 °C", "°F") == "482 °F"
-expect number_for("1 m / 2 1/2 × 10^3", "m") == "0.0004 m"
-expect number_for("3/4 X 10^3 m", "m") == ""
+expect result_of("2.5 X 10^2 °C", "°F") == "482 °F"
+expect result_of("1 m / 2 1/2 × 10^3", "m") == "0.0004 m"
+expect result_of("3/4 X 10^3 m", "m") == "unread"

@@ -4,19 +4,13 @@ import ../reading/samples { pick }
 import ../units/quantity { Sense }
 import ../units/ratio { Term, gathered, product }
 import ../units/standard { standard_catalog }
-import ./asking { chain_text, conversion_of }
+import ./asking { chain_text, conversion_of, drawn }
 import ./attempt { Attempt }
 import ./conversion { Question }
 import ./samples/compound_units { Pair, sample_conversion }
 import ./samples/degree_problems { DegreeProblem }
 import ./samples/signed_factors { Signed }
 import ./samples/substance_problems { Chemistry }
-
-fn drawn(quantity: Str, target: Str, sense: Sense = :change) -> Text {
-  chain_text(
-    lay_out(standard_catalog, conversion_of(quantity, target, sense: sense), :shortcuts, 4)
-  )
-}
 
 expect drawn("2 gal/min/ft^2", "mm/h")
   == "2 [gal] / [min] [ft²] × 231 [in³] / 1 [gal] × 1 [ft²] / 12² [in²] × 25.4 mm / 1 [in] "

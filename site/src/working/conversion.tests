@@ -1,34 +1,29 @@
 import ../own/definitions { Definition }
 import ../reading/parser { read_definition, read_target }
 import ../units/standard { standard_catalog }
-import ./asking { conversion_of }
+import ./asking { conversion_of, result_of }
 import ./samples/compound_units { Pair, sample_conversion }
 
-fn exactly(quantity: Str, target: Str) -> Text {
-  answer = conversion_of(quantity, target).answer() else return "no answer"
-  writing.write(standard_catalog, answer).text()
-}
+expect result_of("1 gal/min/ft^2", "mm/h") == "2444.75 mm/h"
+expect result_of("1 m", "ft + in") == "3 ft 428/127 in"
+expect result_of("30 mpg", "L/100 km") == "flipped 112903/14400 L/100 km"
+expect result_of("8 mph", "min + s per mile") == "flipped 7 min 30 s/mi"
+expect result_of("1 L", "250 mL") == "4 × 250 mL"
+expect result_of("1 ft lbf", "ft + in * lbf") == "12 in·lbf"
+expect result_of("1 KiB", "bit") == "8192 bit"
+expect result_of("5 mg/kg", "ppm") == "5 ppm"
+expect result_of("1 cup", "g") == "mismatch"
+expect result_of("0 mpg", "L/100 km") == "1 ÷ 0"
+expect result_of("60 rpm", "Hz") == "mismatch"
 
-expect exactly("1 gal/min/ft^2", "mm/h") == "2444.75 mm/h"
-expect exactly("1 m", "ft + in") == "3 ft 428/127 in"
-expect exactly("30 mpg", "L/100 km") == "112903/14400 L/100 km"
-expect exactly("8 mph", "min + s per mile") == "7 min 30 s/mi"
-expect exactly("1 L", "250 mL") == "4 × 250 mL"
-expect exactly("1 ft lbf", "ft + in * lbf") == "12 in·lbf"
-expect exactly("1 KiB", "bit") == "8192 bit"
-expect exactly("5 mg/kg", "ppm") == "5 ppm"
-expect exactly("1 cup", "g") == "no answer"
-expect exactly("0 mpg", "L/100 km") == "no answer"
-expect exactly("60 rpm", "Hz") == "no answer"
-
-expect exactly("98.6 °F", "°C") == "37 °C"
-expect exactly("-40 °C", "°F") == "-40 °F"
-expect exactly("0 K", "°F") == "-459.67 °F"
-expect exactly("0 °C", "mK") == "273150 mK"
-expect exactly("10 K", "°R") == "18 °R"
-expect exactly("10 Δ°C", "°F") == "18 °F"
-expect exactly("5 °C/min", "°F/h") == "540 °F/h"
-expect exactly("5 °C/min × 2 min", "°F") == "18 °F"
+expect result_of("98.6 °F", "°C") == "37 °C"
+expect result_of("-40 °C", "°F") == "-40 °F"
+expect result_of("0 K", "°F") == "-459.67 °F"
+expect result_of("0 °C", "mK") == "273150 mK"
+expect result_of("10 K", "°R") == "18 °R"
+expect result_of("10 Δ°C", "°F") == "18 °F"
+expect result_of("5 °C/min", "°F/h") == "540 °F/h"
+expect result_of("5 °C/min × 2 min", "°F", sense: :change) == "18 °F"
 
 test "there and back through the fields' text gives the original" (
   amount: i16,
@@ -37,8 +32,10 @@ test "there and back through the fields' text gives the original" (
 ) {
   there = sample_conversion(amount, pairs, is_flipped and amount != 0)
   question = there.way_back(standard_catalog) else panic("there's no way back")
-  original = writing.write(standard_catalog, there.quantity).text()
-  expect exactly(question.quantity, question.target) == original
+  returned =
+    conversion_of(question.quantity, question.target).answer() else panic("there's no answer")
+  expect writing.write(standard_catalog, returned)
+    == writing.write(standard_catalog, there.quantity)
 }
 
 expect conversion_of("-1/7 pc^-6", "m^-6").way_back(standard_catalog) is not none

@@ -2,7 +2,7 @@ import ../reading/parser { read_definition, read_quantity, read_target }
 import ../reading/samples { pick }
 import ../units/standard { standard_catalog }
 import ../units/writing
-import ./asking { conversion_of }
+import ./asking { conversion_of, result_of }
 import ./attempt { Attempt }
 import ./conversion { Question }
 import ./samples/degree_problems { DegreeProblem }
@@ -33,18 +33,10 @@ test "a reading gets the answer that kelvins would, and a change the one that Δ
   }
 }
 
-// The exact answer, or why there's none.
-fn result_of(quantity: Str, target: Str, sense: Sense?) -> Text {
-  attempt = Attempt(standard_catalog, Question { quantity, target, sense })
-  if attempt.refusal is some(refusal) { return refusal.message }
-  conversion = attempt.conversion else return if attempt.is_doubtful { "asks" } else { "unread" }
-  if conversion.outcome is :mismatched(_) { return "mismatched" }
-  writing.write(standard_catalog, conversion.answer() else return "1 ÷ 0").text()
-}
-
 fn meanings(quantity: Str, target: Str) -> Text {
-  unasked = result_of(quantity, target, none)
-  (reading, change) = (result_of(quantity, target, :reading), result_of(quantity, target, :change))
+  unasked = result_of(quantity, target)
+  (reading, change) =
+    (result_of(quantity, target, sense: :reading), result_of(quantity, target, sense: :change))
   if unasked == "asks" { return "{reading} | {change}" }
   if reading == unasked and change == unasked { unasked } else { "the choice mattered" }
 }
@@ -57,14 +49,14 @@ test meanings {
   "(300 K × 2)", "°C"                          => "326.85 °C | 600 °C"
   "300 K × 1", "°C"                            => "26.85 °C | 300 °C"
   "5 °C/min × 2 min", "°F"                     => "-441.67 °F | 18 °F"
-  "25 °C", "1/K"                               => "20/5963 per K | 0.04 per K"
-  "0 °C", "1/K"                                => "20/5463 per K | 1 ÷ 0"
-  "-273.15 °C", "1/K"                          => "1 ÷ 0 | -20/5463 per K"
-  "0.01 /K", "°C"                              => "-173.15 °C | 100 °C"
+  "25 °C", "1/K"                               => "flipped 20/5963 per K | flipped 0.04 per K"
+  "0 °C", "1/K"                                => "flipped 20/5463 per K | 1 ÷ 0"
+  "-273.15 °C", "1/K"                          => "1 ÷ 0 | flipped -20/5463 per K"
+  "0.01 /K", "°C"                              => "flipped -173.15 °C | flipped 100 °C"
   "596.3 K", "25 °C"                           => "2 × 25 °C | 23.852 × 25 °C"
   "596.3 J", "°C × 2 J/K"                      => "25 °C × 2 J/K | 298.15 °C × 2 J/K"
   "(2 mol)(0 °C)", "mol K"                     => "546.3 mol·K | 0 mol·K"
-  "25 × (°C)", "1/K"                           => "20/5963 per K | 0.04 per K"
+  "25 × (°C)", "1/K"                           => "flipped 20/5963 per K | flipped 0.04 per K"
   "0 °C (0 °C)", "K^2"                         => "74610.9225 K² | 0 K²"
   "-40 °F × 2", "°R"                           => "839.34 °R | -80 °R"
   "2 × -40 °C", "K"                            => "466.3 K | -80 K"
@@ -86,9 +78,9 @@ test meanings {
   "2 °C/min", "°F/h"                           => "216 °F/h"
   "6.5 K/km", "°C / 100 m"                     => "0.65 °C/100 m"
   "300 K × 2", "K"                             => "600 K"
-  "2 L × -300 °C", "kg"                        => "mismatched"
-  "2 L ÷ 0 °C", "kg"                           => "mismatched"
-  "25 °C", "kg"                                => "mismatched"
+  "2 L × -300 °C", "kg"                        => "mismatch"
+  "2 L ÷ 0 °C", "kg"                           => "mismatch"
+  "25 °C", "kg"                                => "mismatch"
 }
 
 test "a meaning that has no answer says why" {
@@ -110,7 +102,7 @@ test "a meaning that has no answer says why" {
     ("2/-40 °C", "1/K", :change, "As a change, −40 °C has a minus sign, and needs brackets"),
     ("2 K", "-40 °C", :change, "As a change, −40 °C has a minus sign, and needs brackets"),
   ] {
-    expect result_of(quantity, target, sense).starts_with(reason)
+    expect result_of(quantity, target, sense: sense).starts_with(reason)
   }
 }
 

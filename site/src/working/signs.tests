@@ -1,6 +1,6 @@
 // Generated quantities with minuses in them, beside the same ones without.
 import ../numbers/fraction { Fraction }
-import ../reading/parser { read_quantity }
+import ../reading/helpers { rewritten }
 import ../reading/samples { Given, pick }
 import ../units/standard { standard_catalog }
 import ../units/writing
@@ -83,10 +83,6 @@ test "the chain, the words and the upper ruler have each minus on its own number
   ] {
     expect negative_numbers(shown) == typed
   }
-}
-
-fn rewritten(quantity: Str) -> Text {
-  writing.field_text(standard_catalog, read_quantity(standard_catalog, quantity))
 }
 
 test "a later factor of zero gets the answer that it would get first, and converts back" (

@@ -3,10 +3,8 @@ import ../numbers/samples { ratio_of }
 import ../own/definitions { Definition }
 import ../reading/parser
 import ../units/writing
-import ./asking { chain_text }
+import ./asking { drawn, result_of }
 import ./attempt { Attempt }
-import ./chain { lay_out }
-import ./conversion { Question }
 import ./rulers
 import ./samples/substance_problems { Chemistry, Named, Typed }
 
@@ -15,68 +13,49 @@ const own_catalog: Catalog = definitions.build([
   Definition { name: "pair", text: "2 atoms" },
 ]).catalog
 
-fn answer(quantity: Str, target: Str) -> Text {
-  attempt = Attempt(own_catalog, Question { quantity, target })
-  conversion = attempt.conversion else return attempt.refusal?.message else "no conversion"
-  found = conversion.answer() else return "mismatch"
-  text = if conversion.is_exact {
-    writing.write(own_catalog, found).text()
-  } else {
-    "≈ {writing.write(own_catalog, found, digits: 6).text()}"
-  }
+expect result_of("25 g NaCl ÷ 58.5 g/mol", "mol NaCl") == "50/117 mol NaCl"
+expect result_of("25 g NaCl × 58.44 g/mol", "mol") == "mismatch"
+expect result_of("58.5 g NaCl/mol", "mol/g") == "flipped 2/117 mol/g"
+expect result_of("1 kg H2O × 2 m/s^2", "N") == "2 N"
+expect result_of("1 lb 4 oz NaCl", "oz") == "20 oz NaCl"
+expect result_of("20 oz", "lb + oz NaCl") == "1 lb 4 oz NaCl"
+expect result_of("8.314 J/mol K", "J/mol °C") == "8.314 J/(mol·°C)"
 
-  if conversion.is_flipped() { "flipped {text}" } else { text }
-}
+expect result_of("2 mol Cu", "atoms") == "1204428152000000000000000 atom Cu"
 
-fn drawn(quantity: Str, target: Str) -> Text {
-  conversion =
-    Attempt(own_catalog, Question { quantity, target }).conversion else panic("it's refused")
-  chain_text(lay_out(own_catalog, conversion, :every_step, 4))
-}
-
-expect answer("25 g NaCl ÷ 58.5 g/mol", "mol NaCl") == "50/117 mol NaCl"
-expect answer("25 g NaCl × 58.44 g/mol", "mol") == "mismatch"
-expect answer("58.5 g NaCl/mol", "mol/g") == "flipped 2/117 mol/g"
-expect answer("1 kg H2O × 2 m/s^2", "N") == "2 N"
-expect answer("1 lb 4 oz NaCl", "oz") == "20 oz NaCl"
-expect answer("20 oz", "lb + oz NaCl") == "1 lb 4 oz NaCl"
-expect answer("8.314 J/mol K", "J/mol °C") == "8.314 J/(mol·°C)"
-
-expect answer("2 mol Cu", "atoms") == "1204428152000000000000000 atom Cu"
-
-expect answer("2 mol H2O", each("atoms", "atoms of H2O", "pairs"))
+expect result_of("2 mol H2O", each("atoms", "atoms of H2O", "pairs"), catalog: own_catalog)
   == "H₂O has more than one atom, so count it in molecules or formula units."
 
-expect drawn("25 g NaCl ÷ 58.5 g/mol", "mol")
+expect drawn("25 g NaCl ÷ 58.5 g/mol", "mol", route: :every_step)
   == "25 [g NaCl] × 1 mol NaCl / 58.5 [g NaCl] ≈ 0.4274 mol NaCl"
 
-expect drawn("2 M NaOH × 3 L", "mol")
+expect drawn("2 M NaOH × 3 L", "mol", route: :every_step)
   == "2 [M NaOH] × 3 [L] × 1 mol NaOH / 1 [L] [M NaOH] = 6 mol NaOH"
 
-expect drawn("1 scoop NaCl", "g")
+expect drawn("1 scoop NaCl", "g", route: :every_step, catalog: own_catalog)
   .starts_with("1 [scoop NaCl] × 1 [cup] g NaCl / 1 [mL] [scoop NaCl]")
 
-expect drawn("1 slug Fe", "g")
+expect drawn("1 slug Fe", "g", route: :every_step)
   == "1 [slug Fe] × 8.896443230521 × 10¹² g Fe / 609,600,000 [slug Fe] ≈ 14,590 g Fe"
 
-expect drawn("2 kg^2 CO", "g^2")
+expect drawn("2 kg^2 CO", "g^2", route: :every_step)
   == "2 [(kg CO)²] × 1,000² (g CO)² / 1 [(kg CO)²] = 2,000,000 (g CO)²"
 
-expect answer("25 g NaCl", "mol") == "≈ 0.427789 mol NaCl"
-expect answer("25 g", "mol of NaCl") == "≈ 0.427789 mol NaCl"
-expect answer("1 lb 4 oz NaCl", "mol") == "≈ 9.70210 mol NaCl"
-expect answer("100 mg C6H12O6/dL", "mmol/L") == "≈ 5.55074 mmol C₆H₁₂O₆/L"
-expect answer("2.4 g of Mg", "mol") == "≈ 0.0987451 mol of Mg"
-expect answer("9 g H2O", "molecules") == "≈ 3.00856 × 10²³ molecule H₂O"
-expect answer("9 g H2O", "atoms").starts_with("H₂O has more than one atom")
-expect answer("1 molecule H2O", "amu") == "≈ 18.0150 Da H₂O"
-expect answer("2 mol He × (500 m/s)^2", "J") == "≈ 2,001.3 J"
-expect answer("2 L/g O2", "mol/L") == "flipped ≈ 0.0156260 mol O₂/L"
-expect answer("20 oz NaCl", "lb + oz") == "1 lb 4 oz NaCl"
-expect answer("29 g NaCl / 2 kg H2O", "mol NaCl/kg H2O") == "≈ 0.248118 mol NaCl/kg H₂O"
-expect answer("8 g O2", "L") == "mismatch"
-expect answer("4 g^2 NaCl", "mol^2") == "mismatch"
-expect answer("25 g", "mol") == "mismatch"
+expect result_of("25 g NaCl", "mol") == "≈ 0.427789 mol NaCl"
+expect result_of("25 g", "mol of NaCl") == "≈ 0.427789 mol NaCl"
+expect result_of("1 lb 4 oz NaCl", "mol") == "≈ 9.70210 mol NaCl"
+expect result_of("100 mg C6H12O6/dL", "mmol/L") == "≈ 5.55074 mmol C₆H₁₂O₆/L"
+expect result_of("2.4 g of Mg", "mol") == "≈ 0.0987451 mol of Mg"
+expect result_of("9 g H2O", "molecules") == "≈ 3.00856 × 10²³ molecule H₂O"
+expect result_of("9 g H2O", "atoms").starts_with("H₂O has more than one atom")
+expect result_of("1 molecule H2O", "amu") == "≈ 18.0150 Da H₂O"
+expect result_of("2 mol He × (500 m/s)^2", "J") == "≈ 2,001.3 J"
+expect result_of("2 L/g O2", "mol/L") == "flipped ≈ 0.0156260 mol O₂/L"
+expect result_of("20 oz NaCl", "lb + oz") == "1 lb 4 oz NaCl"
+expect result_of("29 g NaCl / 2 kg H2O", "mol NaCl/kg H2O") == "≈ 0.248118 mol NaCl/kg H₂O"
+expect result_of("8 g O2", "L") == "mismatch"
+expect result_of("4 g^2 NaCl", "mol^2") == "mismatch"
+expect result_of("25 g", "mol") == "mismatch"
 
 test "a mole weighs its molar mass, with or without “of”" {
   (typed, grams) = each(
@@ -87,34 +66,39 @@ test "a mole weighs its molar mass, with or without “of”" {
     ("CO", "28.01 g CO"),
     ("Co", "58.933 g Co"),
   )
-  expect answer("1 mol {each("", "of ")}{typed}", "g") == "≈ {grams}"
+  expect result_of("1 mol {each("", "of ")}{typed}", "g") == "≈ {grams}"
 }
 
-expect drawn("25 mg NaCl", "mmol")
+expect drawn("25 mg NaCl", "mmol", route: :every_step)
   == "25 [mg NaCl] × 1 [g NaCl] / 1,000 [mg NaCl] × 1 [mol NaCl] / 58.44 [g NaCl] "
     + "× 1,000 mmol NaCl / 1 [mol NaCl] ≈ 0.4278 mmol NaCl"
 
-expect drawn("2/mol NaCl", "g") == "1 [mol NaCl] / 2 × 58.44 g NaCl / 1 [mol NaCl] ≈ 29.22 g NaCl"
+expect drawn("2/mol NaCl", "g", route: :every_step)
+  == "1 [mol NaCl] / 2 × 58.44 g NaCl / 1 [mol NaCl] ≈ 29.22 g NaCl"
 
-expect answer("10 g H2", "g H2O") == "mismatch"
-expect answer("1 mol C2H5OH", "mol CH3OCH3") == "mismatch"
-expect answer("10 g H2 × 2 mol H2O / 2 mol H2", "g H2O") == "≈ 89.3601 g H₂O"
-expect answer("10 g H2 ÷ 2 g H2/mol H2 × 1 mol H2O / 1 mol H2", "mol H2O") == "5 mol H₂O"
-expect answer("2 mol H2/mol O2", "mol O₂/mol H₂") == "flipped 0.5 mol O₂/mol H₂"
-expect answer("2 mol H2/mol O2", "g O2/g H2") == "flipped ≈ 7.93601 g O₂/g H₂"
-expect answer("5 g NaCl/kg H2O", "mg NaCl/g H2O") == "5 mg NaCl/g H₂O"
-expect answer("1 kg H2O × 2 m/s^2 × 1 g H2/g H2", "N") == "mismatch"
-expect answer("2 (g NO2)^2/mol N2O4", "(mol NO2)^2/mol N2O4").starts_with("≈ 0.000944974 ")
+expect result_of("10 g H2", "g H2O") == "mismatch"
+expect result_of("1 mol C2H5OH", "mol CH3OCH3") == "mismatch"
+expect result_of("10 g H2 × 2 mol H2O / 2 mol H2", "g H2O") == "≈ 89.3601 g H₂O"
+expect result_of("10 g H2 ÷ 2 g H2/mol H2 × 1 mol H2O / 1 mol H2", "mol H2O") == "5 mol H₂O"
+expect result_of("2 mol H2/mol O2", "mol O₂/mol H₂") == "flipped 0.5 mol O₂/mol H₂"
+expect result_of("2 mol H2/mol O2", "g O2/g H2") == "flipped ≈ 7.93601 g O₂/g H₂"
+expect result_of("5 g NaCl/kg H2O", "mg NaCl/g H2O") == "5 mg NaCl/g H₂O"
+expect result_of("1 kg H2O × 2 m/s^2 × 1 g H2/g H2", "N") == "mismatch"
+expect result_of("2 (g NO2)^2/mol N2O4", "(mol NO2)^2/mol N2O4").starts_with("≈ 0.000944974 ")
 
-expect answer("25 mL × 0.1 M NaOH × 1 mol H2SO4 / 2 mol NaOH ÷ 10 mL", "M H2SO4") == "0.125 M H₂SO₄"
+expect result_of("25 mL × 0.1 M NaOH × 1 mol H2SO4 / 2 mol NaOH ÷ 10 mL", "M H2SO4")
+  == "0.125 M H₂SO₄"
 
-expect answer("10 g H2 × 2 mol H2O / 2 mol H2", "g").starts_with("“g” names no substance.")
+expect result_of("10 g H2 × 2 mol H2O / 2 mol H2", "g").starts_with("“g” names no substance.")
 
-expect answer("10 g H2 ÷ 2.016 g/mol × 1 mol H2O / 1 mol H2 × 18.015 g/mol", "g H2O")
+expect result_of("10 g H2 ÷ 2.016 g/mol × 1 mol H2O / 1 mol H2 × 18.015 g/mol", "g H2O")
   .starts_with("“g” names no substance.")
 
-expect answer("1 mol Cu × 1 mol H2 / 1 mol Cu", "atoms H2").starts_with("H₂ has more than one atom")
-expect answer("1 mol H2 × 1 mol Cu / 2 mol H2", "pairs Cu") == "150553519000000000000000 pair Cu"
+expect result_of("1 mol Cu × 1 mol H2 / 1 mol Cu", "atoms H2")
+  .starts_with("H₂ has more than one atom")
+
+expect result_of("1 mol H2 × 1 mol Cu / 2 mol H2", "pairs Cu", catalog: own_catalog)
+  == "150553519000000000000000 pair Cu"
 
 // What the ticket's rules give, worked out with no catalog and no dimensions.
 type Expected = refused | mismatch | number(Fraction, is_flipped: Bool, is_exact: Bool)
