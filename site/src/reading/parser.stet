@@ -23,20 +23,13 @@ import ../units/quantity { Measure, Quantity }
 import ../units/ratio {
   Ratio, Term, UnitId, in_few_fractions, is_plain_divisor, multiplied_out, multiply_last, product,
 }
+import ./limits { Growth }
 import ./lone_degrees { starts_with_number }
 import ./problem { Problem }
 import ./signs { with_signs }
 import ./tokenizer { tokenize }
-import ./tokens { Kind, Token }
+import ./tokens { Kind, Token, blame }
 import ./unit_names { find_unit }
-
-// These keep the exact arithmetic quick enough to redo at each keystroke.
-const max_total_power = 24
-const max_bits = 3400
-const max_added_bits = 2 * max_bits
-
-// Each bracket is read by recursion, and the stack has only so much room.
-const max_brackets = 50
 
 const minus_in_definition = "A minus sign can only start a quantity."
 
@@ -57,8 +50,7 @@ type Parser {
   tokens: List<Token>,
   source: Source,
   at: Size = 0,
-  // How much longer all the powers so far have made their numbers.
-  added_bits: Int = 0,
+  growth: Growth = Growth {},
   sums: List<Sum> = [],
   // The units of the mixed form that the text starts with, if it starts with one.
   mixed: List<UnitId> = [],
@@ -103,7 +95,7 @@ fn quantity_in(catalog: Catalog, text: Str, source: Source) -> Quantity fails Pr
   if is_negative and not is_on_product { ratios[0].top.negate() }
   if ratios[1..].any(ratio => ratio.top.is_zero()) {
     if not source.is_field {
-      fail parser.problem_since(0, "Multiplying by zero leaves nothing to convert.")
+      fail blame(parser.tokens, "Multiplying by zero leaves nothing to convert.")
     }
 
     ratios = parser.with_zero_first(ratios)
@@ -141,7 +133,7 @@ pub fn read_target(catalog: Catalog, text: Str) -> Measure fails Problem {
   typed = parser.whole_text()
   var ratios = parser.with_degrees_apart(typed)
   if ratios.any(ratio => ratio.top.is_zero()) {
-    fail parser.problem_since(0, "Nothing can be counted in units of zero.")
+    fail blame(parser.tokens, "Nothing can be counted in units of zero.")
   }
 
   if not ratios[0].top.is_one() {
@@ -176,10 +168,8 @@ fn Parser.eat(edit self, kind: Kind) -> Bool {
   true
 }
 
-// Blames the tokens from `first` to the last one that was read.
-fn Parser.problem_since(self, first: Size, message: Str) -> Problem {
-  Problem { message, from: @tokens[first].from, to: @tokens[@at - 1].to }
-}
+// The tokens from `first` to the last one that was read.
+fn Parser.since(self, first: Size) -> [Token] { @tokens[first..@at] }
 
 // Blames the next token, or the last if there are no more.
 fn Parser.problem_here(self, message: Str) -> Problem {
@@ -232,7 +222,7 @@ fn Parser.factors(edit self) -> List<Ratio> {
     @slashes(edit ratios, may_share_bar: follows_times)
   }
 
-  @check_size(first, product(ratios))
+  limits.check_size(product(ratios), @since(first))
   ratios
 }
 
@@ -308,7 +298,7 @@ fn Parser.sum(edit self) -> List<Ratio> {
 
   // A minus before the first part covers them all.
   has_minus = @tokens[first].minus is not none
-  if has_minus { lone_degrees.negate(edit leading, @tokens[first..@at]) }
+  if has_minus { lone_degrees.negate(edit leading, @since(first)) }
   var parts: List<Part> = [@to_part(first, leading)]
   while @is_at_part() {
     _ = @eat(:plus)
@@ -326,9 +316,9 @@ fn Parser.is_at_part(self) -> Bool { @next_kind() is some(:plus | :number(_)) }
 
 fn Parser.to_part(self, first: Size, ratio: Ratio) -> Part {
   unit = ratio.lone_unit()
-    else fail @problem_since(first, "Each part of a mixed form needs one unit, as in 5 ft 11 in.")
+    else fail blame(@since(first), "Each part of a mixed form needs one unit, as in 5 ft 11 in.")
   if ratio.value().is_negative() {
-    fail @problem_since(first, "There's no subtraction. A minus goes before a whole mixed form.")
+    fail blame(@since(first), "There's no subtraction. A minus goes before a whole mixed form.")
   }
 
   Part { amount: ratio.value(), unit }
@@ -338,20 +328,19 @@ fn Parser.add_up(edit self, first: Size, typed: [Part]) -> Ratio {
   // A formula belongs to the whole of a mixed form.
   named = typed.filter_map(part => part.unit.substance)
   if named.any(substance => substance != named[0]) {
-    fail @problem_since(first, "Different substances can't be added up.")
+    fail blame(@since(first), "Different substances can't be added up.")
   }
 
   parts = typed.map(part => Part { ..part, unit: part.unit.unnamed() })
   if mixed.objection(@catalog, parts.map(part => part.unit)) is some(message) {
-    fail @problem_since(first, message)
+    fail blame(@since(first), message)
   }
 
   sum = mixed.add_up(@catalog, parts)
   is_leading = @tokens[..first].all(token => token.kind == :minus)
 
   // A target such as ft + in only lists units, and isn't a foot plus an inch.
-  is_list =
-    @is_target() and is_leading and not @tokens[first..@at].any(token => token.kind is :number(_))
+  is_list = @is_target() and is_leading and not @since(first).any(token => token.kind is :number(_))
   if is_list or (is_leading and not @is_target()) { @mixed = sum.parts.map(part => part.unit) }
   total = Ratio {
     top: if is_list { Fraction(1) } else { sum.total.amount },
@@ -381,7 +370,7 @@ fn Parser.product(edit self) -> List<Ratio> {
   while @next_kind() is some(:word(_) | :leading_power(_) | :open) {
     is_signed = @at == first and minus is not none
     var raised = @raised()
-    if is_signed { lone_degrees.negate(edit raised[0], @tokens[first..@at]) }
+    if is_signed { lone_degrees.negate(edit raised[0], @since(first)) }
     for factor in raised { multiply_last(edit ratios, factor) }
     if @source.may_have_readings and @lone_degree(first, ratios) is some(degree) {
       ratios = [Ratio { terms: [degree] }]
@@ -412,7 +401,7 @@ fn Parser.lone_degree(self, first: Size, ratios: [Ratio]) -> Term? {
   is_lone = term.power == 1
     and term.typed is none
     and @catalog.has_shifted_zero(term.unit)
-    and @tokens[first..@at].any(token => token.kind is :number(_))
+    and @since(first).any(token => token.kind is :number(_))
     and lone_degrees.stands_alone(@tokens, first, @at)
   if is_lone { Term { ..term, typed: product(ratios).value() } } else { none }
 }
@@ -459,13 +448,10 @@ fn Parser.power(edit self) -> Int {
 
 fn Parser.bracketed(edit self) -> List<Ratio> {
   first = @at
-  if @tokens[..first].count(token => token.kind == :open) >= max_brackets {
-    fail @problem_here("There are too many brackets.")
-  }
-
+  limits.check_bracket(@tokens, first)
   @at += 1
   inside = in_few_fractions(@factors())
-  if not @eat(:close) { fail @problem_since(first, "This bracket isn't closed.") }
+  if not @eat(:close) { fail blame(@since(first), "This bracket isn't closed.") }
   inside
 }
 
@@ -495,36 +481,8 @@ fn Parser.raise_all(edit self, first: Size, bases: [Ratio], exponent: Int) -> Li
 // Raises what has been read since the token `first`, if that's possible.
 fn Parser.raise(edit self, first: Size, base: Ratio, exponent: Int) -> Ratio {
   if exponent < 0 and base.top.is_zero() {
-    fail @problem_since(first, "Nothing can be divided by zero.")
+    fail blame(@since(first), "Nothing can be divided by zero.")
   }
 
-  // A short power can make a long number, so they're all counted, and before they're worked out.
-  @added_bits += max(bit_length(base) - 1, 0) * max(exponent.abs() - 1, 0)
-  if @added_bits > max_added_bits { fail @too_long_since(first) }
-
-  raised = base.raised_to(exponent)
-  @check_size(first, raised)
-  raised
-}
-
-fn Parser.check_size(self, first: Size, ratio: Ratio) {
-  if ratio.terms.sum(term => term.power.abs()) > max_total_power {
-    fail @problem_since(first, "These powers are too large to work with.")
-  }
-
-  if bit_length(ratio) > max_bits { fail @too_long_since(first) }
-}
-
-fn Parser.too_long_since(self, first: Size) -> Problem {
-  @problem_since(first, "These numbers are too long to work with.")
-}
-
-fn bit_length(ratio: Ratio) -> Int {
-  max(ratio.top.bit_length(), ratio.bottom.bit_length())
-    + ratio.terms.sum(term => own_bit_length(term) * term.power.abs())
-}
-
-// A formula's counts are among a field's numbers too.
-fn own_bit_length(term: Term) -> Int {
-  (term.typed?.bit_length() else 0) + (term.unit.substance?.molar_mass().bit_length() else 0)
+  @growth.raise(base, exponent, @tokens[first..@at])
 }

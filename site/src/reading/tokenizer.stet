@@ -3,14 +3,9 @@ import ../numbers/fraction { ten_to }
 import ../units/catalog { Catalog }
 import ./cursor { Cursor, is_currency_sign, is_space, is_word_character }
 import ./formulas
+import ./limits
 import ./problem { Problem }
 import ./tokens { Kind, Token }
-
-// This leaves room for a long exact fraction to be converted back.
-const max_characters = 1000
-
-// The text may be read again for each slash, in search of a second reading.
-const max_slashes = 30
 
 // Phones turn a typed mark into a curly one.
 const single_marks = "'′’"
@@ -45,12 +40,7 @@ table zeros_in(word: Str) -> Int? {
 
 // Formulas are only found if there's a catalog, to say which units take them.
 pub fn tokenize(text: Str, catalog: read Catalog? = none) -> List<Token> {
-  limit = text.first_chars(max_characters).size
-  check_slashes(text, limit)
-  if limit < text.size {
-    fail Problem { message: "That's too long to work with.", from: limit, to: text.size }
-  }
-
+  limits.check_text(text)
   var cursor = Cursor(text), tokens = List<Token>(), dot: Dot? = none
   loop {
     // Without its dot, 2 m · 30 cm would be a mixed form.
@@ -84,29 +74,6 @@ pub fn tokenize(text: Str, catalog: read Catalog? = none) -> List<Token> {
       kind = number_or_sign(edit cursor, tokens)
       is_spaced_slash = kind == :per and follows_space and cursor.is_at(is_space)
       tokens.push(Token { kind, from, to: cursor.offset(), is_spaced_slash })
-    }
-  }
-}
-
-// This looks at the text and not its tokens, since a fraction's slash counts too.
-fn check_slashes(text: Str, limit: Size) {
-  var cursor = Cursor(text[..limit]), count = 0
-  while not cursor.rest.is_empty() {
-    from = cursor.offset()
-    word = cursor.eat_while(is_word_character)
-    is_slash = if word.is_empty() {
-      cursor.next() is some('/' | '÷')
-    } else {
-      word.lower_ascii() == "per"
-    }
-
-    if is_slash { count += 1 }
-    if count > max_slashes {
-      fail Problem {
-        message: "There are too many slashes. The most is {max_slashes}, counting ÷ and “per”.",
-        from,
-        to: text.size,
-      }
     }
   }
 }

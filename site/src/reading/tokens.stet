@@ -1,6 +1,7 @@
 // The numbers, words and signs that some text is made of.
 import ../chemistry/formula { Substance }
 import ../numbers/fraction { Fraction }
+import ./problem { Problem }
 
 pub type Kind =
   | number(Fraction)
@@ -35,3 +36,8 @@ pub fn Token.start(self) -> Size { @minus?.from else @from }
 
 // A thermometer's reading may have its minus where no other number can, as in J/-40 °C.
 pub data Minus { from: Size, is_only_for_reading: Bool = false }
+
+// Blames all of these tokens, of which there's at least one.
+pub fn blame(tokens: [Token], message: Str) -> Problem {
+  Problem { message, from: tokens[0].from, to: tokens[tokens.size - 1].to }
+}
