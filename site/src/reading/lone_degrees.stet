@@ -29,39 +29,9 @@ pub fn starts_with_number(tokens: [Token]) -> Bool {
 }
 
 // The first unit among these tokens has just one number before it.
-fn has_one_number_first(tokens: [Token]) -> Bool {
+pub fn has_one_number_first(tokens: [Token]) -> Bool {
   first_word = tokens.find_where(token => token.kind is :word(_)) else tokens.size
   tokens[..first_word].count(token => token.kind is :number(_)) == 1
-}
-
-// Whether the tokens start with a bracket that goes on after its first unit, as (25 °C × 2) does. A
-// minus before that is on the whole product, and so mustn't go on a reading.
-pub fn starts_with_product(tokens: [Token]) -> Bool {
-  var depth = 0, has_unit = false
-  for at, token in tokens {
-    is_same_name = token.kind is :word(_) and at > 0 and tokens[at - 1].kind is :word(_)
-    if has_unit and not is_same_name and token.kind is not :close | :power(_) { return true }
-    if token.kind is :word(_) { has_unit = true }
-    if token.kind == :open { depth += 1 }
-    if token.kind == :close { depth -= 1 }
-    if depth <= 0 { break }
-  }
-
-  false
-}
-
-// Puts a minus on what was read from these tokens. So -(25 °C) is 25 degrees below zero, as it is
-// at the start of a quantity, but -(25 °C)² and -(25 °C × 2) have a reading of 25 in them.
-pub fn negate(edit ratio: Ratio, tokens: [Token]) {
-  if edit ratio.terms.first() is some(term)
-      and term.typed is some(typed)
-      and term.power == 1
-      and has_one_number_first(tokens)
-      and not starts_with_product(tokens) {
-    term.typed = typed.negated()
-  } else {
-    ratio.top.negate()
-  }
 }
 
 // Gives each lone degree a fraction to itself. One that starts the text gets its number back, since
@@ -81,7 +51,7 @@ pub fn set_apart(ratios: [Ratio], tokens: [Token], is_target: Bool) -> List<Rati
 }
 
 // If a degree may lead, 25 °C/1 atm and 2 L/25 °C both keep their order. In 2 (25 °C) it may not.
-fn split(ratio: Ratio, may_lead: Bool) -> List<Ratio> {
+pub fn split(ratio: Ratio, may_lead: Bool) -> List<Ratio> {
   var parts =
     ratio.terms.filter(term => term.typed is not none).map(term => Ratio { terms: [term] })
   if parts.is_empty() { return [ratio] }

@@ -31,11 +31,6 @@ import ./tokenizer { tokenize }
 import ./tokens { Kind, Token, blame }
 import ./unit_names { find_unit }
 
-const minus_in_definition = "A minus sign can only start a quantity."
-
-const minus_in_field =
-  "A minus can only start “I have” or a bracket, or follow ×, ÷ or a / with a space on both sides."
-
 // What the text is. Only a field has formulas, and later factors that are negative or zero. Where
 // there are no readings, every degree is a step.
 table Source        | is_field: Bool | may_have_readings: Bool {
@@ -85,14 +80,10 @@ pub fn read_definition(catalog: Catalog, text: Str) -> Quantity fails Problem {
 
 fn quantity_in(catalog: Catalog, text: Str, source: Source) -> Quantity fails Problem {
   var parser = Parser.new(catalog, text, source)
-  is_negative = parser.eat(:minus)
+  has_minus = parser.eat(:minus)
   var ratios = parser.whole_text()
-
-  // A reading that starts the text is about to become the amount, and only then takes a minus.
-  is_on_product = is_negative and lone_degrees.starts_with_product(parser.tokens[1..])
-  if is_on_product { ratios[0].top.negate() }
+  if has_minus { signs.give_leading_minus(edit ratios, parser.tokens[1..]) }
   ratios = parser.with_degrees_apart(ratios)
-  if is_negative and not is_on_product { ratios[0].top.negate() }
   if ratios[1..].any(ratio => ratio.top.is_zero()) {
     if not source.is_field {
       fail blame(parser.tokens, "Multiplying by zero leaves nothing to convert.")
@@ -183,7 +174,7 @@ fn Parser.whole_text(edit self) -> List<Ratio> {
   fail @problem_here(match unread {
     :close => "This bracket was never opened."
     :number(_) => "This number needs a unit or a × before it."
-    :minus => if @source.is_field { minus_in_field } else { minus_in_definition }
+    :minus => if @source.is_field { signs.stray_in_field } else { signs.stray_in_definition }
     else => "This doesn't belong here."
   })
 }
@@ -294,12 +285,7 @@ fn Parser.sum(edit self) -> List<Ratio> {
   first = @at
   typed = @product()
   if typed.all(ratio => ratio.terms.is_empty()) or not @is_at_part() { return typed }
-  var leading = multiplied_out(typed)
-
-  // A minus before the first part covers them all.
-  has_minus = @tokens[first].minus is not none
-  if has_minus { lone_degrees.negate(edit leading, @since(first)) }
-  var parts: List<Part> = [@to_part(first, leading)]
+  var parts: List<Part> = [@to_part(first, multiplied_out(typed))]
   while @is_at_part() {
     _ = @eat(:plus)
     start = @at
@@ -308,20 +294,21 @@ fn Parser.sum(edit self) -> List<Ratio> {
   }
 
   var total = @add_up(first, parts)
-  if has_minus { total.top.negate() }
+  signs.give_minus(edit total, @since(first))
   [total]
 }
 
 fn Parser.is_at_part(self) -> Bool { @next_kind() is some(:plus | :number(_)) }
 
+// A minus before the first part covers them all, so it's left for their total.
 fn Parser.to_part(self, first: Size, ratio: Ratio) -> Part {
   unit = ratio.lone_unit()
     else fail blame(@since(first), "Each part of a mixed form needs one unit, as in 5 ft 11 in.")
-  if ratio.value().is_negative() {
+  if signs.is_negative_within(ratio, @since(first)) {
     fail blame(@since(first), "There's no subtraction. A minus goes before a whole mixed form.")
   }
 
-  Part { amount: ratio.value(), unit }
+  Part { amount: ratio.value().abs(), unit }
 }
 
 fn Parser.add_up(edit self, first: Size, typed: [Part]) -> Ratio {
@@ -353,11 +340,11 @@ fn Parser.add_up(edit self, first: Size, typed: [Part]) -> Ratio {
 
 fn Parser.product(edit self) -> List<Ratio> {
   first = @at
-  minus = @tokens.get(first)?.minus
   var ratios: List<Ratio> = [Ratio {}]
   if @next_kind() is some(:number(number)) {
-    ratios[0].top = if minus is none { number } else { number.negated() }
+    ratios[0].top = number
     @at += 1
+    signs.give_minus(edit ratios[0], @since(first))
     if @run_on_digits() is some(token) {
       fail Problem {
         message: "Space out a mixed form, as in 6 ft 1 in, or write a power with ^.",
@@ -368,9 +355,9 @@ fn Parser.product(edit self) -> List<Ratio> {
   }
 
   while @next_kind() is some(:word(_) | :leading_power(_) | :open) {
-    is_signed = @at == first and minus is not none
+    is_first = @at == first
     var raised = @raised()
-    if is_signed { lone_degrees.negate(edit raised[0], @since(first)) }
+    if is_first { signs.give_minus(edit raised[0], @since(first)) }
     for factor in raised { multiply_last(edit ratios, factor) }
     if @source.may_have_readings and @lone_degree(first, ratios) is some(degree) {
       ratios = [Ratio { terms: [degree] }]
@@ -380,18 +367,11 @@ fn Parser.product(edit self) -> List<Ratio> {
   if @at == first {
     is_minus = @source.is_field and @next_kind() == :minus
     fail @problem_here(
-      if is_minus { minus_in_field } else { "A unit or a number is missing here." }
+      if is_minus { signs.stray_in_field } else { "A unit or a number is missing here." }
     )
   }
 
-  if minus is some(sign) and sign.is_only_for_reading {
-    if ratios[0].terms.first()?.typed is none {
-      fail Problem { message: minus_in_field, from: sign.from, to: @tokens[first].to }
-    }
-
-    ratios[0].terms[0].is_only_reading = true
-  }
-
+  signs.keep_for_reading(edit ratios[0], @tokens[first])
   ratios
 }
 

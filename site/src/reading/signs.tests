@@ -1,6 +1,6 @@
 import ../numbers/numerals
 import ../units/standard { standard_catalog }
-import ./helpers { blamed }
+import ./helpers { blamed, rewritten }
 import ./parser { read_quantity, read_target }
 import ./problem { Problem }
 
@@ -47,6 +47,16 @@ expect number(each("2 m × 0", "2 m × -0 s", "0 m × 0 s", "2 m ÷ 3 s × (4 ×
 expect blamed(read_quantity, each("2 m ÷ -0 s", "2 m / -0 s", "0 m × 0 ÷ 0 s")) == "0 s"
 expect blamed(read_quantity, each("2 m ÷ (-3 × 0)", "2 m/(-3 × 0)")) == "(-3 × 0)"
 expect read_target(standard_catalog, each("m × 0", "m × -0 s", "(-2 m)(0)")) fails Problem { .. }
+
+test rewritten {
+  "-(25 °C) × 2"         => "-25 °C × 2"
+  "-(25 °C × 2)"         => "25 °C × -2"
+  "-(25 °C / 50 °C)"     => "25 °C ÷ 50 °C × -1"
+  "-(25 °C)^2"           => "-1 × (25 °C)²"
+  "-(25 °C)^2 (3) × 4 m" => "-1 × (25 °C)² × 3 × 4 m"
+  "2 m × -(25 °C)^2"     => "2 m × -1 × (25 °C)²"
+  "2 m × -0 ft 3 in"     => "2 m × -3 in"
+}
 
 // Picking a suggestion replaces what's blamed, and that mustn't take the minus with it.
 expect blamed(read_quantity, "2 m × -blink") == "blink"
