@@ -9,7 +9,7 @@ import ../units/catalog { Catalog, Origin, Unit }
 import ../units/dimension { Dimension }
 import ../units/quantity { Measure }
 import ../units/standard { standard_catalog }
-import ../working/conversion { thermometer }
+import ../units/temperatures { thermometer }
 import ./naming
 
 part rules

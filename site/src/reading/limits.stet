@@ -86,5 +86,6 @@ fn bit_length(ratio: Ratio) -> Int {
 
 // A formula's counts are among a field's numbers too.
 fn own_bit_length(term: Term) -> Int {
-  (term.typed?.bit_length() else 0) + (term.unit.substance?.molar_mass().bit_length() else 0)
+  (term.degree_number?.bit_length() else 0)
+    + (term.unit.substance?.molar_mass().bit_length() else 0)
 }

@@ -3,7 +3,29 @@
 import ../numbers/fraction { Fraction }
 import ../units/catalog { Catalog }
 import ../units/ratio { Ratio, Term, product }
+import ../units/temperatures { as_amount }
 import ./tokens { Token }
+
+// Whether `ratios`, which were read from the tokens `first` to `end`, have just become a lone
+// degree.
+pub fn is_lone_degree(
+  catalog: Catalog,
+  ratios: [Ratio],
+  tokens: [Token],
+  first: Size,
+  end: Size,
+) -> Bool {
+  whole_degree(catalog, ratios) is not none
+    and tokens[first..end].any(token => token.kind is :number(_))
+    and stands_alone(tokens, first, end)
+}
+
+// The only unit in all these ratios, if that's a °C or °F with no number of its own yet.
+fn whole_degree(catalog: Catalog, ratios: [Ratio]) -> Term? {
+  [term] = ratios.flat_map(ratio => ratio.terms) else return none
+  is_degree = term.power == 1 and term.degree_number is none and catalog.has_shifted_zero(term.unit)
+  if is_degree { term } else { none }
+}
 
 // Whether the tokens from `first` to `end` are a whole factor or divisor. They aren't if another
 // unit joins them, as in 2 °C/min, unless that has a number of its own, as in 25 °C/1 atm.
@@ -34,15 +56,15 @@ pub fn has_one_number_first(tokens: [Token]) -> Bool {
   tokens[..first_word].count(token => token.kind is :number(_)) == 1
 }
 
-// Gives each lone degree a fraction to itself. One that starts the text gets its number back, since
-// that's a quantity's amount. A target's first number has to be 1.
+// Gives each lone degree a fraction to itself. One that starts the text becomes the amount, though
+// in a target only if its number is 1.
 pub fn set_apart(ratios: [Ratio], tokens: [Token], is_target: Bool) -> List<Ratio> {
   is_first = has_one_number_first(tokens)
   var apart =
     split(ratios[0], is_first) + ratios[1..].flat_map(ratio => split(ratio, ratio.top.is_one()))
-  (term, typed) = apart[0].lone_degree() else return apart
-  if is_first and term.power == 1 and (typed.is_one() or not is_target) {
-    apart[0] = Ratio { top: typed, terms: [Term { unit: term.unit }] }
+  (term, number) = apart[0].lone_degree() else return apart
+  if is_first and term.power == 1 and (number.is_one() or not is_target) {
+    apart[0] = as_amount(apart[0])
   } else {
     apart.insert(0, Ratio {})
   }
@@ -53,16 +75,16 @@ pub fn set_apart(ratios: [Ratio], tokens: [Token], is_target: Bool) -> List<Rati
 // If a degree may lead, 25 °C/1 atm and 2 L/25 °C both keep their order. In 2 (25 °C) it may not.
 pub fn split(ratio: Ratio, may_lead: Bool) -> List<Ratio> {
   var parts =
-    ratio.terms.filter(term => term.typed is not none).map(term => Ratio { terms: [term] })
+    ratio.terms.filter(term => term.degree_number is not none).map(term => Ratio { terms: [term] })
   if parts.is_empty() { return [ratio] }
-  var rest = Ratio { ..ratio, terms: ratio.terms.filter(term => term.typed is none) }
+  var rest = Ratio { ..ratio, terms: ratio.terms.filter(term => term.degree_number is none) }
 
   // What's left of 25 °C × mol/2 L is a factor, but what's left of × 25 °C/2 atm is a divisor.
   first = ratio.terms[0]
-  is_factor = ratio.follows_times or (first.typed is not none and first.power > 0)
+  is_factor = ratio.follows_times or (first.degree_number is not none and first.power > 0)
   rest.follows_times = is_factor and not rest.above().is_empty()
   if rest == Ratio {} { return parts }
-  leading = ratio.terms.find_where(term => term.typed is none) else parts.size
+  leading = ratio.terms.find_where(term => term.degree_number is none) else parts.size
   parts.insert(if may_lead { leading } else { 0 }, rest)
   parts
 }
@@ -74,11 +96,7 @@ pub fn with_whole_unit_first(
   take ratios: List<Ratio>,
   is_target: Bool,
 ) -> List<Ratio> {
-  [term] = ratios.flat_map(ratio => ratio.terms) else return ratios
-  if term.power != 1 or term.typed is not none or not catalog.has_shifted_zero(term.unit) {
-    return ratios
-  }
-
+  term = whole_degree(catalog, ratios) else return ratios
   first = Ratio { top: if is_target { Fraction(1) } else { ratios[0].top }, terms: [term] }
   if ratios[0] == first { return ratios }
   if not is_target { ratios[0].top = Fraction(1) }

@@ -17,14 +17,14 @@
 // fraction, unless it takes more to keep each minus on its own number.
 import ../numbers/fraction { Fraction }
 import ../units/catalog { Catalog }
-import ../units/dimension { Dimension }
 import ../units/mixed { Part, Sum }
 import ../units/quantity { Measure, Quantity }
 import ../units/ratio {
   Ratio, Term, UnitId, in_few_fractions, is_plain_divisor, multiplied_out, multiply_last, product,
 }
+import ../units/temperatures { as_factor, is_bare, only_degree }
 import ./limits { Growth }
-import ./lone_degrees { starts_with_number }
+import ./lone_degrees { is_lone_degree, starts_with_number }
 import ./problem { Problem }
 import ./signs { with_signs }
 import ./tokenizer { tokenize }
@@ -101,21 +101,16 @@ fn Parser.with_zero_first(edit self, take ratios: List<Ratio>) -> List<Ratio> {
   @mixed = []
 
   // A degree that stood alone with the amount may still be a reading, and a step is still a step.
-  if @source.may_have_readings and @is_only_degree(ratios[0]) {
-    edit first = ratios[0]
-    first.terms[0].typed = replace(edit first.top, Fraction(1))
+  if @source.may_have_readings and only_degree(@catalog, ratios[0]) is not none {
+    ratios[0] = as_factor(ratios[0])
   }
 
   var zero = multiplied_out(ratios.filter(ratio => ratio.top.is_zero()))
-  if @source.may_have_readings and @is_only_degree(zero) {
-    zero.terms[0].unit = @catalog.step_of(zero.terms[0].unit)
+  if @source.may_have_readings and only_degree(@catalog, zero) is some(unit) {
+    zero.terms[0].unit = @catalog.step_of(unit)
   }
 
   [zero] + ratios.filter(ratio => not ratio.top.is_zero() and ratio != Ratio {})
-}
-
-fn Parser.is_only_degree(self, ratio: Ratio) -> Bool {
-  ratio.bottom.is_one() and ratio.lone_unit() is some(unit) and @catalog.has_shifted_zero(unit)
 }
 
 // A target may have a number of its own. With "250 mL", the answer is how many of those there are.
@@ -143,10 +138,7 @@ fn Parser.measure(self, take ratios: List<Ratio>) -> Measure {
 
 // Brackets multiply (300 K × 2) out, but it mustn't pass for the bare temperature 600 K.
 fn Parser.only_looks_bare(self, ratios: [Ratio]) -> Bool {
-  ratios is [only]
-    and only.bottom.is_one()
-    and only.lone_unit() is some(unit)
-    and @catalog.unit_dimension(unit).matches(Dimension.base("temperature"))
+  is_bare(@catalog, ratios)
     and @sums.is_empty()
     and @tokens.count(token => token.kind is :number(_)) > 1
 }
@@ -359,8 +351,8 @@ fn Parser.product(edit self) -> List<Ratio> {
     var raised = @raised()
     if is_first { signs.give_minus(edit raised[0], @since(first)) }
     for factor in raised { multiply_last(edit ratios, factor) }
-    if @source.may_have_readings and @lone_degree(first, ratios) is some(degree) {
-      ratios = [Ratio { terms: [degree] }]
+    if @source.may_have_readings and is_lone_degree(@catalog, ratios, @tokens, first, @at) {
+      ratios = [as_factor(product(ratios))]
     }
   }
 
@@ -373,17 +365,6 @@ fn Parser.product(edit self) -> List<Ratio> {
 
   signs.keep_for_reading(edit ratios[0], @tokens[first])
   ratios
-}
-
-// What has been read since the token `first`, if that's a number and a °C or °F, and no more.
-fn Parser.lone_degree(self, first: Size, ratios: [Ratio]) -> Term? {
-  [term] = ratios.flat_map(ratio => ratio.terms) else return none
-  is_lone = term.power == 1
-    and term.typed is none
-    and @catalog.has_shifted_zero(term.unit)
-    and @since(first).any(token => token.kind is :number(_))
-    and lone_degrees.stands_alone(@tokens, first, @at)
-  if is_lone { Term { ..term, typed: product(ratios).value() } } else { none }
 }
 
 // Finds digits after the next unit that pass for its power, but are more likely the rest of a mixed

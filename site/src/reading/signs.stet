@@ -64,7 +64,7 @@ pub fn give_leading_minus(edit ratios: List<Ratio>, tokens: [Token]) {
 fn negate(edit ratio: Ratio, tokens: [Token]) {
   if is_on_degree(ratio, tokens) {
     edit term = ratio.terms[0]
-    term.typed = term.typed?.negated()
+    term.degree_number = term.degree_number?.negated()
   } else {
     ratio.top.negate()
   }
@@ -77,8 +77,9 @@ fn is_on_degree(ratio: Ratio, tokens: [Token]) -> Bool { power_of_first_degree(r
 // This is none unless the tokens start with a lone degree, which shares no bracket with more.
 fn power_of_first_degree(ratio: Ratio, tokens: [Token]) -> Int? {
   term = try ratio.terms.first()
-  is_first =
-    term.typed is not none and has_one_number_first(tokens) and not starts_with_product(tokens)
+  is_first = term.degree_number is not none
+    and has_one_number_first(tokens)
+    and not starts_with_product(tokens)
   if is_first { term.power } else { none }
 }
 
@@ -108,7 +109,7 @@ pub fn is_negative_within(ratio: Ratio, tokens: [Token]) -> Bool {
 pub fn keep_for_reading(edit ratio: Ratio, first: Token) {
   minus = first.minus else return
   if not minus.is_only_for_reading { return }
-  if ratio.terms.first()?.typed is none {
+  if ratio.terms.first()?.degree_number is none {
     fail Problem { message: stray_in_field, from: minus.from, to: first.to }
   }
 

@@ -59,3 +59,8 @@ fn as_typed(term: Term) -> Term {
 pub data Quantity { amount: Fraction, measure: Measure, sums: List<Sum> = [] }
 
 pub fn Quantity.ratio(self) -> Ratio { Ratio { top: @amount }.times(@measure.ratio()) }
+
+// The quantity's fractions as they're written, with its amount on top of the first.
+pub fn Quantity.ratios(self) -> List<Ratio> {
+  [Ratio { ..@measure.ratios[0], top: @amount }] + @measure.ratios[1..]
+}

@@ -20,15 +20,14 @@ pub fn UnitId.prefix_factor(self) -> Fraction {
 
 // A term with a negative power is under the bar.
 //
-// A °C or °F that stands alone with a number, as in × 25 °C, keeps that number as `typed`. What
-// it's worth depends on whether it's a reading, so it's left out of the ratio's numbers until
-// that's settled. It can't be a change if its minus is where only a reading's may be.
+// A lone degree, as in × 25 °C, has its 25 as `degree_number`, for the reason that
+// temperatures.stet gives. It can't be a change if its minus is where only a reading's may be.
 //
 // A substance is assumed if the unit only counts as it, and wasn't typed with it.
 pub data Term {
   unit: UnitId,
   power: Int = 1,
-  typed: Fraction? = none,
+  degree_number: Fraction? = none,
   is_only_reading: Bool = false,
   is_assumed: Bool = false,
 }
@@ -95,7 +94,7 @@ pub fn Ratio.joined(take self, other: Ratio) -> Ratio {
 }
 
 // A lone degree gets a fraction to itself, so it's never beside another divisor's number.
-pub fn is_plain_divisor(term: Term) -> Bool { term.power < 0 and term.typed is none }
+pub fn is_plain_divisor(term: Term) -> Bool { term.power < 0 and term.degree_number is none }
 
 pub fn multiplied_out(ratios: [Ratio]) -> Ratio {
   var total = Ratio {}
@@ -163,10 +162,10 @@ pub fn Ratio.lone_unit(self) -> UnitId? {
   if term.power == 1 { term.unit } else { none }
 }
 
-// Returns the ratio's term and its number, if it's a degree that stands alone.
+// Returns the ratio's term and its number, if it's a lone degree that isn't a quantity's amount.
 pub fn Ratio.lone_degree(self) -> (Term, Fraction)? {
   [term] = @terms else return none
-  (term, try term.typed)
+  (term, try term.degree_number)
 }
 
 pub spec fn number_of_product(ratios: [Ratio]) -> Rational {

@@ -45,9 +45,8 @@ pub fn write_answer(catalog: Catalog, answer: Quantity, digits: Digits) -> Writt
 
 // The number that's written before a quantity's only unit, which is 2 in "4 × 2 cups".
 fn count_of_unit(quantity: Quantity) -> Fraction {
-  var ratios = copy quantity.measure.ratios
-  ratios[0].top = quantity.amount
-  ratio = ratios.first_where(ratio => not ratio.terms.is_empty()) else panic("it has a unit")
+  ratio =
+    quantity.ratios().first_where(ratio => not ratio.terms.is_empty()) else panic("it has a unit")
   if ratio.below().is_empty() { ratio.top } else { ratio.bottom }
 }
 
@@ -96,8 +95,8 @@ pub fn unit_text(catalog: Catalog, measure: Measure) -> Text {
   ratios = measure.as_labeled().ratios
   var text = ratio_units(catalog, ratios[0])
   for ratio in ratios[1..] {
-    factor = if ratio.lone_degree() is some((term, typed)) {
-      degree = raised("{numerals.exact(typed)} {catalog.symbol(term.unit)}", term)
+    factor = if ratio.lone_degree() is some((term, number)) {
+      degree = raised("{numerals.exact(number)} {catalog.symbol(term.unit)}", term)
       "{if term.power < 0 { "÷" } else { "×" }} {degree}"
     } else if is_divisor(ratio) {
       "÷ {ratio_text(catalog, ratio.raised_to(-1))}"
@@ -206,9 +205,9 @@ pub fn in_words(catalog: Catalog, measure: Measure) -> Text {
   ratios = measure.as_labeled().ratios
   words += ratio_words(catalog, ratios[0])
   for ratio in ratios[1..] {
-    if ratio.lone_degree() is some((term, typed)) {
-      name = catalog.name(term.unit, is_plural: not typed.is_one())
-      degree = raised("{numerals.in_prose(typed)} {name}", term)
+    if ratio.lone_degree() is some((term, number)) {
+      name = catalog.name(term.unit, is_plural: not number.is_one())
+      degree = raised("{numerals.in_prose(number)} {name}", term)
       words += " {if term.power < 0 { "divided by" } else { "times" }} {degree}"
       continue
     }

@@ -4,6 +4,7 @@ import ../numbers/numerals { Digits }
 import ../units/catalog { Catalog }
 import ../units/quantity { Quantity }
 import ../units/ratio { Ratio, Term }
+import ../units/temperatures { degree_at }
 import ../units/writing
 import ./conversion { Conversion }
 import ./degrees
@@ -115,19 +116,17 @@ fn draft_quantity(
   exponent: Int,
   caption: Str,
 ) -> List<Draft> {
-  var ratios = copy quantity.measure.ratios
-  ratios[0].top = quantity.amount
-  if degrees.amount_degree(catalog, quantity.measure) is not none {
-    ratios[0].terms[0].typed = quantity.amount
+  var drafts = List<Draft>()
+  for position, ratio in quantity.ratios() {
+    if quantity.measure.sense == :reading
+        and degree_at(catalog, quantity, position) is some((term, reading)) {
+      drafts.push(draft_reading(catalog, reading, Term { ..term, power: term.power * exponent }))
+    } else {
+      drafts.push(Draft { ..draft_ratio(catalog, ratio.raised_to(exponent)), caption })
+    }
   }
 
-  ratios.map(ratio => {
-    if quantity.measure.sense == :reading and ratio.lone_degree() is some((term, reading)) {
-      return draft_reading(catalog, reading, Term { ..term, power: term.power * exponent })
-    }
-
-    Draft { ..draft_ratio(catalog, ratio.raised_to(exponent)), caption }
-  })
+  drafts
 }
 
 fn draft_reading(catalog: Catalog, reading: Fraction, term: Term) -> Draft {

@@ -4,9 +4,9 @@ import ../numbers/fraction { Fraction }
 import ../numbers/rational { Rational, quotient, whole }
 import ../units/catalog { Catalog }
 import ../units/convert { Outcome, Scale, convert }
-import ../units/dimension { Dimension }
 import ../units/quantity { Measure, Quantity, Sense }
 import ../units/ratio { Ratio, Term, UnitId, net, number_of_product }
+import ../units/temperatures { thermometer }
 import ../units/writing
 import ./attempt { Attempt }
 import ./degrees
@@ -346,22 +346,6 @@ fn find_freezing_points(catalog: Catalog, from: Measure, to: Measure) -> Points?
   units = [try thermometer(catalog, from), try thermometer(catalog, to)]
   if not units.any(unit => catalog.has_shifted_zero(unit)) { return none }
   Points { from: freezing_point(catalog, units[0]), to: freezing_point(catalog, units[1]) }
-}
-
-// The measure's unit, if an amount of it could be a thermometer's reading.
-pub fn thermometer(catalog: Catalog, measure: Measure) -> UnitId? {
-  claim (result is not none) == is_thermometer(catalog, measure)
-  claim if result is some(found) { found == measure.terms()[0].unit }
-
-  if measure.sense is not none { return none }
-  ratio = measure.ratio()
-  unit = try ratio.lone_unit()
-  is_temperature = catalog.unit_dimension(unit).matches(Dimension.base("temperature"))
-  if is_temperature and ratio.value().is_one() and catalog.unit(unit).origin != :step {
-    unit
-  } else {
-    none
-  }
 }
 
 fn freezing_point(catalog: Catalog, unit: UnitId) -> Fraction {

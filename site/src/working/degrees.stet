@@ -5,9 +5,9 @@ import ../numbers/numerals
 import ../numbers/rational
 import ../reading/problem { Refusal }
 import ../units/catalog { Catalog }
-import ../units/dimension { Dimension }
 import ../units/quantity { Measure, Quantity, Sense }
 import ../units/ratio { Ratio, Term, UnitId }
+import ../units/temperatures { amount_degree, is_bare }
 import ./conversion { Conversion, freezing_kelvins }
 import ./meaning { is_below_absolute_zero, is_settled, is_settled_ratio, leaves_degree_open }
 
@@ -15,29 +15,12 @@ pub fn is_doubtful(catalog: Catalog, a: Measure, b: Measure) -> Bool {
   claim result == (leaves_degree_open(catalog, a, b) or leaves_degree_open(catalog, b, a))
 
   (may_have_reading(catalog, a) or may_have_reading(catalog, b))
-    and not (is_bare(catalog, a) and is_bare(catalog, b))
+    and not (is_bare(catalog, a.ratios) and is_bare(catalog, b.ratios))
 }
 
 pub fn may_have_reading(catalog: Catalog, measure: Measure) -> Bool {
   amount_degree(catalog, measure) is not none
     or measure.ratios.any(ratio => ratio.lone_degree() is not none)
-}
-
-// The °C or °F that an amount of this measure stands alone with, as in 25 °C and 25 °C × 2 mol.
-pub fn amount_degree(catalog: Catalog, measure: Measure) -> UnitId? {
-  unit = try first_unit(measure)
-  if catalog.has_shifted_zero(unit) { unit } else { none }
-}
-
-fn is_bare(catalog: Catalog, measure: Measure) -> Bool {
-  measure.ratios.size == 1
-    and measure.ratios[0].lone_degree() is none
-    and first_unit(measure) is some(unit)
-    and catalog.unit_dimension(unit).matches(Dimension.base("temperature"))
-}
-
-fn first_unit(measure: Measure) -> UnitId? {
-  if measure.ratios[0].bottom.is_one() { measure.ratios[0].lone_unit() } else { none }
 }
 
 // Converts with every doubtful degree in that sense, or says why there's no answer.
@@ -109,13 +92,13 @@ fn settled(catalog: Catalog, measure: Measure, sense: Sense) -> Measure {
 fn settled_ratio(catalog: Catalog, ratio: Ratio, sense: Sense) -> Ratio {
   claim if succeeds { is_settled_ratio(catalog, result, ratio, sense) }
 
-  (term, typed) = ratio.lone_degree() else return ratio
+  (term, number) = ratio.lone_degree() else return ratio
   count = match sense {
-    :reading => typed.minus(absolute_zero(catalog, term.unit))
-    :change => typed
+    :reading => number.minus(absolute_zero(catalog, term.unit))
+    :change => number
   }
 
-  if count.is_negative() and sense == :reading { fail too_cold(catalog, typed, term) }
+  if count.is_negative() and sense == :reading { fail too_cold(catalog, number, term) }
   needs_brackets = sense == :change and term.is_only_reading
   if needs_brackets or count.is_zero() {
     reason = if needs_brackets {
@@ -126,7 +109,7 @@ fn settled_ratio(catalog: Catalog, ratio: Ratio, sense: Sense) -> Ratio {
       "is zero, and multiplying by zero leaves nothing to convert"
     }
 
-    fail Refusal { message: "As a {sense.name}, {degree_text(catalog, typed, term)} {reason}." }
+    fail Refusal { message: "As a {sense.name}, {degree_text(catalog, number, term)} {reason}." }
   }
 
   proof rational.inverse_twice(count.worth())

@@ -9,6 +9,7 @@ import ../units/dimension { Dimension }
 import ../units/kinds
 import ../units/quantity { Quantity }
 import ../units/ratio { Ratio, Term, multiplied_out }
+import ../units/temperatures { amount_degree }
 import ../units/writing
 import ./attempt { converts, is_like_for_like, read_sides }
 import ./chain { Draft, Link, struck, unstruck }
@@ -90,7 +91,7 @@ pub fn fill(
   }
 
   // A reading may be zero or negative.
-  may_be_reading = degrees.amount_degree(catalog, quantity.measure) is not none
+  may_be_reading = amount_degree(catalog, quantity.measure) is not none
   counted = if may_be_reading { quantity.measure.ratio() } else { quantity.ratio() }
   if not counted.value().is_positive() { fail Refusal { message: "It has to be more than zero." } }
 

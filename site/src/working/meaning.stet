@@ -50,7 +50,7 @@ spec fn is_bare(catalog: Catalog, measure: Measure) -> Bool {
 pub spec fn leaves_degree_open(catalog: Catalog, measure: Measure, other: Measure) -> Bool {
   (starts_with_degree(catalog, measure)
       and not (is_bare(catalog, measure) and is_bare(catalog, other)))
-    or any ratio in measure.ratios { ratio.terms is [term] and term.typed is not none }
+    or any ratio in measure.ratios { ratio.terms is [term] and term.degree_number is not none }
 }
 
 pub spec fn size(catalog: Catalog, measure: Measure) -> Rational {
@@ -116,15 +116,15 @@ pub spec fn zero_of(catalog: Catalog, measure: Measure) -> Rational {
 }
 
 // What's multiplied, when a number stands alone with a degree.
-pub spec fn count_of(catalog: Catalog, typed: Rational, unit: UnitId, sense: Sense) -> Rational {
-  if sense == :reading { typed.minus(absolute_zero(catalog, unit)) } else { typed }
+pub spec fn count_of(catalog: Catalog, number: Rational, unit: UnitId, sense: Sense) -> Rational {
+  if sense == :reading { number.minus(absolute_zero(catalog, unit)) } else { number }
 }
 
 // A lone degree's fraction has its count, which isn't zero, and is only negative for a change. Any
 // other is just as it was.
 pub spec fn is_settled_ratio(catalog: Catalog, settled: Ratio, ratio: Ratio, sense: Sense) -> Bool {
-  if ratio.terms is [term] and term.typed is some(typed) {
-    count = count_of(catalog, typed.worth(), term.unit, sense)
+  if ratio.terms is [term] and term.degree_number is some(number) {
+    count = count_of(catalog, number.worth(), term.unit, sense)
     return identical(settled.terms, ratio.terms)
       and (count.top > 0 or (count.top < 0 and sense == :change))
       and settled.number() == count.raised_to(term.power)
