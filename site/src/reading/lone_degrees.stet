@@ -56,9 +56,19 @@ pub fn has_one_number_first(tokens: [Token]) -> Bool {
   tokens[..first_word].count(token => token.kind is :number(_)) == 1
 }
 
+// Rearranges a field's fractions, which were read from these tokens, around its degrees.
+pub fn with_degrees_apart(
+  catalog: Catalog,
+  ratios: [Ratio],
+  tokens: [Token],
+  is_target: Bool,
+) -> List<Ratio> {
+  with_whole_unit_first(catalog, set_apart(ratios, tokens, is_target), is_target)
+}
+
 // Gives each lone degree a fraction to itself. One that starts the text becomes the amount, though
 // in a target only if its number is 1.
-pub fn set_apart(ratios: [Ratio], tokens: [Token], is_target: Bool) -> List<Ratio> {
+fn set_apart(ratios: [Ratio], tokens: [Token], is_target: Bool) -> List<Ratio> {
   is_first = has_one_number_first(tokens)
   var apart =
     split(ratios[0], is_first) + ratios[1..].flat_map(ratio => split(ratio, ratio.top.is_one()))
@@ -91,7 +101,7 @@ pub fn split(ratio: Ratio, may_lead: Bool) -> List<Ratio> {
 
 // A degree that's a field's only unit goes with its amount, so 25 × (°C) is 25 °C, and the target
 // °C/2 is °C ÷ 2.
-pub fn with_whole_unit_first(
+fn with_whole_unit_first(
   catalog: Catalog,
   take ratios: List<Ratio>,
   is_target: Bool,

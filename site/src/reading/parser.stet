@@ -1,67 +1,14 @@
-// Reads a quantity or a target. From the loosest binding to the tightest, the grammar is:
-//
-//     factors   ratios joined by × or ÷             2 cup × 0.53 g/mL
-//     ratio     sums joined by / or "per"           gal/min/ft²
-//     sum       one product, or a mixed form        5 ft 11 in
-//     product   a number, then units side by side   100 kg m
-//     raised    a unit or a bracket, with a power   (m/s)²
-//     unit      in a field, perhaps with a formula  g NaCl
-//
-// So J/kg·K has the kelvin under the bar, as a textbook means it, and L/100 km has the 100 there.
-//
-// A dividing slash has a space on both sides and a number after it, as in 25 g / 58.44 g/mol. It
-// binds as loosely as ÷, and its divisor ends at the next spaced slash, × or ÷. It binds just as
-// loosely with its quantity in brackets, so that those never change the answer.
-//
-// In a field a sum may have a minus, wherever signs.stet finds one. A sum or a bracket comes to one
-// fraction, unless it takes more to keep each minus on its own number.
+// Reads a quantity, a definition or a target. grammar.stet turns the text into fractions, and this
+// arranges those into an amount and a measure.
 import ../numbers/fraction { Fraction }
 import ../units/catalog { Catalog }
-import ../units/mixed { Part, Sum }
 import ../units/quantity { Measure, Quantity }
-import ../units/ratio {
-  Ratio, Term, UnitId, in_few_fractions, is_plain_divisor, multiplied_out, multiply_last, product,
-}
+import ../units/ratio { Ratio, multiplied_out }
 import ../units/temperatures { as_factor, is_bare, only_degree }
-import ./limits { Growth }
-import ./lone_degrees { is_lone_degree, starts_with_number }
+import ./grammar { Parsed, Source, parse }
+import ./lone_degrees { with_degrees_apart }
 import ./problem { Problem }
-import ./signs { with_signs }
-import ./tokenizer { tokenize }
-import ./tokens { Kind, Token, blame }
-import ./unit_names { find_unit }
-
-// What the text is. Only a field has formulas, and later factors that are negative or zero. Where
-// there are no readings, every degree is a step.
-table Source        | is_field: Bool | may_have_readings: Bool {
-  definition        | false          | false
-  quantity          | true           | true
-  quantity_in_steps | true           | false
-  target            | true           | true
-}
-
-type Parser {
-  catalog: read Catalog,
-  tokens: List<Token>,
-  source: Source,
-  at: Size = 0,
-  growth: Growth = Growth {},
-  sums: List<Sum> = [],
-  // The units of the mixed form that the text starts with, if it starts with one.
-  mixed: List<UnitId> = [],
-}
-
-fn Parser.new(catalog: Catalog, text: Str, source: Source) -> Parser {
-  tokens = if source.is_field {
-    with_signs(catalog, tokenize(text, catalog: catalog), source == :target)
-  } else {
-    tokenize(text)
-  }
-
-  Parser { catalog, tokens, source }
-}
-
-fn Parser.is_target(self) -> Bool { @source == :target }
+import ./tokens { blame }
 
 // Reads "I have", or what's put in the box for what's missing.
 pub fn read_quantity(catalog: Catalog, text: Str) -> Quantity fails Problem {
@@ -78,372 +25,70 @@ pub fn read_definition(catalog: Catalog, text: Str) -> Quantity fails Problem {
   quantity_in(catalog, text, :definition)
 }
 
-fn quantity_in(catalog: Catalog, text: Str, source: Source) -> Quantity fails Problem {
-  var parser = Parser.new(catalog, text, source)
-  has_minus = parser.eat(:minus)
-  var ratios = parser.whole_text()
-  if has_minus { signs.give_leading_minus(edit ratios, parser.tokens[1..]) }
-  ratios = parser.with_degrees_apart(ratios)
-  if ratios[1..].any(ratio => ratio.top.is_zero()) {
-    if not source.is_field {
-      fail blame(parser.tokens, "Multiplying by zero leaves nothing to convert.")
-    }
-
-    ratios = parser.with_zero_first(ratios)
+// A target may have a number of its own. With "250 mL", the answer is how many of those there are.
+pub fn read_target(catalog: Catalog, text: Str) -> Measure fails Problem {
+  var parsed = fractions_in(catalog, text, :target)
+  if parsed.ratios.any(ratio => ratio.top.is_zero()) {
+    fail blame(parsed.tokens, "Nothing can be counted in units of zero.")
   }
 
-  amount = replace(edit ratios[0].top, Fraction(1))
-  Quantity { amount, measure: parser.measure(ratios), sums: parser.sums }
+  if not parsed.ratios[0].top.is_one() {
+    parsed.ratios[0].follows_times = true
+    parsed.ratios.insert(0, Ratio {})
+  }
+
+  to_measure(catalog, parsed)
+}
+
+fn quantity_in(catalog: Catalog, text: Str, source: Source) -> Quantity fails Problem {
+  var parsed = fractions_in(catalog, text, source)
+  if parsed.ratios[1..].any(ratio => ratio.top.is_zero()) {
+    if not source.is_field {
+      fail blame(parsed.tokens, "Multiplying by zero leaves nothing to convert.")
+    }
+
+    parsed.ratios = with_zero_first(catalog, parsed.ratios, source)
+    parsed.mixed_forms.leading_units = []
+  }
+
+  amount = replace(edit parsed.ratios[0].top, Fraction(1))
+  Quantity { amount, sums: parsed.mixed_forms.sums, measure: to_measure(catalog, parsed) }
+}
+
+fn fractions_in(catalog: Catalog, text: Str, source: Source) -> Parsed {
+  var parsed = parse(catalog, text, source)
+  if source.may_have_readings {
+    parsed.ratios = with_degrees_apart(catalog, parsed.ratios, parsed.tokens, source == :target)
+  }
+
+  parsed
 }
 
 // Nothing could be counted in a measure of zero, so the factors that are zero become the amount.
-fn Parser.with_zero_first(edit self, take ratios: List<Ratio>) -> List<Ratio> {
-  @mixed = []
-
+fn with_zero_first(catalog: Catalog, take ratios: List<Ratio>, source: Source) -> List<Ratio> {
   // A degree that stood alone with the amount may still be a reading, and a step is still a step.
-  if @source.may_have_readings and only_degree(@catalog, ratios[0]) is not none {
+  if source.may_have_readings and only_degree(catalog, ratios[0]) is not none {
     ratios[0] = as_factor(ratios[0])
   }
 
   var zero = multiplied_out(ratios.filter(ratio => ratio.top.is_zero()))
-  if @source.may_have_readings and only_degree(@catalog, zero) is some(unit) {
-    zero.terms[0].unit = @catalog.step_of(unit)
+  if source.may_have_readings and only_degree(catalog, zero) is some(unit) {
+    zero.terms[0].unit = catalog.step_of(unit)
   }
 
   [zero] + ratios.filter(ratio => not ratio.top.is_zero() and ratio != Ratio {})
 }
 
-// A target may have a number of its own. With "250 mL", the answer is how many of those there are.
-pub fn read_target(catalog: Catalog, text: Str) -> Measure fails Problem {
-  var parser = Parser.new(catalog, text, :target)
-  typed = parser.whole_text()
-  var ratios = parser.with_degrees_apart(typed)
-  if ratios.any(ratio => ratio.top.is_zero()) {
-    fail blame(parser.tokens, "Nothing can be counted in units of zero.")
+fn to_measure(catalog: Catalog, take parsed: Parsed) -> Measure {
+  // Brackets multiply (300 K × 2) out, but it mustn't pass for the bare temperature 600 K.
+  was_multiplied_out = parsed.mixed_forms.sums.is_empty()
+    and parsed.tokens.count(token => token.kind is :number(_)) > 1
+  if was_multiplied_out and is_bare(catalog, parsed.ratios) { parsed.ratios.push(Ratio {}) }
+
+  // Once a mixed form is multiplied by another unit, it can't be written as a mixed form again.
+  is_mixed = parsed.ratios[0].above().size == 1
+  Measure {
+    ratios: parsed.ratios,
+    mixed: if is_mixed { parsed.mixed_forms.leading_units } else { [] },
   }
-
-  if not ratios[0].top.is_one() {
-    ratios[0].follows_times = true
-    ratios.insert(0, Ratio {})
-  }
-
-  parser.measure(ratios)
-}
-
-// Once a mixed form is multiplied by another unit, it can't be written as a mixed form again.
-fn Parser.measure(self, take ratios: List<Ratio>) -> Measure {
-  if @only_looks_bare(ratios) { ratios.push(Ratio {}) }
-  Measure { mixed: if ratios[0].above().size == 1 { @mixed } else { [] }, ratios }
-}
-
-// Brackets multiply (300 K × 2) out, but it mustn't pass for the bare temperature 600 K.
-fn Parser.only_looks_bare(self, ratios: [Ratio]) -> Bool {
-  is_bare(@catalog, ratios)
-    and @sums.is_empty()
-    and @tokens.count(token => token.kind is :number(_)) > 1
-}
-
-fn Parser.next_kind(self) -> Kind? { @tokens.get(@at)?.kind }
-
-fn Parser.eat(edit self, kind: Kind) -> Bool {
-  if @next_kind() != kind { return false }
-  @at += 1
-  true
-}
-
-// The tokens from `first` to the last one that was read.
-fn Parser.since(self, first: Size) -> [Token] { @tokens[first..@at] }
-
-// Blames the next token, or the last if there are no more.
-fn Parser.problem_here(self, message: Str) -> Problem {
-  token = @tokens.get(min(@at, @tokens.size - 1)) else return Problem { message, from: 0, to: 0 }
-  Problem { message, from: token.from, to: token.to }
-}
-
-fn Parser.whole_text(edit self) -> List<Ratio> {
-  ratios = @factors()
-  unread = @next_kind() else return ratios
-  fail @problem_here(match unread {
-    :close => "This bracket was never opened."
-    :number(_) => "This number needs a unit or a × before it."
-    :minus => if @source.is_field { signs.stray_in_field } else { signs.stray_in_definition }
-    else => "This doesn't belong here."
-  })
-}
-
-fn Parser.with_degrees_apart(self, take ratios: List<Ratio>) -> List<Ratio> {
-  if not @source.may_have_readings { return ratios }
-  apart = lone_degrees.set_apart(ratios, @tokens, @is_target())
-  lone_degrees.with_whole_unit_first(@catalog, apart, @is_target())
-}
-
-fn Parser.factors(edit self) -> List<Ratio> {
-  first = @at
-  var ratios = @ratio()
-  @slashes(edit ratios, may_share_bar: true)
-  while @next_kind() is some(:times | :divided_by) {
-    follows_times = @next_kind() == :times
-    exponent = if follows_times { 1 } else { -1 }
-    @at += 1
-
-    // In kg*m the two make one unit, but a factor that has a number gets a fraction to itself.
-    // So does one after a divisor, since that's shown the other way up.
-    is_after_divisor = ratios.size > 1 and not ratios[ratios.size - 1].follows_times
-    if @next_kind() is some(:number(_) | :open) or (follows_times and is_after_divisor) {
-      ratios.push(Ratio { follows_times })
-    }
-
-    start = @at
-    typed = @ratio()
-    factors: List<Ratio> = if exponent < 0 { in_few_fractions(typed) } else { typed }
-    for position, factor in factors {
-      if position > 0 { ratios.push(Ratio {}) }
-      raised = @raise(start, factor, exponent)
-      attach(edit ratios, Ratio { ..raised, follows_times: follows_times and position == 0 })
-    }
-
-    @slashes(edit ratios, may_share_bar: follows_times)
-  }
-
-  limits.check_size(product(ratios), @since(first))
-  ratios
-}
-
-// Reads on from a loose slash, as far as the next × or ÷. L / 100 km stays one fraction, but a
-// divisor with a bar of its own gets a fraction to itself, and so does each one after it.
-fn Parser.slashes(edit self, edit ratios: List<Ratio>, may_share_bar: Bool) {
-  var shares_bar = may_share_bar
-  while @next_kind() == :per {
-    factors: List<Ratio> = if @is_at_dividing_slash() { @inverted_divisor() } else { @ratio() }
-    for factor in factors {
-      shares_bar = shares_bar and factor.top.is_one() and factor.above().is_empty()
-      if not shares_bar { ratios.push(Ratio {}) }
-      attach(edit ratios, factor)
-    }
-  }
-}
-
-// Multiplies the last fraction, unless that would put a divisor's number with another's unit. So
-// the 500 nm of m/s / 500 nm starts a new one, and so does the -3 of m / 2 / -3.
-fn attach(edit ratios: List<Ratio>, factor: Ratio) {
-  last = ratios.pop() else panic("there's always a first fraction")
-  is_crowded = last.terms.any(is_plain_divisor)
-    or (not last.bottom.is_one() and factor.terms.any(is_plain_divisor))
-  if (is_crowded and factor.top.is_one() and not factor.bottom.is_one())
-      or last.would_move_minus(factor) {
-    ratios += [last, factor]
-  } else {
-    ratios.push(Ratio { ..last.joined(factor), follows_times: last.follows_times })
-  }
-}
-
-fn Parser.is_at_spaced_slash(self) -> Bool { @tokens.get(@at)?.is_spaced_slash == true }
-
-fn Parser.is_at_dividing_slash(self) -> Bool {
-  @is_at_spaced_slash() and @tokens.get(@at + 1)?.kind is some(:number(_))
-}
-
-// This is a dividing slash, or would be without the brackets around its quantity.
-fn Parser.is_at_loose_slash(self) -> Bool {
-  @is_at_spaced_slash() and starts_with_number(@tokens[@at + 1..])
-}
-
-fn Parser.inverted_divisor(edit self) -> List<Ratio> {
-  @at += 1
-  start = @at
-  var ratios = @sum()
-  while not @is_at_spaced_slash() and @eat(:per) { @divide_by_sum(edit ratios) }
-  @raise_all(start, in_few_fractions(ratios), -1)
-}
-
-// A slash that has nothing before it is just "per", however it's spaced.
-fn Parser.ratio(edit self) -> List<Ratio> {
-  var ratios = if @eat(:per) { @inverted_sum() } else { @sum() }
-  while not @is_at_loose_slash() and @eat(:per) { @divide_by_sum(edit ratios) }
-  ratios
-}
-
-fn Parser.divide_by_sum(edit self, edit ratios: List<Ratio>) {
-  for divisor in @inverted_sum() { attach(edit ratios, divisor) }
-}
-
-fn Parser.inverted_sum(edit self) -> List<Ratio> {
-  start = @at
-  sum = @sum()
-  @raise_all(start, sum, -1)
-}
-
-fn Parser.sum(edit self) -> List<Ratio> {
-  first = @at
-  typed = @product()
-  if typed.all(ratio => ratio.terms.is_empty()) or not @is_at_part() { return typed }
-  var parts: List<Part> = [@to_part(first, multiplied_out(typed))]
-  while @is_at_part() {
-    _ = @eat(:plus)
-    start = @at
-    next = @product()
-    parts.push(@to_part(start, multiplied_out(next)))
-  }
-
-  var total = @add_up(first, parts)
-  signs.give_minus(edit total, @since(first))
-  [total]
-}
-
-fn Parser.is_at_part(self) -> Bool { @next_kind() is some(:plus | :number(_)) }
-
-// A minus before the first part covers them all, so it's left for their total.
-fn Parser.to_part(self, first: Size, ratio: Ratio) -> Part {
-  unit = ratio.lone_unit()
-    else fail blame(@since(first), "Each part of a mixed form needs one unit, as in 5 ft 11 in.")
-  if signs.is_negative_within(ratio, @since(first)) {
-    fail blame(@since(first), "There's no subtraction. A minus goes before a whole mixed form.")
-  }
-
-  Part { amount: ratio.value().abs(), unit }
-}
-
-fn Parser.add_up(edit self, first: Size, typed: [Part]) -> Ratio {
-  // A formula belongs to the whole of a mixed form.
-  named = typed.filter_map(part => part.unit.substance)
-  if named.any(substance => substance != named[0]) {
-    fail blame(@since(first), "Different substances can't be added up.")
-  }
-
-  parts = typed.map(part => Part { ..part, unit: part.unit.unnamed() })
-  if mixed.objection(@catalog, parts.map(part => part.unit)) is some(message) {
-    fail blame(@since(first), message)
-  }
-
-  sum = mixed.add_up(@catalog, parts)
-  is_leading = @tokens[..first].all(token => token.kind == :minus)
-
-  // A target such as ft + in only lists units, and isn't a foot plus an inch.
-  is_list = @is_target() and is_leading and not @since(first).any(token => token.kind is :number(_))
-  if is_list or (is_leading and not @is_target()) { @mixed = sum.parts.map(part => part.unit) }
-  total = Ratio {
-    top: if is_list { Fraction(1) } else { sum.total.amount },
-    terms: [Term { unit: UnitId { ..sum.total.unit, substance: named.first() } }],
-  }
-
-  @sums.push(sum)
-  total
-}
-
-fn Parser.product(edit self) -> List<Ratio> {
-  first = @at
-  var ratios: List<Ratio> = [Ratio {}]
-  if @next_kind() is some(:number(number)) {
-    ratios[0].top = number
-    @at += 1
-    signs.give_minus(edit ratios[0], @since(first))
-    if @run_on_digits() is some(token) {
-      fail Problem {
-        message: "Space out a mixed form, as in 6 ft 1 in, or write a power with ^.",
-        from: token.from,
-        to: token.to,
-      }
-    }
-  }
-
-  while @next_kind() is some(:word(_) | :leading_power(_) | :open) {
-    is_first = @at == first
-    var raised = @raised()
-    if is_first { signs.give_minus(edit raised[0], @since(first)) }
-    for factor in raised { multiply_last(edit ratios, factor) }
-    if @source.may_have_readings and is_lone_degree(@catalog, ratios, @tokens, first, @at) {
-      ratios = [as_factor(product(ratios))]
-    }
-  }
-
-  if @at == first {
-    is_minus = @source.is_field and @next_kind() == :minus
-    fail @problem_here(
-      if is_minus { signs.stray_in_field } else { "A unit or a number is missing here." }
-    )
-  }
-
-  signs.keep_for_reading(edit ratios[0], @tokens[first])
-  ratios
-}
-
-// Finds digits after the next unit that pass for its power, but are more likely the rest of a mixed
-// form, as in 6ft1 and 6 ft-2 in. A power that's often meant is left alone, as in 100 ft2 in.
-fn Parser.run_on_digits(self) -> Token? {
-  (unit, word_count) = try find_unit(@catalog, @tokens[@at..])
-  digits = try @tokens.get(@at + word_count)
-  :power(power) = digits.kind else return none
-  if not digits.is_bare_power or power > 1 { return none }
-  if power >= 0 { return digits }
-
-  (next, _) = try find_unit(@catalog, @tokens[@at + word_count + 1..])
-  is_smaller_part = @catalog.unit_dimension(next).matches(@catalog.unit_dimension(unit))
-    and @catalog.unit_size(next).is_below(@catalog.unit_size(unit))
-  if is_smaller_part { digits } else { none }
-}
-
-fn Parser.raised(edit self) -> List<Ratio> {
-  first = @at
-  var exponent = 1
-  if @next_kind() is some(:leading_power(power)) {
-    exponent = power
-    @at += 1
-  }
-
-  var base: List<Ratio> = if @next_kind() == :open { @bracketed() } else { [@unit()] }
-  exponent *= @power()
-  if @next_kind() is some(:substance(substance)) and base[0].lone_unit() is some(unit) {
-    @at += 1
-    base[0].terms[0].unit = UnitId { ..unit, substance }
-    exponent *= @power()
-  }
-
-  @raise_all(first, base, exponent)
-}
-
-fn Parser.power(edit self) -> Int {
-  some(:power(power)) = @next_kind() else return 1
-  @at += 1
-  power
-}
-
-fn Parser.bracketed(edit self) -> List<Ratio> {
-  first = @at
-  limits.check_bracket(@tokens, first)
-  @at += 1
-  inside = in_few_fractions(@factors())
-  if not @eat(:close) { fail blame(@since(first), "This bracket isn't closed.") }
-  inside
-}
-
-fn Parser.unit(edit self) -> Ratio {
-  some(:word(word)) = @next_kind() else fail @problem_here("A unit is missing here.")
-  found = find_unit(@catalog, @tokens[@at..])
-  if found is none and @eat_parts() { return Ratio {} }
-  (unit, word_count) = found
-    else fail Problem { ..@problem_here("“{word}” isn't a known unit."), unknown_word: word }
-  @at += word_count
-  Ratio { terms: [Term { unit }] }
-}
-
-// In "parts per million" or "parts per thousand", a part is just the number one.
-fn Parser.eat_parts(edit self) -> Bool {
-  [:word(word), :per, :number(_)] =
-    @tokens[@at..].first_items(3).map(token => token.kind) else return false
-  word.lower_ascii() is "part" | "parts" and @eat(:word(word))
-}
-
-fn Parser.raise_all(edit self, first: Size, bases: [Ratio], exponent: Int) -> List<Ratio> {
-  var raised = List<Ratio>()
-  for base in bases { raised.push(@raise(first, base, exponent)) }
-  raised
-}
-
-// Raises what has been read since the token `first`, if that's possible.
-fn Parser.raise(edit self, first: Size, base: Ratio, exponent: Int) -> Ratio {
-  if exponent < 0 and base.top.is_zero() {
-    fail blame(@since(first), "Nothing can be divided by zero.")
-  }
-
-  @growth.raise(base, exponent, @tokens[first..@at])
 }

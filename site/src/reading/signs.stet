@@ -17,7 +17,7 @@ pub const stray_in_field =
 // A minus that starts a later factor is taken into the token after it. So the rest of the text is
 // read just as it would be without the minus, and only the sign differs.
 //
-// Any other minus stays a token, which the parser refuses unless it starts a quantity.
+// Any other minus stays a token, which the grammar refuses unless it starts a quantity.
 pub fn with_signs(catalog: Catalog, tokens: [Token], is_target: Bool) -> List<Token> {
   var signed = List<Token>()
   for at, token in tokens {

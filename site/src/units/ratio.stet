@@ -94,7 +94,7 @@ pub fn Ratio.joined(take self, other: Ratio) -> Ratio {
 }
 
 // A lone degree gets a fraction to itself, so it's never beside another divisor's number.
-pub fn is_plain_divisor(term: Term) -> Bool { term.power < 0 and term.degree_number is none }
+fn is_plain_divisor(term: Term) -> Bool { term.power < 0 and term.degree_number is none }
 
 pub fn multiplied_out(ratios: [Ratio]) -> Ratio {
   var total = Ratio {}
@@ -114,6 +114,20 @@ pub fn multiply_last(edit ratios: List<Ratio>, factor: Ratio) {
   if ratios[ratios.size - 1].would_move_minus(factor) { ratios.push(Ratio {}) }
   last = ratios.pop() else panic("there's always a first fraction")
   ratios.push(last.joined(factor))
+}
+
+// Multiplies the last fraction, unless that would put a divisor's number with another's unit. So
+// the 500 nm of m/s / 500 nm starts a new one, and so does the -3 of m / 2 / -3.
+pub fn attach(edit ratios: List<Ratio>, factor: Ratio) {
+  last = ratios.pop() else panic("there's always a first fraction")
+  is_crowded = last.terms.any(is_plain_divisor)
+    or (not last.bottom.is_one() and factor.terms.any(is_plain_divisor))
+  if (is_crowded and factor.top.is_one() and not factor.bottom.is_one())
+      or last.would_move_minus(factor) {
+    ratios += [last, factor]
+  } else {
+    ratios.push(Ratio { ..last.joined(factor), follows_times: last.follows_times })
+  }
 }
 
 // Multiplies out as far as that leaves each minus on its own number.
