@@ -8,7 +8,8 @@ import ./views/field { Field }
 import ./views/sheet { Sheet }
 import ./views/shelf { Section, Shelf }
 import ./working/attempt { Attempt, Wording, wording_of }
-import ./working/conversion { Question }
+import ./working/question { Question }
+import ./working/way_back { way_back }
 
 // The question and the open tab are kept in the address, so a conversion can be bookmarked or sent
 // to someone.
@@ -22,7 +23,7 @@ view Page(
   var last_wording: Wording? = none
   live question = Question { quantity: @have, target: @want, sense: @degrees }
   live attempt = Attempt(saved.catalog, @question)
-  live way_back = @attempt.conversion?.way_back(saved.catalog)
+  live back = if @attempt.conversion is some(shown) { way_back(saved.catalog, shown) } else { none }
 
   fn ask(next: Question) {
     (@have, @want, @degrees) = (next.quantity, next.target, next.sense)
@@ -68,8 +69,8 @@ view Page(
         class="icon swap"
         aria-label="Convert back"
         data-tip="Convert the exact answer back"
-        disabled={@way_back is none}
-        on.click={if @way_back is some(back) { ask(back) }}
+        disabled={@back is none}
+        on.click={if @back is some(back) { ask(back) }}
       >
         <Icon name={icons.arrow_left_right}/>
       </button>

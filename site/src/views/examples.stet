@@ -1,4 +1,4 @@
-import ../working/conversion { Question }
+import ../working/question { Question }
 
 pub table Example | title: Str                           | quantity: Str                    | target: Str {
   sprinkler       | "A fire sprinkler, as rainfall"      | "0.15 gal/min/ft^2"              | "mm/h"

@@ -1,5 +1,5 @@
 // How to write quantities. Each sample can be pressed, to see it worked out.
-import ../working/conversion { Question }
+import ../working/question { Question }
 
 table Topic | title: Str                    | text: Str | quantity: Str | target: Str {
   words     | "Words or symbols"            | "Names can be plural, and take prefixes. In a symbol case matters, since mW isn't MW." | "3 kilowatt-hours" | "MJ"

@@ -2,9 +2,10 @@ import ../chemistry/formula { Substance }
 import ../units/catalog { Catalog }
 import ../units/dimension { Dimension }
 import ../units/kinds { describe }
-import ../working/conversion { Conversion, Question }
+import ../working/conversion { Conversion }
 import ../working/gap
 import ../working/look_alikes
+import ../working/question { Question }
 import ./chain_view { Chain }
 import ./offer { Offer }
 

@@ -1,4 +1,4 @@
-import ../working/conversion { Question }
+import ../working/question { Question }
 
 // Offers the question that was probably meant, which is only asked if it's pressed.
 pub view Offer(reason: Str, question: Question, on.ask: Question) {

@@ -2,7 +2,8 @@ import ../numbers/numerals { Digits }
 import ../units/catalog { Catalog }
 import ../units/quantity { Quantity }
 import ../units/writing
-import ../working/conversion { Conversion, Question }
+import ../working/conversion { Conversion }
+import ../working/question { Question }
 import ../working/rulers { Ruler, Span, Tick, Weight }
 
 // Each ruler is this many pixels tall, and its marks start from the edge that touches the other.

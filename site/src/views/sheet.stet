@@ -3,12 +3,13 @@ import ../numbers/numerals { Digits }
 import ../reading/problem { Problem }
 import ../units/catalog { Catalog }
 import ../working/attempt { Attempt }
-import ../working/conversion { Conversion, Question }
 import ../working/chain { lay_out }
+import ../working/conversion { Conversion }
 import ../working/factors { Route }
 import ../working/hold { Hold, as_formulas }
 import ../working/missed_formulas { Caution, caution }
 import ../working/notes
+import ../working/question { Question }
 import ./answer { Answer }
 import ./chain_view { Chain }
 import ./choice { Choice }

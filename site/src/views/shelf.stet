@@ -1,7 +1,7 @@
 // The tabs under the working.
 import widgets/tabs
 import ../units/catalog { Catalog }
-import ../working/conversion { Question }
+import ../working/question { Question }
 import ./element_table { ElementTable }
 import ./examples { Examples }
 import ./guide { Guide }

@@ -6,8 +6,10 @@ import ../units/standard { standard_catalog }
 import ../units/writing
 import ./attempt { Attempt }
 import ./chain { Link, Side, lay_out }
-import ./conversion { Conversion, Question }
+import ./conversion { Conversion }
 import ./factors { Route }
+import ./question { Question }
+import ./way_back { way_back }
 
 pub fn attempt_at(
   quantity: Str,
@@ -27,6 +29,12 @@ pub fn conversion_of(
 ) -> Conversion {
   attempt_at(quantity, target, sense: sense, catalog: catalog).conversion
     else panic("{quantity} to {target} isn't converted")
+}
+
+// What pressing "Convert back" gives.
+pub fn converted_back(there: Conversion, catalog: Catalog = standard_catalog) -> Conversion {
+  back = way_back(catalog, there) else panic("there's no way back")
+  Attempt(catalog, back).conversion else panic("the way back is refused")
 }
 
 // The answer, or why there's none. An exact one is written in full, and any other to six digits.

@@ -9,11 +9,12 @@ import ../reading/wording { wording }
 import ../units/catalog { Catalog }
 import ../units/quantity { Measure, Quantity }
 import ../units/writing
-import ./conversion { Conversion, Question }
+import ./conversion { Conversion }
 import ./degrees
 import ./hold { Hold, find_hold, holds_up }
 import ./matter { has_substance }
 import ./meaning { are_alike, are_upside_down, leaves_degree_open }
+import ./question { Question }
 import ./substances { Sides }
 
 pub type Status = blank | unreadable(Problem) | understood(words: Text)

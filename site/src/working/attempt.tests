@@ -1,6 +1,6 @@
 import ../reading/samples { Given, pick }
 import ../units/standard { standard_catalog }
-import ./asking { attempt_at, result_of }
+import ./asking { attempt_at, converted_back, result_of }
 
 fn offered(quantity: Str, target: Str) -> Text {
   attempt = attempt_at(quantity, target)
@@ -113,8 +113,7 @@ test "whatever is divided by a slash converts back to the original, flipped or n
   other = "({divided})^{if is_flipped { -1 } else { 1 }} × 7"
   for (quantity, target) in [(divided, other), (other, divided)] {
     there = attempt_at(quantity, target).conversion else continue
-    back = there.way_back(standard_catalog) else panic("there's no way back")
-    returned = Attempt(standard_catalog, back).conversion else panic("the way back is refused")
+    returned = converted_back(there)
     expect (returned.outcome.amount(), returned.to.size) == (there.quantity.amount, there.from.size)
     expect returned.to.dimension.matches(there.from.dimension)
   }

@@ -6,7 +6,7 @@ import ../units/ratio { Term, gathered, product }
 import ../units/standard { standard_catalog }
 import ./asking { chain_text, conversion_of, drawn }
 import ./attempt { Attempt }
-import ./conversion { Question }
+import ./question { Question }
 import ./samples/compound_units { Pair, sample_conversion }
 import ./samples/degree_problems { DegreeProblem }
 import ./samples/signed_factors { Signed }

@@ -4,11 +4,9 @@ import ../numbers/fraction { Fraction }
 import ../numbers/rational { Rational, quotient, whole }
 import ../units/catalog { Catalog }
 import ../units/convert { Outcome, Scale, convert }
-import ../units/quantity { Measure, Quantity, Sense }
+import ../units/quantity { Measure, Quantity }
 import ../units/ratio { Ratio, Term, UnitId, net, number_of_product }
 import ../units/temperatures { thermometer }
-import ../units/writing
-import ./attempt { Attempt }
 import ./degrees
 import ./factors { Factor, Route, equals_one, find_factors, multiplier, net_among }
 import ./matter {
@@ -292,22 +290,6 @@ spec fn Conversion.is_in_proportion(self, catalog: Catalog) -> Bool {
       @exponent() * catalog.power_of(@weighed.terms(), kind)
         == catalog.power_of(@target.terms(), kind)
     }
-}
-
-// What to type in the page's two fields, and what to choose for any doubtful degree in them.
-pub data Question { quantity: Text, target: Text, sense: Sense? = none }
-
-// The question that converts the answer back. It has the exact answer, and not the rounded one.
-// It's none if there's no answer, or if that's too long to be read.
-pub fn Conversion.way_back(self, catalog: Catalog) -> Question? {
-  question = Question {
-    quantity: writing.field_text(catalog, try @answer()),
-    target: writing.target_text(catalog, writing.with_plain_steps(catalog, @quantity.measure)),
-    sense: @target.sense,
-  }
-
-  back = try Attempt(catalog, question).conversion
-  if back.outcome.amount() == @quantity.amount { question } else { none }
 }
 
 fn scale_of(

@@ -1,8 +1,10 @@
 import ../own/definitions { Definition }
 import ../reading/parser { read_definition, read_target }
 import ../units/standard { standard_catalog }
-import ./asking { conversion_of, result_of }
+import ./asking { conversion_of, converted_back, result_of }
 import ./samples/compound_units { Pair, sample_conversion }
+import ./way_back { way_back }
+import ../units/writing
 
 expect result_of("1 gal/min/ft^2", "mm/h") == "2444.75 mm/h"
 expect result_of("1 m", "ft + in") == "3 ft 428/127 in"
@@ -31,15 +33,13 @@ test "there and back through the fields' text gives the original" (
   is_flipped: Bool,
 ) {
   there = sample_conversion(amount, pairs, is_flipped and amount != 0)
-  question = there.way_back(standard_catalog) else panic("there's no way back")
-  returned =
-    conversion_of(question.quantity, question.target).answer() else panic("there's no answer")
+  returned = converted_back(there).answer() else panic("there's no answer")
   expect writing.write(standard_catalog, returned)
     == writing.write(standard_catalog, there.quantity)
 }
 
-expect conversion_of("-1/7 pc^-6", "m^-6").way_back(standard_catalog) is not none
-expect conversion_of("1 Ypc^24", "ym^24").way_back(standard_catalog) is none
+expect way_back(standard_catalog, conversion_of("-1/7 pc^-6", "m^-6")) is not none
+expect way_back(standard_catalog, conversion_of("1 Ypc^24", "ym^24")) is none
 
 const own_catalog: Catalog = definitions.build([
   Definition { name: "albumin", text: "66 kDa" },

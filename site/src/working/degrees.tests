@@ -2,10 +2,11 @@ import ../reading/parser { read_definition, read_quantity, read_target }
 import ../reading/samples { pick }
 import ../units/standard { standard_catalog }
 import ../units/writing
-import ./asking { conversion_of, result_of }
+import ./asking { conversion_of, converted_back, result_of }
 import ./attempt { Attempt }
-import ./conversion { Question }
+import ./question { Question }
 import ./samples/degree_problems { DegreeProblem }
+import ./way_back { way_back }
 
 fn amount_of(question: Question) -> Fraction? {
   Attempt(standard_catalog, question).conversion?.outcome.amount()
@@ -107,11 +108,10 @@ test "a meaning that has no answer says why" {
 }
 
 fn check_way_back(there: Conversion) {
-  back = there.way_back(standard_catalog) else panic("there's no way back")
-  returned = Attempt(standard_catalog, back).conversion else panic("the way back is refused")
+  returned = converted_back(there)
   expect (returned.outcome.amount(), returned.to.size, returned.to.zero)
     == (there.quantity.amount, there.from.size, there.from.zero)
-  expect back.sense == there.target.sense
+  expect way_back(standard_catalog, there)?.sense == there.target.sense
 }
 
 test "whichever sense is chosen, converting back returns the original" (
@@ -189,12 +189,13 @@ test "in any jumble, with minuses and zeros, a change gets just the number that 
     == amount_of(Question { quantity: typed.replace("°", "Δ°"), target })
 }
 
-fn way_back(quantity: Str, target: Str, sense: Sense) -> Text {
-  back = conversion_of(quantity, target, sense: sense).way_back(standard_catalog) else return "none"
+fn typed_back(quantity: Str, target: Str, sense: Sense) -> Text {
+  back =
+    way_back(standard_catalog, conversion_of(quantity, target, sense: sense)) else return "none"
   "{back.quantity} → {back.target}, {back.sense?.name else "no sense"}"
 }
 
-test way_back {
+test typed_back {
   "2 L × 50 °C ÷ 25 °C", "L", :reading => "12926/5963 L → L × 50 °C ÷ 25 °C, reading"
   "2 L × 50 °C ÷ 25 °C", "L", :change  => "4 L → L × 50 °C ÷ 25 °C, change"
   "25 °C", "1/K", :reading             => "20/5963 per K → °C, reading"

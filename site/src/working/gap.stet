@@ -13,9 +13,10 @@ import ../units/temperatures { amount_degree }
 import ../units/writing
 import ./attempt { converts, is_like_for_like, read_sides }
 import ./chain { Draft, Link, struck, unstruck }
-import ./conversion { Conversion, Question }
+import ./conversion { Conversion }
 import ./degrees
 import ./hold { Hold, find_hold }
+import ./question { Question }
 import ./strike { Standing }
 import ./substances { named_in }
 

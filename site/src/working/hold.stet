@@ -3,7 +3,7 @@
 import ../chemistry/elements
 import ../reading/passed_over { Passed, passed_over }
 import ../units/catalog { Catalog }
-import ./conversion { Question }
+import ./question { Question }
 
 pub type Hold = two_way(List<Passed>) | mistyped(reason: Text)
 

@@ -1,5 +1,6 @@
 import ../units/standard { standard_catalog }
 import ../units/writing
+import ./asking { converted_back }
 import ./attempt { Attempt }
 import ./samples/reactions { Reaction }
 
@@ -47,8 +48,7 @@ test "what the slider and converting back type is never held up, and comes back 
     if there.answer() is none { continue }
     slid = Question { ..question, quantity: writing.field_text(standard_catalog, there.quantity) }
     expect Attempt(standard_catalog, slid).conversion?.outcome == there.outcome
-    back = there.way_back(standard_catalog) else panic("there's no way back")
-    returned = Attempt(standard_catalog, back).conversion?.answer() else panic("it's held up")
+    returned = converted_back(there).answer() else panic("there's no answer")
     expect writing.write(standard_catalog, returned)
       == writing.write(standard_catalog, there.quantity)
   }

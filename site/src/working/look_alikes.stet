@@ -6,7 +6,8 @@ import ../units/catalog { Catalog }
 import ../units/quantity { Measure, Quantity }
 import ../units/writing
 import ./attempt { Attempt, is_like_for_like }
-import ./conversion { Conversion, Question }
+import ./conversion { Conversion }
+import ./question { Question }
 
 table MixUp | typed: Str | meant: Str | reason: Str {
   ounces    | "oz"       | "fl oz"    | "An ounce is a mass, and a fluid ounce is a volume."

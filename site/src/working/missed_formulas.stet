@@ -3,9 +3,9 @@
 import ../reading/passed_over { Passed, is_formula, passed_over }
 import ../units/catalog { Catalog }
 import ./attempt { Attempt, converts, is_like_for_like }
-import ./conversion { Question }
 import ./hold { as_unit }
 import ./look_alikes { Guess }
+import ./question { Question }
 
 pub type Caution = needs_of(Guess) | bad_formula(reason: Text)
 

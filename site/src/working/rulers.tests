@@ -1,7 +1,7 @@
 import ../units/standard { standard_catalog }
 import ./asking { conversion_of }
 import ./attempt { Attempt }
-import ./conversion { Question }
+import ./question { Question }
 import ./samples/compound_units { Pair, sample_conversion }
 import ./samples/degree_problems { DegreeProblem }
 import ./samples/signed_factors { Signed }

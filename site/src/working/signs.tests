@@ -4,12 +4,14 @@ import ../reading/helpers { rewritten }
 import ../reading/samples { Given, pick }
 import ../units/standard { standard_catalog }
 import ../units/writing
-import ./asking { chain_text, conversion_of }
+import ./asking { chain_text, conversion_of, converted_back }
 import ./attempt { Attempt }
 import ./chain { lay_out }
-import ./conversion { Conversion, Question }
+import ./conversion { Conversion }
+import ./question { Question }
 import ./rulers { span_around, upper_ruler }
 import ./samples/signed_factors { Signed }
+import ./way_back { way_back }
 
 fn amount_of(quantity: Str, target: Str) -> Fraction {
   conversion_of(quantity, target).outcome.amount() else panic("{quantity} has no answer")
@@ -54,8 +56,7 @@ test "what converting back and the slider type keeps every sign" (
   if has_second_reading(signed.without_minuses(), other) { return }
   for (quantity, target) in [(signed.text(), other), (other, signed.text())] {
     there = conversion_of(quantity, target)
-    back = there.way_back(standard_catalog) else panic("there's no way back")
-    returned = conversion_of(back.quantity, back.target)
+    returned = converted_back(there)
     expect (returned.outcome.amount(), returned.to.size) == (there.quantity.amount, there.from.size)
     expect amount_of(writing.field_text(standard_catalog, there.quantity), target)
       == there.outcome.amount()
@@ -94,7 +95,7 @@ test "a later factor of zero gets the answer that it would get first, and conver
   there = conversion_of(signed.text() + zero, target)
   first = conversion_of("0 kg × {signed.text()}", target)
   expect there.outcome == :converted(Fraction(0)) and there.from.size == first.from.size
-  expect there.way_back(standard_catalog) is not none
+  expect way_back(standard_catalog, there) is not none
 }
 
 test rewritten {

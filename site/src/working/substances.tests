@@ -3,10 +3,11 @@ import ../numbers/samples { ratio_of }
 import ../own/definitions { Definition }
 import ../reading/parser
 import ../units/writing
-import ./asking { drawn, result_of }
+import ./asking { converted_back, drawn, result_of }
 import ./attempt { Attempt }
 import ./rulers
 import ./samples/substance_problems { Chemistry, Named, Typed }
+import ./way_back { way_back }
 
 const own_catalog: Catalog = definitions.build([
   Definition { name: "scoop", text: "2 cup × 0.5 g/mL" },
@@ -146,8 +147,8 @@ test "any question about substances gets what the rules say, and converts back" 
   }
 
   expect by_the_rules(chemistry) == :number(amount, conversion.is_flipped(), conversion.is_exact)
-  back = conversion.way_back(own_catalog) else panic("there's no way back")
-  returned = Attempt(own_catalog, back).conversion?.answer() else panic("the way back is refused")
+  returned =
+    converted_back(conversion, catalog: own_catalog).answer() else panic("there's no answer")
   expect writing.write(own_catalog, returned) == writing.write(own_catalog, conversion.quantity)
 }
 
@@ -165,7 +166,7 @@ test "among several units of matter, only those that were typed with a substance
   question = chemistry.question()
   conversion = Attempt(own_catalog, question).conversion else return
   found = conversion.answer() else return
-  back = conversion.way_back(own_catalog) else panic("there's no way back")
+  back = way_back(own_catalog, conversion) else panic("there's no way back")
   span = rulers.span_around(own_catalog, conversion)
   upper = rulers.upper_ruler(own_catalog, conversion, span).title
   lower = rulers.lower_ruler(own_catalog, conversion, span).title

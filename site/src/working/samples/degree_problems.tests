@@ -1,6 +1,6 @@
 // Generated questions that have a doubtful degree.
 import ../../reading/samples { pick }
-import ../conversion { Question }
+import ../question { Question }
 
 // Each @ is a number and a degree alone, as one factor or divisor among others.
 const worked_problems: List<(Str, Str)> = [

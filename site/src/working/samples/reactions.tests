@@ -1,6 +1,6 @@
 // Generated reactions, most of whose formulas are units as well.
 import ../../reading/samples { pick }
-import ../conversion { Question }
+import ../question { Question }
 
 // The last three formulas aren't units as well.
 const species: List<Str> = "Mg C N S H K Pt Pb PS (Mg) MgO CO2 H2".split_text(" ")

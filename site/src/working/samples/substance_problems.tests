@@ -1,5 +1,5 @@
 // Generated questions in units of mass, moles and molarity, which may name substances.
-import ../conversion { Question }
+import ../question { Question }
 
 // Each unit is this many grams, moles or moles per liter.
 pub table Measured | symbol: Str | top: Int   | bottom: Int | is_mass: Bool | is_per_liter: Bool {
