@@ -23,7 +23,11 @@ view Page(
   var last_wording: Wording? = none
   live question = Question { quantity: @have, target: @want, sense: @degrees }
   live attempt = Attempt(saved.catalog, @question)
-  live back = if @attempt.conversion is some(shown) { way_back(saved.catalog, shown) } else { none }
+  live back = if @attempt.conversion() is some(shown) {
+    way_back(saved.catalog, shown)
+  } else {
+    none
+  }
 
   fn ask(next: Question) {
     (@have, @want, @degrees) = (next.quantity, next.target, next.sense)

@@ -2,7 +2,7 @@
 import ../numbers/numerals { Digits }
 import ../reading/problem { Problem }
 import ../units/catalog { Catalog }
-import ../working/attempt { Attempt }
+import ../working/attempt { Attempt, Status }
 import ../working/chain { lay_out }
 import ../working/conversion { Conversion }
 import ../working/factors { Route }
@@ -25,30 +25,28 @@ pub view Sheet(catalog: Catalog, question: Question, attempt: Attempt, on.ask: Q
     if caution(catalog, question, attempt) is some(found) {
       <CautionLine found={found} on.ask={on.ask(value)}/>
     }
-    if attempt.is_doubtful {
+    if attempt.is_doubtful() {
       <Choice chosen={question.sense} on.choose={on.ask(Question { ..question, sense: value })}/>
     }
-    if attempt.conversion is some(conversion) {
-      <Worked catalog={catalog} question={question} conversion={conversion} on.ask={on.ask(value)}/>
-    } else if attempt.hold is some(hold) {
-      <Held catalog={catalog} question={question} hold={hold} on.ask={on.ask(value)}/>
-    } else if attempt.refusal is some(refusal) {
-      <div class="waiting" role="status"><p id="no-answer">{refusal.message}</p></div>
-    } else if attempt.is_doubtful {
-      <div class="waiting">
-        <p>"The working will appear once you've chosen."</p>
-        <p>
-          "One choice covers each °C or °F that could be either. For one that differs, type Δ°C, deltaC or K."
-        </p>
+    match attempt.verdict {
+      :unread => <Unread question={question} quantity={attempt.quantity} target={attempt.target}/>
+      :held_up(hold) => <HeldUp
+        catalog={catalog}
+        question={question}
+        hold={hold}
+        on.ask={on.ask(value)}
+      />
+      :second_reading(reading) => <SecondReading reading={reading} on.ask={on.ask(value)}/>
+      :needs_sense => <NeedsSense/>
+      :refused(refusal, _) => <div class="waiting" role="status">
+        <p id="no-answer">{refusal.message}</p>
       </div>
-    } else if attempt.second_reading is some(reading) {
-      <TwoWays reading={reading} on.ask={on.ask(value)}/>
-    } else if attempt.quantity is :unreadable(problem) {
-      <Unreadable text={question.quantity} problem={problem}/>
-    } else if attempt.target is :unreadable(problem) {
-      <Unreadable text={question.target} problem={problem}/>
-    } else {
-      <div class="waiting"><p>"Type a quantity and the units that you want it in."</p></div>
+      :worked_out(conversion, _) => <Worked
+        catalog={catalog}
+        question={question}
+        conversion={conversion}
+        on.ask={on.ask(value)}
+      />
     }
   </section>
 }
@@ -113,7 +111,7 @@ view RouteButton(choice: Route, label: Str) {
   <button class="small" aria-pressed={@route == choice} on.click={@route = choice}>{label}</button>
 }
 
-view Held(catalog: Catalog, question: Question, hold: Hold, on.ask: Question) {
+view HeldUp(catalog: Catalog, question: Question, hold: Hold, on.ask: Question) {
   <div id="held" class="waiting" role="status">
     if hold is :two_way(_) {
       <p class="quoted">"Is it a substance or a unit?"</p>
@@ -129,7 +127,7 @@ view Held(catalog: Catalog, question: Question, hold: Hold, on.ask: Question) {
   </div>
 }
 
-view TwoWays(reading: Question, on.ask: Question) {
+view SecondReading(reading: Question, on.ask: Question) {
   <div class="waiting" role="status">
     <p class="quoted">"The slash can be read two ways."</p>
     <Offer
@@ -138,6 +136,25 @@ view TwoWays(reading: Question, on.ask: Question) {
       on.ask={on.ask(value)}
     />
   </div>
+}
+
+view NeedsSense() {
+  <div class="waiting">
+    <p>"The working will appear once you've chosen."</p>
+    <p>
+      "One choice covers each °C or °F that could be either. For one that differs, type Δ°C, deltaC or K."
+    </p>
+  </div>
+}
+
+view Unread(question: Question, quantity: Status, target: Status) {
+  if quantity is :unreadable(problem) {
+    <Unreadable text={question.quantity} problem={problem}/>
+  } else if target is :unreadable(problem) {
+    <Unreadable text={question.target} problem={problem}/>
+  } else {
+    <div class="waiting"><p>"Type a quantity and the units that you want it in."</p></div>
+  }
 }
 
 view Unreadable(text: Str, problem: Problem) {

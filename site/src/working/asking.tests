@@ -27,14 +27,14 @@ pub fn conversion_of(
   sense: Sense = :change,
   catalog: Catalog = standard_catalog,
 ) -> Conversion {
-  attempt_at(quantity, target, sense: sense, catalog: catalog).conversion
+  attempt_at(quantity, target, sense: sense, catalog: catalog).conversion()
     else panic("{quantity} to {target} isn't converted")
 }
 
 // What pressing "Convert back" gives.
 pub fn converted_back(there: Conversion, catalog: Catalog = standard_catalog) -> Conversion {
   back = way_back(catalog, there) else panic("there's no way back")
-  Attempt(catalog, back).conversion else panic("the way back is refused")
+  Attempt(catalog, back).conversion() else panic("the way back is refused")
 }
 
 // The answer, or why there's none. An exact one is written in full, and any other to six digits.
@@ -44,12 +44,14 @@ pub fn result_of(
   sense: Sense? = none,
   catalog: Catalog = standard_catalog,
 ) -> Text {
-  attempt = attempt_at(quantity, target, sense: sense, catalog: catalog)
-  if attempt.conversion is some(conversion) { return answer_text(catalog, conversion) }
-  if attempt.refusal is some(refusal) { return refusal.message }
-  if attempt.hold is not none { return "held up" }
-  if attempt.second_reading is not none { return "second reading" }
-  if attempt.is_doubtful { "asks" } else { "unread" }
+  match attempt_at(quantity, target, sense: sense, catalog: catalog).verdict {
+    :unread => "unread"
+    :held_up(_) => "held up"
+    :second_reading(_) => "second reading"
+    :needs_sense => "asks"
+    :refused(refusal, _) => refusal.message
+    :worked_out(conversion, _) => answer_text(catalog, conversion)
+  }
 }
 
 fn answer_text(catalog: Catalog, conversion: Conversion) -> Text {

@@ -19,22 +19,34 @@ import ./substances { Sides }
 
 pub type Status = blank | unreadable(Problem) | understood(words: Text)
 
-// There's a conversion once both fields are understood, unless it would only be flipped because of
-// how a slash was read. Then there's the second reading, to offer in its place.
-//
-// If a degree is doubtful, there's only a conversion once the question has a sense. That sense may
-// have no answer, and then there's a refusal. There's one too if the substances can't be settled.
-//
-// A question that's held up by one of its words has none of these.
+// What comes of a question. One with a doubtful degree is only refused or worked out once it has a
+// sense.
+pub type Verdict =
+  // One of the fields is blank, or can't be read.
+  | unread
+  | held_up(Hold)
+  // It would only be flipped because of how a slash was read, so this is offered in its place.
+  | second_reading(Question)
+  | needs_sense
+  // Either its substances can't be settled, or the sense that was chosen has no answer.
+  | refused(Refusal, is_doubtful: Bool)
+  // This may still be a mismatch.
+  | worked_out(Conversion, is_doubtful: Bool)
+
 pub data Attempt {
   quantity: Status,
   target: Status,
   is_like_for_like: Bool = false,
-  conversion: Conversion? = none,
-  second_reading: Question? = none,
-  is_doubtful: Bool = false,
-  refusal: Refusal? = none,
-  hold: Hold? = none,
+  verdict: Verdict = :unread,
+}
+
+pub fn Attempt.conversion(self) -> read Conversion? {
+  if @verdict is :worked_out(conversion, _) { conversion } else { none }
+}
+
+// Whether the page asks about a degree, as it goes on doing once a sense is chosen.
+pub fn Attempt.is_doubtful(self) -> Bool {
+  @verdict is :needs_sense | :refused(_, true) | :worked_out(_, true)
 }
 
 // Both fields can be read, no word holds them up, and they measure the same thing.
@@ -101,29 +113,25 @@ fn to_sides(catalog: Catalog, question: Question, quantity: Quantity, target: Me
 }
 
 pub fn Attempt.new(catalog: Catalog, question: Question) -> Attempt {
-  claim result.conversion is none or result.second_reading is none
   claim result.is_like_for_like == is_like_for_like(catalog, question)
-  claim if not result.is_doubtful { result.converts_unflipped() == result.is_like_for_like }
-  claim if result.second_reading is some(reading) {
+  claim if not result.is_doubtful() { result.converts_unflipped() == result.is_like_for_like }
+  claim if result.verdict is :second_reading(reading) {
     is_like_for_like(catalog, reading) and reading.target == question.target
   }
 
-  // A question is held up just when its words call for that, and then nothing is worked out.
-  claim (result.hold is not none) == is_held_up(catalog, question)
-  claim if result.hold is not none {
-    result.conversion is none and result.second_reading is none and not result.is_doubtful
-  }
+  // A question is held up just when its words call for that.
+  claim (result.verdict is :held_up(_)) == is_held_up(catalog, question)
 
   // Nobody gets a number that rests on a guess between a reading and a change.
   claim if question.sense is none
-      and result.conversion is some(shown)
+      and result.verdict is :worked_out(shown, _)
       and shown.outcome.amount() is not none {
     not leaves_degree_open(catalog, shown.quantity.measure, shown.target)
       and not leaves_degree_open(catalog, shown.target, shown.quantity.measure)
   }
 
   // She's only asked about a doubtful degree, and in units that would otherwise convert or flip.
-  claim if result.is_doubtful {
+  claim if result.is_doubtful() {
     have = read_sides(catalog, question).quantity.measure
     want = read_sides(catalog, question).target
     (leaves_degree_open(catalog, have, want) or leaves_degree_open(catalog, want, have))
@@ -132,7 +140,7 @@ pub fn Attempt.new(catalog: Catalog, question: Question) -> Attempt {
 
   // The conversion is the one for what was typed, in the sense that was chosen. That leaves out a
   // change whose amount is zero, which may have been read again.
-  claim if result.is_doubtful and result.conversion is some(shown) {
+  claim if result.verdict is :worked_out(shown, true) {
     question.sense is some(sense)
       and ((sense == :change and shown.quantity.amount.is_zero())
         or identical(
@@ -146,7 +154,7 @@ pub fn Attempt.new(catalog: Catalog, question: Question) -> Attempt {
         ))
   }
 
-  claim if not result.is_doubtful and result.conversion is some(shown) {
+  claim if result.verdict is :worked_out(shown, false) {
     identical(
       shown,
       Conversion(
@@ -162,36 +170,45 @@ pub fn Attempt.new(catalog: Catalog, question: Question) -> Attempt {
   var attempt = Attempt { quantity: quantity_status, target: target_status }
   (some(have), some(want)) = (quantity, target) else return attempt
   sides = to_sides(catalog, question, have, want) catch failure {
-    return match failure {
-      Hold(hold) => Attempt { ..attempt, hold }
-      Refusal(refusal) => Attempt { ..attempt, refusal }
+    attempt.verdict = match failure {
+      Hold(hold) => :held_up(hold)
+      Refusal(refusal) => :refused(refusal, false)
     }
-  }
 
-  (from, to) = (sides.quantity, sides.target)
+    return attempt
+  }
 
   // Whether the units match doesn't depend on what a degree stands for.
-  unsettled = Conversion(catalog, from, to)
+  unsettled = Conversion(catalog, sides.quantity, sides.target)
   attempt.is_like_for_like = unsettled.outcome is :converted(_)
-  if unsettled.outcome is :flipped(_) | :zero_has_no_flip {
-    attempt.second_reading = unflipped_reading(catalog, question, want)
-  }
-
-  if attempt.second_reading is not none { return attempt }
-  if unsettled.outcome is :mismatched(_) or not degrees.is_doubtful(catalog, from.measure, to) {
-    return Attempt { ..attempt, conversion: unsettled }
-  }
-
-  attempt.is_doubtful = true
-  sense = question.sense else return attempt
-  attempt.conversion = {
-    given = if sense == :change { with_changes(catalog, question.quantity, sides) } else { from }
-    degrees.convert_as(catalog, sense, given, to)
-  } catch refusal {
-    return Attempt { ..attempt, refusal }
+  if unsettled.outcome is :flipped(_) | :zero_has_no_flip
+      and unflipped_reading(catalog, question, want) is some(reading) {
+    attempt.verdict = :second_reading(reading)
+  } else if unsettled.outcome is :mismatched(_)
+      or not degrees.is_doubtful(catalog, sides.quantity.measure, sides.target) {
+    attempt.verdict = :worked_out(unsettled, false)
+  } else {
+    attempt.verdict = in_chosen_sense(catalog, question, sides)
   }
 
   attempt
+}
+
+fn in_chosen_sense(catalog: Catalog, question: Question, sides: Sides) -> Verdict {
+  sense = question.sense else return :needs_sense
+  conversion = {
+    given = if sense == :change {
+      with_changes(catalog, question.quantity, sides)
+    } else {
+      sides.quantity
+    }
+
+    degrees.convert_as(catalog, sense, given, sides.target)
+  } catch refusal {
+    return :refused(refusal, true)
+  }
+
+  :worked_out(conversion, true)
 }
 
 // A factor of zero has to be the amount, and 0 °C is only such a factor once it's a change.
@@ -207,17 +224,19 @@ fn with_changes(catalog: Catalog, text: Str, sides: Sides) -> Quantity fails Ref
   if plain.amount.is_zero() { plain } else { quantity }
 }
 
-spec fn Attempt.converts_unflipped(self) -> Bool { @conversion?.outcome is some(:converted(_)) }
+spec fn Attempt.converts_unflipped(self) -> Bool {
+  @verdict is :worked_out(shown, _) and shown.outcome is :converted(_)
+}
 
 // Nobody presses the button for a second reading and gets a flip, a mismatch or another such
 // button. They get the answer, unless there's a degree to ask about first.
 pub proof fn a_second_reading_gets_an_answer(catalog: Catalog, question: Question) {
   claim if Attempt(catalog, question) returns first
-      and first.second_reading is some(reading)
+      and first.verdict is :second_reading(reading)
       and Attempt(catalog, reading) returns pressed {
     pressed.is_like_for_like
-      and (pressed.converts_unflipped() or pressed.is_doubtful)
-      and pressed.second_reading is none
+      and (pressed.converts_unflipped() or pressed.is_doubtful())
+      and pressed.verdict is not :second_reading(_)
   }
 }
 

@@ -4,8 +4,8 @@ import ./asking { attempt_at, converted_back, result_of }
 
 fn offered(quantity: Str, target: Str) -> Text {
   attempt = attempt_at(quantity, target)
-  if attempt.second_reading is some(reading) { return reading.quantity }
-  if attempt.conversion?.is_flipped() == true { "flipped" } else { "nothing" }
+  if attempt.verdict is :second_reading(reading) { return reading.quantity }
+  if attempt.conversion()?.is_flipped() == true { "flipped" } else { "nothing" }
 }
 
 test offered {
@@ -48,10 +48,10 @@ test "a negative reading is flipped as it's written, and a change gets its secon
   question = Question { quantity: "-30 K / -2 °C / min", target: "min" }
   reading = Attempt(standard_catalog, Question { ..question, sense: :reading })
   change = Attempt(standard_catalog, Question { ..question, sense: :change })
-  expect reading.conversion?.is_flipped() == true
+  expect reading.conversion()?.is_flipped() == true
   further_on = Question { quantity: "1 / 2 per -5 °C", target: "1/K", sense: :reading }
-  expect Attempt(standard_catalog, further_on).conversion?.is_flipped() == true
-  expect change.second_reading?.quantity == "-30 K ÷ -2 °C/min"
+  expect Attempt(standard_catalog, further_on).conversion()?.is_flipped() == true
+  expect change.verdict is :second_reading(offer) and offer.quantity == "-30 K ÷ -2 °C/min"
 }
 
 const numbers: List<Str> = ["1", "3", "58.44", "2e3", "½", "million"]
@@ -87,8 +87,13 @@ test "homework gets the number that was meant, at once or by the button" (
   if is_twice { (typed, plain) = ("{typed} * {typed}", "({plain})^2") }
   meant = parser.read_definition(standard_catalog, plain)
   attempt = attempt_at(typed, writing.target_text(standard_catalog, meant.measure))
-  answered = attempt.second_reading.map(reading => Attempt(standard_catalog, reading)) else attempt
-  expect answered.conversion?.outcome == :converted(meant.amount)
+  answered = if attempt.verdict is :second_reading(reading) {
+    Attempt(standard_catalog, reading)
+  } else {
+    attempt
+  }
+
+  expect answered.conversion()?.outcome == :converted(meant.amount)
 }
 
 test "any reading that's offered converts without a flip" (first: Given, rest: List<(u8, Given)>) {
@@ -96,10 +101,10 @@ test "any reading that's offered converts without a flip" (first: Given, rest: L
   typed = first.text()
     + rest.first_items(2).map(((sign, given)) => pick(signs, sign) + given.text()).join("")
   attempt = attempt_at(typed, "({typed})^-1")
-  if attempt.second_reading is some(reading) {
-    expect Attempt(standard_catalog, reading).conversion?.outcome is some(:converted(_))
+  if attempt.verdict is :second_reading(reading) {
+    expect Attempt(standard_catalog, reading).conversion()?.outcome is some(:converted(_))
   } else if attempt.quantity is :understood(_) {
-    expect attempt.conversion?.answer() is not none
+    expect attempt.conversion()?.answer() is not none
   }
 }
 
@@ -112,7 +117,7 @@ test "whatever is divided by a slash converts back to the original, flipped or n
   divided = "{first.text()}{pick(slashes, slash)}{divisor.text()}"
   other = "({divided})^{if is_flipped { -1 } else { 1 }} × 7"
   for (quantity, target) in [(divided, other), (other, divided)] {
-    there = attempt_at(quantity, target).conversion else continue
+    there = attempt_at(quantity, target).conversion() else continue
     returned = converted_back(there)
     expect (returned.outcome.amount(), returned.to.size) == (there.quantity.amount, there.from.size)
     expect returned.to.dimension.matches(there.from.dimension)
@@ -121,7 +126,7 @@ test "whatever is divided by a slash converts back to the original, flipped or n
 
 test "a blank field is waited for, and isn't a mistake" {
   attempt = attempt_at(each("", " \t"), each("", "  "))
-  expect attempt.quantity == :blank and attempt.target == :blank and attempt.conversion is none
+  expect attempt.quantity == :blank and attempt.target == :blank and attempt.conversion() is none
 }
 
 expect result_of(each("6ft-0in", "6 ft-2 in", "6ft1", "5ft1½in"), "in") == "unread"

@@ -134,9 +134,9 @@ test "a thermometer's chain, worked as it's drawn, comes to the answer" (
   }
 
   attempt = Attempt(standard_catalog, question)
-  conversion = attempt.conversion else {
+  conversion = attempt.conversion() else {
     expect sense == :reading
-      and attempt.refusal is some(refusal)
+      and attempt.verdict is :refused(refusal, _)
       and refusal.message.contains("below absolute zero")
     return
   }
@@ -149,7 +149,7 @@ test "whichever sense is chosen, the chain as it's drawn comes to the answer" (
   sense: Sense,
   route: Route,
 ) {
-  conversion = Attempt(standard_catalog, Question { ..problem.as_typed(), sense }).conversion
+  conversion = Attempt(standard_catalog, Question { ..problem.as_typed(), sense }).conversion()
   if conversion?.answer() is not none and conversion is some(shown) { check_chain(shown, route) }
 }
 
@@ -160,7 +160,7 @@ test "with negative factors in either field, the chain as it's drawn comes to th
 ) {
   other = signed.other_side(is_flipped)
   for (quantity, target) in [(signed.text(), other), (other, signed.text())] {
-    conversion = Attempt(standard_catalog, Question { quantity, target }).conversion else continue
+    conversion = Attempt(standard_catalog, Question { quantity, target }).conversion() else continue
     check_chain(conversion, route)
   }
 }
@@ -169,7 +169,7 @@ test "through molar masses too, the chain as it's drawn comes to the answer" (
   chemistry: Chemistry,
   route: Route,
 ) {
-  conversion = Attempt(standard_catalog, chemistry.question()).conversion else return
+  conversion = Attempt(standard_catalog, chemistry.question()).conversion() else return
   if conversion.answer() is none { return }
   check_chain(conversion, route)
 

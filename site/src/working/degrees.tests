@@ -9,7 +9,7 @@ import ./samples/degree_problems { DegreeProblem }
 import ./way_back { way_back }
 
 fn amount_of(question: Question) -> Fraction? {
-  Attempt(standard_catalog, question).conversion?.outcome.amount()
+  Attempt(standard_catalog, question).conversion()?.outcome.amount()
 }
 
 test "a number that's given without asking is the same for a reading as for a change" (
@@ -24,7 +24,7 @@ test "a reading gets the answer that kelvins would, and a change the one that Δ
   problem: DegreeProblem,
 ) {
   typed = problem.as_typed()
-  expect Attempt(standard_catalog, typed).is_doubtful
+  expect Attempt(standard_catalog, typed).is_doubtful()
   expect amount_of(Question { ..typed, sense: :change }) == amount_of(problem.in_steps())
   reading = amount_of(Question { ..typed, sense: :reading })
   if problem.is_possible() {
@@ -118,7 +118,7 @@ test "whichever sense is chosen, converting back returns the original" (
   problem: DegreeProblem,
   sense: Sense,
 ) {
-  there = Attempt(standard_catalog, Question { ..problem.as_typed(), sense }).conversion
+  there = Attempt(standard_catalog, Question { ..problem.as_typed(), sense }).conversion()
   if there?.answer() is not none and there is some(shown) { check_way_back(shown) }
 }
 
@@ -152,7 +152,7 @@ test "any jumble of degrees that gets an answer converts back, and can be typed 
     other = "{degree}^{dimension.power("temperature")} h^{dimension.power("time")}"
     for (quantity, target) in [(typed, other), ("900 {other}", typed), (typed, typed)] {
       question = Question { quantity, target, sense }
-      there = Attempt(standard_catalog, question).conversion else continue
+      there = Attempt(standard_catalog, question).conversion() else continue
       if there.answer() is none { continue }
       check_way_back(there)
 
@@ -239,6 +239,6 @@ test "a minus before a bracket with more than a reading turns the sign, and noth
 
 fn check_opposite(signed: Question, plain: Question) {
   expect (signed, amount_of(signed)) == (signed, amount_of(plain)?.negated())
-  there = Attempt(standard_catalog, signed).conversion else return
+  there = Attempt(standard_catalog, signed).conversion() else return
   if there.answer() is not none { check_way_back(there) }
 }

@@ -8,8 +8,8 @@ test "a reaction gets the number that was meant or none, wherever “of” is le
   reaction: Reaction,
 ) {
   if reaction.has_one_substance() { return }
-  shown = Attempt(standard_catalog, reaction.as_typed()).conversion
-  meant = Attempt(standard_catalog, reaction.as_meant()).conversion
+  shown = Attempt(standard_catalog, reaction.as_typed()).conversion()
+  meant = Attempt(standard_catalog, reaction.as_meant()).conversion()
   expect shown?.outcome.amount() is none or shown?.outcome == meant?.outcome
 }
 
@@ -17,17 +17,17 @@ test "after the button, a reaction is what was meant, apart from a K under a sla
   reaction: Reaction,
 ) {
   typed = reaction.as_typed()
-  if Attempt(standard_catalog, typed).hold is none { return }
+  if Attempt(standard_catalog, typed).verdict is not :held_up(_) { return }
   mended = as_formulas(standard_catalog, typed)
   pressed = Attempt(standard_catalog, mended)
   meant = Attempt(standard_catalog, reaction.as_meant())
-  expect pressed.hold is none
+  expect pressed.verdict is not :held_up(_)
   if mended.quantity.cut_text(" per ").1 is some(below)
       and below.ends_with(" K")
       and not below.contains(" of ") {
-    expect pressed.conversion?.answer() is none
+    expect pressed.conversion()?.answer() is none
   } else {
-    expect pressed.conversion?.outcome == meant.conversion?.outcome
+    expect pressed.conversion()?.outcome == meant.conversion()?.outcome
   }
 }
 
@@ -44,10 +44,10 @@ test "what the slider and converting back type is never held up, and comes back 
     as_formulas(standard_catalog, asked),
     as_formulas(standard_catalog, dotted),
   ] {
-    there = Attempt(standard_catalog, question).conversion else continue
+    there = Attempt(standard_catalog, question).conversion() else continue
     if there.answer() is none { continue }
     slid = Question { ..question, quantity: writing.field_text(standard_catalog, there.quantity) }
-    expect Attempt(standard_catalog, slid).conversion?.outcome == there.outcome
+    expect Attempt(standard_catalog, slid).conversion()?.outcome == there.outcome
     returned = converted_back(there).answer() else panic("there's no answer")
     expect writing.write(standard_catalog, returned)
       == writing.write(standard_catalog, there.quantity)

@@ -5,7 +5,7 @@ import ./samples/degree_problems { DegreeProblem }
 
 // What's offered, if the question is a mismatch and the one that was meant converts.
 fn offer_for(typed: Question, meant: Question) -> Question? {
-  conversion = try Attempt(standard_catalog, typed).conversion
+  conversion = try Attempt(standard_catalog, typed).conversion()
   if conversion.outcome is not :mismatched(_) or not converts(standard_catalog, meant) {
     return none
   }
@@ -21,7 +21,7 @@ test "the offer of degrees is what was typed, with its signs put back, and asks"
   meant = problem.as_typed()
   typed = Question { quantity: without_signs(meant.quantity), target: without_signs(meant.target) }
   offered = offer_for(typed, meant) else return
-  expect offered == meant and Attempt(standard_catalog, offered).is_doubtful
+  expect offered == meant and Attempt(standard_catalog, offered).is_doubtful()
 }
 
 // Each has a slip in "I have", what was meant by it, and what that adds to the target.
@@ -39,10 +39,10 @@ test "no offer settles a doubtful degree, or changes the answer to either choice
 
   typed = Question { ..meant, quantity: "{start.quantity} × {mistaken}" }
   offered = offer_for(typed, meant) else return
-  expect Attempt(standard_catalog, offered).conversion is none
+  expect Attempt(standard_catalog, offered).conversion() is none
   for sense in [Sense.reading, :change] {
-    right = Attempt(standard_catalog, Question { ..meant, sense }).conversion else continue
-    expect Attempt(standard_catalog, Question { ..offered, sense }).conversion?.outcome
+    right = Attempt(standard_catalog, Question { ..meant, sense }).conversion() else continue
+    expect Attempt(standard_catalog, Question { ..offered, sense }).conversion()?.outcome
       == right.outcome
   }
 }

@@ -17,8 +17,8 @@ data Missed { word: Passed, is_in_target: Bool }
 pub fn caution(catalog: Catalog, question: Question, attempt: Attempt) -> Caution? {
   claim if result is some(:needs_of(offered)) { is_like_for_like(catalog, offered.question) }
 
-  if attempt.conversion is none and attempt.refusal is none { return none }
-  is_plain_answer = attempt.conversion is some(conversion)
+  if attempt.verdict is not :worked_out(_, _) | :refused(_, _) { return none }
+  is_plain_answer = attempt.conversion() is some(conversion)
     and conversion.outcome is not :mismatched(_)
     and conversion.substances().is_empty()
   missed = passed_over(catalog, question.quantity).map(word => Missed { word, is_in_target: false })

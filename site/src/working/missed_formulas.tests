@@ -7,7 +7,7 @@ import ./samples/reactions { Reaction }
 fn said(quantity: Str, target: Str) -> Text {
   question = Question { quantity, target }
   attempt = Attempt(standard_catalog, question)
-  if attempt.hold is not none {
+  if attempt.verdict is :held_up(_) {
     mended = as_formulas(standard_catalog, question)
     return "held: {mended.quantity} → {mended.target}"
   }
@@ -50,11 +50,11 @@ test "no number stands beside the reason that a word is no formula" (reaction: R
   question = reaction.mistyped(pick(slips, slip))
   attempt = Attempt(standard_catalog, question)
   if caution(standard_catalog, question, attempt) is some(:bad_formula(_)) {
-    expect attempt.conversion?.answer() is none
+    expect attempt.conversion()?.answer() is none
   }
 
   // Nor does the mistyped substance pass for one that's named.
-  if attempt.conversion is some(shown) {
+  if attempt.conversion() is some(shown) {
     expect shown.answer() is none or shown.substances().is_empty()
   }
 }
@@ -62,12 +62,13 @@ test "no number stands beside the reason that a word is no formula" (reaction: R
 // Whatever the page says in place of an answer.
 fn objection(question: Question) -> Text {
   attempt = Attempt(standard_catalog, question)
-  if attempt.conversion?.answer() is not none { return "a number" }
+  if attempt.conversion()?.answer() is not none { return "a number" }
   for status in [attempt.quantity, attempt.target] {
     if status is :unreadable(problem) { return problem.message }
   }
 
-  attempt.hold?.reason(standard_catalog) else said(question.quantity, question.target)
+  if attempt.verdict is :held_up(hold) { return hold.reason(standard_catalog) }
+  said(question.quantity, question.target)
 }
 
 // Each @ is an element with its oxidation state.

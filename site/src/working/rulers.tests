@@ -109,7 +109,7 @@ fn check_rulers(conversion: Conversion) {
 
 test "a question with a reading in it gets rulers" (problem: DegreeProblem) {
   attempt = Attempt(standard_catalog, Question { ..problem.as_typed(), sense: :reading })
-  if attempt.conversion is some(conversion) { check_rulers(conversion) }
+  if attempt.conversion() is some(conversion) { check_rulers(conversion) }
 }
 
 test "a question with negative factors gets rulers, whichever way up" (
@@ -118,7 +118,9 @@ test "a question with negative factors gets rulers, whichever way up" (
 ) {
   other = signed.other_side(is_flipped)
   for (quantity, target) in [(signed.text(), other), (other, signed.text())] {
-    check_rulers(Attempt(standard_catalog, Question { quantity, target }).conversion else continue)
+    check_rulers(
+      Attempt(standard_catalog, Question { quantity, target }).conversion() else continue
+    )
   }
 }
 

@@ -19,7 +19,7 @@ fn amount_of(quantity: Str, target: Str) -> Fraction {
 
 // Such a question gets no number, as 5 / 3 s to s doesn't.
 fn has_second_reading(quantity: Str, target: Str) -> Bool {
-  Attempt(standard_catalog, Question { quantity, target }).second_reading is not none
+  Attempt(standard_catalog, Question { quantity, target }).verdict is :second_reading(_)
 }
 
 test "each minus turns the answer's sign, and changes nothing else, in either field" (

@@ -136,7 +136,7 @@ fn by_the_rules(chemistry: Chemistry) -> Expected {
 test "any question about substances gets what the rules say, and converts back" (
   chemistry: Chemistry,
 ) {
-  conversion = Attempt(own_catalog, chemistry.question()).conversion else {
+  conversion = Attempt(own_catalog, chemistry.question()).conversion() else {
     expect by_the_rules(chemistry) == :refused
     return
   }
@@ -164,7 +164,7 @@ test "among several units of matter, only those that were typed with a substance
   chemistry: Chemistry,
 ) {
   question = chemistry.question()
-  conversion = Attempt(own_catalog, question).conversion else return
+  conversion = Attempt(own_catalog, question).conversion() else return
   found = conversion.answer() else return
   back = way_back(own_catalog, conversion) else panic("there's no way back")
   span = rulers.span_around(own_catalog, conversion)

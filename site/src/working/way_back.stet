@@ -16,6 +16,6 @@ pub fn way_back(catalog: Catalog, conversion: Conversion) -> Question? {
     sense: conversion.target.sense,
   }
 
-  back = try Attempt(catalog, question).conversion
+  back = try Attempt(catalog, question).conversion()
   if back.outcome.amount() == conversion.quantity.amount { question } else { none }
 }
