@@ -2,8 +2,10 @@
 import ../chemistry/elements
 import ../chemistry/formula { Substance, has_oxidation_state }
 import ../units/catalog { Catalog }
+import ../working/question { Question }
 import ./cursor { Cursor }
 import ./formulas { eat_formula, is_after_space, last_holder }
+import ./splice { Splice, spliced }
 import ./tokenizer { tokenize }
 import ./tokens { Token }
 
@@ -17,11 +19,6 @@ pub data Passed {
   holder_end: Size,
   two_way: Text?,
   slip: Text?,
-}
-
-// Rewrites the field with this between the word and its holder.
-pub fn Passed.joined_by(self, field: Str, joint: Str) -> Text {
-  field[..@holder_end] + joint + field[@from..]
 }
 
 pub fn passed_over(catalog: Catalog, text: Str) -> List<Passed> {
@@ -47,6 +44,32 @@ pub fn passed_over(catalog: Catalog, text: Str) -> List<Passed> {
   }
 
   words
+}
+
+// A word, and which of a question's fields it's in.
+pub data Placed { word: Passed, is_in_target: Bool }
+
+pub fn words_in(catalog: Catalog, question: Question) -> List<Placed> {
+  passed_over(catalog, question.quantity).map(word => Placed { word, is_in_target: false })
+    + passed_over(catalog, question.target).map(word => Placed { word, is_in_target: true })
+}
+
+// Puts "of" before the chosen ones among all of a question's words. Any other two-way word gets a
+// dot, or it would hold up a question with a substance.
+pub fn with_of(question: Question, all: [Placed], chosen: [Placed]) -> Question {
+  var in_quantity = List<Splice>(), in_target = List<Splice>()
+  for placed in all {
+    is_chosen = chosen.has(placed)
+    if not is_chosen and placed.word.two_way is none { continue }
+    edit splices = if placed.is_in_target { in_target } else { in_quantity }
+    joint = if is_chosen { " of " } else { "·" }
+    splices.push(Splice { from: placed.word.holder_end, to: placed.word.from, text: joint })
+  }
+
+  Question {
+    quantity: spliced(question.quantity, in_quantity),
+    target: spliced(question.target, in_target),
+  }
 }
 
 // No formula can follow a dot, even a spaced one, as in g · Mg.

@@ -7,7 +7,7 @@ table Topic | title: Str                    | text: Str | quantity: Str | target
   dividing  | "Under the bar"               | "A / or “per” usually takes all that follows, up to the next /, ×, * or ÷. So J/kg K is J/(kg·K)." | "1 cal/g degC" | "J/kg K"
   quotients | "Dividing by a quantity"      | "A / with a space on both sides and a number after it divides by the whole quantity that follows, as ÷ does. That ends at the next / with a space on both sides, or the next ×, * or ÷." | "25 g / 58.44 g/mol" | "mol"
   fractions | "Fractions"                   | "A fraction with no spaces is one number, so 1/4 s is a quarter of a second, and is flipped to 4 Hz. For one every four seconds, write 1/(4 s). Before a power of ten it needs brackets, as in (3/4) × 10^3." | "1/(4 s)" | "Hz"
-  two_ways  | "A slash that reads two ways" | "1 / 2 cup may be a fraction, and 25 g/58.44 g/mol may be a division. If the answer would be flipped, and wouldn't be when read that way, you're offered that reading in place of a number." | "1/2 cup" | "mL"
+  rereading | "A slash that reads two ways" | "1 / 2 cup may be a fraction, and 25 g/58.44 g/mol may be a division. If the answer would be flipped, and wouldn't be when read that way, you're offered that reading in place of a number." | "1/2 cup" | "mL"
   numbers   | "Numbers"                     | "1,500 and 2.5e-3 work, and so do 6 × 10^23, 3/8, 1½ and 2 million." | "1 3/8 in" | "mm"
   mixed     | "Mixed forms"                 | "Write the parts one after another. To get one back, join its units with + or “and”." | "7 lb 6 oz" | "kg + g"
   factors   | "Factors of your own"         | "Multiply or divide by another quantity with ×, * or ÷, and it joins the chain." | "20 min * 2.5 gal/min" | "L"

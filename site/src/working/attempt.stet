@@ -3,8 +3,8 @@ import ../reading/formula_hints { explained }
 import ../reading/parser
 import ../reading/passed_over { passed_over }
 import ../reading/problem { Problem, Refusal }
+import ../reading/second_readings { second_readings }
 import ../reading/tokens { Kind }
-import ../reading/two_ways
 import ../reading/wording { wording }
 import ../units/catalog { Catalog }
 import ../units/quantity { Measure, Quantity }
@@ -254,7 +254,7 @@ fn unflipped_reading(catalog: Catalog, question: Question, target: Measure) -> Q
     reading.target == question.target and converts_to(catalog, reading, target)
   }
 
-  for text in two_ways.second_readings(catalog, question.quantity, question.sense != :change) {
+  for text in second_readings(catalog, question.quantity, question.sense != :change) {
     reading = Question { quantity: text, target: question.target }
     quantity = parser.read_quantity(catalog, text) catch _ { continue }
     sides = to_sides(catalog, reading, quantity, target) catch _ { continue }

@@ -1,7 +1,7 @@
 // The text can't settle whether the Mg of g Mg is magnesium or a megagram. Where the wrong one
 // could turn one substance into another, the question is held up, and nothing is worked out.
 import ../chemistry/elements
-import ../reading/passed_over { Passed, passed_over }
+import ../reading/passed_over { Passed, passed_over, with_of, words_in }
 import ../units/catalog { Catalog }
 import ./question { Question }
 
@@ -63,17 +63,6 @@ pub fn as_unit(catalog: Catalog, word: Str) -> Text {
 
 // Puts "of" before every two-way word, in both fields.
 pub fn as_formulas(catalog: Catalog, question: Question) -> Question {
-  Question {
-    quantity: with_of(catalog, question.quantity),
-    target: with_of(catalog, question.target),
-  }
-}
-
-fn with_of(catalog: Catalog, field: Str) -> Text {
-  var text: Text = field
-  for word in passed_over(catalog, field).reversed() {
-    if word.two_way is not none { text = word.joined_by(text, " of ") }
-  }
-
-  text
+  words = words_in(catalog, question)
+  with_of(question, words, words.filter(placed => placed.word.two_way is not none))
 }

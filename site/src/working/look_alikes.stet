@@ -1,5 +1,6 @@
 // Many mismatches come from a symbol that doesn't mean what it seems to, as in "68 F" to "C". The
 // page never guesses, but it offers the question that was probably meant.
+import ../reading/splice { Splice, spliced }
 import ../reading/tokenizer { tokenize }
 import ../reading/unit_names { find_unit }
 import ../units/catalog { Catalog }
@@ -52,17 +53,16 @@ fn as_degrees(catalog: Catalog, question: Question) -> Guess {
 // one.
 fn with_degree_signs(catalog: Catalog, text: Str) -> Text {
   tokens = tokenize(text, catalog: catalog) catch _ { panic("a mismatch's fields have been read") }
-  var start = "", done = 0, at = 0
+  var signs = List<Splice>(), at = 0
   while tokens.get(at) is some(token) {
     if token.kind is :word("C" | "F") {
-      start += text[done..token.from] + "°"
-      done = token.from
+      signs.push(Splice { from: token.from, to: token.from, text: "°" })
     }
 
     at += find_unit(catalog, tokens[at..])?.1 else 1
   }
 
-  start + text[done..]
+  spliced(text, signs)
 }
 
 fn corrected(catalog: Catalog, conversion: Conversion, mix_up: MixUp) -> Guess {

@@ -2,11 +2,9 @@
 // divide by the whole quantity. This rewrites the text so that it has only that meaning.
 import ../units/catalog { Catalog }
 import ./signs { has_cold_degree, with_signs }
+import ./splice { Splice, spliced }
 import ./tokenizer { tokenize }
 import ./tokens { Token }
-
-// What to put in place of some bytes of the text.
-data Rewrite { from: Size, to: Size, text: Text }
 
 // Rereads each such slash by itself, and then all of them at once, as 1 / 2 in × 3 / 4 in needs.
 pub fn second_readings(catalog: Catalog, text: Str, may_have_readings: Bool) -> List<Text> {
@@ -15,17 +13,17 @@ pub fn second_readings(catalog: Catalog, text: Str, may_have_readings: Bool) -> 
 
   // Where a thermometer may read below zero, a slash before a minus is only taken as it's written.
   tokens = if may_have_readings and has_cold_degree(catalog, signed) { plain } else { signed }
-  var readings = List<Text>(), together = List<Rewrite>()
+  var readings = List<Text>(), together = List<Splice>()
   for at in 1..tokens.size {
     if not is_near_unit(tokens[at..]) { continue }
     for found in [as_fraction(text, tokens[at - 1..]), as_division(text, tokens[at - 1..])] {
-      rewrite = found else continue
-      readings.push(rewritten(text, [rewrite]))
-      if together.all(earlier => earlier.to <= rewrite.from) { together.push(rewrite) }
+      splice = found else continue
+      readings.push(spliced(text, [splice]))
+      if together.all(earlier => earlier.to <= splice.from) { together.push(splice) }
     }
   }
 
-  if together.size > 1 { readings.push(rewritten(text, together)) }
+  if together.size > 1 { readings.push(spliced(text, together)) }
   readings.filter(reading => reading != text)
 }
 
@@ -35,7 +33,7 @@ fn is_near_unit(tokens: [Token]) -> Bool {
   tokens.first_items(5).any(token => token.kind is :word(_) | :leading_power(_) | :open)
 }
 
-fn as_fraction(text: Str, tokens: [Token]) -> Rewrite? {
+fn as_fraction(text: Str, tokens: [Token]) -> Splice? {
   [top, slash, bottom, ..] = tokens else return none
   is_between_numbers = top.kind is :number(_) and bottom.kind is :number(_)
   has_space = top.to < slash.from or slash.to < bottom.from
@@ -44,7 +42,7 @@ fn as_fraction(text: Str, tokens: [Token]) -> Rewrite? {
   // Closing up 1 million / 4 wouldn't make one number of it, so that gets brackets.
   closed = "{typed(text, top)}/{text[bottom.start()..bottom.to]}"
   is_one_number = (tokenize(closed).size == 1) catch _ { false }
-  Rewrite {
+  Splice {
     from: top.from,
     to: bottom.to,
     text: if is_one_number { closed } else { "({text[top.from..bottom.to]})" },
@@ -52,7 +50,7 @@ fn as_fraction(text: Str, tokens: [Token]) -> Rewrite? {
 }
 
 // The slash inside the quantity is closed up, or it would end the divisor in 40 L ÷ 8 L / 100 km.
-fn as_division(text: Str, tokens: [Token]) -> Rewrite? {
+fn as_division(text: Str, tokens: [Token]) -> Splice? {
   [before, sign, number, next, after_next, ..] = tokens else return none
   is_dividing = is_slash(text, sign) or sign.kind == :divided_by
   if not is_dividing or number.kind is not :number(_) { return none }
@@ -67,12 +65,12 @@ fn as_division(text: Str, tokens: [Token]) -> Rewrite? {
   can_close_up = is_slash(text, tokens[inner]) and not above.ends_with("^1")
   start = " ÷ {above}{if can_close_up { "/" } else { " per " }}"
   if below.minus is none {
-    return Rewrite { from: before.to, to: below.from, text: start }
+    return Splice { from: before.to, to: below.from, text: start }
   }
 
   // After a slash that's closed up, a minus needs brackets.
   to = tokens[end_of_sum(tokens, inner + 1) - 1].to
-  Rewrite { from: before.to, to, text: "{start}({text[below.start()..to]})" }
+  Splice { from: before.to, to, text: "{start}({text[below.start()..to]})" }
 }
 
 // Finds the first / or "per" in the factor that begins at `start`, outside any brackets.
@@ -98,13 +96,3 @@ fn end_of_sum(tokens: [Token], start: Size) -> Size {
 fn typed(text: Str, token: Token) -> Str { text[token.from..token.to] }
 
 fn is_slash(text: Str, token: Token) -> Bool { typed(text, token) == "/" }
-
-fn rewritten(text: Str, rewrites: [Rewrite]) -> Text {
-  var start = "", done = 0
-  for rewrite in rewrites {
-    start += text[done..rewrite.from] + rewrite.text
-    done = rewrite.to
-  }
-
-  start + text[done..]
-}
