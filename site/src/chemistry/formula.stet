@@ -2,7 +2,6 @@
 import ../numbers/fraction { Fraction }
 import ../numbers/rational { Rational, whole }
 import ../reading/cursor { Cursor }
-import ../reading/problem { Refusal }
 import ./elements { Weight }
 
 const max_count = 999
@@ -18,6 +17,10 @@ const oxidation_states: List<Str> = [
 // A substance is only its formula, written with subscripts. So H2O is H₂O, but OH₂ is another.
 pub type Substance { pub readonly formula: Text }
 
+// Why some text isn't a formula. It may have been meant as something else, such as units, unless
+// it's surely a formula. Only an oxidation state shows that, as nobody means cubic volts by Cu(V).
+pub data Fault { message: Text, is_surely_formula: Bool = false }
+
 // How many atoms of one element a formula has. Brackets can make that too large for an Int.
 pub data Share { symbol: Text, weight: Weight, count: Fraction }
 
@@ -27,7 +30,7 @@ data Group { closer: Str = "", shares: List<Share> = [], multiple: Int = 1 }
 
 type Reader { cursor: Cursor, written: Text = "", groups: List<Group> = [Group {}] }
 
-pub fn Substance.new(text: Str) -> Substance fails Refusal {
+pub fn Substance.new(text: Str) -> Substance fails Fault {
   Substance { formula: read_formula(text).0 }
 }
 
@@ -74,13 +77,15 @@ pub fn is_count_digit(character: Char) -> Bool {
   character.is_digit() or subscript_digits.has(character)
 }
 
-// Whether the text starts as a formula does, and goes wrong at an oxidation state.
-pub fn has_oxidation_state(text: Str) -> Bool {
-  _ = read_formula(text) catch refusal { return refusal.message == oxidation_state }
-  false
+// This is none if the text is a good formula.
+pub fn fault_in(text: Str) -> Fault? {
+  _ = read_formula(text) catch fault { return fault }
+  none
 }
 
-fn read_formula(text: Str) -> (Text, List<Share>) fails Refusal {
+pub fn is_formula(text: Str) -> Bool { fault_in(text) is none }
+
+fn read_formula(text: Str) -> (Text, List<Share>) fails Fault {
   var reader = Reader { cursor: Cursor(text) }
   loop {
     reader.open_brackets()
@@ -90,8 +95,7 @@ fn read_formula(text: Str) -> (Text, List<Share>) fails Refusal {
     if reader.cursor.eat("·⋅") { reader.hydrate() }
   }
 
-  [outermost] = reader.groups
-    else fail Refusal { message: "A bracket in the formula isn't closed." }
+  [outermost] = reader.groups else fail Fault { message: "A bracket in the formula isn't closed." }
   (reader.written, outermost.shares)
 }
 
@@ -114,7 +118,7 @@ fn Reader.close_brackets(edit self) {
   while @cursor.is_at(character => character is ')' | ']') {
     group = @groups.pop() else panic("the whole formula's group is never closed")
     if not @cursor.eat(group.closer) {
-      fail Refusal { message: "The brackets in the formula don't match." }
+      fail Fault { message: "The brackets in the formula don't match." }
     }
 
     @written += group.closer
@@ -124,17 +128,17 @@ fn Reader.close_brackets(edit self) {
 
 fn Reader.element(edit self) {
   first = @cursor.next()
-  if first is not some('A'..='Z') { fail Refusal { message: why_no_element(first) } }
+  if first is not some('A'..='Z') { fail Fault { message: why_no_element(first) } }
   symbol = "{first else ' '}{@cursor.eat_while(character => character is 'a'..='z')}"
-  element = elements.find(symbol) else fail Refusal { message: "“{symbol}” isn't an element." }
+  element = elements.find(symbol) else fail Fault { message: "“{symbol}” isn't an element." }
 
   // These would pass for groups of iodine and vanadium.
   if oxidation_states.any(state => @cursor.rest.starts_with(state)) {
-    fail Refusal { message: oxidation_state }
+    fail Fault { message: oxidation_state, is_surely_formula: true }
   }
 
   weight = element.weight
-    else fail Refusal { message: "There's no standard atomic weight for {element.name}, {symbol}." }
+    else fail Fault { message: "There's no standard atomic weight for {element.name}, {symbol}." }
 
   @written += symbol
   @add_counted([Share { symbol, weight, count: Fraction(1) }])
@@ -167,7 +171,7 @@ fn Reader.add_counted(edit self, shares: [Share]) {
 }
 
 fn Reader.hydrate(edit self) {
-  multiple = @count() else fail Refusal { message: bare_dot }
+  multiple = @count() else fail Fault { message: bare_dot }
   @written += "·{multiple}"
   @groups[@groups.size - 1].multiple = multiple
 }
@@ -178,9 +182,9 @@ fn Reader.count(edit self) -> Int? {
   digits =
     typed.char_list().map(digit => subscript_digits.find(digit).map(at => "{at}") else "{digit}")
   if digits[0] == "0" {
-    fail Refusal { message: "A count can't start with a zero. Oxygen is the letter O." }
+    fail Fault { message: "A count can't start with a zero. Oxygen is the letter O." }
   }
 
   if digits.join("").to_int() is some(count) and count <= max_count { return count }
-  fail Refusal { message: "A count goes up to {max_count}." }
+  fail Fault { message: "A count goes up to {max_count}." }
 }

@@ -1,7 +1,7 @@
 import ../numbers/numerals
 
 fn weighed(text: Str) -> Text {
-  numerals.exact(Substance(text).molar_mass()) catch refusal { refusal.message }
+  numerals.exact(Substance(text).molar_mass()) catch fault { fault.message }
 }
 
 test weighed {

@@ -1,6 +1,6 @@
 // Says more about text that can't be read, when the part at fault looks like a formula.
 import unicode
-import ../chemistry/formula { Substance, bare_dot, has_oxidation_state }
+import ../chemistry/formula { Fault, bare_dot, fault_in, is_formula }
 import ../units/catalog { Catalog }
 import ./cursor { Cursor }
 import ./formulas { Word, eat_formula, eat_of, ends_in_holder, is_after_space }
@@ -41,8 +41,9 @@ fn hint(catalog: Catalog, text: Str, word: Word, unknown_word: Text?) -> Text? {
   before = tokenize(start, catalog: catalog) catch _ { return none }
   if is_units(catalog, word.text) { return none }
   is_in_place = ends_in_holder(catalog, before) and is_after_space(text, word.from)
-  if is_in_place or has_oxidation_state(word.text) {
-    return why_bad(catalog, word.text, unknown_word)
+  fault = fault_in(word.text)
+  if is_in_place or fault?.is_surely_formula == true {
+    return why_bad(catalog, word.text, try fault, unknown_word)
   }
 
   var cursor = Cursor(text[word.from..])
@@ -61,19 +62,15 @@ fn is_units(catalog: Catalog, word: Str) -> Bool {
 }
 
 fn misplaced(word: Str) -> Text? {
-  _ = Substance(word) catch _ { return none }
+  if not is_formula(word) { return none }
   "“{word}” isn't a known unit. A formula goes right after a unit of mass, moles or molarity, as in g {word} or M {word}."
 }
 
 // Where a formula could stand, a word in small letters is more likely a unit, if any is like it.
-fn why_bad(catalog: Catalog, word: Str, unknown_word: Text?) -> Text? {
+fn why_bad(catalog: Catalog, word: Str, fault: Fault, unknown_word: Text?) -> Text? {
   is_capital = word.trim_chars(ascii_set("([")).first_chars(1).bytes is ['A'..='Z']
   is_unlike_units =
     unknown_word is some(unknown) and (unknown != word or suggest(catalog, unknown).is_empty())
   if word is "of" | "Of" or not (is_capital or is_unlike_units) { return none }
-  _ = Substance(word) catch refusal {
-    return "“{word}” isn't a known unit or a formula. {refusal.message}"
-  }
-
-  none
+  "“{word}” isn't a known unit or a formula. {fault.message}"
 }

@@ -1,6 +1,6 @@
 // Finds the formulas in a field. Text is only taken for one where it follows a unit that can have
 // one, so everything else is read as units.
-import ../chemistry/formula { Substance, has_oxidation_state, is_count_digit }
+import ../chemistry/formula { Substance, is_count_digit }
 import ../units/catalog { Catalog }
 import ./cursor { Cursor, is_space, is_word_character }
 import ./tokens { Token }
@@ -21,16 +21,15 @@ pub fn read_after(catalog: Catalog, tokens: [Token], edit cursor: Cursor) -> Sub
     return none
   }
 
-  substance = Substance(text) catch refusal {
-    // Without "of", it may be units, as the M2 of kg M2 is. So may someone's own unit "of". But
-    // nobody means cubic volts by Cu(V).
-    if not has_of and not has_oxidation_state(text) { return none }
+  substance = Substance(text) catch fault {
+    // Without "of", it may be units, as the M2 of kg M2 is. So may someone's own unit "of".
+    if not has_of and not fault.is_surely_formula { return none }
     if has_of and catalog.find(cursor.rest[..2]) is not none { return none }
     if text.is_empty() {
       fail ahead.problem_since(cursor.offset(), "A formula is missing here.")
     }
 
-    fail ahead.problem_since(start.offset(), refusal.message)
+    fail ahead.problem_since(start.offset(), fault.message)
   }
 
   cursor = ahead

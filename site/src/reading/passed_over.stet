@@ -1,6 +1,6 @@
 // Finds the words in a field that stand where a formula could, and were read as units.
 import ../chemistry/elements
-import ../chemistry/formula { Substance, has_oxidation_state }
+import ../chemistry/formula { fault_in, is_formula }
 import ../units/catalog { Catalog }
 import ../working/question { Question }
 import ./cursor { Cursor }
@@ -87,19 +87,13 @@ fn unit_and_formula(catalog: Catalog, text: Str) -> Text? {
   if catalog.find(bare) is none { word } else { bare }
 }
 
-pub fn is_formula(text: Str) -> Bool { fault(text) is none }
-
-fn fault(text: Str) -> Text? {
-  _ = Substance(text) catch refusal { return refusal.message }
-  none
-}
-
 // C02 can be read as a coulomb squared, and V(V) as two volts, but each is more likely a slip.
 fn why_not_formula(catalog: Catalog, word: Str) -> Text? {
+  fault = try fault_in(word)
   letters = word.bytes.find_where(byte => byte is not 'A'..='Z' | 'a'..='z') else word.size
   is_slip = elements.find(word[..letters]) is not none and not catalog.has_every_word(word)
-  if not is_slip and not has_oxidation_state(word) { return none }
-  "“{word}” was read as units, since it isn't a formula. {try fault(word)}"
+  if not is_slip and not fault.is_surely_formula { return none }
+  "“{word}” was read as units, since it isn't a formula. {fault.message}"
 }
 
 // Whether a slash or a "per" takes in what follows these tokens, or the brackets that it's in.

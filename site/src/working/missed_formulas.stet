@@ -1,6 +1,7 @@
 // A word that was meant as a formula may have been read as a unit, as Mg is a megagram. The page
 // never guesses, but it says so.
-import ../reading/passed_over { Placed, is_formula, with_of, words_in }
+import ../chemistry/formula { is_formula }
+import ../reading/passed_over { Placed, with_of, words_in }
 import ../units/catalog { Catalog }
 import ./attempt { Attempt, converts, is_like_for_like }
 import ./hold { as_unit }
