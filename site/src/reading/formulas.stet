@@ -6,9 +6,6 @@ import ./cursor { Cursor, is_space, is_word_character }
 import ./tokens { Token }
 import ./unit_names { find_unit, max_words_in_name }
 
-// Some of a field's text, and the byte that it starts at.
-pub data Word { text: Text, from: Size }
-
 // Reads the formula that comes after these tokens, with any "of", if there is one.
 pub fn read_after(catalog: Catalog, tokens: [Token], edit cursor: Cursor) -> Substance? {
   may_start = cursor.is_at(character => character is 'A'..='Z' | '(' | '[' | 'o')

@@ -5,9 +5,9 @@ import ../units/catalog { Catalog }
 import ../working/attempt { Attempt, Status }
 import ../working/chain { lay_out }
 import ../working/conversion { Conversion }
+import ../working/doubtful_formulas/cautions { Caution, caution }
+import ../working/doubtful_formulas/held_questions { Hold, as_formulas }
 import ../working/factors { Route }
-import ../working/hold { Hold, as_formulas }
-import ../working/missed_formulas { Caution, caution }
 import ../working/notes
 import ../working/question { Question }
 import ./answer { Answer }

@@ -1,7 +1,5 @@
 // What the page makes of its two fields, which it works out again at each keystroke.
-import ../reading/formula_hints { explained }
 import ../reading/parser
-import ../reading/passed_over { passed_over }
 import ../reading/problem { Problem, Refusal }
 import ../reading/second_readings { second_readings }
 import ../reading/tokens { Kind }
@@ -11,7 +9,9 @@ import ../units/quantity { Measure, Quantity }
 import ../units/writing
 import ./conversion { Conversion }
 import ./degrees
-import ./hold { Hold, find_hold, holds_up }
+import ./doubtful_formulas/held_questions { Hold, find_hold, holds_up }
+import ./doubtful_formulas/unreadable_words { explained }
+import ./doubtful_formulas/words_read_as_units { words_read_as_units }
 import ./matter { has_substance }
 import ./meaning { are_alike, are_upside_down, leaves_degree_open }
 import ./question { Question }
@@ -57,7 +57,6 @@ pub spec fn is_like_for_like(catalog: Catalog, question: Question) -> Bool {
 
 spec fn is_held_up(catalog: Catalog, question: Question) -> Bool {
   quantity = parser.read_quantity(catalog, question.quantity) catch _ { return false }
-
   target = parser.read_target(catalog, question.target) catch _ { return false }
   is_held_up_as(catalog, question, quantity, target)
 }
@@ -71,7 +70,7 @@ spec fn is_held_up_as(
   opaque
 
   holds_up(
-    passed_over(catalog, question.quantity) + passed_over(catalog, question.target),
+    words_read_as_units(catalog, question.quantity) + words_read_as_units(catalog, question.target),
     has_substance(quantity.measure.terms() + target.terms()),
   )
 }
@@ -99,7 +98,8 @@ fn to_sides(catalog: Catalog, question: Question, quantity: Quantity, target: Me
 
   // No substance is in the working beside a unit that may have been meant as another.
   claim if succeeds and has_substance(result.quantity.measure.terms() + result.target.terms()) {
-    every word in passed_over(catalog, question.quantity) + passed_over(catalog, question.target) {
+    every word in words_read_as_units(catalog, question.quantity)
+        + words_read_as_units(catalog, question.target) {
       word.two_way is none and word.slip is none
     }
   }
@@ -244,7 +244,6 @@ spec fn converts_to(catalog: Catalog, question: Question, target: Measure) -> Bo
   opaque
 
   quantity = parser.read_quantity(catalog, question.quantity) catch _ { return false }
-
   sides = to_sides(catalog, question, quantity, target) catch _ { return false }
   are_alike(catalog, sides.quantity.measure, sides.target)
 }

@@ -1,7 +1,6 @@
 // What lies between two units that measure different things, and how it can be filled. Filling it
 // changes the quantity into one that does match, so the mismatch itself is never converted.
 import ../chemistry/formula { Substance }
-import ../reading/formula_hints { explained }
 import ../reading/parser
 import ../reading/problem { Problem, Refusal }
 import ../units/catalog { Catalog }
@@ -15,7 +14,8 @@ import ./attempt { converts, is_like_for_like, read_sides }
 import ./chain { Draft, Link, struck, unstruck }
 import ./conversion { Conversion }
 import ./degrees
-import ./hold { Hold, find_hold }
+import ./doubtful_formulas/held_questions { Hold, find_hold }
+import ./doubtful_formulas/unreadable_words { explained }
 import ./question { Question }
 import ./strike { Standing }
 import ./substances { named_in }

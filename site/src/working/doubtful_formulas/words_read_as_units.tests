@@ -1,4 +1,4 @@
-import ../own/definitions { Definition }
+import ../../own/definitions { Definition }
 
 const own_catalog: Catalog = definitions.build([
   Definition { name: "pinch", text: "0.3 g" },
@@ -7,7 +7,7 @@ const own_catalog: Catalog = definitions.build([
 
 // Each two-way word, after the unit before it.
 fn two_way_in(text: Str) -> Text {
-  passed_over(own_catalog, text)
+  words_read_as_units(own_catalog, text)
     .filter_map(found => found.two_way.map(word => "{found.holder}: {word}"))
     .join(", ")
 }

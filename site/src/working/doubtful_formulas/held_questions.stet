@@ -1,14 +1,14 @@
 // The text can't settle whether the Mg of g Mg is magnesium or a megagram. Where the wrong one
 // could turn one substance into another, the question is held up, and nothing is worked out.
-import ../chemistry/elements
-import ../reading/passed_over { Passed, passed_over, with_of, words_in }
-import ../units/catalog { Catalog }
-import ./question { Question }
+import ../../chemistry/elements
+import ../../units/catalog { Catalog }
+import ../question { Question }
+import ./words_read_as_units { UnitWord, with_of, words_in, words_read_as_units }
 
-pub type Hold = two_way(List<Passed>) | mistyped(reason: Text)
+pub type Hold = two_way(List<UnitWord>) | mistyped(reason: Text)
 
-// Whether the words that were passed over in a question hold it up.
-pub spec fn holds_up(words: [Passed], has_substance: Bool) -> Bool {
+// Whether the words that were read as units in a question hold it up.
+pub spec fn holds_up(words: [UnitWord], has_substance: Bool) -> Bool {
   if has_substance {
     return any word in words { word.two_way is not none or word.slip is not none }
   }
@@ -23,10 +23,10 @@ pub spec fn holds_up(words: [Passed], has_substance: Bool) -> Bool {
 // `texts` are the parts of one question.
 pub fn find_hold(catalog: Catalog, texts: [Text], has_substance: Bool) -> Hold? {
   claim (result is not none)
-    == holds_up(texts.flat_map(text => passed_over(catalog, text)), has_substance)
+    == holds_up(texts.flat_map(text => words_read_as_units(catalog, text)), has_substance)
 
-  passed = texts.flat_map(text => passed_over(catalog, text))
-  words = passed.filter(word => word.two_way is not none)
+  found = texts.flat_map(text => words_read_as_units(catalog, text))
+  words = found.filter(word => word.two_way is not none)
   if words.any(word => has_substance or word.two_way != words[0].two_way) {
     // No "of" would mend V(V).
     reason = words.filter_map(word => word.slip).first() else return :two_way(words)
@@ -34,7 +34,7 @@ pub fn find_hold(catalog: Catalog, texts: [Text], has_substance: Bool) -> Hold? 
   }
 
   if not has_substance { return none }
-  :mistyped(try passed.first_where(word => word.slip is not none)?.slip)
+  :mistyped(try found.first_where(word => word.slip is not none)?.slip)
 }
 
 pub fn Hold.reason(self, catalog: Catalog) -> Text {
@@ -44,7 +44,7 @@ pub fn Hold.reason(self, catalog: Catalog) -> Text {
   }
 }
 
-fn both_meanings(catalog: Catalog, words: [Passed]) -> Text {
+fn both_meanings(catalog: Catalog, words: [UnitWord]) -> Text {
   var sentences = Map<Text, Text>()
   for found in words {
     word = found.two_way else continue

@@ -1,13 +1,16 @@
 // Says more about text that can't be read, when the part at fault looks like a formula.
 import unicode
-import ../chemistry/formula { Fault, bare_dot, fault_in, is_formula }
-import ../units/catalog { Catalog }
-import ./cursor { Cursor }
-import ./formulas { Word, eat_formula, eat_of, ends_in_holder, is_after_space }
-import ./parser
-import ./problem { Problem }
-import ./suggest { suggest }
-import ./tokenizer { tokenize }
+import ../../chemistry/formula { Fault, bare_dot, fault_in, is_formula }
+import ../../reading/cursor { Cursor }
+import ../../reading/formulas { eat_formula, eat_of, ends_in_holder, is_after_space }
+import ../../reading/parser
+import ../../reading/problem { Problem }
+import ../../reading/suggest { suggest }
+import ../../reading/tokenizer { tokenize }
+import ../../units/catalog { Catalog }
+
+// Some of a field's text, and the byte that it starts at.
+data Word { text: Text, from: Size }
 
 pub fn explained(catalog: Catalog, text: Str, take problem: Problem) -> Problem {
   word = word_at(text, problem.from) else return problem

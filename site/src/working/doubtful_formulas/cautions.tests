@@ -1,8 +1,8 @@
-import ../chemistry/elements
-import ../reading/samples { pick }
-import ../units/standard { standard_catalog }
-import ./hold { as_formulas }
-import ./samples/reactions { Reaction }
+import ../../chemistry/elements
+import ../../reading/samples { pick }
+import ../../units/standard { standard_catalog }
+import ../samples/reactions { Reaction }
+import ./held_questions { as_formulas }
 
 fn said(quantity: Str, target: Str) -> Text {
   question = Question { quantity, target }

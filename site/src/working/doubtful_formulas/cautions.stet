@@ -1,12 +1,12 @@
-// A word that was meant as a formula may have been read as a unit, as Mg is a megagram. The page
-// never guesses, but it says so.
-import ../chemistry/formula { is_formula }
-import ../reading/passed_over { Placed, with_of, words_in }
-import ../units/catalog { Catalog }
-import ./attempt { Attempt, converts, is_like_for_like }
-import ./hold { as_unit }
-import ./look_alikes { Guess }
-import ./question { Question }
+// A word that was meant as a formula may have been read as a unit, as Mg is a megagram. Where that
+// doesn't hold the question up, this finds the line to show above the working.
+import ../../chemistry/formula { is_formula }
+import ../../units/catalog { Catalog }
+import ../attempt { Attempt, converts, is_like_for_like }
+import ../look_alikes { Guess }
+import ../question { Question }
+import ./held_questions { as_unit }
+import ./words_read_as_units { Placed, with_of, words_in }
 
 pub type Caution = needs_of(Guess) | bad_formula(reason: Text)
 

@@ -1,8 +1,8 @@
-import ../units/standard { standard_catalog }
-import ../units/writing
-import ./asking { converted_back }
-import ./attempt { Attempt }
-import ./samples/reactions { Reaction }
+import ../../units/standard { standard_catalog }
+import ../../units/writing
+import ../asking { converted_back }
+import ../attempt { Attempt }
+import ../samples/reactions { Reaction }
 
 test "a reaction gets the number that was meant or none, wherever “of” is left out" (
   reaction: Reaction,

@@ -1,18 +1,19 @@
-// Finds the words in a field that stand where a formula could, and were read as units.
-import ../chemistry/elements
-import ../chemistry/formula { fault_in, is_formula }
-import ../units/catalog { Catalog }
-import ../working/question { Question }
-import ./cursor { Cursor }
-import ./formulas { eat_formula, is_after_space, last_holder }
-import ./splice { Splice, spliced }
-import ./tokenizer { tokenize }
-import ./tokens { Token }
+// Finds the words in a field that stand where a formula could, and were read as units. One of those
+// may hold a question up, as held_questions.stet says, and otherwise cautions.stet may warn of it.
+import ../../chemistry/elements
+import ../../chemistry/formula { fault_in, is_formula }
+import ../../reading/cursor { Cursor }
+import ../../reading/formulas { eat_formula, is_after_space, last_holder }
+import ../../reading/splice { Splice, spliced }
+import ../../reading/tokenizer { tokenize }
+import ../../reading/tokens { Token }
+import ../../units/catalog { Catalog }
+import ../question { Question }
 
 // `text` is all that a formula would take in, from the byte `from`, and `holder` is the unit before
 // it, as that was typed. If the word is two-way, `two_way` has it without any brackets. If it
 // looks like a mistyped formula, `slip` says why it isn't one.
-pub data Passed {
+pub data UnitWord {
   text: Text,
   from: Size,
   holder: Text,
@@ -21,9 +22,9 @@ pub data Passed {
   slip: Text?,
 }
 
-pub fn passed_over(catalog: Catalog, text: Str) -> List<Passed> {
+pub fn words_read_as_units(catalog: Catalog, text: Str) -> List<UnitWord> {
   tokens = tokenize(text, catalog: catalog) catch _ { return [] }
-  var words = List<Passed>()
+  var words = List<UnitWord>()
   for at in 1..tokens.size {
     (before, token) = (tokens[at - 1], tokens[at])
     may_start = token.kind == :open or (token.kind is :word(_) and text[token.from] is 'A'..='Z')
@@ -33,7 +34,7 @@ pub fn passed_over(catalog: Catalog, text: Str) -> List<Passed> {
     found = eat_formula(edit cursor)
     word = unit_and_formula(catalog, found)
     is_kelvin = word == "K" and is_under_slash(tokens[..start]) and not has_number(tokens[..start])
-    words.push(Passed {
+    words.push(UnitWord {
       text: found,
       from: token.from,
       holder: text[tokens[start].from..before.to],
@@ -47,11 +48,11 @@ pub fn passed_over(catalog: Catalog, text: Str) -> List<Passed> {
 }
 
 // A word, and which of a question's fields it's in.
-pub data Placed { word: Passed, is_in_target: Bool }
+pub data Placed { word: UnitWord, is_in_target: Bool }
 
 pub fn words_in(catalog: Catalog, question: Question) -> List<Placed> {
-  passed_over(catalog, question.quantity).map(word => Placed { word, is_in_target: false })
-    + passed_over(catalog, question.target).map(word => Placed { word, is_in_target: true })
+  words_read_as_units(catalog, question.quantity).map(word => Placed { word, is_in_target: false })
+    + words_read_as_units(catalog, question.target).map(word => Placed { word, is_in_target: true })
 }
 
 // Puts "of" before the chosen ones among all of a question's words. Any other two-way word gets a

@@ -1,4 +1,4 @@
-import ../units/standard { standard_catalog }
+import ../../units/standard { standard_catalog }
 
 fn said(text: Str) -> Text {
   _ = parser.read_quantity(standard_catalog, text) catch first {
