@@ -533,13 +533,22 @@ Some of the tests need Chromium.
 | units/ | Dimensions, the catalog and the conversion. The standard units are in standard.txt |
 | chemistry/ | Formulas, and the elements, whose weights are in elements.txt |
 | reading/ | From typed text to quantities |
-| working/ | Doubtful degrees and words, substances, the factors, the chain, the rulers and the explanations |
+| working/ | From a question to its verdict, and then the chain, the rulers and the explanations |
+| working/doubtful_formulas/ | Words that may have been meant as formulas, and what the page says about them |
 | own/ | The visitor's definitions, and saving them |
 | views/, app.stet | The page |
+
+To follow a question, start at working/attempt.stet. It has reading/parser.stet read each field, by
+way of tokenizer.stet and grammar.stet, and hands the two to working/conversion.stet. views/sheet.stet
+draws the verdict. In reading/, signs.stet decides which number gets a minus, and limits.stet how much
+a text may hold. units/temperatures.stet explains how a degree is kept.
 
 Claims are written in the numbers of numbers/rational.stet. working/meaning.stet says what a
 conversion has to mean, working/matter.stet what substances do, and own/rules.stet what an edit has
 to keep. Most lemmas are in each folder's proofs/.
+
+Tests ask their questions through working/asking.tests, or on the page through visitor.tests. Their
+generated questions come from working/samples/.
 
 It uses Stet's look, icons, tabs, toasts, tooltips, combobox and data table. It leaves out the
 dialog, since removing a unit has Undo in place of a question. The rulers are moved by the browser's

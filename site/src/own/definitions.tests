@@ -216,7 +216,7 @@ test "no change to one unit alters what a word in another's definition stands fo
   }
 }
 
-// These were saved before the page had particles.
+// A list as it may be found in storage, with names that `define` would refuse.
 fn saved_earlier(lines: Str) -> List<Definition> {
   lines.split_text("; ").map(line => {
     (name, text) = line.cut_text(" = ")
@@ -224,7 +224,7 @@ fn saved_earlier(lines: Str) -> List<Definition> {
   })
 }
 
-test "a unit that was saved before the particles came keeps every spelling that it had" {
+test "a saved unit with a particle's name has each of its spellings in place of the particle" {
   (lines, quantity, target, expected) = each(
     ("molecule = 1 mol / 6e23", "1e-20 mol", "molecules", "6000 molecule"),
     ("molecule = 1 mol / 6e23", "1e-20 mol", "kilomolecules", "6 kmolecule"),

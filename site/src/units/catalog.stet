@@ -27,6 +27,8 @@ pub data Unit {
   origin: Origin = :true_zero,
   // It's only found by a spelling that no other unit has, even as a plural or with a prefix.
   gives_way: Bool = false,
+  // This marks the standard atom. Its symbol doesn't, since a visitor's saved unit may have that.
+  is_atom: Bool = false,
 } where symbols.size > 0 and names.size > 0
 
 // A unit, with what it comes to in base units. `roundings` has the power that each inexact number
@@ -221,7 +223,7 @@ pub fn Catalog.add(edit self, unit: Unit) {
 
   roundings = @roundings_of(unit)
   unfolded = if unit.meaning is :defined(ratio) { max(@unfolded_count(ratio.terms), 1) } else { 1 }
-  counts_atoms = (unit.gives_way and unit.symbols[0] == "atom")
+  counts_atoms = unit.is_atom
     or (unit.meaning is :defined(ratio) and ratio.terms.any(term => @counts_atoms(term.unit)))
   for at, symbol in unit.symbols {
     invariant every spelling: Text {

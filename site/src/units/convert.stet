@@ -97,8 +97,10 @@ pub fn convert(amount: Fraction, from: Scale, to: Scale) -> Outcome {
   if base.is_zero() { :zero_has_no_flip } else { :flipped(to.from_base(base.inverse())) }
 }
 
-// Whatever can be converted can be converted back, and comes back exactly as it was.
-pub proof fn there_and_back(amount: Fraction, from: Scale, to: Scale) {
+// Swapping any two scales undoes a conversion. The lower ruler relies on that to place its marks,
+// since it swaps a conversion's own scales. `there_and_back` in working/conversion.stet is about
+// asking the question the other way, which works both scales out afresh.
+pub proof fn swapping_scales_undoes(amount: Fraction, from: Scale, to: Scale) {
   claim if convert(amount, from, to).amount() is some(there) {
     convert(there, to, from).amount() is some(back) and back.worth() == amount.worth()
   }

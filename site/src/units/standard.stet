@@ -30,6 +30,7 @@ fn read_unit(catalog: Catalog, line: Str) -> Unit {
     is_exact: not flags.has("rounded"),
     origin: read_origin(flag_list),
     gives_way: flags.has("gives way"),
+    is_atom: flags.has("atom"),
   }
 }
 

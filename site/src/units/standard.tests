@@ -150,6 +150,7 @@ expect symbols_where(unit => standard_catalog.unit(unit).origin != :true_zero) =
 expect symbols_where(unit => standard_catalog.unit(unit).origin == :freezes_at(0)) == "°C"
 expect symbols_where(unit => standard_catalog.unit(unit).origin == :freezes_at(32)) == "°F"
 expect symbols_where(unit => standard_catalog.unit(unit).origin == :step) == "Δ°C Δ°F"
+expect symbols_where(unit => standard_catalog.counts_atoms(unit)) == "atom"
 
 fn every_unit() -> List<UnitId> {
   List.filled_by(standard_catalog.size(), index => UnitId { index })

@@ -3,8 +3,9 @@
 # A name's plural adds an s, unless it's given after a slash. A definition is a base kind in
 # brackets, or a quantity in units from the lines above. The flags are a set of prefixes, "rounded"
 # for a number that isn't exact, "freezes N" for a thermometer's scale, and "step" for a difference
-# between two temperatures. A unit that "gives way" came after people could save their own, so it
-# only has the spellings that none of theirs does.
+# between two temperatures. A visitor's saved units may have the name of one that "gives way", so
+# that only has the spellings that none of theirs does. The "atom" can't count a formula that has
+# more than one.
 
 m | meter, metre | [length] | metric
 g | gram, gramme | [mass] | metric
@@ -140,7 +141,7 @@ sr | steradian | rad^2 |
 rpm | revolution per minute/revolutions per minute | rev/min |
 
 molecule | molecule | 1 mol / 6.02214076e23 | gives way
-atom | atom | 1 mol / 6.02214076e23 | gives way
+atom | atom | 1 mol / 6.02214076e23 | gives way, atom
 formula unit | formula unit | 1 mol / 6.02214076e23 | gives way
 
 M | molar/molar | mol/L | metric

@@ -44,7 +44,7 @@ test "atoms are refused for a formula with more than one" {
     == "H₂O has more than one atom, so count it in molecules or formula units."
 }
 
-test "a slash that reads two ways is offered with its substance" {
+test "a slash's second reading is offered with its substance" {
   tab = ask("25 g H₂O/18 g/mol", "mol")
   tab.click("25 g H₂O ÷ 18 g/mol → mol")
   expect shown(tab, "#exactness") == "Exactly 25/18 mol H₂O"
@@ -166,7 +166,7 @@ test "an oxidation state gets no number, and is said to be one" {
   }
 }
 
-test "iodine and other brackets are still weighed" {
+test "iodine and other brackets are weighed" {
   tab = ask("", "g")
   for (formula, answer) in [
     ("CuSO4", "≈ 159.602 g CuSO₄"),

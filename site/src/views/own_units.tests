@@ -123,7 +123,7 @@ test "a circle that's found in storage is shown, isn't used, and can be cleared 
   expect tab.is_visible("Units that you define will be listed here.")
 }
 
-test "a saved definition that's now refused is kept, and shows its fault" {
+test "a saved definition that can't be read is kept, and shows its fault" {
   tab = at_own_units("1 lap", "m")
   tab.store(:local, "own-units", `{"definitions":[{"name":"lap","text":"3/4 × 10^3 m"}]}`)
   add(tab, "pool", "25 m")

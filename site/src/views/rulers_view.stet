@@ -22,7 +22,7 @@ table tick_length(weight: Weight) -> Int {
 
 // The rulers stay still under the slider for as long as the question is the one that it set,
 // unless one of its units is redefined so that they no longer suit it.
-data Held { question: Question, span: Span }
+data Pinned { question: Question, span: Span }
 
 pub view Rulers(
   catalog: Catalog,
@@ -32,8 +32,10 @@ pub view Rulers(
   digits: Digits,
   on.ask: Question,
 ) {
-  var held: Held? = none
-  live span = if @held is some(kept) and kept.question == question and kept.span.suits(conversion) {
+  var pinned: Pinned? = none
+  live span = if @pinned is some(kept)
+      and kept.question == question
+      and kept.span.suits(conversion) {
     kept.span
   } else {
     rulers.span_around(catalog, conversion)
@@ -44,13 +46,13 @@ pub view Rulers(
   fn slide_to(mark: Int) {
     quantity = Quantity { amount: @span.amount_at(mark), measure: conversion.quantity.measure }
     next = Question { ..question, quantity: writing.field_text(catalog, quantity) }
-    @held = Held { question: next, span: @span }
+    @pinned = Pinned { question: next, span: @span }
     on.ask(next)
   }
 
   // Letting go at an end moves the rulers along, so that the slider can go further.
   fn let_go() {
-    if not 0.0 < @percent < 100.0 and not conversion.quantity.amount.is_zero() { @held = none }
+    if not 0.0 < @percent < 100.0 and not conversion.quantity.amount.is_zero() { @pinned = none }
   }
 
   quantity_text = writing.write(catalog, conversion.quantity, digits: digits).text()

@@ -46,7 +46,7 @@ test "other slashes divide in turn, and real upside-down pairs are flipped" {
   expect shown(tab, "#answer") == "Flipped = 30 mpg"
 }
 
-test "a slash that reads two ways gets no flipped number, but a button for its second reading" {
+test "a doubtful slash gets no flipped number, but a button for its second reading" {
   tab = open_tab("/")
   for (quantity, target, reading, answer) in [
     ("25g/58.44g/mol", "mol", "25g ÷ 58.44g/mol", "≈ 0.427789 mol"),

@@ -210,7 +210,7 @@ pub proof fn the_sign_is_right(catalog: Catalog, quantity: Quantity, target: Mea
   rational.signs_multiply(given, given)
 }
 
-// A question with no formula is answered just as it was before there were any.
+// With no formula, only the units' sizes and dimensions decide a question.
 pub proof fn no_formula_changes_nothing(
   catalog: Catalog,
   amount: Rational,

@@ -101,7 +101,7 @@ expect result_of("1 mol Cu × 1 mol H2 / 1 mol Cu", "atoms H2")
 expect result_of("1 mol H2 × 1 mol Cu / 2 mol H2", "pairs Cu", catalog: own_catalog)
   == "150553519000000000000000 pair Cu"
 
-// What the ticket's rules give, worked out with no catalog and no dimensions.
+// What README.md's rules for substances give, worked out with no catalog and no dimensions.
 type Expected = refused | mismatch | number(Fraction, is_flipped: Bool, is_exact: Bool)
 
 fn by_the_rules(chemistry: Chemistry) -> Expected {
