@@ -31,15 +31,16 @@ between the fields converts the exact answer back. **Examples** and **Help** hav
 
 ## What is proved, and what is only tested
 
-The proofs start once your text has been read, and stop at exact fractions. Between those, it's proved
-that:
+The proofs start once your text has been read, and stop before the answer is rounded and drawn. These
+things are proved:
 
-- Units that measure different things get no number, unless they're each other upside down.
+- Units that measure different things get no number, unless they're each other upside down, or a
+  substance's molar mass joins them.
 - The answer is exactly as much as the quantity, or its reciprocal if it's flipped, and converting it
   back returns the original.
 - The chain's factors multiply to the answer, and its units cancel down to the target's.
-- One substance only turns into another by a ratio that you typed.
-- A degree that's found to be doubtful gets no number until you say whether it's a reading or a change.
+- What's read as one substance only turns into another by a ratio that you typed.
+- Once the page finds that a °C or °F may be a reading or a change, it gives no number until you choose.
 - No working unit of yours is defined through itself.
 
 Reading your text is only tested, and text that's misread can get a wrong number. [Limits](#limits) lists
@@ -64,7 +65,7 @@ points to [Limits](#limits), that has the cases which it misses.
 
 ### Standard units
 
-- Write symbols or words, with prefixes.
+- A unit can be written as a symbol or in words, with any prefix that it takes. **All units** lists them.
 - Gallons, cups and tons are the US ones, unless you write `imperial gallon` or `long ton`. A year is
   365.25 days, a month is a twelfth of that, a calorie is 4.184 J, and a kB is 1,000 bytes.
 - The radian and the parsec have π in them, and are kept to 20 digits. The dalton is measured. An
@@ -78,8 +79,8 @@ points to [Limits](#limits), that has the cases which it misses.
 - A decimal, a mixed number or a `½` takes a power of ten whole, after `×`, `x`, `X`, `*`, a raised dot
   or "times". So the power is under the bar after a spaced slash or a unit, as in `12 g/6.02 × 10^23`.
   After "million", or a number that has a power already, it's another factor.
-- A fraction such as `3/4` is refused before a power of ten, in both fields and in definitions. For
-  `3/4 × 10^3`, the hint gives `(3/4) × 10^3` and `3/4e3`.
+- A fraction such as `3/4` is refused before a power of ten, with any sign for times, in both fields and
+  in definitions. For `3/4 × 10^3`, the hint gives `(3/4) × 10^3` and `3/4e3`.
 - A `·` only joins units, or makes a number such as `6·10^23`. Before any other number it's refused,
   since that's under the bar in `mL/min·100 g`, and above it in `60 mi/h · 30 min`.
 - A power is a whole number, and a slash after it divides, as in `(3 m/s)^2/2`. But `^1/` and then a
@@ -161,10 +162,11 @@ A °C or °F is either a thermometer's *reading*, or a *step*, which the page ca
   and a hydrate's `·` before a number. Two are one substance only if they're written alike, subscripts
   aside.
 - A formula with a charge, a state, an oxidation state, or an element that has no standard atomic weight
-  is bad, and is refused with the reason. The exceptions are those that pass for powers, units or other
-  elements, which the next section and Limits show.
+  is bad, and is refused. The exceptions are those that pass for powers, units or other elements,
+  which the next section and Limits show.
 - An oxidation state is a round bracket that comes right after an element's symbol, and holds only a
-  Roman numeral from I to VIII. It's looked for with or without "of", so write `CuSO4` for `Cu(II)SO4`.
+  Roman numeral from I to VIII. That's refused even without "of", apart from the cases under Limits. So
+  write `CuSO4` for `Cu(II)SO4`.
 
 ### A formula or a unit
 
@@ -174,9 +176,10 @@ A °C or °F is either a thermometer's *reading*, or a *step*, which the page ca
 - Such a word is *two-way* if it stands where a formula could and is a good formula too, as in `g Mg`,
   `g (Mg)` and `g Mg(s)`. A K isn't, if the unit before it is under a slash or "per" with no number of
   its own, as in `J/mol K` and `J/(g K)`.
-- Without "of", a bad formula that can be read as units is those units, so `mol C02` has a coulomb
-  squared. It's called *mistyped* if it starts with an element's symbol, and isn't only units and
-  brackets. Any bad formula that can't be read as units is refused with the reason.
+- Without "of" or an oxidation state, a bad formula is read as units if it can be, so `mol C02` has a
+  coulomb squared. Any other is refused with the reason.
+- A bad formula that's read as units is *mistyped* if it starts with an element's symbol, and isn't only
+  units and brackets. Limits shows that `Cu(s)` is missed.
 - A question is *held up* if it names a substance and has a two-way word or a mistyped formula, or if it
   has two different two-way words. It then gets no number, chain, rulers or leftover, whether or not it
   would have converted. The box for what's missing refuses a quantity that would hold the question up,
@@ -477,7 +480,8 @@ A degree in `25 °C/atm`, or in a unit of yours, isn't doubtful, and is taken as
   without circles or other faults stays that way. The other working definitions go on using the same
   ones of your units. An edit or a removal that's refused leaves the list as it was.
 - *Proved:* a removal takes out only the unit with that name, and never one that a working definition
-  uses. It's refused just when it would give another a fault, or change which units that uses.
+  uses. It's refused just when it would give another a fault, or change which units that uses. A double
+  click makes two removals, as Limits shows.
 - *Proved:* an edit replaces only the definition that it began from, and not one that another tab has
   changed since. A browser can still lose one of two saves that are milliseconds apart.
 - *Proved:* if nothing else has changed, Undo gives back the list just as it was. Otherwise it loses

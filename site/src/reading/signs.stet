@@ -1,4 +1,4 @@
-// Finds each minus in a field, and decides which number gets it. That's the first number of the
+// Finds each minus in a field, and decides which number gets it. That's the number on top of the
 // factor that it starts, or a mixed form's total. Only a lone degree makes this harder, since a
 // minus on its number is a reading below zero.
 import ../numbers/fraction { Fraction }
